@@ -1,0 +1,15 @@
+# Notes
+
+## Open questions
+- **What is "space"?** SPEC.md doesn't say. Here it's the bytes of the packed lists, in both directions, with each bundle's own bookkeeping counted against it.
+- **Must the bundles be the best possible?** Finding those is NP-hard, so here the search may miss a saving. That never changes an answer.
+- **Is a link that's given twice one link or two?** Here it's one, since the shot is redone only once.
+- **Can one asset depend on another,** as a set does on its props? Not here. The caller links a shot to every asset that it uses, directly or not.
+
+## Rules that must always hold
+1. No link is lost or repeated: each shot lists each of its assets exactly once, and each asset each of its shots.
+2. No link is made up: a shot is never said to use an asset that it doesn't.
+3. Every bundle saves space, so a compressed film is never larger than its plain lists.
+4. An asset's cost is exactly the frames of the shots that use it.
+5. A shot that's touched by several changed assets counts once in their combined cost.
+6. A shot or an asset that isn't in the film is refused, and never passed over as if it cost nothing.
