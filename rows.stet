@@ -1,0 +1,86 @@
+// Packed adjacency lists: many rows of numbers, stored end to end in one list.
+
+// Row i is entries[starts[i]..starts[i + 1]].
+pub type Rows { pub readonly starts: List<u32>, pub readonly entries: List<u32> }
+  where starts.size >= 1
+
+pub fn Rows.new() -> Rows { Rows { starts: [0], entries: [] } }
+
+// Files each item's entry under its row. A row keeps its entries in the items' order.
+pub fn Rows.grouped<T>(
+  items: [T],
+  row_count: Size,
+  row_of: fn(T) -> u32,
+  entry_of: fn(T) -> u32,
+) -> Rows {
+  var starts = List.filled(row_count + 1, u32(0))
+  for item in items { starts[row_of(item)] += 1 }
+  accumulate(edit starts)
+
+  var entries = List.filled(items.size, u32(0))
+  for item in reverse items {
+    edit start = starts[row_of(item)]
+    start -= 1
+    entries[start] = entry_of(item)
+  }
+
+  Rows { starts, entries }
+}
+
+pub fn Rows.count(self) -> Size { @starts.size - 1 }
+
+pub inline fn Rows.row(self, index: Int) -> [u32] { @entries[@starts[index]..@starts[index + 1]] }
+
+pub fn Rows.byte_size(self) -> Int { 4 * (@starts.size + @entries.size) }
+
+pub fn Rows.push(edit self, row: [u32]) {
+  @entries.extend(row)
+  @starts.push(u32(@entries.size))
+}
+
+// Returns, for each number below column_count, the rows that have it, in ascending order.
+pub fn Rows.transposed(self, column_count: Size) -> Rows {
+  var starts = List.filled(column_count + 1, u32(0))
+  for column in @entries { starts[column] += 1 }
+  accumulate(edit starts)
+
+  var entries = List.filled(@entries.size, u32(0))
+  for index in reverse 0..@count() {
+    for column in @row(index) {
+      edit start = starts[column]
+      start -= 1
+      entries[start] = u32(index)
+    }
+  }
+
+  Rows { starts, entries }
+}
+
+// Drops each entry that equals the one before it in its row.
+pub fn Rows.dedup(edit self) {
+  var kept = 0, start = 0
+  for index in 0..@count() {
+    end = Int(@starts[index + 1])
+    var previous = -1
+    for at in start..end {
+      entry = @entries[at]
+      @entries[kept] = entry
+      kept += Int(entry != previous)
+      previous = entry
+    }
+
+    @starts[index + 1] = u32(kept)
+    start = end
+  }
+
+  @entries.truncate(kept)
+}
+
+// Turns the rows' sizes into their ends. Filling each row backward then leaves its start there.
+fn accumulate(edit sizes: [u32]) {
+  var total = u32(0)
+  for edit size in sizes {
+    total += size
+    size = total
+  }
+}
