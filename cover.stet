@@ -1,0 +1,78 @@
+// A cover splits the links into bicliques, so that each link is in exactly one. The search moves
+// from one cover to a smaller one, and the bicliques that end up saving space become the bundles.
+
+import ./rows { Rows }
+
+// Biclique i links each node of left.row(i) to each node of right.row(i), and both rows are sorted.
+// One side has the shots and the other the assets, and the search swaps them as it goes.
+pub type Cover {
+  pub readonly left_count: Size,
+  pub readonly right_count: Size,
+  pub readonly left: Rows,
+  pub readonly right: Rows,
+}
+
+// The words that a bundle takes in each direction: one for each member, and one for its row's
+// start.
+fn bundle_words(left_size: Size, right_size: Size) -> Int { left_size + right_size + 1 }
+
+// Whether a biclique is smaller as a bundle than as loose links, which take a word each.
+pub fn saves_space(left_size: Size, right_size: Size) -> Bool {
+  bundle_words(left_size, right_size) < left_size * right_size
+}
+
+// The cover that has a biclique for each row, between that row's number and its entries.
+pub fn Cover.of_rows(rows: Rows, right_count: Size) -> Cover {
+  var cover = Cover { left_count: rows.count(), right_count, left: Rows.new(), right: Rows.new() }
+  cover.push_rows(rows)
+  cover
+}
+
+// A cover between the same nodes, with no bicliques yet.
+pub fn Cover.blank(self) -> Cover {
+  Cover { left_count: @left_count, right_count: @right_count, left: Rows.new(), right: Rows.new() }
+}
+
+pub fn Cover.count(self) -> Size { @left.count() }
+
+// Adds a biclique, unless it has no links.
+pub fn Cover.push(edit self, left: [u32], right: [u32]) {
+  if left.is_empty() or right.is_empty() { return }
+  @left.push(left)
+  @right.push(right)
+}
+
+fn Cover.push_rows(edit self, rows: Rows) {
+  for node in 0..rows.count() { @push([u32(node)], rows.row(node)) }
+}
+
+pub fn Cover.flipped(take self) -> Cover {
+  Cover { left_count, right_count, left, right } = take self
+  Cover { left_count: right_count, right_count: left_count, left: right, right: left }
+}
+
+// Returns the bicliques that save space, and the links of the others as (left, right) pairs.
+pub fn Cover.bundles_and_loose_links(self) -> (Cover, List<(u32, u32)>) {
+  var bundles = @blank(), loose = List<(u32, u32)>()
+  for index in 0..@count() {
+    left = @left.row(index)
+    right = @right.row(index)
+    if saves_space(left.size, right.size) {
+      bundles.push(left, right)
+    } else {
+      for from in left {
+        for to in right { loose.push((from, to)) }
+      }
+    }
+  }
+
+  (bundles, loose)
+}
+
+// Keeps the bicliques that save space, and gathers the other links into one for each left node.
+pub fn Cover.regrouped(self) -> Cover {
+  var (cover, loose) = @bundles_and_loose_links()
+  by_right = Rows.grouped(loose, @right_count, link => link.1, link => link.0)
+  cover.push_rows(by_right.transposed(@left_count))
+  cover
+}
