@@ -31,7 +31,9 @@ pub fn Rows.count(self) -> Size { @starts.size - 1 }
 
 pub inline fn Rows.row(self, index: Int) -> [u32] { @entries[@starts[index]..@starts[index + 1]] }
 
-pub fn Rows.byte_size(self) -> Int { 4 * (@starts.size + @entries.size) }
+pub fn Rows.byte_size(self) -> Int { byte_size(@count(), @entries.size) }
+
+pub fn byte_size(row_count: Size, entry_count: Size) -> Int { 4 * (row_count + 1 + entry_count) }
 
 pub fn Rows.push(edit self, row: [u32]) {
   @entries.extend(row)

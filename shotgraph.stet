@@ -4,6 +4,8 @@
 pub module
 
 import ./rows { Rows }
+import ./search
+import ./side { Side }
 
 // Shots and assets are each numbered from 0.
 pub type Shot = distinct u32
@@ -11,6 +13,9 @@ pub type Asset = distinct u32
 
 // Says that a shot uses an asset.
 pub data Link { shot: Shot, asset: Asset }
+
+// A group of shots that all use one group of assets. Both lists are in ascending order.
+pub data Bundle { shots: List<Shot>, assets: List<Asset> }
 
 // The most shots that a film can have, and likewise the most assets and the most links. It keeps
 // every number in the packed lists within 32 bits, and every total of frames within an Int.
@@ -28,33 +33,17 @@ Problem is Shown {
   }
 }
 
-// A film's links. It never changes once it's made.
-pub type Graph {
-  frames: List<u32>,
-  pub readonly asset_count: Size,
-  pub readonly link_count: Size,
-  by_shot: Rows,
-  by_asset: Rows,
-}
+// A film's links, compressed. It never changes once it's made.
+pub type Graph { frames: List<u32>, pub readonly link_count: Size, by_shot: Side, by_asset: Side }
 
 // Makes the graph of a film in which shot i is frames[i] long. The links may come in any order, and
 // one that's repeated counts once.
 pub fn compress(frames: [u32], asset_count: Size, links: [Link]) -> Graph fails Problem {
   check_film(frames.size, asset_count, links)
 
-  // Transposing sorts each row, which brings a repeated link next to its first.
-  var by_asset = Rows
-    .grouped(links, frames.size, link => u32(link.shot), link => u32(link.asset))
-    .transposed(asset_count)
-  by_asset.dedup()
-
-  Graph {
-    frames: copy frames,
-    asset_count,
-    link_count: by_asset.entries.size,
-    by_shot: by_asset.transposed(frames.size),
-    by_asset,
-  }
+  plain = shots_by_asset(frames.size, asset_count, links)
+  (by_shot, by_asset) = side.pack(search.find_cover(plain, frames.size))
+  Graph { frames: copy frames, link_count: plain.entries.size, by_shot, by_asset }
 }
 
 fn check_film(shot_count: Size, asset_count: Size, links: [Link]) fails Problem {
@@ -65,19 +54,60 @@ fn check_film(shot_count: Size, asset_count: Size, links: [Link]) fails Problem 
   }
 }
 
-pub fn Graph.shot_count(self) -> Size { @frames.size }
+fn shots_by_asset(shot_count: Size, asset_count: Size, links: [Link]) -> Rows {
+  by_shot = Rows.grouped(links, shot_count, link => u32(link.shot), link => u32(link.asset))
+
+  // Transposing sorts each row, which brings a repeated link next to its first.
+  var by_asset = by_shot.transposed(asset_count)
+  by_asset.dedup()
+  by_asset
+}
+
+pub fn Graph.shot_count(self) -> Size { @by_shot.node_count }
+
+pub fn Graph.asset_count(self) -> Size { @by_asset.node_count }
+
+pub fn Graph.bundle_count(self) -> Size { @by_shot.bundle_count() }
 
 // The bytes that the packed lists take, in both directions.
 pub fn Graph.byte_size(self) -> Int { @by_shot.byte_size() + @by_asset.byte_size() }
 
+// The bytes that the same lists would take with no bundles.
+pub fn Graph.plain_byte_size(self) -> Int {
+  rows.byte_size(@shot_count(), @link_count) + rows.byte_size(@asset_count(), @link_count)
+}
+
+// Returns a copy of each bundle, to show what the shots share.
+pub fn Graph.bundles(self) -> List<Bundle> {
+  List.filled_by(@bundle_count(), bundle => Bundle {
+    shots: @by_asset.bundle_targets(bundle).map(shot => Shot(shot)),
+    assets: @by_shot.bundle_targets(bundle).map(asset => Asset(asset)),
+  })
+}
+
 // Returns a shot's assets, in ascending order.
 pub fn Graph.assets_of(self, shot: Shot) -> List<Asset> fails Problem {
-  @by_shot.row(@shot_index(shot)).map(asset => Asset(asset))
+  @by_shot.sorted_targets(@shot_index(shot)).map(asset => Asset(asset))
 }
 
 // Returns the shots that use an asset, in ascending order.
 pub fn Graph.shots_of(self, asset: Asset) -> List<Shot> fails Problem {
-  @by_asset.row(@asset_index(asset)).map(shot => Shot(shot))
+  @by_asset.sorted_targets(@asset_index(asset)).map(shot => Shot(shot))
+}
+
+// Visits each of a shot's assets once, in no particular order, and allocates nothing. It stops at
+// the first visit that fails.
+pub fn Graph.each_asset<E>(self, shot: Shot, visit: fn(Asset) fails E) fails Problem | E {
+  @by_shot.each_run(@shot_index(shot), run => {
+    for asset in run { visit(Asset(asset)) }
+  })
+}
+
+// Visits each shot that uses an asset, as each_asset does for a shot.
+pub fn Graph.each_shot<E>(self, asset: Asset, visit: fn(Shot) fails E) fails Problem | E {
+  @by_asset.each_run(@asset_index(asset), run => {
+    for shot in run { visit(Shot(shot)) }
+  })
 }
 
 fn Graph.shot_index(self, shot: Shot) -> Size fails Problem {
@@ -86,6 +116,6 @@ fn Graph.shot_index(self, shot: Shot) -> Size fails Problem {
 }
 
 fn Graph.asset_index(self, asset: Asset) -> Size fails Problem {
-  if Int(asset) >= @asset_count { fail :unknown_asset(asset) }
+  if Int(asset) >= @asset_count() { fail :unknown_asset(asset) }
   Int(asset)
 }

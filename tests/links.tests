@@ -35,10 +35,31 @@ test "a film with too many assets is refused before anything is allocated" {
   expect compress([], max_count + 1, []) fails :too_large
 }
 
+// The numbers just past the end are the ones that the packed lists use for the first bundle.
 test "a question about a shot or an asset that isn't in the film is refused" {
   graph = Film.where_linked(4, 5, (_, _) => true).checked()
   expect graph.assets_of(4) fails :unknown_shot(4)
   expect graph.shots_of(5) fails :unknown_asset(5)
+  expect graph.each_asset(4, _ => {}) fails :unknown_shot(4)
+  expect graph.each_shot(5, _ => {}) fails :unknown_asset(5)
+}
+
+data Stop {}
+
+test "visiting stops at the first failure" {
+  graph = Film.where_linked(4, 5, (_, _) => true).compressed()
+  var visits = 0
+  expect graph.each_asset(0, _ => {
+    visits += 1
+    fail Stop {}
+  }) fails Stop {}
+
+  expect graph.each_shot(0, _ => {
+    visits += 1
+    fail Stop {}
+  }) fails Stop {}
+
+  expect visits == 2
 }
 
 test "a problem says what's wrong" {

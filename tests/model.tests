@@ -42,9 +42,46 @@ pub fn Film.shots_of(self, asset: Asset) -> List<Shot> {
 // Compresses the film, and compares all that the graph can say with the plain version.
 pub fn Film.checked(self) -> Graph {
   graph = @compressed()
-  expect graph.shot_count() == @frames.size and graph.asset_count == @asset_count
-  expect graph.link_count == Set.of(@links).size
-  for shot in @shots() { expect graph.assets_of(shot) == @assets_of(shot) }
-  for asset in @assets() { expect graph.shots_of(asset) == @shots_of(asset) }
+  expect graph.shot_count() == @frames.size and graph.asset_count() == @asset_count
+  @check_lists(graph)
+  @check_bundles(graph)
   graph
+}
+
+fn Film.check_lists(self, graph: Graph) {
+  for shot in @shots() {
+    var visited = List<Asset>()
+    graph.each_asset(shot, asset => visited.push(asset))
+    expected = @assets_of(shot)
+    expect graph.assets_of(shot) == expected and visited.sorted() == expected
+  }
+
+  for asset in @assets() {
+    var visited = List<Shot>()
+    graph.each_shot(asset, shot => visited.push(shot))
+    expected = @shots_of(asset)
+    expect graph.shots_of(asset) == expected and visited.sorted() == expected
+  }
+}
+
+// Each bundle has only real links that no other bundle has, and makes the lists smaller.
+fn Film.check_bundles(self, graph: Graph) {
+  var loose = Set.of(@links), saved = 0
+  expect graph.link_count == loose.size
+
+  // In each direction there's a 4-byte word for each link, each row's start and the last row's end.
+  plain_size = 4 * (2 * loose.size + @frames.size + @asset_count + 2)
+  for bundle in graph.bundles() {
+    expect bundle.shots.is_sorted() and bundle.assets.is_sorted()
+    for shot in bundle.shots {
+      for asset in bundle.assets { expect loose.swap_remove(Link { shot, asset }) }
+    }
+
+    (shots, assets) = (bundle.shots.size, bundle.assets.size)
+    saving = 8 * shots * assets - 8 * (shots + assets + 1)
+    expect saving > 0
+    saved += saving
+  }
+
+  expect graph.plain_byte_size() == plain_size and graph.byte_size() == plain_size - saved
 }

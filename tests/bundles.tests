@@ -1,0 +1,49 @@
+import shotgraph { Bundle }
+
+import ./model { Film }
+
+test "shots that share assets get a bundle, and keep their other links" {
+  graph = Film.drawn([
+    "##.#.",
+    "####.",
+    "....#",
+    "##.##",
+  ]).checked()
+
+  expect graph.bundles() == [Bundle { shots: [0, 1, 3], assets: [0, 1, 3] }]
+}
+
+// Two by three is the tie: six words as a bundle, and six as loose links.
+test "a full block is bundled exactly when that saves space" {
+  (shots, assets) = (each(1..=6), each(1..=6))
+  graph = Film.where_linked(shots, assets, (_, _) => true).checked()
+  is_too_small = min(shots, assets) == 1 or shots + assets <= 5
+  expect graph.bundle_count() == if is_too_small { 0 } else { 1 }
+}
+
+test "a film in which nothing is shared takes no more space than its plain lists" {
+  graph = Film.where_linked(9, 9, (shot, asset) => shot == asset).checked()
+  expect graph.bundle_count() == 0 and graph.byte_size() == graph.plain_byte_size()
+}
+
+test "separate blocks are each found whole, however their numbers are mixed" {
+  graph = Film.where_linked(21, 28, (shot, asset) => shot % 7 == asset % 7).checked()
+  expect graph.bundle_count() == 7
+  expect graph.bundles().all(bundle => bundle.shots.size == 3 and bundle.assets.size == 4)
+}
+
+test "every film of three shots and four assets" {
+  for bits in 0..1 << 12 {
+    _ = Film.where_linked(3, 4, (shot, asset) => (bits >> (4 * shot + asset)) & 1 == 1).checked()
+  }
+}
+
+// A block is the shots and the assets whose bits are set. Each flip adds a link or takes one away.
+test "overlapping blocks with holes in them" (blocks: [(u16, u16); 3], flips: List<u8>) {
+  film = Film.where_linked(16, 16, (shot, asset) => {
+    is_in_block = blocks.any(((shots, assets)) => (shots >> shot) & (assets >> asset) & 1 == 1)
+    is_in_block != flips.has(u8(16 * shot + asset))
+  })
+
+  _ = film.checked()
+}
