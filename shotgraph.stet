@@ -110,6 +110,41 @@ pub fn Graph.each_shot<E>(self, asset: Asset, visit: fn(Shot) fails E) fails Pro
   })
 }
 
+// Returns every asset's cost, which is the frames to redo if it alone changes. Item i is asset i's.
+// Don't add these up, since assets share shots. That's what combined_cost is for.
+pub fn Graph.costs(self) -> List<Int> { @by_asset.totals(@frames) }
+
+// Returns the frames to redo if all of these assets change. A shot counts once, however many of
+// them it uses.
+pub fn Graph.combined_cost(self, changed: [Asset]) -> Int fails Problem {
+  touched_frames(@frames, @touched_by(changed))
+}
+
+simd fn touched_frames(frames: [u32], is_touched: [Bool]) -> Int {
+  require is_touched.size == frames.size <= max_count
+
+  var total = 0
+  for shot, length in frames {
+    total += if is_touched[shot] { length } else { 0 }
+  }
+
+  total
+}
+
+// Returns the shots that use any of these assets, once each and in ascending order.
+pub fn Graph.shots_to_redo(self, changed: [Asset]) -> List<Shot> fails Problem {
+  var shots = List<Shot>()
+  for shot, is_touched in @touched_by(changed) {
+    if is_touched { shots.push(Shot(shot)) }
+  }
+
+  shots
+}
+
+fn Graph.touched_by(self, changed: [Asset]) -> List<Bool> fails Problem {
+  @by_asset.reached(changed.map(asset => @asset_index(asset)))
+}
+
 fn Graph.shot_index(self, shot: Shot) -> Size fails Problem {
   if Int(shot) >= @shot_count() { fail :unknown_shot(shot) }
   Int(shot)

@@ -60,3 +60,34 @@ pub fn Side.sorted_targets(self, node: Size) -> List<u32> {
   numbers.sort_u32s(edit targets)
   targets
 }
+
+// Returns, for each node, the total weight of its targets. A bundle is added up once, and from then
+// on it's one more target, with that total as its weight.
+pub fn Side.totals(self, target_weights: [u32]) -> List<Int> {
+  require target_weights.size == @target_count
+
+  var weights = target_weights.map(weight => Int(weight))
+  for bundle in 0..@bundle_count() {
+    weights.push(@bundle_targets(bundle).sum(target => weights[target]))
+  }
+
+  List.filled_by(@node_count, node => @rows.row(node).sum(entry => weights[entry]))
+}
+
+// Returns, for each target, whether any of the nodes is linked to it. A bundle is read just once,
+// however many of the nodes are in it.
+pub fn Side.reached(self, nodes: [Size]) -> List<Bool> {
+  var is_reached = List.filled(@target_count + @bundle_count(), false)
+  for node in nodes {
+    for entry in @rows.row(node) {
+      if entry >= @target_count and not is_reached[entry] {
+        for target in @bundle_targets(entry - @target_count) { is_reached[target] = true }
+      }
+
+      is_reached[entry] = true
+    }
+  }
+
+  is_reached.truncate(@target_count)
+  is_reached
+}

@@ -39,12 +39,21 @@ pub fn Film.shots_of(self, asset: Asset) -> List<Shot> {
   Set.of(@links.filter(link => link.asset == asset).map(link => link.shot)).keys().sorted()
 }
 
+pub fn Film.shots_to_redo(self, changed: [Asset]) -> List<Shot> {
+  Set.of(@links.filter(link => changed.has(link.asset)).map(link => link.shot)).keys().sorted()
+}
+
+pub fn Film.cost(self, changed: [Asset]) -> Int {
+  @shots_to_redo(changed).sum(shot => Int(@frames[Int(shot)]))
+}
+
 // Compresses the film, and compares all that the graph can say with the plain version.
 pub fn Film.checked(self) -> Graph {
   graph = @compressed()
   expect graph.shot_count() == @frames.size and graph.asset_count() == @asset_count
   @check_lists(graph)
   @check_bundles(graph)
+  @check_costs(graph)
   graph
 }
 
@@ -84,4 +93,17 @@ fn Film.check_bundles(self, graph: Graph) {
   }
 
   expect graph.plain_byte_size() == plain_size and graph.byte_size() == plain_size - saved
+}
+
+fn Film.check_costs(self, graph: Graph) {
+  expect graph.costs() == @assets().map(asset => @cost([asset]))
+  for step in 1..=3 {
+    changed = @assets().filter(asset => Int(asset) % step == 0)
+    @check_change(graph, changed)
+  }
+}
+
+pub fn Film.check_change(self, graph: Graph, changed: [Asset]) {
+  expect graph.combined_cost(changed) == @cost(changed)
+  expect graph.shots_to_redo(changed) == @shots_to_redo(changed)
 }
