@@ -21,6 +21,11 @@ pub fn saves_space(left_size: Size, right_size: Size) -> Bool {
   bundle_words(left_size, right_size) < left_size * right_size
 }
 
+// The words that a biclique's links take in each direction, when they're stored the smaller way.
+pub fn words(left_size: Size, right_size: Size) -> Int {
+  min(bundle_words(left_size, right_size), left_size * right_size)
+}
+
 // The cover that has a biclique for each row, between that row's number and its entries.
 pub fn Cover.of_rows(rows: Rows, right_count: Size) -> Cover {
   var cover = Cover { left_count: rows.count(), right_count, left: Rows.new(), right: Rows.new() }
@@ -34,6 +39,16 @@ pub fn Cover.blank(self) -> Cover {
 }
 
 pub fn Cover.count(self) -> Size { @left.count() }
+
+// The words that all the links would take in each direction, if they were packed now.
+pub fn Cover.total_words(self) -> Int {
+  var total = 0
+  for index in 0..@count() {
+    total += words(@left.row(index).size, @right.row(index).size)
+  }
+
+  total
+}
 
 // Adds a biclique, unless it has no links.
 pub fn Cover.push(edit self, left: [u32], right: [u32]) {

@@ -1,12 +1,49 @@
 // Finds bicliques, by starting with one for each asset and merging those that are alike.
+//
+// Merging two bicliques makes one with both left sides and the right nodes that they have in
+// common, and leaves each with the right nodes that were only its own:
+//
+//   A x {1, 2, 3}  and  B x {2, 3, 4}   become   (A + B) x {2, 3},  A x {1}  and  B x {4}
+//
+// That's the same links, each still covered once, whichever two are chosen. So the sketches and the
+// numbers below only decide how much is saved, and can't make an answer wrong.
 
-import ./cover { Cover }
+import random
+
+import ./cover { Cover, words }
 import ./rows { Rows }
+import ./sketch { Hasher, Sketch }
 
-// Takes each asset's shots, and returns a cover of them that has the shots on its left.
+// How many lanes of two sketches have to agree, at each stage. The closest pairs go first, since a
+// loose merge leaves large scraps. A single stage makes the benchmark's films a fifth larger.
+const stages = [14, 11, 7, 3]
+
+// How many of the next bicliques in sketch order are considered as a partner.
+const window = 16
+
+// A stage ends with the first round that shrinks the cover by less than one part in this many. So
+// the rounds that are repeated shrink it geometrically, and their total work is linear in its size.
+const progress_divisor = 50
+
+// Takes each asset's shots, and returns a cover of them that has the shots on its left. The second
+// pass has the sides swapped, and finds shots that are alike in what the first one left over.
 pub fn find_cover(by_asset: Rows, shot_count: Size) -> Cover {
-  assets_merged = merge_twins(Cover.of_rows(by_asset, shot_count))
-  merge_twins(assets_merged.flipped().regrouped())
+  var rng = random.new(0)  // A fixed seed, so that the same film always gets the same bundles.
+  assets_merged = shrink(Cover.of_rows(by_asset, shot_count), edit rng)
+  shrink(assets_merged.flipped().regrouped(), edit rng)
+}
+
+fn shrink(start: Cover, edit rng: random.Rng) -> Cover {
+  var cover = merge_twins(start), size = cover.total_words()
+  for least_likeness in stages {
+    loop {
+      cover = merge_alike(cover, Hasher(edit rng), least_likeness)
+      before = replace(edit size, cover.total_words())
+      if (before - size) * progress_divisor <= size { break }
+    }
+  }
+
+  cover
 }
 
 // Merges all the bicliques that have the same right side, which never costs space.
@@ -24,4 +61,112 @@ fn merge_twins(cover: Cover) -> Cover {
   var merged = cover.blank()
   for right, family in families { merged.push(lefts.row(family), right) }
   merged
+}
+
+// A biclique, with the sketch of its right side.
+type Candidate { sketch: Sketch, index: u32, is_taken: Bool = false }
+
+// One round, in which each biclique is merged with at most one other, and only if that saves space.
+fn merge_alike(cover: Cover, hasher: Hasher, least_likeness: Int) -> Cover {
+  var candidates = sorted_candidates(cover.right, hasher)
+  var merged = cover.blank(), scratch = Scratch {}
+  for at in 0..candidates.size {
+    Candidate { sketch, index, is_taken } = candidates[at]
+    if is_taken { continue }
+
+    edit nearby = candidates[at + 1..].first_items(window)
+    if most_alike(sketch, nearby, least_likeness) is some(partner)
+        and try_merge(cover, index, nearby[partner].index, edit merged, edit scratch) {
+      nearby[partner].is_taken = true
+    } else {
+      merged.push(cover.left.row(index), cover.right.row(index))
+    }
+  }
+
+  merged
+}
+
+simd fn sorted_candidates(sets: Rows, hasher: Hasher) -> List<Candidate> {
+  var candidates = List<Candidate>()
+  for index in 0..sets.count() {
+    candidates.push(Candidate { sketch: hasher.sketch(sets.row(index)), index: u32(index) })
+  }
+
+  candidates.sort_by_int(candidate => candidate.sketch.sort_key())
+  candidates
+}
+
+// Returns the position of the free candidate that's most like the sketch, if any is alike enough.
+simd fn most_alike(sketch: Sketch, others: [Candidate], least_likeness: Int) -> Int? {
+  var best = 0, best_likeness = -1
+  for at, other in others {
+    likeness = if other.is_taken { -1 } else { sketch.likeness(other.sketch) }
+    if likeness > best_likeness { (best, best_likeness) = (at, likeness) }
+  }
+
+  if best_likeness >= least_likeness { best } else { none }
+}
+
+// The rows that a merge makes. They're kept from one merge to the next, to reuse their memory.
+type Scratch {
+  lefts: List<u32> = [],
+  in_both: List<u32> = [],
+  only_first: List<u32> = [],
+  only_second: List<u32> = [],
+}
+
+// If merging two of the cover's bicliques saves space, adds the result to `merged` and returns
+// true.
+fn try_merge(
+  cover: Cover,
+  first: u32,
+  second: u32,
+  edit merged: Cover,
+  edit scratch: Scratch,
+) -> Bool {
+  (first_left, first_right) = (cover.left.row(first), cover.right.row(first))
+  (second_left, second_right) = (cover.left.row(second), cover.right.row(second))
+  scratch.compare(first_right, second_right)
+
+  before = words(first_left.size, first_right.size) + words(second_left.size, second_right.size)
+  after = words(first_left.size + second_left.size, scratch.in_both.size)
+    + words(first_left.size, scratch.only_first.size)
+    + words(second_left.size, scratch.only_second.size)
+  if after >= before { return false }
+
+  // The left sides can't overlap, or the node's links to in_both would have been covered twice.
+  scratch.lefts.clear()
+  scratch.lefts.extend(first_left)
+  scratch.lefts.extend(second_left)
+  scratch.lefts.sort()
+
+  merged.push(scratch.lefts, scratch.in_both)
+  merged.push(first_left, scratch.only_first)
+  merged.push(second_left, scratch.only_second)
+  true
+}
+
+// Deals the members of two sorted sets into in_both, only_first and only_second.
+fn Scratch.compare(edit self, first: [u32], second: [u32]) {
+  @in_both.clear()
+  @only_first.clear()
+  @only_second.clear()
+
+  var i = 0, j = 0
+  while i < first.size and j < second.size {
+    if first[i] == second[j] {
+      @in_both.push(first[i])
+      i += 1
+      j += 1
+    } else if first[i] < second[j] {
+      @only_first.push(first[i])
+      i += 1
+    } else {
+      @only_second.push(second[j])
+      j += 1
+    }
+  }
+
+  @only_first.extend(first[i..])
+  @only_second.extend(second[j..])
 }

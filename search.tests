@@ -36,3 +36,31 @@ test "each step leaves every link in exactly one biclique" (masks: List<u8>) {
   expect links(merged.regrouped()) == links(start)
   expect links(merged.flipped()) == links(start).map(((a, b)) => (b, a)).sorted()
 }
+
+test "a merge keeps what each biclique didn't share" {
+  start = cover_of([[0, 1, 2, 3, 4], [1, 2, 3, 4, 5]], 6)
+  var merged = start.blank(), scratch = Scratch {}
+  expect try_merge(start, 1, 0, edit merged, edit scratch)
+  expect bicliques(merged) == [([0, 1], [1, 2, 3, 4]), ([1], [5]), ([0], [0])]
+}
+
+test "a merge that would only break even isn't made" {
+  start = cover_of([[0, 1, 2, 3], [1, 2, 3, 4]], 5)
+  var merged = start.blank(), scratch = Scratch {}
+  expect not try_merge(start, 0, 1, edit merged, edit scratch)
+  expect merged.count() == 0
+}
+
+// With a least likeness of 0, even bicliques that have nothing in common are tried as partners.
+test "a round keeps the links and never costs space" (masks: List<u8>, seed: u8) {
+  start = cover_of_masks(masks)
+  var cover = copy start, rng = random.new(seed)
+  for _ in 0..4 {
+    size = cover.total_words()
+    cover = merge_alike(cover, Hasher(edit rng), 0).flipped()
+    expect cover.total_words() <= size
+    expect bicliques(cover).all(((left, right)) => left.is_sorted() and right.is_sorted())
+  }
+
+  expect links(cover) == links(start)
+}

@@ -1,3 +1,4 @@
+import random
 import shotgraph { Bundle }
 
 import ./model { Film }
@@ -30,6 +31,27 @@ test "separate blocks are each found whole, however their numbers are mixed" {
   graph = Film.where_linked(21, 28, (shot, asset) => shot % 7 == asset % 7).checked()
   expect graph.bundle_count() == 7
   expect graph.bundles().all(bundle => bundle.shots.size == 3 and bundle.assets.size == 4)
+}
+
+// Each of the first 12 shots lacks a different asset, so no two assets have the same shots.
+test "shots that use nearly the same assets share a bundle of all of them" {
+  graph = Film.where_linked(40, 12, (shot, asset) => shot != asset).checked()
+  expect graph.bundles().any(bundle => bundle.shots.size == 28 and bundle.assets.size == 12)
+}
+
+test "hundreds of shots that each lack a few assets compress several times over" {
+  var rng = random.new(1)
+  graph = Film.where_linked(300, 100, (_, _) => not rng.chance(0.02)).compressed()
+  expect graph.byte_size() * 6 < graph.plain_byte_size()
+}
+
+test "the order of the links and their repeats don't change the bundles" (seed: u8) {
+  var rng = random.new(seed)
+  var film = Film.where_linked(20, 20, (_, _) => rng.chance(0.9))
+  bundles = film.compressed().bundles()
+  film.links.append(rng.sample(film.links, 20))
+  rng.shuffle(edit film.links)
+  expect film.compressed().bundles() == bundles
 }
 
 test "every film of three shots and four assets" {
