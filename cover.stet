@@ -68,8 +68,12 @@ pub fn Cover.flipped(take self) -> Cover {
 
 // Returns the bicliques that save space, and the links of the others as (left, right) pairs.
 pub fn Cover.bundles_and_loose_links(self) -> (Cover, List<(u32, u32)>) {
+  claim result.0.all_save_space()
+
   var bundles = @blank(), loose = List<(u32, u32)>()
   for index in 0..@count() {
+    invariant bundles.all_save_space()
+
     left = @left.row(index)
     right = @right.row(index)
     if saves_space(left.size, right.size) {
@@ -90,4 +94,16 @@ pub fn Cover.regrouped(self) -> Cover {
   by_right = Rows.grouped(loose, @right_count, link => link.1, link => link.0)
   cover.push_rows(by_right.transposed(@left_count))
   cover
+}
+
+// Each biclique has more links than it has members and a row's start. This doesn't call
+// saves_space, so that a slip there is caught.
+spec fn Cover.all_save_space(self) -> Bool {
+  @left.count() == @right.count()
+    and @left.has_no_spare_entries()
+    and @right.has_no_spare_entries()
+    and every index in 0..@left.count() {
+      @left.row_size(index) * @right.row_size(index)
+        > @left.row_size(index) + @right.row_size(index) + 1
+    }
 }

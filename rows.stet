@@ -29,7 +29,17 @@ pub fn Rows.grouped<T>(
 
 pub fn Rows.count(self) -> Size { @starts.size - 1 }
 
-pub inline fn Rows.row(self, index: Int) -> [u32] { @entries[@starts[index]..@starts[index + 1]] }
+pub inline fn Rows.row(self, index: Int) -> [u32] {
+  claim result == @row_or_empty(index)
+
+  @entries[@starts[index]..@starts[index + 1]]
+}
+
+// For claims, which need a value even where `row` would panic.
+pub spec fn Rows.row_or_empty(self, index: Int) -> [u32] {
+  if not 0 <= index < @starts.size - 1 { return [] }
+  @entries.slice(@starts[index], @starts[index + 1]) else []
+}
 
 pub fn Rows.byte_size(self) -> Int { byte_size(@count(), @entries.size) }
 
@@ -85,4 +95,10 @@ fn accumulate(edit sizes: [u32]) {
     total += size
     size = total
   }
+}
+
+pub spec fn Rows.has_no_spare_entries(self) -> Bool { @starts[@starts.size - 1] == @entries.size }
+
+pub spec fn Rows.row_size(self, index: Int) -> Int {
+  Int(@starts.get(index + 1) else 0) - Int(@starts.get(index) else 0)
 }

@@ -39,6 +39,11 @@ pub type Graph { frames: List<u32>, pub readonly link_count: Size, by_shot: Side
 // Makes the graph of a film in which shot i is frames[i] long. The links may come in any order, and
 // one that's repeated counts once.
 pub fn compress(frames: [u32], asset_count: Size, links: [Link]) -> Graph fails Problem {
+  claim succeeds
+    == (max(frames.size, max(asset_count, links.size)) <= max_count
+      and links.all(link => Int(link.shot) < frames.size and Int(link.asset) < asset_count))
+  claim if succeeds { result.frames == frames }
+
   check_film(frames.size, asset_count, links)
 
   plain = shots_by_asset(frames.size, asset_count, links)
@@ -87,36 +92,55 @@ pub fn Graph.bundles(self) -> List<Bundle> {
 
 // Returns a shot's assets, in ascending order.
 pub fn Graph.assets_of(self, shot: Shot) -> List<Asset> fails Problem {
+  claim fails == (Int(shot) >= @shot_count())
+  claim if succeeds { result.is_sorted() }
+  claim if succeeds {
+    is_permutation(result.map(asset => u32(asset)), @by_shot.targets(Int(shot)))
+  }
+
   @by_shot.sorted_targets(@shot_index(shot)).map(asset => Asset(asset))
 }
 
 // Returns the shots that use an asset, in ascending order.
 pub fn Graph.shots_of(self, asset: Asset) -> List<Shot> fails Problem {
+  claim fails == (Int(asset) >= @asset_count())
+  claim if succeeds { result.is_sorted() }
+  claim if succeeds {
+    is_permutation(result.map(shot => u32(shot)), @by_asset.targets(Int(asset)))
+  }
+
   @by_asset.sorted_targets(@asset_index(asset)).map(shot => Shot(shot))
 }
 
 // Visits each of a shot's assets once, in no particular order, and allocates nothing. It stops at
 // the first visit that fails.
 pub fn Graph.each_asset<E>(self, shot: Shot, visit: fn(Asset) fails E) fails Problem | E {
-  @by_shot.each_run(@shot_index(shot), run => {
-    for asset in run { visit(Asset(asset)) }
-  })
+  @by_shot.each_target(@shot_index(shot), asset => visit(Asset(asset)))
 }
 
 // Visits each shot that uses an asset, as each_asset does for a shot.
 pub fn Graph.each_shot<E>(self, asset: Asset, visit: fn(Shot) fails E) fails Problem | E {
-  @by_asset.each_run(@asset_index(asset), run => {
-    for shot in run { visit(Shot(shot)) }
-  })
+  @by_asset.each_target(@asset_index(asset), shot => visit(Shot(shot)))
 }
 
 // Returns every asset's cost, which is the frames to redo if it alone changes. Item i is asset i's.
 // Don't add these up, since assets share shots. That's what combined_cost is for.
-pub fn Graph.costs(self) -> List<Int> { @by_asset.totals(@frames) }
+pub fn Graph.costs(self) -> List<Int> {
+  claim result.size == @asset_count()
+  claim every asset, cost in result { cost == side.weight_of(@by_asset.targets(asset), @frames) }
+
+  @by_asset.totals(@frames)
+}
 
 // Returns the frames to redo if all of these assets change. A shot counts once, however many of
 // them it uses.
 pub fn Graph.combined_cost(self, changed: [Asset]) -> Int fails Problem {
+  claim fails == changed.any(asset => Int(asset) >= @asset_count())
+  claim if succeeds {
+    result == range_list(0, @frames.size)
+      .sum(shot => if @touches(changed, shot) { @frames[shot] } else { 0 })
+  }
+
   touched_frames(@frames, @touched_by(changed))
 }
 
@@ -133,6 +157,12 @@ simd fn touched_frames(frames: [u32], is_touched: [Bool]) -> Int {
 
 // Returns the shots that use any of these assets, once each and in ascending order.
 pub fn Graph.shots_to_redo(self, changed: [Asset]) -> List<Shot> fails Problem {
+  claim fails == changed.any(asset => Int(asset) >= @asset_count())
+  claim if succeeds {
+    result.map(shot => Int(shot))
+      == range_list(0, @by_asset.target_count).filter(shot => @touches(changed, shot))
+  }
+
   var shots = List<Shot>()
   for shot, is_touched in @touched_by(changed) {
     if is_touched { shots.push(Shot(shot)) }
@@ -142,6 +172,12 @@ pub fn Graph.shots_to_redo(self, changed: [Asset]) -> List<Shot> fails Problem {
 }
 
 fn Graph.touched_by(self, changed: [Asset]) -> List<Bool> fails Problem {
+  claim fails == changed.any(asset => Int(asset) >= @asset_count())
+  claim if succeeds { result.size == @by_asset.target_count }
+  claim if succeeds {
+    every shot, is_touched in result { is_touched == @touches(changed, shot) }
+  }
+
   @by_asset.reached(changed.map(asset => @asset_index(asset)))
 }
 
@@ -153,4 +189,9 @@ fn Graph.shot_index(self, shot: Shot) -> Size fails Problem {
 fn Graph.asset_index(self, asset: Asset) -> Size fails Problem {
   if Int(asset) >= @asset_count() { fail :unknown_asset(asset) }
   Int(asset)
+}
+
+// Whether the shot uses any of the changed assets.
+spec fn Graph.touches(self, changed: [Asset], shot: Int) -> Bool {
+  any asset in changed { side.includes(@by_asset.targets(Int(asset)), shot) }
 }

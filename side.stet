@@ -15,7 +15,7 @@ import ./rows { Rows }
 //   by asset    0: [3]   1: [3]      2: [3]   3: [1]   bundle: [0, 1, 2]
 //
 // Each direction's rows are just the other's, transposed.
-pub type Side { pub readonly node_count: Size, target_count: Size, rows: Rows }
+pub type Side { pub readonly node_count: Size, pub readonly target_count: Size, rows: Rows }
 
 // Packs a cover's links, from its left to its right and then from its right to its left.
 pub fn pack(cover: Cover) -> (Side, Side) {
@@ -46,17 +46,31 @@ pub fn Side.byte_size(self) -> Int { @rows.byte_size() }
 
 pub inline fn Side.bundle_targets(self, bundle: Int) -> [u32] { @rows.row(@node_count + bundle) }
 
-// Calls visit with a node's targets, a run at a time: first the loose ones, and then each bundle's.
-pub inline fn Side.each_run<E>(self, node: Size, visit: fn([u32]) fails E) fails E {
-  row = @rows.row(node)
-  loose_count = row.partition_point(entry => entry < @target_count)
-  visit(row[..loose_count])
-  for entry in row[loose_count..] { visit(@bundle_targets(entry - @target_count)) }
+pub inline fn Side.each_target<E>(self, node: Size, visit: fn(u32) fails E) fails E {
+  for entry in @rows.row(node) {
+    if entry < @target_count {
+      visit(entry)
+    } else {
+      for target in @bundle_targets(entry - @target_count) { visit(target) }
+    }
+  }
 }
 
 pub fn Side.sorted_targets(self, node: Size) -> List<u32> {
+  claim is_permutation(result, @targets(node)) and result.is_sorted()
+
   var targets = List<u32>()
-  @each_run(node, run => targets.extend(run))
+  row = @rows.row(node)
+  for at, entry in row {
+    invariant targets == @expanded(row[..at])
+
+    if entry < @target_count {
+      targets.push(entry)
+    } else {
+      targets.extend(@bundle_targets(entry - @target_count))
+    }
+  }
+
   numbers.sort_u32s(edit targets)
   targets
 }
@@ -65,29 +79,139 @@ pub fn Side.sorted_targets(self, node: Size) -> List<u32> {
 // on it's one more target, with that total as its weight.
 pub fn Side.totals(self, target_weights: [u32]) -> List<Int> {
   require target_weights.size == @target_count
+  claim result.size == @node_count
+  claim every node, total in result { total == weight_of(@targets(node), target_weights) }
 
   var weights = target_weights.map(weight => Int(weight))
   for bundle in 0..@bundle_count() {
-    weights.push(@bundle_targets(bundle).sum(target => weights[target]))
+    invariant weights.size == @target_count + bundle and @weighs_entries(weights, target_weights)
+
+    weights.push(total_weight(@bundle_targets(bundle), target_weights))
   }
 
-  List.filled_by(@node_count, node => @rows.row(node).sum(entry => weights[entry]))
+  var totals = List<Int>()
+  for node in 0..@node_count {
+    invariant totals.size == node
+    invariant every done, total in totals { total == weight_of(@targets(done), target_weights) }
+
+    row = @rows.row(node)
+    var total = 0
+    for at, entry in row {
+      invariant total == weight_of(@expanded(row[..at]), target_weights)
+
+      total += weights[entry]
+    }
+
+    totals.push(total)
+  }
+
+  totals
+}
+
+fn total_weight(targets: [u32], weights: [u32]) -> Int {
+  claim result == weight_of(targets, weights)
+
+  var total = 0
+  for at, target in targets {
+    invariant total == weight_of(targets[..at], weights)
+
+    total += weights[target]
+  }
+
+  total
 }
 
 // Returns, for each target, whether any of the nodes is linked to it. A bundle is read just once,
 // however many of the nodes are in it.
 pub fn Side.reached(self, nodes: [Size]) -> List<Bool> {
-  var is_reached = List.filled(@target_count + @bundle_count(), false)
-  for node in nodes {
-    for entry in @rows.row(node) {
-      if entry >= @target_count and not is_reached[entry] {
-        for target in @bundle_targets(entry - @target_count) { is_reached[target] = true }
-      }
+  claim result.size == @target_count
+  claim every target in 0..@target_count { result[target] == @reaches(nodes, target) }
 
-      is_reached[entry] = true
+  var is_reached = List.filled(@target_count, false)
+  var is_read = List.filled(@bundle_count(), false)
+  for at, node in nodes {
+    invariant is_reached.size == @target_count and @has_marked(is_read, is_reached)
+    invariant every target in 0..@target_count {
+      is_reached[target] == @reaches(nodes[..at], target)
     }
+
+    @mark_entries(@rows.row(node), edit is_read, edit is_reached)
   }
 
-  is_reached.truncate(@target_count)
   is_reached
+}
+
+fn Side.mark_entries(self, entries: [u32], edit is_read: [Bool], edit is_reached: [Bool]) {
+  proved require @has_marked(is_read, is_reached)
+  claim @has_marked(is_read, is_reached)
+  claim has_added(old is_reached, is_reached, @expanded(entries))
+
+  for at, entry in entries {
+    invariant @has_marked(is_read, is_reached)
+    invariant has_added(old is_reached, is_reached, @expanded(entries[..at]))
+
+    if entry < @target_count {
+      is_reached[entry] = true
+    } else if not is_read[entry - @target_count] {
+      mark(@bundle_targets(entry - @target_count), edit is_reached)
+      is_read[entry - @target_count] = true
+    }
+  }
+}
+
+fn mark(targets: [u32], edit is_reached: [Bool]) {
+  claim has_added(old is_reached, is_reached, targets)
+
+  for at, target in targets {
+    invariant has_added(old is_reached, is_reached, targets[..at])
+
+    is_reached[target] = true
+  }
+}
+
+// What the rows mean: a node's targets, with each of its bundles written out in full.
+pub spec fn Side.targets(self, node: Int) -> [u32] { @expanded(@rows.row_or_empty(node)) }
+
+spec fn Side.expanded(self, entries: [u32]) -> [u32] { entries.flat_map(entry => @meaning(entry)) }
+
+spec fn Side.meaning(self, entry: u32) -> [u32] {
+  if entry < @target_count {
+    [entry]
+  } else {
+    @rows.row_or_empty(@node_count + entry - @target_count)
+  }
+}
+
+pub spec fn weight_of(targets: [u32], weights: [u32]) -> Int {
+  targets.sum(target => Int(weights.get(target) else 0))
+}
+
+spec fn Side.weighs_entries(self, weights: [Int], target_weights: [u32]) -> Bool {
+  every entry: u32 {
+    if entry < weights.size { weights[entry] == weight_of(@meaning(entry), target_weights) }
+  }
+}
+
+pub spec fn Side.reaches(self, nodes: [Size], target: Int) -> Bool {
+  any node in nodes { includes(@targets(node), target) }
+}
+
+pub spec fn includes(targets: [u32], target: Int) -> Bool {
+  any each in targets { each == target }
+}
+
+// The marks are those from before, and these targets.
+spec fn has_added(before: [Bool], after: [Bool], targets: [u32]) -> Bool {
+  after.size == before.size and every target in 0..after.size {
+    after[target] == (before[target] or includes(targets, target))
+  }
+}
+
+// A bundle that has been read has nothing more to add.
+spec fn Side.has_marked(self, is_read: [Bool], is_reached: [Bool]) -> Bool {
+  every bundle in 0..is_read.size {
+    every target in @rows.row_or_empty(@node_count + bundle) {
+      if is_read[bundle] and target < is_reached.size { is_reached[target] }
+    }
+  }
 }
