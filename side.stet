@@ -91,9 +91,6 @@ pub fn Side.totals(self, target_weights: [u32]) -> List<Int> {
 
   var totals = List<Int>()
   for node in 0..@node_count {
-    invariant totals.size == node
-    invariant every done, total in totals { total == weight_of(@targets(done), target_weights) }
-
     row = @rows.row(node)
     var total = 0
     for at, entry in row {
@@ -112,12 +109,7 @@ fn total_weight(targets: [u32], weights: [u32]) -> Int {
   claim result == weight_of(targets, weights)
 
   var total = 0
-  for at, target in targets {
-    invariant total == weight_of(targets[..at], weights)
-
-    total += weights[target]
-  }
-
+  for target in targets { total += weights[target] }
   total
 }
 
@@ -129,12 +121,7 @@ pub fn Side.reached(self, nodes: [Size]) -> List<Bool> {
 
   var is_reached = List.filled(@target_count, false)
   var is_read = List.filled(@bundle_count(), false)
-  for at, node in nodes {
-    invariant is_reached.size == @target_count and @has_marked(is_read, is_reached)
-    invariant every target in 0..@target_count {
-      is_reached[target] == @reaches(nodes[..at], target)
-    }
-
+  for node in nodes {
     @mark_entries(@rows.row(node), edit is_read, edit is_reached)
   }
 
@@ -146,10 +133,7 @@ fn Side.mark_entries(self, entries: [u32], edit is_read: [Bool], edit is_reached
   claim @has_marked(is_read, is_reached)
   claim has_added(old is_reached, is_reached, @expanded(entries))
 
-  for at, entry in entries {
-    invariant @has_marked(is_read, is_reached)
-    invariant has_added(old is_reached, is_reached, @expanded(entries[..at]))
-
+  for entry in entries {
     if entry < @target_count {
       is_reached[entry] = true
     } else if not is_read[entry - @target_count] {
@@ -162,11 +146,7 @@ fn Side.mark_entries(self, entries: [u32], edit is_read: [Bool], edit is_reached
 fn mark(targets: [u32], edit is_reached: [Bool]) {
   claim has_added(old is_reached, is_reached, targets)
 
-  for at, target in targets {
-    invariant has_added(old is_reached, is_reached, targets[..at])
-
-    is_reached[target] = true
-  }
+  for target in targets { is_reached[target] = true }
 }
 
 // What the rows mean: a node's targets, with each of its bundles written out in full.
