@@ -1,0 +1,65 @@
+// Compresses films of a real size and of awkward shapes, and compares every answer with plain
+// lists.
+
+import random
+import shotgraph { Asset, Graph, Link, Shot }
+
+import ../bench/film { Film }
+import ../bench/plain { Plain }
+
+data Mismatch { film_name: Text, answer: Text }
+
+fn main() {
+  // The last number is how many times smaller the film has to get.
+  check_film("a feature with exact kits", film.generate(10, 0.0), 22)
+  check_film("a feature", film.generate(10, 0.02), 7)
+  check_film("a series", film.generate(50, 0.02), 7)
+  check_film("sparse noise", film.noise(200_000, 200_000, 1_000_000), 1)
+  check_film("dense noise", film.noise(1_000, 1_000, 1_000_000), 1)
+  check_film("one block", shaped(1_000, 1_000, (_, _) => true), 200)
+  check_film("a staircase", shaped(1_000, 1_000, (shot, asset) => asset <= shot), 20)
+  check_film("a band", shaped(2_000, 2_000, (shot, asset) => (shot - asset).abs() < 100), 10)
+  check_film("two shots", shaped(2, 200_000, (_, _) => true), 1)
+  check_film("two assets", shaped(200_000, 2, (_, _) => true), 1)
+}
+
+fn shaped(shot_count: Size, asset_count: Size, is_linked: fn(Int, Int) -> Bool) -> Film {
+  var links = List<Link>()
+  for shot in 0..shot_count {
+    for asset in 0..asset_count {
+      if is_linked(shot, asset) { links.push(Link { shot: Shot(shot), asset: Asset(asset) }) }
+    }
+  }
+
+  Film { frames: List.filled_by(shot_count, shot => u32(1 + shot % 240)), asset_count, links }
+}
+
+fn check_film(film_name: Str, input: Film, least_ratio: Int) {
+  graph = shotgraph.compress(input.frames, input.asset_count, input.links)
+  if wrong_answer(graph, Plain(input)) is some(answer) { fail Mismatch { film_name, answer } }
+  if graph.byte_size() * least_ratio > graph.plain_byte_size() {
+    fail Mismatch { film_name, answer: "{graph.byte_size()} of {graph.plain_byte_size()} bytes" }
+  }
+}
+
+fn wrong_answer(graph: Graph, expected: Plain) -> Text? {
+  for shot, assets in expected.by_shot {
+    if graph.assets_of(Shot(shot)) != assets { return "the assets of shot {shot}" }
+  }
+
+  for asset, shots in expected.by_asset {
+    if graph.shots_of(Asset(asset)) != shots { return "the shots of asset {asset}" }
+  }
+
+  if graph.costs() != expected.costs() { return "the costs" }
+
+  var rng = random.new(1)
+  for size in 0..50 {
+    changed = List.filled_by(size, _ => Asset(rng.below(expected.by_asset.size)))
+    if graph.combined_cost(changed) != expected.combined_cost(changed) {
+      return "the cost of {changed}"
+    }
+  }
+
+  none
+}
