@@ -15,7 +15,7 @@ import ./rows { Rows }
 import ./sketch { Hasher, Sketch }
 
 // How many lanes of two sketches have to agree, at each stage. The closest pairs go first, since a
-// loose merge leaves large scraps. A single stage makes the benchmark's films a fifth larger.
+// loose merge leaves large scraps. Starting at the last stage makes a typical film a fifth larger.
 const stages = [14, 11, 7, 3]
 
 // How many of the next bicliques in sketch order are considered as a partner.
@@ -69,27 +69,36 @@ type Candidate { sketch: Sketch, index: u32, is_taken: Bool = false }
 // One round, in which each biclique is merged with at most one other, and only if that saves space.
 fn merge_alike(cover: Cover, hasher: Hasher, least_likeness: Int) -> Cover {
   var candidates = sorted_candidates(cover.right, hasher)
-  var merged = cover.blank(), scratch = Scratch {}
+  var merged = cover.blank(), is_merged = List.filled(cover.count(), false), scratch = Scratch {}
   for at in 0..candidates.size {
     Candidate { sketch, index, is_taken } = candidates[at]
     if is_taken { continue }
 
     edit nearby = candidates[at + 1..].first_items(window)
-    if most_alike(sketch, nearby, least_likeness) is some(partner)
-        and try_merge(cover, index, nearby[partner].index, edit merged, edit scratch) {
-      nearby[partner].is_taken = true
-    } else {
-      merged.push(cover.left.row(index), cover.right.row(index))
+    edit partner = nearby[most_alike(sketch, nearby, least_likeness) else continue]
+    if try_merge(cover, index, partner.index, edit merged, edit scratch) {
+      partner.is_taken = true
+      is_merged[index] = true
+      is_merged[partner.index] = true
     }
+  }
+
+  // The rest are copied in their stored order, since sketch order would miss the cache on each.
+  for index in 0..cover.count() {
+    if not is_merged[index] { merged.push(cover.left.row(index), cover.right.row(index)) }
   }
 
   merged
 }
 
+// A set of one is left out, since a merge that shares only one node never saves anything.
 simd fn sorted_candidates(sets: Rows, hasher: Hasher) -> List<Candidate> {
   var candidates = List<Candidate>()
   for index in 0..sets.count() {
-    candidates.push(Candidate { sketch: hasher.sketch(sets.row(index)), index: u32(index) })
+    set = sets.row(index)
+    if set.size > 1 {
+      candidates.push(Candidate { sketch: hasher.sketch(set), index: u32(index) })
+    }
   }
 
   candidates.sort_by_int(candidate => candidate.sketch.sort_key())
