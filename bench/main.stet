@@ -37,6 +37,8 @@ fn report_questions(film: Film) {
   var rng = random.new(1)
   picks = List.filled_by(64, _ => rng.sample(film.links, 100))
   changes = timing.inputs(picks.map(links => links.map(link => link.asset)))
+  shared = graph.bundles().sorted_by(bundle => -bundle.shots.size * bundle.assets.size)
+  group_changes = timing.inputs(shared.first_items(64).map(bundle => bundle.assets))
   shots = timing.inputs(picks.map(links => links[0].shot))
   graphs = timing.inputs([graph])
   plains = timing.inputs([plain])
@@ -46,6 +48,12 @@ fn report_questions(film: Film) {
     bench.time("costs, plain", plains, each => each.costs())
     bench.time("combined_cost of 100", changes, changed => graph.combined_cost(changed))
     bench.time("combined_cost of 100, plain", changes, changed => plain.combined_cost(changed))
+    bench.time("combined_cost of a group", group_changes, changed => graph.combined_cost(changed))
+    bench.time(
+      "combined_cost of a group, plain",
+      group_changes,
+      changed => plain.combined_cost(changed),
+    )
     bench.time("assets_of", shots, shot => graph.assets_of(shot))
     bench.time("each_asset", shots, shot => {
       var total = 0
