@@ -13,3 +13,11 @@
 4. An asset's cost is exactly the frames of the shots that use it.
 5. A shot that's touched by several changed assets counts once in their combined cost.
 6. A shot or an asset that isn't in the film is refused, and never passed over as if it cost nothing.
+
+## Other rules
+- A bundle that would only break even isn't made. So the smallest are 3 shots by 3 assets, 2 by 4 and 4 by 2.
+- A bundle holds only shots and assets, and never another bundle.
+- The same links always give the same bundles, whatever order they come in.
+- An asset that no shot uses costs 0, and so does a change to no assets. An asset that's named twice in a change counts once.
+- A shot of 0 frames costs nothing, but is still listed among the shots to redo.
+- The limit on links counts them as they're given, repeats included.
