@@ -6,7 +6,7 @@ import shotgraph { Asset, Link, Shot }
 pub data Film { frames: List<u32>, asset_count: Size, links: List<Link> }
 
 // Something that's used as a whole, such as a character with its model, rig and textures.
-data Kit { first_asset: Int, size: Int }
+pub data Kit { first_asset: Int, size: Int }
 
 const shots_per_sequence = 200
 
@@ -38,7 +38,7 @@ pub fn generate(sequence_count: Size, dropout: F64, seed: Int = 1) -> Film {
   renumbered(edit rng, Film { frames, asset_count, links })
 }
 
-fn make_kits(
+pub fn make_kits(
   edit rng: random.Rng,
   edit asset_count: Int,
   count: Size,

@@ -6,8 +6,12 @@ import extra/timing
 
 import ./film { Film }
 import ./plain { Plain }
+import ./studio { Plan }
 
 fn main() {
+  report_compression("studio feature", studio.generate(Plan {}).film)
+  report_compression("studio feature, shuffled", studio.generate(Plan { is_shuffled: true }).film)
+  report_compression("studio series", studio.generate(Plan { sequence_count: 350 }).film)
   report_compression("feature, exact kits", film.generate(10, 0.0))
   report_compression("feature, 0.2% left out", film.generate(10, 0.002))
   report_compression("feature, 2% left out", film.generate(10, 0.02))
