@@ -50,6 +50,11 @@ pub fn Rows.push(edit self, row: [u32]) {
   @starts.push(u32(@entries.size))
 }
 
+pub fn Rows.push_mapped<T>(edit self, items: [T], entry_of: fn(T) -> u32) {
+  for item in items { @entries.push(entry_of(item)) }
+  @starts.push(u32(@entries.size))
+}
+
 // Returns, for each number below column_count, the rows that have it, in ascending order.
 pub fn Rows.transposed(self, column_count: Size) -> Rows {
   var starts = List.filled(column_count + 1, u32(0))

@@ -4,6 +4,7 @@
 pub module
 
 import ./rows { Rows }
+import ./runs { Runs }
 import ./search
 import ./side { Side }
 
@@ -39,28 +40,40 @@ pub type Graph { frames: List<u32>, pub readonly link_count: Size, by_shot: Side
 // Makes the graph of a film in which shot i is frames[i] long. The links may come in any order, and
 // one that's repeated counts once.
 pub fn compress(frames: [u32], asset_count: Size, links: [Link]) -> Graph fails Problem {
-  claim succeeds
+  tested claim succeeds
     == (max(frames.size, max(asset_count, links.size)) <= max_count
       and links.all(link => Int(link.shot) < frames.size and Int(link.asset) < asset_count))
   claim if succeeds { result.frames == frames }
 
-  check_film(frames.size, asset_count, links)
+  if max(frames.size, max(asset_count, links.size)) > max_count { fail :too_large }
+  if runs.find(links, frames.size, asset_count) is some(found) {
+    return Graph.of_runs(frames, asset_count, found)
+  }
 
-  plain = shots_by_asset(frames.size, asset_count, links)
-  (by_shot, by_asset) = side.pack(search.find_cover(plain, frames.size))
-  Graph { frames: copy frames, link_count: plain.entries.size, by_shot, by_asset }
+  check_links(frames.size, asset_count, links)
+  sorted = runs.by_shot(links, frames.size)
+  found = runs.find(sorted, frames.size, asset_count) else panic("checked and sorted just above")
+  Graph.of_runs(frames, asset_count, found)
 }
 
-fn check_film(shot_count: Size, asset_count: Size, links: [Link]) fails Problem {
-  if shot_count > max_count or asset_count > max_count or links.size > max_count { fail :too_large }
+fn check_links(shot_count: Size, asset_count: Size, links: [Link]) fails Problem {
   for link in links {
     if Int(link.shot) >= shot_count { fail :unknown_shot(link.shot) }
     if Int(link.asset) >= asset_count { fail :unknown_asset(link.asset) }
   }
 }
 
-fn shots_by_asset(shot_count: Size, asset_count: Size, links: [Link]) -> Rows {
-  by_shot = Rows.grouped(links, shot_count, link => u32(link.shot), link => u32(link.asset))
+fn Graph.of_runs(frames: [u32], asset_count: Size, runs: Runs) -> Graph {
+  plain = shots_by_asset(runs, asset_count)
+  (by_shot, by_asset) = side.pack(search.find_cover(plain, frames.size))
+  Graph { frames: copy frames, link_count: plain.entries.size, by_shot, by_asset }
+}
+
+fn shots_by_asset(runs: Runs, asset_count: Size) -> Rows {
+  var by_shot = Rows.new()
+  for shot in 0..runs.shot_count() {
+    by_shot.push_mapped(runs.links_of(shot), link => u32(link.asset))
+  }
 
   // Transposing sorts each row, which brings a repeated link next to its first.
   var by_asset = by_shot.transposed(asset_count)
