@@ -1,0 +1,33 @@
+import random
+
+import ./runs
+import ./shotgraph { Asset, Link, Shot }
+
+// Shot i is in sequences[i]. It uses that one's assets and 100 that all share, less 2% of them.
+fn bands_of(sequences: [Int], set_size: Int = 400) -> List<List<u32>> {
+  var rng = random.new(1), links = List<Link>()
+  for shot, sequence in sequences {
+    for number in 0..100 + set_size {
+      asset = if number < 100 { number } else { number + sequence * set_size }
+      if not rng.chance(0.02) { links.push(Link { shot: Shot(shot), asset: Asset(asset) }) }
+    }
+  }
+
+  bands = find(runs.find(links, sequences.size, 10_000) else panic("given shot by shot"))
+  List.filled_by(bands.count(), band => copy bands.row(band))
+}
+
+test "each sequence gets a band, however its shots are numbered" {
+  bands = bands_of(List.filled_by(60, shot => shot % 3))
+  expect bands == List.filled_by(3, first => List.filled_by(20, i => u32(first + 3 * i)))
+}
+
+test "a long sequence is split evenly" {
+  expect bands_of(List.filled(64, 0)).map(band => band.size) == [64]
+  expect bands_of(List.filled(65, 0)).map(band => band.size) == [32, 33]
+}
+
+test "a short sequence gets no band" {
+  expect bands_of(List.filled(7, 0) + List.filled(8, 1)) == [List.filled_by(8, i => u32(7 + i))]
+  expect bands_of([]).is_empty()
+}
