@@ -3,6 +3,7 @@
 
 pub module
 
+import ./bits
 import ./rows { Rows }
 import ./runs { Runs }
 import ./search
@@ -171,17 +172,12 @@ simd fn touched_frames(frames: [u32], is_touched: [Bool]) -> Int {
 // Returns the shots that use any of these assets, once each and in ascending order.
 pub fn Graph.shots_to_redo(self, changed: [Asset]) -> List<Shot> fails Problem {
   claim fails == changed.any(asset => Int(asset) >= @asset_count())
-  claim if succeeds {
+  tested claim if succeeds {
     result.map(shot => Int(shot))
       == range_list(0, @by_asset.target_count).filter(shot => @touches(changed, shot))
   }
 
-  var shots = List<Shot>()
-  for shot, is_touched in @touched_by(changed) {
-    if is_touched { shots.push(Shot(shot)) }
-  }
-
-  shots
+  bits.positions(bits.of_flags(@touched_by(changed)), shot => Shot(shot))
 }
 
 fn Graph.touched_by(self, changed: [Asset]) -> List<Bool> fails Problem {

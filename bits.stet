@@ -1,0 +1,90 @@
+// Turns masks into lists, eight bits at a time and with no branch on what the bits are. Bit i of a
+// list of words is bit i % 64 of word i / 64. Each `item_of` only changes a number's type.
+
+import masks
+
+// Eight items are always written, so a list needs this much room beyond the ones that count.
+pub const slack = 8
+
+// For each byte, the positions of its set bits, and then zeros.
+const positions_in: List<[u32; 8]> = List.filled_by(256, byte => {
+  var positions = [u32(0); 8]
+  for at, bit in List.filled_by(8, bit => bit).filter(bit => (byte >> bit) & 1 == 1) {
+    positions[at] = u32(bit)
+  }
+
+  positions
+})
+
+pub inline fn count(words: [u64]) -> Size {
+  var total = 0
+  for word in words { total += word.count_ones() }
+  total
+}
+
+// Writes those of the 64 numbers whose bits are set to the start of `out`, and returns how many.
+pub inline fn pick<T: Plain>(
+  mask: u64,
+  numbers: [u32],
+  edit out: [T],
+  item_of: fn(u32) -> T,
+) -> Size {
+  require numbers.size == 64
+
+  var size: Size = 0
+  for group in 0..8 {
+    byte = u8.wrap(mask >> (8 * group))
+    positions = positions_in[byte]
+    var row = [u32(0); 8], chosen = [u32(0); 8]
+    for k in 0..8 { row[k] = numbers[8 * group + k] }
+    for k in 0..8 { chosen[k] = row[Int(positions[k] & 7)] }
+
+    edit to = out[size..size + 8]
+    for k in 0..8 { to[k] = item_of(chosen[k]) }
+    size += byte.count_ones()
+  }
+
+  size
+}
+
+// Returns the numbers whose bits are set. There have to be 64 numbers for each word.
+pub simd fn picked<T: Plain>(words: [u64], numbers: [u32], item_of: fn(u32) -> T) -> List<T> {
+  var items = List.filled(count(words) + slack, item_of(0)), size = 0
+  for index, word in words {
+    size += pick(word, numbers.chunk(index, 64), edit items[size..], item_of)
+  }
+
+  items.truncate(size)
+  items
+}
+
+// Returns the positions of the set bits, in ascending order.
+pub simd fn positions<T: Plain>(words: [u64], item_of: fn(u32) -> T) -> List<T> {
+  var items = List.filled(count(words) + slack, item_of(0)), size = 0
+  for index, word in words {
+    if word == 0 { continue }
+    for group in 0..8 {
+      byte = u8.wrap(word >> (8 * group))
+      first = u32(64 * index + 8 * group)
+      positions = positions_in[byte]
+      edit to = items[size..size + 8]
+      for k in 0..8 { to[k] = item_of(first | positions[k]) }
+      size += byte.count_ones()
+    }
+  }
+
+  items.truncate(size)
+  items
+}
+
+// Returns words whose bits are these flags.
+pub simd fn of_flags(flags: [Bool]) -> List<u64> {
+  var words = List.filled(flags.size.ceil_div(64), u64(0))
+  for index in 0..flags.size / 64 {
+    chunk = flags.chunk(index, 64)
+    words[index] = masks.bitmask_x64(k => chunk[k])
+  }
+
+  for at in flags.size / 64 * 64..flags.size { words[at / 64] |= u64(Int(flags[at])) << (at % 64) }
+  words
+}
