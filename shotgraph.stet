@@ -4,7 +4,8 @@
 pub module
 
 import ./bits
-import ./rows { Rows }
+import ./carve
+import ./rows
 import ./runs { Runs }
 import ./search
 import ./side { Side }
@@ -65,21 +66,17 @@ fn check_links(shot_count: Size, asset_count: Size, links: [Link]) fails Problem
 }
 
 fn Graph.of_runs(frames: [u32], asset_count: Size, runs: Runs) -> Graph {
-  plain = shots_by_asset(runs, asset_count)
-  (by_shot, by_asset) = side.pack(search.find_cover(plain, frames.size))
-  Graph { frames: copy frames, link_count: plain.entries.size, by_shot, by_asset }
-}
-
-fn shots_by_asset(runs: Runs, asset_count: Size) -> Rows {
-  var by_shot = Rows.new()
-  for shot in 0..runs.shot_count() {
-    by_shot.push_mapped(runs.links_of(shot), link => u32(link.asset))
-  }
+  carvings = carve.carve(runs, asset_count)
 
   // Transposing sorts each row, which brings a repeated link next to its first.
-  var by_asset = by_shot.transposed(asset_count)
-  by_asset.dedup()
-  by_asset
+  var rest = carve.remainder(runs, carvings).transposed(asset_count)
+  rest.dedup()
+
+  var cover = search.find_cover(rest, frames.size)
+  for carving in carvings { carving.block.add_to(edit cover) }
+  (by_shot, by_asset) = side.pack(cover)
+  link_count = rest.entries.size + carvings.sum(carving => carving.link_count)
+  Graph { frames: copy frames, link_count, by_shot, by_asset }
 }
 
 pub fn Graph.shot_count(self) -> Size { @by_shot.node_count }

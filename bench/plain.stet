@@ -32,3 +32,11 @@ pub fn Plain.combined_cost(self, changed: [Asset]) -> Int {
 
   to_redo.sum(frames => Int(frames))
 }
+
+pub fn Plain.shots_to_redo(self, changed: [Asset]) -> List<Shot> {
+  var shots = List<Shot>()
+  for asset in changed { shots.extend(@by_asset[Int(asset)]) }
+  shots.sort()
+  shots.dedup()
+  shots
+}

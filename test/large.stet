@@ -6,11 +6,21 @@ import shotgraph { Asset, Graph, Link, Shot }
 
 import ../bench/film { Film }
 import ../bench/plain { Plain }
+import ../bench/studio { Plan }
 
 data Mismatch { film_name: Text, answer: Text }
 
 fn main() {
   // The last number is how many times smaller the film has to get.
+  check_film("a studio's feature", studio.generate(Plan {}).film, 9)
+  check_film("a shuffled one", studio.generate(Plan { is_shuffled: true }).film, 9)
+  check_film("long sequences", studio.generate(Plan { sequence_count: 3, mean_shots: 300 }).film, 8)
+  check_film(
+    "wide shots",
+    studio.generate(Plan { sequence_count: 3, mean_set_size: 5_000 }).film,
+    9,
+  )
+  check_film("10% left out", studio.generate(Plan { dropout: 0.1, is_shuffled: true }).film, 3)
   check_film("a feature with exact kits", film.generate(10, 0.0), 22)
   check_film("a feature", film.generate(10, 0.02), 7)
   check_film("a series", film.generate(50, 0.02), 7)
@@ -44,20 +54,33 @@ fn check_film(film_name: Str, input: Film, least_ratio: Int) {
 
 fn wrong_answer(graph: Graph, expected: Plain) -> Text? {
   for shot, assets in expected.by_shot {
-    if graph.assets_of(Shot(shot)) != assets { return "the assets of shot {shot}" }
+    var visited = List<Asset>()
+    graph.each_asset(Shot(shot), asset => visited.push(asset))
+    if graph.assets_of(Shot(shot)) != assets or visited.sorted() != assets {
+      return "the assets of shot {shot}"
+    }
   }
 
   for asset, shots in expected.by_asset {
-    if graph.shots_of(Asset(asset)) != shots { return "the shots of asset {asset}" }
+    var visited = List<Shot>()
+    graph.each_shot(Asset(asset), shot => visited.push(shot))
+    if graph.shots_of(Asset(asset)) != shots or visited.sorted() != shots {
+      return "the shots of asset {asset}"
+    }
   }
 
   if graph.costs() != expected.costs() { return "the costs" }
+  if graph.link_count != expected.by_shot.sum(assets => assets.size) { return "the link count" }
 
   var rng = random.new(1)
   for size in 0..50 {
     changed = List.filled_by(size, _ => Asset(rng.below(expected.by_asset.size)))
     if graph.combined_cost(changed) != expected.combined_cost(changed) {
       return "the cost of {changed}"
+    }
+
+    if graph.shots_to_redo(changed) != expected.shots_to_redo(changed) {
+      return "the shots to redo for {changed}"
     }
   }
 

@@ -1,0 +1,131 @@
+// Carves a block out of each band's links, if it has enough assets that nearly all its shots use.
+// That's the quick search, and in a typical film it leaves little for the general one.
+
+import parallel
+import sorted/numbers
+
+import ./bands
+import ./bits
+import ./block { Block }
+import ./rows { Rows }
+import ./runs { Runs }
+import ./shotgraph { Link }
+import ./split { max_columns }
+
+// A block, with how many links it has, and a row for each of its shots of the assets that it
+// hasn't.
+pub data Carving { block: Block, link_count: Size, leftover: Rows }
+
+pub fn carve(runs: Runs, asset_count: Size) -> List<Carving> {
+  shots = bands.find(runs)
+
+  // Each batch has to clear a table of all the assets, so it needs several times as many links.
+  link_count = shots.entries.sum(shot => runs.links_of(shot).size)
+  batch_count = min(shots.count(), (link_count / (4 * asset_count + 1)).clamp(1, 8))
+  batches = parallel.filled_by(batch_count, batch => {
+    var table = Table { users: List.filled(asset_count, u64(0)) }, carvings = List<Carving>()
+    for band in batch * shots.count() / batch_count..(batch + 1) * shots.count() / batch_count {
+      if table.carve(runs, shots.row(band)) is some(carving) { carvings.push(carving) }
+    }
+
+    carvings
+  })
+
+  var carvings = List<Carving>()
+  for batch in take batches { carvings.append(batch) }
+  carvings
+}
+
+// For each asset, a mask of the band's shots that use it. The masks are all 0 between bands.
+type Table { users: List<u64>, used: List<u32> = [] }
+
+fn Table.carve(edit self, runs: Runs, shots: [u32]) -> Carving? {
+  used_count = @fill(runs, shots)
+  numbers.sort_u32s(edit @used[..used_count])
+
+  var assets = List<u32>(), columns = List<u64>()
+  var leftover = List<(u32, u32)>(), shared_leftover = 0
+  for asset in @used[..used_count] {
+    var users = replace(edit @users[asset], 0)
+    if 4 * users.count_ones() >= 3 * shots.size {
+      assets.push(asset)
+      columns.push(users)
+      continue
+    }
+
+    if users.count_ones() > 1 { shared_leftover += users.count_ones() }
+    while users != 0 {
+      leftover.push((u32(users.trailing_zeros()), asset))
+      users &= users - 1
+    }
+  }
+
+  if not suits_a_block(columns, shots.size, shared_leftover) { return none }
+  Carving {
+    block: Block(shots, assets, split.split(columns, shots.size)),
+    link_count: bits.count(columns),
+    leftover: Rows.grouped(leftover, shots.size, link => link.0, link => link.1),
+  }
+}
+
+// A block lists its assets anew for each band, so the general search makes some films much smaller.
+// These numbers leave those to it. They only decide how much is saved, and how quickly.
+fn suits_a_block(columns: [u64], shot_count: Size, shared_leftover: Size) -> Bool {
+  // With fewer assets, too few would share the cost of each bundle's shots.
+  if not 128 <= columns.size <= max_columns { return false }
+
+  // If some of the shots share much else, the band probably cuts across better groups.
+  link_count = bits.count(columns)
+  if 12 * shared_leftover > link_count { return false }
+
+  // Without holes all over to break them up, bundles could be far longer than a band.
+  var whole_shots = u64.max_value()
+  for users in columns { whole_shots &= users }
+  holes = shot_count * columns.size - link_count
+  128 * holes >= link_count and 2 * whole_shots.count_ones() <= shot_count
+}
+
+// Sets the shots' bits, lists the assets that they use at the start of `used`, and counts those.
+fn Table.fill(edit self, runs: Runs, shots: [u32]) -> Size {
+  var used_count: Size = 0
+  for slot, shot in shots {
+    links = runs.links_of(shot)
+    @used.grow_to(used_count + links.size, 0)
+    used_count += mark(links, u64(1) << slot, edit @users, edit @used[used_count..])
+  }
+
+  used_count
+}
+
+fn mark(links: [Link], bit: u64, edit users: [u64], edit new_assets: [u32]) -> Size {
+  var count: Size = 0
+  for link in links {
+    before = users[Int(link.asset)]
+    users[Int(link.asset)] = before | bit
+    new_assets[count] = u32(link.asset)
+    count += Int(before == 0)
+  }
+
+  count
+}
+
+// Returns a row for each shot, of the assets that no block links it to. There may be repeats.
+pub fn remainder(runs: Runs, carvings: [Carving]) -> Rows {
+  var places = List<(u32, u32, u32)>()
+  for number, carving in carvings {
+    for slot, shot in carving.block.shots() { places.push((shot, u32(number), u32(slot))) }
+  }
+
+  places.sort_by_int(place => place.0)
+  var rest = Rows.new(), next = 0
+  for shot in 0..runs.shot_count() {
+    if places.get(next) is some((placed, number, slot)) and placed == shot {
+      rest.push(carvings[number].leftover.row(slot))
+      next += 1
+    } else {
+      rest.push_mapped(runs.links_of(shot), link => u32(link.asset))
+    }
+  }
+
+  rest
+}

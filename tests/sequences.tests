@@ -1,0 +1,47 @@
+// Films that are large and regular enough to have blocks, compared with the plain version.
+
+import random
+import shotgraph { Asset, Link, Shot }
+
+import ./model { Film }
+
+// Two sequences, whose shots are either in order or mixed, and one more shot that's unlike the
+// rest. Of the assets, 20 are in both sequences, 130 are in each, and the last 30 are each in a few
+// shots.
+fn two_sequences(length: Size, is_mixed: Bool, seed: Int) -> Film {
+  var rng = random.new(seed)
+  Film.where_linked(2 * length + 1, 310, (shot, asset) => {
+    if shot == 2 * length { return rng.chance(0.1) }
+    if asset >= 280 {
+      return rng.chance(0.05) or (asset < 284 and shot % length < 2)
+    }
+
+    sequence = if is_mixed { shot % 2 } else { shot / length }
+    (asset < 20 or asset % 2 == sequence) and not rng.chance(0.03)
+  })
+}
+
+test "every answer about two sequences" {
+  set_time_limit(120s)
+  _ = two_sequences(each(9, 17), each(false, true), 1).checked()
+}
+
+test "the order of their links and repeats don't change the bundles" {
+  var rng = random.new(1), film = two_sequences(12, true, each(1..=4))
+  graph = film.compressed()
+  film.links.append(rng.sample(film.links, 500))
+  rng.shuffle(edit film.links)
+  if each(false, true) { film.links.sort_by_int(link => -Int(link.shot)) }
+
+  again = film.compressed()
+  expect again.bundles() == graph.bundles() and again.link_count == graph.link_count
+}
+
+test "the first link that's beyond the film is the one that's reported" {
+  var film = two_sequences(9, false, 1)
+  film.links[700].asset = 310
+  film.links[900].shot = 19
+  expect film.compressed() fails :unknown_asset(310)
+  film.links[500].shot = 20
+  expect film.compressed() fails :unknown_shot(20)
+}
