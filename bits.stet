@@ -47,6 +47,16 @@ pub inline fn pick<T: Plain>(
   size
 }
 
+// Visits those of the 64 numbers whose bits are set. It lists them first unless there's only one,
+// since the visits are then a plain loop, which can often be vectorized.
+pub inline fn each_picked<E>(mask: u64, numbers: [u32], visit: fn(u32) fails E) fails E {
+  if mask.is_power_of_two() { return visit(numbers[mask.trailing_zeros()]) }
+
+  var chosen = [u32(0); 64]
+  size = pick(mask, numbers, edit chosen, number => number)
+  for number in chosen[..size] { visit(number) }
+}
+
 // Returns the numbers whose bits are set. There have to be 64 numbers for each word.
 pub simd fn picked<T: Plain>(words: [u64], numbers: [u32], item_of: fn(u32) -> T) -> List<T> {
   var items = List.filled(count(words) + slack, item_of(0)), size = 0
@@ -87,4 +97,11 @@ pub simd fn of_flags(flags: [Bool]) -> List<u64> {
 
   for at in flags.size / 64 * 64..flags.size { words[at / 64] |= u64(Int(flags[at])) << (at % 64) }
   words
+}
+
+// What `picked` means.
+pub spec fn chosen(words: [u64], numbers: [u32]) -> [u32] {
+  range_list(0, numbers.size)
+    .filter(at => has_bit(words.get(at / 64) else 0, at % 64))
+    .map(at => numbers.get(at) else 0)
 }

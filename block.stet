@@ -1,28 +1,38 @@
 // A block is a band of shots and the assets that nearly all of them use. Its bundles are stored as
 // masks, with a bit for each of those shots and assets.
 
+import masks
+
 import ./bits
-import ./cover { Cover }
 import ./rows { Rows }
 import ./split { Split }
 
-// A shot's slot is its place in `shots`, and an asset's column is its place in `assets`. Both lists
-// are ascending, and are padded with zeros to 64 numbers for each word of a mask.
+pub type Slot = Int where 0 <= it < 64
+
+// A shot's slot is its place in `slots`, and an asset's column is its place in `assets`. Both are
+// ascending, and are padded with zeros to 64 numbers for each word of a mask.
 //
 // Bundle b links the slots in shot_masks[b] to the columns in row b of asset_masks. The other links
 // are loose, and `loose` has a row of columns for each slot.
 pub type Block {
-  shots: List<u32>,
-  assets: List<u32>,
-  shot_masks: List<u64>,
+  pub readonly slots: [u32; 64],
+  pub readonly assets: List<u32>,
+  pub readonly shot_masks: List<u64>,
   asset_masks: List<u64>,
   loose: Rows,
 }
 
+// A shot's mask of columns is put together this many words at a time, so that it stays in
+// registers.
+const stride = 8
+
 pub fn Block.new(shots: [u32], assets: [u32], split: Split) -> Block {
   shot_masks = split.shot_masks[shots.size..]
   width = assets.size.ceil_div(64)
-  var asset_masks = List.filled(shot_masks.size * width, u64(0)), loose = List<(u32, u32)>()
+
+  // A stride may run past the end of the last row.
+  var asset_masks = List.filled(shot_masks.size * width + stride, u64(0))
+  var loose = List<(u32, u32)>()
   for member in split.members {
     (column, piece) = (Int(member.column), Int(member.piece))
     if piece < shots.size {
@@ -32,22 +42,19 @@ pub fn Block.new(shots: [u32], assets: [u32], split: Split) -> Block {
     }
   }
 
+  var slots = [u32(0); 64], padded = List.filled(64 * width, u32(0))
+  slots[..shots.size].copy_from(shots)
+  padded[..assets.size].copy_from(assets)
   Block {
-    shots: padded(shots, 64),
-    assets: padded(assets, 64 * width),
+    slots,
+    assets: padded,
     shot_masks,
     asset_masks,
     loose: Rows.grouped(loose, shots.size, link => link.0, link => link.1),
   }
 }
 
-fn padded(numbers: [u32], size: Size) -> List<u32> {
-  var list = List.filled(size, u32(0))
-  list[..numbers.size].copy_from(numbers)
-  list
-}
-
-pub fn Block.shots(self) -> [u32] { @shots[..@loose.count()] }
+pub fn Block.shots(self) -> [u32] { @slots[..@loose.count()] }
 
 pub fn Block.bundle_count(self) -> Size { @shot_masks.size }
 
@@ -55,19 +62,72 @@ pub fn Block.bundle_count(self) -> Size { @shot_masks.size }
 inline fn Block.width(self) -> Size { @assets.size / 64 }
 
 pub fn Block.bundle_shots<T: Plain>(self, bundle: Int, item_of: fn(u32) -> T) -> List<T> {
-  bits.picked(@shot_masks.chunk(bundle, 1), @shots, item_of)
+  bits.picked(@shot_masks.chunk(bundle, 1), @slots, item_of)
 }
 
 pub fn Block.bundle_assets<T: Plain>(self, bundle: Int, item_of: fn(u32) -> T) -> List<T> {
   bits.picked(@asset_masks.chunk(bundle, @width()), @assets, item_of)
 }
 
-pub fn Block.add_to(self, edit cover: Cover) {
-  for bundle in 0..@bundle_count() {
-    cover.push(@bundle_shots(bundle, shot => shot), @bundle_assets(bundle, asset => asset))
-  }
+// Returns a shot's assets in ascending order, in a list that has room for `spare` more.
+pub simd fn Block.assets_of<T: Plain>(
+  self,
+  slot: Slot,
+  spare: Size,
+  item_of: fn(u32) -> T,
+) -> List<T> {
+  var assets = List.filled(@assets.size + spare, item_of(0)), size = 0
+  @each_word(slot, (word, numbers) => {
+    size += bits.pick(word, numbers, edit assets[size..], item_of)
+  })
 
-  for slot, shot in @shots() {
-    cover.push([shot], @loose.row(slot).map(column => @assets[column]))
+  assets.truncate(size)
+  assets
+}
+
+pub simd fn Block.each_asset<E>(self, slot: Slot, visit: fn(u32) fails E) fails E {
+  @each_word(slot, (word, numbers) => bits.each_picked(word, numbers, visit))
+}
+
+// Visits each word of a shot's mask of columns, with the 64 assets that its bits stand for.
+inline fn Block.each_word<E>(self, slot: Slot, visit: fn(u64, [u32]) fails E) fails E {
+  width = @width()
+  for first in 0..width by stride {
+    var words = [u64(0); stride]
+    @each_bundle(slot, bundle => {
+      row = @asset_masks[bundle * width + first..][..stride]
+      for k in 0..stride { words[k] |= row[k] }
+    })
+
+    for column in @loose.row(slot) {
+      if 0 <= Int(column) / 64 - first < stride {
+        words[column / 64 - first] |= u64(1) << (column % 64)
+      }
+    }
+
+    for k in 0..min(stride, width - first) { visit(words[k], @assets.chunk(first + k, 64)) }
   }
+}
+
+inline fn Block.each_bundle(self, slot: Slot, visit: fn(Int)) {
+  for first in 0..@shot_masks.size by 64 {
+    var found = u64(0)
+    for k, shots in @shot_masks[first..].first_items(64) { found |= ((shots >> slot) & 1) << k }
+    while found != 0 {
+      visit(first + masks.first_set_bit(found))
+      found = masks.clear_first_set_bit(found)
+    }
+  }
+}
+
+// What the masks mean: a shot's assets, with each of its bundles written out in full.
+pub spec fn Block.targets(self, slot: Int) -> [u32] {
+  width = @assets.size / 64
+  bundled = range_list(0, @shot_masks.size)
+    .filter(bundle => has_bit(@shot_masks.get(bundle) else 0, slot))
+    .flat_map(bundle => {
+      bits.chosen(@asset_masks.slice(bundle * width, (bundle + 1) * width) else [], @assets)
+    })
+
+  bundled + @loose.row_or_empty(slot).map(column => @assets.get(column) else 0)
 }

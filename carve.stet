@@ -10,11 +10,11 @@ import ./block { Block }
 import ./rows { Rows }
 import ./runs { Runs }
 import ./shotgraph { Link }
-import ./split { max_columns }
+import ./split { Member, max_columns }
 
-// A block, with how many links it has, and a row for each of its shots of the assets that it
-// hasn't.
-pub data Carving { block: Block, link_count: Size, leftover: Rows }
+// A block, and what's needed of it only until the graph is made. `leftover` has a row for each of
+// its shots, of the assets that the block doesn't link it to.
+pub data Carving { block: Block, members: List<Member>, link_count: Size, leftover: Rows }
 
 pub fn carve(runs: Runs, asset_count: Size) -> List<Carving> {
   shots = bands.find(runs)
@@ -61,8 +61,10 @@ fn Table.carve(edit self, runs: Runs, shots: [u32]) -> Carving? {
   }
 
   if not suits_a_block(columns, shots.size, shared_leftover) { return none }
+  pieces = split.split(columns, shots.size)
   Carving {
-    block: Block(shots, assets, split.split(columns, shots.size)),
+    block: Block(shots, assets, pieces),
+    members: pieces.members,
     link_count: bits.count(columns),
     leftover: Rows.grouped(leftover, shots.size, link => link.0, link => link.1),
   }

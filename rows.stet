@@ -27,6 +27,26 @@ pub fn Rows.grouped<T>(
   Rows { starts, entries }
 }
 
+// As `grouped`, for rows and entries that aren't in a list. `each` is called twice, and has to add
+// the same ones both times.
+pub inline fn Rows.gathered(row_count: Size, each: fn(fn(u32, u32))) -> Rows {
+  // Each row is counted two places on. Filling it forward from one place on then leaves its end
+  // there.
+  var starts = List.filled(row_count + 2, u32(0))
+  each((row, _) => { starts[Int(row) + 2] += 1 })
+  accumulate(edit starts)
+
+  var entries = List.filled(starts[row_count + 1], u32(0))
+  each((row, entry) => {
+    edit end = starts[Int(row) + 1]
+    entries[end] = entry
+    end += 1
+  })
+
+  starts.pop()
+  Rows { starts, entries }
+}
+
 pub fn Rows.count(self) -> Size { @starts.size - 1 }
 
 pub inline fn Rows.row(self, index: Int) -> [u32] {

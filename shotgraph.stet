@@ -4,7 +4,9 @@
 pub module
 
 import ./bits
+import ./blocks { Blocks }
 import ./carve
+import ./order
 import ./rows
 import ./runs { Runs }
 import ./search
@@ -36,8 +38,15 @@ Problem is Shown {
   }
 }
 
-// A film's links, compressed. It never changes once it's made.
-pub type Graph { frames: List<u32>, pub readonly link_count: Size, by_shot: Side, by_asset: Side }
+// A film's links, compressed. It never changes once it's made. In each direction, a link is either
+// in the blocks or in the side.
+pub type Graph {
+  frames: List<u32>,
+  pub readonly link_count: Size,
+  blocks: Blocks,
+  by_shot: Side,
+  by_asset: Side,
+}
 
 // Makes the graph of a film in which shot i is frames[i] long. The links may come in any order, and
 // one that's repeated counts once.
@@ -72,87 +81,136 @@ fn Graph.of_runs(frames: [u32], asset_count: Size, runs: Runs) -> Graph {
   var rest = carve.remainder(runs, carvings).transposed(asset_count)
   rest.dedup()
 
-  var cover = search.find_cover(rest, frames.size)
-  for carving in carvings { carving.block.add_to(edit cover) }
-  (by_shot, by_asset) = side.pack(cover)
   link_count = rest.entries.size + carvings.sum(carving => carving.link_count)
-  Graph { frames: copy frames, link_count, by_shot, by_asset }
+  by_shot = side.pack(search.find_cover(rest, frames.size))
+  blocks = Blocks(carvings, frames, by_shot)
+  by_asset = by_shot.reversed(shot => blocks.has_shot(shot))
+  Graph { frames: copy frames, link_count, blocks, by_shot, by_asset }
 }
 
 pub fn Graph.shot_count(self) -> Size { @by_shot.node_count }
 
-pub fn Graph.asset_count(self) -> Size { @by_asset.node_count }
+pub fn Graph.asset_count(self) -> Size { @by_shot.target_count }
 
-pub fn Graph.bundle_count(self) -> Size { @by_shot.bundle_count() }
+pub fn Graph.bundle_count(self) -> Size { @blocks.bundle_count + @by_shot.bundle_count() }
 
-// The bytes that the packed lists take, in both directions.
-pub fn Graph.byte_size(self) -> Int { @by_shot.byte_size() + @by_asset.byte_size() }
+// The bytes that the adjacency lists take in both directions, at four for each number in them. A
+// bundle that's stored as masks counts as the numbers that those stand for.
+pub fn Graph.byte_size(self) -> Int { @bytes_with(@blocks.words + @by_shot.words()) }
 
 // The bytes that the same lists would take with no bundles.
-pub fn Graph.plain_byte_size(self) -> Int {
-  rows.byte_size(@shot_count(), @link_count) + rows.byte_size(@asset_count(), @link_count)
+pub fn Graph.plain_byte_size(self) -> Int { @bytes_with(@link_count) }
+
+fn Graph.bytes_with(self, words: Size) -> Int {
+  rows.byte_size(@shot_count(), words) + rows.byte_size(@asset_count(), words)
 }
 
 // Returns a copy of each bundle, to show what the shots share.
 pub fn Graph.bundles(self) -> List<Bundle> {
-  List.filled_by(@bundle_count(), bundle => Bundle {
-    shots: @by_asset.bundle_targets(bundle).map(shot => Shot(shot)),
-    assets: @by_shot.bundle_targets(bundle).map(asset => Asset(asset)),
-  })
+  var bundles = List<Bundle>()
+  bundles.reserve_exact(@bundle_count())
+  for block in @blocks.all {
+    for bundle in 0..block.bundle_count() {
+      bundles.push(Bundle {
+        shots: block.bundle_shots(bundle, shot => Shot(shot)),
+        assets: block.bundle_assets(bundle, asset => Asset(asset)),
+      })
+    }
+  }
+
+  for bundle in 0..@by_shot.bundle_count() {
+    bundles.push(Bundle {
+      shots: @by_asset.bundle_targets(bundle).map(shot => Shot(shot)),
+      assets: @by_shot.bundle_targets(bundle).map(asset => Asset(asset)),
+    })
+  }
+
+  bundles
 }
 
 // Returns a shot's assets, in ascending order.
 pub fn Graph.assets_of(self, shot: Shot) -> List<Asset> fails Problem {
-  claim fails == (Int(shot) >= @shot_count())
-  claim if succeeds { result.is_sorted() }
-  claim if succeeds {
-    is_permutation(result.map(asset => u32(asset)), @by_shot.targets(Int(shot)))
+  tested claim fails == (Int(shot) >= @shot_count())
+  tested claim if succeeds { result.is_sorted() }
+  tested claim if succeeds {
+    is_permutation(result.map(asset => u32(asset)), @assets(Int(shot)))
   }
 
-  @by_shot.sorted_targets(@shot_index(shot)).map(asset => Asset(asset))
+  node = @shot_index(shot)
+  (block, slot) =
+    @blocks.place_of(node) else return @by_shot.sorted_targets(node).map(asset => Asset(asset))
+
+  others = if @by_shot.has_bundles(node) {
+    @by_shot.sorted_targets(node)[..]
+  } else {
+    @by_shot.loose_targets(node)
+  }
+
+  var assets = @blocks.all[block].assets_of(slot, others.size, asset => Asset(asset))
+  order.merge_into(edit assets, others, asset => Asset(asset))
+  assets
 }
 
 // Returns the shots that use an asset, in ascending order.
 pub fn Graph.shots_of(self, asset: Asset) -> List<Shot> fails Problem {
-  claim fails == (Int(asset) >= @asset_count())
-  claim if succeeds { result.is_sorted() }
-  claim if succeeds {
-    is_permutation(result.map(shot => u32(shot)), @by_asset.targets(Int(asset)))
+  tested claim fails == (Int(asset) >= @asset_count())
+  tested claim if succeeds { result.is_sorted() }
+  tested claim if succeeds {
+    is_permutation(result.map(shot => u32(shot)), @shots(Int(asset)))
   }
 
-  @by_asset.sorted_targets(@asset_index(asset)).map(shot => Shot(shot))
+  node = @asset_index(asset)
+  var shots = @blocks.shots_of(node)
+  if @by_asset.has_links(node) {
+    order.merge_into(edit shots, @by_asset.sorted_targets(node), shot => Shot(shot))
+  }
+
+  shots
 }
 
 // Visits each of a shot's assets once, in no particular order, and allocates nothing. It stops at
 // the first visit that fails.
 pub fn Graph.each_asset<E>(self, shot: Shot, visit: fn(Asset) fails E) fails Problem | E {
-  @by_shot.each_target(@shot_index(shot), asset => visit(Asset(asset)))
+  node = @shot_index(shot)
+  if @blocks.place_of(node) is some((block, slot)) {
+    @blocks.all[block].each_asset(slot, asset => visit(Asset(asset)))
+  }
+
+  @by_shot.each_target(node, asset => visit(Asset(asset)))
 }
 
 // Visits each shot that uses an asset, as each_asset does for a shot.
 pub fn Graph.each_shot<E>(self, asset: Asset, visit: fn(Shot) fails E) fails Problem | E {
-  @by_asset.each_target(@asset_index(asset), shot => visit(Shot(shot)))
+  node = @asset_index(asset)
+  @blocks.each_shot(node, shot => visit(Shot(shot)))
+  if @by_asset.has_links(node) { @by_asset.each_target(node, shot => visit(Shot(shot))) }
 }
 
 // Returns every asset's cost, which is the frames to redo if it alone changes. Item i is asset i's.
 // Don't add these up, since assets share shots. That's what combined_cost is for.
 pub fn Graph.costs(self) -> List<Int> {
-  claim result.size == @asset_count()
-  claim every asset, cost in result { cost == side.weight_of(@by_asset.targets(asset), @frames) }
+  tested claim result.size == @asset_count()
+  tested claim every asset, cost in result { cost == side.weight_of(@shots(asset), @frames) }
 
-  @by_asset.totals(@frames)
+  var costs = @by_asset.totals(@frames)
+  costs.grow_to(@asset_count(), 0)
+  @blocks.add_costs(edit costs)
+  costs
 }
 
 // Returns the frames to redo if all of these assets change. A shot counts once, however many of
 // them it uses.
 pub fn Graph.combined_cost(self, changed: [Asset]) -> Int fails Problem {
-  claim fails == changed.any(asset => Int(asset) >= @asset_count())
-  claim if succeeds {
+  tested claim fails == changed.any(asset => Int(asset) >= @asset_count())
+  tested claim if succeeds {
     result == range_list(0, @frames.size)
       .sum(shot => if @touches(changed, shot) { @frames[shot] } else { 0 })
   }
 
-  touched_frames(@frames, @touched_by(changed))
+  @check_assets(changed)
+  slots = @blocks.reached(changed)
+  if @is_within_blocks(changed) { return @blocks.frames_of(slots) }
+  touched_frames(@frames, @touched_by(changed, slots))
 }
 
 simd fn touched_frames(frames: [u32], is_touched: [Bool]) -> Int {
@@ -168,23 +226,33 @@ simd fn touched_frames(frames: [u32], is_touched: [Bool]) -> Int {
 
 // Returns the shots that use any of these assets, once each and in ascending order.
 pub fn Graph.shots_to_redo(self, changed: [Asset]) -> List<Shot> fails Problem {
-  claim fails == changed.any(asset => Int(asset) >= @asset_count())
+  tested claim fails == changed.any(asset => Int(asset) >= @asset_count())
   tested claim if succeeds {
     result.map(shot => Int(shot))
       == range_list(0, @by_asset.target_count).filter(shot => @touches(changed, shot))
   }
 
-  bits.positions(bits.of_flags(@touched_by(changed)), shot => Shot(shot))
+  @check_assets(changed)
+  slots = @blocks.reached(changed)
+  if @is_within_blocks(changed) { return @blocks.shots_in(slots) }
+  bits.positions(bits.of_flags(@touched_by(changed, slots)), shot => Shot(shot))
 }
 
-fn Graph.touched_by(self, changed: [Asset]) -> List<Bool> fails Problem {
-  claim fails == changed.any(asset => Int(asset) >= @asset_count())
-  claim if succeeds { result.size == @by_asset.target_count }
-  claim if succeeds {
-    every shot, is_touched in result { is_touched == @touches(changed, shot) }
-  }
+fn Graph.is_within_blocks(self, changed: [Asset]) -> Bool {
+  @by_asset.node_count == 0 or not changed.any(asset => @by_asset.has_links(Int(asset)))
+}
 
-  @by_asset.reached(changed.map(asset => @asset_index(asset)))
+// Returns whether each shot is in these slots, or the side links it to a changed asset.
+fn Graph.touched_by(self, changed: [Asset], slots: [u64]) -> List<Bool> {
+  var is_touched = @by_asset.reached(changed.map(asset => Size(Int(asset))))
+  @blocks.mark(slots, edit is_touched)
+  is_touched
+}
+
+fn Graph.check_assets(self, changed: [Asset]) fails Problem {
+  if changed.first_where(asset => Int(asset) >= @asset_count()) is some(asset) {
+    fail :unknown_asset(asset)
+  }
 }
 
 fn Graph.shot_index(self, shot: Shot) -> Size fails Problem {
@@ -197,7 +265,14 @@ fn Graph.asset_index(self, asset: Asset) -> Size fails Problem {
   Int(asset)
 }
 
+// What the graph holds for a shot, and for an asset, with each bundle written out in full.
+spec fn Graph.assets(self, shot: Int) -> [u32] { @blocks.assets(shot) + @by_shot.targets(shot) }
+
+spec fn Graph.shots(self, asset: Int) -> [u32] {
+  @blocks.shots(asset) + if asset < @by_asset.node_count { @by_asset.targets(asset) } else { [] }
+}
+
 // Whether the shot uses any of the changed assets.
 spec fn Graph.touches(self, changed: [Asset], shot: Int) -> Bool {
-  any asset in changed { side.includes(@by_asset.targets(Int(asset)), shot) }
+  any asset in changed { side.includes(@shots(Int(asset)), shot) }
 }

@@ -17,8 +17,8 @@ import ./rows { Rows }
 // Each direction's rows are just the other's, transposed.
 pub type Side { pub readonly node_count: Size, pub readonly target_count: Size, rows: Rows }
 
-// Packs a cover's links, from its left to its right and then from its right to its left.
-pub fn pack(cover: Cover) -> (Side, Side) {
+// Packs a cover's links, from its left to its right.
+pub fn pack(cover: Cover) -> Side {
   var (bundles, entries) = cover.bundles_and_loose_links()
   for bundle in 0..bundles.count() {
     for node in bundles.left.row(bundle) { entries.push((node, u32(cover.right_count + bundle))) }
@@ -27,22 +27,47 @@ pub fn pack(cover: Cover) -> (Side, Side) {
     }
   }
 
-  // Each transpose sorts the rows that it makes.
-  row_count = cover.left_count + bundles.count()
-  column_count = cover.right_count + bundles.count()
-  backward =
-    Rows.grouped(entries, row_count, entry => entry.0, entry => entry.1).transposed(column_count)
-  forward = backward.transposed(row_count)
+  // Transposing sorts the rows that it makes.
+  rows = Rows
+    .grouped(entries, cover.right_count + bundles.count(), entry => entry.1, entry => entry.0)
+    .transposed(cover.left_count + bundles.count())
+  Side { node_count: cover.left_count, target_count: cover.right_count, rows }
+}
 
-  (
-    Side { node_count: cover.left_count, target_count: cover.right_count, rows: forward },
-    Side { node_count: cover.right_count, target_count: cover.left_count, rows: backward },
-  )
+// Returns the other direction, without the loose links of the nodes that are left out. If that
+// leaves no links, it has no nodes either, so that it takes no memory.
+pub fn Side.reversed(self, is_left_out: fn(Int) -> Bool) -> Side {
+  var kept = Rows.new()
+  for node in 0..@rows.count() {
+    skipped = if node < @node_count and is_left_out(node) { @loose_targets(node).size } else { 0 }
+    kept.push(@rows.row(node)[skipped..])
+  }
+
+  node_count = if kept.entries.is_empty() { 0 } else { @target_count }
+  Side {
+    node_count,
+    target_count: @node_count,
+    rows: kept.transposed(node_count + @bundle_count()),
+  }
+}
+
+pub inline fn Side.has_links(self, node: Size) -> Bool {
+  node < @node_count and not @rows.row(node).is_empty()
+}
+
+pub inline fn Side.has_bundles(self, node: Size) -> Bool {
+  @rows.row(node).last() is some(entry) and entry >= @target_count
+}
+
+pub fn Side.loose_targets(self, node: Size) -> [u32] {
+  row = @rows.row(node)
+  if @has_bundles(node) { row[..row.partition_point(entry => entry < @target_count)] } else { row }
 }
 
 pub fn Side.bundle_count(self) -> Size { @rows.count() - @node_count }
 
-pub fn Side.byte_size(self) -> Int { @rows.byte_size() }
+// The words in the rows, and one for the start of each bundle's.
+pub fn Side.words(self) -> Size { @rows.entries.size + @bundle_count() }
 
 pub inline fn Side.bundle_targets(self, bundle: Int) -> [u32] { @rows.row(@node_count + bundle) }
 

@@ -1,0 +1,221 @@
+// All of a film's blocks, and the packed lists that lead into them from each shot and asset.
+
+import masks
+import sorted/numbers
+
+import ./bits
+import ./block { Block, Slot }
+import ./carve { Carving }
+import ./rows { Rows }
+import ./shotgraph { Asset, Shot }
+import ./side { Side }
+
+// An asset's row lists its pieces. A piece is a mask of one block's slots, and is either a bundle
+// or a single shot. Every loose link to a shot in a block is listed here, even if the block doesn't
+// have that asset, so that a question about assets can usually be answered from the masks alone.
+//
+// In a film with no blocks, `places` and `by_asset` are empty.
+pub type Blocks {
+  pub readonly all: List<Block> = [],
+  pub readonly bundle_count: Size = 0,
+  // The words that the blocks' own links would take in each direction, as lists of numbers.
+  pub readonly words: Size = 0,
+  // For each shot, 64 times its block plus its slot.
+  places: List<u32> = [],
+  // For each block, the frames of the shot in each slot.
+  frames: List<[u32; 64]> = [],
+  piece_blocks: List<u32> = [],
+  piece_masks: List<u64> = [],
+  by_asset: Rows = Rows.new(),
+}
+
+const nowhere: u32 = 0xffff_ffff
+
+// `rest` has the links that the blocks don't, from shots to assets.
+pub fn Blocks.new(take carvings: List<Carving>, frames: [u32], rest: Side) -> Blocks {
+  if carvings.is_empty() { return Blocks {} }
+
+  var blocks = Blocks { places: List.filled(frames.size, nowhere) }
+  blocks.by_asset = Rows.gathered(rest.target_count, add => {
+    var first_piece = 0
+    for carving in carvings {
+      for member in carving.members {
+        add(carving.block.assets[member.column], u32(first_piece + member.piece))
+      }
+
+      for slot, shot in carving.block.shots() {
+        for asset in rest.loose_targets(shot) { add(asset, u32(first_piece + slot)) }
+      }
+
+      first_piece += carving.block.shots().size + carving.block.bundle_count()
+    }
+  })
+
+  for carving in take carvings { blocks.push(carving, frames) }
+  blocks
+}
+
+fn Blocks.push(edit self, take carving: Carving, frames: [u32]) {
+  Carving { block, members, .. } = take carving
+  var lengths = [u32(0); 64]
+  for slot, shot in block.shots() {
+    @places[shot] = u32(64 * @all.size + slot)
+    @piece_masks.push(u64(1) << slot)
+    lengths[slot] = frames[shot]
+  }
+
+  @piece_masks.extend(block.shot_masks)
+  @piece_blocks.grow_to(@piece_masks.size, u32(@all.size))
+  @bundle_count += block.bundle_count()
+  @words += members.size + bits.count(block.shot_masks) + block.bundle_count()
+  @frames.push(lengths)
+  @all.push(block)
+}
+
+// Returns a shot's block and slot.
+pub inline fn Blocks.place_of(self, shot: Int) -> (Int, Slot)? {
+  place = try @places.get(shot)
+  if place == nowhere { none } else { (Int(place) / 64, Int(place) % 64) }
+}
+
+pub fn Blocks.has_shot(self, shot: Int) -> Bool { @place_of(shot) is not none }
+
+inline fn Blocks.pieces_of(self, asset: Size) -> [u32] {
+  if asset < @by_asset.count() { @by_asset.row(asset) } else { [] }
+}
+
+// Visits the pieces as blocks and masks, and joins those in a row that are in the same block.
+inline fn Blocks.each_mask<E>(self, pieces: [u32], visit: fn(Int, u64) fails E) fails E {
+  var at = 0
+  while at < pieces.size {
+    block = @piece_blocks[pieces[at]]
+    var mask = u64(0)
+    while at < pieces.size and @piece_blocks[pieces[at]] == block {
+      mask |= @piece_masks[pieces[at]]
+      at += 1
+    }
+
+    visit(block, mask)
+  }
+}
+
+pub simd fn Blocks.each_shot<E>(self, asset: Size, visit: fn(u32) fails E) fails E {
+  @each_mask(@pieces_of(asset), (block, mask) => bits.each_picked(mask, @all[block].slots, visit))
+}
+
+// Returns an asset's shots, in ascending order.
+pub simd fn Blocks.shots_of(self, asset: Size) -> List<Shot> {
+  pieces = @pieces_of(asset)
+  @sorted_shots(visit => @each_mask(pieces, visit))
+}
+
+// Returns the shots in these slots, in ascending order.
+pub simd fn Blocks.shots_in(self, slots: [u64]) -> List<Shot> {
+  @sorted_shots(visit => each_nonzero(slots, visit))
+}
+
+// Sorts the shots of some blocks and masks, which `each` visits and which mustn't overlap.
+inline fn Blocks.sorted_shots(self, each: fn(fn(Int, u64))) -> List<Shot> {
+  var count = 0, last_shot = -1, is_in_order = true
+  each((block, mask) => {
+    count += mask.count_ones()
+    is_in_order &= @all[block].slots[mask.trailing_zeros()] > last_shot
+    last_shot = @all[block].slots[mask.bit_width() - 1]
+  })
+
+  if count == 1 { return [Shot(last_shot)] }
+  if is_in_order {
+    var shots = List.filled(count + bits.slack, Shot(0)), size = 0
+    each((block, mask) => {
+      size += bits.pick(mask, @all[block].slots, edit shots[size..], shot => Shot(shot))
+    })
+
+    shots.truncate(size)
+    return shots
+  }
+
+  // A flag for every shot in the film is quicker than a sort, unless there are few to set.
+  if 32 * count >= @places.size {
+    var flags = List.filled(@places.size, false)
+    each((block, mask) => bits.each_picked(mask, @all[block].slots, shot => { flags[shot] = true }))
+    return bits.positions(bits.of_flags(flags), shot => Shot(shot))
+  }
+
+  var unsorted = List<u32>()
+  each((block, mask) => bits.each_picked(mask, @all[block].slots, shot => unsorted.push(shot)))
+  numbers.sort_u32s(edit unsorted)
+  unsorted.map(shot => Shot(shot))
+}
+
+// Returns, for each block, a mask of the slots whose shots use any of these assets.
+pub fn Blocks.reached(self, assets: [Asset]) -> List<u64> {
+  var slots = List.filled(@all.size, u64(0))
+  for asset in assets {
+    for piece in @pieces_of(Int(asset)) { slots[@piece_blocks[piece]] |= @piece_masks[piece] }
+  }
+
+  slots
+}
+
+inline fn each_nonzero(slots: [u64], visit: fn(Int, u64)) {
+  for first in 0..slots.size by 64 {
+    var found = u64(0)
+    for k, mask in slots[first..].first_items(64) { found |= u64(Int(mask != 0)) << k }
+    while found != 0 {
+      block = first + masks.first_set_bit(found)
+      visit(block, slots[block])
+      found = masks.clear_first_set_bit(found)
+    }
+  }
+}
+
+// Sets the flag of each shot in these slots.
+pub simd fn Blocks.mark(self, slots: [u64], edit flags: [Bool]) {
+  each_nonzero(slots, (block, mask) => {
+    bits.each_picked(mask, @all[block].slots, shot => { flags[shot] = true })
+  })
+}
+
+pub simd fn Blocks.frames_of(self, slots: [u64]) -> Int {
+  var total = 0
+  each_nonzero(slots, (block, mask) => { total += masked_sum(@frames[block], mask) })
+  total
+}
+
+inline fn masked_sum(numbers: [u32; 64], mask: u64) -> Int {
+  var total = 0
+  for slot in 0..64 {
+    total += if (mask >> slot) & 1 == 1 { Int(numbers[slot]) } else { 0 }
+  }
+
+  total
+}
+
+// Adds the frames of each asset's shots to its cost. Each bundle is added up once.
+pub simd fn Blocks.add_costs(self, edit costs: [Int]) {
+  var weights = List.filled(@piece_masks.size, 0)
+  for piece, mask in @piece_masks {
+    weights[piece] = masked_sum(@frames[@piece_blocks[piece]], mask)
+  }
+
+  for asset in 0..@by_asset.count() {
+    for piece in @by_asset.row(asset) { costs[asset] += weights[piece] }
+  }
+}
+
+// What the blocks hold for a shot, and for an asset.
+pub spec fn Blocks.assets(self, shot: Int) -> [u32] {
+  place = @places.get(shot) else return []
+  block = @all.get(place / 64) else return []
+  block.targets(place % 64)
+}
+
+pub spec fn Blocks.shots(self, asset: Int) -> [u32] {
+  @by_asset.row_or_empty(asset).flat_map(piece => @piece_shots(piece))
+}
+
+spec fn Blocks.piece_shots(self, piece: Int) -> [u32] {
+  number = @piece_blocks.get(piece) else return []
+  block = @all.get(number) else return []
+  bits.chosen([@piece_masks.get(piece) else 0], block.slots)
+}
