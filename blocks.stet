@@ -31,6 +31,9 @@ pub type Blocks {
 
 const nowhere: u32 = 0xffff_ffff
 
+// How many assets' costs are worked out at a time, so that their totals stay in the cache.
+const batch_size = 512
+
 // `rest` has the links that the blocks don't, from shots to assets.
 pub fn Blocks.new(take carvings: List<Carving>, frames: [u32], rest: Side) -> Blocks {
   if carvings.is_empty() { return Blocks {} }
@@ -198,8 +201,24 @@ pub simd fn Blocks.add_costs(self, edit costs: [Int]) {
     weights[piece] = masked_sum(@frames[@piece_blocks[piece]], mask)
   }
 
-  for asset in 0..@by_asset.count() {
-    for piece in @by_asset.row(asset) { costs[asset] += weights[piece] }
+  // A loop for each asset would end at a guess, since the rows are short and uneven. So the entries
+  // get a running total, and a cost is the difference between two of those.
+  // There are fewer than 2^31 links of fewer than 2^32 frames each, so the total fits.
+  var totals = List<Int>()
+  for first in 0..@by_asset.count() by batch_size {
+    starts = @by_asset.starts[first..].first_items(batch_size + 1)
+    pieces = @by_asset.entries[starts[0]..starts[starts.size - 1]]
+    totals.grow_to(pieces.size + 1, 0)
+
+    var total = 0
+    for at, piece in pieces {
+      total += weights[piece]
+      totals[at + 1] = total
+    }
+
+    for at in 1..starts.size {
+      costs[first + at - 1] += totals[starts[at] - starts[0]] - totals[starts[at - 1] - starts[0]]
+    }
   }
 }
 

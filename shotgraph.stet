@@ -46,6 +46,7 @@ pub type Graph {
   blocks: Blocks,
   by_shot: Side,
   by_asset: Side,
+  asset_costs: List<Int>,
 }
 
 // Makes the graph of a film in which shot i is frames[i] long. The links may come in any order, and
@@ -55,6 +56,10 @@ pub fn compress(frames: [u32], asset_count: Size, links: [Link]) -> Graph fails 
     == (max(frames.size, max(asset_count, links.size)) <= max_count
       and links.all(link => Int(link.shot) < frames.size and Int(link.asset) < asset_count))
   claim if succeeds { result.frames == frames }
+  tested claim if succeeds { result.costs().size == asset_count }
+  tested claim if succeeds {
+    every asset, cost in result.costs() { cost == side.weight_of(result.shots(asset), frames) }
+  }
 
   if max(frames.size, max(asset_count, links.size)) > max_count { fail :too_large }
   if runs.find(links, frames.size, asset_count) is some(found) {
@@ -85,7 +90,16 @@ fn Graph.of_runs(frames: [u32], asset_count: Size, runs: Runs) -> Graph {
   by_shot = side.pack(search.find_cover(rest, frames.size))
   blocks = Blocks(carvings, frames, by_shot)
   by_asset = by_shot.reversed(shot => blocks.has_shot(shot))
-  Graph { frames: copy frames, link_count, blocks, by_shot, by_asset }
+  asset_costs = total_costs(blocks, by_asset, frames, asset_count)
+  Graph { frames: copy frames, link_count, blocks, by_shot, by_asset, asset_costs }
+}
+
+// The one pass over the bundles that gives every asset's cost.
+fn total_costs(blocks: Blocks, by_asset: Side, frames: [u32], asset_count: Size) -> List<Int> {
+  var costs = by_asset.totals(frames)
+  costs.grow_to(asset_count, 0)
+  blocks.add_costs(edit costs)
+  costs
 }
 
 pub fn Graph.shot_count(self) -> Size { @by_shot.node_count }
@@ -188,15 +202,7 @@ pub fn Graph.each_shot<E>(self, asset: Asset, visit: fn(Shot) fails E) fails Pro
 
 // Returns every asset's cost, which is the frames to redo if it alone changes. Item i is asset i's.
 // Don't add these up, since assets share shots. That's what combined_cost is for.
-pub fn Graph.costs(self) -> List<Int> {
-  tested claim result.size == @asset_count()
-  tested claim every asset, cost in result { cost == side.weight_of(@shots(asset), @frames) }
-
-  var costs = @by_asset.totals(@frames)
-  costs.grow_to(@asset_count(), 0)
-  @blocks.add_costs(edit costs)
-  costs
-}
+pub fn Graph.costs(self) -> List<Int> { copy @asset_costs }
 
 // Returns the frames to redo if all of these assets change. A shot counts once, however many of
 // them it uses.
