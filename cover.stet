@@ -26,17 +26,12 @@ pub fn words(left_size: Size, right_size: Size) -> Int {
   min(bundle_words(left_size, right_size), left_size * right_size)
 }
 
-// The cover that has a biclique for each row, between that row's number and its entries.
-pub fn Cover.of_rows(rows: Rows, right_count: Size) -> Cover {
-  var cover = Cover { left_count: rows.count(), right_count, left: Rows.new(), right: Rows.new() }
-  cover.push_rows(rows)
-  cover
+pub fn Cover.empty(left_count: Size, right_count: Size) -> Cover {
+  Cover { left_count, right_count, left: Rows.new(), right: Rows.new() }
 }
 
 // A cover between the same nodes, with no bicliques yet.
-pub fn Cover.blank(self) -> Cover {
-  Cover { left_count: @left_count, right_count: @right_count, left: Rows.new(), right: Rows.new() }
-}
+pub fn Cover.blank(self) -> Cover { Cover.empty(@left_count, @right_count) }
 
 pub fn Cover.count(self) -> Size { @left.count() }
 

@@ -93,6 +93,25 @@ pub fn Rows.transposed(self, column_count: Size) -> Rows {
   Rows { starts, entries }
 }
 
+// Whether any number is there twice, in one row or in two.
+pub fn Rows.has_repeats(self, column_count: Size) -> Bool {
+  if @entries.size > column_count { return true }
+
+  var is_seen = List.filled(column_count, false)
+  for column in @entries {
+    if replace(edit is_seen[column], true) { return true }
+  }
+
+  false
+}
+
+pub fn Rows.sort_each(edit self) {
+  for index in 0..@count() {
+    edit row = @entries[@starts[index]..@starts[index + 1]]
+    if not row.is_sorted() { row.sort() }
+  }
+}
+
 // Drops each entry that equals the one before it in its row.
 pub fn Rows.dedup(edit self) {
   var kept = 0, start = 0

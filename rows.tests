@@ -39,3 +39,23 @@ test "dedup treats each row by itself" (lists: List<List<Small>>) {
   expect rows.lists() == expected
   expect rows.entries.size == expected.sum(list => list.size)
 }
+
+test "a repeat is noticed in one row or in two" (lists: List<List<Small>>) {
+  rows = packed(lists)
+  expect rows.has_repeats(side) == (Set.of(rows.entries).size < rows.entries.size)
+}
+
+test "each row is sorted by itself" (lists: List<List<Small>>) {
+  var rows = packed(lists)
+  expected = rows.lists().map(list => list.sorted())
+  rows.sort_each()
+  expect rows.lists() == expected
+}
+
+test "gathering is the same as grouping" (pairs: List<(Small, u32)>) {
+  gathered = Rows.gathered(side, add => {
+    for (row, entry) in pairs { add(row, entry) }
+  })
+
+  expect gathered == Rows.grouped(pairs, side, pair => pair.0, pair => pair.1)
+}

@@ -12,6 +12,7 @@ import random
 
 import ./cover { Cover, words }
 import ./rows { Rows }
+import ./side { Side }
 import ./sketch { Hasher, Sketch }
 
 // How many lanes of two sketches have to agree, at each stage. The closest pairs go first, since a
@@ -25,16 +26,43 @@ const window = 16
 // the rounds that are repeated shrink it geometrically, and their total work is linear in its size.
 const progress_divisor = 50
 
-// Takes each asset's shots, and returns a cover of them that has the shots on its left. The second
-// pass has the sides swapped, and finds shots that are alike in what the first one left over.
-pub fn find_cover(by_asset: Rows, shot_count: Size) -> Cover {
-  var rng = random.new(0)  // A fixed seed, so that the same film always gets the same bundles.
-  assets_merged = shrink(Cover.of_rows(by_asset, shot_count), edit rng)
-  shrink(assets_merged.flipped().regrouped(), edit rng)
+// Takes each shot's assets, in any order and with any repeats. Returns them packed with the bundles
+// that were found, and how many different links there are.
+pub fn bundle(take by_shot: Rows, asset_count: Size) -> (Side, Size) {
+  // Blocks often leave only assets that are each one shot's own.
+  if not by_shot.has_repeats(asset_count) {
+    link_count = by_shot.entries.size
+    return (Side.of_loose_links(by_shot, asset_count), link_count)
+  }
+
+  // Transposing sorts each row, which brings a repeated link next to its first.
+  shot_count = by_shot.count()
+  var by_asset = replace(edit by_shot, Rows.new()).transposed(asset_count)
+  by_asset.dedup()
+  (side.pack(find_cover(by_asset, shot_count)), by_asset.entries.size)
 }
 
-fn shrink(start: Cover, edit rng: random.Rng) -> Cover {
-  var cover = merge_twins(start), size = cover.total_words()
+// Takes each asset's shots, and returns a cover of them that has the shots on its left. The second
+// pass has the sides swapped, and finds shots that are alike in what the first one left over.
+fn find_cover(by_asset: Rows, shot_count: Size) -> Cover {
+  // An asset with one shot can't be in a bundle, so it sits out the search.
+  var shared = Cover.empty(by_asset.count(), shot_count)
+  for asset in 0..by_asset.count() {
+    if by_asset.row(asset).size > 1 { shared.push([u32(asset)], by_asset.row(asset)) }
+  }
+
+  var rng = random.new(0)  // A fixed seed, so that the same film always gets the same bundles.
+  var cover = shrink(shrink(shared, edit rng).flipped().regrouped(), edit rng)
+  for asset in 0..by_asset.count() {
+    if by_asset.row(asset).size == 1 { cover.push(by_asset.row(asset), [u32(asset)]) }
+  }
+
+  cover
+}
+
+fn shrink(take cover: Cover, edit rng: random.Rng) -> Cover {
+  cover = merge_twins(cover)
+  var size = cover.total_words()
   for least_likeness in stages {
     loop {
       cover = merge_alike(cover, Hasher(edit rng), least_likeness)

@@ -1,7 +1,7 @@
 fn cover_of(lists: [List<u32>], right_count: Size) -> Cover {
-  var rows = Rows.new()
-  for list in lists { rows.push(list) }
-  Cover.of_rows(rows, right_count)
+  var cover = Cover.empty(lists.size, right_count)
+  for node, list in lists { cover.push([u32(node)], list) }
+  cover
 }
 
 fn bicliques(cover: Cover) -> List<(List<u32>, List<u32>)> {

@@ -81,13 +81,8 @@ fn check_links(shot_count: Size, asset_count: Size, links: [Link]) fails Problem
 
 fn Graph.of_runs(frames: [u32], asset_count: Size, runs: Runs) -> Graph {
   carvings = carve.carve(runs, asset_count)
-
-  // Transposing sorts each row, which brings a repeated link next to its first.
-  var rest = carve.remainder(runs, carvings).transposed(asset_count)
-  rest.dedup()
-
-  link_count = rest.entries.size + carvings.sum(carving => carving.link_count)
-  by_shot = side.pack(search.find_cover(rest, frames.size))
+  (by_shot, rest_count) = search.bundle(carve.remainder(runs, carvings), asset_count)
+  link_count = rest_count + carvings.sum(carving => carving.link_count)
   blocks = Blocks(carvings, frames, by_shot)
   by_asset = by_shot.reversed(shot => blocks.has_shot(shot))
   asset_costs = total_costs(blocks, by_asset, frames, asset_count)

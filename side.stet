@@ -34,6 +34,12 @@ pub fn pack(cover: Cover) -> Side {
   Side { node_count: cover.left_count, target_count: cover.right_count, rows }
 }
 
+// A side with no bundles, from a row of different targets for each node.
+pub fn Side.of_loose_links(take rows: Rows, target_count: Size) -> Side {
+  rows.sort_each()
+  Side { node_count: rows.count(), target_count, rows }
+}
+
 // Returns the other direction, without the loose links of the nodes that are left out. If that
 // leaves no links, it has no nodes either, so that it takes no memory.
 pub fn Side.reversed(self, is_left_out: fn(Int) -> Bool) -> Side {

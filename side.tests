@@ -1,7 +1,8 @@
 import ./cover { Cover }
 
 test "the layout, as the comment on Side draws it" {
-  var cover = Cover.of_rows(Rows.grouped([u32(3)], 3, _ => 1, asset => asset), 4)
+  var cover = Cover.empty(3, 4)
+  cover.push([1], [3])
   cover.push([0, 1, 2], [0, 1, 2])
   by_shot = pack(cover)
   by_asset = by_shot.reversed(_ => false)
@@ -12,7 +13,7 @@ test "the layout, as the comment on Side draws it" {
 }
 
 test "a side with no links has no rows" {
-  by_shot = pack(Cover.of_rows(Rows.grouped([u32(3)], 3, _ => 1, asset => asset), 4))
+  by_shot = Side.of_loose_links(Rows.grouped([u32(3)], 3, _ => 1, asset => asset), 4)
   expect by_shot.reversed(_ => false).has_links(3)
   expect by_shot.reversed(shot => shot == 1).rows.count() == 0
 }
