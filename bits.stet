@@ -22,49 +22,73 @@ pub inline fn count(words: [u64]) -> Size {
   total
 }
 
-// Writes those of the 64 numbers whose bits are set to the start of `out`, and returns how many.
-pub inline fn pick<T: Plain>(
+pub inline fn each_position<E>(mask: u64, visit: fn(Int) fails E) fails E {
+  var left = mask
+  while left != 0 {
+    visit(masks.first_set_bit(left))
+    left = masks.clear_first_set_bit(left)
+  }
+}
+
+// Pushes those of the 64 numbers whose bits are set.
+pub inline fn push_picked<T: Plain>(
   mask: u64,
   numbers: [u32],
-  edit out: [T],
+  edit items: List<T>,
   item_of: fn(u32) -> T,
-) -> Size {
+) {
   require numbers.size == 64
 
-  var size: Size = 0
   for group in 0..8 {
     byte = u8.wrap(mask >> (8 * group))
     positions = positions_in[byte]
-    var row = [u32(0); 8], chosen = [u32(0); 8]
+    var row = [u32(0); 8], chosen = [item_of(0); 8]
     for k in 0..8 { row[k] = numbers[8 * group + k] }
-    for k in 0..8 { chosen[k] = row[Int(positions[k] & 7)] }
+    for k in 0..8 { chosen[k] = item_of(row[Int(positions[k] & 7)]) }
 
-    edit to = out[size..size + 8]
-    for k in 0..8 { to[k] = item_of(chosen[k]) }
-    size += byte.count_ones()
+    size = items.size
+    items.extend(chosen)
+    items.truncate(size + byte.count_ones())
   }
-
-  size
 }
 
-// Visits those of the 64 numbers whose bits are set. It lists them first unless there's only one,
-// since the visits are then a plain loop, which can often be vectorized.
-pub inline fn each_picked<E>(mask: u64, numbers: [u32], visit: fn(u32) fails E) fails E {
-  if mask.is_power_of_two() { return visit(numbers[mask.trailing_zeros()]) }
+// Sets the flags of those of the 64 numbers whose bits are set.
+pub inline fn flag_picked(mask: u64, numbers: [u32], edit flags: [Bool]) {
+  require numbers.size == 64, mask != 0
 
+  first = numbers[mask.trailing_zeros()]
+  flags[first] = true
+  if mask.is_power_of_two() { return }
+
+  // Setting the first one again is quicker than skipping a number.
   var chosen = [u32(0); 64]
-  size = pick(mask, numbers, edit chosen, number => number)
-  for number in chosen[..size] { visit(number) }
+  for k in 0..64 {
+    chosen[k] = if (mask >> k) & 1 == 1 { numbers[k] } else { first }
+  }
+
+  for k in 0..64 { flags[chosen[k]] = true }
+}
+
+// Visits those of the 64 numbers whose bits are set.
+pub inline fn each_picked<E>(mask: u64, numbers: [u32], visit: fn(u32) fails E) fails E {
+  require numbers.size == 64
+
+  if mask.count_ones() < 16 { return each_position(mask, k => visit(numbers[k])) }
+
+  // With its fixed count, this loop becomes a few vector instructions if the visit is simple.
+  for k in 0..64 {
+    if (mask >> k) & 1 == 1 { visit(numbers[k]) }
+  }
 }
 
 // Returns the numbers whose bits are set. There have to be 64 numbers for each word.
 pub simd fn picked<T: Plain>(words: [u64], numbers: [u32], item_of: fn(u32) -> T) -> List<T> {
-  var items = List.filled(count(words) + slack, item_of(0)), size = 0
+  var items = List<T>()
+  items.reserve_exact(count(words) + slack)
   for index, word in words {
-    size += pick(word, numbers.chunk(index, 64), edit items[size..], item_of)
+    push_picked(word, numbers.chunk(index, 64), edit items, item_of)
   }
 
-  items.truncate(size)
   items
 }
 

@@ -19,3 +19,15 @@ test "flags become bits" (words: [u64; 3], size: u8) {
   flags = List.filled_by(size, at => kept.has(u32(at)))
   expect plain_positions(of_flags(flags)) == kept
 }
+
+// The second mask makes the first one sparse, so that both ways of visiting are tried.
+test "the numbers at the set bits are visited and flagged" (first: u64, second: u64) {
+  mask = each(first, first & second & second.rotate_left(7), ~first)
+  numbers = List.filled_by(64, at => u32(2 * at + 1))
+  expected = plain_positions([mask]).map(at => numbers[at])
+
+  var visited = List<u32>(), flags = List.filled(128, false)
+  each_picked(mask, numbers, number => visited.push(number))
+  if mask != 0 { flag_picked(mask, numbers, edit flags) }
+  expect visited == expected and plain_positions(of_flags(flags)) == expected
+}

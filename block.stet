@@ -1,8 +1,6 @@
 // A block is a band of shots and the assets that nearly all of them use. Its bundles are stored as
 // masks, with a bit for each of those shots and assets.
 
-import masks
-
 import ./bits
 import ./rows { Rows }
 import ./split { Split }
@@ -12,12 +10,13 @@ pub type Slot = Int where 0 <= it < 64
 // A shot's slot is its place in `slots`, and an asset's column is its place in `assets`. Both are
 // ascending, and are padded with zeros to 64 numbers for each word of a mask.
 //
-// Bundle b links the slots in shot_masks[b] to the columns in row b of asset_masks. The other links
-// are loose, and `loose` has a row of columns for each slot.
+// Each slot has a mask of its bundles in `bundle_masks`, and a row of its loose columns in `loose`.
+// Each bundle has a mask of its columns in `asset_masks`. blocks.stet has the other direction.
 pub type Block {
   pub readonly slots: [u32; 64],
   pub readonly assets: List<u32>,
-  pub readonly shot_masks: List<u64>,
+  pub readonly bundle_count: Size,
+  bundle_masks: List<u64>,
   asset_masks: List<u64>,
   loose: Rows,
 }
@@ -42,13 +41,22 @@ pub fn Block.new(shots: [u32], assets: [u32], split: Split) -> Block {
     }
   }
 
+  bundle_width = shot_masks.size.ceil_div(64)
+  var bundle_masks = List.filled(shots.size * bundle_width, u64(0))
+  for bundle, mask in shot_masks {
+    bits.each_position(mask, slot => {
+      bundle_masks[slot * bundle_width + bundle / 64] |= u64(1) << (bundle % 64)
+    })
+  }
+
   var slots = [u32(0); 64], padded = List.filled(64 * width, u32(0))
   slots[..shots.size].copy_from(shots)
   padded[..assets.size].copy_from(assets)
   Block {
     slots,
     assets: padded,
-    shot_masks,
+    bundle_count: shot_masks.size,
+    bundle_masks,
     asset_masks,
     loose: Rows.grouped(loose, shots.size, link => link.0, link => link.1),
   }
@@ -56,14 +64,8 @@ pub fn Block.new(shots: [u32], assets: [u32], split: Split) -> Block {
 
 pub fn Block.shots(self) -> [u32] { @slots[..@loose.count()] }
 
-pub fn Block.bundle_count(self) -> Size { @shot_masks.size }
-
 // The words in a mask of columns.
 inline fn Block.width(self) -> Size { @assets.size / 64 }
-
-pub fn Block.bundle_shots<T: Plain>(self, bundle: Int, item_of: fn(u32) -> T) -> List<T> {
-  bits.picked(@shot_masks.chunk(bundle, 1), @slots, item_of)
-}
 
 pub fn Block.bundle_assets<T: Plain>(self, bundle: Int, item_of: fn(u32) -> T) -> List<T> {
   bits.picked(@asset_masks.chunk(bundle, @width()), @assets, item_of)
@@ -76,12 +78,9 @@ pub simd fn Block.assets_of<T: Plain>(
   spare: Size,
   item_of: fn(u32) -> T,
 ) -> List<T> {
-  var assets = List.filled(@assets.size + spare, item_of(0)), size = 0
-  @each_word(slot, (word, numbers) => {
-    size += bits.pick(word, numbers, edit assets[size..], item_of)
-  })
-
-  assets.truncate(size)
+  var assets = List<T>()
+  assets.reserve_exact(@assets.size + spare)
+  @each_word(slot, (word, numbers) => bits.push_picked(word, numbers, edit assets, item_of))
   assets
 }
 
@@ -94,10 +93,12 @@ inline fn Block.each_word<E>(self, slot: Slot, visit: fn(u64, [u32]) fails E) fa
   width = @width()
   for first in 0..width by stride {
     var words = [u64(0); stride]
-    @each_bundle(slot, bundle => {
-      row = @asset_masks[bundle * width + first..][..stride]
-      for k in 0..stride { words[k] |= row[k] }
-    })
+    for index, mask in @bundle_masks.chunk(slot, @bundle_count.ceil_div(64)) {
+      bits.each_position(mask, bit => {
+        row = @asset_masks[(64 * index + bit) * width + first..][..stride]
+        for k in 0..stride { words[k] |= row[k] }
+      })
+    }
 
     for column in @loose.row(slot) {
       if 0 <= Int(column) / 64 - first < stride {
@@ -109,22 +110,12 @@ inline fn Block.each_word<E>(self, slot: Slot, visit: fn(u64, [u32]) fails E) fa
   }
 }
 
-inline fn Block.each_bundle(self, slot: Slot, visit: fn(Int)) {
-  for first in 0..@shot_masks.size by 64 {
-    var found = u64(0)
-    for k, shots in @shot_masks[first..].first_items(64) { found |= ((shots >> slot) & 1) << k }
-    while found != 0 {
-      visit(first + masks.first_set_bit(found))
-      found = masks.clear_first_set_bit(found)
-    }
-  }
-}
-
 // What the masks mean: a shot's assets, with each of its bundles written out in full.
 pub spec fn Block.targets(self, slot: Int) -> [u32] {
   width = @assets.size / 64
-  bundled = range_list(0, @shot_masks.size)
-    .filter(bundle => has_bit(@shot_masks.get(bundle) else 0, slot))
+  first = slot * ((@bundle_count + 63) / 64)
+  bundled = range_list(0, @bundle_count)
+    .filter(bundle => has_bit(@bundle_masks.get(first + bundle / 64) else 0, bundle % 64))
     .flat_map(bundle => {
       bits.chosen(@asset_masks.slice(bundle * width, (bundle + 1) * width) else [], @assets)
     })

@@ -7,7 +7,7 @@ import ./bits
 import ./block { Block, Slot }
 import ./carve { Carving }
 import ./rows { Rows }
-import ./shotgraph { Asset, Shot }
+import ./shotgraph { Asset, Bundle, Shot }
 import ./side { Side }
 
 // An asset's row lists its pieces. A piece is a mask of one block's slots, and is either a bundle
@@ -34,6 +34,9 @@ const nowhere: u32 = 0xffff_ffff
 // How many assets' costs are worked out at a time, so that their totals stay in the cache.
 const batch_size = 512
 
+// Nearly all rows have at most this many pieces.
+const short_row = 16
+
 // `rest` has the links that the blocks don't, from shots to assets.
 pub fn Blocks.new(take carvings: List<Carving>, frames: [u32], rest: Side) -> Blocks {
   if carvings.is_empty() { return Blocks {} }
@@ -42,7 +45,7 @@ pub fn Blocks.new(take carvings: List<Carving>, frames: [u32], rest: Side) -> Bl
   blocks.by_asset = Rows.gathered(rest.target_count, add => {
     var first_piece = 0
     for carving in carvings {
-      for member in carving.members {
+      for member in carving.pieces.members {
         add(carving.block.assets[member.column], u32(first_piece + member.piece))
       }
 
@@ -50,7 +53,7 @@ pub fn Blocks.new(take carvings: List<Carving>, frames: [u32], rest: Side) -> Bl
         for asset in rest.loose_targets(shot) { add(asset, u32(first_piece + slot)) }
       }
 
-      first_piece += carving.block.shots().size + carving.block.bundle_count()
+      first_piece += carving.pieces.shot_masks.size
     }
   })
 
@@ -59,20 +62,36 @@ pub fn Blocks.new(take carvings: List<Carving>, frames: [u32], rest: Side) -> Bl
 }
 
 fn Blocks.push(edit self, take carving: Carving, frames: [u32]) {
-  Carving { block, members, .. } = take carving
+  Carving { block, pieces, .. } = take carving
   var lengths = [u32(0); 64]
   for slot, shot in block.shots() {
     @places[shot] = u32(64 * @all.size + slot)
-    @piece_masks.push(u64(1) << slot)
     lengths[slot] = frames[shot]
   }
 
-  @piece_masks.extend(block.shot_masks)
+  @piece_masks.extend(pieces.shot_masks)
   @piece_blocks.grow_to(@piece_masks.size, u32(@all.size))
-  @bundle_count += block.bundle_count()
-  @words += members.size + bits.count(block.shot_masks) + block.bundle_count()
+  @bundle_count += block.bundle_count
+  @words += pieces.members.size
+    + bits.count(pieces.shot_masks.last_items(block.bundle_count))
+    + block.bundle_count
   @frames.push(lengths)
   @all.push(block)
+}
+
+pub fn Blocks.copy_bundles(self, edit bundles: List<Bundle>) {
+  var piece = 0
+  for block in @all {
+    piece += block.shots().size
+    for bundle in 0..block.bundle_count {
+      bundles.push(Bundle {
+        shots: bits.picked(@piece_masks.chunk(piece, 1), block.slots, shot => Shot(shot)),
+        assets: block.bundle_assets(bundle, asset => Asset(asset)),
+      })
+
+      piece += 1
+    }
+  }
 }
 
 // Returns a shot's block and slot.
@@ -109,6 +128,22 @@ pub simd fn Blocks.each_shot<E>(self, asset: Size, visit: fn(u32) fails E) fails
 // Returns an asset's shots, in ascending order.
 pub simd fn Blocks.shots_of(self, asset: Size) -> List<Shot> {
   pieces = @pieces_of(asset)
+  block = @piece_blocks[pieces.first() else return []]
+  var mask = u64(0), strays = u32(0)
+  for piece in pieces {
+    mask |= @piece_masks[piece]
+    strays |= @piece_blocks[piece] ^ block
+  }
+
+  if strays == 0 {
+    if mask.is_power_of_two() { return [Shot(@all[block].slots[mask.trailing_zeros()])] }
+
+    var shots = List<Shot>()
+    shots.reserve_exact(64)
+    bits.push_picked(mask, @all[block].slots, edit shots, shot => Shot(shot))
+    return shots
+  }
+
   @sorted_shots(visit => @each_mask(pieces, visit))
 }
 
@@ -126,57 +161,70 @@ inline fn Blocks.sorted_shots(self, each: fn(fn(Int, u64))) -> List<Shot> {
     last_shot = @all[block].slots[mask.bit_width() - 1]
   })
 
-  if count == 1 { return [Shot(last_shot)] }
   if is_in_order {
-    var shots = List.filled(count + bits.slack, Shot(0)), size = 0
-    each((block, mask) => {
-      size += bits.pick(mask, @all[block].slots, edit shots[size..], shot => Shot(shot))
-    })
-
-    shots.truncate(size)
+    var shots = List<Shot>()
+    shots.reserve_exact(count + bits.slack)
+    each((block, mask) => bits.push_picked(mask, @all[block].slots, edit shots, shot => Shot(shot)))
     return shots
   }
 
   // A flag for every shot in the film is quicker than a sort, unless there are few to set.
   if 32 * count >= @places.size {
     var flags = List.filled(@places.size, false)
-    each((block, mask) => bits.each_picked(mask, @all[block].slots, shot => { flags[shot] = true }))
+    each((block, mask) => bits.flag_picked(mask, @all[block].slots, edit flags))
     return bits.positions(bits.of_flags(flags), shot => Shot(shot))
   }
 
   var unsorted = List<u32>()
-  each((block, mask) => bits.each_picked(mask, @all[block].slots, shot => unsorted.push(shot)))
+  unsorted.reserve(count + bits.slack)
+  each((block, mask) => bits.push_picked(mask, @all[block].slots, edit unsorted, shot => shot))
   numbers.sort_u32s(edit unsorted)
   unsorted.map(shot => Shot(shot))
 }
 
-// Returns, for each block, a mask of the slots whose shots use any of these assets.
-pub fn Blocks.reached(self, assets: [Asset]) -> List<u64> {
-  var slots = List.filled(@all.size, u64(0))
-  for asset in assets {
-    for piece in @pieces_of(Int(asset)) { slots[@piece_blocks[piece]] |= @piece_masks[piece] }
+// Returns, for each block, a mask of the slots whose shots use any of these assets. The list is
+// padded to a multiple of 32, for each_nonzero.
+pub simd fn Blocks.reached(self, assets: [Asset]) -> List<u64> {
+  var slots = List.filled(@all.size.round_up(32), u64(0))
+  if @all.is_empty() { return slots }
+
+  // A loop over each row would end at a guess. So the short rows are first copied end to end, by
+  // copying a fixed number of entries and keeping only the row's own.
+  var pieces = [u32(0); 16 * short_row]
+  for batch in assets.chunks(16) {
+    var size: Size = 0
+    for asset in batch {
+      (start, end) = (@by_asset.starts[Int(asset)], @by_asset.starts[Int(asset) + 1])
+      if end - start <= short_row
+          and @by_asset.entries.slice(start, start + short_row) is some(row) {
+        pieces[size..size + short_row].copy_from(row)
+        size += end - start
+      } else {
+        @reach(@by_asset.row(Int(asset)), edit slots)
+      }
+    }
+
+    @reach(pieces[..size], edit slots)
   }
 
   slots
 }
 
+inline fn Blocks.reach(self, pieces: [u32], edit slots: [u64]) {
+  for piece in pieces { slots[@piece_blocks[piece]] |= @piece_masks[piece] }
+}
+
 inline fn each_nonzero(slots: [u64], visit: fn(Int, u64)) {
-  for first in 0..slots.size by 64 {
-    var found = u64(0)
-    for k, mask in slots[first..].first_items(64) { found |= u64(Int(mask != 0)) << k }
-    while found != 0 {
-      block = first + masks.first_set_bit(found)
-      visit(block, slots[block])
-      found = masks.clear_first_set_bit(found)
-    }
+  for first in 0..slots.size / 32 {
+    chunk = slots.chunk(first, 32)
+    found = masks.bitmask_x32(k => chunk[k] != 0)
+    bits.each_position(found, k => visit(32 * first + k, chunk[k]))
   }
 }
 
 // Sets the flag of each shot in these slots.
 pub simd fn Blocks.mark(self, slots: [u64], edit flags: [Bool]) {
-  each_nonzero(slots, (block, mask) => {
-    bits.each_picked(mask, @all[block].slots, shot => { flags[shot] = true })
-  })
+  each_nonzero(slots, (block, mask) => bits.flag_picked(mask, @all[block].slots, edit flags))
 }
 
 pub simd fn Blocks.frames_of(self, slots: [u64]) -> Int {

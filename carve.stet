@@ -10,11 +10,11 @@ import ./block { Block }
 import ./rows { Rows }
 import ./runs { Runs }
 import ./shotgraph { Link }
-import ./split { Member, max_columns }
+import ./split { Split, max_columns }
 
 // A block, and what's needed of it only until the graph is made. `leftover` has a row for each of
 // its shots, of the assets that the block doesn't link it to.
-pub data Carving { block: Block, members: List<Member>, link_count: Size, leftover: Rows }
+pub data Carving { block: Block, pieces: Split, link_count: Size, leftover: Rows }
 
 pub fn carve(runs: Runs, asset_count: Size) -> List<Carving> {
   shots = bands.find(runs)
@@ -46,7 +46,7 @@ fn Table.carve(edit self, runs: Runs, shots: [u32]) -> Carving? {
   var assets = List<u32>(), columns = List<u64>()
   var leftover = List<(u32, u32)>(), shared_leftover = 0
   for asset in @used[..used_count] {
-    var users = replace(edit @users[asset], 0)
+    users = replace(edit @users[asset], 0)
     if 4 * users.count_ones() >= 3 * shots.size {
       assets.push(asset)
       columns.push(users)
@@ -54,17 +54,14 @@ fn Table.carve(edit self, runs: Runs, shots: [u32]) -> Carving? {
     }
 
     if users.count_ones() > 1 { shared_leftover += users.count_ones() }
-    while users != 0 {
-      leftover.push((u32(users.trailing_zeros()), asset))
-      users &= users - 1
-    }
+    bits.each_position(users, slot => leftover.push((u32(slot), asset)))
   }
 
   if not suits_a_block(columns, shots.size, shared_leftover) { return none }
   pieces = split.split(columns, shots.size)
   Carving {
     block: Block(shots, assets, pieces),
-    members: pieces.members,
+    pieces,
     link_count: bits.count(columns),
     leftover: Rows.grouped(leftover, shots.size, link => link.0, link => link.1),
   }
@@ -101,7 +98,8 @@ fn Table.fill(edit self, runs: Runs, shots: [u32]) -> Size {
 
 fn mark(links: [Link], bit: u64, edit users: [u64], edit new_assets: [u32]) -> Size {
   var count: Size = 0
-  for link in links {
+  for at, link in links {
+    links.prefetch(at + 256)
     before = users[Int(link.asset)]
     users[Int(link.asset)] = before | bit
     new_assets[count] = u32(link.asset)

@@ -118,15 +118,7 @@ fn Graph.bytes_with(self, words: Size) -> Int {
 pub fn Graph.bundles(self) -> List<Bundle> {
   var bundles = List<Bundle>()
   bundles.reserve_exact(@bundle_count())
-  for block in @blocks.all {
-    for bundle in 0..block.bundle_count() {
-      bundles.push(Bundle {
-        shots: block.bundle_shots(bundle, shot => Shot(shot)),
-        assets: block.bundle_assets(bundle, asset => Asset(asset)),
-      })
-    }
-  }
-
+  @blocks.copy_bundles(edit bundles)
   for bundle in 0..@by_shot.bundle_count() {
     bundles.push(Bundle {
       shots: @by_asset.bundle_targets(bundle).map(shot => Shot(shot)),
