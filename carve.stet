@@ -21,9 +21,9 @@ pub fn carve(runs: Runs, asset_count: Size) -> List<Carving> {
 
   // Each batch has to clear a table of all the assets, so it needs several times as many links.
   link_count = shots.entries.sum(shot => runs.links_of(shot).size)
-  batch_count = min(shots.count(), (link_count / (4 * asset_count + 1)).clamp(1, 8))
+  batch_count = min(shots.count(), (link_count / (2 * asset_count + 1)).clamp(1, 16))
   batches = parallel.filled_by(batch_count, batch => {
-    var table = Table { users: List.filled(asset_count, u64(0)) }, carvings = List<Carving>()
+    var table = Table { entries: List.filled(asset_count, u16(0)) }, carvings = List<Carving>()
     for band in batch * shots.count() / batch_count..(batch + 1) * shots.count() / batch_count {
       if table.carve(runs, shots.row(band)) is some(carving) { carvings.push(carving) }
     }
@@ -36,17 +36,23 @@ pub fn carve(runs: Runs, asset_count: Size) -> List<Carving> {
   carvings
 }
 
-// For each asset, a mask of the band's shots that use it. The masks are all 0 between bands.
-type Table { users: List<u64>, used: List<u32> = [] }
+// The assets that a band uses. Entry i is assets[i], and users[i] is a mask of the shots that use
+// it. Entry 0 is a placeholder, so that an asset with no entry can have 0 in `entries`.
+type Table { entries: List<u16>, assets: List<u32> = [0], users: List<u64> = [0] }
 
 fn Table.carve(edit self, runs: Runs, shots: [u32]) -> Carving? {
-  used_count = @fill(runs, shots)
-  numbers.sort_u32s(edit @used[..used_count])
+  @clear()
+  for slot, shot in shots {
+    if not @add(runs.links_of(shot), u64(1) << slot) { return none }
+  }
+
+  var used = copy @assets[1..]
+  numbers.sort_u32s(edit used)
 
   var assets = List<u32>(), columns = List<u64>()
   var leftover = List<(u32, u32)>(), shared_leftover = 0
-  for asset in @used[..used_count] {
-    users = replace(edit @users[asset], 0)
+  for asset in used {
+    users = @users[@entries[asset]]
     if 4 * users.count_ones() >= 3 * shots.size {
       assets.push(asset)
       columns.push(users)
@@ -71,7 +77,7 @@ fn Table.carve(edit self, runs: Runs, shots: [u32]) -> Carving? {
 // These numbers leave those to it. They only decide how much is saved, and how quickly.
 fn suits_a_block(columns: [u64], shot_count: Size, shared_leftover: Size) -> Bool {
   // With fewer assets, too few would share the cost of each bundle's shots.
-  if not 128 <= columns.size <= max_columns { return false }
+  if columns.size < 128 { return false }
 
   // If some of the shots share much else, the band probably cuts across better groups.
   link_count = bits.count(columns)
@@ -84,29 +90,49 @@ fn suits_a_block(columns: [u64], shot_count: Size, shared_leftover: Size) -> Boo
   128 * holes >= link_count and 2 * whole_shots.count_ones() <= shot_count
 }
 
-// Sets the shots' bits, lists the assets that they use at the start of `used`, and counts those.
-fn Table.fill(edit self, runs: Runs, shots: [u32]) -> Size {
-  var used_count: Size = 0
-  for slot, shot in shots {
-    links = runs.links_of(shot)
-    @used.grow_to(used_count + links.size, 0)
-    used_count += mark(links, u64(1) << slot, edit @users, edit @used[used_count..])
-  }
-
-  used_count
+fn Table.clear(edit self) {
+  for asset in @assets[1..] { @entries[asset] = 0 }
+  @assets.truncate(1)
+  @users.truncate(1)
 }
 
-fn mark(links: [Link], bit: u64, edit users: [u64], edit new_assets: [u32]) -> Size {
-  var count: Size = 0
-  for at, link in links {
+// Sets a shot's bit for each of its assets. Returns false if they're too many for a block.
+fn Table.add(edit self, links: [Link], bit: u64) -> Bool {
+  var at = 0
+  loop {
+    at += add_known(links[at..], bit, @entries, edit @users)
+    while at < links.size and @entries[Int(links[at].asset)] == 0 {
+      if @assets.size > max_columns { return false }
+      @entries[Int(links[at].asset)] = u16(@assets.size)
+      @assets.push(u32(links[at].asset))
+      @users.push(bit)
+      at += 1
+    }
+
+    if at == links.size { return true }
+  }
+}
+
+// Goes as far as the first asset that has no entry, and returns how far that was.
+inline fn add_known(links: [Link], bit: u64, entries: [u16], edit users: [u64]) -> Size {
+  var at: Size = 0
+  while at + 8 <= links.size {
     links.prefetch(at + 256)
-    before = users[Int(link.asset)]
-    users[Int(link.asset)] = before | bit
-    new_assets[count] = u32(link.asset)
-    count += Int(before == 0)
+    for k in 0..8 {
+      entry = entries[Int(links[at + k].asset)]
+      if entry == 0 { return at + k }
+      users[entry] |= bit
+    }
+
+    at += 8
   }
 
-  count
+  while at < links.size and entries[Int(links[at].asset)] != 0 {
+    users[entries[Int(links[at].asset)]] |= bit
+    at += 1
+  }
+
+  at
 }
 
 // Returns a row for each shot, of the assets that no block links it to. There may be repeats.

@@ -9,6 +9,7 @@
 // There are few such patterns, so many columns have each, and they make a biclique. A pattern that
 // too few have is cut in half and counted again, down to single shots if need be.
 
+import ./bits
 import ./cover { saves_space }
 
 // Columns are numbered in 16 bits, and so are their counts.
@@ -72,25 +73,33 @@ pub fn split(columns: [u64], shot_count: Size) -> Split {
   Split { shot_masks, members }
 }
 
-// Each pattern is written, and then kept only if it's needed, since a branch would be a guess.
-fn first_patterns(columns: [u64], all_shots: u64) -> List<Member> {
-  group_count = all_shots.count_ones().ceil_div(8)
-  var members = List.filled(8 * columns.size + 1, Member { column: 0, piece: 0 }), size = 0
-  for column, shots in columns {
-    var whole = 0
-    for group in 0..group_count {
-      byte = byte_at(shots, group)
-      is_whole = byte == byte_at(all_shots, group)
-      members[size] = Member { column: u16(column), piece: u16(256 * group + byte) }
-      size += Int((not is_whole) & (byte != 0))
-      whole |= Int(is_whole) << group
+// Deals with one group at a time, and writes each pattern before it knows whether to keep it, since
+// a branch would be a guess.
+simd fn first_patterns(columns: [u64], all_shots: u64) -> List<Member> {
+  var members = List<Member>(), wholes = List.filled(columns.size, u8(0))
+  var partial = List.filled(columns.size.round_up(64), false)
+  for group in 0..all_shots.count_ones().ceil_div(8) {
+    whole = u8.wrap(all_shots >> (8 * group))
+    for column in 0..columns.size {
+      byte = u8.wrap(columns[column] >> (8 * group))
+      wholes[column] |= if byte == whole { u8(1) << group } else { 0 }
+      partial[column] = (byte != whole) & (byte != 0)
     }
 
-    members[size] = Member { column: u16(column), piece: u16(of_groups(whole, all_shots)) }
-    size += Int(whole != 0)
+    for column in bits.positions(bits.of_flags(partial), column => column) {
+      members.push(Member {
+        column: u16(column),
+        piece: u16(256 * group + byte_at(columns[column], group)),
+      })
+    }
   }
 
-  members.truncate(size)
+  for column, groups in wholes {
+    if groups != 0 {
+      members.push(Member { column: u16(column), piece: u16(of_groups(groups, all_shots)) })
+    }
+  }
+
   members
 }
 
