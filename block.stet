@@ -64,6 +64,13 @@ pub fn Block.new(shots: [u32], assets: [u32], split: Split) -> Block {
 
 pub fn Block.shots(self) -> [u32] { @slots[..@loose.count()] }
 
+// Takes a number for each shot in the film, and returns the one for each slot.
+pub fn Block.by_slot(self, by_shot: [u32]) -> [u32; 64] {
+  var numbers = [u32(0); 64]
+  for slot, shot in @shots() { numbers[slot] = by_shot[shot] }
+  numbers
+}
+
 // The words in a mask of columns.
 inline fn Block.width(self) -> Size { @assets.size / 64 }
 

@@ -1,6 +1,8 @@
 // All of a film's blocks, and the packed lists that lead into them from each shot and asset.
 
 import masks
+import parallel
+import cpu/simd512
 import sorted/numbers
 
 import ./bits
@@ -31,51 +33,74 @@ pub type Blocks {
 
 const nowhere: u32 = 0xffff_ffff
 
-// How many assets' costs are worked out at a time, so that their totals stay in the cache.
-const batch_size = 512
-
 // Nearly all rows have at most this many pieces.
 const short_row = 16
 
-// `rest` has the links that the blocks don't, from shots to assets.
-pub fn Blocks.new(take carvings: List<Carving>, frames: [u32], rest: Side) -> Blocks {
-  if carvings.is_empty() { return Blocks {} }
+// `rest` has the links that the carvings don't, from shots to assets. Also returns the cost of each
+// asset's links here.
+pub fn Blocks.with_costs(
+  take carvings: List<Carving>,
+  frames: [u32],
+  rest: Side,
+) -> (Blocks, List<Int>) {
+  if carvings.is_empty() { return (Blocks {}, List.filled(rest.target_count, 0)) }
 
-  var blocks = Blocks { places: List.filled(frames.size, nowhere) }
-  blocks.by_asset = Rows.gathered(rest.target_count, add => {
+  (by_asset, costs) = parallel.both_complete(
+    () => pieces_by_asset(carvings, rest),
+    () => total_costs(carvings, frames, rest),
+  )
+
+  var blocks = Blocks { places: List.filled(frames.size, nowhere), by_asset }
+  piece_count = carvings.sum(carving => carving.pieces.shot_masks.size)
+  blocks.all.reserve_exact(carvings.size)
+  blocks.frames.reserve_exact(carvings.size)
+  blocks.piece_blocks.reserve_exact(piece_count)
+  blocks.piece_masks.reserve_exact(piece_count)
+  for carving in take carvings { blocks.push(carving, frames) }
+  (blocks, costs)
+}
+
+fn pieces_by_asset(carvings: [Carving], rest: Side) -> Rows {
+  Rows.gathered(rest.target_count, add => {
     var first_piece = 0
     for carving in carvings {
-      for member in carving.pieces.members {
-        add(carving.block.assets[member.column], u32(first_piece + member.piece))
-      }
-
-      for slot, shot in carving.block.shots() {
-        for asset in rest.loose_targets(shot) { add(asset, u32(first_piece + slot)) }
-      }
-
+      each_entry(carving, rest, (asset, piece) => add(asset, u32(first_piece + piece)))
       first_piece += carving.pieces.shot_masks.size
     }
   })
+}
 
-  for carving in take carvings { blocks.push(carving, frames) }
-  blocks
+// One pass over the bundles, in which each is added up once.
+simd fn total_costs(carvings: [Carving], frames: [u32], rest: Side) -> List<Int> {
+  simd512.enable()
+  var costs = List.filled(rest.target_count, 0)
+  for carving in carvings {
+    lengths = carving.block.by_slot(frames)
+    weights = carving.pieces.shot_masks.map(mask => masked_sum(lengths, mask))
+    each_entry(carving, rest, (asset, piece) => { costs[asset] += weights[piece] })
+  }
+
+  costs
+}
+
+// Visits each asset that's in one of a block's pieces, with the piece's number within that block.
+inline fn each_entry(carving: Carving, rest: Side, visit: fn(u32, Int)) {
+  for member in carving.pieces.members { visit(carving.block.assets[member.column], member.piece) }
+  for slot, shot in carving.block.shots() {
+    for asset in rest.loose_targets(shot) { visit(asset, slot) }
+  }
 }
 
 fn Blocks.push(edit self, take carving: Carving, frames: [u32]) {
   Carving { block, pieces, .. } = take carving
-  var lengths = [u32(0); 64]
-  for slot, shot in block.shots() {
-    @places[shot] = u32(64 * @all.size + slot)
-    lengths[slot] = frames[shot]
-  }
-
+  for slot, shot in block.shots() { @places[shot] = u32(64 * @all.size + slot) }
   @piece_masks.extend(pieces.shot_masks)
   @piece_blocks.grow_to(@piece_masks.size, u32(@all.size))
   @bundle_count += block.bundle_count
   @words += pieces.members.size
     + bits.count(pieces.shot_masks.last_items(block.bundle_count))
     + block.bundle_count
-  @frames.push(lengths)
+  @frames.push(block.by_slot(frames))
   @all.push(block)
 }
 
@@ -240,34 +265,6 @@ inline fn masked_sum(numbers: [u32; 64], mask: u64) -> Int {
   }
 
   total
-}
-
-// Adds the frames of each asset's shots to its cost. Each bundle is added up once.
-pub simd fn Blocks.add_costs(self, edit costs: [Int]) {
-  var weights = List.filled(@piece_masks.size, 0)
-  for piece, mask in @piece_masks {
-    weights[piece] = masked_sum(@frames[@piece_blocks[piece]], mask)
-  }
-
-  // A loop for each asset would end at a guess, since the rows are short and uneven. So the entries
-  // get a running total, and a cost is the difference between two of those.
-  // There are fewer than 2^31 links of fewer than 2^32 frames each, so the total fits.
-  var totals = List<Int>()
-  for first in 0..@by_asset.count() by batch_size {
-    starts = @by_asset.starts[first..].first_items(batch_size + 1)
-    pieces = @by_asset.entries[starts[0]..starts[starts.size - 1]]
-    totals.grow_to(pieces.size + 1, 0)
-
-    var total = 0
-    for at, piece in pieces {
-      total += weights[piece]
-      totals[at + 1] = total
-    }
-
-    for at in 1..starts.size {
-      costs[first + at - 1] += totals[starts[at] - starts[0]] - totals[starts[at - 1] - starts[0]]
-    }
-  }
 }
 
 // What the blocks hold for a shot, and for an asset.

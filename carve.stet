@@ -117,7 +117,7 @@ fn Table.add(edit self, links: [Link], bit: u64) -> Bool {
 inline fn add_known(links: [Link], bit: u64, entries: [u16], edit users: [u64]) -> Size {
   var at: Size = 0
   while at + 8 <= links.size {
-    links.prefetch(at + 256)
+    links.prefetch(at + 512)
     for k in 0..8 {
       entry = entries[Int(links[at + k].asset)]
       if entry == 0 { return at + k }

@@ -115,8 +115,8 @@ inline fn run_size(links: [Link], shot: u32) -> Size {
 inline fn read_run(links: [Link], shot: u32) -> (Size, u32, Signature) {
   var size: Size = 0, highest = [u32(0); 16], signature = Signature.new()
   while size + 16 <= links.size {
-    links.prefetch(size + 256)
-    links.prefetch(size + 264)
+    links.prefetch(size + 512)
+    links.prefetch(size + 520)
     next = links[size..size + 16]
     if masks.bitmask_x16(k => u32(next[k].shot) != shot) != 0 { break }
 

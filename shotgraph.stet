@@ -83,18 +83,10 @@ fn Graph.of_runs(frames: [u32], asset_count: Size, runs: Runs) -> Graph {
   carvings = carve.carve(runs, asset_count)
   (by_shot, rest_count) = search.bundle(carve.remainder(runs, carvings), asset_count)
   link_count = rest_count + carvings.sum(carving => carving.link_count)
-  blocks = Blocks(carvings, frames, by_shot)
+  var (blocks, asset_costs) = Blocks.with_costs(carvings, frames, by_shot)
   by_asset = by_shot.reversed(shot => blocks.has_shot(shot))
-  asset_costs = total_costs(blocks, by_asset, frames, asset_count)
+  for asset, cost in by_asset.totals(frames) { asset_costs[asset] += cost }
   Graph { frames: copy frames, link_count, blocks, by_shot, by_asset, asset_costs }
-}
-
-// The one pass over the bundles that gives every asset's cost.
-fn total_costs(blocks: Blocks, by_asset: Side, frames: [u32], asset_count: Size) -> List<Int> {
-  var costs = by_asset.totals(frames)
-  costs.grow_to(asset_count, 0)
-  blocks.add_costs(edit costs)
-  costs
 }
 
 pub fn Graph.shot_count(self) -> Size { @by_shot.node_count }
