@@ -13,6 +13,9 @@ const min_shots = 8
 // which only makes smaller bands. A band of two families would have little that all its shots use.
 const least_likeness = 24
 
+// The same for a shot whose family turned out too small. One stranger does a band little harm.
+const second_likeness = 19
+
 // Returns a row of shots for each band, in ascending order. A shot is in at most one.
 pub fn find(runs: Runs) -> Rows {
   var bands = Rows.new()
@@ -30,33 +33,63 @@ pub fn find(runs: Runs) -> Rows {
   bands
 }
 
-// Each wide shot in turn joins the most alike family that its keys lead to, or else starts one.
+// Each wide shot in turn joins the most alike family, or else starts one.
 simd fn find_families(runs: Runs) -> Rows {
   if runs.wide_count() < min_shots { return Rows.new() }
 
-  // A hash table from the founders' keys to their families. A collision just replaces an entry, and
-  // an entry that was never set leads to family 0, since whatever it gives is compared anyway.
-  table_bits = u64(runs.wide_count() * key_count).bit_width()
-  var by_key = List.filled(1 << table_bits, u32(0))
-  var founders = List<Signature>(), members = List<(u32, u32)>()
+  var families = Families(runs.wide_count()), members = List<(u32, u32)>()
+  members.reserve_exact(runs.wide_count())
   for shot in 0..runs.shot_count() {
     signature = runs.signature_of(shot) else continue
-    var family = founders.size, best_likeness = least_likeness - 1
-    for number in 0..key_count {
-      candidate = by_key[Int(signature.key(number) >> (64 - table_bits))]
-      likeness = signature.likeness(founders.get(candidate) else continue)
-      if likeness > best_likeness { (family, best_likeness) = (candidate, likeness) }
-    }
-
-    if family == founders.size {
-      founders.push(signature)
-      for number in 0..key_count {
-        by_key[Int(signature.key(number) >> (64 - table_bits))] = u32(family)
-      }
-    }
-
-    members.push((u32(family), u32(shot)))
+    family = families.closest(signature, least_likeness, 0) else families.start(signature)
+    families.sizes[family] += 1
+    members.push((family, u32(shot)))
   }
 
-  Rows.grouped(members, founders.size, member => member.0, member => member.1)
+  // By chance, about one shot in a thousand falls just short of its own family.
+  for edit member in members {
+    if families.sizes[member.0] >= min_shots { continue }
+    signature = runs.signature_of(member.1) else panic("only a wide shot has a family")
+    member.0 = families.closest(signature, second_likeness, min_shots) else member.0
+  }
+
+  Rows.grouped(members, families.sizes.size, member => member.0, member => member.1)
+}
+
+// `by_key` is a hash table from the founders' keys to their families. A key that collides is
+// dropped, since a founder has several.
+type Families { by_key: List<u32>, founders: List<Signature> = [], sizes: List<u32> = [] }
+
+const vacant: u32 = 0xffff_ffff
+
+fn Families.new(shot_count: Size) -> Families {
+  Families { by_key: List.filled(shot_count * key_count, vacant) }
+}
+
+inline fn Families.place(self, key: u64) -> Int { Int(key.mul_high(u64(@by_key.size))) }
+
+inline fn Families.start(edit self, signature: Signature) -> u32 {
+  family = u32(@founders.size)
+  @founders.push(signature)
+  @sizes.push(0)
+  for number in 0..key_count {
+    edit entry = @by_key[@place(signature.key(number))]
+    if entry == vacant { entry = family }
+  }
+
+  family
+}
+
+// The most alike of the families that the keys lead to, if one is alike enough and large enough.
+inline fn Families.closest(self, signature: Signature, least: Int, least_size: Size) -> u32? {
+  var best = vacant, best_likeness = least - 1
+  for number in 0..key_count {
+    family = @by_key[@place(signature.key(number))]
+    if family == vacant or @sizes[family] < least_size { continue }
+
+    likeness = signature.likeness(@founders[family])
+    if likeness > best_likeness { (best, best_likeness) = (family, likeness) }
+  }
+
+  if best == vacant { none } else { best }
 }
