@@ -16,7 +16,8 @@ import ./split { Split, max_columns }
 // its shots, of the assets that the block doesn't link it to.
 pub data Carving { block: Block, pieces: Split, link_count: Size, leftover: Rows }
 
-pub fn carve(runs: Runs, asset_count: Size) -> List<Carving> {
+// Also returns a row for each shot, of the assets that no block links it to. There may be repeats.
+pub fn carve(runs: Runs, asset_count: Size) -> (List<Carving>, Rows) {
   shots = bands.find(runs)
 
   // Each batch has to clear a table of all the assets, so it needs several times as many links.
@@ -32,8 +33,10 @@ pub fn carve(runs: Runs, asset_count: Size) -> List<Carving> {
   })
 
   var carvings = List<Carving>()
+  carvings.reserve_exact(batches.sum(batch => batch.size))
   for batch in take batches { carvings.append(batch) }
-  carvings
+  rest = remainder(runs, carvings)
+  (carvings, rest)
 }
 
 // The assets that a band uses. Entry i is assets[i], and users[i] is a mask of the shots that use
@@ -135,21 +138,25 @@ inline fn add_known(links: [Link], bit: u64, entries: [u16], edit users: [u64]) 
   at
 }
 
-// Returns a row for each shot, of the assets that no block links it to. There may be repeats.
-pub fn remainder(runs: Runs, carvings: [Carving]) -> Rows {
-  var places = List<(u32, u32, u32)>()
+fn remainder(runs: Runs, carvings: [Carving]) -> Rows {
+  // For each shot, 1 more than the number of its carving, or else 0.
+  var carved_in = List.filled(runs.shot_count(), u32(0)), size = runs.link_count()
   for number, carving in carvings {
-    for slot, shot in carving.block.shots() { places.push((shot, u32(number), u32(slot))) }
+    size += carving.leftover.entries.size
+    for shot in carving.block.shots() {
+      carved_in[shot] = u32(number + 1)
+      size -= runs.links_of(shot).size
+    }
   }
 
-  places.sort_by_int(place => place.0)
-  var rest = Rows.new(), next = 0
-  for shot in 0..runs.shot_count() {
-    if places.get(next) is some((placed, number, slot)) and placed == shot {
-      rest.push(carvings[number].leftover.row(slot))
-      next += 1
-    } else {
+  // A block's shots are ascending, so they come up in the order of their slots.
+  var rest = Rows.with_room(runs.shot_count(), size), next_slots = List.filled(carvings.size, 0)
+  for shot, number in carved_in {
+    if number == 0 {
       rest.push_mapped(runs.links_of(shot), link => u32(link.asset))
+    } else {
+      rest.push(carvings[number - 1].leftover.row(next_slots[number - 1]))
+      next_slots[number - 1] += 1
     }
   }
 

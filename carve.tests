@@ -17,9 +17,9 @@ fn carved(
   }
 
   found = runs.find(links, shot_count, asset_count) else panic("given shot by shot")
-  carvings = carve(found, asset_count)
+  (carvings, rest) = carve(found, asset_count)
   blocks = carvings.map(carving => (carving.block.shots().size, carving.link_count))
-  (blocks, remainder(found, carvings).entries.size)
+  (blocks, rest.entries.size)
 }
 
 test "a block takes what its shots share, and leaves each its own asset" {

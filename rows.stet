@@ -6,6 +6,13 @@ pub type Rows { pub readonly starts: List<u32>, pub readonly entries: List<u32> 
 
 pub fn Rows.new() -> Rows { Rows { starts: [0], entries: [] } }
 
+pub fn Rows.with_room(row_count: Size, entry_count: Size) -> Rows {
+  var rows = Rows.new()
+  rows.starts.reserve_exact(row_count)
+  rows.entries.reserve_exact(entry_count)
+  rows
+}
+
 // Files each item's entry under its row. A row keeps its entries in the items' order.
 pub fn Rows.grouped<T>(
   items: [T],

@@ -5,10 +5,10 @@ pub module
 
 import ./bits
 import ./blocks { Blocks }
-import ./carve
+import ./carve { Carving }
 import ./order
-import ./rows
-import ./runs { Runs }
+import ./rows { Rows }
+import ./runs
 import ./search
 import ./side { Side }
 
@@ -62,14 +62,30 @@ pub fn compress(frames: [u32], asset_count: Size, links: [Link]) -> Graph fails 
   }
 
   if max(frames.size, max(asset_count, links.size)) > max_count { fail :too_large }
-  if runs.find(links, frames.size, asset_count) is some(found) {
-    return Graph.of_runs(frames, asset_count, found)
+  (carvings, rest) = carve_links(frames.size, asset_count, links)
+  (by_shot, rest_count) = search.bundle(rest, asset_count)
+  link_count = rest_count + carvings.sum(carving => carving.link_count)
+
+  var (blocks, asset_costs) = Blocks.with_costs(carvings, frames, by_shot)
+  by_asset = by_shot.reversed(shot => blocks.has_shot(shot))
+  for asset, cost in by_asset.totals(frames) { asset_costs[asset] += cost }
+  Graph { frames: copy frames, link_count, blocks, by_shot, by_asset, asset_costs }
+}
+
+// Checks the links, and returns the blocks that they make and each shot's other assets.
+fn carve_links(shot_count: Size, asset_count: Size, links: [Link]) -> (List<Carving>, Rows)
+    fails Problem {
+  if runs.find(links, shot_count, asset_count) is some(found) {
+    return carve.carve(found, asset_count)
   }
 
-  check_links(frames.size, asset_count, links)
-  sorted = runs.by_shot(links, frames.size)
-  found = runs.find(sorted, frames.size, asset_count) else panic("checked and sorted just above")
-  Graph.of_runs(frames, asset_count, found)
+  // Either a link is bad, or they aren't given shot by shot.
+  check_links(shot_count, asset_count, links)
+  sorted = runs.by_shot(links, shot_count)
+  carve.carve(
+    runs.find(sorted, shot_count, asset_count) else panic("just checked and sorted"),
+    asset_count,
+  )
 }
 
 fn check_links(shot_count: Size, asset_count: Size, links: [Link]) fails Problem {
@@ -77,16 +93,6 @@ fn check_links(shot_count: Size, asset_count: Size, links: [Link]) fails Problem
     if Int(link.shot) >= shot_count { fail :unknown_shot(link.shot) }
     if Int(link.asset) >= asset_count { fail :unknown_asset(link.asset) }
   }
-}
-
-fn Graph.of_runs(frames: [u32], asset_count: Size, runs: Runs) -> Graph {
-  carvings = carve.carve(runs, asset_count)
-  (by_shot, rest_count) = search.bundle(carve.remainder(runs, carvings), asset_count)
-  link_count = rest_count + carvings.sum(carving => carving.link_count)
-  var (blocks, asset_costs) = Blocks.with_costs(carvings, frames, by_shot)
-  by_asset = by_shot.reversed(shot => blocks.has_shot(shot))
-  for asset, cost in by_asset.totals(frames) { asset_costs[asset] += cost }
-  Graph { frames: copy frames, link_count, blocks, by_shot, by_asset, asset_costs }
 }
 
 pub fn Graph.shot_count(self) -> Size { @by_shot.node_count }

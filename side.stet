@@ -43,7 +43,7 @@ pub fn Side.of_loose_links(take rows: Rows, target_count: Size) -> Side {
 // Returns the other direction, without the loose links of the nodes that are left out. If that
 // leaves no links, it has no nodes either, so that it takes no memory.
 pub fn Side.reversed(self, is_left_out: fn(Int) -> Bool) -> Side {
-  var kept = Rows.new()
+  var kept = Rows.with_room(@rows.count(), @rows.entries.size)
   for node in 0..@rows.count() {
     skipped = if node < @node_count and is_left_out(node) { @loose_targets(node).size } else { 0 }
     kept.push(@rows.row(node)[skipped..])

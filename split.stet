@@ -70,6 +70,8 @@ pub fn split(columns: [u64], shot_count: Size) -> Split {
     at += 1
   }
 
+  // Every block's members are alive together, until the graph is made.
+  members.shrink_to_fit()
   Split { shot_masks, members }
 }
 
