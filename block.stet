@@ -8,7 +8,7 @@ import ./split { Split }
 pub type Slot = Int where 0 <= it < 64
 
 // A shot's slot is its place in `slots`, and an asset's column is its place in `assets`. Both are
-// ascending, and are padded with zeros to 64 numbers for each word of a mask.
+// ascending, and are padded with the largest u32 to 64 numbers for each word of a mask.
 //
 // Each slot has a mask of its bundles in `bundle_masks`, and a row of its loose columns in `loose`.
 // Each bundle has a mask of its columns in `asset_masks`. blocks.stet has the other direction.
@@ -26,6 +26,8 @@ pub type Block {
 const stride = 8
 
 pub fn Block.new(shots: [u32], assets: [u32], split: Split) -> Block {
+  require shots.is_sorted(), assets.is_sorted()
+
   shot_masks = split.shot_masks[shots.size..]
   width = assets.size.ceil_div(64)
 
@@ -49,7 +51,7 @@ pub fn Block.new(shots: [u32], assets: [u32], split: Split) -> Block {
     })
   }
 
-  var slots = [u32(0); 64], padded = List.filled(64 * width, u32(0))
+  var slots = [u32.max_value(); 64], padded = List.filled(64 * width, u32.max_value())
   slots[..shots.size].copy_from(shots)
   padded[..assets.size].copy_from(assets)
   Block {

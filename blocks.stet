@@ -43,6 +43,8 @@ pub fn Blocks.with_costs(
   frames: [u32],
   rest: Side,
 ) -> (Blocks, List<Int>) {
+  claim result.1.size == rest.target_count
+
   if carvings.is_empty() { return (Blocks {}, List.filled(rest.target_count, 0)) }
 
   (by_asset, costs) = parallel.both_complete(
@@ -72,6 +74,8 @@ fn pieces_by_asset(carvings: [Carving], rest: Side) -> Rows {
 
 // One pass over the bundles, in which each is added up once.
 simd fn total_costs(carvings: [Carving], frames: [u32], rest: Side) -> List<Int> {
+  claim result.size == rest.target_count
+
   simd512.enable()
   var costs = List.filled(rest.target_count, 0)
   for carving in carvings {
@@ -265,6 +269,25 @@ inline fn masked_sum(numbers: [u32; 64], mask: u64) -> Int {
   }
 
   total
+}
+
+// Each piece has only real shots, whose place and frames are the ones that are recorded for them.
+pub spec fn Blocks.fits(self, frames: [u32]) -> Bool {
+  every piece, mask in @piece_masks {
+    every slot in 0..64 {
+      if has_bit(mask, slot) {
+        @slot_fits(@piece_blocks.get(piece) else nowhere, slot, frames)
+      }
+    }
+  }
+}
+
+spec fn Blocks.slot_fits(self, number: Int, slot: Int, frames: [u32]) -> Bool {
+  block = @all.get(number) else return false
+  lengths = @frames.get(number) else return false
+  shot = block.slots.get(slot) else return false
+  place = @places.get(shot) else return false
+  place == 64 * number + slot and lengths.get(slot) == frames.get(shot)
 }
 
 // What the blocks hold for a shot, and for an asset.

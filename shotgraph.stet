@@ -52,11 +52,23 @@ pub type Graph {
 // Makes the graph of a film in which shot i is frames[i] long. The links may come in any order, and
 // one that's repeated counts once.
 pub fn compress(frames: [u32], asset_count: Size, links: [Link]) -> Graph fails Problem {
-  tested claim succeeds
-    == (max(frames.size, max(asset_count, links.size)) <= max_count
-      and links.all(link => Int(link.shot) < frames.size and Int(link.asset) < asset_count))
+  spec is_small_enough = max(frames.size, max(asset_count, links.size)) <= max_count
+  spec knows_all = links.all(link => Int(link.shot) < frames.size and Int(link.asset) < asset_count)
+
+  claim if is_small_enough and knows_all { succeeds }
+  claim if not is_small_enough { fails }
+  tested claim if not knows_all { fails }
   claim if succeeds { result.frames == frames }
-  tested claim if succeeds { result.costs().size == asset_count }
+  tested claim if succeeds { result.is_well_formed() }
+  tested claim if succeeds {
+    every shot in 0..frames.size { has_no_repeats(result.assets(shot)) }
+  }
+
+  tested claim if succeeds {
+    every asset in 0..asset_count { has_no_repeats(result.shots(asset)) }
+  }
+
+  claim if succeeds { result.costs().size == result.asset_count() }
   tested claim if succeeds {
     every asset, cost in result.costs() { cost == side.weight_of(result.shots(asset), frames) }
   }
@@ -75,6 +87,10 @@ pub fn compress(frames: [u32], asset_count: Size, links: [Link]) -> Graph fails 
 // Checks the links, and returns the blocks that they make and each shot's other assets.
 fn carve_links(shot_count: Size, asset_count: Size, links: [Link]) -> (List<Carving>, Rows)
     fails Problem {
+  claim if fails {
+    links.any(link => Int(link.shot) >= shot_count or Int(link.asset) >= asset_count)
+  }
+
   if runs.find(links, shot_count, asset_count) is some(found) {
     return carve.carve(found, asset_count)
   }
@@ -129,9 +145,9 @@ pub fn Graph.bundles(self) -> List<Bundle> {
 
 // Returns a shot's assets, in ascending order.
 pub fn Graph.assets_of(self, shot: Shot) -> List<Asset> fails Problem {
-  tested claim fails == (Int(shot) >= @shot_count())
-  tested claim if succeeds { result.is_sorted() }
-  tested claim if succeeds {
+  claim fails == (Int(shot) >= @shot_count())
+  tested claim if succeeds and @is_well_formed() { result.is_sorted() }
+  tested claim if succeeds and @is_well_formed() and has_no_repeats(@assets(Int(shot))) {
     is_permutation(result.map(asset => u32(asset)), @assets(Int(shot)))
   }
 
@@ -152,9 +168,9 @@ pub fn Graph.assets_of(self, shot: Shot) -> List<Asset> fails Problem {
 
 // Returns the shots that use an asset, in ascending order.
 pub fn Graph.shots_of(self, asset: Asset) -> List<Shot> fails Problem {
-  tested claim fails == (Int(asset) >= @asset_count())
-  tested claim if succeeds { result.is_sorted() }
-  tested claim if succeeds {
+  claim fails == (Int(asset) >= @asset_count())
+  tested claim if succeeds and @is_well_formed() { result.is_sorted() }
+  tested claim if succeeds and @is_well_formed() and has_no_repeats(@shots(Int(asset))) {
     is_permutation(result.map(shot => u32(shot)), @shots(Int(asset)))
   }
 
@@ -192,8 +208,8 @@ pub fn Graph.costs(self) -> List<Int> { copy @asset_costs }
 // Returns the frames to redo if all of these assets change. A shot counts once, however many of
 // them it uses.
 pub fn Graph.combined_cost(self, changed: [Asset]) -> Int fails Problem {
-  tested claim fails == changed.any(asset => Int(asset) >= @asset_count())
-  tested claim if succeeds {
+  claim fails == changed.any(asset => Int(asset) >= @asset_count())
+  tested claim if succeeds and @is_well_formed() {
     result == range_list(0, @frames.size)
       .sum(shot => if @touches(changed, shot) { @frames[shot] } else { 0 })
   }
@@ -217,8 +233,8 @@ simd fn touched_frames(frames: [u32], is_touched: [Bool]) -> Int {
 
 // Returns the shots that use any of these assets, once each and in ascending order.
 pub fn Graph.shots_to_redo(self, changed: [Asset]) -> List<Shot> fails Problem {
-  tested claim fails == changed.any(asset => Int(asset) >= @asset_count())
-  tested claim if succeeds {
+  claim fails == changed.any(asset => Int(asset) >= @asset_count())
+  tested claim if succeeds and @is_well_formed() {
     result.map(shot => Int(shot))
       == range_list(0, @by_asset.target_count).filter(shot => @touches(changed, shot))
   }
@@ -256,6 +272,15 @@ fn Graph.asset_index(self, asset: Asset) -> Size fails Problem {
   Int(asset)
 }
 
+// What the questions count on, and compress gives them. It isn't a claim on the type until it's
+// proved, since no other proof about a Graph could be made while that was only tested.
+spec fn Graph.is_well_formed(self) -> Bool {
+  @frames.size == @by_shot.node_count == @by_asset.target_count
+    and @by_shot.has_sorted_rows()
+    and @blocks.all.all(block => block.slots.is_sorted() and block.assets.is_sorted())
+    and @blocks.fits(@frames)
+}
+
 // What the graph holds for a shot, and for an asset, with each bundle written out in full.
 spec fn Graph.assets(self, shot: Int) -> [u32] { @blocks.assets(shot) + @by_shot.targets(shot) }
 
@@ -266,4 +291,8 @@ spec fn Graph.shots(self, asset: Int) -> [u32] {
 // Whether the shot uses any of the changed assets.
 spec fn Graph.touches(self, changed: [Asset], shot: Int) -> Bool {
   any asset in changed { side.includes(@shots(Int(asset)), shot) }
+}
+
+spec fn has_no_repeats(numbers: [u32]) -> Bool {
+  every at in 0..numbers.size { not numbers[..at].has(numbers[at]) }
 }

@@ -183,6 +183,10 @@ fn mark(targets: [u32], edit is_reached: [Bool]) {
 // What the rows mean: a node's targets, with each of its bundles written out in full.
 pub spec fn Side.targets(self, node: Int) -> [u32] { @expanded(@rows.row_or_empty(node)) }
 
+pub spec fn Side.has_sorted_rows(self) -> Bool {
+  every row in 0..@rows.starts.size - 1 { @rows.row_or_empty(row).is_sorted() }
+}
+
 spec fn Side.expanded(self, entries: [u32]) -> [u32] { entries.flat_map(entry => @meaning(entry)) }
 
 spec fn Side.meaning(self, entry: u32) -> [u32] {

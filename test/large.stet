@@ -29,6 +29,8 @@ fn main() {
   check_film("one block", shaped(1_000, 1_000, (_, _) => true), 200)
   check_film("a staircase", shaped(1_000, 1_000, (shot, asset) => asset <= shot), 20)
   check_film("a band", shaped(2_000, 2_000, (shot, asset) => (shot - asset).abs() < 100), 10)
+  check_film("the widest block", shaped(8, 65_535, (shot, asset) => shot != asset % 50), 3)
+  check_film("one too wide", shaped(8, 65_536, (shot, asset) => shot != asset % 50), 3)
   check_film("two shots", shaped(2, 200_000, (_, _) => true), 1)
   check_film("two assets", shaped(200_000, 2, (_, _) => true), 1)
 }

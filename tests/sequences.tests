@@ -1,7 +1,7 @@
 // Films that are large and regular enough to have blocks, compared with the plain version.
 
 import random
-import shotgraph { Asset, Link, Shot }
+import shotgraph { Asset }
 
 import ./model { Film }
 
@@ -24,6 +24,46 @@ fn two_sequences(length: Size, is_mixed: Bool, seed: Int) -> Film {
 test "every answer about two sequences" {
   set_time_limit(120s)
   _ = two_sequences(each(9, 17), each(false, true), 1).checked()
+}
+
+// With many shots that use nothing, a few to redo are sorted and not flagged.
+test "changes of every size agree with the plain version" {
+  set_time_limit(120s)
+  var rng = random.new(1), film = two_sequences(9, each(false, true), 1)
+  film.frames.grow_to(each(19, 700), 1)
+  graph = film.compressed()
+  for size in 0..50 {
+    // The first 280 assets are nearly all in the blocks alone.
+    for limit in [280, 310] {
+      film.check_change(graph, List.filled_by(size, _ => Asset(rng.below(limit))))
+    }
+  }
+}
+
+test "their costs are exact beyond 32 bits" {
+  var film = two_sequences(9, false, 1)
+  film.frames.fill(0xffff_ffff)
+  graph = film.compressed()
+  expect graph.costs()[0] == film.cost([0]) and graph.costs()[0] > 1 << 35
+  film.check_change(graph, [0, 1, 2])
+}
+
+data Stop {}
+
+test "visiting them stops at the first failure" {
+  graph = two_sequences(17, false, 1).compressed()
+  var visits = 0
+  expect graph.each_asset(0, _ => {
+    visits += 1
+    fail Stop {}
+  }) fails Stop {}
+
+  expect graph.each_shot(0, _ => {
+    visits += 1
+    fail Stop {}
+  }) fails Stop {}
+
+  expect visits == 2
 }
 
 test "the order of their links and repeats don't change the bundles" {
