@@ -14,6 +14,7 @@ pub data Plan {
   dropout: F64 = 0.02,
   // Whether the numbers are shuffled, so that they give away nothing about what belongs together.
   is_shuffled: Bool = false,
+  seed: Int = 1,
 }
 
 pub data Production { film: Film, changes: List<List<Asset>> }
@@ -23,7 +24,7 @@ const change_count = 2_000
 // A sequence's shots all use its set, cast and props and the film's library of materials, but leave
 // out each of those assets with the chance `dropout`. Each also has a few assets of its own.
 pub fn generate(plan: Plan) -> Production {
-  var rng = random.new(1), asset_count = 0
+  var rng = random.new(plan.seed), asset_count = 0
   library = make_kits(edit rng, edit asset_count, 1, plan.library_size, plan.library_size)
   characters = make_kits(edit rng, edit asset_count, 5 + plan.sequence_count, 15, 35)
   (least_set, most_set) = (plan.mean_set_size * 2 / 3, plan.mean_set_size * 4 / 3)

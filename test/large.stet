@@ -33,6 +33,31 @@ fn main() {
   check_film("one too wide", shaped(8, 65_536, (shot, asset) => shot != asset % 50), 3)
   check_film("two shots", shaped(2, 200_000, (_, _) => true), 1)
   check_film("two assets", shaped(200_000, 2, (_, _) => true), 1)
+  for seed in 0..40 { check_film("untidy film {seed}", untidy(seed), 1) }
+}
+
+// A studio's film of any proportions, with stray and repeated links, and often in no order.
+fn untidy(seed: Int) -> Film {
+  var rng = random.new(seed)
+  var film = studio.generate(Plan {
+    sequence_count: rng.between(1, 6),
+    mean_shots: rng.between(3, 120),
+    mean_set_size: rng.between(3, 600),
+    library_size: rng.between(1, 300),
+    dropout: [0.005, 0.02, 0.02, 0.05, 0.1, 0.2][rng.below(6)],
+    is_shuffled: rng.chance(0.5),
+    seed,
+  }).film
+
+  film.frames.grow_by([0, 5_000][rng.below(2)], 1)
+  film.links.append(rng.sample(film.links, rng.below(50)))
+  for _ in 0..[0, 30, 3_000][rng.below(3)] {
+    (shot, asset) = (rng.below(film.frames.size), rng.below(film.asset_count))
+    film.links.push(Link { shot: Shot(shot), asset: Asset(asset) })
+  }
+
+  if rng.chance(0.5) { film.links.sort_by_int(link => Int(link.shot)) }
+  film
 }
 
 fn shaped(shot_count: Size, asset_count: Size, is_linked: fn(Int, Int) -> Bool) -> Film {
@@ -74,6 +99,8 @@ fn wrong_answer(graph: Graph, expected: Plain) -> Text? {
   if graph.costs() != expected.costs() { return "the costs" }
   if graph.link_count != expected.by_shot.sum(assets => assets.size) { return "the link count" }
 
+  if not has_right_bundles(graph, expected) { return "the bundles" }
+
   var rng = random.new(1)
   for size in 0..50 {
     changed = List.filled_by(size, _ => Asset(rng.below(expected.by_asset.size)))
@@ -87,4 +114,25 @@ fn wrong_answer(graph: Graph, expected: Plain) -> Text? {
   }
 
   none
+}
+
+// Each bundle has only real links that no other has, and the lists are smaller by what each saves.
+fn has_right_bundles(graph: Graph, expected: Plain) -> Bool {
+  var bundled = List.filled(expected.by_shot.size, List<Asset>()), saved = 0
+  for bundle in graph.bundles() {
+    (shots, assets) = (bundle.shots.size, bundle.assets.size)
+    saving = 8 * (shots * assets - shots - assets - 1)
+    if saving <= 0 or not bundle.shots.is_sorted() or not bundle.assets.is_sorted() { return false }
+    for shot in bundle.shots { bundled[Int(shot)].extend(bundle.assets) }
+    saved += saving
+  }
+
+  for shot, edit assets in bundled {
+    assets.sort()
+    var at = 0
+    for asset in expected.by_shot[shot] { at += Int(assets.get(at) == asset) }
+    if at < assets.size { return false }
+  }
+
+  graph.byte_size() == graph.plain_byte_size() - saved
 }
