@@ -164,6 +164,7 @@ pub simd fn Blocks.shots_of(self, asset: Size) -> List<Shot> {
     strays |= @piece_blocks[piece] ^ block
   }
 
+  // Most assets are in just one block, whose slots are already in order.
   if strays == 0 {
     if mask.is_power_of_two() { return [Shot(@all[block].slots[mask.trailing_zeros()])] }
 
@@ -217,8 +218,8 @@ pub simd fn Blocks.reached(self, assets: [Asset]) -> List<u64> {
   var slots = List.filled(@all.size.round_up(32), u64(0))
   if @all.is_empty() { return slots }
 
-  // A loop over each row would end at a guess. So the short rows are first copied end to end, by
-  // copying a fixed number of entries and keeping only the row's own.
+  // A loop over each row would mispredict where it ends. So the short rows are first copied end to
+  // end, by copying a fixed number of entries and keeping only the row's own.
   var pieces = [u32(0); 16 * short_row]
   for batch in assets.chunks(16) {
     var size: Size = 0
@@ -256,6 +257,7 @@ pub simd fn Blocks.mark(self, slots: [u64], edit flags: [Bool]) {
   each_nonzero(slots, (block, mask) => bits.flag_picked(mask, @all[block].slots, edit flags))
 }
 
+// The total frames of the shots in these slots.
 pub simd fn Blocks.frames_of(self, slots: [u64]) -> Int {
   var total = 0
   each_nonzero(slots, (block, mask) => { total += masked_sum(@frames[block], mask) })

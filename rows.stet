@@ -68,8 +68,6 @@ pub spec fn Rows.row_or_empty(self, index: Int) -> [u32] {
   @entries.slice(@starts[index], @starts[index + 1]) else []
 }
 
-pub fn Rows.byte_size(self) -> Int { byte_size(@count(), @entries.size) }
-
 pub fn byte_size(row_count: Size, entry_count: Size) -> Int { 4 * (row_count + 1 + entry_count) }
 
 pub fn Rows.push(edit self, row: [u32]) {

@@ -14,7 +14,7 @@ test "rows are stored end to end" {
   rows = packed([[3, 1], [], [2]])
   expect rows.starts == [0, 2, 2, 3] and rows.entries == [3, 1, 2]
   expect rows.row(0) == [3, 1] and rows.row(1).is_empty()
-  expect rows.byte_size() == 28
+  expect byte_size(rows.count(), rows.entries.size) == 28
 }
 
 test "grouping files each entry under its row, in order" (pairs: List<(Small, u32)>) {

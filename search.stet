@@ -1,4 +1,5 @@
-// Finds bicliques, by starting with one for each asset and merging those that are alike.
+// The general search, for the links that no block has taken. It finds bicliques by starting with
+// one for each asset, and merging those that are alike.
 //
 // Merging two bicliques makes one with both left sides and the right nodes that they have in
 // common, and leaves each with the right nodes that were only its own:

@@ -1,5 +1,15 @@
 // Compresses which shots use which assets into shared bundles, and totals the cost of a change
 // directly on the compressed graph.
+//
+// A film is compressed in these steps:
+//
+//   runs     finds each shot's links, checks them, and takes the shot's signature
+//   bands    sorts shots with alike signatures into bands of up to 64
+//   carve    makes a block of each band and the assets that nearly all its shots use
+//   split    divides a block's links into bundles
+//   search   finds bundles in the links that are left, whatever their shape
+//
+// The blocks' bundles are kept as masks (block, blocks), and the others as lists (side).
 
 pub module
 
@@ -245,6 +255,7 @@ pub fn Graph.shots_to_redo(self, changed: [Asset]) -> List<Shot> fails Problem {
   bits.positions(bits.of_flags(@touched_by(changed, slots)), shot => Shot(shot))
 }
 
+// Whether the blocks have all the links of these assets.
 fn Graph.is_within_blocks(self, changed: [Asset]) -> Bool {
   @by_asset.node_count == 0 or not changed.any(asset => @by_asset.has_links(Int(asset)))
 }

@@ -1,4 +1,5 @@
-// One direction of the compressed graph: from shots to their assets, or from assets to their shots.
+// One direction of the links that aren't in blocks: from shots to their assets, or from assets to
+// their shots.
 
 import sorted/numbers
 
@@ -14,7 +15,8 @@ import ./rows { Rows }
 //   by shot     0: [4]   1: [3, 4]   2: [4]            bundle: [0, 1, 2]
 //   by asset    0: [3]   1: [3]      2: [3]   3: [1]   bundle: [0, 1, 2]
 //
-// Each direction's rows are just the other's, transposed.
+// Each direction's rows are the other's, transposed, less the loose links that `reversed` leaves
+// out.
 pub type Side { pub readonly node_count: Size, pub readonly target_count: Size, rows: Rows }
 
 // Packs a cover's links, from its left to its right.

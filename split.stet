@@ -75,8 +75,7 @@ pub fn split(columns: [u64], shot_count: Size) -> Split {
   Split { shot_masks, members }
 }
 
-// Deals with one group at a time, and writes each pattern before it knows whether to keep it, since
-// a branch would be a guess.
+// Deals with one group at a time, so that the columns can be tested side by side.
 simd fn first_patterns(columns: [u64], all_shots: u64) -> List<Member> {
   var members = List<Member>(), wholes = List.filled(columns.size, u8(0))
   var partial = List.filled(columns.size.round_up(64), false)
