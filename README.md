@@ -31,52 +31,66 @@ demo/main.stet is a longer example, with names for its shots and assets. Build i
 
 | Call | What it gives |
 |-|-|
-| `compress(frames, asset_count, links)` | A `Graph`. Shot `i` is `frames[i]` long. Links may come in any order, and a repeated one counts once. |
-| `assets_of(shot)`, `shots_of(asset)` | A list in ascending order. It reads only that shot's or asset's own bundles. |
+| `compress(frames, asset_count, links)` | A `Graph`. Shot `i` is `frames[i]` long. Links may come in any order, though shot by shot is quickest, and a repeated one counts once. It uses several cores on a large film. |
+| `assets_of(shot)`, `shots_of(asset)` | A list in ascending order, read from that shot's or asset's own bundles. |
 | `each_asset(shot, visit)`, `each_shot(asset, visit)` | The same, in no particular order and without allocating. |
-| `costs()` | For every asset, the frames to redo if it alone changes. Each bundle is added up once. |
+| `costs()` | For every asset, the frames to redo if it alone changes. `compress` works these out in one pass over the bundles, and this copies them. |
 | `combined_cost(changed)` | The frames to redo if all of these assets change, with each shot counted once. |
 | `shots_to_redo(changed)` | Those shots, in ascending order. |
 | `bundles()` | Each bundle's shots and assets. |
-| `byte_size()`, `plain_byte_size()` | The size of the packed lists, and what it would be with no bundles. |
+| `byte_size()`, `plain_byte_size()` | The size of the adjacency lists at four bytes a number, and what it would be with no bundles. |
 | `shot_count()`, `asset_count()`, `link_count`, `bundle_count()` | The counts. |
 
 Number shots and assets from 0, with no large gaps, since an unused number takes memory too. A call that names one that isn't in the film fails with `:unknown_shot` or `:unknown_asset`. A film with more than 2^31 - 1 shots, assets or links fails with `:too_large`. A graph never changes, so compress again when the film does.
 
 ## Size and speed
 
-The search starts with a group for each asset, and merges groups whose shots are alike, which it finds by MinHash (search.stet). It then does the same for shots. It may miss a saving, but that never changes an answer. side.stet describes the packed lists.
+There are two searches. Either may miss a saving, but that never changes an answer.
 
-These are bench/main.stet's made-up films, on one core of a server. A feature has 2,000 shots and 11,670 assets, and the series has 20 times the shots.
+- **The quick one** takes up to 64 shots that are nearly the same, as in a sequence, and makes a *block* of them and the assets that they share. It splits the block into bundles by the patterns of the missing links (split.stet). Those bundles' rows are packed as bit masks, so a question handles 64 shots or assets at a time (block.stet and blocks.stet).
+- **The general one** takes the links that are left. It starts with a group for each asset, and merges groups whose shots are alike, which it finds by MinHash (search.stet). It then does the same for shots. side.stet describes its packed lists. It gets the whole film where it would save more, as when shots show different parts of a cast, or leave out less than about 1% of what they share.
+
+`byte_size` counts a mask as the numbers that it stands for, and leaves out the frames and the costs, which take 8 bytes an asset. In all, the studio series below takes about 11 MB, where `byte_size` says 9 MB.
+
+The times are for made-up films, on a four-core server that varies by a third from run to run. bench/day.stet is a studio's day, in which a feature is compressed ten times and a series once, and each is then asked about every shot, every asset and 2,000 changes. A day takes about 0.11 s. It takes half as long again on one core, or if the shots' and assets' numbers are shuffled.
+
+| On the studio feature | Time |
+|-|-:|
+| `costs` of 25,000 assets | 10 µs |
+| `assets_of` a shot, which has 500 or so | 0.2 µs |
+| `shots_of` an asset, which has 40 or so | 0.04 µs |
+| `combined_cost` of 1 to 100 assets | 0.5 µs |
+| `shots_to_redo` of the same | 0.6 µs |
+
+`each_asset` and `each_shot` are quickest with a visit that can be vectorized, such as a sum. With any other, they take about 1.5 ns a link.
+
+These are bench/main.stet's films. A studio film's shots use all of their sequence's assets, less 2%. The other films' shots each show a different part of the cast and props, so they miss the quick search, and their lists and changes take 4 to 10 times as long.
 
 | Film | Links | Times smaller | To compress |
 |-|-:|-:|-:|
-| Feature, whose shots use whole sets and characters | 1 million | 23 | 10 ms |
-| Feature, whose shots each leave out 2% of those assets | 1 million | 7.3 | 27 ms |
-| Feature, leaving out 10% | 1 million | 3.6 | 36 ms |
-| Series, leaving out 2% | 21 million | 7.7 | 1.1 s |
-| Sparse random links | 1 million | 1.01 | 40 ms |
-
-| On the second film | Compressed | Plain lists |
-|-|-:|-:|
-| `costs` | 170 µs | 450 µs |
-| `combined_cost` of assets that belong together | 1.1 µs | 6.3 µs |
-| `combined_cost` of 100 unrelated assets | 17 µs | 20 µs |
-| `each_asset`, adding up a shot's 500 or so | 0.15 µs | 0.03 µs |
+| Studio feature, of 2,000 shots and 25,000 assets | 1 million | 9.1 | 1.5 ms |
+| Studio series | 10 million | 9.0 | 20 ms |
+| Feature, whose shots use whole sets and characters | 1 million | 23 | 12 ms |
+| Feature, whose shots each leave out 2% of those assets | 1 million | 7.3 | 34 ms |
+| Feature, leaving out 10% | 1 million | 3.7 | 55 ms |
+| Series, leaving out 2% | 21 million | 7.7 | 1.2 s |
+| Sparse random links | 1 million | 1.01 | 65 ms |
 
 ## What's proved
 
 These hold for every call that returns.
 
-- `assets_of` and `shots_of` give exactly what the packed lists hold for that shot or asset, in ascending order.
-- Each of `costs` is the sum of the frames of the shots that `shots_of` lists.
-- `combined_cost` counts a shot's frames exactly once if `shots_of` lists it for any changed asset, and otherwise not at all. `shots_to_redo` lists just those shots, once each.
-- Those calls fail exactly when they name a shot or an asset beyond the graph's counts. `compress` fails exactly when a link names one beyond the film's, or the film is too large.
-- Each group that's chosen to be a bundle needs fewer numbers than its links would.
+- `assets_of`, `shots_of`, `combined_cost` and `shots_to_redo` fail exactly when they name a shot or an asset beyond the graph's counts.
+- `compress` refuses a film that's too large, and accepts every other film whose links are all within its counts.
+- `costs` has an item for each asset.
+- Each group that the general search chooses to be a bundle needs fewer numbers than its links would.
+- The general search's packed lists are read exactly, when they're listed, totaled or marked for a change. That's only a part of each answer, and in a studio film a small one.
 
 ## What's only tested
 
-- **That the packed lists hold each original link exactly once, and no other.** The search and the packing aren't proved, and the answers above are only as right as they are. They're compared with a plain list of links, on every film of three shots and four assets and on generated ones. test/large.stet does the same with up to five million links.
-- That the lists really shrink by what each bundle should save, and how well a film compresses.
+- **That the graph holds each original link exactly once, and no other.** The searches and the packing aren't proved. They're compared with a plain list of links, on every film of three shots and four assets and on generated ones. test/large.stet does the same with up to five million links.
+- **The answers themselves:** that `assets_of` and `shots_of` list just what the graph holds, in ascending order, that each of `costs` is the frames of that asset's shots, and that `combined_cost` and `shots_to_redo` count each touched shot exactly once. These are `tested` claims in shotgraph.stet, and are compared with the plain list too.
+- That `compress` refuses a link to a shot or an asset that isn't in the film.
+- That each bundle in a block saves space, that the lists really shrink by what each bundle should save, and how well a film compresses.
 - `each_asset`, `each_shot`, `bundles`, the counts and the byte sizes.
 - That no call panics or runs forever. Indexes and sums that aren't proved safe are checked at run time.
