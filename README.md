@@ -56,7 +56,7 @@ The times are for made-up films, on a four-core server that varies by a third fr
 
 | On the studio feature | Time |
 |-|-:|
-| `costs` of 25,000 assets | 10 µs |
+| `costs` of 25,000 assets | 4.5 µs |
 | `assets_of` a shot, which has 500 or so | 0.2 µs |
 | `shots_of` an asset, which has 40 or so | 0.04 µs |
 | `combined_cost` of 1 to 100 assets | 0.5 µs |
