@@ -1,7 +1,7 @@
 # Notes
 
 ## Open questions
-- **What is "space"?** SPEC.md doesn't say. Here it's four bytes for each number in the adjacency lists, in both directions, with each bundle's own bookkeeping counted against it. A bundle whose rows are packed as bit masks counts as the numbers that those stand for, and is only made if its masks are smaller than its links too. The frames and the stored costs aren't counted.
+- **What is "space"?** SPEC.md doesn't say. Here it's the real bytes of all that holds the links, in both directions: lists, masks and the tables that lead to them. The frames and the stored costs aren't counted, nor the graph's own record, nor what the allocator rounds up.
 - **Must the bundles be the best possible?** Finding those is NP-hard, so here the search may miss a saving. That never changes an answer.
 - **Is a link that's given twice one link or two?** Here it's one, since the shot is redone only once.
 - **Can one asset depend on another,** as a set does on its props? Not here. The caller links a shot to every asset that it uses, directly or not.
@@ -9,13 +9,14 @@
 ## Rules that must always hold
 1. No link is lost or repeated: each shot lists each of its assets exactly once, and each asset each of its shots.
 2. No link is made up: a shot is never said to use an asset that it doesn't.
-3. Every bundle saves space, so a compressed film's lists are never larger than its plain ones.
+3. Every bundle saves space, so a compressed film is never larger than its plain lists, in real bytes.
 4. An asset's cost is exactly the frames of the shots that use it.
 5. A shot that's touched by several changed assets counts once in their combined cost.
 6. A shot or an asset that isn't in the film is refused, and never passed over as if it cost nothing.
 
 ## Other rules
 - A bundle that would only break even isn't made. So the smallest are 3 shots by 3 assets, 2 by 4 and 4 by 2.
+- Blocks are only made if each is smaller than its links, and together they also pay for their tables, which take 4 bytes for every shot and asset in the film. Otherwise their links go to the general search.
 - A bundle holds only shots and assets, and never another bundle.
 - The same links always give the same bundles, whatever order they come in, and on any number of cores.
 - An asset that no shot uses costs 0, and so does a change to no assets. An asset that's named twice in a change counts once.

@@ -38,7 +38,7 @@ demo/main.stet is a longer example, with names for its shots and assets. Build i
 | `combined_cost(changed)` | The frames to redo if all of these assets change, with each shot counted once. |
 | `shots_to_redo(changed)` | Those shots, in ascending order. |
 | `bundles()` | Each bundle's shots and assets. |
-| `byte_size()`, `plain_byte_size()` | The size of the adjacency lists at four bytes a number, and what it would be with no bundles. |
+| `byte_size()`, `plain_byte_size()` | The bytes that the links really take, and what plain adjacency lists would. |
 | `shot_count()`, `asset_count()`, `link_count`, `bundle_count()` | The counts. |
 
 Number shots and assets from 0, with no large gaps, since an unused number takes memory too. A call that names one that isn't in the film fails with `:unknown_shot` or `:unknown_asset`. A film with more than 2^31 - 1 shots, assets or links fails with `:too_large`. A graph never changes, so compress again when the film does.
@@ -50,7 +50,7 @@ There are two searches. Either may miss a saving, but that never changes an answ
 - **The quick one** takes up to 64 shots that are nearly the same, as in a sequence, and makes a *block* of them and the assets that they share. It splits the block into bundles by the patterns of the missing links (split.stet). Those bundles' rows are packed as bit masks, so a question handles 64 shots or assets at a time (block.stet and blocks.stet).
 - **The general one** takes the links that are left. It starts with a group for each asset, and merges groups whose shots are alike, which it finds by MinHash (search.stet). It then does the same for shots. side.stet describes its packed lists. It gets the whole film where it would save more, as when shots show different parts of a cast, or leave out less than about 1% of what they share.
 
-`byte_size` counts a mask as the numbers that it stands for, and leaves out the frames and the costs, which take 8 bytes an asset. In all, the studio series below takes about 11 MB, where `byte_size` says 9 MB.
+`byte_size` counts every list, mask and table that holds the links. It leaves out the frames, at 4 bytes a shot, and the costs, at 8 bytes an asset. The blocks need a table of all the shots and one of all the assets, so a film in which they'd save less than that gets none.
 
 The times are for made-up films, on a four-core server that varies by a third from run to run. bench/day.stet is a studio's day, in which a feature is compressed ten times and a series once, and each is then asked about every shot, every asset and 2,000 changes. A day takes about 0.11 s. It takes half as long again on one core, or if the shots' and assets' numbers are shuffled.
 
@@ -68,8 +68,8 @@ These are bench/main.stet's films. A studio film's shots use all of their sequen
 
 | Film | Links | Times smaller | To compress |
 |-|-:|-:|-:|
-| Studio feature, of 2,000 shots and 25,000 assets | 1 million | 9.1 | 1.5 ms |
-| Studio series | 10 million | 9.0 | 20 ms |
+| Studio feature, of 2,000 shots and 25,000 assets | 1 million | 9.5 | 1.5 ms |
+| Studio series | 10 million | 9.4 | 20 ms |
 | Feature, whose shots use whole sets and characters | 1 million | 23 | 12 ms |
 | Feature, whose shots each leave out 2% of those assets | 1 million | 7.3 | 34 ms |
 | Feature, leaving out 10% | 1 million | 3.7 | 55 ms |

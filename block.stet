@@ -64,6 +64,16 @@ pub fn Block.new(shots: [u32], assets: [u32], split: Split) -> Block {
   }
 }
 
+// What a Block takes apart from its lists' items: its slots, its count and five lists' headers.
+const record_bytes = 64 * 4 + 8 + 5 * 24
+
+pub fn Block.byte_size(self) -> Int {
+  record_bytes
+    + 4 * @assets.size
+    + 8 * (@bundle_masks.size + @asset_masks.size)
+    + @loose.byte_size()
+}
+
 pub fn Block.shots(self) -> [u32] { @slots[..@loose.count()] }
 
 // Takes a number for each shot in the film, and returns the one for each slot.

@@ -20,8 +20,6 @@ import ./side { Side }
 pub type Blocks {
   pub readonly all: List<Block> = [],
   pub readonly bundle_count: Size = 0,
-  // The words that the blocks' own links would take in each direction, as lists of numbers.
-  pub readonly words: Size = 0,
   // For each shot, 64 times its block plus its slot.
   places: List<u32> = [],
   // For each block, the frames of the shot in each slot.
@@ -101,11 +99,28 @@ fn Blocks.push(edit self, take carving: Carving, frames: [u32]) {
   @piece_masks.extend(pieces.shot_masks)
   @piece_blocks.grow_to(@piece_masks.size, u32(@all.size))
   @bundle_count += block.bundle_count
-  @words += pieces.members.size
-    + bits.count(pieces.shot_masks.last_items(block.bundle_count))
-    + block.bundle_count
   @frames.push(block.by_slot(frames))
   @all.push(block)
+}
+
+pub fn Blocks.byte_size(self) -> Int {
+  if @all.is_empty() { return 0 }
+  @all.sum(block => block.byte_size())
+    + 4 * (@places.size + 64 * @frames.size + @piece_blocks.size)
+    + 8 * @piece_masks.size
+    + @by_asset.byte_size()
+}
+
+// How much smaller a carving's links are here than in plain lists, where each takes 8 bytes.
+pub fn bytes_saved(carving: Carving) -> Int {
+  Carving { block, pieces, link_count, .. } = carving
+  stored = block.byte_size() + 4 * 64 + 12 * pieces.shot_masks.size + 4 * pieces.members.size
+  8 * link_count - stored
+}
+
+// What it takes to have any blocks at all: a place for every shot, and a row for every asset.
+pub fn table_bytes(shot_count: Size, asset_count: Size) -> Int {
+  4 * shot_count + rows.byte_size(asset_count, 0)
 }
 
 pub fn Blocks.copy_bundles(self, edit bundles: List<Bundle>) {

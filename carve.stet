@@ -7,6 +7,7 @@ import sorted/numbers
 import ./bands
 import ./bits
 import ./block { Block }
+import ./blocks
 import ./rows { Rows }
 import ./runs { Runs }
 import ./shotgraph { Link }
@@ -35,6 +36,10 @@ pub fn carve(runs: Runs, asset_count: Size) -> (List<Carving>, Rows) {
   var carvings = List<Carving>()
   carvings.reserve_exact(batches.sum(batch => batch.size))
   for batch in take batches { carvings.append(batch) }
+
+  // A few small blocks in a large film would cost more than they save.
+  saved = carvings.sum(carving => blocks.bytes_saved(carving))
+  if saved <= blocks.table_bytes(runs.shot_count(), asset_count) { carvings = [] }
   rest = remainder(runs, carvings)
   (carvings, rest)
 }
@@ -68,12 +73,14 @@ fn Table.carve(edit self, runs: Runs, shots: [u32]) -> Carving? {
 
   if not suits_a_block(columns, shots.size, shared_leftover) { return none }
   pieces = split.split(columns, shots.size)
-  Carving {
+  carving = Carving {
     block: Block(shots, assets, pieces),
     pieces,
     link_count: bits.count(columns),
     leftover: Rows.grouped(leftover, shots.size, link => link.0, link => link.1),
   }
+
+  if blocks.bytes_saved(carving) > 0 { carving } else { none }
 }
 
 // A block lists its assets anew for each band, so the general search makes some films much smaller.

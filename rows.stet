@@ -70,6 +70,8 @@ pub spec fn Rows.row_or_empty(self, index: Int) -> [u32] {
 
 pub fn byte_size(row_count: Size, entry_count: Size) -> Int { 4 * (row_count + 1 + entry_count) }
 
+pub fn Rows.byte_size(self) -> Int { byte_size(@count(), @entries.size) }
+
 pub fn Rows.push(edit self, row: [u32]) {
   @entries.extend(row)
   @starts.push(u32(@entries.size))

@@ -127,15 +127,15 @@ pub fn Graph.asset_count(self) -> Size { @by_shot.target_count }
 
 pub fn Graph.bundle_count(self) -> Size { @blocks.bundle_count + @by_shot.bundle_count() }
 
-// The bytes that the adjacency lists take in both directions, at four for each number in them. A
-// bundle that's stored as masks counts as the numbers that those stand for.
-pub fn Graph.byte_size(self) -> Int { @bytes_with(@blocks.words + @by_shot.words()) }
+// The bytes that the links take in both directions, with all the masks and tables that lead to
+// them. That's all of a graph but its frames, its costs and its own record.
+pub fn Graph.byte_size(self) -> Int {
+  @blocks.byte_size() + @by_shot.byte_size() + @by_asset.byte_size()
+}
 
-// The bytes that the same lists would take with no bundles.
-pub fn Graph.plain_byte_size(self) -> Int { @bytes_with(@link_count) }
-
-fn Graph.bytes_with(self, words: Size) -> Int {
-  rows.byte_size(@shot_count(), words) + rows.byte_size(@asset_count(), words)
+// The bytes that packed adjacency lists would take in both directions, with no bundles.
+pub fn Graph.plain_byte_size(self) -> Int {
+  rows.byte_size(@shot_count(), @link_count) + rows.byte_size(@asset_count(), @link_count)
 }
 
 // Returns a copy of each bundle, to show what the shots share.

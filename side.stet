@@ -74,8 +74,7 @@ pub fn Side.loose_targets(self, node: Size) -> [u32] {
 
 pub fn Side.bundle_count(self) -> Size { @rows.count() - @node_count }
 
-// The words in the rows, and one for the start of each bundle's.
-pub fn Side.words(self) -> Size { @rows.entries.size + @bundle_count() }
+pub fn Side.byte_size(self) -> Int { @rows.byte_size() }
 
 pub inline fn Side.bundle_targets(self, bundle: Int) -> [u32] { @rows.row(@node_count + bundle) }
 

@@ -141,8 +141,9 @@ fn is_worth_a_bundle(pattern: Pattern, shots: Size, assets: Size, column_count: 
     and (pattern < whole_groups or 2 * assets > shots + 1)
 }
 
-// A bundle has to be smaller as it's really stored, too. That's two masks and its block's number,
-// and an entry in each asset's row, against a word in each direction for each link.
+// A bundle has to be smaller as it's really stored, too. That's a mask of columns, a mask of shots,
+// a bit in each shot's mask, its block's number and an entry in each asset's row, against a word in
+// each direction for each link.
 fn saves_bytes(shots: Size, assets: Size, column_count: Size) -> Bool {
-  8 * column_count.ceil_div(64) + 8 + 4 + 4 * assets < 8 * shots * assets
+  8 * column_count.ceil_div(64) + 8 + 8 + 4 + 4 * assets < 8 * shots * assets
 }

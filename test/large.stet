@@ -1,6 +1,7 @@
 // Compresses films of a real size and of awkward shapes, and compares every answer with plain
 // lists.
 
+import bytes
 import random
 import shotgraph { Asset, Graph, Link, Shot }
 
@@ -34,7 +35,27 @@ fn main() {
   check_film("two shots", shaped(2, 200_000, (_, _) => true), 1)
   check_film("two assets", shaped(200_000, 2, (_, _) => true), 1)
   for seed in 0..40 { check_film("untidy film {seed}", untidy(seed), 1) }
+  check_small_sequence()
 }
+
+// 100,000 shots each have an asset of their own. Letting 16 of them share 200 instead once added
+// 790 KB to the graph, for the tables that lead to one block.
+fn check_small_sequence() {
+  var rng = random.new(1), film = shaped(16, 200, (_, _) => not rng.chance(0.03))
+  (film.frames, film.asset_count) = (List.filled(100_000, u32(24)), 100_200)
+  own = List.filled_by(100_000, shot => Link { shot: Shot(shot), asset: Asset(200 + shot) })
+  film.links.extend(own[16..])
+  check_film("a small sequence", film, 1)
+
+  before = shotgraph.compress(film.frames, film.asset_count, own)
+  after = shotgraph.compress(film.frames, film.asset_count, film.links)
+  growth = memory_size(after) - memory_size(before)
+  if growth >= after.plain_byte_size() - before.plain_byte_size() {
+    fail Mismatch { film_name: "a small sequence", answer: "{growth} more bytes" }
+  }
+}
+
+fn memory_size(graph: Graph) -> Int { bytes.memory_size(graph) else panic("can't be measured") }
 
 // A studio's film of any proportions, with stray and repeated links, and often in no order.
 fn untidy(seed: Int) -> Film {
@@ -101,6 +122,10 @@ fn wrong_answer(graph: Graph, expected: Plain) -> Text? {
 
   if not has_right_bundles(graph, expected) { return "the bundles" }
 
+  // The allocator rounds a list up by at most a quarter, and the graph has a record of its own.
+  reported = graph.byte_size() + 4 * graph.shot_count() + 8 * graph.asset_count()
+  if not reported <= memory_size(graph) <= reported * 5 / 4 + 1_024 { return "the byte size" }
+
   var rng = random.new(1)
   for size in 0..50 {
     changed = List.filled_by(size, _ => Asset(rng.below(expected.by_asset.size)))
@@ -116,15 +141,14 @@ fn wrong_answer(graph: Graph, expected: Plain) -> Text? {
   none
 }
 
-// Each bundle has only real links that no other has, and the lists are smaller by what each saves.
+// Each bundle has only real links that no other has, and takes fewer numbers than those links.
 fn has_right_bundles(graph: Graph, expected: Plain) -> Bool {
-  var bundled = List.filled(expected.by_shot.size, List<Asset>()), saved = 0
+  var bundled = List.filled(expected.by_shot.size, List<Asset>())
   for bundle in graph.bundles() {
     (shots, assets) = (bundle.shots.size, bundle.assets.size)
     saving = 8 * (shots * assets - shots - assets - 1)
     if saving <= 0 or not bundle.shots.is_sorted() or not bundle.assets.is_sorted() { return false }
     for shot in bundle.shots { bundled[Int(shot)].extend(bundle.assets) }
-    saved += saving
   }
 
   for shot, edit assets in bundled {
@@ -134,5 +158,5 @@ fn has_right_bundles(graph: Graph, expected: Plain) -> Bool {
     if at < assets.size { return false }
   }
 
-  graph.byte_size() == graph.plain_byte_size() - saved
+  true
 }

@@ -1,6 +1,7 @@
 // The plain version that the package is compared with. It only ever searches the list of links.
 
 import shotgraph { Asset, Graph, Link, Shot }
+import sim
 
 pub data Film { frames: List<u32>, asset_count: Size, links: List<Link> }
 
@@ -53,6 +54,7 @@ pub fn Film.checked(self) -> Graph {
   expect graph.shot_count() == @frames.size and graph.asset_count() == @asset_count
   @check_lists(graph)
   @check_bundles(graph)
+  @check_size(graph)
   @check_costs(graph)
   graph
 }
@@ -92,7 +94,25 @@ fn Film.check_bundles(self, graph: Graph) {
     saved += saving
   }
 
-  expect graph.plain_byte_size() == plain_size and graph.byte_size() == plain_size - saved
+  expect graph.plain_byte_size() == plain_size and graph.byte_size() <= plain_size
+
+  // A film this small has no blocks, so its bundles are lists. With no links, its assets have no
+  // rows.
+  if @asset_count < 128 {
+    expect graph.byte_size()
+      == plain_size - if @links.is_empty() { 4 * @asset_count } else { saved }
+  }
+}
+
+// A copy of the graph asks the heap for just what byte_size says, and for the frames and the costs.
+pub fn Film.check_size(self, graph: Graph) {
+  var copies = List<Graph>()
+  copies.reserve_exact(1)
+  allocated = sim.bytes_allocated(() => copies.push(copy graph))
+  unreported = allocated - 4 * @frames.size - 8 * @asset_count - copies[0].byte_size()
+
+  // A list is never given less than 16 bytes, and a small graph has up to seven such lists.
+  expect 0 <= unreported <= 7 * 16
 }
 
 fn Film.check_costs(self, graph: Graph) {
