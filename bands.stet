@@ -53,7 +53,7 @@ simd fn find_families(runs: Runs) -> Rows {
     member.0 = families.closest(signature, second_likeness, min_shots) else member.0
   }
 
-  Rows.grouped(members, families.sizes.size, member => member.0, member => member.1)
+  Rows.grouped(members, families.sizes.size)
 }
 
 // `by_key` is a hash table from the founders' keys to their families. A key that collides is

@@ -60,7 +60,7 @@ pub fn Block.new(shots: [u32], assets: [u32], split: Split) -> Block {
     bundle_count: shot_masks.size,
     bundle_masks,
     asset_masks,
-    loose: Rows.grouped(loose, shots.size, link => link.0, link => link.1),
+    loose: Rows.grouped(loose, shots.size),
   }
 }
 
@@ -141,3 +141,7 @@ pub spec fn Block.targets(self, slot: Int) -> [u32] {
 
   bundled + @loose.row_or_empty(slot).map(column => @assets.get(column) else 0)
 }
+
+pub spec fn Block.shot_list(self) -> [u32] { @slots[..min(@loose.count(), 64)] }
+
+pub spec fn Block.asset_in(self, column: Int) -> u32 { @assets.get(column) else 0 }

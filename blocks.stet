@@ -1,5 +1,7 @@
 // All of a film's blocks, and the packed lists that lead into them from each shot and asset.
 
+part proofs/blocks
+
 import masks
 import parallel
 import cpu/simd512
@@ -8,9 +10,11 @@ import sorted/numbers
 import ./bits
 import ./block { Block, Slot }
 import ./carve { Carving }
+import ./gather { Gatherer }
 import ./rows { Rows }
 import ./shotgraph { Asset, Bundle, Shot }
 import ./side { Side }
+import ./split { Member }
 
 // An asset's row lists its pieces. A piece is a mask of one block's slots, and is either a bundle
 // or a single shot. Every loose link to a shot in a block is listed here, even if the block doesn't
@@ -51,23 +55,77 @@ pub fn Blocks.with_costs(
   )
 
   var blocks = Blocks { places: List.filled(frames.size, nowhere), by_asset }
-  piece_count = carvings.sum(carving => carving.pieces.shot_masks.size)
+  pieces = carvings.sum(carving => carving.pieces.shot_masks.size)
   blocks.all.reserve_exact(carvings.size)
   blocks.frames.reserve_exact(carvings.size)
-  blocks.piece_blocks.reserve_exact(piece_count)
-  blocks.piece_masks.reserve_exact(piece_count)
+  blocks.piece_blocks.reserve_exact(pieces)
+  blocks.piece_masks.reserve_exact(pieces)
   for carving in take carvings { blocks.push(carving, frames) }
   (blocks, costs)
 }
 
 fn pieces_by_asset(carvings: [Carving], rest: Side) -> Rows {
-  Rows.gathered(rest.target_count, add => {
-    var first_piece = 0
-    for carving in carvings {
-      each_entry(carving, rest, (asset, piece) => add(asset, u32(first_piece + piece)))
-      first_piece += carving.pieces.shot_masks.size
+  var gatherer = Gatherer<u32>.new(rest.target_count)
+  add_entries(edit gatherer, carvings, rest)
+  gatherer.start_filling(0)
+  add_entries(edit gatherer, carvings, rest)
+  Rows.gathered(gatherer)
+}
+
+fn add_entries(edit gatherer: Gatherer<u32>, carvings: [Carving], rest: Side) {
+  claim gatherer.added == old gatherer.added + all_entries(carvings, rest)
+  claim gatherer.continues(old gatherer)
+
+  var first_piece = u32(0)
+  for at, carving in carvings {
+    invariant gatherer.added == old gatherer.added + all_entries(carvings[..at], rest)
+    invariant gatherer.continues(old gatherer) and first_piece == piece_count(carvings[..at])
+
+    add_members(edit gatherer, carving, first_piece)
+    add_loose_links(edit gatherer, carving.block.shots(), rest, first_piece)
+    first_piece += u32(carving.pieces.shot_masks.size)
+    proof unfold all_entries(carvings[..at + 1], rest)
+  }
+}
+
+inline fn add_members(edit gatherer: Gatherer<u32>, carving: Carving, first_piece: u32) {
+  claim gatherer.added
+    == old gatherer.added + member_entries(carving, carving.pieces.members, first_piece)
+  claim gatherer.continues(old gatherer)
+
+  for at, member in carving.pieces.members {
+    invariant gatherer.added
+      == old gatherer.added + member_entries(carving, carving.pieces.members[..at], first_piece)
+    invariant gatherer.continues(old gatherer)
+
+    gatherer.add(carving.block.assets[member.column], first_piece + member.piece)
+  }
+}
+
+inline fn add_loose_links(
+  edit gatherer: Gatherer<u32>,
+  shots: [u32],
+  rest: Side,
+  first_piece: u32,
+) {
+  claim gatherer.added == old gatherer.added + loose_entries(shots, rest, first_piece)
+  claim gatherer.continues(old gatherer)
+
+  for slot, shot in shots {
+    invariant gatherer.added == old gatherer.added + loose_entries(shots[..slot], rest, first_piece)
+    invariant gatherer.continues(old gatherer)
+
+    (piece, assets) = (first_piece + u32(slot), rest.loose_targets(shot))
+    spec before = gatherer.added
+    for at, asset in assets {
+      invariant gatherer.added == before + assets[..at].map(each => (each, piece))
+      invariant gatherer.continues(old gatherer)
+
+      gatherer.add(asset, piece)
     }
-  })
+
+    proof unfold loose_entries(shots[..slot + 1], rest, first_piece)
+  }
 }
 
 // One pass over the bundles, in which each is added up once.

@@ -77,7 +77,7 @@ fn Table.carve(edit self, runs: Runs, shots: [u32]) -> Carving? {
     block: Block(shots, assets, pieces),
     pieces,
     link_count: bits.count(columns),
-    leftover: Rows.grouped(leftover, shots.size, link => link.0, link => link.1),
+    leftover: Rows.grouped(leftover, shots.size),
   }
 
   if blocks.bytes_saved(carving) > 0 { carving } else { none }

@@ -61,7 +61,7 @@ pub fn Cover.flipped(take self) -> Cover {
   Cover { left_count: right_count, right_count: left_count, left: right, right: left }
 }
 
-// Returns the bicliques that save space, and the links of the others as (left, right) pairs.
+// Returns the bicliques that save space, and the links of the others as (right, left) pairs.
 pub fn Cover.bundles_and_loose_links(self) -> (Cover, List<(u32, u32)>) {
   claim result.0.all_save_space()
 
@@ -75,7 +75,7 @@ pub fn Cover.bundles_and_loose_links(self) -> (Cover, List<(u32, u32)>) {
       bundles.push(left, right)
     } else {
       for from in left {
-        for to in right { loose.push((from, to)) }
+        for to in right { loose.push((to, from)) }
       }
     }
   }
@@ -86,7 +86,7 @@ pub fn Cover.bundles_and_loose_links(self) -> (Cover, List<(u32, u32)>) {
 // Keeps the bicliques that save space, and gathers the other links into one for each left node.
 pub fn Cover.regrouped(self) -> Cover {
   var (cover, loose) = @bundles_and_loose_links()
-  by_right = Rows.grouped(loose, @right_count, link => link.1, link => link.0)
+  by_right = Rows.grouped(loose, @right_count)
   cover.push_rows(by_right.transposed(@left_count))
   cover
 }

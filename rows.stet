@@ -1,63 +1,64 @@
 // Packed adjacency lists: many rows of numbers, stored end to end in one list.
 
+part proofs/rows
+
+import ./gather { Gatherer, are_starts, in_row }
+import ./lists { is_ascending, is_sorted_from, occurrences, sorts }
+
 // Row i is entries[starts[i]..starts[i + 1]].
 pub type Rows { pub readonly starts: List<u32>, pub readonly entries: List<u32> }
   where starts.size >= 1
+  claim are_starts(@starts, @entries.size)
 
-pub fn Rows.new() -> Rows { Rows { starts: [0], entries: [] } }
+pub fn Rows.new() -> Rows {
+  claim result.count() == 0 and result.entries.size == 0
+
+  Rows { starts: [0], entries: [] }
+}
 
 pub fn Rows.with_room(row_count: Size, entry_count: Size) -> Rows {
+  claim result.count() == 0 and result.entries.size == 0
+
   var rows = Rows.new()
   rows.starts.reserve_exact(row_count)
   rows.entries.reserve_exact(entry_count)
   rows
 }
 
-// Files each item's entry under its row. A row keeps its entries in the items' order.
-pub fn Rows.grouped<T>(
-  items: [T],
-  row_count: Size,
-  row_of: fn(T) -> u32,
-  entry_of: fn(T) -> u32,
-) -> Rows {
-  var starts = List.filled(row_count + 1, u32(0))
-  for item in items { starts[row_of(item)] += 1 }
-  accumulate(edit starts)
+pub fn Rows.gathered(take gatherer: Gatherer<u32>) -> Rows {
+  proved require gatherer.is_filling and identical(gatherer.added, gatherer.counted)
+  claim result.count() == gatherer.row_count and result.entries.size == gatherer.added.size
+  claim every row: Int { result.row_or_empty(row) == in_row(gatherer.added, row) }
 
-  var entries = List.filled(items.size, u32(0))
-  for item in reverse items {
-    edit start = starts[row_of(item)]
-    start -= 1
-    entries[start] = entry_of(item)
-  }
-
+  (starts, entries) = gatherer.finish()
   Rows { starts, entries }
 }
 
-// As `grouped`, for rows and entries that aren't in a list. `each` is called twice, and has to add
-// the same ones both times.
-pub inline fn Rows.gathered(row_count: Size, each: fn(fn(u32, u32))) -> Rows {
-  // Each row is counted two places on. Filling it forward from one place on then leaves its end
-  // there.
-  var starts = List.filled(row_count + 2, u32(0))
-  each((row, _) => { starts[Int(row) + 2] += 1 })
-  accumulate(edit starts)
+// Files each pair's entry under its row. A row keeps its entries in the pairs' order.
+pub fn Rows.grouped(pairs: [(u32, u32)], row_count: Size) -> Rows {
+  claim result.count() == row_count and result.entries.size == pairs.size
+  claim every row: Int {
+    every entry: Int { result.times(row, entry) == times_in(pairs, row, entry) }
+  }
 
-  var entries = List.filled(starts[row_count + 1], u32(0))
-  each((row, entry) => {
-    edit end = starts[Int(row) + 1]
-    entries[end] = entry
-    end += 1
-  })
+  var gatherer = Gatherer<u32>.new(row_count)
+  add_pairs(edit gatherer, pairs)
+  gatherer.start_filling(0)
+  add_pairs(edit gatherer, pairs)
+  proof counts_in_rows(pairs)
+  Rows.gathered(gatherer)
+}
 
-  starts.pop()
-  Rows { starts, entries }
+fn add_pairs(edit gatherer: Gatherer<u32>, pairs: [(u32, u32)]) {
+  claim gatherer.added == old gatherer.added + pairs and gatherer.continues(old gatherer)
+
+  for (row, entry) in pairs { gatherer.add(row, entry) }
 }
 
 pub fn Rows.count(self) -> Size { @starts.size - 1 }
 
 pub inline fn Rows.row(self, index: Int) -> [u32] {
-  claim result == @row_or_empty(index)
+  claim result == @row_or_empty(index) and 0 <= index < @count()
 
   @entries[@starts[index]..@starts[index + 1]]
 }
@@ -73,83 +74,203 @@ pub fn byte_size(row_count: Size, entry_count: Size) -> Int { 4 * (row_count + 1
 pub fn Rows.byte_size(self) -> Int { byte_size(@count(), @entries.size) }
 
 pub fn Rows.push(edit self, row: [u32]) {
+  claim @has_one_more(old self, row)
+
   @entries.extend(row)
   @starts.push(u32(@entries.size))
 }
 
-pub fn Rows.push_mapped<T>(edit self, items: [T], entry_of: fn(T) -> u32) {
+pub fn Rows.push_mapped<T>(edit self, items: [T], entry_of: pure fn(T) -> u32) {
+  claim @has_one_more(old self, items.map(entry_of))
+
   for item in items { @entries.push(entry_of(item)) }
   @starts.push(u32(@entries.size))
 }
 
 // Returns, for each number below column_count, the rows that have it, in ascending order.
 pub fn Rows.transposed(self, column_count: Size) -> Rows {
-  var starts = List.filled(column_count + 1, u32(0))
-  for column in @entries { starts[column] += 1 }
-  accumulate(edit starts)
-
-  var entries = List.filled(@entries.size, u32(0))
-  for index in reverse 0..@count() {
-    for column in @row(index) {
-      edit start = starts[column]
-      start -= 1
-      entries[start] = u32(index)
-    }
+  claim result.count() == column_count and result.entries.size == @entries.size
+  claim result.are_sorted()
+  claim every row: Int {
+    every column: Int { result.times(column, row) == @times(row, column) }
   }
 
-  Rows { starts, entries }
+  var gatherer = Gatherer<u32>.new(column_count)
+  @add_transposed(edit gatherer)
+  gatherer.start_filling(0)
+  @add_transposed(edit gatherer)
+  spec pairs = gatherer.added
+  proof {
+    counts_in_rows(pairs)
+    transposes(self, @count())
+  }
+
+  prove every column: Int { is_ascending(in_row(pairs, column)) } by { row_ascends(pairs, column) }
+  Rows.gathered(gatherer)
+}
+
+fn Rows.add_transposed(self, edit gatherer: Gatherer<u32>) {
+  claim gatherer.added == old gatherer.added + @transposed_pairs(@count())
+  claim gatherer.continues(old gatherer) and @count() <= 1 << 32
+
+  for index in 0..@count() {
+    invariant gatherer.added == old gatherer.added + @transposed_pairs(index) and index <= 1 << 32
+    invariant gatherer.continues(old gatherer)
+
+    (number, row) = (u32(index), @row(index))
+    spec before = gatherer.added
+    for at, column in row {
+      invariant gatherer.added == before + row[..at].map(each => (each, number))
+      invariant gatherer.continues(old gatherer)
+
+      gatherer.add(column, number)
+    }
+  }
 }
 
 // Whether any number is there twice, in one row or in two.
 pub fn Rows.has_repeats(self, column_count: Size) -> Bool {
+  claim if not result {
+    every row: Int {
+      every column: Int { @times(row, column) <= 1 }
+    }
+  }
+
   if @entries.size > column_count { return true }
 
   var is_seen = List.filled(column_count, false)
-  for column in @entries {
+  for at, column in @entries {
+    invariant is_seen.size == column_count
+    invariant every other: Int {
+      occurrences(@entries[..at], other) == Int(is_seen.get(other) else false)
+    }
+
     if replace(edit is_seen[column], true) { return true }
+  }
+
+  prove every row: Int {
+    every column: Int { @times(row, column) <= occurrences(@entries, column) }
+  } by {
+    row_has_fewer(self, row, column)
   }
 
   false
 }
 
 pub fn Rows.sort_each(edit self) {
-  for index in 0..@count() {
-    edit row = @entries[@starts[index]..@starts[index + 1]]
-    if not row.is_sorted() { row.sort() }
+  claim @count() == (old self).count() and @entries.size == old @entries.size and @are_sorted()
+  claim every row: Int {
+    every entry: Int { @times(row, entry) == (old self).times(row, entry) }
   }
+
+  for index in 0..@starts.size - 1 {
+    invariant @starts == old @starts and @entries.size == old @entries.size
+    invariant every done in 0..index {
+      is_sorted_from(@row_or_empty(done), (old self).row_or_empty(done))
+    }
+
+    invariant every left in index..@starts.size - 1 {
+      @row_or_empty(left) == (old self).row_or_empty(left)
+    }
+
+    spec before = self
+    sort_range(edit @entries, @starts[index], @starts[index + 1])
+    prove every other in 0..@starts.size - 1 {
+      other == index or @row_or_empty(other) == before.row_or_empty(other)
+    }
+  }
+}
+
+inline fn sort_range(edit entries: [u32], start: Size, end: Size) {
+  claim start <= end <= entries.size == old entries.size
+  claim every at in 0..entries.size { start <= at < end or entries[at] == (old entries)[at] }
+  claim is_sorted_from(entries[start..end], (old entries)[start..end])
+
+  edit row = entries[start..end]
+  spec unsorted = row
+  if not row.is_sorted() { row.sort() }
+  proof sorts(row, unsorted)
 }
 
 // Drops each entry that equals the one before it in its row.
 pub fn Rows.dedup(edit self) {
-  var kept = 0, start = 0
-  for index in 0..@count() {
-    end = Int(@starts[index + 1])
-    var previous = -1
-    for at in start..end {
-      entry = @entries[at]
-      @entries[kept] = entry
-      kept += Int(entry != previous)
-      previous = entry
+  claim @count() == (old self).count() and @entries.size <= old @entries.size
+  claim every row: Int { @row_or_empty(row) == (old self).row_or_empty(row).deduped() }
+
+  var kept: Size = 0, start: Size = 0
+  for index in 0..@starts.size - 1 {
+    invariant @starts.size == old @starts.size and @entries.size == old @entries.size
+    invariant kept <= start == (old @starts)[index] and are_starts(@starts[..=index], kept)
+    invariant every left in index + 1..@starts.size { @starts[left] == (old @starts)[left] }
+    invariant every at in start..@entries.size { @entries[at] == (old @entries)[at] }
+    invariant every done in 0..index {
+      @row_or_empty(done) == (old self).row_or_empty(done).deduped()
     }
 
+    spec before = self
+    end = Size(@starts[index + 1])
+    prove @entries[start..end] == (old self).row_or_empty(index)
+    kept = keep_distinct(edit @entries, start, end, kept)
     @starts[index + 1] = u32(kept)
     start = end
+    prove every done in 0..index { @row_or_empty(done) == before.row_or_empty(done) }
   }
 
+  spec before = self
   @entries.truncate(kept)
+  prove every row: Int { @row_or_empty(row) == before.row_or_empty(row) }
 }
 
-// Turns the rows' sizes into their ends. Filling each row backward then leaves its start there.
-fn accumulate(edit sizes: [u32]) {
-  var total = u32(0)
-  for edit size in sizes {
-    total += size
-    size = total
+// Moves entries[start..end] down to `first`, less each that equals the one before it. Returns where
+// they then end.
+inline fn keep_distinct(edit entries: [u32], start: Size, end: Size, first: Size) -> Size {
+  proved require first <= start <= end <= entries.size
+  claim first <= result <= end and entries.size == old entries.size
+  claim entries[first..result] == (old entries)[start..end].deduped()
+  claim every at in 0..entries.size { first <= at < end or entries[at] == (old entries)[at] }
+
+  var kept = first, previous = -1
+  for at in start..end {
+    invariant first <= kept <= at and entries.size == old entries.size
+    invariant entries[first..kept] == (old entries)[start..at].deduped()
+    invariant previous == if kept == first { -1 } else { Int(entries[kept - 1]) }
+    invariant every k in 0..entries.size { first <= k < at or entries[k] == (old entries)[k] }
+
+    entry = entries[at]
+    entries[kept] = entry
+    kept += Int(entry != previous)
+    previous = entry
+    proof unfold (old entries)[start..at + 1].deduped()
   }
+
+  kept
 }
 
 pub spec fn Rows.has_no_spare_entries(self) -> Bool { @starts[@starts.size - 1] == @entries.size }
 
 pub spec fn Rows.row_size(self, index: Int) -> Int {
   Int(@starts.get(index + 1) else 0) - Int(@starts.get(index) else 0)
+}
+
+// How many times a row has this entry.
+pub spec fn Rows.times(self, row: Int, entry: Int) -> Int {
+  claim result >= 0
+
+  occurrences(@row_or_empty(row), entry)
+}
+
+pub spec fn Rows.are_sorted(self) -> Bool {
+  every row: Int { is_ascending(@row_or_empty(row)) }
+}
+
+// The rows are those from before, and then this one.
+pub spec fn Rows.has_one_more(self, before: Rows, row: [u32]) -> Bool {
+  @starts.size == before.starts.size + 1 and @entries == before.entries + row and every index: Int {
+    @row_or_empty(index)
+      == if index == before.starts.size - 1 { row } else { before.row_or_empty(index) }
+  }
+}
+
+pub spec fn times_in(pairs: [(u32, u32)], first: Int, second: Int) -> Int {
+  pairs.count(pair => pair.0 == first and pair.1 == second)
 }

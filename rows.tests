@@ -18,7 +18,7 @@ test "rows are stored end to end" {
 }
 
 test "grouping files each entry under its row, in order" (pairs: List<(Small, u32)>) {
-  rows = Rows.grouped(pairs, side, pair => pair.0, pair => pair.1)
+  rows = Rows.grouped(pairs.map(((row, entry)) => (u32(row), entry)), side)
   expected = List.filled_by(side, row => pairs.filter(pair => pair.0 == row).map(pair => pair.1))
   expect rows.lists() == expected
 }
@@ -50,12 +50,4 @@ test "each row is sorted by itself" (lists: List<List<Small>>) {
   expected = rows.lists().map(list => list.sorted())
   rows.sort_each()
   expect rows.lists() == expected
-}
-
-test "gathering is the same as grouping" (pairs: List<(Small, u32)>) {
-  gathered = Rows.gathered(side, add => {
-    for (row, entry) in pairs { add(row, entry) }
-  })
-
-  expect gathered == Rows.grouped(pairs, side, pair => pair.0, pair => pair.1)
 }

@@ -80,12 +80,10 @@ fn merge_twins(cover: Cover) -> Cover {
   var families = Map<[u32], u32>(), members = List<(u32, u32)>()
   for index in 0..cover.count() {
     family = families.get_or_insert(cover.right.row(index), u32(families.size))
-    for node in cover.left.row(index) { members.push((family, node)) }
+    for node in cover.left.row(index) { members.push((node, family)) }
   }
 
-  lefts = Rows
-    .grouped(members, cover.left_count, member => member.1, member => member.0)
-    .transposed(families.size)
+  lefts = Rows.grouped(members, cover.left_count).transposed(families.size)
 
   var merged = cover.blank()
   for right, family in families { merged.push(lefts.row(family), right) }

@@ -287,7 +287,6 @@ fn Graph.asset_index(self, asset: Asset) -> Size fails Problem {
 // proved, since no other proof about a Graph could be made while that was only tested.
 spec fn Graph.is_well_formed(self) -> Bool {
   @frames.size == @by_shot.node_count == @by_asset.target_count
-    and @by_shot.has_sorted_rows()
     and @blocks.all.all(block => block.slots.is_sorted() and block.assets.is_sorted())
     and @blocks.fits(@frames)
 }

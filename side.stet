@@ -18,20 +18,20 @@ import ./rows { Rows }
 // Each direction's rows are the other's, transposed, less the loose links that `reversed` leaves
 // out.
 pub type Side { pub readonly node_count: Size, pub readonly target_count: Size, rows: Rows }
+  claim @rows.are_sorted()
 
 // Packs a cover's links, from its left to its right.
 pub fn pack(cover: Cover) -> Side {
   var (bundles, entries) = cover.bundles_and_loose_links()
   for bundle in 0..bundles.count() {
-    for node in bundles.left.row(bundle) { entries.push((node, u32(cover.right_count + bundle))) }
+    for node in bundles.left.row(bundle) { entries.push((u32(cover.right_count + bundle), node)) }
     for target in bundles.right.row(bundle) {
-      entries.push((u32(cover.left_count + bundle), target))
+      entries.push((target, u32(cover.left_count + bundle)))
     }
   }
 
   // Transposing sorts the rows that it makes.
-  rows = Rows
-    .grouped(entries, cover.right_count + bundles.count(), entry => entry.1, entry => entry.0)
+  rows = Rows.grouped(entries, cover.right_count + bundles.count())
     .transposed(cover.left_count + bundles.count())
   Side { node_count: cover.left_count, target_count: cover.right_count, rows }
 }
@@ -68,8 +68,19 @@ pub inline fn Side.has_bundles(self, node: Size) -> Bool {
 }
 
 pub fn Side.loose_targets(self, node: Size) -> [u32] {
+  claim result == @loose(node) and result.is_prefix_of(@rows.row_or_empty(node))
+
   row = @rows.row(node)
-  if @has_bundles(node) { row[..row.partition_point(entry => entry < @target_count)] } else { row }
+  size = if @has_bundles(node) {
+    row.partition_point(entry => entry < @target_count)
+  } else {
+    row.size
+  }
+
+  prove row == row[..size] + row[size..]
+  prove row[..size].filter(entry => entry < @target_count) == row[..size]
+  prove row[size..].filter(entry => entry < @target_count).size == 0
+  row[..size]
 }
 
 pub fn Side.bundle_count(self) -> Size { @rows.count() - @node_count }
@@ -184,8 +195,8 @@ fn mark(targets: [u32], edit is_reached: [Bool]) {
 // What the rows mean: a node's targets, with each of its bundles written out in full.
 pub spec fn Side.targets(self, node: Int) -> [u32] { @expanded(@rows.row_or_empty(node)) }
 
-pub spec fn Side.has_sorted_rows(self) -> Bool {
-  every row in 0..@rows.starts.size - 1 { @rows.row_or_empty(row).is_sorted() }
+pub spec fn Side.loose(self, node: Int) -> [u32] {
+  @rows.row_or_empty(node).filter(entry => entry < @target_count)
 }
 
 spec fn Side.expanded(self, entries: [u32]) -> [u32] { entries.flat_map(entry => @meaning(entry)) }

@@ -13,7 +13,7 @@ test "the layout, as the comment on Side draws it" {
 }
 
 test "a side with no links has no rows" {
-  by_shot = Side.of_loose_links(Rows.grouped([u32(3)], 3, _ => 1, asset => asset), 4)
+  by_shot = Side.of_loose_links(Rows.grouped([(1, 3)], 3), 4)
   expect by_shot.reversed(_ => false).has_links(3)
   expect by_shot.reversed(shot => shot == 1).rows.count() == 0
 }

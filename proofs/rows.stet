@@ -1,0 +1,40 @@
+part of rows
+
+// What `transposed` files for the rows before `end`.
+spec fn Rows.transposed_pairs(self, end: Int) -> [(u32, u32)] {
+  if end <= 0 { return [] }
+  @transposed_pairs(end - 1) + @row_or_empty(end - 1).map(column => (column, u32.wrap(end - 1)))
+}
+
+proof fn counts_in_rows(pairs: [(u32, u32)]) {
+  claim every row: Int {
+    every entry: Int {
+      occurrences(in_row(pairs, row), entry) == times_in(pairs, row, entry)
+    }
+  }
+}
+
+proof fn transposes(rows: Rows, end: Int) {
+  require 0 <= end <= rows.count(), end <= 1 << 32
+
+  spec pairs = rows.transposed_pairs(end)
+  claim pairs.size == rows.starts[end]
+  claim every pair in pairs { pair.1 < end }
+  claim is_ascending(pairs.map(pair => pair.1))
+  claim every row: Int {
+    every column: Int {
+      times_in(pairs, column, row) == if row < end { rows.times(row, column) } else { 0 }
+    }
+  }
+
+  if end > 0 { transposes(rows, end - 1) }
+}
+
+proof fn row_ascends(pairs: [(u32, u32)], row: Int) {
+  require is_ascending(pairs.map(pair => pair.1))
+  claim is_ascending(in_row(pairs, row))
+}
+
+proof fn row_has_fewer(rows: Rows, row: Int, entry: Int) {
+  claim rows.times(row, entry) <= occurrences(rows.entries, entry)
+}
