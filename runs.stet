@@ -1,11 +1,14 @@
 // Finds each shot's links in a list that gives them shot by shot, without copying them. The same
 // pass checks the links and signs the shots, since reading them from memory is most of the cost.
 
+part proofs/runs
+
 import masks
 import parallel
 import cpu/simd512
 
-import ./shotgraph { Link }
+import ./gather { Gatherer, in_row }
+import ./shotgraph { Link, is_linked }
 import ./signature { Signature, hash }
 
 // A shot's links are links[start..end]. If it's wide, its signature is signatures[signed].
@@ -13,7 +16,10 @@ type Run { start: u32 = 0, end: u32 = 0, signed: u32 = unsigned }
 
 const unsigned: u32 = 0xffff_ffff
 
-pub type Runs { links: [Link], by_shot: List<Run>, signatures: List<Signature> }
+pub type Runs { pub readonly links: [Link], by_shot: List<Run>, signatures: List<Signature> }
+  // A shot's run has its links and no others.
+  claim every shot, run in @by_shot { has_only(@links, shot, run) }
+  claim every at in 0..@links.size { is_in_its_run(@links, @by_shot, at) }
 
 // The runs that start in one stretch of the links, with their shots.
 type Part { runs: List<(u32, Run)> = [], signatures: List<Signature> = [] }
@@ -27,6 +33,12 @@ pub fn find(
   part_size: Size = 1 << 15,
 ) -> Runs? {
   require part_size > 0
+  claim if result is some(runs) { runs.links == links and runs.shot_count() == shot_count }
+  claim if result is not none {
+    every link in links {
+      Int(link.shot) < shot_count and Int(link.asset) < asset_count
+    }
+  }
 
   parts = parallel.filled_by(links.size.ceil_div(part_size), number => {
     start = number * part_size
@@ -35,9 +47,18 @@ pub fn find(
 
   var by_shot = List.filled(shot_count, Run {}), signatures = List<Signature>()
   signatures.reserve_exact(parts.sum(part => part?.signatures.size else 0))
-  for scanned in parts {
+  for number, scanned in parts {
+    invariant by_shot.size == shot_count and are_found(links, asset_count, by_shot)
+    invariant has_starts(links, by_shot, min(number * part_size, links.size))
+
     part = try scanned
-    for (shot, run) in part.runs {
+    spec (from, to) = (number * part_size, min(number * part_size + part_size, links.size))
+    prove is_scanned(links, from, to, asset_count, part.runs)
+    for at, (shot, run) in part.runs {
+      invariant by_shot.size == shot_count and are_found(links, asset_count, by_shot)
+      invariant has_starts(links, by_shot, from)
+      invariant every done in 0..at { starts_a_run(links, by_shot, part.runs[done].1.start) }
+
       if by_shot[shot].end != 0 { return none }
       signed = if run.signed == unsigned { unsigned } else { u32(signatures.size + run.signed) }
       by_shot[shot] = Run { ..run, signed }
@@ -46,6 +67,8 @@ pub fn find(
     signatures.extend(part.signatures)
   }
 
+  prove parts.size * part_size >= links.size
+  proof runs_cover(links, asset_count, by_shot, links.size)
   Runs { links, by_shot, signatures }
 }
 
@@ -55,6 +78,9 @@ pub fn Runs.link_count(self) -> Size { @links.size }
 
 // A shot's links, in the order that they were given and with any repeats.
 pub inline fn Runs.links_of(self, shot: Int) -> [Link] {
+  claim every asset: Int { has_asset(result, asset) == is_linked(@links, shot, asset) }
+
+  proof run_has_links(self, shot)
   @links[@by_shot[shot].start..@by_shot[shot].end]
 }
 
@@ -67,22 +93,34 @@ pub inline fn Runs.signature_of(self, shot: Int) -> read Signature? {
 
 // Returns a copy of the links that has each shot's together.
 pub fn by_shot(links: [Link], shot_count: Size) -> List<Link> {
-  var next = List.filled(shot_count + 1, u32(0))
-  for link in links { next[Int(link.shot) + 1] += 1 }
-  for shot in 0..shot_count { next[shot + 1] += next[shot] }
+  claim result.size == links.size
+  claim every link: Link { result.has(link) == links.has(link) }
 
-  var sorted = List.filled(links.size, Link { shot: 0, asset: 0 })
-  for link in links {
-    edit at = next[Int(link.shot)]
-    sorted[at] = link
-    at += 1
+  var gatherer = Gatherer<Link>.new(shot_count)
+  add_links(edit gatherer, links)
+  gatherer.start_filling(Link { shot: 0, asset: 0 })
+  add_links(edit gatherer, links)
+  (_starts, sorted) = gatherer.finish()
+  prove every link: Link {
+    sorted[.._starts[shot_count]].has(link) == (links.has(link) and Int(link.shot) < shot_count)
+  } by {
+    sorts_links(links, _starts, sorted, shot_count, link)
   }
 
   sorted
 }
 
+fn add_links(edit gatherer: Gatherer<Link>, links: [Link]) {
+  claim gatherer.added == old gatherer.added + with_shots(links)
+    and gatherer.continues(old gatherer)
+
+  for link in links { gatherer.add(u32(link.shot), link) }
+}
+
 // Reads the runs that start in links[from..to]. The last may go on beyond that.
 simd fn scan(links: [Link], from: Size, to: Size, shot_count: Size, asset_count: Size) -> Part? {
+  claim if result is some(part) { is_scanned(links, from, to, asset_count, part.runs) }
+
   simd512.enable()
   var part = Part {}, start = from
   if from > 0 {
@@ -90,6 +128,8 @@ simd fn scan(links: [Link], from: Size, to: Size, shot_count: Size, asset_count:
   }
 
   while start < to {
+    invariant from <= start and is_scanned(links, from, start, asset_count, part.runs)
+
     shot = u32(links[start].shot)
     if shot >= shot_count or part.runs.size == shot_count { return none }
 
@@ -102,6 +142,8 @@ simd fn scan(links: [Link], from: Size, to: Size, shot_count: Size, asset_count:
       part.signatures.push(signature)
     }
 
+    prove is_whole_run(links, asset_count, shot, run)
+    proof scans_one(links, from, asset_count, part.runs, shot, run)
     part.runs.push((shot, run))
     start += size
   }
@@ -115,15 +157,31 @@ inline fn run_size(links: [Link], shot: u32) -> Size {
 
 // Returns how many of the first links are this shot's, their highest asset and their signature.
 inline fn read_run(links: [Link], shot: u32) -> (Size, u32, Signature) {
+  claim result.0 <= links.size and (result.0 == links.size or u32(links[result.0].shot) != shot)
+  claim every at in 0..result.0 {
+    u32(links[at].shot) == shot and u32(links[at].asset) <= result.1
+  }
+
   var size: Size = 0, highest = [u32(0); 16], signature = Signature.new()
   while size + 16 <= links.size {
+    invariant size % 16 == 0 and size <= links.size
+    invariant every at in 0..size {
+      u32(links[at].shot) == shot and u32(links[at].asset) <= highest[at % 16]
+    }
+
     links.prefetch(size + 512)
     links.prefetch(size + 520)
     next = links[size..size + 16]
     if masks.bitmask_x16(k => u32(next[k].shot) != shot) != 0 { break }
 
+    prove every k in 0..16 { u32(next[k].shot) == shot }
+    spec before = highest
     var hashes = [u16(0); 16]
     for k in 0..16 {
+      invariant every lane in 0..16 {
+        highest[lane] >= before[lane] and (lane >= k or highest[lane] >= u32(next[lane].asset))
+      }
+
       highest[k] = max(highest[k], u32(next[k].asset))
       hashes[k] = hash(u32(next[k].asset))
     }
@@ -134,11 +192,31 @@ inline fn read_run(links: [Link], shot: u32) -> (Size, u32, Signature) {
 
   var highest_asset = u32(0)
   for k in 0..16 { highest_asset = max(highest_asset, highest[k]) }
+  prove every k in 0..16 { highest[k] <= highest_asset }
   while size < links.size and u32(links[size].shot) == shot {
+    invariant every at in 0..size {
+      u32(links[at].shot) == shot and u32(links[at].asset) <= highest_asset
+    }
+
     highest_asset = max(highest_asset, u32(links[size].asset))
     signature.add(hash(u32(links[size].asset)))
     size += 1
   }
 
   (size, highest_asset, signature)
+}
+
+pub spec fn has_asset(links: [Link], asset: Int) -> Bool {
+  any link in links { Int(link.asset) == asset }
+}
+
+spec fn has_only(links: [Link], shot: Int, run: Run) -> Bool {
+  run.start <= run.end <= links.size
+    and every at in run.start..run.end { Int(links[at].shot) == shot }
+}
+
+spec fn is_in_its_run(links: [Link], by_shot: [Run], at: Int) -> Bool {
+  links.get(at) is some(link)
+    and by_shot.get(Int(link.shot)) is some(run)
+    and run.start <= at < run.end
 }

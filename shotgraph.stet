@@ -67,7 +67,7 @@ pub fn compress(frames: [u32], asset_count: Size, links: [Link]) -> Graph fails 
 
   claim if is_small_enough and knows_all { succeeds }
   claim if not is_small_enough { fails }
-  tested claim if not knows_all { fails }
+  claim if not knows_all { fails }
   claim if succeeds { result.frames == frames }
   tested claim if succeeds { result.is_well_formed() }
   tested claim if succeeds {
@@ -97,9 +97,7 @@ pub fn compress(frames: [u32], asset_count: Size, links: [Link]) -> Graph fails 
 // Checks the links, and returns the blocks that they make and each shot's other assets.
 fn carve_links(shot_count: Size, asset_count: Size, links: [Link]) -> (List<Carving>, Rows)
     fails Problem {
-  claim if fails {
-    links.any(link => Int(link.shot) >= shot_count or Int(link.asset) >= asset_count)
-  }
+  claim fails == links.any(link => Int(link.shot) >= shot_count or Int(link.asset) >= asset_count)
 
   if runs.find(links, shot_count, asset_count) is some(found) {
     return carve.carve(found, asset_count)
@@ -281,6 +279,11 @@ fn Graph.shot_index(self, shot: Shot) -> Size fails Problem {
 fn Graph.asset_index(self, asset: Asset) -> Size fails Problem {
   if Int(asset) >= @asset_count() { fail :unknown_asset(asset) }
   Int(asset)
+}
+
+// Whether the links say that the shot uses the asset.
+pub spec fn is_linked(links: [Link], shot: Int, asset: Int) -> Bool {
+  any link in links { Int(link.shot) == shot and Int(link.asset) == asset }
 }
 
 // What the questions count on, and compress gives them. It isn't a claim on the type until it's
