@@ -1,7 +1,10 @@
 // A cover splits the links into bicliques, so that each link is in exactly one. The search moves
 // from one cover to a smaller one, and the bicliques that end up saving space become the bundles.
 
-import ./rows { Rows }
+part proofs/cover
+
+import ./lists { occurrences }
+import ./rows { Rows, times_in }
 
 // Biclique i links each node of left.row(i) to each node of right.row(i), and both rows are sorted.
 // One side has the shots and the other the assets, and the search swaps them as it goes.
@@ -11,6 +14,7 @@ pub type Cover {
   pub readonly left: Rows,
   pub readonly right: Rows,
 }
+  claim @left.count() == @right.count()
 
 // The words that a bundle takes in each direction: one for each member, and one for its row's
 // start.
@@ -27,6 +31,10 @@ pub fn words(left_size: Size, right_size: Size) -> Int {
 }
 
 pub fn Cover.empty(left_count: Size, right_count: Size) -> Cover {
+  claim result.left_count == left_count
+    and result.right_count == right_count
+    and result.count() == 0
+
   Cover { left_count, right_count, left: Rows.new(), right: Rows.new() }
 }
 
@@ -47,58 +55,169 @@ pub fn Cover.total_words(self) -> Int {
 
 // Adds a biclique, unless it has no links.
 pub fn Cover.push(edit self, left: [u32], right: [u32]) {
+  claim @has_nodes_of(old self)
+  claim every from: Int {
+    every to: Int {
+      @times(from, to)
+        == (old self).times(from, to) + occurrences(left, from) * occurrences(right, to)
+    }
+  }
+
+  claim if (old self).all_save_space() and is_worth_a_bundle(left.size, right.size) {
+    @all_save_space()
+  }
+
   if left.is_empty() or right.is_empty() { return }
   @left.push(left)
   @right.push(right)
+  prove every from: Int {
+    every to: Int {
+      @times_before(@count() - 1, from, to) == (old self).times(from, to)
+    }
+  } by {
+    same_start(self, old self, @count() - 1, from, to)
+  }
 }
 
-fn Cover.push_rows(edit self, rows: Rows) {
-  for node in 0..rows.count() { @push([u32(node)], rows.row(node)) }
+fn Cover.push_rows(edit self, links: Rows) {
+  claim @has_nodes_of(old self)
+  claim every from: Int {
+    every to: Int {
+      @times(from, to) == (old self).times(from, to) + links.times(from, to)
+    }
+  }
+
+  for node in 0..links.count() {
+    invariant @has_nodes_of(old self)
+    invariant every from: Int {
+      every to: Int {
+        @times(from, to)
+          == (old self).times(from, to) + if from < node { links.times(from, to) } else { 0 }
+      }
+    }
+
+    @push([u32(node)], links.row(node))
+  }
 }
 
 pub fn Cover.flipped(take self) -> Cover {
+  claim result.left_count == @right_count and result.right_count == @left_count
+  claim every from: Int {
+    every to: Int { result.times(to, from) == @times(from, to) }
+  }
+
+  spec before = self
   Cover { left_count, right_count, left, right } = take self
-  Cover { left_count: right_count, right_count: left_count, left: right, right: left }
+  flipped = Cover { left_count: right_count, right_count: left_count, left: right, right: left }
+  prove every from: Int {
+    every to: Int { flipped.times(to, from) == before.times(from, to) }
+  } by {
+    flips(before, flipped, before.count(), from, to)
+  }
+
+  flipped
 }
 
 // Returns the bicliques that save space, and the links of the others as (right, left) pairs.
 pub fn Cover.bundles_and_loose_links(self) -> (Cover, List<(u32, u32)>) {
-  claim result.0.all_save_space()
+  claim result.0.all_save_space() and result.0.has_nodes_of(self)
+  claim every from: Int {
+    every to: Int {
+      result.0.times(from, to) + times_in(result.1, to, from) == @times(from, to)
+    }
+  }
 
   var bundles = @blank(), loose = List<(u32, u32)>()
   for index in 0..@count() {
-    invariant bundles.all_save_space()
+    invariant bundles.all_save_space() and bundles.has_nodes_of(self)
+    invariant every from: Int {
+      every to: Int {
+        bundles.times(from, to) + times_in(loose, to, from) == @times_before(index, from, to)
+      }
+    }
 
     left = @left.row(index)
     right = @right.row(index)
     if saves_space(left.size, right.size) {
       bundles.push(left, right)
     } else {
-      for from in left {
-        for to in right { loose.push((to, from)) }
-      }
+      push_links(edit loose, left, right)
     }
   }
 
   (bundles, loose)
 }
 
+// Pushes a (right, left) pair for each of a biclique's links.
+inline fn push_links(edit pairs: List<(u32, u32)>, left: [u32], right: [u32]) {
+  claim every from: Int {
+    every to: Int {
+      times_in(pairs, to, from)
+        == times_in(old pairs, to, from) + occurrences(left, from) * occurrences(right, to)
+    }
+  }
+
+  for at, node in left {
+    invariant every from: Int {
+      every to: Int {
+        times_in(pairs, to, from)
+          == times_in(old pairs, to, from) + occurrences(left[..at], from) * occurrences(right, to)
+      }
+    }
+
+    rows.push_pairs(edit pairs, right, node)
+  }
+}
+
 // Keeps the bicliques that save space, and gathers the other links into one for each left node.
 pub fn Cover.regrouped(self) -> Cover {
+  claim result.has_links_of(self)
+
   var (cover, loose) = @bundles_and_loose_links()
   by_right = Rows.grouped(loose, @right_count)
   cover.push_rows(by_right.transposed(@left_count))
   cover
 }
 
-// Each biclique has more links than it has members and a row's start. This doesn't call
-// saves_space, so that a slip there is caught.
-spec fn Cover.all_save_space(self) -> Bool {
-  @left.count() == @right.count()
-    and @left.has_no_spare_entries()
-    and @right.has_no_spare_entries()
-    and every index in 0..@left.count() {
-      @left.row_size(index) * @right.row_size(index)
-        > @left.row_size(index) + @right.row_size(index) + 1
-    }
+// How many of the bicliques have this link.
+pub spec fn Cover.times(self, from: Int, to: Int) -> Int {
+  @times_before(@left.starts.size - 1, from, to)
+}
+
+pub spec fn Cover.times_before(self, end: Int, from: Int, to: Int) -> Int {
+  claim result >= 0
+
+  if end <= 0 {
+    0
+  } else {
+    @times_before(end - 1, from, to) + @times_in(end - 1, from, to)
+  }
+}
+
+pub spec fn Cover.times_in(self, index: Int, from: Int, to: Int) -> Int {
+  claim result >= 0
+
+  @left.times(index, from) * @right.times(index, to)
+}
+
+pub spec fn Cover.has_nodes_of(self, other: Cover) -> Bool {
+  @left_count == other.left_count and @right_count == other.right_count
+}
+
+pub spec fn Cover.has_links_of(self, other: Cover) -> Bool {
+  @has_nodes_of(other) and every from: Int {
+    every to: Int { @times(from, to) == other.times(from, to) }
+  }
+}
+
+pub spec fn Cover.all_save_space(self) -> Bool {
+  every index in 0..@left.starts.size - 1 {
+    is_worth_a_bundle(@left.row_or_empty(index).size, @right.row_or_empty(index).size)
+  }
+}
+
+// It has more links than it has members and a row's start. This doesn't call saves_space, so that a
+// slip there is caught.
+pub spec fn is_worth_a_bundle(left_size: Int, right_size: Int) -> Bool {
+  left_size * right_size > left_size + right_size + 1
 }

@@ -49,6 +49,20 @@ pub fn Rows.grouped(pairs: [(u32, u32)], row_count: Size) -> Rows {
   Rows.gathered(gatherer)
 }
 
+// Pushes a pair that files the entry under each of these rows.
+pub inline fn push_pairs(edit pairs: List<(u32, u32)>, rows: [u32], entry: u32) {
+  claim pairs.size == old pairs.size + rows.size
+  claim every first: Int {
+    every second: Int {
+      times_in(pairs, first, second)
+        == times_in(old pairs, first, second)
+          + if second == entry { occurrences(rows, first) } else { 0 }
+    }
+  }
+
+  for row in rows { pairs.push((row, entry)) }
+}
+
 fn add_pairs(edit gatherer: Gatherer<u32>, pairs: [(u32, u32)]) {
   claim gatherer.added == old gatherer.added + pairs and gatherer.continues(old gatherer)
 
@@ -244,12 +258,6 @@ inline fn keep_distinct(edit entries: [u32], start: Size, end: Size, first: Size
   }
 
   kept
-}
-
-pub spec fn Rows.has_no_spare_entries(self) -> Bool { @starts[@starts.size - 1] == @entries.size }
-
-pub spec fn Rows.row_size(self, index: Int) -> Int {
-  Int(@starts.get(index + 1) else 0) - Int(@starts.get(index) else 0)
 }
 
 // How many times a row has this entry.

@@ -9,16 +9,19 @@
 // That's the same links, each still covered once, whichever two are chosen. So the sketches and the
 // numbers below only decide how much is saved, and can't make an answer wrong.
 
+part proofs/search
+
 import random
 
 import ./cover { Cover, words }
-import ./rows { Rows }
+import ./lists { occurrences }
+import ./rows { Rows, times_in }
 import ./side { Side }
 import ./sketch { Hasher, Sketch }
 
 // How many lanes of two sketches have to agree, at each stage. The closest pairs go first, since a
 // loose merge leaves large scraps. Starting at the last stage makes a typical film a fifth larger.
-const stages = [14, 11, 7, 3]
+const stages: [Size; 4] = [14, 11, 7, 3]
 
 // How many of the next bicliques in sketch order are considered as a partner.
 const window = 16
@@ -46,26 +49,62 @@ pub fn bundle(take by_shot: Rows, asset_count: Size) -> (Side, Size) {
 // Takes each asset's shots, and returns a cover of them that has the shots on its left. The second
 // pass has the sides swapped, and finds shots that are alike in what the first one left over.
 fn find_cover(by_asset: Rows, shot_count: Size) -> Cover {
+  claim result.left_count == shot_count and result.right_count == by_asset.count()
+  claim every shot: Int {
+    every asset: Int { result.times(shot, asset) == by_asset.times(asset, shot) }
+  }
+
   // An asset with one shot can't be in a bundle, so it sits out the search.
   var shared = Cover.empty(by_asset.count(), shot_count)
-  for asset in 0..by_asset.count() {
-    if by_asset.row(asset).size > 1 { shared.push([u32(asset)], by_asset.row(asset)) }
+  for next in 0..by_asset.count() {
+    invariant shared.left_count == by_asset.count() and shared.right_count == shot_count
+    invariant every shot: Int {
+      every asset: Int {
+        shared.times(asset, shot)
+          == if asset < next and by_asset.row_or_empty(asset).size > 1 {
+            by_asset.times(asset, shot)
+          } else {
+            0
+          }
+      }
+    }
+
+    if by_asset.row(next).size > 1 { shared.push([u32(next)], by_asset.row(next)) }
   }
 
   var rng = random.new(0)  // A fixed seed, so that the same film always gets the same bundles.
   var cover = shrink(shrink(shared, edit rng).flipped().regrouped(), edit rng)
-  for asset in 0..by_asset.count() {
-    if by_asset.row(asset).size == 1 { cover.push(by_asset.row(asset), [u32(asset)]) }
+  for next in 0..by_asset.count() {
+    invariant cover.left_count == shot_count and cover.right_count == by_asset.count()
+    invariant every shot: Int {
+      every asset: Int {
+        cover.times(shot, asset)
+          == if asset < next or by_asset.row_or_empty(asset).size > 1 {
+            by_asset.times(asset, shot)
+          } else {
+            0
+          }
+      }
+    }
+
+    if by_asset.row(next).size == 1 { cover.push(by_asset.row(next), [u32(next)]) }
   }
 
   cover
 }
 
 fn shrink(take cover: Cover, edit rng: random.Rng) -> Cover {
+  claim result.has_links_of(cover)
+
+  spec first = cover
   cover = merge_twins(cover)
   var size = cover.total_words()
   for least_likeness in stages {
+    invariant cover.has_links_of(first)
+
     loop {
+      invariant cover.has_links_of(first)
+
       cover = merge_alike(cover, Hasher(edit rng), least_likeness)
       before = replace(edit size, cover.total_words())
       if (before - size) * progress_divisor <= size { break }
@@ -77,16 +116,58 @@ fn shrink(take cover: Cover, edit rng: random.Rng) -> Cover {
 
 // Merges all the bicliques that have the same right side, which never costs space.
 fn merge_twins(cover: Cover) -> Cover {
-  var families = Map<[u32], u32>(), members = List<(u32, u32)>()
+  claim result.has_links_of(cover)
+
+  // Each left node is filed under the first biclique that has its right side.
+  var firsts = Map<[u32], u32>(), members = List<(u32, u32)>()
   for index in 0..cover.count() {
-    family = families.get_or_insert(cover.right.row(index), u32(families.size))
-    for node in cover.left.row(index) { members.push((node, family)) }
+    invariant every right, first in firsts {
+      first < index and right == cover.right.row_or_empty(first)
+    }
+
+    invariant every from: Int {
+      every to: Int {
+        times_filed(cover, members, cover.count(), from, to) == cover.times_before(index, from, to)
+      }
+    }
+
+    first = firsts.get_or_insert(cover.right.row(index), u32(index))
+    prove first <= index and cover.right.row_or_empty(first) == cover.right.row_or_empty(index)
+    spec before = members
+    rows.push_pairs(edit members, cover.left.row(index), first)
+    prove every from: Int {
+      every to: Int {
+        times_filed(cover, members, cover.count(), from, to)
+          == times_filed(cover, before, cover.count(), from, to) + cover.times_in(index, from, to)
+      }
+    } by {
+      files_more(
+        cover,
+        before,
+        members,
+        first,
+        cover.left.times(index, from),
+        cover.count(),
+        from,
+        to,
+      )
+    }
   }
 
-  lefts = Rows.grouped(members, cover.left_count).transposed(families.size)
-
+  lefts = Rows.grouped(members, cover.left_count).transposed(cover.count())
   var merged = cover.blank()
-  for right, family in families { merged.push(lefts.row(family), right) }
+  for index in 0..cover.count() {
+    invariant merged.has_nodes_of(cover)
+    invariant every from: Int {
+      every to: Int {
+        merged.times(from, to) == times_filed(cover, members, index, from, to)
+      }
+    }
+
+    prove every from: Int { lefts.times(index, from) == times_in(members, from, index) }
+    merged.push(lefts.row(index), cover.right.row(index))
+  }
+
   merged
 }
 
@@ -94,24 +175,61 @@ fn merge_twins(cover: Cover) -> Cover {
 type Candidate { sketch: Sketch, index: u32, is_taken: Bool = false }
 
 // One round, in which each biclique is merged with at most one other, and only if that saves space.
-fn merge_alike(cover: Cover, hasher: Hasher, least_likeness: Int) -> Cover {
+fn merge_alike(cover: Cover, hasher: Hasher, least_likeness: Size) -> Cover {
+  claim result.has_links_of(cover)
+
   var candidates = sorted_candidates(cover.right, hasher)
   var merged = cover.blank(), is_merged = List.filled(cover.count(), false), scratch = Scratch {}
   for at in 0..candidates.size {
+    invariant merged.has_nodes_of(cover)
+      and is_merged.size == cover.count()
+      and are_distinct(candidates)
+    invariant every left in at..candidates.size {
+      is_merged.get(candidates[left].index) == candidates[left].is_taken
+    }
+
+    invariant every from: Int {
+      every to: Int {
+        merged.times(from, to) == times_marked(cover, is_merged, cover.count(), from, to)
+      }
+    }
+
     Candidate { sketch, index, is_taken } = candidates[at]
     if is_taken { continue }
 
-    edit nearby = candidates[at + 1..].first_items(window)
-    edit partner = nearby[most_alike(sketch, nearby, least_likeness) else continue]
-    if try_merge(cover, index, partner.index, edit merged, edit scratch) {
-      partner.is_taken = true
+    nearby = candidates[at + 1..].first_items(window)
+    partner_at = at + 1 + (most_alike(sketch, nearby, least_likeness) else continue)
+    partner = candidates[partner_at].index
+    prove index != partner and not is_merged[index] and not is_merged[partner]
+    if try_merge(cover, index, partner, edit merged, edit scratch) {
+      spec before = is_merged
+      candidates[partner_at].is_taken = true
       is_merged[index] = true
-      is_merged[partner.index] = true
+      is_merged[partner] = true
+      prove every from: Int {
+        every to: Int {
+          times_marked(cover, is_merged, cover.count(), from, to)
+            == times_marked(cover, before, cover.count(), from, to)
+              + cover.times_in(index, from, to)
+              + cover.times_in(partner, from, to)
+        }
+      } by {
+        marks_two(cover, before, index, partner, cover.count(), from, to)
+      }
     }
   }
 
   // The rest are copied in their stored order, since sketch order would miss the cache on each.
   for index in 0..cover.count() {
+    invariant merged.has_nodes_of(cover)
+    invariant every from: Int {
+      every to: Int {
+        merged.times(from, to) + times_marked(cover, is_merged, index, from, to)
+          == cover.times_before(index, from, to)
+            + times_marked(cover, is_merged, cover.count(), from, to)
+      }
+    }
+
     if not is_merged[index] { merged.push(cover.left.row(index), cover.right.row(index)) }
   }
 
@@ -120,8 +238,14 @@ fn merge_alike(cover: Cover, hasher: Hasher, least_likeness: Int) -> Cover {
 
 // A set of one is left out, since a merge that shares only one node never saves anything.
 simd fn sorted_candidates(sets: Rows, hasher: Hasher) -> List<Candidate> {
+  claim are_distinct(result)
+  claim every candidate in result { candidate.index < sets.count() and not candidate.is_taken }
+
   var candidates = List<Candidate>()
   for index in 0..sets.count() {
+    invariant are_distinct(candidates)
+    invariant every candidate in candidates { candidate.index < index and not candidate.is_taken }
+
     set = sets.row(index)
     if set.size > 1 {
       candidates.push(Candidate { sketch: hasher.sketch(set), index: u32(index) })
@@ -133,9 +257,13 @@ simd fn sorted_candidates(sets: Rows, hasher: Hasher) -> List<Candidate> {
 }
 
 // Returns the position of the free candidate that's most like the sketch, if any is alike enough.
-simd fn most_alike(sketch: Sketch, others: [Candidate], least_likeness: Int) -> Int? {
+simd fn most_alike(sketch: Sketch, others: [Candidate], least_likeness: Size) -> Int? {
+  claim if result is some(at) { 0 <= at < others.size and not others[at].is_taken }
+
   var best = 0, best_likeness = -1
   for at, other in others {
+    invariant best_likeness == -1 or (0 <= best < at and not others[best].is_taken)
+
     likeness = if other.is_taken { -1 } else { sketch.likeness(other.sketch) }
     if likeness > best_likeness { (best, best_likeness) = (at, likeness) }
   }
@@ -160,6 +288,19 @@ fn try_merge(
   edit merged: Cover,
   edit scratch: Scratch,
 ) -> Bool {
+  claim merged.has_nodes_of(old merged)
+  claim every from: Int {
+    every to: Int {
+      merged.times(from, to)
+        == (old merged).times(from, to)
+          + if result {
+            cover.times_in(first, from, to) + cover.times_in(second, from, to)
+          } else {
+            0
+          }
+    }
+  }
+
   (first_left, first_right) = (cover.left.row(first), cover.right.row(first))
   (second_left, second_right) = (cover.left.row(second), cover.right.row(second))
   scratch.compare(first_right, second_right)
@@ -175,6 +316,10 @@ fn try_merge(
   scratch.lefts.extend(first_left)
   scratch.lefts.extend(second_left)
   scratch.lefts.sort()
+  prove every from: Int {
+    occurrences(scratch.lefts, from)
+      == occurrences(first_left, from) + occurrences(second_left, from)
+  }
 
   merged.push(scratch.lefts, scratch.in_both)
   merged.push(first_left, scratch.only_first)
@@ -184,12 +329,16 @@ fn try_merge(
 
 // Deals the members of two sorted sets into in_both, only_first and only_second.
 fn Scratch.compare(edit self, first: [u32], second: [u32]) {
+  claim @has_dealt(first, second)
+
   @in_both.clear()
   @only_first.clear()
   @only_second.clear()
 
   var i = 0, j = 0
   while i < first.size and j < second.size {
+    invariant 0 <= i <= first.size and 0 <= j <= second.size and @has_dealt(first[..i], second[..j])
+
     if first[i] == second[j] {
       @in_both.push(first[i])
       i += 1
