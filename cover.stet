@@ -3,7 +3,7 @@
 
 part proofs/cover
 
-import ./lists { occurrences }
+import ./lists { grid_total, occurrences }
 import ./rows { Rows, times_in }
 
 // Biclique i links each node of left.row(i) to each node of right.row(i), and both rows are sorted.
@@ -220,4 +220,22 @@ pub spec fn Cover.all_save_space(self) -> Bool {
 // slip there is caught.
 pub spec fn is_worth_a_bundle(left_size: Int, right_size: Int) -> Bool {
   left_size * right_size > left_size + right_size + 1
+}
+
+pub spec fn Cover.is_within_counts(self) -> Bool {
+  every from: Int {
+    every to: Int {
+      @times(from, to) == 0 or (from < @left_count and to < @right_count)
+    }
+  }
+}
+
+pub spec fn Cover.link_count(self) -> Int {
+  grid_total(@left_count, @right_count, (from, to) => @times(from, to))
+}
+
+// The links of the bicliques before `end`.
+pub spec fn Cover.links_before(self, end: Int) -> Int {
+  if end <= 0 { return 0 }
+  @links_before(end - 1) + @left.row_or_empty(end - 1).size * @right.row_or_empty(end - 1).size
 }

@@ -21,3 +21,97 @@ pub proof fn sorts(sorted: [u32], numbers: [u32]) {
     every at in 1..sorted.size { sorted[at - 1] <= sorted[at] }
   claim is_sorted_from(sorted, numbers)
 }
+
+// The total of f(0) to f(end - 1).
+pub spec fn total_below(end: Int, f: fn(Int) -> Int) -> Int { range_list(0, end).sum(f) }
+
+pub spec fn grid_total(rows: Int, columns: Int, cell: fn(Int, Int) -> Int) -> Int {
+  total_below(rows, row => total_below(columns, column => cell(row, column)))
+}
+
+pub proof fn sum_is_total(numbers: [u32], end: Int, f: fn(Int) -> Int) {
+  require every number in numbers { number < end }
+  claim numbers.sum(number => f(number))
+    == total_below(end, number => occurrences(numbers, number) * f(number))
+
+  if numbers.last() is some(last) {
+    earlier = numbers[..numbers.size - 1]
+    sum_is_total(earlier, end, f)
+    sum_differs_at(
+      range_list(0, end),
+      last,
+      number => occurrences(numbers, number) * f(number),
+      number => occurrences(earlier, number) * f(number),
+    )
+  }
+}
+
+pub proof fn size_is_total(numbers: [u32], end: Int) {
+  require every number in numbers { number < end }
+  claim numbers.size == total_below(end, number => occurrences(numbers, number))
+
+  sum_is_total(numbers, end, _ => 1)
+}
+
+pub proof fn grid_flips(rows: Int, columns: Int, cell: fn(Int, Int) -> Int) {
+  claim grid_total(rows, columns, cell)
+    == grid_total(columns, rows, (column, row) => cell(row, column))
+
+  sum_by_rows_or_columns(
+    range_list(0, rows),
+    range_list(0, columns),
+    cell,
+    row => total_below(columns, column => cell(row, column)),
+    column => total_below(rows, row => cell(row, column)),
+  )
+}
+
+// Two grids' totals add up, if their cells do.
+pub proof fn grids_add(
+  rows: Int,
+  columns: Int,
+  first: fn(Int, Int) -> Int,
+  second: fn(Int, Int) -> Int,
+  both: fn(Int, Int) -> Int,
+) {
+  require every row in 0..rows {
+    every column in 0..columns {
+      both(row, column) == first(row, column) + second(row, column)
+    }
+  }
+
+  claim grid_total(rows, columns, both)
+    == grid_total(rows, columns, first) + grid_total(rows, columns, second)
+
+  if rows > 0 { grids_add(rows - 1, columns, first, second, both) }
+}
+
+pub proof fn grids_agree(
+  rows: Int,
+  columns: Int,
+  first: fn(Int, Int) -> Int,
+  second: fn(Int, Int) -> Int,
+) {
+  require every row in 0..rows {
+    every column in 0..columns { first(row, column) == second(row, column) }
+  }
+
+  claim grid_total(rows, columns, first) == grid_total(rows, columns, second)
+
+  if rows > 0 { grids_agree(rows - 1, columns, first, second) }
+}
+
+// A biclique has a link for each of its left nodes with each of its right ones.
+pub proof fn biclique_total(left: [u32], right: [u32], rows: Int, columns: Int) {
+  require (every node in left { node < rows }) and every node in right { node < columns }
+  claim grid_total(rows, columns, (from, to) => occurrences(left, from) * occurrences(right, to))
+    == left.size * right.size
+
+  size_is_total(right, columns)
+  prove every from in 0..rows {
+    total_below(columns, to => occurrences(left, from) * occurrences(right, to))
+      == occurrences(left, from) * right.size
+  }
+
+  sum_is_total(left, rows, _ => right.size)
+}

@@ -3,7 +3,7 @@
 part proofs/rows
 
 import ./gather { Gatherer, are_starts, in_row }
-import ./lists { is_ascending, is_sorted_from, occurrences, sorts }
+import ./lists { grid_total, is_ascending, is_sorted_from, occurrences, sorts }
 
 // Row i is entries[starts[i]..starts[i + 1]].
 pub type Rows { pub readonly starts: List<u32>, pub readonly entries: List<u32> }
@@ -146,7 +146,7 @@ fn Rows.add_transposed(self, edit gatherer: Gatherer<u32>) {
 pub fn Rows.has_repeats(self, column_count: Size) -> Bool {
   claim if not result {
     every row: Int {
-      every column: Int { @times(row, column) <= 1 }
+      every column: Int { @times(row, column) <= Int(column < column_count) }
     }
   }
 
@@ -209,7 +209,18 @@ inline fn sort_range(edit entries: [u32], start: Size, end: Size) {
 // Drops each entry that equals the one before it in its row.
 pub fn Rows.dedup(edit self) {
   claim @count() == (old self).count() and @entries.size <= old @entries.size
-  claim every row: Int { @row_or_empty(row) == (old self).row_or_empty(row).deduped() }
+  claim if (old self).are_sorted() {
+    every row: Int {
+      every entry: Int { @times(row, entry) == Int((old self).times(row, entry) > 0) }
+    }
+  } by {
+    prove every row: Int { @row_or_empty(row) == (old self).row_or_empty(row).deduped() }
+    prove every row: Int {
+      every entry: Int { @times(row, entry) == Int((old self).times(row, entry) > 0) }
+    } by {
+      dedups((old self).row_or_empty(row), entry)
+    }
+  }
 
   var kept: Size = 0, start: Size = 0
   for index in 0..@starts.size - 1 {
@@ -281,4 +292,36 @@ pub spec fn Rows.has_one_more(self, before: Rows, row: [u32]) -> Bool {
 
 pub spec fn times_in(pairs: [(u32, u32)], first: Int, second: Int) -> Int {
   pairs.count(pair => pair.0 == first and pair.1 == second)
+}
+
+pub spec fn Rows.are_below(self, limit: Int) -> Bool {
+  every row: Int {
+    every entry: Int { @times(row, entry) == 0 or entry < limit }
+  }
+}
+
+pub proof fn entries_are_below(rows: Rows, limit: Int) {
+  claim rows.are_below(limit) == every row: Int {
+    every entry in rows.row_or_empty(row) { entry < limit }
+  }
+
+  prove every row: Int {
+    every entry in rows.row_or_empty(row) { rows.times(row, entry) > 0 }
+  }
+}
+
+pub proof fn has_no_entries(rows: Rows) {
+  claim if rows.entries.size == 0 {
+    every row: Int {
+      every entry: Int { rows.times(row, entry) == 0 }
+    }
+  }
+}
+
+pub proof fn counts_entries(rows: Rows, limit: Int) {
+  require rows.are_below(limit)
+  claim rows.entries.size == grid_total(rows.count(), limit, (row, entry) => rows.times(row, entry))
+
+  entries_are_below(rows, limit)
+  starts_count_entries(rows, limit, rows.count())
 }

@@ -14,7 +14,7 @@ part proofs/search
 import random
 
 import ./cover { Cover, words }
-import ./lists { occurrences }
+import ./lists { grid_total, occurrences }
 import ./rows { Rows, times_in }
 import ./side { Side }
 import ./sketch { Hasher, Sketch }
@@ -33,17 +33,59 @@ const progress_divisor = 50
 // Takes each shot's assets, in any order and with any repeats. Returns them packed with the bundles
 // that were found, and how many different links there are.
 pub fn bundle(take by_shot: Rows, asset_count: Size) -> (Side, Size) {
+  claim result.0.node_count == by_shot.count() and result.0.target_count == asset_count
+  claim every shot: Int {
+    every asset: Int {
+      result.0.times(shot, asset) == Int(by_shot.times(shot, asset) > 0)
+    }
+  }
+
+  claim result.1
+    == grid_total(by_shot.count(), asset_count, (shot, asset) => result.0.times(shot, asset))
+  claim result.0.all_save_space() and result.0.words() <= result.1
+
   // Blocks often leave only assets that are each one shot's own.
+  shot_count = by_shot.count()
   if not by_shot.has_repeats(asset_count) {
+    spec links = by_shot
     link_count = by_shot.entries.size
-    return (Side.of_loose_links(by_shot, asset_count), link_count)
+    loose = Side.of_loose_links(by_shot, asset_count)
+    proof {
+      rows.counts_entries(links, asset_count)
+      lists.grids_agree(
+        shot_count,
+        asset_count,
+        (shot, asset) => links.times(shot, asset),
+        (shot, asset) => loose.times(shot, asset),
+      )
+    }
+
+    return (loose, link_count)
   }
 
   // Transposing sorts each row, which brings a repeated link next to its first.
-  shot_count = by_shot.count()
   var by_asset = replace(edit by_shot, Rows.new()).transposed(asset_count)
   by_asset.dedup()
-  (side.pack(find_cover(by_asset, shot_count)), by_asset.entries.size)
+  cover = find_cover(by_asset, shot_count)
+  packed = side.pack(cover)
+  proof {
+    rows.counts_entries(by_asset, shot_count)
+    lists.grid_flips(asset_count, shot_count, (asset, shot) => by_asset.times(asset, shot))
+    lists.grids_agree(
+      shot_count,
+      asset_count,
+      (shot, asset) => by_asset.times(asset, shot),
+      (shot, asset) => packed.times(shot, asset),
+    )
+    lists.grids_agree(
+      shot_count,
+      asset_count,
+      (shot, asset) => cover.times(shot, asset),
+      (shot, asset) => packed.times(shot, asset),
+    )
+  }
+
+  (packed, by_asset.entries.size)
 }
 
 // Takes each asset's shots, and returns a cover of them that has the shots on its left. The second

@@ -1,10 +1,13 @@
 // One direction of the links that aren't in blocks: from shots to their assets, or from assets to
 // their shots.
 
+part proofs/side
+
 import sorted/numbers
 
-import ./cover { Cover }
-import ./rows { Rows }
+import ./cover { Cover, is_worth_a_bundle }
+import ./lists { grid_total, occurrences, total_below }
+import ./rows { Rows, times_in }
 
 // There's a row for each node, and then a row for each bundle. An entry below target_count is a
 // target, and the entry target_count + b stands for all the targets in bundle b's row, which has
@@ -18,48 +21,128 @@ import ./rows { Rows }
 // Each direction's rows are the other's, transposed, less the loose links that `reversed` leaves
 // out.
 pub type Side { pub readonly node_count: Size, pub readonly target_count: Size, rows: Rows }
-  claim @rows.are_sorted()
-
-// Packs a cover's links, from its left to its right.
-pub fn pack(cover: Cover) -> Side {
-  var (bundles, entries) = cover.bundles_and_loose_links()
-  for bundle in 0..bundles.count() {
-    for node in bundles.left.row(bundle) { entries.push((u32(cover.right_count + bundle), node)) }
-    for target in bundles.right.row(bundle) {
-      entries.push((target, u32(cover.left_count + bundle)))
+  claim @rows.are_sorted() and @node_count <= @rows.count()
+  claim every row: Int {
+    every entry in @rows.row_or_empty(row) {
+      entry < @target_count + if row < @node_count { @rows.count() - @node_count } else { 0 }
     }
   }
 
+// Packs a cover's links, from its left to its right.
+pub fn pack(cover: Cover) -> Side {
+  proved require cover.is_within_counts()
+  claim result.node_count == cover.left_count and result.target_count == cover.right_count
+  claim every node: Int {
+    every target: Int { result.times(node, target) == cover.times(node, target) }
+  }
+
+  claim result.all_save_space() and result.words() <= cover.link_count()
+
+  var (bundles, entries) = cover.bundles_and_loose_links()
+  spec loose = entries
+  proof splits_within_counts(cover, bundles, loose)
+  for bundle in 0..bundles.count() {
+    invariant has_bundles_before(entries, loose, bundles, bundle)
+    invariant entries.size + bundle <= loose.size + bundles.links_before(bundle)
+
+    rows.push_pairs(edit entries, bundles.right.row(bundle), u32(cover.left_count + bundle))
+    push_members(edit entries, u32(cover.right_count + bundle), bundles.left.row(bundle))
+  }
+
   // Transposing sorts the rows that it makes.
-  rows = Rows.grouped(entries, cover.right_count + bundles.count())
+  packed = Rows.grouped(entries, cover.right_count + bundles.count())
     .transposed(cover.left_count + bundles.count())
-  Side { node_count: cover.left_count, target_count: cover.right_count, rows }
+  prove is_packed(packed, loose, bundles)
+  proof packs_within_counts(packed, loose, bundles)
+  side = Side { node_count: cover.left_count, target_count: cover.right_count, rows: packed }
+  proof {
+    packs_exactly(side, loose, bundles)
+    packs_savings(side, loose, bundles)
+    splits_link_count(cover, bundles, loose)
+  }
+
+  side
+}
+
+inline fn push_members(edit entries: List<(u32, u32)>, entry: u32, nodes: [u32]) {
+  claim entries.size == old entries.size + nodes.size
+  claim every first: Int {
+    every node: Int {
+      times_in(entries, first, node)
+        == times_in(old entries, first, node)
+          + if first == entry { occurrences(nodes, node) } else { 0 }
+    }
+  }
+
+  for node in nodes { entries.push((entry, node)) }
 }
 
 // A side with no bundles, from a row of different targets for each node.
-pub fn Side.of_loose_links(take rows: Rows, target_count: Size) -> Side {
-  rows.sort_each()
-  Side { node_count: rows.count(), target_count, rows }
+pub fn Side.of_loose_links(take links: Rows, target_count: Size) -> Side {
+  proved require links.are_below(target_count)
+  claim result.node_count == links.count() and result.target_count == target_count
+  claim result.bundle_count() == 0 and result.words() == links.entries.size
+  claim every node: Int {
+    every target: Int { result.times(node, target) == links.times(node, target) }
+  }
+
+  links.sort_each()
+  proof rows.entries_are_below(links, target_count)
+  Side { node_count: links.count(), target_count, rows: links }
 }
 
 // Returns the other direction, without the loose links of the nodes that are left out. If that
 // leaves no links, it has no nodes either, so that it takes no memory.
-pub fn Side.reversed(self, is_left_out: fn(Int) -> Bool) -> Side {
+pub fn Side.reversed(self, is_left_out: pure fn(Int) -> Bool) -> Side {
+  claim result.target_count == @node_count and result.has_bundles_of(self)
+  claim result.node_count == 0 or result.node_count == @target_count
+  claim every node in 0..@node_count {
+    every target: Int {
+      result.times(target, node)
+          + (if is_left_out(node) { occurrences(@loose(node), target) } else { 0 })
+        == @times(node, target)
+    }
+  }
+
+  claim result.words()
+      + total_below(@node_count, node => if is_left_out(node) { @loose(node).size } else { 0 })
+    == @words()
+
   var kept = Rows.with_room(@rows.count(), @rows.entries.size)
+  spec var left_out = List<Bool>()
   for node in 0..@rows.count() {
-    skipped = if node < @node_count and is_left_out(node) { @loose_targets(node).size } else { 0 }
+    invariant kept.count() == node == left_out.size and @keeps(kept, left_out)
+    invariant every done in 0..node { left_out[done] == (done < @node_count and is_left_out(done)) }
+    invariant kept.entries.size + @loose_count(left_out) == @rows.starts[node]
+
+    is_skipped = node < @node_count and is_left_out(node)
+    skipped = if is_skipped { @loose_targets(node).size } else { 0 }
+    prove @rows.row_or_empty(node)
+      == (if is_skipped { @loose(node) } else { [] }) + @rows.row_or_empty(node)[skipped..]
     kept.push(@rows.row(node)[skipped..])
+    spec left_out = left_out + [is_skipped]
+    proof unfold @loose_count(left_out)
   }
 
   node_count = if kept.entries.is_empty() { 0 } else { @target_count }
-  Side {
-    node_count,
-    target_count: @node_count,
-    rows: kept.transposed(node_count + @bundle_count()),
+  transposed = kept.transposed(node_count + @bundle_count())
+  prove @is_reversed(transposed, node_count, left_out) by { rows.has_no_entries(kept) }
+  proof reverses_within_counts(self, transposed, node_count, left_out)
+  side = Side { node_count, target_count: @node_count, rows: transposed }
+  proof {
+    reverses_exactly(self, side, left_out)
+    counts_left_out(self, left_out, left_out.size, is_left_out)
   }
+
+  side
 }
 
 pub inline fn Side.has_links(self, node: Size) -> Bool {
+  claim if not result {
+    every target: Int { @times(node, target) == 0 }
+  }
+
+  proof lists_targets(self, node)
   node < @node_count and not @rows.row(node).is_empty()
 }
 
@@ -195,6 +278,51 @@ fn mark(targets: [u32], edit is_reached: [Bool]) {
 // What the rows mean: a node's targets, with each of its bundles written out in full.
 pub spec fn Side.targets(self, node: Int) -> [u32] { @expanded(@rows.row_or_empty(node)) }
 
+// How many times the side has this link, loose or in bundles.
+pub spec fn Side.times(self, node: Int, target: Int) -> Int {
+  claim result >= 0
+
+  if not (0 <= node < @node_count and 0 <= target < @target_count) { return 0 }
+  @rows.times(node, target) + @times_bundled(@rows.row_or_empty(node), target, @bundle_count())
+}
+
+// How many times these entries reach the target through the bundles before `end`.
+pub spec fn Side.times_bundled(self, entries: [u32], target: Int, end: Int) -> Int {
+  claim result >= 0 and (entries.size > 0 or result == 0)
+
+  if end <= 0 { return 0 }
+  @times_bundled(entries, target, end - 1)
+    + occurrences(entries, @target_count + end - 1) * occurrences(@bundle(end - 1), target)
+}
+
+pub spec fn Side.bundle(self, number: Int) -> [u32] { @rows.row_or_empty(@node_count + number) }
+
+// How many times a node's row has this bundle.
+pub spec fn Side.times_in_bundle(self, node: Int, bundle: Int) -> Int {
+  if node < @node_count { @rows.times(node, @target_count + bundle) } else { 0 }
+}
+
+pub spec fn Side.all_save_space(self) -> Bool {
+  every bundle in 0..@bundle_count() {
+    is_worth_a_bundle(
+      total_below(@node_count, node => @times_in_bundle(node, bundle)),
+      @bundle(bundle).size,
+    )
+  }
+}
+
+// Each bundle's row has the nodes that are in that bundle in the other direction.
+pub spec fn Side.has_bundles_of(self, other: Side) -> Bool {
+  @bundle_count() == other.bundle_count() and every bundle in 0..@bundle_count() {
+    every node: Int {
+      occurrences(@bundle(bundle), node) == other.times_in_bundle(node, bundle)
+    }
+  }
+}
+
+// The words in the rows, and one for the start of each bundle's.
+pub spec fn Side.words(self) -> Int { @rows.entries.size + @bundle_count() }
+
 pub spec fn Side.loose(self, node: Int) -> [u32] {
   @rows.row_or_empty(node).filter(entry => entry < @target_count)
 }
@@ -239,6 +367,22 @@ spec fn Side.has_marked(self, is_read: [Bool], is_reached: [Bool]) -> Bool {
   every bundle in 0..is_read.size {
     every target in @rows.row_or_empty(@node_count + bundle) {
       if is_read[bundle] and target < is_reached.size { is_reached[target] }
+    }
+  }
+}
+
+pub proof fn lists_targets(side: Side, node: Int) {
+  claim if 0 <= node < side.node_count {
+    every target: Int {
+      occurrences(side.targets(node), target) == side.times(node, target)
+    }
+  }
+
+  if 0 <= node < side.node_count {
+    prove every target: Int {
+      occurrences(side.targets(node), target) == side.times(node, target)
+    } by {
+      expands(side, side.rows.row_or_empty(node), target)
     }
   }
 }

@@ -38,3 +38,27 @@ proof fn row_ascends(pairs: [(u32, u32)], row: Int) {
 proof fn row_has_fewer(rows: Rows, row: Int, entry: Int) {
   claim rows.times(row, entry) <= occurrences(rows.entries, entry)
 }
+
+proof fn starts_count_entries(rows: Rows, limit: Int, end: Int) {
+  require 0 <= end <= rows.count()
+  require every row: Int {
+    every entry in rows.row_or_empty(row) { entry < limit }
+  }
+
+  claim rows.starts[end] == grid_total(end, limit, (row, entry) => rows.times(row, entry))
+
+  if end > 0 {
+    starts_count_entries(rows, limit, end - 1)
+    lists.size_is_total(rows.row_or_empty(end - 1), limit)
+  }
+}
+
+proof fn dedups(numbers: [u32], number: Int) {
+  require is_ascending(numbers)
+  claim occurrences(numbers.deduped(), number) == Int(occurrences(numbers, number) > 0)
+
+  if numbers.size > 0 {
+    dedups(numbers[..numbers.size - 1], number)
+    unfold numbers.deduped()
+  }
+}
