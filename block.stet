@@ -46,9 +46,9 @@ pub fn Block.new(shots: [u32], assets: [u32], split: Split) -> Block {
   bundle_width = shot_masks.size.ceil_div(64)
   var bundle_masks = List.filled(shots.size * bundle_width, u64(0))
   for bundle, mask in shot_masks {
-    bits.each_position(mask, slot => {
-      bundle_masks[slot * bundle_width + bundle / 64] |= u64(1) << (bundle % 64)
-    })
+    for slot in bits.set_in(mask) {
+      bits.set(edit bundle_masks, 64 * slot * bundle_width + bundle)
+    }
   }
 
   var slots = [u32.max_value(); 64], padded = List.filled(64 * width, u32.max_value())
@@ -86,7 +86,7 @@ pub fn Block.by_slot(self, by_shot: [u32]) -> [u32; 64] {
 // The words in a mask of columns.
 inline fn Block.width(self) -> Size { @assets.size / 64 }
 
-pub fn Block.bundle_assets<T: Plain>(self, bundle: Int, item_of: fn(u32) -> T) -> List<T> {
+pub fn Block.bundle_assets<T: Plain>(self, bundle: Int, item_of: pure fn(u32) -> T) -> List<T> {
   bits.picked(@asset_masks.chunk(bundle, @width()), @assets, item_of)
 }
 
@@ -95,7 +95,7 @@ pub simd fn Block.assets_of<T: Plain>(
   self,
   slot: Slot,
   spare: Size,
-  item_of: fn(u32) -> T,
+  item_of: pure fn(u32) -> T,
 ) -> List<T> {
   var assets = List<T>()
   assets.reserve_exact(@assets.size + spare)
@@ -113,10 +113,10 @@ inline fn Block.each_word<E>(self, slot: Slot, visit: fn(u64, [u32]) fails E) fa
   for first in 0..width by stride {
     var words = [u64(0); stride]
     for index, mask in @bundle_masks.chunk(slot, @bundle_count.ceil_div(64)) {
-      bits.each_position(mask, bit => {
+      for bit in bits.set_in(mask) {
         row = @asset_masks[(64 * index + bit) * width + first..][..stride]
         for k in 0..stride { words[k] |= row[k] }
-      })
+      }
     }
 
     for column in @loose.row(slot) {

@@ -11,6 +11,7 @@ import ./bits
 import ./block { Block, Slot }
 import ./carve { Carving }
 import ./gather { Gatherer }
+import ./lists { as_u32 }
 import ./rows { Rows }
 import ./shotgraph { Asset, Bundle, Shot }
 import ./side { Side }
@@ -321,7 +322,7 @@ inline fn each_nonzero(slots: [u64], visit: fn(Int, u64)) {
   for first in 0..slots.size / 32 {
     chunk = slots.chunk(first, 32)
     found = masks.bitmask_x32(k => chunk[k] != 0)
-    bits.each_position(found, k => visit(32 * first + k, chunk[k]))
+    for k in bits.set_in(found) { visit(32 * first + k, chunk[k]) }
   }
 }
 

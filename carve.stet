@@ -68,7 +68,7 @@ fn Table.carve(edit self, runs: Runs, shots: [u32]) -> Carving? {
     }
 
     if users.count_ones() > 1 { shared_leftover += users.count_ones() }
-    bits.each_position(users, slot => leftover.push((u32(slot), asset)))
+    for slot in bits.set_in(users) { leftover.push((u32(slot), asset)) }
   }
 
   if not suits_a_block(columns, shots.size, shared_leftover) { return none }

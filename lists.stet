@@ -115,3 +115,56 @@ pub proof fn biclique_total(left: [u32], right: [u32], rows: Int, columns: Int) 
 
   sum_is_total(left, rows, _ => right.size)
 }
+
+pub spec fn as_u32(number: Int) -> u32 {
+  if 0 <= number <= 0xffff_ffff { u32(number) } else { 0 }
+}
+
+// Every visit of a shot or an asset goes through this, so that claims can count them.
+pub inline fn call_visit<E>(number: u32, visit: fn(u32) fails E) fails E { visit(number) }
+
+// The numbers whose positions pass the test.
+pub spec fn kept(numbers: [u32], is_kept: fn(Int) -> Bool) -> [u32] {
+  last = numbers.last() else return []
+  kept(numbers[..numbers.size - 1], is_kept) + if is_kept(numbers.size - 1) { [last] } else { [] }
+}
+
+// The numbers whose bits are set.
+pub spec fn picks(mask: u64, numbers: [u32]) -> [u32] { kept(numbers, k => has_bit(mask, k)) }
+
+pub proof fn kept_joins(numbers: [u32], at: Int, size: Int, is_kept: fn(Int) -> Bool, mask: u64) {
+  require 0 <= at, 0 <= size, at + size <= numbers.size
+  require every k in 0..size { has_bit(mask, k) == is_kept(at + k) }
+  claim kept(numbers[..at + size], is_kept)
+    == kept(numbers[..at], is_kept) + picks(mask, numbers[at..at + size])
+
+  if size > 0 {
+    kept_joins(numbers, at, size - 1, is_kept, mask)
+    unfold kept(numbers[..at + size], is_kept)
+    unfold kept(numbers[at..at + size], k => has_bit(mask, k))
+  }
+}
+
+pub proof fn kept_ascends(numbers: [u32], is_kept: fn(Int) -> Bool) {
+  claim every number in kept(numbers, is_kept) {
+    any at in 0..numbers.size { is_kept(at) and numbers[at] == number }
+  }
+
+  claim if is_ascending(numbers) { is_ascending(kept(numbers, is_kept)) }
+
+  if numbers.size > 0 { kept_ascends(numbers[..numbers.size - 1], is_kept) }
+}
+
+// A number that can only be kept from one position is kept at most once.
+pub proof fn kept_once(numbers: [u32], is_kept: fn(Int) -> Bool, number: Int, only: Int) {
+  require every at in 0..numbers.size {
+    if is_kept(at) and numbers[at] == number { at == only }
+  }
+
+  claim occurrences(kept(numbers, is_kept), number)
+    == Int(0 <= only < numbers.size and is_kept(only) and numbers[only] == number)
+
+  if numbers.size > 0 {
+    kept_once(numbers[..numbers.size - 1], is_kept, number, only)
+  }
+}

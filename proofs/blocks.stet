@@ -22,7 +22,3 @@ spec fn loose_entries(shots: [u32], rest: Side, first_piece: Int) -> [(u32, u32)
   loose_entries(shots[..shots.size - 1], rest, first_piece)
     + rest.loose(last).map(asset => (asset, as_u32(first_piece + shots.size - 1)))
 }
-
-spec fn as_u32(number: Int) -> u32 {
-  if 0 <= number <= 0xffff_ffff { u32(number) } else { 0 }
-}
