@@ -223,6 +223,16 @@ pub simd fn positions<T: Plain>(words: [u64], item_of: pure fn(u32) -> T) -> Lis
   items
 }
 
+// Returns the positions of the flags that are set, in ascending order.
+pub inline fn flagged<T: Plain>(flags: [Bool], item_of: pure fn(u32) -> T) -> List<T> {
+  require flags.size <= 1 << 32
+  claim identical(result, flagged_positions(flags).map(item_of))
+
+  words = of_flags(flags)
+  proof has_flags(words, flags, 64 * words.size)
+  positions(words, item_of)
+}
+
 // Returns words whose bits are these flags.
 pub simd fn of_flags(flags: [Bool]) -> List<u64> {
   claim result.size == (flags.size + 63) / 64
@@ -275,19 +285,20 @@ spec fn numbers_in(from: Int, to: Int) -> [u32] {
   range_list(from, to).map(number => as_u32(number))
 }
 
-pub proof fn lists_positions(words: [u64], end: Int) {
-  require 0 <= end <= 1 << 32
-  claim lists.is_ascending(set_positions(words, end))
+pub spec fn flagged_positions(flags: [Bool]) -> [u32] {
+  kept(numbers_in(0, flags.size), at => flags.get(at) else false)
+}
+
+pub proof fn lists_flagged(flags: [Bool]) {
+  require flags.size <= 1 << 32
+  claim lists.is_ascending(flagged_positions(flags))
   claim every at: Int {
-    occurrences(set_positions(words, end), at) == Int(at < end and is_set(words, at))
+    occurrences(flagged_positions(flags), at) == Int(flags.get(at) else false)
+  } by {
+    lists.kept_once(numbers_in(0, flags.size), k => flags.get(k) else false, at, at)
   }
 
-  lists.kept_ascends(numbers_in(0, end), at => is_set(words, at))
-  prove every at: Int {
-    occurrences(set_positions(words, end), at) == Int(at < end and is_set(words, at))
-  } by {
-    lists.kept_once(numbers_in(0, end), k => is_set(words, k), at, at)
-  }
+  lists.kept_ascends(numbers_in(0, flags.size), at => flags.get(at) else false)
 }
 
 // A mask that isn't 0 has a first and a last bit.

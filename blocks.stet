@@ -276,7 +276,7 @@ inline fn Blocks.sorted_shots(self, each: fn(fn(Int, u64))) -> List<Shot> {
   if 32 * count >= @places.size {
     var flags = List.filled(@places.size, false)
     each((block, mask) => bits.flag_picked(mask, @all[block].slots, edit flags))
-    return bits.positions(bits.of_flags(flags), shot => Shot(shot))
+    return bits.flagged(flags, shot => Shot(shot))
   }
 
   var unsorted = List<u32>()

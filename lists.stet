@@ -168,3 +168,93 @@ pub proof fn kept_once(numbers: [u32], is_kept: fn(Int) -> Bool, number: Int, on
     kept_once(numbers[..numbers.size - 1], is_kept, number, only)
   }
 }
+
+pub spec fn has_no_repeats(numbers: [u32]) -> Bool {
+  every number: Int { occurrences(numbers, number) <= 1 }
+}
+
+// Where the number first is, or else -1.
+pub spec fn index_of(numbers: [u32], number: Int) -> Int {
+  claim if occurrences(numbers, number) > 0 {
+    0 <= result < numbers.size and numbers[result] == number
+  } else {
+    result == -1
+  }
+
+  numbers.find_where(each => each == number) else -1
+}
+
+pub proof fn finds_each(numbers: [u32]) {
+  require has_no_repeats(numbers)
+  claim every at, number in numbers { index_of(numbers, number) == at } by {
+    prove numbers == numbers[..at] + [number] + numbers[at + 1..]
+    prove occurrences(numbers, number) == 1
+    prove occurrences(numbers[..at], number) == 0
+  }
+}
+
+// A total over a list's positions is also one over the numbers that might be in it.
+pub proof fn total_by_index(numbers: [u32], end: Int, f: fn(Int) -> Int) {
+  require has_no_repeats(numbers), f(-1) == 0, every number in numbers { number < end }
+  claim total_below(end, number => f(index_of(numbers, number))) == total_below(numbers.size, f)
+
+  finds_each(numbers)
+  sum_is_total(numbers, end, number => f(index_of(numbers, number)))
+  prove every number in 0..end {
+    occurrences(numbers, number) * f(index_of(numbers, number)) == f(index_of(numbers, number))
+  }
+
+  sum_by_position(numbers, number => f(index_of(numbers, number)), f)
+}
+
+proof fn sum_by_position(numbers: [u32], by_number: fn(Int) -> Int, by_position: fn(Int) -> Int) {
+  require every at, number in numbers { by_number(number) == by_position(at) }
+  claim numbers.sum(number => by_number(number)) == total_below(numbers.size, by_position)
+
+  if numbers.size > 0 {
+    sum_by_position(numbers[..numbers.size - 1], by_number, by_position)
+  }
+}
+
+pub proof fn kept_agrees(numbers: [u32], first: fn(Int) -> Bool, second: fn(Int) -> Bool) {
+  require every at in 0..numbers.size { first(at) == second(at) }
+  claim kept(numbers, first) == kept(numbers, second)
+
+  if numbers.size > 0 { kept_agrees(numbers[..numbers.size - 1], first, second) }
+}
+
+pub proof fn grid_by_index(
+  left: [u32],
+  right: [u32],
+  rows: Int,
+  columns: Int,
+  cell: fn(Int, Int) -> Int,
+) {
+  require has_no_repeats(left), every number in left { number < rows }
+  require has_no_repeats(right), every number in right { number < columns }
+  require every at in -1..max(left.size, right.size) { cell(-1, at) == 0 and cell(at, -1) == 0 }
+  claim grid_total(
+    rows,
+    columns,
+    (row, column) => cell(index_of(left, row), index_of(right, column)),
+  ) == grid_total(left.size, right.size, cell)
+
+  prove every row in 0..rows {
+    total_below(columns, column => cell(index_of(left, row), index_of(right, column)))
+      == total_below(right.size, at => cell(index_of(left, row), at))
+  } by {
+    total_by_index(right, columns, at => cell(index_of(left, row), at))
+  }
+
+  total_by_index(left, rows, row => total_below(right.size, at => cell(row, at)))
+  totals_agree(
+    rows,
+    row => total_below(columns, column => cell(index_of(left, row), index_of(right, column))),
+    row => total_below(right.size, at => cell(index_of(left, row), at)),
+  )
+}
+
+pub proof fn totals_agree(end: Int, first: fn(Int) -> Int, second: fn(Int) -> Int) {
+  require every at in 0..end { first(at) == second(at) }
+  claim total_below(end, first) == total_below(end, second)
+}

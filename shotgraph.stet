@@ -16,6 +16,7 @@ pub module
 import ./bits
 import ./blocks { Blocks }
 import ./carve { Carving }
+import ./lists { has_no_repeats }
 import ./order
 import ./rows { Rows }
 import ./runs
@@ -250,7 +251,7 @@ pub fn Graph.shots_to_redo(self, changed: [Asset]) -> List<Shot> fails Problem {
   @check_assets(changed)
   slots = @blocks.reached(changed)
   if @is_within_blocks(changed) { return @blocks.shots_in(slots) }
-  bits.positions(bits.of_flags(@touched_by(changed, slots)), shot => Shot(shot))
+  bits.flagged(@touched_by(changed, slots), shot => Shot(shot))
 }
 
 // Whether the blocks have all the links of these assets.
@@ -304,8 +305,4 @@ spec fn Graph.shots(self, asset: Int) -> [u32] {
 // Whether the shot uses any of the changed assets.
 spec fn Graph.touches(self, changed: [Asset], shot: Int) -> Bool {
   any asset in changed { side.includes(@shots(Int(asset)), shot) }
-}
-
-spec fn has_no_repeats(numbers: [u32]) -> Bool {
-  every at in 0..numbers.size { not numbers[..at].has(numbers[at]) }
 }

@@ -146,3 +146,15 @@ proof fn counts_positions(words: [u64], end: Int) {
     counts_ones(words[end - 1], numbers_in(64 * (end - 1), 64 * end))
   }
 }
+
+proof fn has_flags(words: [u64], flags: [Bool], end: Int) {
+  require 0 <= end <= 1 << 32,
+    every at in 0..end { is_set(words, at) == (flags.get(at) else false) }
+  claim set_positions(words, end)
+    == kept(numbers_in(0, min(end, flags.size)), at => flags.get(at) else false)
+
+  if end > 0 {
+    has_flags(words, flags, end - 1)
+    prove numbers_in(0, end)[..end - 1] == numbers_in(0, end - 1)
+  }
+}
