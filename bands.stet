@@ -1,6 +1,10 @@
 // Sorts shots that are nearly the same into bands, which are few enough for a bit each in a u64.
 
-import ./rows { Rows }
+part proofs/bands
+
+import ./gather
+import ./lists { is_ascending, occurrences }
+import ./rows { Rows, times_in }
 import ./runs { Runs }
 import ./signature { Signature, key_count }
 
@@ -18,28 +22,53 @@ const second_likeness = 19
 
 // Returns a row of shots for each band, in ascending order. A shot is in at most one.
 pub fn find(runs: Runs) -> Rows {
+  claim result.are_sorted() and has_each_once(result, runs.shot_count())
+  claim every band in 0..result.count() { 1 <= result.row_or_empty(band).size <= max_shots }
+
   var bands = Rows.new()
   families = find_families(runs)
   for family in 0..families.count() {
-    shots = families.row(family)
-    if shots.size < min_shots { continue }
-
-    count = shots.size.ceil_div(max_shots)
-    for band in 0..count {
-      bands.push(shots[band * shots.size / count..(band + 1) * shots.size / count])
+    invariant are_bands(bands)
+    invariant every shot: Int {
+      occurrences(bands.entries, shot)
+        <= occurrences(families.entries[..families.starts[family]], shot)
     }
+
+    shots = families.row(family)
+    prove families.entries[..families.starts[family + 1]]
+      == families.entries[..families.starts[family]] + shots
+    if shots.size >= min_shots { push_evenly(edit bands, shots) }
   }
 
   bands
 }
 
+fn push_evenly(edit bands: Rows, shots: [u32]) {
+  proved require are_bands(bands), is_ascending(shots), shots.size > 0
+  claim are_bands(bands) and bands.entries == old bands.entries + shots
+
+  count = shots.size.ceil_div(max_shots)
+  for band in 0..count {
+    invariant 0 <= band * shots.size / count <= shots.size
+    invariant are_bands(bands)
+      and bands.entries == old bands.entries + shots[..band * shots.size / count]
+
+    proof lists.divides_evenly(shots.size, count, band)
+    bands.push(shots[band * shots.size / count..(band + 1) * shots.size / count])
+  }
+}
+
 // Each wide shot in turn joins the most alike family, or else starts one.
 simd fn find_families(runs: Runs) -> Rows {
+  claim result.are_sorted() and has_each_once(result, runs.shot_count())
+
   if runs.wide_count() < min_shots { return Rows.new() }
 
   var families = Families(runs.wide_count()), members = List<(u32, u32)>()
   members.reserve_exact(runs.wide_count())
   for shot in 0..runs.shot_count() {
+    invariant are_in_order(members, shot)
+
     signature = runs.signature_of(shot) else continue
     family = families.closest(signature, least_likeness, 0) else families.start(signature)
     families.sizes[family] += 1
@@ -47,13 +76,18 @@ simd fn find_families(runs: Runs) -> Rows {
   }
 
   // By chance, about one shot in a thousand falls just short of its own family.
-  for edit member in members {
-    if families.sizes[member.0] >= min_shots { continue }
-    signature = runs.signature_of(member.1) else panic("only a wide shot has a family")
-    member.0 = families.closest(signature, second_likeness, min_shots) else member.0
+  for at in 0..members.size {
+    invariant at <= members.size and are_in_order(members, runs.shot_count())
+
+    (family, shot) = members[at]
+    if families.sizes[family] >= min_shots { continue }
+    signature = runs.signature_of(shot) else panic("only a wide shot has a family")
+    members[at].0 = families.closest(signature, second_likeness, min_shots) else family
   }
 
-  Rows.grouped(members, families.sizes.size)
+  grouped = Rows.grouped(members, families.sizes.size)
+  proof groups_shots(members, grouped, runs.shot_count())
+  grouped
 }
 
 // `by_key` is a hash table from the founders' keys to their families. A key that collides is
@@ -92,4 +126,8 @@ inline fn Families.closest(self, signature: Signature, least: Int, least_size: S
   }
 
   if best == vacant { none } else { best }
+}
+
+spec fn has_each_once(rows: Rows, shot_count: Int) -> Bool {
+  every shot: Int { occurrences(rows.entries, shot) <= Int(shot < shot_count) }
 }

@@ -153,7 +153,7 @@ inline fn each_entry(carving: Carving, rest: Side, visit: fn(u32, Int)) {
 }
 
 fn Blocks.push(edit self, take carving: Carving, frames: [u32]) {
-  Carving { block, pieces, .. } = take carving
+  (block, pieces) = carving.into_parts()
   for slot, shot in block.shots() { @places[shot] = u32(64 * @all.size + slot) }
   @piece_masks.extend(pieces.shot_masks)
   @piece_blocks.grow_to(@piece_masks.size, u32(@all.size))

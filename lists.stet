@@ -1,5 +1,7 @@
 // The words that claims use for lists of shots or assets, and some facts about them.
 
+import ./gather
+
 pub spec fn occurrences(numbers: [u32], number: Int) -> Int {
   numbers.count(each => each == number)
 }
@@ -257,4 +259,18 @@ pub proof fn grid_by_index(
 pub proof fn totals_agree(end: Int, first: fn(Int) -> Int, second: fn(Int) -> Int) {
   require every at in 0..end { first(at) == second(at) }
   claim total_below(end, first) == total_below(end, second)
+}
+
+pub proof fn row_ascends(pairs: [(u32, u32)], row: Int) {
+  require is_ascending(pairs.map(pair => pair.1))
+  claim is_ascending(gather.in_row(pairs, row))
+}
+
+// Cutting `size` things at each part * size / count makes parts that differ by at most one.
+pub proof fn divides_evenly(size: Int, count: Int, part: Int) {
+  require 0 <= part < count <= size
+
+  spec (from, to) = (part * size / count, (part + 1) * size / count)
+  claim 0 <= from < to <= size and count * size / count == size
+  claim if size <= 64 * count { to - from <= 64 }
 }

@@ -37,6 +37,7 @@ pub fn Rows.gathered(take gatherer: Gatherer<u32>) -> Rows {
 // Files each pair's entry under its row. A row keeps its entries in the pairs' order.
 pub fn Rows.grouped(pairs: [(u32, u32)], row_count: Size) -> Rows {
   claim result.count() == row_count and result.entries.size == pairs.size
+  claim every row: Int { result.row_or_empty(row) == in_row(pairs, row) }
   claim every row: Int {
     every entry: Int { result.times(row, entry) == times_in(pairs, row, entry) }
   }
@@ -119,7 +120,10 @@ pub fn Rows.transposed(self, column_count: Size) -> Rows {
     transposes(self, @count())
   }
 
-  prove every column: Int { is_ascending(in_row(pairs, column)) } by { row_ascends(pairs, column) }
+  prove every column: Int { is_ascending(in_row(pairs, column)) } by {
+    lists.row_ascends(pairs, column)
+  }
+
   Rows.gathered(gatherer)
 }
 

@@ -220,3 +220,11 @@ spec fn is_in_its_run(links: [Link], by_shot: [Run], at: Int) -> Bool {
     and by_shot.get(Int(link.shot)) is some(run)
     and run.start <= at < run.end
 }
+
+pub proof fn Runs.has_known_shots(self) {
+  claim every link in @links { Int(link.shot) < @shot_count() }
+
+  prove every at, link in @links {
+    is_in_its_run(@links, @by_shot, at) and Int(link.shot) < @shot_count()
+  }
+}

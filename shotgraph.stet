@@ -98,6 +98,7 @@ pub fn compress(frames: [u32], asset_count: Size, links: [Link]) -> Graph fails 
 // Checks the links, and returns the blocks that they make and each shot's other assets.
 fn carve_links(shot_count: Size, asset_count: Size, links: [Link]) -> (List<Carving>, Rows)
     fails Problem {
+  proved require links.size <= max_count
   claim fails == links.any(link => Int(link.shot) >= shot_count or Int(link.asset) >= asset_count)
 
   if runs.find(links, shot_count, asset_count) is some(found) {

@@ -158,3 +158,13 @@ proof fn has_flags(words: [u64], flags: [Bool], end: Int) {
     prove numbers_in(0, end)[..end - 1] == numbers_in(0, end - 1)
   }
 }
+
+proof fn counts_low_bits(mask: u64, end: Int) {
+  require 0 <= end <= 64
+  claim lists.total_below(end, k => Int(has_bit(mask, k))) == low_bits(mask, end).count_ones()
+
+  if end > 0 {
+    counts_low_bits(mask, end - 1)
+    counts_one_more(mask, end - 1)
+  }
+}

@@ -30,11 +30,6 @@ proof fn transposes(rows: Rows, end: Int) {
   if end > 0 { transposes(rows, end - 1) }
 }
 
-proof fn row_ascends(pairs: [(u32, u32)], row: Int) {
-  require is_ascending(pairs.map(pair => pair.1))
-  claim is_ascending(in_row(pairs, row))
-}
-
 proof fn row_has_fewer(rows: Rows, row: Int, entry: Int) {
   claim rows.times(row, entry) <= occurrences(rows.entries, entry)
 }
