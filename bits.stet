@@ -320,9 +320,6 @@ pub proof fn counts_ones(mask: u64, numbers: [u32]) {
   counts_low_ones(mask, numbers)
 }
 
-// What `picked` means.
-pub spec fn chosen(words: [u64], numbers: [u32]) -> [u32] { kept(numbers, at => is_set(words, at)) }
-
 pub proof fn counts_bits(mask: u64, end: Int) {
   require 0 <= end <= 64, every k in end..64 { not has_bit(mask, k) }
   claim lists.total_below(end, k => Int(has_bit(mask, k))) == mask.count_ones()

@@ -451,6 +451,7 @@ pub spec fn all_bytes_saved(carvings: [Carving]) -> Int {
 // They can be a film's blocks, and if there are any, they pay for their tables.
 pub spec fn are_kept(carvings: [Carving], shot_count: Int, asset_count: Int) -> Bool {
   are_apart(carvings, shot_count)
+    and carvings.sum(carving => carving.link_count) <= shotgraph.max_count
     and (every carving in carvings {
       carving.block.is_within(shot_count, asset_count) and blocks.bytes_saved(carving) > 0
     })

@@ -1,11 +1,84 @@
-// Where each shot is among a film's blocks.
+// A film's blocks laid end to end: where each shot is among them, and which shots each piece has.
+// A piece is a mask of one block's slots, and is either a bundle or a single shot.
 
-import ./block { Block }
+part proofs/layout
+
+import cpu/simd512
+
+import ./bits
+import ./block { Block, Slot }
 import ./carve { Carving, are_apart, blocks_of, times_carved }
-import ./lists { grid_total, index_of, occurrences }
+import ./lists { grid_total, index_of, occurrences, total_below }
+import ./shotgraph { Asset, Bundle, Shot }
+import ./split { Split, is_within }
+
+// In a film with no blocks, all of the lists are empty.
+pub type Layout {
+  pub readonly all: List<Block> = [],
+  pub readonly bundle_count: Size = 0,
+  // For each shot, 64 times its block plus its slot.
+  pub readonly places: List<u32> = [],
+  // For each block, the frames of the shot in each slot.
+  pub readonly frames: List<[u32; 64]> = [],
+  pub readonly piece_blocks: List<u32> = [],
+  pub readonly piece_masks: List<u64> = [],
+}
+  claim are_places(@places, @all)
+    and @places.size <= shotgraph.max_count
+    and @frames.size == @all.size
+  claim are_pieces(@piece_blocks, @piece_masks, @all) and @piece_masks.size < 1 << 31
+  claim @bundle_count == @all.sum(block => block.bundle_count)
 
 // In place of the place of a shot that's in no block.
 pub const nowhere: u32 = 0xffff_ffff
+
+pub fn Layout.empty() -> Layout { Layout {} }
+
+// Also returns each block's split, which isn't kept.
+pub fn lay_out(take carvings: List<Carving>, frames: [u32]) -> (Layout, List<Split>) {
+  proved require are_apart(carvings, frames.size), frames.size <= shotgraph.max_count
+  proved require carvings.sum(carving => carving.pieces.shot_masks.size) < 1 << 31
+  claim identical(result.0.all, blocks_of(carvings))
+    and result.0.has_frames(frames)
+    and result.0.has_splits(result.1)
+  claim result.0.places.size == frames.size
+
+  places = find_places(carvings, frames.size)
+  spec whole = blocks_of(carvings)
+  var all = List<Block>(), splits = List<Split>()
+  all.reserve_exact(carvings.size)
+  splits.reserve_exact(carvings.size)
+  for at, carving in take carvings {
+    invariant identical(all, whole[..at]) and identical(splits, whole[..at].map(each => each.split))
+
+    (block, split) = carving.into_parts()
+    all.push(block)
+    splits.push(split)
+  }
+
+  var slot_frames = List<[u32; 64]>(), piece_blocks = List<u32>(), piece_masks = List<u64>()
+  var bundle_count: Size = 0
+  piece_count = splits.sum(split => split.shot_masks.size)
+  slot_frames.reserve_exact(all.size)
+  piece_blocks.reserve_exact(piece_count)
+  piece_masks.reserve_exact(piece_count)
+  for number, block in all {
+    invariant are_pieces(piece_blocks, piece_masks, all[..number])
+      and are_frames(slot_frames, all[..number], frames)
+    invariant bundle_count == all[..number].sum(each => each.bundle_count)
+
+    spec (old_blocks, old_masks) = (piece_blocks, piece_masks)
+    piece_masks.extend(splits[number].shot_masks)
+    piece_blocks.grow_to(piece_masks.size, u32(number))
+    proof adds_pieces(old_blocks, old_masks, all[..number], block, piece_blocks)
+    prove identical(all[..number + 1], all[..number] + [block])
+    slot_frames.push(block.by_slot(frames))
+    bundle_count += block.bundle_count
+  }
+
+  proof counts_pieces(old carvings, all.size)
+  (Layout { all, bundle_count, places, frames: slot_frames, piece_blocks, piece_masks }, splits)
+}
 
 // Returns, for each shot, 64 times its block plus its slot.
 pub fn find_places(carvings: [Carving], shot_count: Size) -> List<u32> {
@@ -48,6 +121,156 @@ pub fn find_places(carvings: [Carving], shot_count: Size) -> List<u32> {
   }
 
   places
+}
+
+pub fn Layout.byte_size(self) -> Int {
+  @all.sum(block => block.byte_size())
+    + 4 * (@places.size + 64 * @frames.size + @piece_blocks.size)
+    + 8 * @piece_masks.size
+}
+
+// Returns a shot's block and slot.
+pub inline fn Layout.place_of(self, shot: Int) -> (Int, Slot)? {
+  claim (result is not none) == @has_shot(shot)
+  claim if result is some((number, slot)) {
+    0 <= number < @all.size and @all[number].shot_list().get(slot) == shot and every asset: Int {
+      times_in_blocks(@all, shot, asset) == @all[number].times(shot, asset)
+    }
+  } else {
+    every asset: Int { times_in_blocks(@all, shot, asset) == 0 }
+  }
+
+  proof finds_block(@places, @all, shot)
+  place = try @places.get(shot)
+  if place == nowhere { none } else { (Int(place) / 64, Int(place) % 64) }
+}
+
+pub inline fn Layout.has_shot(self, shot: Int) -> Bool {
+  (@places.get(shot) else nowhere) != nowhere
+}
+
+// Returns the frames of each piece's shots.
+pub simd fn Layout.weights(self, frames: ProofOnly<List<u32>>) -> List<Int> {
+  proved require @has_frames(frames)
+  claim result.size == @piece_masks.size
+  claim every piece, weight in result {
+    0 <= weight <= 1 << 38 and weight == @weight(frames, piece)
+  }
+
+  simd512.enable()
+  var weights = List<Int>()
+  weights.reserve_exact(@piece_masks.size)
+  for next, mask in @piece_masks {
+    invariant weights.size == next
+    invariant every piece, weight in weights {
+      0 <= weight <= 1 << 38 and weight == @weight(frames, piece)
+    }
+
+    proof unfold @weight(frames, next)
+    weights.push(@frames_in(@piece_blocks[next], mask, frames))
+  }
+
+  weights
+}
+
+// The total frames of the shots in a mask of one block's slots.
+pub inline fn Layout.frames_in(self, number: Int, mask: u64, frames: ProofOnly<List<u32>>) -> Int {
+  proved require @has_frames(frames), @fits(number, mask)
+  claim never panics
+  claim 0 <= result <= 1 << 38
+    and result == cost_of(frames, shot => Int(@covers(number, mask, shot)))
+
+  lengths = @frames[number]
+  var total = 0
+  for slot in 0..64 {
+    invariant 0 <= total <= slot * (1 << 32)
+      and total == total_below(slot, k => length_at(lengths, mask, k))
+
+    total += if (mask >> slot) & 1 == 1 { Int(lengths[slot]) } else { 0 }
+  }
+
+  proof weighs_mask(self, number, mask, frames)
+  total
+}
+
+pub fn Layout.copy_bundles(self, edit bundles: List<Bundle>) {
+  var piece = 0
+  for block in @all {
+    piece += block.shots().size
+    for bundle in 0..block.bundle_count {
+      bundles.push(Bundle {
+        shots: bits.picked(@piece_masks.chunk(piece, 1), block.slots, shot => Shot(shot)),
+        assets: block.bundle_assets(bundle, asset => Asset(asset)),
+      })
+
+      piece += 1
+    }
+  }
+}
+
+// The frames of the shots, with each counted this many times.
+pub spec fn cost_of(frames: [u32], times: fn(Int) -> Int) -> Int {
+  total_below(frames.size, shot => times(shot) * Int(frames.get(shot) else 0))
+}
+
+// The mask has only slots that this block fills.
+pub spec fn Layout.fits(self, number: Int, mask: u64) -> Bool {
+  0 <= number < @all.size and is_within(mask, @all[number].shot_list().size)
+}
+
+// The shot is in this block, and its bit is in the mask.
+pub spec fn Layout.covers(self, number: Int, mask: u64, shot: Int) -> Bool {
+  @all.get(number) is some(block) and has_bit(mask, index_of(block.shot_list(), shot))
+}
+
+pub spec fn Layout.piece_has(self, piece: Int, shot: Int) -> Bool {
+  @covers(@piece_blocks.get(piece) else nowhere, @piece_masks.get(piece) else 0, shot)
+}
+
+pub spec fn Layout.weight(self, frames: [u32], piece: Int) -> Int {
+  opaque
+
+  cost_of(frames, shot => Int(@piece_has(piece, shot)))
+}
+
+pub spec fn Layout.has_frames(self, frames: [u32]) -> Bool { are_frames(@frames, @all, frames) }
+
+pub spec fn Layout.has_splits(self, splits: [Split]) -> Bool {
+  splits.size == @all.size
+    and every number, block in @all { identical(splits[number], block.split) }
+}
+
+spec fn are_frames(by_slot: [[u32; 64]], all: [Block], frames: [u32]) -> Bool {
+  by_slot.size == all.size and every number, block in all {
+    every slot, shot in block.shot_list() { frames.get(shot) == by_slot[number][slot] }
+  }
+}
+
+// The number of the first piece after those of the blocks before `end`.
+pub spec fn first_piece(all: [Block], end: Int) -> Int {
+  claim result >= 0
+
+  if not 0 < end <= all.size {
+    0
+  } else {
+    first_piece(all, end - 1) + all[end - 1].split.shot_masks.size
+  }
+}
+
+// They're each block's pieces in turn.
+pub spec fn are_pieces(blocks: [u32], masks: [u64], all: [Block]) -> Bool {
+  blocks.size == masks.size == first_piece(all, all.size)
+    and (every piece, mask in masks {
+      mask != 0
+        and blocks[piece] < all.size
+        and is_within(mask, all[blocks[piece]].shot_list().size)
+    })
+    and every number, block in all {
+      every piece, mask in block.split.shot_masks {
+        blocks.get(first_piece(all, number) + piece) == number
+          and masks.get(first_piece(all, number) + piece) == mask
+      }
+    }
 }
 
 // The places and the blocks' slots lead to each other.
@@ -101,15 +324,6 @@ pub proof fn finds_block(places: [u32], all: [Block], shot: Int) {
   }
 }
 
-proof fn is_in_one_block(all: [Block], only: Int, shot: Int, asset: Int) {
-  require only >= 0,
-    every number, block in all { number == only or index_of(block.shot_list(), shot) == -1 }
-  claim times_in_blocks(all, shot, asset)
-    == if only < all.size { all[only].times(shot, asset) } else { 0 }
-
-  if all.size > 0 { is_in_one_block(all[..all.size - 1], only, shot, asset) }
-}
-
 pub proof fn counts_links(carvings: [Carving], shot_count: Int, asset_count: Int) {
   require every carving in carvings { carving.block.is_within(shot_count, asset_count) }
   claim carvings.sum(carving => carving.link_count) == grid_total(
@@ -131,4 +345,14 @@ pub proof fn counts_links(carvings: [Carving], shot_count: Int, asset_count: Int
       (shot, asset) => times_in_blocks(blocks_of(carvings), shot, asset),
     )
   }
+}
+
+pub proof fn costs_add(
+  frames: [u32],
+  first: fn(Int) -> Int,
+  second: fn(Int) -> Int,
+  both: fn(Int) -> Int,
+) {
+  require every shot in 0..frames.size { both(shot) == first(shot) + second(shot) }
+  claim cost_of(frames, both) == cost_of(frames, first) + cost_of(frames, second)
 }

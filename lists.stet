@@ -274,3 +274,10 @@ pub proof fn divides_evenly(size: Int, count: Int, part: Int) {
   claim 0 <= from < to <= size and count * size / count == size
   claim if size <= 64 * count { to - from <= 64 }
 }
+
+pub proof fn total_stops(last: Int, end: Int, f: fn(Int) -> Int) {
+  require 0 <= last <= end, every at in last..end { f(at) == 0 }
+  claim total_below(end, f) == total_below(last, f)
+
+  if end > last { total_stops(last, end - 1, f) }
+}

@@ -329,3 +329,15 @@ pub proof fn counts_entries(rows: Rows, limit: Int) {
   entries_are_below(rows, limit)
   starts_count_entries(rows, limit, rows.count())
 }
+
+// Each entry of the rows before `end` is in one of them.
+pub proof fn finds_entry(rows: Rows, entry: u32, end: Int) {
+  require 0 <= end <= rows.count(), rows.entries[..rows.starts[end]].has(entry)
+  claim any row in 0..end { rows.row_or_empty(row).has(entry) }
+
+  if end > 0 {
+    prove rows.entries[..rows.starts[end]]
+      == rows.entries[..rows.starts[end - 1]] + rows.row_or_empty(end - 1)
+    if not rows.row_or_empty(end - 1).has(entry) { finds_entry(rows, entry, end - 1) }
+  }
+}

@@ -13,10 +13,14 @@
 
 pub module
 
+part proofs/shotgraph
+
 import ./bits
+import ./block { Block }
 import ./blocks { Blocks }
-import ./carve { Carving }
-import ./lists { has_no_repeats }
+import ./carve { Carving, are_kept, blocks_of }
+import ./layout { cost_of, times_in_blocks }
+import ./lists { grid_total, occurrences }
 import ./order
 import ./rows { Rows }
 import ./runs
@@ -59,6 +63,16 @@ pub type Graph {
   by_asset: Side,
   asset_costs: List<Int>,
 }
+  // Each link is held exactly once for its shot, and exactly once for its asset.
+  claim every shot: Int {
+    every asset: Int {
+      @times_by_shot(shot, asset) == @times_by_asset(shot, asset) <= 1
+    }
+  }
+
+  claim @link_count == links_held(@blocks.layout.all, @by_shot)
+  claim @asset_costs.size == @asset_count() and are_costs(@asset_costs, @frames, @blocks, @by_asset)
+  claim @has_matching_parts()
 
 // Makes the graph of a film in which shot i is frames[i] long. The links may come in any order, and
 // one that's repeated counts once.
@@ -66,33 +80,65 @@ pub fn compress(frames: [u32], asset_count: Size, links: [Link]) -> Graph fails 
   spec is_small_enough = max(frames.size, max(asset_count, links.size)) <= max_count
   spec knows_all = links.all(link => Int(link.shot) < frames.size and Int(link.asset) < asset_count)
 
-  claim if is_small_enough and knows_all { succeeds }
-  claim if not is_small_enough { fails }
-  claim if not knows_all { fails }
-  claim if succeeds { result.frames == frames }
-  tested claim if succeeds { result.is_well_formed() }
-  tested claim if succeeds {
-    every shot in 0..frames.size { has_no_repeats(result.assets(shot)) }
+  claim succeeds == (is_small_enough and knows_all)
+  claim if succeeds {
+    result.frames == frames
+      and result.shot_count() == frames.size
+      and result.asset_count() == asset_count
   }
 
-  tested claim if succeeds {
-    every asset in 0..asset_count { has_no_repeats(result.shots(asset)) }
-  }
-
-  claim if succeeds { result.costs().size == result.asset_count() }
-  tested claim if succeeds {
-    every asset, cost in result.costs() { cost == side.weight_of(result.shots(asset), frames) }
+  // No link is lost, and none is made up.
+  claim if succeeds {
+    every shot: Int {
+      every asset: Int {
+        result.has_link(shot, asset) == is_linked(links, shot, asset)
+      }
+    }
   }
 
   if max(frames.size, max(asset_count, links.size)) > max_count { fail :too_large }
   (carvings, rest) = carve_links(frames.size, asset_count, links)
   (by_shot, rest_count) = search.bundle(rest, asset_count)
   link_count = rest_count + carvings.sum(carving => carving.link_count)
+  proof counts_links(carvings, by_shot)
 
   var (blocks, asset_costs) = Blocks.with_costs(carvings, frames, by_shot)
-  by_asset = by_shot.reversed(shot => blocks.has_shot(shot))
-  for asset, cost in by_asset.totals(frames) { asset_costs[asset] += cost }
+  by_asset = by_shot.reversed(shot => blocks.layout.has_shot(shot))
+  proof agrees_both_ways(blocks, by_shot, by_asset)
+  add_costs(edit asset_costs, blocks, by_asset, frames)
   Graph { frames: copy frames, link_count, blocks, by_shot, by_asset, asset_costs }
+}
+
+// Adds the cost of the side's links to that of the blocks'.
+fn add_costs(edit costs: [Int], blocks: Blocks, by_asset: Side, frames: [u32]) {
+  proved require by_asset.target_count == frames.size, by_asset.node_count <= costs.size
+  proved require every asset, cost in costs {
+    cost == cost_of(frames, shot => blocks.times(shot, asset))
+  }
+
+  claim costs.size == old costs.size and are_costs(costs, frames, blocks, by_asset)
+
+  totals = by_asset.totals(frames)
+  for next, total in totals {
+    invariant costs.size == old costs.size
+    invariant every asset, cost in costs {
+      cost == (old costs)[asset] + if asset < next { totals[asset] } else { 0 }
+    }
+
+    costs[next] += total
+  }
+
+  prove every asset, cost in costs {
+    cost == cost_of(frames, shot => blocks.times(shot, asset) + by_asset.times(asset, shot))
+  } by {
+    weighs_side(by_asset, frames, asset)
+    layout.costs_add(
+      frames,
+      shot => blocks.times(shot, asset),
+      shot => by_asset.times(asset, shot),
+      shot => blocks.times(shot, asset) + by_asset.times(asset, shot),
+    )
+  }
 }
 
 // Checks the links, and returns the blocks that they make and each shot's other assets.
@@ -100,6 +146,18 @@ fn carve_links(shot_count: Size, asset_count: Size, links: [Link]) -> (List<Carv
     fails Problem {
   proved require links.size <= max_count
   claim fails == links.any(link => Int(link.shot) >= shot_count or Int(link.asset) >= asset_count)
+  claim if succeeds {
+    are_kept(result.0, shot_count, asset_count) and result.1.count() == shot_count
+  }
+
+  claim if succeeds {
+    every shot: Int {
+      every asset: Int {
+        times_in_blocks(blocks_of(result.0), shot, asset) + Int(result.1.times(shot, asset) > 0)
+          == Int(is_linked(links, shot, asset))
+      }
+    }
+  }
 
   if runs.find(links, shot_count, asset_count) is some(found) {
     return carve.carve(found, asset_count)
@@ -108,6 +166,14 @@ fn carve_links(shot_count: Size, asset_count: Size, links: [Link]) -> (List<Carv
   // Either a link is bad, or they aren't given shot by shot.
   check_links(shot_count, asset_count, links)
   sorted = runs.by_shot(links, shot_count)
+  prove every link in sorted { links.has(link) }
+  prove every link in links { sorted.has(link) }
+  prove every shot: Int {
+    every asset: Int {
+      is_linked(sorted, shot, asset) == is_linked(links, shot, asset)
+    }
+  }
+
   carve.carve(
     runs.find(sorted, shot_count, asset_count) else panic("just checked and sorted"),
     asset_count,
@@ -125,7 +191,7 @@ pub fn Graph.shot_count(self) -> Size { @by_shot.node_count }
 
 pub fn Graph.asset_count(self) -> Size { @by_shot.target_count }
 
-pub fn Graph.bundle_count(self) -> Size { @blocks.bundle_count + @by_shot.bundle_count() }
+pub fn Graph.bundle_count(self) -> Size { @blocks.layout.bundle_count + @by_shot.bundle_count() }
 
 // The bytes that the links take in both directions, with all the masks and tables that lead to
 // them. That's all of a graph but its frames, its costs and its own record.
@@ -142,7 +208,7 @@ pub fn Graph.plain_byte_size(self) -> Int {
 pub fn Graph.bundles(self) -> List<Bundle> {
   var bundles = List<Bundle>()
   bundles.reserve_exact(@bundle_count())
-  @blocks.copy_bundles(edit bundles)
+  @blocks.layout.copy_bundles(edit bundles)
   for bundle in 0..@by_shot.bundle_count() {
     bundles.push(Bundle {
       shots: @by_asset.bundle_targets(bundle).map(shot => Shot(shot)),
@@ -156,14 +222,10 @@ pub fn Graph.bundles(self) -> List<Bundle> {
 // Returns a shot's assets, in ascending order.
 pub fn Graph.assets_of(self, shot: Shot) -> List<Asset> fails Problem {
   claim fails == (Int(shot) >= @shot_count())
-  tested claim if succeeds and @is_well_formed() { result.is_sorted() }
-  tested claim if succeeds and @is_well_formed() and has_no_repeats(@assets(Int(shot))) {
-    is_permutation(result.map(asset => u32(asset)), @assets(Int(shot)))
-  }
 
   node = @shot_index(shot)
-  (block, slot) =
-    @blocks.place_of(node) else return @by_shot.sorted_targets(node).map(asset => Asset(asset))
+  (block, slot) = @blocks.layout.place_of(node)
+    else return @by_shot.sorted_targets(node).map(asset => Asset(asset))
 
   others = if @by_shot.has_bundles(node) {
     @by_shot.sorted_targets(node)[..]
@@ -171,7 +233,7 @@ pub fn Graph.assets_of(self, shot: Shot) -> List<Asset> fails Problem {
     @by_shot.loose_targets(node)
   }
 
-  var assets = @blocks.all[block].assets_of(slot, others.size, asset => Asset(asset))
+  var assets = @blocks.layout.all[block].assets_of(slot, others.size, asset => Asset(asset))
   order.merge_into(edit assets, others, asset => Asset(asset))
   assets
 }
@@ -179,10 +241,6 @@ pub fn Graph.assets_of(self, shot: Shot) -> List<Asset> fails Problem {
 // Returns the shots that use an asset, in ascending order.
 pub fn Graph.shots_of(self, asset: Asset) -> List<Shot> fails Problem {
   claim fails == (Int(asset) >= @asset_count())
-  tested claim if succeeds and @is_well_formed() { result.is_sorted() }
-  tested claim if succeeds and @is_well_formed() and has_no_repeats(@shots(Int(asset))) {
-    is_permutation(result.map(shot => u32(shot)), @shots(Int(asset)))
-  }
 
   node = @asset_index(asset)
   var shots = @blocks.shots_of(node)
@@ -197,8 +255,8 @@ pub fn Graph.shots_of(self, asset: Asset) -> List<Shot> fails Problem {
 // the first visit that fails.
 pub fn Graph.each_asset<E>(self, shot: Shot, visit: fn(Asset) fails E) fails Problem | E {
   node = @shot_index(shot)
-  if @blocks.place_of(node) is some((block, slot)) {
-    @blocks.all[block].each_asset(slot, asset => visit(Asset(asset)))
+  if @blocks.layout.place_of(node) is some((block, slot)) {
+    @blocks.layout.all[block].each_asset(slot, asset => visit(Asset(asset)))
   }
 
   @by_shot.each_target(node, asset => visit(Asset(asset)))
@@ -219,14 +277,10 @@ pub fn Graph.costs(self) -> List<Int> { copy @asset_costs }
 // them it uses.
 pub fn Graph.combined_cost(self, changed: [Asset]) -> Int fails Problem {
   claim fails == changed.any(asset => Int(asset) >= @asset_count())
-  tested claim if succeeds and @is_well_formed() {
-    result == range_list(0, @frames.size)
-      .sum(shot => if @touches(changed, shot) { @frames[shot] } else { 0 })
-  }
 
   @check_assets(changed)
   slots = @blocks.reached(changed)
-  if @is_within_blocks(changed) { return @blocks.frames_of(slots) }
+  if @is_within_blocks(changed) { return @blocks.frames_of(slots, proof_only(@frames)) }
   touched_frames(@frames, @touched_by(changed, slots))
 }
 
@@ -244,10 +298,6 @@ simd fn touched_frames(frames: [u32], is_touched: [Bool]) -> Int {
 // Returns the shots that use any of these assets, once each and in ascending order.
 pub fn Graph.shots_to_redo(self, changed: [Asset]) -> List<Shot> fails Problem {
   claim fails == changed.any(asset => Int(asset) >= @asset_count())
-  tested claim if succeeds and @is_well_formed() {
-    result.map(shot => Int(shot))
-      == range_list(0, @by_asset.target_count).filter(shot => @touches(changed, shot))
-  }
 
   @check_assets(changed)
   slots = @blocks.reached(changed)
@@ -288,22 +338,41 @@ pub spec fn is_linked(links: [Link], shot: Int, asset: Int) -> Bool {
   any link in links { Int(link.shot) == shot and Int(link.asset) == asset }
 }
 
-// What the questions count on, and compress gives them. It isn't a claim on the type until it's
-// proved, since no other proof about a Graph could be made while that was only tested.
-spec fn Graph.is_well_formed(self) -> Bool {
+// Whether the graph says that the shot uses the asset.
+pub spec fn Graph.has_link(self, shot: Int, asset: Int) -> Bool { @times_by_shot(shot, asset) > 0 }
+
+// How many times a link is held for its shot, and for its asset.
+spec fn Graph.times_by_shot(self, shot: Int, asset: Int) -> Int {
+  times_in_blocks(@blocks.layout.all, shot, asset) + @by_shot.times(shot, asset)
+}
+
+spec fn Graph.times_by_asset(self, shot: Int, asset: Int) -> Int {
+  @blocks.times(shot, asset) + @by_asset.times(asset, shot)
+}
+
+spec fn Graph.has_matching_parts(self) -> Bool {
   @frames.size == @by_shot.node_count == @by_asset.target_count
-    and @blocks.all.all(block => block.slots.is_sorted() and block.assets.is_sorted())
-    and @blocks.fits(@frames)
+    and max(@frames.size, @by_shot.target_count) <= max_count
+    and (@by_asset.node_count == 0 or @by_asset.node_count == @by_shot.target_count)
+    and @blocks.is_for(@frames, @by_shot.target_count)
+    and @by_asset.has_bundles_of(@by_shot)
+    and @by_shot.all_save_space()
 }
 
-// What the graph holds for a shot, and for an asset, with each bundle written out in full.
-spec fn Graph.assets(self, shot: Int) -> [u32] { @blocks.assets(shot) + @by_shot.targets(shot) }
+spec fn links_held(all: [Block], by_shot: Side) -> Int {
+  opaque
 
-spec fn Graph.shots(self, asset: Int) -> [u32] {
-  @blocks.shots(asset) + if asset < @by_asset.node_count { @by_asset.targets(asset) } else { [] }
+  grid_total(
+    by_shot.node_count,
+    by_shot.target_count,
+    (shot, asset) => times_in_blocks(all, shot, asset) + by_shot.times(shot, asset),
+  )
 }
 
-// Whether the shot uses any of the changed assets.
-spec fn Graph.touches(self, changed: [Asset], shot: Int) -> Bool {
-  any asset in changed { side.includes(@shots(Int(asset)), shot) }
+spec fn are_costs(costs: [Int], frames: [u32], blocks: Blocks, by_asset: Side) -> Bool {
+  opaque
+
+  every asset, cost in costs {
+    cost == cost_of(frames, shot => blocks.times(shot, asset) + by_asset.times(asset, shot))
+  }
 }

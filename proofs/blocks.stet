@@ -1,24 +1,220 @@
 part of blocks
 
-spec fn piece_count(carvings: [Carving]) -> Int {
-  carvings.sum(carving => carving.pieces.shot_masks.size)
+// Each asset with each piece that its row lists, for the blocks before `end`.
+spec fn all_entries(all: [Block], end: Int, rest: Side) -> [(u32, u32)] {
+  if not 0 < end <= all.size { return [] }
+  (last, first) = (all[end - 1], first_piece(all, end - 1))
+  all_entries(all, end - 1, rest)
+    + member_entries(last, last.split.members, first)
+    + loose_entries(last.shot_list(), rest, first)
 }
 
-// Each asset with each of the pieces that its row lists.
-spec fn all_entries(carvings: [Carving], rest: Side) -> [(u32, u32)] {
-  last = carvings.last() else return []
-  earlier = carvings[..carvings.size - 1]
-  all_entries(earlier, rest)
-    + member_entries(last, last.pieces.members, piece_count(earlier))
-    + loose_entries(last.block.shot_list(), rest, piece_count(earlier))
+spec fn member_entries(block: Block, members: [Member], first: Int) -> [(u32, u32)] {
+  members.map(member => (block.asset_in(member.column), as_u32(first + member.piece)))
 }
 
-spec fn member_entries(carving: Carving, members: [Member], first_piece: Int) -> [(u32, u32)] {
-  members.map(member => (carving.block.asset_in(member.column), as_u32(first_piece + member.piece)))
-}
-
-spec fn loose_entries(shots: [u32], rest: Side, first_piece: Int) -> [(u32, u32)] {
+spec fn loose_entries(shots: [u32], rest: Side, first: Int) -> [(u32, u32)] {
   last = shots.last() else return []
-  loose_entries(shots[..shots.size - 1], rest, first_piece)
-    + rest.loose(last).map(asset => (asset, as_u32(first_piece + shots.size - 1)))
+  loose_entries(shots[..shots.size - 1], rest, first)
+    + rest.loose(last).map(asset => (asset, as_u32(first + shots.size - 1)))
+}
+
+proof fn has_own_pieces(shots: [u32], rest: Side, first: Int) {
+  require first >= 0
+  claim every entry in loose_entries(shots, rest, first) {
+    entry.1 < first + shots.size and entry.0 < rest.target_count
+  }
+
+  if shots.size > 0 { has_own_pieces(shots[..shots.size - 1], rest, first) }
+}
+
+proof fn has_known_pieces(laid_out: Layout, end: Int, rest: Side) {
+  require 0 <= end <= laid_out.all.size
+  claim every entry in all_entries(laid_out.all, end, rest) {
+    entry.1 < first_piece(laid_out.all, end)
+  }
+
+  if end > 0 {
+    has_known_pieces(laid_out, end - 1, rest)
+    has_own_pieces(laid_out.all[end - 1].shot_list(), rest, first_piece(laid_out.all, end - 1))
+  }
+}
+
+// Links
+
+// How many of the entries link the shot to the asset.
+spec fn times_in_entries(laid_out: Layout, entries: [(u32, u32)], shot: Int, asset: Int) -> Int {
+  entries.count(entry => entry.0 == asset and laid_out.piece_has(entry.1, shot))
+}
+
+proof fn finds_piece(laid_out: Layout, number: Int, piece: Int, shot: Int) {
+  require 0 <= number < laid_out.all.size, 0 <= piece < laid_out.all[number].split.shot_masks.size
+
+  spec block = laid_out.all[number]
+  claim laid_out.piece_has(as_u32(first_piece(laid_out.all, number) + piece), shot)
+    == has_bit(block.split.mask_of(piece), index_of(block.shot_list(), shot))
+
+  prove laid_out.piece_masks.get(first_piece(laid_out.all, number) + piece)
+    == block.split.shot_masks[piece]
+}
+
+proof fn lists_members(laid_out: Layout, number: Int, members: [Member], shot: Int, asset: Int) {
+  require 0 <= number < laid_out.all.size
+
+  spec block = laid_out.all[number]
+
+  require every member in members {
+    member.column < block.column_count and member.piece < block.split.shot_masks.size
+  }
+
+  claim times_in_entries(
+    laid_out,
+    member_entries(block, members, first_piece(laid_out.all, number)),
+    shot,
+    asset,
+  )
+    == members.count(
+      member => member.column == index_of(block.asset_list(), asset)
+        and has_bit(block.split.mask_of(member.piece), index_of(block.shot_list(), shot))
+    )
+
+  if members.last() is some(last) {
+    (earlier, first) = (members[..members.size - 1], first_piece(laid_out.all, number))
+    lists_members(laid_out, number, earlier, shot, asset)
+    finds_piece(laid_out, number, last.piece, shot)
+    lists.finds_each(block.asset_list())
+    prove (block.asset_in(last.column) == asset)
+      == (last.column == index_of(block.asset_list(), asset))
+    prove member_entries(block, members, first)
+      == member_entries(block, earlier, first) + member_entries(block, [last], first)
+  }
+}
+
+proof fn lists_one_piece(laid_out: Layout, assets: [u32], piece: u32, shot: Int, asset: Int) {
+  claim times_in_entries(laid_out, assets.map(each => (each, piece)), shot, asset)
+    == if laid_out.piece_has(piece, shot) { occurrences(assets, asset) } else { 0 }
+}
+
+proof fn lists_loose_links(
+  laid_out: Layout,
+  number: Int,
+  end: Int,
+  rest: Side,
+  shot: Int,
+  asset: Int,
+) {
+  require 0 <= number < laid_out.all.size, 0 <= end <= laid_out.all[number].shot_list().size
+
+  spec (shots, first) = (laid_out.all[number].shot_list(), first_piece(laid_out.all, number))
+  claim times_in_entries(laid_out, loose_entries(shots[..end], rest, first), shot, asset)
+    == if 0 <= index_of(shots, shot) < end { occurrences(rest.loose(shot), asset) } else { 0 }
+
+  if end > 0 {
+    lists_loose_links(laid_out, number, end - 1, rest, shot, asset)
+    finds_piece(laid_out, number, end - 1, shot)
+    lists_one_piece(laid_out, rest.loose(shots[end - 1]), as_u32(first + end - 1), shot, asset)
+    unfold loose_entries(shots[..end], rest, first)
+  }
+}
+
+proof fn lists_entries(laid_out: Layout, end: Int, rest: Side, shot: Int, asset: Int) {
+  require 0 <= end <= laid_out.all.size
+  claim times_in_entries(laid_out, all_entries(laid_out.all, end, rest), shot, asset)
+    == times_in_blocks(laid_out.all[..end], shot, asset)
+      + if (laid_out.places.get(shot) else layout.nowhere) / 64 < end {
+        occurrences(rest.loose(shot), asset)
+      } else {
+        0
+      }
+
+  if end > 0 {
+    last = laid_out.all[end - 1]
+    lists_entries(laid_out, end - 1, rest, shot, asset)
+    lists_members(laid_out, end - 1, last.split.members, shot, asset)
+    lists_loose_links(laid_out, end - 1, last.shot_list().size, rest, shot, asset)
+    layout.finds_block(laid_out.places, laid_out.all, shot)
+  }
+}
+
+proof fn counts_row(laid_out: Layout, entries: [(u32, u32)], shot: Int, asset: Int) {
+  claim in_row(entries, asset).count(piece => laid_out.piece_has(piece, shot))
+    == times_in_entries(laid_out, entries, shot, asset)
+}
+
+proof fn lists_all_links(blocks: Blocks, rest: Side) {
+  spec entries = all_entries(blocks.layout.all, blocks.layout.all.size, rest)
+
+  require every asset: Int {
+    blocks.by_asset.row_or_empty(asset) == in_row(entries, asset)
+  }
+
+  claim every shot: Int {
+    every asset: Int {
+      blocks.times(shot, asset)
+        == times_in_blocks(blocks.layout.all, shot, asset)
+          + if blocks.layout.has_shot(shot) { occurrences(rest.loose(shot), asset) } else { 0 }
+    }
+  } by {
+    counts_row(blocks.layout, entries, shot, asset)
+    lists_entries(blocks.layout, blocks.layout.all.size, rest, shot, asset)
+    layout.finds_block(blocks.layout.places, blocks.layout.all, shot)
+  }
+}
+
+// Costs
+
+spec fn cost_in(entries: [(u32, u32)], weights: [Int], asset: Int) -> Int {
+  entries.sum(entry => if entry.0 == asset { weights.get(entry.1) else 0 } else { 0 })
+}
+
+spec fn are_costs(costs: [Int], entries: [(u32, u32)], weights: [Int]) -> Bool {
+  every asset, cost in costs { cost == cost_in(entries, weights, asset) }
+}
+
+spec fn weight_of(laid_out: Layout, frames: [u32], pieces: [u32]) -> Int {
+  pieces.sum(piece => laid_out.weight(frames, piece))
+}
+
+proof fn weighs_row(
+  laid_out: Layout,
+  frames: [u32],
+  weights: [Int],
+  entries: [(u32, u32)],
+  asset: Int,
+) {
+  require every piece, weight in weights { weight == laid_out.weight(frames, piece) }
+
+  require every entry in entries { entry.1 < weights.size }
+  claim cost_in(entries, weights, asset) == weight_of(laid_out, frames, in_row(entries, asset))
+
+  if entries.last() is some(last) {
+    earlier = entries[..entries.size - 1]
+    weighs_row(laid_out, frames, weights, earlier, asset)
+    prove in_row(entries, asset)
+      == in_row(earlier, asset) + if last.0 == asset { [last.1] } else { [] }
+  }
+}
+
+proof fn costs_pieces(laid_out: Layout, frames: [u32], pieces: [u32]) {
+  claim weight_of(laid_out, frames, pieces)
+    == cost_of(frames, shot => pieces.count(piece => laid_out.piece_has(piece, shot)))
+
+  if pieces.last() is some(last) {
+    earlier = pieces[..pieces.size - 1]
+    costs_pieces(laid_out, frames, earlier)
+    unfold laid_out.weight(frames, last)
+    layout.costs_add(
+      frames,
+      shot => earlier.count(piece => laid_out.piece_has(piece, shot)),
+      shot => Int(laid_out.piece_has(last, shot)),
+      shot => pieces.count(piece => laid_out.piece_has(piece, shot)),
+    )
+  }
+}
+
+proof fn costs_row(blocks: Blocks, frames: [u32], asset: Int) {
+  spec row = blocks.by_asset.row_or_empty(asset)
+  claim weight_of(blocks.layout, frames, row) == cost_of(frames, shot => blocks.times(shot, asset))
+
+  costs_pieces(blocks.layout, frames, row)
 }

@@ -1,0 +1,60 @@
+part of shotgraph
+
+proof fn counts_links(carvings: [Carving], rest: Side) {
+  spec (shots, assets, all) = (rest.node_count, rest.target_count, blocks_of(carvings))
+
+  require are_kept(carvings, shots, assets)
+
+  claim links_held(all, rest)
+    == carvings.sum(carving => carving.link_count)
+      + grid_total(shots, assets, (shot, asset) => rest.times(shot, asset))
+
+  unfold links_held(all, rest)
+  layout.counts_links(carvings, shots, assets)
+  lists.grids_add(
+    shots,
+    assets,
+    (shot, asset) => times_in_blocks(all, shot, asset),
+    (shot, asset) => rest.times(shot, asset),
+    (shot, asset) => times_in_blocks(all, shot, asset) + rest.times(shot, asset),
+  )
+}
+
+// The loose links that by_asset leaves out are just those that the blocks' rows add.
+proof fn agrees_both_ways(blocks: Blocks, by_shot: Side, by_asset: Side) {
+  require blocks.lists_links(by_shot),
+    by_asset.target_count == by_shot.node_count,
+    blocks.layout.places.size <= by_shot.node_count
+  require every shot in 0..by_shot.node_count {
+    every asset: Int {
+      by_asset.times(asset, shot)
+          + (if blocks.layout.has_shot(shot) { occurrences(by_shot.loose(shot), asset) } else { 0 })
+        == by_shot.times(shot, asset)
+    }
+  }
+
+  claim every shot: Int {
+    every asset: Int {
+      times_in_blocks(blocks.layout.all, shot, asset) + by_shot.times(shot, asset)
+        == blocks.times(shot, asset) + by_asset.times(asset, shot)
+    }
+  }
+}
+
+proof fn weighs_side(by_asset: Side, frames: [u32], asset: Int) {
+  require by_asset.target_count == frames.size, asset >= 0
+  claim cost_of(frames, shot => by_asset.times(asset, shot))
+    == if asset < by_asset.node_count { side.weight_of(by_asset.targets(asset), frames) } else { 0 }
+
+  if asset < by_asset.node_count {
+    shots = by_asset.targets(asset)
+    side.lists_targets(by_asset, asset)
+    prove every shot in shots { occurrences(shots, shot) > 0 }
+    lists.sum_is_total(shots, frames.size, shot => Int(frames.get(shot) else 0))
+    lists.totals_agree(
+      frames.size,
+      shot => occurrences(shots, shot) * Int(frames.get(shot) else 0),
+      shot => by_asset.times(asset, shot) * Int(frames.get(shot) else 0),
+    )
+  }
+}
