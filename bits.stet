@@ -91,6 +91,11 @@ pub inline fn push_picked<T: Plain>(
 // Sets the flags of those of the 64 numbers whose bits are set.
 pub inline fn flag_picked(mask: u64, numbers: [u32], edit flags: [Bool]) {
   require numbers.size == 64, mask != 0
+  proved require every k in 0..64 {
+    if has_bit(mask, k) { numbers[k] < flags.size }
+  }
+
+  claim never panics
   claim flags.size == old flags.size
   claim every number in 0..flags.size {
     flags[number]

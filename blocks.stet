@@ -2,16 +2,15 @@
 
 part proofs/blocks
 
-import masks
 import parallel
-import sorted/numbers
 
 import ./bits
 import ./block { Block }
 import ./carve { Carving, all_bytes_saved, are_kept, blocks_of }
 import ./gather { Gatherer, in_row }
 import ./layout { Layout, cost_of, first_piece, times_in_blocks }
-import ./lists { as_u32, index_of, occurrences, total_below }
+import ./lists { as_u32, call_visit, index_of, occurrences, total_below }
+import ./order { is_in_order }
 import ./rows { Rows }
 import ./shotgraph { Asset, Shot }
 import ./side { Side }
@@ -249,157 +248,113 @@ pub fn table_bytes(shot_count: Size, asset_count: Size) -> Int {
 }
 
 inline fn Blocks.pieces_of(self, asset: Size) -> [u32] {
+  claim result == @by_asset.row_or_empty(asset) and @layout.has_pieces(result)
+
   if asset < @by_asset.count() { @by_asset.row(asset) } else { [] }
 }
 
-// Visits the pieces as blocks and masks, and joins those in a row that are in the same block.
-inline fn Blocks.each_mask<E>(self, pieces: [u32], visit: fn(Int, u64) fails E) fails E {
-  var at = 0
-  while at < pieces.size {
-    block = @layout.piece_blocks[pieces[at]]
-    var mask = u64(0)
-    while at < pieces.size and @layout.piece_blocks[pieces[at]] == block {
-      mask |= @layout.piece_masks[pieces[at]]
-      at += 1
+pub simd fn Blocks.each_shot<E>(self, asset: Size, visit: fn(u32) fails E) fails E {
+  proved require every shot: Int { @times(shot, asset) <= 1 }
+  claim if succeeds {
+    every shot: u32 { call_visit(shot).calls.size == @times(shot, asset) }
+  } except [visit]
+
+  pieces = @pieces_of(asset)
+  var start: Size = 0
+  while start < pieces.size {
+    invariant start <= pieces.size
+    invariant every shot: u32 {
+      call_visit(shot).calls.size == @layout.times_in_pieces(pieces[..start], shot)
     }
 
-    visit(block, mask)
-  }
-}
+    (portion, end) = @layout.joined(pieces, start)
+    proof {
+      layout.splits_pieces(@layout, pieces, start, end)
+      layout.picks_shots(@layout, portion.block, portion.mask)
+    }
 
-pub simd fn Blocks.each_shot<E>(self, asset: Size, visit: fn(u32) fails E) fails E {
-  @each_mask(
-    @pieces_of(asset),
-    (block, mask) => bits.each_picked(mask, @layout.all[block].slots, visit),
-  )
+    prove every shot: u32 {
+      @layout.times_in_pieces(pieces[start..end], shot)
+        == Int(@layout.covers(portion.block, portion.mask, shot))
+    } by {
+      prove @times(shot, asset) <= 1
+    }
+
+    bits.each_picked(portion.mask, @layout.all[portion.block].slots, visit)
+    start = end
+  }
 }
 
 // Returns an asset's shots, in ascending order.
 pub simd fn Blocks.shots_of(self, asset: Size) -> List<Shot> {
-  pieces = @pieces_of(asset)
-  block = @layout.piece_blocks[pieces.first() else return []]
-  var mask = u64(0), strays = u32(0)
-  for piece in pieces {
-    mask |= @layout.piece_masks[piece]
-    strays |= @layout.piece_blocks[piece] ^ block
-  }
+  proved require every shot: Int { @times(shot, asset) <= 1 }
+  claim never panics
+  claim is_in_order(result)
+    and every shot: Shot { result.count_of(shot) == @times(Int(shot), asset) }
 
-  // Most assets are in just one block, whose slots are already in order.
-  if strays == 0 {
-    if mask.is_power_of_two() {
-      return [Shot(@layout.all[block].slots[mask.trailing_zeros()])]
-    }
-
-    var shots = List<Shot>()
-    shots.reserve_exact(64)
-    bits.push_picked(mask, @layout.all[block].slots, edit shots, shot => Shot(shot))
-    return shots
-  }
-
-  @sorted_shots(visit => @each_mask(pieces, visit))
+  @layout.shots_of(@pieces_of(asset))
 }
 
-// Returns the shots in these slots, in ascending order.
-pub simd fn Blocks.shots_in(self, slots: [u64]) -> List<Shot> {
-  @sorted_shots(visit => each_nonzero(slots, visit))
-}
-
-// Sorts the shots of some blocks and masks, which `each` visits and which mustn't overlap.
-inline fn Blocks.sorted_shots(self, each: fn(fn(Int, u64))) -> List<Shot> {
-  var count = 0, last_shot = -1, is_in_order = true
-  each((block, mask) => {
-    count += mask.count_ones()
-    is_in_order &= @layout.all[block].slots[mask.trailing_zeros()] > last_shot
-    last_shot = @layout.all[block].slots[mask.bit_width() - 1]
-  })
-
-  if is_in_order {
-    var shots = List<Shot>()
-    shots.reserve_exact(count + bits.slack)
-    each(
-      (block, mask) => bits.push_picked(
-        mask,
-        @layout.all[block].slots,
-        edit shots,
-        shot => Shot(shot),
-      )
-    )
-    return shots
-  }
-
-  // A flag for every shot in the film is quicker than a sort, unless there are few to set.
-  if 32 * count >= @layout.places.size {
-    var flags = List.filled(@layout.places.size, false)
-    each((block, mask) => bits.flag_picked(mask, @layout.all[block].slots, edit flags))
-    return bits.flagged(flags, shot => Shot(shot))
-  }
-
-  var unsorted = List<u32>()
-  unsorted.reserve(count + bits.slack)
-  each(
-    (block, mask) => bits.push_picked(mask, @layout.all[block].slots, edit unsorted, shot => shot)
-  )
-  numbers.sort_u32s(edit unsorted)
-  unsorted.map(shot => Shot(shot))
-}
-
-// Returns, for each block, a mask of the slots whose shots use any of these assets. The list is
-// padded to a multiple of 32, for each_nonzero.
+// Returns a selection of the shots that use any of these assets.
 pub simd fn Blocks.reached(self, assets: [Asset]) -> List<u64> {
-  var slots = List.filled(@layout.all.size.round_up(32), u64(0))
-  if @layout.all.is_empty() { return slots }
+  proved require @layout.all.size == 0 or @has_rows(assets)
+  claim never panics
+  claim @layout.is_selection(result)
+    and every shot: Int { @layout.selects(result, shot) == @reaches(assets, shot) }
+
+  var selection = @layout.empty_selection()
+  if @layout.all.is_empty() { return selection }
 
   // A loop over each row would mispredict where it ends. So the short rows are first copied end to
   // end, by copying a fixed number of entries and keeping only the row's own.
   var pieces = [u32(0); 16 * short_row]
-  for batch in assets.chunks(16) {
+  for number in 0..assets.size.ceil_div(16) {
+    invariant @layout.is_selection(selection)
+    invariant every shot: Int {
+      @layout.selects(selection, shot) == @reaches(assets[..min(16 * number, assets.size)], shot)
+    }
+
     var size: Size = 0
-    for asset in batch {
-      (start, end) = (@by_asset.starts[Int(asset)], @by_asset.starts[Int(asset) + 1])
+    for at in 16 * number..min(16 * number + 16, assets.size) {
+      invariant @layout.is_selection(selection)
+        and size <= short_row * (at - 16 * number)
+        and @layout.has_pieces(pieces[..size])
+      invariant every shot: Int {
+        (@layout.selects(selection, shot) or @layout.times_in_pieces(pieces[..size], shot) > 0)
+          == @reaches(assets[..at], shot)
+      }
+
+      asset = Int(assets[at])
+      spec before = pieces[..size]
+      proof reaches_more(self, assets, at)
+      (start, end) = (@by_asset.starts[asset], @by_asset.starts[asset + 1])
       if end - start <= short_row
           and @by_asset.entries.slice(start, start + short_row) is some(row) {
         pieces[size..size + short_row].copy_from(row)
         size += end - start
+        prove pieces[..size] == before + @by_asset.row_or_empty(asset)
       } else {
-        @reach(@by_asset.row(Int(asset)), edit slots)
+        @layout.select(@pieces_of(asset), edit selection)
       }
     }
 
-    @reach(pieces[..size], edit slots)
+    @layout.select(pieces[..size], edit selection)
   }
 
-  slots
+  selection
 }
 
-inline fn Blocks.reach(self, pieces: [u32], edit slots: [u64]) {
-  for piece in pieces {
-    slots[@layout.piece_blocks[piece]] |= @layout.piece_masks[piece]
-  }
+pub spec fn Blocks.reaches(self, assets: [Asset], shot: Int) -> Bool {
+  any asset in assets { @times(shot, Int(asset)) > 0 }
 }
 
-inline fn each_nonzero(slots: [u64], visit: fn(Int, u64)) {
-  for first in 0..slots.size / 32 {
-    chunk = slots.chunk(first, 32)
-    found = masks.bitmask_x32(k => chunk[k] != 0)
-    for k in bits.set_in(found) { visit(32 * first + k, chunk[k]) }
-  }
-}
-
-// Sets the flag of each shot in these slots.
-pub simd fn Blocks.mark(self, slots: [u64], edit flags: [Bool]) {
-  each_nonzero(slots, (block, mask) => bits.flag_picked(mask, @layout.all[block].slots, edit flags))
-}
-
-// The total frames of the shots in these slots.
-pub simd fn Blocks.frames_of(self, slots: [u64], frames: ProofOnly<List<u32>>) -> Int {
-  var total = 0
-  each_nonzero(slots, (block, mask) => { total += @layout.frames_in(block, mask, frames) })
-  total
+pub spec fn Blocks.has_rows(self, assets: [Asset]) -> Bool {
+  every asset in assets { Int(asset) < @by_asset.count() }
 }
 
 // How many of an asset's pieces have this shot.
 pub spec fn Blocks.times(self, shot: Int, asset: Int) -> Int {
-  @by_asset.row_or_empty(asset).count(piece => @layout.piece_has(piece, shot))
+  @layout.times_in_pieces(@by_asset.row_or_empty(asset), shot)
 }
 
 // The assets' rows have the blocks' own links, and the rest's loose links to the blocks' shots.

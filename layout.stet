@@ -3,12 +3,15 @@
 
 part proofs/layout
 
+import masks
 import cpu/simd512
+import sorted/numbers
 
 import ./bits
 import ./block { Block, Slot }
 import ./carve { Carving, are_apart, blocks_of, times_carved }
-import ./lists { grid_total, index_of, occurrences, total_below }
+import ./lists { grid_total, index_of, is_ascending, occurrences, picks, total_below }
+import ./order { is_in_order }
 import ./shotgraph { Asset, Bundle, Shot }
 import ./split { Split, is_within }
 
@@ -28,6 +31,9 @@ pub type Layout {
     and @frames.size == @all.size
   claim are_pieces(@piece_blocks, @piece_masks, @all) and @piece_masks.size < 1 << 31
   claim @bundle_count == @all.sum(block => block.bundle_count)
+
+// Some of one block's shots.
+pub data Portion { block: u32, mask: u64 }
 
 // In place of the place of a shot that's in no block.
 pub const nowhere: u32 = 0xffff_ffff
@@ -193,6 +199,318 @@ pub inline fn Layout.frames_in(self, number: Int, mask: u64, frames: ProofOnly<L
   total
 }
 
+// Returns the portion that the pieces from `start` make, as long as they're in the same block, and
+// where those end.
+pub inline fn Layout.joined(self, pieces: [u32], start: Size) -> (Portion, Size) {
+  proved require start < pieces.size, @has_pieces(pieces)
+  claim never panics
+  claim start < result.1 <= pieces.size and @has_portions([result.0])
+  claim every shot: Int {
+    @covers(result.0.block, result.0.mask, shot)
+      == (@times_in_pieces(pieces[start..result.1], shot) > 0)
+  }
+
+  block = @piece_blocks[pieces[start]]
+  var mask = u64(0), end = start
+  while end < pieces.size and @piece_blocks[pieces[end]] == block {
+    invariant start <= end <= pieces.size
+      and (end == start or mask != 0)
+      and @is_union(block, mask, pieces[start..end])
+
+    proof joins_piece(self, block, mask, pieces[start..end], pieces[end])
+    prove pieces[start..end + 1] == pieces[start..end] + [pieces[end]]
+    mask |= @piece_masks[pieces[end]]
+    end += 1
+  }
+
+  (Portion { block, mask }, end)
+}
+
+// Returns the pieces' shots, in ascending order.
+pub inline fn Layout.shots_of(self, pieces: [u32]) -> List<Shot> {
+  proved require @has_pieces(pieces), every shot: Int { @times_in_pieces(pieces, shot) <= 1 }
+  claim never panics
+  claim is_in_order(result)
+    and every shot: Shot { result.count_of(shot) == @times_in_pieces(pieces, Int(shot)) }
+
+  block = @piece_blocks[pieces.first() else return []]
+  var mask = u64(0), strays = u32(0)
+  for at, piece in pieces {
+    invariant (at == 0 or mask != 0) and (strays != 0 or @is_union(block, mask, pieces[..at]))
+
+    proof if strays == 0 and @piece_blocks[piece] == block {
+      joins_piece(self, block, mask, pieces[..at], piece)
+    }
+
+    mask |= @piece_masks[piece]
+    strays |= @piece_blocks[piece] ^ block
+  }
+
+  // Most assets are in just one block, whose slots are already in order.
+  if strays == 0 {
+    proof {
+      picks_shots(self, block, mask)
+      as_shots(picks(mask, @all[block].slots))
+      bits.finds_ends(mask)
+    }
+
+    if mask.is_power_of_two() {
+      proof lists.finds_each(@all[block].shot_list())
+      return [Shot(@all[block].slots[mask.trailing_zeros()])]
+    }
+
+    var shots = List<Shot>()
+    shots.reserve_exact(64)
+    bits.push_picked(mask, @all[block].slots, edit shots, shot => Shot(shot))
+    return shots
+  }
+
+  var portions = List<Portion>(), start: Size = 0
+  portions.reserve_exact(pieces.size)
+  while start < pieces.size {
+    invariant start <= pieces.size and @has_portions(portions)
+    invariant every shot: Int {
+      @times_in_portions(portions, shot) == @times_in_pieces(pieces[..start], shot)
+    }
+
+    (portion, end) = @joined(pieces, start)
+    proof splits_pieces(self, pieces, start, end)
+    portions.push(portion)
+    start = end
+  }
+
+  @sorted_shots(portions)
+}
+
+// Returns the portions' shots, in ascending order.
+inline fn Layout.sorted_shots(self, portions: [Portion]) -> List<Shot> {
+  proved require @has_portions(portions),
+    every shot: Int { @times_in_portions(portions, shot) <= 1 }
+  claim never panics
+  claim is_in_order(result) and every shot: Shot {
+    result.count_of(shot) == @times_in_portions(portions, Int(shot))
+  }
+
+  var count = 0, last_shot = -1, is_sorted = true
+  for at, portion in portions {
+    invariant 0 <= count <= 64 * at
+    invariant if is_sorted {
+      is_ascending(@picked(portions[..at]))
+        and every shot in @picked(portions[..at]) { shot <= last_shot }
+    }
+
+    Portion { block, mask } = portion
+    proof picks_between(self, block, mask)
+    prove @picked(portions[..at + 1]) == @picked(portions[..at]) + picks(mask, @all[block].slots)
+    count += mask.count_ones()
+    is_sorted &= @all[block].slots[mask.trailing_zeros()] > last_shot
+    last_shot = @all[block].slots[mask.bit_width() - 1]
+  }
+
+  proof picks_portions(self, portions)
+  if is_sorted {
+    proof as_shots(@picked(portions))
+    return @unsorted_shots(portions, count, shot => Shot(shot))
+  }
+
+  // A flag for every shot in the film is quicker than a sort, unless there are few to set.
+  if count >= @places.size.ceil_div(32) {
+    var flags = List.filled(@places.size, false)
+    @flag(portions, edit flags)
+    proof {
+      bits.lists_flagged(flags)
+      as_shots(bits.flagged_positions(flags))
+    }
+
+    return bits.flagged(flags, shot => Shot(shot))
+  }
+
+  var shots = @unsorted_shots(portions, count, shot => shot)
+  prove shots == @picked(portions)
+  numbers.sort_u32s(edit shots)
+  proof {
+    lists.sorts(shots, @picked(portions))
+    as_shots(shots)
+  }
+
+  shots.map(shot => Shot(shot))
+}
+
+inline fn Layout.unsorted_shots<T: Plain>(
+  self,
+  portions: [Portion],
+  count: Size,
+  item_of: pure fn(u32) -> T,
+) -> List<T> {
+  proved require @has_portions(portions)
+  claim identical(result, @picked(portions).map(item_of))
+
+  var shots = List<T>()
+  shots.reserve_exact(count + bits.slack)
+  for at, portion in portions {
+    invariant identical(shots, @picked(portions[..at]).map(item_of))
+
+    prove @picked(portions[..at + 1])
+      == @picked(portions[..at]) + picks(portion.mask, @all[portion.block].slots)
+    bits.push_picked(portion.mask, @all[portion.block].slots, edit shots, item_of)
+  }
+
+  shots
+}
+
+// Sets the flag of each of the portions' shots.
+inline fn Layout.flag(self, portions: [Portion], edit flags: [Bool]) {
+  proved require @has_portions(portions), flags.size >= @places.size
+  claim never panics
+  claim flags.size == old flags.size
+  claim every shot in 0..flags.size {
+    flags[shot] == ((old flags)[shot] or @times_in_portions(portions, shot) > 0)
+  }
+
+  for at, portion in portions {
+    invariant flags.size == old flags.size
+    invariant every shot in 0..flags.size {
+      flags[shot] == ((old flags)[shot] or @times_in_portions(portions[..at], shot) > 0)
+    }
+
+    proof covers_slots(self, portion.block, portion.mask)
+    bits.flag_picked(portion.mask, @all[portion.block].slots, edit flags)
+  }
+}
+
+// A *selection* has a mask of slots for each block, and is padded to a multiple of 32 masks.
+pub inline fn Layout.empty_selection(self) -> List<u64> {
+  claim @is_selection(result) and every shot: Int { not @selects(result, shot) }
+
+  List.filled(@all.size.round_up(32), u64(0))
+}
+
+// Adds the pieces' shots to a selection.
+pub inline fn Layout.select(self, pieces: [u32], edit selection: [u64]) {
+  proved require @has_pieces(pieces), @is_selection(selection)
+  claim never panics
+  claim @is_selection(selection)
+  claim every shot: Int {
+    @selects(selection, shot)
+      == (@selects(old selection, shot) or @times_in_pieces(pieces, shot) > 0)
+  }
+
+  for at, piece in pieces {
+    invariant @is_selection(selection)
+    invariant every shot: Int {
+      @selects(selection, shot)
+        == (@selects(old selection, shot) or @times_in_pieces(pieces[..at], shot) > 0)
+    }
+
+    proof selects_piece(self, selection, piece)
+    selection[@piece_blocks[piece]] |= @piece_masks[piece]
+  }
+}
+
+// Returns the selected shots, in ascending order.
+pub simd fn Layout.shots_in(self, selection: [u64]) -> List<Shot> {
+  proved require @is_selection(selection)
+  claim never panics
+  claim is_in_order(result)
+    and every shot: Shot { result.count_of(shot) == Int(@selects(selection, Int(shot))) }
+
+  @sorted_shots(@portions_in(selection))
+}
+
+// Sets the flag of each selected shot.
+pub simd fn Layout.mark(self, selection: [u64], edit flags: [Bool]) {
+  proved require @is_selection(selection), flags.size >= @places.size
+  claim never panics
+  claim flags.size == old flags.size
+  claim every shot in 0..flags.size {
+    flags[shot] == ((old flags)[shot] or @selects(selection, shot))
+  }
+
+  @flag(@portions_in(selection), edit flags)
+}
+
+inline fn Layout.portions_in(self, selection: [u64]) -> List<Portion> {
+  proved require @is_selection(selection)
+  claim never panics
+  claim @has_portions(result) and every shot: Int {
+    @times_in_portions(result, shot) == Int(@selects(selection, shot))
+  }
+
+  var portions = List<Portion>()
+  portions.reserve_exact(@all.size)
+  for first in 0..selection.size / 32 {
+    invariant @has_portions(portions) and every shot: Int {
+      @times_in_portions(portions, shot) == @times_selected(selection, 32 * first, shot)
+    }
+
+    found = nonzero_masks(selection, first)
+    spec var done = 0
+    for k in bits.set_in(found) {
+      invariant 0 <= done <= 32 and every bit in 0..64 {
+        has_bit(_rest.left, bit) == (has_bit(found, bit) and bit >= done)
+      }
+
+      invariant @has_portions(portions) and every shot: Int {
+        @times_in_portions(portions, shot) == @times_selected(selection, 32 * first + done, shot)
+      }
+
+      number = 32 * first + k
+      proof skips_blocks(self, selection, 32 * first + done, number)
+      portions.push(Portion { block: u32(number), mask: selection[number] })
+      spec done = k + 1
+    }
+
+    proof skips_blocks(self, selection, 32 * first + done, 32 * first + 32)
+  }
+
+  portions
+}
+
+// The total frames of the selected shots.
+pub simd fn Layout.frames_of(self, selection: [u64], frames: ProofOnly<List<u32>>) -> Int {
+  proved require @is_selection(selection), @has_frames(frames), frames.size <= shotgraph.max_count
+  claim never panics
+  claim result == cost_of(frames, shot => Int(@selects(selection, shot)))
+
+  var total = 0
+  proof costs_nothing(self, selection, frames)
+  for first in 0..selection.size / 32 {
+    invariant total == @cost_before(selection, 32 * first, frames)
+
+    found = nonzero_masks(selection, first)
+    spec var done = 0
+    for k in bits.set_in(found) {
+      invariant 0 <= done <= 32 and every bit in 0..64 {
+        has_bit(_rest.left, bit) == (has_bit(found, bit) and bit >= done)
+      }
+
+      invariant total == @cost_before(selection, 32 * first + done, frames)
+
+      number = 32 * first + k
+      proof costs_next(self, selection, 32 * first + done, number, frames)
+      total += @frames_in(number, selection[number], frames)
+      spec done = k + 1
+    }
+
+    proof costs_next(self, selection, 32 * first + done, 32 * first + 32, frames)
+  }
+
+  proof costs_all(self, selection, frames)
+  total
+}
+
+// Returns a bit for each of 32 masks, which is set if that one isn't 0.
+inline fn nonzero_masks(selection: [u64], first: Size) -> u64 {
+  proved require 32 * first + 32 <= selection.size
+  claim every k in 32..64 { not has_bit(result, k) }
+  claim every number in 32 * first..32 * first + 32 {
+    has_bit(result, number - 32 * first) == (selection[number] != 0)
+  }
+
+  chunk = selection.chunk(first, 32)
+  masks.bitmask_x32(k => chunk[k] != 0)
+}
+
 pub fn Layout.copy_bundles(self, edit bundles: List<Bundle>) {
   var piece = 0
   for block in @all {
@@ -226,6 +544,30 @@ pub spec fn Layout.covers(self, number: Int, mask: u64, shot: Int) -> Bool {
 pub spec fn Layout.piece_has(self, piece: Int, shot: Int) -> Bool {
   @covers(@piece_blocks.get(piece) else nowhere, @piece_masks.get(piece) else 0, shot)
 }
+
+pub spec fn Layout.has_pieces(self, pieces: [u32]) -> Bool {
+  every piece in pieces { piece < @piece_masks.size }
+}
+
+pub spec fn Layout.times_in_pieces(self, pieces: [u32], shot: Int) -> Int {
+  pieces.count(piece => @piece_has(piece, shot))
+}
+
+pub spec fn Layout.has_portions(self, portions: [Portion]) -> Bool {
+  every portion in portions { portion.mask != 0 and @fits(portion.block, portion.mask) }
+}
+
+pub spec fn Layout.is_selection(self, selection: [u64]) -> Bool {
+  selection.size % 32 == 0
+    and @all.size <= selection.size
+    and every number, mask in selection { mask == 0 or @fits(number, mask) }
+}
+
+pub spec fn Layout.selects(self, selection: [u64], shot: Int) -> Bool {
+  @covers(@block_of(shot), selection.get(@block_of(shot)) else 0, shot)
+}
+
+pub spec fn Layout.block_of(self, shot: Int) -> Int { (@places.get(shot) else nowhere) / 64 }
 
 pub spec fn Layout.weight(self, frames: [u32], piece: Int) -> Int {
   opaque
@@ -355,4 +697,56 @@ pub proof fn costs_add(
 ) {
   require every shot in 0..frames.size { both(shot) == first(shot) + second(shot) }
   claim cost_of(frames, both) == cost_of(frames, first) + cost_of(frames, second)
+}
+
+pub proof fn picks_shots(layout: Layout, number: Int, mask: u64) {
+  require layout.fits(number, mask)
+
+  spec block = layout.all[number]
+  claim is_ascending(picks(mask, block.slots))
+  claim every shot: Int {
+    occurrences(picks(mask, block.slots), shot) == Int(layout.covers(number, mask, shot))
+  } by {
+    lists.finds_each(block.shot_list())
+    lists.kept_once(block.slots, k => has_bit(mask, k), shot, index_of(block.shot_list(), shot))
+  }
+
+  lists.kept_ascends(block.slots, k => has_bit(mask, k))
+}
+
+pub proof fn splits_pieces(layout: Layout, pieces: [u32], start: Int, end: Int) {
+  require 0 <= start <= end <= pieces.size
+  claim every shot: Int {
+    layout.times_in_pieces(pieces[..end], shot)
+        == layout.times_in_pieces(pieces[..start], shot)
+          + layout.times_in_pieces(pieces[start..end], shot)
+      and layout.times_in_pieces(pieces[..end], shot) <= layout.times_in_pieces(pieces, shot)
+  }
+
+  prove pieces[..end] == pieces[..start] + pieces[start..end]
+    and pieces == pieces[..end] + pieces[end..]
+}
+
+pub proof fn as_shots(numbers: [u32]) {
+  claim if is_ascending(numbers) { is_in_order(numbers.map(shot => Shot(shot))) }
+  claim every shot: Shot {
+    numbers.map(each => Shot(each)).count_of(shot) == occurrences(numbers, Int(shot))
+  }
+}
+
+pub proof fn costs_agree(frames: [u32], first: fn(Int) -> Int, second: fn(Int) -> Int) {
+  require every shot in 0..frames.size { first(shot) == second(shot) }
+  claim cost_of(frames, first) == cost_of(frames, second)
+}
+
+pub proof fn cost_is_small(frames: [u32], times: fn(Int) -> Int) {
+  require every shot in 0..frames.size { 0 <= times(shot) <= 1 }
+  claim 0 <= cost_of(frames, times) <= frames.size * 0xffff_ffff
+
+  sum_bounds(
+    range_list(0, frames.size),
+    shot => times(shot) * Int(frames.get(shot) else 0),
+    0,
+    0xffff_ffff,
+  )
 }

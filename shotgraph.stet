@@ -20,7 +20,7 @@ import ./block { Block }
 import ./blocks { Blocks }
 import ./carve { Carving, are_kept, blocks_of }
 import ./layout { cost_of, times_in_blocks }
-import ./lists { grid_total, occurrences }
+import ./lists { call_visit, is_ascending, grid_total, occurrences }
 import ./order
 import ./rows { Rows }
 import ./runs
@@ -221,31 +221,52 @@ pub fn Graph.bundles(self) -> List<Bundle> {
 
 // Returns a shot's assets, in ascending order.
 pub fn Graph.assets_of(self, shot: Shot) -> List<Asset> fails Problem {
+  claim never panics
+  claim terminates
   claim fails == (Int(shot) >= @shot_count())
-
-  node = @shot_index(shot)
-  (block, slot) = @blocks.layout.place_of(node)
-    else return @by_shot.sorted_targets(node).map(asset => Asset(asset))
-
-  others = if @by_shot.has_bundles(node) {
-    @by_shot.sorted_targets(node)[..]
-  } else {
-    @by_shot.loose_targets(node)
+  claim if succeeds {
+    result.is_sorted() and every asset: Asset {
+      result.count_of(asset) == Int(@has_link(Int(shot), Int(asset)))
+    }
   }
 
-  var assets = @blocks.layout.all[block].assets_of(slot, others.size, asset => Asset(asset))
+  node = @shot_index(shot)
+  (number, slot) = @blocks.layout.place_of(node) else {
+    targets = @by_shot.sorted_targets(node)
+    proof as_assets(targets)
+    return targets.map(asset => Asset(asset))
+  }
+
+  others = @by_shot.plain_targets(node) else @by_shot.sorted_targets(node)[..]
+  own_block = @blocks.layout.all[number]
+  proof {
+    block.lists_targets(own_block, slot)
+    as_assets(own_block.targets(slot))
+    as_assets(others)
+  }
+
+  var assets = own_block.assets_of(slot, others.size, asset => Asset(asset))
   order.merge_into(edit assets, others, asset => Asset(asset))
   assets
 }
 
 // Returns the shots that use an asset, in ascending order.
 pub fn Graph.shots_of(self, asset: Asset) -> List<Shot> fails Problem {
+  claim never panics
+  claim terminates
   claim fails == (Int(asset) >= @asset_count())
+  claim if succeeds {
+    result.is_sorted() and every shot: Shot {
+      result.count_of(shot) == Int(@has_link(Int(shot), Int(asset)))
+    }
+  }
 
   node = @asset_index(asset)
   var shots = @blocks.shots_of(node)
   if @by_asset.has_links(node) {
-    order.merge_into(edit shots, @by_asset.sorted_targets(node), shot => Shot(shot))
+    others = @by_asset.sorted_targets(node)
+    proof layout.as_shots(others)
+    order.merge_into(edit shots, others, shot => Shot(shot))
   }
 
   shots
@@ -254,9 +275,17 @@ pub fn Graph.shots_of(self, asset: Asset) -> List<Shot> fails Problem {
 // Visits each of a shot's assets once, in no particular order, and allocates nothing. It stops at
 // the first visit that fails.
 pub fn Graph.each_asset<E>(self, shot: Shot, visit: fn(Asset) fails E) fails Problem | E {
+  claim if Int(shot) >= @shot_count() { fails }
+  claim if succeeds {
+    every asset: u32 {
+      call_visit(asset).calls.size == Int(@has_link(Int(shot), asset))
+    }
+  } except [visit]
+
   node = @shot_index(shot)
-  if @blocks.layout.place_of(node) is some((block, slot)) {
-    @blocks.layout.all[block].each_asset(slot, asset => visit(Asset(asset)))
+  if @blocks.layout.place_of(node) is some((number, slot)) {
+    proof block.lists_targets(@blocks.layout.all[number], slot)
+    @blocks.layout.all[number].each_asset(slot, asset => visit(Asset(asset)))
   }
 
   @by_shot.each_target(node, asset => visit(Asset(asset)))
@@ -264,6 +293,13 @@ pub fn Graph.each_asset<E>(self, shot: Shot, visit: fn(Asset) fails E) fails Pro
 
 // Visits each shot that uses an asset, as each_asset does for a shot.
 pub fn Graph.each_shot<E>(self, asset: Asset, visit: fn(Shot) fails E) fails Problem | E {
+  claim if Int(asset) >= @asset_count() { fails }
+  claim if succeeds {
+    every shot: u32 {
+      call_visit(shot).calls.size == Int(@has_link(shot, Int(asset)))
+    }
+  } except [visit]
+
   node = @asset_index(asset)
   @blocks.each_shot(node, shot => visit(Shot(shot)))
   if @by_asset.has_links(node) { @by_asset.each_target(node, shot => visit(Shot(shot))) }
@@ -271,25 +307,63 @@ pub fn Graph.each_shot<E>(self, asset: Asset, visit: fn(Shot) fails E) fails Pro
 
 // Returns every asset's cost, which is the frames to redo if it alone changes. Item i is asset i's.
 // Don't add these up, since assets share shots. That's what combined_cost is for.
-pub fn Graph.costs(self) -> List<Int> { copy @asset_costs }
+pub fn Graph.costs(self) -> List<Int> {
+  claim never panics
+  claim terminates
+  claim result.size == @asset_count()
+  claim every asset, cost in result { cost == @frames_where(shot => @has_link(shot, asset)) } by {
+    unfold are_costs(@asset_costs, @frames, @blocks, @by_asset)
+    costs_frames(
+      self,
+      shot => @blocks.times(shot, asset) + @by_asset.times(asset, shot),
+      shot => @has_link(shot, asset),
+    )
+  }
+
+  copy @asset_costs
+}
 
 // Returns the frames to redo if all of these assets change. A shot counts once, however many of
 // them it uses.
 pub fn Graph.combined_cost(self, changed: [Asset]) -> Int fails Problem {
+  claim never panics
+  claim terminates
   claim fails == changed.any(asset => Int(asset) >= @asset_count())
+  claim if succeeds { result == @frames_where(shot => @touches(changed, shot)) }
 
   @check_assets(changed)
-  slots = @blocks.reached(changed)
-  if @is_within_blocks(changed) { return @blocks.frames_of(slots, proof_only(@frames)) }
-  touched_frames(@frames, @touched_by(changed, slots))
+  selection = @blocks.reached(changed)
+  if @is_within_blocks(changed) {
+    proof costs_frames(
+      self,
+      shot => Int(@blocks.layout.selects(selection, shot)),
+      shot => @touches(changed, shot),
+    )
+    return @blocks.layout.frames_of(selection, proof_only(@frames))
+  }
+
+  is_touched = @touched_by(changed, selection)
+  proof costs_frames(
+    self,
+    shot => Int(is_touched.get(shot) else false),
+    shot => @touches(changed, shot),
+  )
+  touched_frames(@frames, is_touched)
 }
 
 simd fn touched_frames(frames: [u32], is_touched: [Bool]) -> Int {
   require is_touched.size == frames.size <= max_count
+  claim result == cost_of(frames, shot => Int(is_touched.get(shot) else false))
 
   var total = 0
-  for shot, length in frames {
-    total += if is_touched[shot] { length } else { 0 }
+  for next, length in frames {
+    invariant 0 <= total <= next * 0xffff_ffff
+    invariant total == lists.total_below(
+      next,
+      shot => Int(is_touched.get(shot) else false) * Int(frames.get(shot) else 0),
+    )
+
+    total += if is_touched[next] { length } else { 0 }
   }
 
   total
@@ -297,23 +371,72 @@ simd fn touched_frames(frames: [u32], is_touched: [Bool]) -> Int {
 
 // Returns the shots that use any of these assets, once each and in ascending order.
 pub fn Graph.shots_to_redo(self, changed: [Asset]) -> List<Shot> fails Problem {
+  claim never panics
+  claim terminates
   claim fails == changed.any(asset => Int(asset) >= @asset_count())
+  claim if succeeds {
+    result.is_sorted()
+      and every shot: Shot { result.count_of(shot) == Int(@touches(changed, Int(shot))) }
+  }
 
   @check_assets(changed)
-  slots = @blocks.reached(changed)
-  if @is_within_blocks(changed) { return @blocks.shots_in(slots) }
-  bits.flagged(@touched_by(changed, slots), shot => Shot(shot))
+  selection = @blocks.reached(changed)
+  if @is_within_blocks(changed) { return @blocks.layout.shots_in(selection) }
+
+  is_touched = @touched_by(changed, selection)
+  proof {
+    bits.lists_flagged(is_touched)
+    layout.as_shots(bits.flagged_positions(is_touched))
+  }
+
+  bits.flagged(is_touched, shot => Shot(shot))
 }
 
 // Whether the blocks have all the links of these assets.
 fn Graph.is_within_blocks(self, changed: [Asset]) -> Bool {
-  @by_asset.node_count == 0 or not changed.any(asset => @by_asset.has_links(Int(asset)))
+  claim if result {
+    every shot: Int { @touches(changed, shot) == @blocks.reaches(changed, shot) }
+  } else {
+    @by_asset.node_count > 0
+  }
+
+  if @by_asset.node_count == 0 { return true }
+  for at, asset in changed {
+    invariant every done in 0..at {
+      every shot: Int { @by_asset.times(Int(changed[done]), shot) == 0 }
+    }
+
+    if @by_asset.has_links(Int(asset)) { return false }
+  }
+
+  true
 }
 
-// Returns whether each shot is in these slots, or the side links it to a changed asset.
-fn Graph.touched_by(self, changed: [Asset], slots: [u64]) -> List<Bool> {
-  var is_touched = @by_asset.reached(changed.map(asset => Size(Int(asset))))
-  @blocks.mark(slots, edit is_touched)
+// Returns whether each shot is selected, or the side links it to a changed asset.
+fn Graph.touched_by(self, changed: [Asset], selection: [u64]) -> List<Bool> {
+  proved require every asset in changed { Int(asset) < @by_asset.node_count }
+  proved require @blocks.layout.is_selection(selection),
+    every shot: Int {
+      @blocks.layout.selects(selection, shot) == @blocks.reaches(changed, shot)
+    }
+
+  claim never panics
+  claim result.size == @shot_count()
+    and every shot: Int { (result.get(shot) else false) == @touches(changed, shot) }
+
+  nodes = changed.map(asset => Size(Int(asset)))
+  var is_touched = @by_asset.reached(nodes)
+  prove every at, asset in changed { nodes[at] == Int(asset) }
+  prove every shot in 0..@shot_count() {
+    is_touched[shot] == any asset in changed { @by_asset.times(Int(asset), shot) > 0 }
+  }
+
+  @blocks.layout.mark(selection, edit is_touched)
+  proof {
+    has_known_shots(self)
+    touches_either_way(self, changed)
+  }
+
   is_touched
 }
 
@@ -340,6 +463,16 @@ pub spec fn is_linked(links: [Link], shot: Int, asset: Int) -> Bool {
 
 // Whether the graph says that the shot uses the asset.
 pub spec fn Graph.has_link(self, shot: Int, asset: Int) -> Bool { @times_by_shot(shot, asset) > 0 }
+
+// Whether the shot uses any of the changed assets.
+pub spec fn Graph.touches(self, changed: [Asset], shot: Int) -> Bool {
+  any asset in changed { @has_link(shot, Int(asset)) }
+}
+
+// The total frames of the shots that pass the test.
+pub spec fn Graph.frames_where(self, is_counted: fn(Int) -> Bool) -> Int {
+  range_list(0, @frames.size).sum(shot => if is_counted(shot) { @frames[shot] } else { 0 })
+}
 
 // How many times a link is held for its shot, and for its asset.
 spec fn Graph.times_by_shot(self, shot: Int, asset: Int) -> Int {

@@ -6,7 +6,7 @@ part proofs/side
 import sorted/numbers
 
 import ./cover { Cover, is_worth_a_bundle }
-import ./lists { grid_total, occurrences, total_below }
+import ./lists { call_visit, grid_total, is_ascending, occurrences, total_below }
 import ./rows { Rows, times_in }
 
 // There's a row for each node, and then a row for each bundle. An entry below target_count is a
@@ -146,7 +146,7 @@ pub inline fn Side.has_links(self, node: Size) -> Bool {
   node < @node_count and not @rows.row(node).is_empty()
 }
 
-pub inline fn Side.has_bundles(self, node: Size) -> Bool {
+inline fn Side.has_bundles(self, node: Size) -> Bool {
   @rows.row(node).last() is some(entry) and entry >= @target_count
 }
 
@@ -166,6 +166,20 @@ pub fn Side.loose_targets(self, node: Size) -> [u32] {
   row[..size]
 }
 
+// A node's targets in ascending order, if it has no bundles. They then needn't be copied.
+pub inline fn Side.plain_targets(self, node: Size) -> [u32]? {
+  proved require node < @node_count
+  claim if result is some(targets) {
+    is_ascending(targets)
+      and every target: Int { occurrences(targets, target) == @times(node, target) }
+  }
+
+  if @has_bundles(node) { return none }
+  proof expands_to_itself(self, @rows.row_or_empty(node))
+  proof lists_targets(self, node)
+  @rows.row(node)
+}
+
 pub fn Side.bundle_count(self) -> Size { @rows.count() - @node_count }
 
 pub fn Side.byte_size(self) -> Int { @rows.byte_size() }
@@ -173,17 +187,41 @@ pub fn Side.byte_size(self) -> Int { @rows.byte_size() }
 pub inline fn Side.bundle_targets(self, bundle: Int) -> [u32] { @rows.row(@node_count + bundle) }
 
 pub inline fn Side.each_target<E>(self, node: Size, visit: fn(u32) fails E) fails E {
-  for entry in @rows.row(node) {
+  proved require node < @node_count
+  claim if succeeds {
+    every target: u32 { call_visit(target).calls.size == @times(node, target) }
+  } except [visit]
+
+  row = @rows.row(node)
+  proof lists_targets(self, node)
+  for at, entry in row {
+    invariant every target: u32 {
+      call_visit(target).calls.size == occurrences(@expanded(row[..at]), target)
+    }
+
+    prove @expanded(row[..at + 1]) == @expanded(row[..at]) + @meaning(entry)
     if entry < @target_count {
-      visit(entry)
+      call_visit(entry, visit)
     } else {
-      for target in @bundle_targets(entry - @target_count) { visit(target) }
+      prove entry - @target_count < @bundle_count()
+      targets = @bundle_targets(entry - @target_count)
+      for done, next in targets {
+        invariant every target: u32 {
+          call_visit(target).calls.size
+            == occurrences(@expanded(row[..at]), target) + occurrences(targets[..done], target)
+        }
+
+        call_visit(next, visit)
+      }
     }
   }
 }
 
 pub fn Side.sorted_targets(self, node: Size) -> List<u32> {
-  claim is_permutation(result, @targets(node)) and result.is_sorted()
+  proved require node < @node_count
+  claim never panics
+  claim is_ascending(result)
+    and every target: Int { occurrences(result, target) == @times(node, target) }
 
   var targets = List<u32>()
   row = @rows.row(node)
@@ -198,6 +236,11 @@ pub fn Side.sorted_targets(self, node: Size) -> List<u32> {
   }
 
   numbers.sort_u32s(edit targets)
+  proof {
+    lists.sorts(targets, @targets(node))
+    lists_targets(self, node)
+  }
+
   targets
 }
 
@@ -242,12 +285,30 @@ fn total_weight(targets: [u32], weights: [u32]) -> Int {
 // Returns, for each target, whether any of the nodes is linked to it. A bundle is read just once,
 // however many of the nodes are in it.
 pub fn Side.reached(self, nodes: [Size]) -> List<Bool> {
+  proved require every node in nodes { node < @node_count }
+  claim never panics
   claim result.size == @target_count
-  claim every target in 0..@target_count { result[target] == @reaches(nodes, target) }
+  claim every target in 0..@target_count {
+    result[target] == any node in nodes { @times(node, target) > 0 }
+  } by {
+    prove result[target] == @reaches(nodes, target)
+    prove every node in nodes {
+      includes(@targets(node), target) == (@times(node, target) > 0)
+    } by {
+      lists_targets(self, node)
+    }
+  }
 
   var is_reached = List.filled(@target_count, false)
   var is_read = List.filled(@bundle_count(), false)
-  for node in nodes {
+  for at, node in nodes {
+    invariant is_reached.size == @target_count
+      and is_read.size == @bundle_count()
+      and @has_marked(is_read, is_reached)
+    invariant every target in 0..@target_count {
+      is_reached[target] == @reaches(nodes[..at], target)
+    }
+
     @mark_entries(@rows.row(node), edit is_read, edit is_reached)
   }
 
@@ -255,7 +316,12 @@ pub fn Side.reached(self, nodes: [Size]) -> List<Bool> {
 }
 
 fn Side.mark_entries(self, entries: [u32], edit is_read: [Bool], edit is_reached: [Bool]) {
-  proved require @has_marked(is_read, is_reached)
+  proved require @has_marked(is_read, is_reached),
+    is_reached.size == @target_count,
+    is_read.size == @bundle_count()
+  proved require every entry in entries { entry < @target_count + @bundle_count() }
+  claim never panics
+  claim is_read.size == old is_read.size
   claim @has_marked(is_read, is_reached)
   claim has_added(old is_reached, is_reached, @expanded(entries))
 
@@ -270,6 +336,8 @@ fn Side.mark_entries(self, entries: [u32], edit is_read: [Bool], edit is_reached
 }
 
 fn mark(targets: [u32], edit is_reached: [Bool]) {
+  proved require every target in targets { target < is_reached.size }
+  claim never panics
   claim has_added(old is_reached, is_reached, targets)
 
   for target in targets { is_reached[target] = true }

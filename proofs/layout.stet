@@ -53,3 +53,185 @@ proof fn counts_pieces(carvings: [Carving], end: Int) {
 
   if end > 0 { counts_pieces(carvings, end - 1) }
 }
+
+// Portions
+
+// The mask has just the shots of these pieces, which are all in this block.
+spec fn Layout.is_union(self, number: Int, mask: u64, pieces: [u32]) -> Bool {
+  @fits(number, mask) and every shot: Int {
+    @covers(number, mask, shot) == (@times_in_pieces(pieces, shot) > 0)
+  }
+}
+
+proof fn joins_masks(first: u64, second: u64) {
+  claim every k: Int {
+    has_bit(first | second, k) == (has_bit(first, k) or has_bit(second, k))
+  }
+
+  claim second == 0 or first | second != 0
+}
+
+proof fn joins_piece(layout: Layout, number: Int, mask: u64, pieces: [u32], piece: u32) {
+  require layout.is_union(number, mask, pieces), layout.piece_blocks.get(piece) == number
+  claim mask | layout.piece_masks[piece] != 0
+    and layout.is_union(number, mask | layout.piece_masks[piece], pieces + [piece])
+
+  joins_masks(mask, layout.piece_masks[piece])
+}
+
+spec fn Layout.times_in_portions(self, portions: [Portion], shot: Int) -> Int {
+  portions.count(portion => @covers(portion.block, portion.mask, shot))
+}
+
+spec fn Layout.picked(self, portions: [Portion]) -> [u32] {
+  last = portions.last() else return []
+  @picked(portions[..portions.size - 1])
+    + if last.block < @all.size { picks(last.mask, @all[last.block].slots) } else { [] }
+}
+
+proof fn picks_portions(layout: Layout, portions: [Portion]) {
+  require layout.has_portions(portions)
+  claim every shot: Int {
+    occurrences(layout.picked(portions), shot) == layout.times_in_portions(portions, shot)
+  }
+
+  claim every shot: Int {
+    shot < layout.places.size or layout.times_in_portions(portions, shot) == 0
+  }
+
+  if portions.last() is some(last) {
+    picks_portions(layout, portions[..portions.size - 1])
+    picks_shots(layout, last.block, last.mask)
+  }
+}
+
+proof fn picks_between(layout: Layout, number: Int, mask: u64) {
+  require layout.fits(number, mask), mask != 0
+
+  spec (slots, first, last) =
+    (layout.all[number].slots, mask.trailing_zeros(), mask.bit_width() - 1)
+  claim 0 <= first <= last < 64 and slots[first] <= slots[last] and is_ascending(picks(mask, slots))
+  claim every shot in picks(mask, slots) { slots[first] <= shot <= slots[last] }
+
+  bits.finds_ends(mask)
+  lists.kept_ascends(slots, k => has_bit(mask, k))
+}
+
+proof fn covers_slots(layout: Layout, number: Int, mask: u64) {
+  require layout.fits(number, mask)
+
+  spec slots = layout.all[number].slots
+  claim every k in 0..64 {
+    if has_bit(mask, k) {
+      slots[k] < layout.places.size and layout.covers(number, mask, slots[k])
+    }
+  }
+
+  claim every shot: Int {
+    if layout.covers(number, mask, shot) {
+      any k in 0..64 { has_bit(mask, k) and slots[k] == shot }
+    }
+  }
+
+  shots = layout.all[number].shot_list()
+  lists.finds_each(shots)
+  prove every k in 0..shots.size { shots[k] == slots[k] and slots[k] < layout.places.size }
+}
+
+// Selections
+
+proof fn covers_own_block(layout: Layout, number: Int, mask: u64) {
+  claim every shot: Int {
+    if layout.covers(number, mask, shot) { layout.block_of(shot) == number }
+  } by {
+    finds_block(layout.places, layout.all, shot)
+  }
+}
+
+proof fn selects_piece(layout: Layout, selection: [u64], piece: u32) {
+  require layout.is_selection(selection), piece < layout.piece_masks.size
+
+  spec number = layout.piece_blocks[piece]
+  spec after = selection.with_item_at(number, selection[number] | layout.piece_masks[piece])
+  claim number < selection.size and layout.is_selection(after)
+  claim every shot: Int {
+    layout.selects(after, shot)
+      == (layout.selects(selection, shot) or layout.piece_has(piece, shot))
+  }
+
+  joins_masks(selection[number], layout.piece_masks[piece])
+  covers_own_block(layout, number, layout.piece_masks[piece])
+}
+
+// 1 if the shot is selected in one of the blocks before `end`.
+spec fn Layout.times_selected(self, selection: [u64], end: Int, shot: Int) -> Int {
+  Int(@block_of(shot) < end and @selects(selection, shot))
+}
+
+proof fn skips_blocks(layout: Layout, selection: [u64], from: Int, to: Int) {
+  require 0 <= from <= to <= selection.size, every number in from..to { selection[number] == 0 }
+  claim every shot: Int {
+    layout.times_selected(selection, to, shot) == layout.times_selected(selection, from, shot)
+  }
+
+  claim every shot: Int {
+    layout.times_selected(selection, to + 1, shot)
+      == layout.times_selected(selection, from, shot)
+        + Int(layout.covers(to, selection.get(to) else 0, shot))
+  }
+
+  covers_own_block(layout, to, selection.get(to) else 0)
+}
+
+spec fn Layout.cost_before(self, selection: [u64], end: Int, frames: [u32]) -> Int {
+  opaque
+
+  cost_of(frames, shot => @times_selected(selection, end, shot))
+}
+
+proof fn costs_nothing(layout: Layout, selection: [u64], frames: [u32]) {
+  claim layout.cost_before(selection, 0, frames) == 0
+
+  unfold layout.cost_before(selection, 0, frames)
+}
+
+proof fn costs_all(layout: Layout, selection: [u64], frames: [u32]) {
+  require layout.is_selection(selection)
+  claim layout.cost_before(selection, selection.size, frames)
+    == cost_of(frames, shot => Int(layout.selects(selection, shot)))
+
+  unfold layout.cost_before(selection, selection.size, frames)
+  costs_agree(
+    frames,
+    shot => layout.times_selected(selection, selection.size, shot),
+    shot => Int(layout.selects(selection, shot)),
+  )
+}
+
+proof fn costs_next(layout: Layout, selection: [u64], from: Int, to: Int, frames: [u32]) {
+  require 0 <= from <= to <= selection.size, every number in from..to { selection[number] == 0 }
+
+  spec mask = selection.get(to) else 0
+  claim layout.cost_before(selection, to, frames) == layout.cost_before(selection, from, frames)
+  claim layout.cost_before(selection, to + 1, frames)
+    == layout.cost_before(selection, from, frames)
+      + cost_of(frames, shot => Int(layout.covers(to, mask, shot)))
+  claim 0 <= layout.cost_before(selection, to + 1, frames) <= frames.size * 0xffff_ffff
+
+  unfold layout.cost_before(selection, from, frames)
+  unfold layout.cost_before(selection, to, frames)
+  unfold layout.cost_before(selection, to + 1, frames)
+  skips_blocks(layout, selection, from, to)
+  costs_agree(
+    frames,
+    shot => layout.times_selected(selection, to, shot),
+    shot => layout.times_selected(selection, from, shot),
+  )
+  costs_add(
+    frames,
+    shot => layout.times_selected(selection, from, shot),
+    shot => Int(layout.covers(to, mask, shot)),
+    shot => layout.times_selected(selection, to + 1, shot),
+  )
+  cost_is_small(frames, shot => layout.times_selected(selection, to + 1, shot))
+}

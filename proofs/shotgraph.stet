@@ -58,3 +58,40 @@ proof fn weighs_side(by_asset: Side, frames: [u32], asset: Int) {
     )
   }
 }
+
+proof fn as_assets(numbers: [u32]) {
+  claim if is_ascending(numbers) { order.is_in_order(numbers.map(asset => Asset(asset))) }
+  claim every asset: Asset {
+    numbers.map(each => Asset(each)).count_of(asset) == occurrences(numbers, Int(asset))
+  }
+}
+
+proof fn costs_frames(graph: Graph, times: fn(Int) -> Int, is_counted: fn(Int) -> Bool) {
+  require every shot in 0..graph.frames.size { times(shot) == Int(is_counted(shot)) }
+  claim cost_of(graph.frames, times) == graph.frames_where(is_counted)
+}
+
+proof fn has_known_shots(graph: Graph) {
+  claim every shot: Int {
+    every asset: Int {
+      0 <= shot < graph.shot_count() or not graph.has_link(shot, asset)
+    }
+  } by {
+    layout.finds_block(graph.blocks.layout.places, graph.blocks.layout.all, shot)
+  }
+}
+
+proof fn touches_either_way(graph: Graph, changed: [Asset]) {
+  claim every shot: Int {
+    graph.touches(changed, shot)
+      == (graph.blocks.reaches(changed, shot)
+        or any asset in changed { graph.by_asset.times(Int(asset), shot) > 0 })
+  }
+
+  prove every shot: Int {
+    every asset: Int {
+      graph.has_link(shot, asset)
+        == (graph.blocks.times(shot, asset) > 0 or graph.by_asset.times(asset, shot) > 0)
+    }
+  }
+}

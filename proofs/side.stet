@@ -388,3 +388,8 @@ proof fn expands(side: Side, entries: [u32], target: Int) {
     prove entries == earlier + [last]
   }
 }
+
+proof fn expands_to_itself(side: Side, entries: [u32]) {
+  require every entry in entries { entry < side.target_count }
+  claim side.expanded(entries) == entries
+}
