@@ -187,6 +187,7 @@ inline fn Block.width(self) -> Size { @assets.size / 64 }
 
 pub fn Block.bundle_assets<T: Plain>(self, bundle: Size, item_of: pure fn(u32) -> T) -> List<T> {
   require bundle < @bundle_count
+  claim never panics
   claim identical(result, @assets_in(@shot_list().size + bundle).map(item_of))
 
   proof has_row(bundle, @bundle_count, @width())
@@ -396,3 +397,25 @@ pub proof fn counts_links(block: Block, shot_count: Int, asset_count: Int) {
 pub spec fn Block.shot_list(self) -> [u32] { @slots[..@loose.count()] }
 
 pub spec fn Block.asset_in(self, column: Int) -> u32 { @assets.get(column) else 0 }
+
+// A piece has each of its assets once, so it has as many as it has members.
+pub proof fn lists_piece(block: Block, piece: Int) {
+  require 0 <= piece < block.split.shot_masks.size
+  claim is_ascending(block.assets_in(piece))
+    and block.assets_in(piece).size == block.split.members.count(member => member.piece == piece)
+  claim every asset: Int {
+    occurrences(block.assets_in(piece), asset)
+      == Int(block.split.times_in(piece, index_of(block.asset_list(), asset)) > 0)
+  } by {
+    lists.finds_each(block.asset_list())
+    lists.kept_once(
+      block.assets,
+      column => block.split.times_in(piece, column) > 0,
+      asset,
+      index_of(block.asset_list(), asset),
+    )
+  }
+
+  lists.kept_ascends(block.assets, column => block.split.times_in(piece, column) > 0)
+  counts_piece(block, piece, block.assets.size)
+}

@@ -11,8 +11,8 @@ import ./bits
 import ./block { Block, Slot }
 import ./carve { Carving, are_apart, blocks_of, times_carved }
 import ./lists { grid_total, index_of, is_ascending, occurrences, picks, total_below }
-import ./order { is_in_order }
-import ./shotgraph { Asset, Bundle, Shot }
+import ./order { as_assets, as_shots, is_in_order }
+import ./shotgraph { Asset, Bundle, Shot, are_sound, times_in_bundles }
 import ./split { Split, is_within }
 
 // In a film with no blocks, all of the lists are empty.
@@ -511,18 +511,67 @@ inline fn nonzero_masks(selection: [u64], first: Size) -> u64 {
   masks.bitmask_x32(k => chunk[k] != 0)
 }
 
-pub fn Layout.copy_bundles(self, edit bundles: List<Bundle>) {
-  var piece = 0
-  for block in @all {
-    piece += block.shots().size
-    for bundle in 0..block.bundle_count {
-      bundles.push(Bundle {
-        shots: bits.picked(@piece_masks.chunk(piece, 1), block.slots, shot => Shot(shot)),
-        assets: block.bundle_assets(bundle, asset => Asset(asset)),
-      })
-
-      piece += 1
+pub fn Layout.bundles(self, spare: Size) -> List<Bundle> {
+  claim never panics
+  claim result.size == @bundle_count and are_sound(result)
+  claim every shot: Shot {
+    every asset: Asset {
+      times_in_bundles(result, shot, asset) <= times_in_blocks(@all, Int(shot), Int(asset))
     }
+  }
+
+  var bundles = List<Bundle>(), first: Size = 0
+  bundles.reserve_exact(@bundle_count + spare)
+  for number, block in @all {
+    invariant first == first_piece(@all, number)
+      and bundles.size == @all[..number].sum(each => each.bundle_count)
+      and are_sound(bundles)
+    invariant every shot: Shot {
+      every asset: Asset {
+        times_in_bundles(bundles, shot, asset)
+          <= times_in_blocks(@all[..number], Int(shot), Int(asset))
+      }
+    }
+
+    end = first + block.shots().size + block.bundle_count
+    proof has_own_masks(self, number)
+    push_bundles(edit bundles, block, @piece_masks[first..end])
+    first = end
+  }
+
+  bundles
+}
+
+// `shot_masks` are those of all the block's pieces.
+inline fn push_bundles(edit bundles: List<Bundle>, block: Block, shot_masks: [u64]) {
+  proved require shot_masks == block.split.shot_masks, are_sound(bundles)
+  claim never panics
+  claim bundles.size == old bundles.size + block.bundle_count and are_sound(bundles)
+  claim every shot: Shot {
+    every asset: Asset {
+      times_in_bundles(bundles, shot, asset)
+        <= times_in_bundles(old bundles, shot, asset) + block.times(Int(shot), Int(asset))
+    }
+  }
+
+  first = block.shots().size
+  for number in 0..block.bundle_count {
+    invariant bundles.size == old bundles.size + number and are_sound(bundles)
+    invariant every shot: Shot {
+      every asset: Asset {
+        times_in_bundles(bundles, shot, asset)
+          <= times_in_bundles(old bundles, shot, asset)
+            + times_before(block, first + number, Int(shot), Int(asset))
+      }
+    }
+
+    mask = shot_masks[first + number]
+    var shots = List<Shot>()
+    shots.reserve_exact(mask.count_ones() + bits.slack)
+    bits.push_picked(mask, block.slots, edit shots, shot => Shot(shot))
+    bundle = Bundle { shots, assets: block.bundle_assets(number, asset => Asset(asset)) }
+    proof copies_bundle(block, first + number, bundle)
+    bundles.push(bundle)
   }
 }
 
@@ -702,16 +751,12 @@ pub proof fn costs_add(
 pub proof fn picks_shots(layout: Layout, number: Int, mask: u64) {
   require layout.fits(number, mask)
 
-  spec block = layout.all[number]
-  claim is_ascending(picks(mask, block.slots))
-  claim every shot: Int {
-    occurrences(picks(mask, block.slots), shot) == Int(layout.covers(number, mask, shot))
-  } by {
-    lists.finds_each(block.shot_list())
-    lists.kept_once(block.slots, k => has_bit(mask, k), shot, index_of(block.shot_list(), shot))
+  spec shots = picks(mask, layout.all[number].slots)
+  claim is_ascending(shots) and every shot: Int {
+    occurrences(shots, shot) == Int(layout.covers(number, mask, shot))
   }
 
-  lists.kept_ascends(block.slots, k => has_bit(mask, k))
+  picks_slots(layout.all[number], mask)
 }
 
 pub proof fn splits_pieces(layout: Layout, pieces: [u32], start: Int, end: Int) {
@@ -725,13 +770,6 @@ pub proof fn splits_pieces(layout: Layout, pieces: [u32], start: Int, end: Int) 
 
   prove pieces[..end] == pieces[..start] + pieces[start..end]
     and pieces == pieces[..end] + pieces[end..]
-}
-
-pub proof fn as_shots(numbers: [u32]) {
-  claim if is_ascending(numbers) { is_in_order(numbers.map(shot => Shot(shot))) }
-  claim every shot: Shot {
-    numbers.map(each => Shot(each)).count_of(shot) == occurrences(numbers, Int(shot))
-  }
 }
 
 pub proof fn costs_agree(frames: [u32], first: fn(Int) -> Int, second: fn(Int) -> Int) {

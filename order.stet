@@ -4,6 +4,9 @@ part proofs/order
 
 import masks
 
+import ./lists { is_ascending, occurrences }
+import ./shotgraph { Asset, Shot }
+
 const lanes = 16
 
 // Adds ascending numbers to an ascending list. It works from the end, so each item moves only once.
@@ -111,5 +114,19 @@ inline fn move_greater<T: Plain + Ordered>(
 pub spec fn is_in_order<T: Exact + Ordered>(items: [T]) -> Bool {
   every later in 0..items.size {
     every at in 0..later { items[at] <= items[later] }
+  }
+}
+
+pub proof fn as_shots(numbers: [u32]) {
+  claim if is_ascending(numbers) { is_in_order(numbers.map(shot => Shot(shot))) }
+  claim every shot: Shot {
+    numbers.map(each => Shot(each)).count_of(shot) == occurrences(numbers, Int(shot))
+  }
+}
+
+pub proof fn as_assets(numbers: [u32]) {
+  claim if is_ascending(numbers) { is_in_order(numbers.map(asset => Asset(asset))) }
+  claim every asset: Asset {
+    numbers.map(each => Asset(each)).count_of(asset) == occurrences(numbers, Int(asset))
   }
 }

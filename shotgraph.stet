@@ -21,7 +21,7 @@ import ./blocks { Blocks }
 import ./carve { Carving, are_kept, blocks_of }
 import ./layout { cost_of, times_in_blocks }
 import ./lists { call_visit, is_ascending, grid_total, occurrences }
-import ./order
+import ./order { as_assets, as_shots, is_in_order }
 import ./rows { Rows }
 import ./runs
 import ./search
@@ -206,14 +206,36 @@ pub fn Graph.plain_byte_size(self) -> Int {
 
 // Returns a copy of each bundle, to show what the shots share.
 pub fn Graph.bundles(self) -> List<Bundle> {
-  var bundles = List<Bundle>()
-  bundles.reserve_exact(@bundle_count())
-  @blocks.layout.copy_bundles(edit bundles)
-  for bundle in 0..@by_shot.bundle_count() {
-    bundles.push(Bundle {
-      shots: @by_asset.bundle_targets(bundle).map(shot => Shot(shot)),
-      assets: @by_shot.bundle_targets(bundle).map(asset => Asset(asset)),
-    })
+  claim never panics
+  claim terminates
+  claim result.size == @bundle_count() and are_sound(result)
+
+  // A bundle has only real links, and no link is in two.
+  claim every shot: Shot {
+    every asset: Asset {
+      times_in_bundles(result, shot, asset) <= Int(@has_link(Int(shot), Int(asset)))
+    }
+  }
+
+  var bundles = @blocks.layout.bundles(spare: @by_shot.bundle_count())
+  spec first = bundles
+  for number in 0..@by_shot.bundle_count() {
+    invariant bundles.size == first.size + number and are_sound(bundles)
+    invariant every shot: Shot {
+      every asset: Asset {
+        times_in_bundles(bundles, shot, asset)
+          == times_in_bundles(first, shot, asset)
+            + @by_shot.times_before(number, Int(shot), Int(asset))
+      }
+    }
+
+    bundle = Bundle {
+      shots: @by_asset.bundle_targets(number).map(shot => Shot(shot)),
+      assets: @by_shot.bundle_targets(number).map(asset => Asset(asset)),
+    }
+
+    proof copies_bundle(@by_shot, @by_asset, number, bundle)
+    bundles.push(bundle)
   }
 
   bundles
@@ -265,7 +287,7 @@ pub fn Graph.shots_of(self, asset: Asset) -> List<Shot> fails Problem {
   var shots = @blocks.shots_of(node)
   if @by_asset.has_links(node) {
     others = @by_asset.sorted_targets(node)
-    proof layout.as_shots(others)
+    proof as_shots(others)
     order.merge_into(edit shots, others, shot => Shot(shot))
   }
 
@@ -386,7 +408,7 @@ pub fn Graph.shots_to_redo(self, changed: [Asset]) -> List<Shot> fails Problem {
   is_touched = @touched_by(changed, selection)
   proof {
     bits.lists_flagged(is_touched)
-    layout.as_shots(bits.flagged_positions(is_touched))
+    as_shots(bits.flagged_positions(is_touched))
   }
 
   bits.flagged(is_touched, shot => Shot(shot))
@@ -508,4 +530,19 @@ spec fn are_costs(costs: [Int], frames: [u32], blocks: Blocks, by_asset: Side) -
   every asset, cost in costs {
     cost == cost_of(frames, shot => blocks.times(shot, asset) + by_asset.times(asset, shot))
   }
+}
+
+// Each bundle's lists are in order, and it has more links than it takes numbers to list.
+pub spec fn are_sound(bundles: [Bundle]) -> Bool {
+  every bundle in bundles {
+    (shots, assets) = (bundle.shots, bundle.assets)
+    is_in_order(shots)
+      and is_in_order(assets)
+      and shots.size * assets.size > shots.size + assets.size + 1
+  }
+}
+
+// How many times the bundles imply this link.
+pub spec fn times_in_bundles(bundles: [Bundle], shot: Shot, asset: Asset) -> Int {
+  bundles.sum(bundle => bundle.shots.count_of(shot) * bundle.assets.count_of(asset))
 }

@@ -363,6 +363,14 @@ pub spec fn Side.times_bundled(self, entries: [u32], target: Int, end: Int) -> I
     + occurrences(entries, @target_count + end - 1) * occurrences(@bundle(end - 1), target)
 }
 
+// How many times the bundles before `end` have this link.
+pub spec fn Side.times_before(self, end: Int, node: Int, target: Int) -> Int {
+  claim if end == @bundle_count() { result <= @times(node, target) }
+
+  if not (0 <= node < @node_count and 0 <= target < @target_count) { return 0 }
+  @times_bundled(@rows.row_or_empty(node), target, end)
+}
+
 pub spec fn Side.bundle(self, number: Int) -> [u32] { @rows.row_or_empty(@node_count + number) }
 
 // How many times a node's row has this bundle.
@@ -453,4 +461,28 @@ pub proof fn lists_targets(side: Side, node: Int) {
       expands(side, side.rows.row_or_empty(node), target)
     }
   }
+}
+
+pub proof fn reads_bundle(side: Side, other: Side, bundle: Int) {
+  require other.has_bundles_of(side), side.all_save_space(), 0 <= bundle < side.bundle_count()
+
+  spec (nodes, targets) = (other.bundle(bundle), side.bundle(bundle))
+  claim is_ascending(nodes)
+    and is_ascending(targets)
+    and is_worth_a_bundle(nodes.size, targets.size)
+  claim every node: Int {
+    every target: Int {
+      side.times_before(bundle + 1, node, target)
+        == side.times_before(bundle, node, target)
+          + occurrences(nodes, node) * occurrences(targets, target)
+    }
+  }
+
+  prove every node in nodes { occurrences(nodes, node) > 0 and node < side.node_count }
+  lists.size_is_total(nodes, side.node_count)
+  lists.totals_agree(
+    side.node_count,
+    node => occurrences(nodes, node),
+    node => side.times_in_bundle(node, bundle),
+  )
 }

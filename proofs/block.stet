@@ -177,3 +177,17 @@ proof fn reads_bundle(block: Block, bundle: Int, words: [u64]) {
     column => block.split.times_in(block.loose.count() + bundle, column) > 0,
   )
 }
+
+proof fn counts_piece(block: Block, piece: Int, end: Int) {
+  require 0 <= piece < block.split.shot_masks.size, 0 <= end <= block.assets.size
+  claim kept(block.assets[..end], column => block.split.times_in(piece, column) > 0).size
+    == block.split.members.count(member => member.piece == piece and member.column < end)
+
+  if end > 0 {
+    counts_piece(block, piece, end - 1)
+    mask = block.split.shot_masks[piece]
+    bits.finds_ends(mask)
+    prove block.split.times_in(piece, end - 1) <= block.split.times(mask.trailing_zeros(), end - 1)
+    unfold kept(block.assets[..end], column => block.split.times_in(piece, column) > 0)
+  }
+}

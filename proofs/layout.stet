@@ -235,3 +235,75 @@ proof fn costs_next(layout: Layout, selection: [u64], from: Int, to: Int, frames
   )
   cost_is_small(frames, shot => layout.times_selected(selection, to + 1, shot))
 }
+
+// Bundles
+
+proof fn has_own_masks(layout: Layout, number: Int) {
+  require 0 <= number < layout.all.size
+
+  spec (first, own) = (first_piece(layout.all, number), layout.all[number].split.shot_masks)
+  claim first + own.size <= layout.piece_masks.size
+    and layout.piece_masks[first..first + own.size] == own
+
+  prove every piece, mask in own { layout.piece_masks.get(first + piece) == mask }
+  prove layout.piece_masks.get(first + own.size - 1) == own[own.size - 1]
+}
+
+// How many of a block's pieces before `end` have this link.
+spec fn times_before(block: Block, end: Int, shot: Int, asset: Int) -> Int {
+  claim 0 <= result <= block.times(shot, asset)
+
+  (slot, column) = (index_of(block.shot_list(), shot), index_of(block.asset_list(), asset))
+  block.split.members.count(
+    member => member.piece < end
+      and member.column == column
+      and has_bit(block.split.mask_of(member.piece), slot)
+  )
+}
+
+proof fn copies_bundle(own: Block, piece: Int, bundle: Bundle) {
+  spec mask = own.split.mask_of(piece)
+
+  require own.shot_list().size <= piece < own.split.shot_masks.size
+  require bundle.shots == picks(mask, own.slots).map(shot => Shot(shot))
+  require bundle.assets == own.assets_in(piece).map(asset => Asset(asset))
+
+  claim are_sound([bundle])
+  claim every shot: Shot {
+    every asset: Asset {
+      times_before(own, piece, Int(shot), Int(asset)) + times_in_bundles([bundle], shot, asset)
+        <= times_before(own, piece + 1, Int(shot), Int(asset))
+    }
+  }
+
+  block.lists_piece(own, piece)
+  bits.counts_ones(mask, own.slots)
+  picks_slots(own, mask)
+  as_shots(picks(mask, own.slots))
+  as_assets(own.assets_in(piece))
+  prove every shot: Int {
+    every asset: Int {
+      times_before(own, piece + 1, shot, asset)
+        == times_before(own, piece, shot, asset)
+          + if has_bit(mask, index_of(own.shot_list(), shot)) {
+            own.split.times_in(piece, index_of(own.asset_list(), asset))
+          } else {
+            0
+          }
+    }
+  }
+}
+
+proof fn picks_slots(block: Block, mask: u64) {
+  require is_within(mask, block.shot_list().size)
+  claim is_ascending(picks(mask, block.slots))
+  claim every shot: Int {
+    occurrences(picks(mask, block.slots), shot)
+      == Int(has_bit(mask, index_of(block.shot_list(), shot)))
+  } by {
+    lists.finds_each(block.shot_list())
+    lists.kept_once(block.slots, k => has_bit(mask, k), shot, index_of(block.shot_list(), shot))
+  }
+
+  lists.kept_ascends(block.slots, k => has_bit(mask, k))
+}

@@ -59,13 +59,6 @@ proof fn weighs_side(by_asset: Side, frames: [u32], asset: Int) {
   }
 }
 
-proof fn as_assets(numbers: [u32]) {
-  claim if is_ascending(numbers) { order.is_in_order(numbers.map(asset => Asset(asset))) }
-  claim every asset: Asset {
-    numbers.map(each => Asset(each)).count_of(asset) == occurrences(numbers, Int(asset))
-  }
-}
-
 proof fn costs_frames(graph: Graph, times: fn(Int) -> Int, is_counted: fn(Int) -> Bool) {
   require every shot in 0..graph.frames.size { times(shot) == Int(is_counted(shot)) }
   claim cost_of(graph.frames, times) == graph.frames_where(is_counted)
@@ -94,4 +87,24 @@ proof fn touches_either_way(graph: Graph, changed: [Asset]) {
         == (graph.blocks.times(shot, asset) > 0 or graph.by_asset.times(asset, shot) > 0)
     }
   }
+}
+
+proof fn copies_bundle(by_shot: Side, by_asset: Side, number: Int, bundle: Bundle) {
+  require by_asset.has_bundles_of(by_shot),
+    by_shot.all_save_space(),
+    0 <= number < by_shot.bundle_count()
+  require bundle.shots == by_asset.bundle(number).map(shot => Shot(shot))
+  require bundle.assets == by_shot.bundle(number).map(asset => Asset(asset))
+  claim are_sound([bundle])
+  claim every shot: Shot {
+    every asset: Asset {
+      by_shot.times_before(number + 1, Int(shot), Int(asset))
+        == by_shot.times_before(number, Int(shot), Int(asset))
+          + times_in_bundles([bundle], shot, asset)
+    }
+  }
+
+  side.reads_bundle(by_shot, by_asset, number)
+  as_shots(by_asset.bundle(number))
+  as_assets(by_shot.bundle(number))
 }
