@@ -43,6 +43,9 @@ pub fn Blocks.with_costs(
     cost == cost_of(frames, shot => result.0.times(shot, asset))
   }
 
+  claim result.0.bytes()
+    <= 8 * carvings.sum(carving => carving.link_count) + 4 * result.0.loose_count(rest)
+
   if carvings.is_empty() { return (Blocks {}, List.filled(rest.target_count, 0)) }
 
   prove every carving in carvings { carving.pieces.shot_masks.size <= carving.link_count }
@@ -62,7 +65,11 @@ pub fn Blocks.with_costs(
   }
 
   blocks = Blocks { layout: laid_out, by_asset }
-  proof lists_all_links(blocks, rest)
+  proof {
+    lists_all_links(blocks, rest)
+    saves_bytes(old carvings, blocks, rest)
+  }
+
   prove every asset, cost in costs {
     cost == cost_of(frames, shot => blocks.times(shot, asset))
   } by {
@@ -232,6 +239,10 @@ inline fn add_loose_costs(
 }
 
 pub fn Blocks.byte_size(self) -> Int {
+  proved require @bytes() <= 1 << 62
+  claim never panics
+  claim result == @bytes()
+
   if @layout.all.is_empty() { 0 } else { @layout.byte_size() + @by_asset.byte_size() }
 }
 
@@ -375,4 +386,17 @@ pub spec fn Blocks.is_for(self, frames: [u32], asset_count: Int) -> Bool {
     } else {
       @layout.places.size == frames.size and @by_asset.count() == asset_count
     }
+}
+
+pub spec fn Blocks.bytes(self) -> Int {
+  if @layout.all.size == 0 { 0 } else { @layout.bytes() + @by_asset.byte_size() }
+}
+
+// How many of the rest's loose links are to the blocks' shots.
+pub spec fn Blocks.loose_count(self, rest: Side) -> Int {
+  total_below(rest.node_count, shot => if @layout.has_shot(shot) {
+    rest.loose(shot).size
+  } else {
+    0
+  })
 }

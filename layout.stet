@@ -130,9 +130,20 @@ pub fn find_places(carvings: [Carving], shot_count: Size) -> List<u32> {
 }
 
 pub fn Layout.byte_size(self) -> Int {
-  @all.sum(block => block.byte_size())
-    + 4 * (@places.size + 64 * @frames.size + @piece_blocks.size)
-    + 8 * @piece_masks.size
+  proved require @bytes() <= 1 << 62
+  claim never panics
+  claim result == @bytes()
+
+  var total = 4 * (@places.size + 64 * @frames.size + @piece_blocks.size) + 8 * @piece_masks.size
+  spec tables = total
+  for number, block in @all {
+    invariant total == tables + block_bytes(@all[..number])
+
+    prove block_bytes(@all) == block_bytes(@all[..number + 1]) + block_bytes(@all[number + 1..])
+    total += block.byte_size()
+  }
+
+  total
 }
 
 // Returns a shot's block and slot.
@@ -573,6 +584,16 @@ inline fn push_bundles(edit bundles: List<Bundle>, block: Block, shot_masks: [u6
     proof copies_bundle(block, first + number, bundle)
     bundles.push(bundle)
   }
+}
+
+pub spec fn Layout.bytes(self) -> Int {
+  block_bytes(@all) + 4 * @places.size + 4 * 64 * @all.size + 12 * @piece_masks.size
+}
+
+pub spec fn block_bytes(all: [Block]) -> Int {
+  claim result >= 0
+
+  all.sum(block => block.byte_size())
 }
 
 // The frames of the shots, with each counted this many times.

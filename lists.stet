@@ -281,3 +281,13 @@ pub proof fn total_stops(last: Int, end: Int, f: fn(Int) -> Int) {
 
   if end > last { total_stops(last, end - 1, f) }
 }
+
+pub proof fn totals_add(
+  end: Int,
+  first: fn(Int) -> Int,
+  second: fn(Int) -> Int,
+  both: fn(Int) -> Int,
+) {
+  require every at in 0..end { both(at) == first(at) + second(at) }
+  claim total_below(end, both) == total_below(end, first) + total_below(end, second)
+}

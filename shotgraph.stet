@@ -73,6 +73,9 @@ pub type Graph {
   claim @link_count == links_held(@blocks.layout.all, @by_shot)
   claim @asset_costs.size == @asset_count() and are_costs(@asset_costs, @frames, @blocks, @by_asset)
   claim @has_matching_parts()
+  // The links take no more bytes than they would in plain lists.
+  claim @blocks.bytes() + @by_shot.byte_size() + @by_asset.byte_size()
+    <= 4 * (2 * @link_count + @shot_count() + @asset_count() + 2)
 
 // Makes the graph of a film in which shot i is frames[i] long. The links may come in any order, and
 // one that's repeated counts once.
@@ -96,14 +99,23 @@ pub fn compress(frames: [u32], asset_count: Size, links: [Link]) -> Graph fails 
     }
   }
 
+  claim if succeeds {
+    result.link_count
+      == grid_total(frames.size, asset_count, (shot, asset) => Int(is_linked(links, shot, asset)))
+  }
+
   if max(frames.size, max(asset_count, links.size)) > max_count { fail :too_large }
   (carvings, rest) = carve_links(frames.size, asset_count, links)
   (by_shot, rest_count) = search.bundle(rest, asset_count)
   link_count = rest_count + carvings.sum(carving => carving.link_count)
-  proof counts_links(carvings, by_shot)
+  proof {
+    counts_links(carvings, by_shot)
+    holds_all_links(blocks_of(carvings), by_shot, links)
+  }
 
   var (blocks, asset_costs) = Blocks.with_costs(carvings, frames, by_shot)
   by_asset = by_shot.reversed(shot => blocks.layout.has_shot(shot))
+  prove by_asset.words() + blocks.loose_count(by_shot) == by_shot.words()
   proof agrees_both_ways(blocks, by_shot, by_asset)
   add_costs(edit asset_costs, blocks, by_asset, frames)
   Graph { frames: copy frames, link_count, blocks, by_shot, by_asset, asset_costs }
@@ -196,11 +208,19 @@ pub fn Graph.bundle_count(self) -> Size { @blocks.layout.bundle_count + @by_shot
 // The bytes that the links take in both directions, with all the masks and tables that lead to
 // them. That's all of a graph but its frames, its costs and its own record.
 pub fn Graph.byte_size(self) -> Int {
+  claim never panics
+  claim result <= @plain_byte_size()
+
   @blocks.byte_size() + @by_shot.byte_size() + @by_asset.byte_size()
 }
 
 // The bytes that packed adjacency lists would take in both directions, with no bundles.
 pub fn Graph.plain_byte_size(self) -> Int {
+  claim never panics
+
+  // In each direction, there's a word for each link, each row's start and the last row's end.
+  claim result == 4 * (2 * @link_count + @shot_count() + @asset_count() + 2)
+
   rows.byte_size(@shot_count(), @link_count) + rows.byte_size(@asset_count(), @link_count)
 }
 

@@ -228,3 +228,79 @@ proof fn reaches_more(blocks: Blocks, assets: [Asset], at: Int) {
 
   prove assets[..at + 1] == assets[..at] + [assets[at]]
 }
+
+// Sizes
+
+// The loose links of the shots in the blocks before `end`.
+spec fn loose_before(laid_out: Layout, end: Int, rest: Side) -> Int {
+  total_below(laid_out.places.size, shot => if laid_out.block_of(shot) < end {
+    rest.loose(shot).size
+  } else {
+    0
+  })
+}
+
+proof fn counts_loose_entries(shots: [u32], rest: Side, first: Int) {
+  claim loose_entries(shots, rest, first).size == shots.sum(shot => rest.loose(shot).size)
+}
+
+proof fn counts_one_block(laid_out: Layout, number: Int, shots: [u32], rest: Side) {
+  require 0 <= number < laid_out.all.size, shots == laid_out.all[number].shot_list()
+  claim loose_before(laid_out, number + 1, rest)
+    == loose_before(laid_out, number, rest) + shots.sum(shot => rest.loose(shot).size)
+
+  lists.sum_is_total(shots, laid_out.places.size, shot => rest.loose(shot).size)
+  prove every shot in 0..laid_out.places.size {
+    occurrences(shots, shot) == Int(laid_out.block_of(shot) == number)
+  } by {
+    layout.finds_block(laid_out.places, laid_out.all, shot)
+    prove index_of(shots, shot) >= 0 or occurrences(shots, shot) == 0
+  }
+
+  lists.totals_add(
+    laid_out.places.size,
+    shot => if laid_out.block_of(shot) < number { rest.loose(shot).size } else { 0 },
+    shot => occurrences(shots, shot) * rest.loose(shot).size,
+    shot => if laid_out.block_of(shot) < number + 1 { rest.loose(shot).size } else { 0 },
+  )
+}
+
+// What the blocks before `end` take is what they don't save, and a word for each loose link.
+proof fn counts_bytes(carvings: [Carving], laid_out: Layout, end: Int, rest: Side) {
+  require identical(laid_out.all, blocks_of(carvings)), 0 <= end <= carvings.size
+
+  spec (all, done) = (laid_out.all, carvings[..end])
+  claim layout.block_bytes(all[..end])
+      + 4 * 64 * end
+      + 12 * first_piece(all, end)
+      + 4 * all_entries(all, end, rest).size
+    == 8 * done.sum(carving => carving.link_count)
+      - all_bytes_saved(done)
+      + 4 * loose_before(laid_out, end, rest)
+
+  if end > 0 {
+    counts_bytes(carvings, laid_out, end - 1, rest)
+    counts_one_block(laid_out, end - 1, all[end - 1].shot_list(), rest)
+    counts_loose_entries(all[end - 1].shot_list(), rest, first_piece(all, end - 1))
+    prove identical(all[end - 1], carvings[end - 1].block)
+  }
+}
+
+proof fn saves_bytes(carvings: [Carving], blocks: Blocks, rest: Side) {
+  spec all = blocks.layout.all
+
+  require identical(all, blocks_of(carvings)), blocks.layout.places.size == rest.node_count
+  require all_bytes_saved(carvings) > 4 * (rest.node_count + rest.target_count + 1)
+  require blocks.by_asset.count() == rest.target_count,
+    blocks.by_asset.entries.size == all_entries(all, all.size, rest).size
+
+  claim blocks.bytes()
+    <= 8 * carvings.sum(carving => carving.link_count) + 4 * blocks.loose_count(rest)
+
+  counts_bytes(carvings, blocks.layout, all.size, rest)
+  lists.totals_agree(
+    rest.node_count,
+    shot => if blocks.layout.block_of(shot) < all.size { rest.loose(shot).size } else { 0 },
+    shot => if blocks.layout.has_shot(shot) { rest.loose(shot).size } else { 0 },
+  )
+}

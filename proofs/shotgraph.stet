@@ -108,3 +108,25 @@ proof fn copies_bundle(by_shot: Side, by_asset: Side, number: Int, bundle: Bundl
   as_shots(by_asset.bundle(number))
   as_assets(by_shot.bundle(number))
 }
+
+proof fn holds_all_links(all: [Block], by_shot: Side, links: [Link]) {
+  spec (shots, assets) = (by_shot.node_count, by_shot.target_count)
+
+  require every shot: Int {
+    every asset: Int {
+      times_in_blocks(all, shot, asset) + by_shot.times(shot, asset)
+        == Int(is_linked(links, shot, asset))
+    }
+  }
+
+  claim links_held(all, by_shot)
+    == grid_total(shots, assets, (shot, asset) => Int(is_linked(links, shot, asset)))
+
+  unfold links_held(all, by_shot)
+  lists.grids_agree(
+    shots,
+    assets,
+    (shot, asset) => times_in_blocks(all, shot, asset) + by_shot.times(shot, asset),
+    (shot, asset) => Int(is_linked(links, shot, asset)),
+  )
+}
