@@ -49,10 +49,12 @@ pub fn Block.new(shots: [u32], assets: [u32], split: Split) -> Block {
     is_ascending(assets),
     has_no_repeats(assets)
   proved require assets.size <= max_columns, split.is_of(shots.size, assets.size), is_exact(split)
+  claim never panics
   claim result.shot_list() == shots
     and result.asset_list() == assets
     and identical(result.split, split)
 
+  proof has_few_members(split, shots.size, assets.size)
   width = assets.size.ceil_div(64)
   (asset_masks, loose) = place_members(split, shots.size, width)
   var slots = [u32.max_value(); 64], padded = List.filled(64 * width, u32.max_value())

@@ -86,7 +86,7 @@ fn pieces_by_asset(laid_out: Layout, splits: [Split], rest: Side) -> Rows {
   claim result.count() == rest.target_count and result.entries.size == entries.size
   claim every asset: Int { result.row_or_empty(asset) == in_row(entries, asset) }
 
-  var gatherer = Gatherer<u32>.new(rest.target_count)
+  var gatherer = Gatherer<u32>.new(rest.target_count, proof_only(entries))
   add_entries(edit gatherer, laid_out, splits, rest)
   gatherer.start_filling(0)
   add_entries(edit gatherer, laid_out, splits, rest)

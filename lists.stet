@@ -291,3 +291,18 @@ pub proof fn totals_add(
   require every at in 0..end { both(at) == first(at) + second(at) }
   claim total_below(end, both) == total_below(end, first) + total_below(end, second)
 }
+
+pub proof fn grid_is_at_most(
+  rows: Int,
+  columns: Int,
+  less: fn(Int, Int) -> Int,
+  more: fn(Int, Int) -> Int,
+) {
+  require every row in 0..rows {
+    every column in 0..columns { less(row, column) <= more(row, column) }
+  }
+
+  claim grid_total(rows, columns, less) <= grid_total(rows, columns, more)
+
+  if rows > 0 { grid_is_at_most(rows - 1, columns, less, more) }
+}

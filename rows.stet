@@ -2,7 +2,7 @@
 
 part proofs/rows
 
-import ./gather { Gatherer, are_starts, in_row }
+import ./gather { Gatherer, are_starts, can_gather, in_row }
 import ./lists { grid_total, is_ascending, is_sorted_from, occurrences, sorts }
 
 // Row i is entries[starts[i]..starts[i + 1]].
@@ -26,7 +26,7 @@ pub fn Rows.with_room(row_count: Size, entry_count: Size) -> Rows {
 }
 
 pub fn Rows.gathered(take gatherer: Gatherer<u32>) -> Rows {
-  proved require gatherer.is_filling and identical(gatherer.added, gatherer.counted)
+  proved require gatherer.is_filling and identical(gatherer.added, gatherer.plan)
   claim result.count() == gatherer.row_count and result.entries.size == gatherer.added.size
   claim every row: Int { result.row_or_empty(row) == in_row(gatherer.added, row) }
 
@@ -36,13 +36,15 @@ pub fn Rows.gathered(take gatherer: Gatherer<u32>) -> Rows {
 
 // Files each pair's entry under its row. A row keeps its entries in the pairs' order.
 pub fn Rows.grouped(pairs: [(u32, u32)], row_count: Size) -> Rows {
+  proved require can_gather(pairs, row_count)
+  claim never panics
   claim result.count() == row_count and result.entries.size == pairs.size
   claim every row: Int { result.row_or_empty(row) == in_row(pairs, row) }
   claim every row: Int {
     every entry: Int { result.times(row, entry) == times_in(pairs, row, entry) }
   }
 
-  var gatherer = Gatherer<u32>.new(row_count)
+  var gatherer = Gatherer<u32>.new(row_count, proof_only(pairs))
   add_pairs(edit gatherer, pairs)
   gatherer.start_filling(0)
   add_pairs(edit gatherer, pairs)
@@ -65,9 +67,14 @@ pub inline fn push_pairs(edit pairs: List<(u32, u32)>, rows: [u32], entry: u32) 
 }
 
 fn add_pairs(edit gatherer: Gatherer<u32>, pairs: [(u32, u32)]) {
-  claim gatherer.added == old gatherer.added + pairs and gatherer.continues(old gatherer)
+  proved require gatherer.added.size == 0 and gatherer.plan == pairs
+  claim gatherer.added == pairs and gatherer.continues(old gatherer)
 
-  for (row, entry) in pairs { gatherer.add(row, entry) }
+  for at, (row, entry) in pairs {
+    invariant gatherer.added == pairs[..at] and gatherer.continues(old gatherer)
+
+    gatherer.add(row, entry)
+  }
 }
 
 pub fn Rows.count(self) -> Size { @starts.size - 1 }
@@ -104,22 +111,25 @@ pub fn Rows.push_mapped<T>(edit self, items: [T], entry_of: pure fn(T) -> u32) {
 
 // Returns, for each number below column_count, the rows that have it, in ascending order.
 pub fn Rows.transposed(self, column_count: Size) -> Rows {
+  proved require @are_below(column_count), max(@count(), column_count) <= 1 << 32
+  claim never panics
   claim result.count() == column_count and result.entries.size == @entries.size
   claim result.are_sorted()
   claim every row: Int {
     every column: Int { result.times(column, row) == @times(row, column) }
   }
 
-  var gatherer = Gatherer<u32>.new(column_count)
-  @add_transposed(edit gatherer)
-  gatherer.start_filling(0)
-  @add_transposed(edit gatherer)
-  spec pairs = gatherer.added
+  spec pairs = @transposed_pairs(@count())
   proof {
     counts_in_rows(pairs)
     transposes(self, @count())
+    pairs_are_below(pairs, column_count, @count())
   }
 
+  var gatherer = Gatherer<u32>.new(column_count, proof_only(pairs))
+  @add_transposed(edit gatherer)
+  gatherer.start_filling(0)
+  @add_transposed(edit gatherer)
   prove every column: Int { is_ascending(in_row(pairs, column)) } by {
     lists.row_ascends(pairs, column)
   }
@@ -128,26 +138,38 @@ pub fn Rows.transposed(self, column_count: Size) -> Rows {
 }
 
 fn Rows.add_transposed(self, edit gatherer: Gatherer<u32>) {
-  claim gatherer.added == old gatherer.added + @transposed_pairs(@count())
-  claim gatherer.continues(old gatherer) and @count() <= 1 << 32
+  proved require gatherer.added.size == 0,
+    gatherer.plan == @transposed_pairs(@count()),
+    @count() <= 1 << 32
+  claim gatherer.added == gatherer.plan and gatherer.continues(old gatherer)
 
   for index in 0..@count() {
-    invariant gatherer.added == old gatherer.added + @transposed_pairs(index) and index <= 1 << 32
-    invariant gatherer.continues(old gatherer)
+    invariant gatherer.added == @transposed_pairs(index) and gatherer.continues(old gatherer)
 
-    (number, row) = (u32(index), @row(index))
-    spec before = gatherer.added
-    for at, column in row {
-      invariant gatherer.added == before + row[..at].map(each => (each, number))
-      invariant gatherer.continues(old gatherer)
+    proof transposes_in_turn(self, index + 1, @count())
+    add_to_rows(edit gatherer, @row(index), u32(index))
+  }
+}
 
-      gatherer.add(column, number)
-    }
+// Files the entry under each of these rows.
+pub inline fn add_to_rows(edit gatherer: Gatherer<u32>, rows: [u32], entry: u32) {
+  spec pairs = rows.map(row => (row, entry))
+
+  proved require gatherer.expects(pairs)
+  claim gatherer.added == old gatherer.added + pairs and gatherer.continues(old gatherer)
+
+  for at, row in rows {
+    invariant gatherer.added == old gatherer.added + pairs[..at]
+      and gatherer.continues(old gatherer)
+
+    gatherer.add(row, entry)
   }
 }
 
 // Whether any number is there twice, in one row or in two.
 pub fn Rows.has_repeats(self, column_count: Size) -> Bool {
+  proved require @are_below(column_count)
+  claim never panics
   claim if not result {
     every row: Int {
       every column: Int { @times(row, column) <= Int(column < column_count) }
@@ -155,6 +177,11 @@ pub fn Rows.has_repeats(self, column_count: Size) -> Bool {
   }
 
   if @entries.size > column_count { return true }
+
+  prove every column in @entries { column < column_count } by {
+    entries_are_below(self, column_count)
+    finds_entry(self, column, @count())
+  }
 
   var is_seen = List.filled(column_count, false)
   for at, column in @entries {
@@ -176,6 +203,7 @@ pub fn Rows.has_repeats(self, column_count: Size) -> Bool {
 }
 
 pub fn Rows.sort_each(edit self) {
+  claim never panics
   claim @count() == (old self).count() and @entries.size == old @entries.size and @are_sorted()
   claim every row: Int {
     every entry: Int { @times(row, entry) == (old self).times(row, entry) }
@@ -212,6 +240,7 @@ inline fn sort_range(edit entries: [u32], start: Size, end: Size) {
 
 // Drops each entry that equals the one before it in its row.
 pub fn Rows.dedup(edit self) {
+  claim never panics
   claim @count() == (old self).count() and @entries.size <= old @entries.size
   claim if (old self).are_sorted() {
     every row: Int {
@@ -339,5 +368,17 @@ pub proof fn finds_entry(rows: Rows, entry: u32, end: Int) {
     prove rows.entries[..rows.starts[end]]
       == rows.entries[..rows.starts[end - 1]] + rows.row_or_empty(end - 1)
     if not rows.row_or_empty(end - 1).has(entry) { finds_entry(rows, entry, end - 1) }
+  }
+}
+
+pub proof fn pairs_are_below(pairs: [(u32, u32)], first_limit: Int, second_limit: Int) {
+  require every first: Int {
+    every second: Int {
+      times_in(pairs, first, second) == 0 or (first < first_limit and second < second_limit)
+    }
+  }
+
+  claim every pair in pairs { pair.0 < first_limit and pair.1 < second_limit } by {
+    prove times_in(pairs, pair.0, pair.1) > 0
   }
 }

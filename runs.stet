@@ -8,7 +8,7 @@ import parallel
 import cpu/simd512
 
 import ./gather { Gatherer, in_row }
-import ./shotgraph { Link, is_linked }
+import ./shotgraph { Link, is_linked, max_count }
 import ./signature { Signature, hash }
 
 // A shot's links are links[start..end]. If it's wide, its signature is signatures[signed].
@@ -93,10 +93,13 @@ pub inline fn Runs.signature_of(self, shot: Int) -> read Signature? {
 
 // Returns a copy of the links that has each shot's together.
 pub fn by_shot(links: [Link], shot_count: Size) -> List<Link> {
+  proved require max(links.size, shot_count) <= max_count,
+    every link in links { Int(link.shot) < shot_count }
+  claim never panics
   claim result.size == links.size
   claim every link: Link { result.has(link) == links.has(link) }
 
-  var gatherer = Gatherer<Link>.new(shot_count)
+  var gatherer = Gatherer<Link>.new(shot_count, proof_only(with_shots(links)))
   add_links(edit gatherer, links)
   gatherer.start_filling(Link { shot: 0, asset: 0 })
   add_links(edit gatherer, links)
@@ -111,10 +114,14 @@ pub fn by_shot(links: [Link], shot_count: Size) -> List<Link> {
 }
 
 fn add_links(edit gatherer: Gatherer<Link>, links: [Link]) {
-  claim gatherer.added == old gatherer.added + with_shots(links)
-    and gatherer.continues(old gatherer)
+  proved require gatherer.added.size == 0 and gatherer.plan == with_shots(links)
+  claim gatherer.added == gatherer.plan and gatherer.continues(old gatherer)
 
-  for link in links { gatherer.add(u32(link.shot), link) }
+  for at, link in links {
+    invariant gatherer.added == with_shots(links)[..at] and gatherer.continues(old gatherer)
+
+    gatherer.add(u32(link.shot), link)
+  }
 }
 
 // Reads the runs that start in links[from..to]. The last may go on beyond that.

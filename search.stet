@@ -13,9 +13,10 @@ part proofs/search
 
 import random
 
-import ./cover { Cover, words }
+import ./cover { Cover, has_room, has_room_in, words }
 import ./lists { grid_total, occurrences }
 import ./rows { Rows, times_in }
+import ./shotgraph { max_count }
 import ./side { Side }
 import ./sketch { Hasher, Sketch }
 
@@ -33,6 +34,10 @@ const progress_divisor = 50
 // Takes each shot's assets, in any order and with any repeats. Returns them packed with the bundles
 // that were found, and how many different links there are.
 pub fn bundle(take by_shot: Rows, asset_count: Size) -> (Side, Size) {
+  proved require by_shot.are_below(asset_count)
+  proved require max(by_shot.entries.size, max(by_shot.count(), asset_count)) <= max_count
+  claim never panics
+  claim terminates
   claim result.0.node_count == by_shot.count() and result.0.target_count == asset_count
   claim every shot: Int {
     every asset: Int {
@@ -91,9 +96,17 @@ pub fn bundle(take by_shot: Rows, asset_count: Size) -> (Side, Size) {
 // Takes each asset's shots, and returns a cover of them that has the shots on its left. The second
 // pass has the sides swapped, and finds shots that are alike in what the first one left over.
 fn find_cover(by_asset: Rows, shot_count: Size) -> Cover {
+  proved require by_asset.are_below(shot_count)
+  proved require max(by_asset.entries.size, max(by_asset.count(), shot_count)) <= max_count
+  claim never panics
   claim result.left_count == shot_count and result.right_count == by_asset.count()
   claim every shot: Int {
     every asset: Int { result.times(shot, asset) == by_asset.times(asset, shot) }
+  }
+
+  proof {
+    rows.counts_entries(by_asset, shot_count)
+    lists.grid_flips(by_asset.count(), shot_count, (asset, shot) => by_asset.times(asset, shot))
   }
 
   // An asset with one shot can't be in a bundle, so it sits out the search.
@@ -111,7 +124,9 @@ fn find_cover(by_asset: Rows, shot_count: Size) -> Cover {
       }
     }
 
-    if by_asset.row(next).size > 1 { shared.push([u32(next)], by_asset.row(next)) }
+    shots = by_asset.row(next)
+    proof has_room(shared, [u32(next)], shots, (asset, shot) => by_asset.times(asset, shot))
+    if shots.size > 1 { shared.push([u32(next)], shots) }
   }
 
   var rng = random.new(0)  // A fixed seed, so that the same film always gets the same bundles.
@@ -129,23 +144,29 @@ fn find_cover(by_asset: Rows, shot_count: Size) -> Cover {
       }
     }
 
-    if by_asset.row(next).size == 1 { cover.push(by_asset.row(next), [u32(next)]) }
+    shots = by_asset.row(next)
+    if shots.size == 1 {
+      proof has_room(cover, shots, [u32(next)], (shot, asset) => by_asset.times(asset, shot))
+      cover.push(shots, [u32(next)])
+    }
   }
 
   cover
 }
 
 fn shrink(take cover: Cover, edit rng: random.Rng) -> Cover {
+  claim never panics
   claim result.has_links_of(cover)
 
   spec first = cover
   cover = merge_twins(cover)
   var size = cover.total_words()
   for least_likeness in stages {
-    invariant cover.has_links_of(first)
+    invariant cover.has_links_of(first) and 0 <= size <= max_count
 
     loop {
-      invariant cover.has_links_of(first)
+      invariant cover.has_links_of(first) and 0 <= size <= max_count
+      decreases size
 
       cover = merge_alike(cover, Hasher(edit rng), least_likeness)
       before = replace(edit size, cover.total_words())
@@ -158,11 +179,19 @@ fn shrink(take cover: Cover, edit rng: random.Rng) -> Cover {
 
 // Merges all the bicliques that have the same right side, which never costs space.
 fn merge_twins(cover: Cover) -> Cover {
+  claim never panics
   claim result.has_links_of(cover)
 
   // Each left node is filed under the first biclique that has its right side.
   var firsts = Map<[u32], u32>(), members = List<(u32, u32)>()
   for index in 0..cover.count() {
+    invariant firsts.size <= index and members.size == cover.left.starts[index]
+    invariant every node: Int {
+      every first: Int {
+        times_in(members, node, first) == 0 or (node < cover.left_count and first < index)
+      }
+    }
+
     invariant every right, first in firsts {
       first < index and right == cover.right.row_or_empty(first)
     }
@@ -196,6 +225,7 @@ fn merge_twins(cover: Cover) -> Cover {
     }
   }
 
+  proof rows.pairs_are_below(members, cover.left_count, cover.count())
   lefts = Rows.grouped(members, cover.left_count).transposed(cover.count())
   var merged = cover.blank()
   for index in 0..cover.count() {
@@ -207,6 +237,11 @@ fn merge_twins(cover: Cover) -> Cover {
     }
 
     prove every from: Int { lefts.times(index, from) == times_in(members, from, index) }
+    proof {
+      filed_grow(cover, members, index + 1, cover.count())
+      has_room_in(merged, lefts.row(index), cover.right.row(index), cover)
+    }
+
     merged.push(lefts.row(index), cover.right.row(index))
   }
 
@@ -218,6 +253,7 @@ type Candidate { sketch: Sketch, index: u32, is_taken: Bool = false }
 
 // One round, in which each biclique is merged with at most one other, and only if that saves space.
 fn merge_alike(cover: Cover, hasher: Hasher, least_likeness: Size) -> Cover {
+  claim never panics
   claim result.has_links_of(cover)
 
   var candidates = sorted_candidates(cover.right, hasher)
@@ -243,6 +279,23 @@ fn merge_alike(cover: Cover, hasher: Hasher, least_likeness: Size) -> Cover {
     partner_at = at + 1 + (most_alike(sketch, nearby, least_likeness) else continue)
     partner = candidates[partner_at].index
     prove index != partner and not is_merged[index] and not is_merged[partner]
+    prove every from: Int {
+      every to: Int {
+        merged.times(from, to) + cover.times_in(index, from, to) + cover.times_in(partner, from, to)
+          <= cover.times(from, to)
+      }
+    } by {
+      marks_two(cover, is_merged, index, partner, cover.count(), from, to)
+      marks_some(
+        cover,
+        is_merged.with_item_at(index, true).with_item_at(partner, true),
+        0,
+        cover.count(),
+        from,
+        to,
+      )
+    }
+
     if try_merge(cover, index, partner, edit merged, edit scratch) {
       spec before = is_merged
       candidates[partner_at].is_taken = true
@@ -272,7 +325,18 @@ fn merge_alike(cover: Cover, hasher: Hasher, least_likeness: Size) -> Cover {
       }
     }
 
-    if not is_merged[index] { merged.push(cover.left.row(index), cover.right.row(index)) }
+    if is_merged[index] { continue }
+    prove every from: Int {
+      every to: Int {
+        merged.times(from, to) + cover.times_in(index, from, to) <= cover.times(from, to)
+      }
+    } by {
+      marks_some(cover, is_merged, index + 1, cover.count(), from, to)
+    }
+
+    (left, right) = cover.biclique(index)
+    proof has_room_in(merged, left, right, cover)
+    merged.push(left, right)
   }
 
   merged
@@ -280,6 +344,8 @@ fn merge_alike(cover: Cover, hasher: Hasher, least_likeness: Size) -> Cover {
 
 // A set of one is left out, since a merge that shares only one node never saves anything.
 simd fn sorted_candidates(sets: Rows, hasher: Hasher) -> List<Candidate> {
+  proved require sets.count() <= max_count
+  claim never panics
   claim are_distinct(result)
   claim every candidate in result { candidate.index < sets.count() and not candidate.is_taken }
 
@@ -330,6 +396,15 @@ fn try_merge(
   edit merged: Cover,
   edit scratch: Scratch,
 ) -> Bool {
+  proved require first < cover.count(), second < cover.count(), merged.has_nodes_of(cover)
+  proved require every from: Int {
+    every to: Int {
+      merged.times(from, to) + cover.times_in(first, from, to) + cover.times_in(second, from, to)
+        <= cover.times(from, to)
+    }
+  }
+
+  claim never panics
   claim merged.has_nodes_of(old merged)
   claim every from: Int {
     every to: Int {
@@ -343,8 +418,8 @@ fn try_merge(
     }
   }
 
-  (first_left, first_right) = (cover.left.row(first), cover.right.row(first))
-  (second_left, second_right) = (cover.left.row(second), cover.right.row(second))
+  (first_left, first_right) = cover.biclique(first)
+  (second_left, second_right) = cover.biclique(second)
   scratch.compare(first_right, second_right)
 
   before = words(first_left.size, first_right.size) + words(second_left.size, second_right.size)
@@ -363,8 +438,20 @@ fn try_merge(
       == occurrences(first_left, from) + occurrences(second_left, from)
   }
 
+  prove every from: Int {
+    every to: Int {
+      cover.times_in(first, from, to) + cover.times_in(second, from, to)
+        == links_to(scratch.lefts, scratch.in_both, from, to)
+          + links_to(first_left, scratch.only_first, from, to)
+          + links_to(second_left, scratch.only_second, from, to)
+    }
+  }
+
+  proof has_room_in(merged, scratch.lefts, scratch.in_both, cover)
   merged.push(scratch.lefts, scratch.in_both)
+  proof has_room_in(merged, first_left, scratch.only_first, cover)
   merged.push(first_left, scratch.only_first)
+  proof has_room_in(merged, second_left, scratch.only_second, cover)
   merged.push(second_left, scratch.only_second)
   true
 }

@@ -5,7 +5,7 @@ part proofs/side
 
 import sorted/numbers
 
-import ./cover { Cover, is_worth_a_bundle }
+import ./cover { Cover, counts_links, is_worth_a_bundle }
 import ./lists { call_visit, grid_total, is_ascending, occurrences, total_below }
 import ./rows { Rows, times_in }
 
@@ -30,7 +30,7 @@ pub type Side { pub readonly node_count: Size, pub readonly target_count: Size, 
 
 // Packs a cover's links, from its left to its right.
 pub fn pack(cover: Cover) -> Side {
-  proved require cover.is_within_counts()
+  claim never panics
   claim result.node_count == cover.left_count and result.target_count == cover.right_count
   claim every node: Int {
     every target: Int { result.times(node, target) == cover.times(node, target) }
@@ -40,7 +40,12 @@ pub fn pack(cover: Cover) -> Side {
 
   var (bundles, entries) = cover.bundles_and_loose_links()
   spec loose = entries
-  proof splits_within_counts(cover, bundles, loose)
+  proof {
+    counts_links(cover)
+    splits_within_counts(cover, bundles, loose)
+    splits_link_count(cover, bundles, loose)
+  }
+
   for bundle in 0..bundles.count() {
     invariant has_bundles_before(entries, loose, bundles, bundle)
     invariant entries.size + bundle <= loose.size + bundles.links_before(bundle)
@@ -50,6 +55,11 @@ pub fn pack(cover: Cover) -> Side {
   }
 
   // Transposing sorts the rows that it makes.
+  proof rows.pairs_are_below(
+    entries,
+    cover.right_count + bundles.count(),
+    cover.left_count + bundles.count(),
+  )
   packed = Rows.grouped(entries, cover.right_count + bundles.count())
     .transposed(cover.left_count + bundles.count())
   prove is_packed(packed, loose, bundles)
@@ -58,7 +68,6 @@ pub fn pack(cover: Cover) -> Side {
   proof {
     packs_exactly(side, loose, bundles)
     packs_savings(side, loose, bundles)
-    splits_link_count(cover, bundles, loose)
   }
 
   side
@@ -94,6 +103,8 @@ pub fn Side.of_loose_links(take links: Rows, target_count: Size) -> Side {
 // Returns the other direction, without the loose links of the nodes that are left out. If that
 // leaves no links, it has no nodes either, so that it takes no memory.
 pub fn Side.reversed(self, is_left_out: pure fn(Int) -> Bool) -> Side {
+  proved require max(@target_count + @bundle_count(), @rows.count()) <= 1 << 32
+  claim never panics
   claim result.target_count == @node_count and result.has_bundles_of(self)
   claim result.node_count == 0 or result.node_count == @target_count
   claim every node in 0..@node_count {
@@ -125,6 +136,11 @@ pub fn Side.reversed(self, is_left_out: pure fn(Int) -> Bool) -> Side {
   }
 
   node_count = if kept.entries.is_empty() { 0 } else { @target_count }
+  prove kept.are_below(node_count + @bundle_count()) by {
+    rows.has_no_entries(kept)
+    times_are_within_counts(self)
+  }
+
   transposed = kept.transposed(node_count + @bundle_count())
   prove @is_reversed(transposed, node_count, left_out) by { rows.has_no_entries(kept) }
   proof reverses_within_counts(self, transposed, node_count, left_out)

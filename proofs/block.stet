@@ -191,3 +191,41 @@ proof fn counts_piece(block: Block, piece: Int, end: Int) {
     unfold kept(block.assets[..end], column => block.split.times_in(piece, column) > 0)
   }
 }
+
+// Each member has a link that no other has.
+proof fn has_few_members(split: Split, shot_count: Int, column_count: Int) {
+  require split.is_of(shot_count, column_count), is_exact(split), column_count >= 0
+  claim split.members.size <= 64 * column_count
+
+  has_few_before(split, shot_count, column_count, 64 * column_count)
+  prove every member in split.members { first_link(split, member) < 64 * column_count }
+}
+
+// The number of a member's first link, counting 64 to a column.
+spec fn first_link(split: Split, member: Member) -> Int {
+  opaque
+
+  64 * member.column + min(split.mask_of(member.piece).trailing_zeros(), 63)
+}
+
+proof fn has_few_before(split: Split, shot_count: Int, column_count: Int, end: Int) {
+  require split.is_of(shot_count, column_count), is_exact(split), end >= 0
+  claim split.members.count(member => first_link(split, member) < end) <= end
+
+  if end > 0 {
+    has_few_before(split, shot_count, column_count, end - 1)
+    prove every member in split.members {
+      if first_link(split, member) == end - 1 {
+        member.column == (end - 1) / 64 and has_bit(split.mask_of(member.piece), (end - 1) % 64)
+      }
+    } by {
+      bits.finds_ends(split.mask_of(member.piece))
+    }
+
+    prove split.members.count(member => first_link(split, member) == end - 1)
+      <= split.times((end - 1) % 64, (end - 1) / 64)
+    prove split.members.count(member => first_link(split, member) < end)
+      == split.members.count(member => first_link(split, member) < end - 1)
+        + split.members.count(member => first_link(split, member) == end - 1)
+  }
+}

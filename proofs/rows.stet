@@ -57,3 +57,10 @@ proof fn dedups(numbers: [u32], number: Int) {
     unfold numbers.deduped()
   }
 }
+
+proof fn transposes_in_turn(rows: Rows, from: Int, to: Int) {
+  require 0 <= from <= to
+  claim rows.transposed_pairs(from).is_prefix_of(rows.transposed_pairs(to))
+
+  if to > from { transposes_in_turn(rows, from, to - 1) }
+}

@@ -70,8 +70,39 @@ spec fn are_distinct(candidates: [Candidate]) -> Bool {
 }
 
 spec fn Scratch.has_dealt(self, first: [u32], second: [u32]) -> Bool {
-  every node: Int {
-    occurrences(first, node) == occurrences(@in_both, node) + occurrences(@only_first, node)
-      and occurrences(second, node) == occurrences(@in_both, node) + occurrences(@only_second, node)
+  @in_both.size + @only_first.size == first.size
+    and @in_both.size + @only_second.size == second.size
+    and every node: Int {
+      occurrences(first, node) == occurrences(@in_both, node) + occurrences(@only_first, node)
+        and occurrences(second, node)
+          == occurrences(@in_both, node) + occurrences(@only_second, node)
+    }
+}
+
+spec fn links_to(left: [u32], right: [u32], from: Int, to: Int) -> Int {
+  claim result >= 0
+
+  occurrences(left, from) * occurrences(right, to)
+}
+
+proof fn filed_grow(whole: Cover, members: [(u32, u32)], end: Int, later: Int) {
+  require end <= later
+  decreases later - end
+  claim every from: Int {
+    every to: Int {
+      times_filed(whole, members, end, from, to) <= times_filed(whole, members, later, from, to)
+    }
   }
+
+  if later > end { filed_grow(whole, members, end, later - 1) }
+}
+
+// The marked bicliques from `start` to `end` have no more links than all of those.
+proof fn marks_some(whole: Cover, is_marked: [Bool], start: Int, end: Int, from: Int, to: Int) {
+  require 0 <= start <= end
+  claim times_marked(whole, is_marked, end, from, to)
+      - times_marked(whole, is_marked, start, from, to)
+    <= whole.times_before(end, from, to) - whole.times_before(start, from, to)
+
+  if end > start { marks_some(whole, is_marked, start, end - 1, from, to) }
 }

@@ -22,38 +22,11 @@ spec fn is_split(cover: Cover, bundles: Cover, loose: [(u32, u32)]) -> Bool {
   }
 }
 
-proof fn has_each_biclique(cover: Cover, index: Int, end: Int, from: Int, to: Int) {
-  require 0 <= index < end
-  claim cover.times_in(index, from, to) <= cover.times_before(end, from, to)
-}
-
-proof fn splits_within_counts(cover: Cover, bundles: Cover, loose: [(u32, u32)]) {
-  require cover.is_within_counts(), is_split(cover, bundles, loose), bundles.all_save_space()
+proof fn splits_within_counts(whole: Cover, bundles: Cover, loose: [(u32, u32)]) {
+  require is_split(whole, bundles, loose)
   claim are_within_counts(bundles, loose)
 
-  prove every index: Int {
-    every from: Int {
-      bundles.left.times(index, from) == 0 or from < bundles.left_count
-    }
-  } by {
-    if bundles.right.row_or_empty(index).first() is some(to) {
-      prove bundles.right.times(index, to) > 0
-      has_each_biclique(bundles, index, bundles.count(), from, to)
-      prove bundles.times(from, to) > 0
-    }
-  }
-
-  prove every index: Int {
-    every to: Int {
-      bundles.right.times(index, to) == 0 or to < bundles.right_count
-    }
-  } by {
-    if bundles.left.row_or_empty(index).first() is some(from) {
-      prove bundles.left.times(index, from) > 0
-      has_each_biclique(bundles, index, bundles.count(), from, to)
-      prove bundles.times(from, to) > 0
-    }
-  }
+  counts_links(whole)
 }
 
 // How many times a row should have an entry, once the bundles before `end` are packed.
@@ -168,29 +141,6 @@ proof fn packs_savings(side: Side, loose: [(u32, u32)], bundles: Cover) {
   }
 }
 
-proof fn counts_bundled_links(bundles: Cover, end: Int) {
-  require bundles.left.are_below(bundles.left_count), bundles.right.are_below(bundles.right_count)
-
-  spec (lefts, rights) = (bundles.left_count, bundles.right_count)
-  claim bundles.links_before(end)
-    == grid_total(lefts, rights, (from, to) => bundles.times_before(end, from, to))
-
-  if end > 0 {
-    counts_bundled_links(bundles, end - 1)
-    rows.entries_are_below(bundles.left, lefts)
-    rows.entries_are_below(bundles.right, rights)
-    (left, right) = (bundles.left.row_or_empty(end - 1), bundles.right.row_or_empty(end - 1))
-    lists.biclique_total(left, right, lefts, rights)
-    lists.grids_add(
-      lefts,
-      rights,
-      (from, to) => bundles.times_before(end - 1, from, to),
-      (from, to) => occurrences(left, from) * occurrences(right, to),
-      (from, to) => bundles.times_before(end, from, to),
-    )
-  }
-}
-
 proof fn counts_loose_links(loose: [(u32, u32)], lefts: Int, rights: Int) {
   require every pair in loose { pair.1 < lefts and pair.0 < rights }
   claim loose.size == grid_total(lefts, rights, (from, to) => times_in(loose, to, from))
@@ -216,7 +166,7 @@ proof fn splits_link_count(cover: Cover, bundles: Cover, loose: [(u32, u32)]) {
   prove every pair in loose { times_in(loose, pair.0, pair.1) > 0 }
 
   counts_loose_links(loose, cover.left_count, cover.right_count)
-  counts_bundled_links(bundles, bundles.count())
+  counts_links(bundles)
   lists.grids_add(
     cover.left_count,
     cover.right_count,
