@@ -22,13 +22,14 @@ const second_likeness = 19
 
 // Returns a row of shots for each band, in ascending order. A shot is in at most one.
 pub fn find(runs: Runs) -> Rows {
+  claim never panics
   claim result.are_sorted() and has_each_once(result, runs.shot_count())
   claim every band in 0..result.count() { 1 <= result.row_or_empty(band).size <= max_shots }
 
   var bands = Rows.new()
   families = find_families(runs)
   for family in 0..families.count() {
-    invariant are_bands(bands)
+    invariant are_bands(bands) and bands.entries.size <= families.starts[family]
     invariant every shot: Int {
       occurrences(bands.entries, shot)
         <= occurrences(families.entries[..families.starts[family]], shot)
@@ -45,6 +46,8 @@ pub fn find(runs: Runs) -> Rows {
 
 fn push_evenly(edit bands: Rows, shots: [u32]) {
   proved require are_bands(bands), is_ascending(shots), shots.size > 0
+  proved require bands.entries.size + shots.size < 1 << 32
+  claim never panics
   claim are_bands(bands) and bands.entries == old bands.entries + shots
 
   count = shots.size.ceil_div(max_shots)
@@ -60,6 +63,7 @@ fn push_evenly(edit bands: Rows, shots: [u32]) {
 
 // Each wide shot in turn joins the most alike family, or else starts one.
 simd fn find_families(runs: Runs) -> Rows {
+  claim never panics
   claim result.are_sorted() and has_each_once(result, runs.shot_count())
 
   if runs.wide_count() < min_shots { return Rows.new() }
@@ -67,7 +71,9 @@ simd fn find_families(runs: Runs) -> Rows {
   var families = Families(runs.wide_count()), members = List<(u32, u32)>()
   members.reserve_exact(runs.wide_count())
   for shot in 0..runs.shot_count() {
-    invariant are_in_order(members, shot)
+    invariant are_in_order(members, shot) and are_members(members, families, runs)
+    invariant max(members.size, families.sizes.size) <= shot
+      and every size in families.sizes { size <= shot }
 
     signature = runs.signature_of(shot) else continue
     family = families.closest(signature, least_likeness, 0) else families.start(signature)
@@ -77,7 +83,8 @@ simd fn find_families(runs: Runs) -> Rows {
 
   // By chance, about one shot in a thousand falls just short of its own family.
   for at in 0..members.size {
-    invariant at <= members.size and are_in_order(members, runs.shot_count())
+    invariant at <= members.size <= runs.shot_count() and are_in_order(members, runs.shot_count())
+    invariant are_members(members, families, runs)
 
     (family, shot) = members[at]
     if families.sizes[family] >= min_shots { continue }
@@ -93,21 +100,35 @@ simd fn find_families(runs: Runs) -> Rows {
 // `by_key` is a hash table from the founders' keys to their families. A key that collides is
 // dropped, since a founder has several.
 type Families { by_key: List<u32>, founders: List<Signature> = [], sizes: List<u32> = [] }
+  claim @by_key.size > 0 and @founders.size == @sizes.size
+  claim every family in @by_key { family == vacant or family < @sizes.size }
 
 const vacant: u32 = 0xffff_ffff
 
 fn Families.new(shot_count: Size) -> Families {
+  proved require 1 <= shot_count <= 1 << 32
+
   Families { by_key: List.filled(shot_count * key_count, vacant) }
 }
 
-inline fn Families.place(self, key: u64) -> Int { Int(key.mul_high(u64(@by_key.size))) }
+inline fn place_of(key: u64, size: Size) -> Int {
+  claim size == 0 or 0 <= result < size
+
+  Int(key.mul_high(u64(size)))
+}
 
 inline fn Families.start(edit self, signature: Signature) -> u32 {
+  proved require @sizes.size < 1 << 31
+  claim never panics
+  claim result == old @sizes.size and @sizes == old @sizes + [0]
+
   family = u32(@founders.size)
   @founders.push(signature)
   @sizes.push(0)
   for number in 0..key_count {
-    edit entry = @by_key[@place(signature.key(number))]
+    invariant @by_key.size > 0 and every each in @by_key { each == vacant or each <= family }
+
+    edit entry = @by_key[place_of(signature.key(number), @by_key.size)]
     if entry == vacant { entry = family }
   }
 
@@ -115,10 +136,15 @@ inline fn Families.start(edit self, signature: Signature) -> u32 {
 }
 
 // The most alike of the families that the keys lead to, if one is alike enough and large enough.
-inline fn Families.closest(self, signature: Signature, least: Int, least_size: Size) -> u32? {
+inline fn Families.closest(self, signature: Signature, least: Size, least_size: Size) -> u32? {
+  claim never panics
+  claim if result is some(family) { family < @sizes.size }
+
   var best = vacant, best_likeness = least - 1
   for number in 0..key_count {
-    family = @by_key[@place(signature.key(number))]
+    invariant best == vacant or best < @sizes.size
+
+    family = @by_key[place_of(signature.key(number), @by_key.size)]
     if family == vacant or @sizes[family] < least_size { continue }
 
     likeness = signature.likeness(@founders[family])

@@ -177,6 +177,8 @@ pub fn Block.shots(self) -> [u32] {
 
 // Takes a number for each shot in the film, and returns the one for each slot.
 pub fn Block.by_slot(self, by_shot: [u32]) -> [u32; 64] {
+  proved require every shot in @shot_list() { shot < by_shot.size }
+  claim never panics
   claim every slot, shot in @shot_list() { by_shot.get(shot) == result[slot] }
 
   var numbers = [u32(0); 64]

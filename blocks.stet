@@ -7,7 +7,7 @@ import parallel
 import ./bits
 import ./block { Block }
 import ./carve { Carving, all_bytes_saved, are_kept, blocks_of }
-import ./gather { Gatherer, in_row }
+import ./gather { Gatherer, can_gather, in_row }
 import ./layout { Layout, cost_of, first_piece, times_in_blocks }
 import ./lists { as_u32, call_visit, index_of, occurrences, total_below }
 import ./order { is_in_order }
@@ -36,6 +36,15 @@ pub fn Blocks.with_costs(
 ) -> (Blocks, List<Int>) {
   proved require are_kept(carvings, frames.size, rest.target_count),
     rest.node_count == frames.size <= shotgraph.max_count
+  proved require rest.target_count <= shotgraph.max_count
+  proved require carvings.sum(carving => carving.link_count) + rest.words() <= shotgraph.max_count
+  proved require every shot: Int {
+    every asset: Int {
+      times_in_blocks(blocks_of(carvings), shot, asset) + rest.times(shot, asset) <= 1
+    }
+  }
+
+  claim never panics
   claim identical(result.0.layout.all, blocks_of(carvings))
     and result.0.is_for(frames, rest.target_count)
   claim result.0.lists_links(rest) and result.1.size == rest.target_count
@@ -52,6 +61,11 @@ pub fn Blocks.with_costs(
   prove carvings.sum(carving => carving.pieces.shot_masks.size)
     <= carvings.sum(carving => carving.link_count)
   (laid_out, splits) = layout.lay_out(carvings, frames)
+  proof {
+    can_gather_all(old carvings, laid_out, rest)
+    can_total_all(laid_out, frames, rest)
+  }
+
   shot_frames: ProofOnly<List<u32>> = proof_only(frames)
   (by_asset, costs) = parallel.both_complete(
     () => pieces_by_asset(laid_out, splits, rest),
@@ -81,8 +95,12 @@ pub fn Blocks.with_costs(
 }
 
 fn pieces_by_asset(laid_out: Layout, splits: [Split], rest: Side) -> Rows {
-  proved require laid_out.has_splits(splits)
   spec entries = all_entries(laid_out.all, laid_out.all.size, rest)
+
+  proved require laid_out.has_splits(splits),
+    laid_out.places.size == rest.node_count,
+    can_gather(entries, rest.target_count)
+  claim never panics
   claim result.count() == rest.target_count and result.entries.size == entries.size
   claim every asset: Int { result.row_or_empty(asset) == in_row(entries, asset) }
 
@@ -94,15 +112,18 @@ fn pieces_by_asset(laid_out: Layout, splits: [Split], rest: Side) -> Rows {
 }
 
 fn add_entries(edit gatherer: Gatherer<u32>, laid_out: Layout, splits: [Split], rest: Side) {
-  proved require laid_out.has_splits(splits)
-  claim gatherer.added == old gatherer.added + all_entries(laid_out.all, laid_out.all.size, rest)
-  claim gatherer.continues(old gatherer)
+  proved require laid_out.has_splits(splits), laid_out.places.size == rest.node_count
+  proved require gatherer.added.size == 0,
+    gatherer.plan == all_entries(laid_out.all, laid_out.all.size, rest)
+  claim never panics
+  claim gatherer.added == gatherer.plan and gatherer.continues(old gatherer)
 
   var first = u32(0)
   for number, block in laid_out.all {
-    invariant gatherer.added == old gatherer.added + all_entries(laid_out.all, number, rest)
+    invariant gatherer.added == all_entries(laid_out.all, number, rest)
     invariant gatherer.continues(old gatherer) and first == first_piece(laid_out.all, number)
 
+    proof comes_next(laid_out, number, rest)
     add_members(edit gatherer, block, splits[number].members, first)
     add_loose_links(edit gatherer, block.shots(), rest, first)
     first += u32(splits[number].shot_masks.size)
@@ -110,37 +131,44 @@ fn add_entries(edit gatherer: Gatherer<u32>, laid_out: Layout, splits: [Split], 
 }
 
 inline fn add_members(edit gatherer: Gatherer<u32>, block: Block, members: [Member], first: u32) {
-  claim gatherer.added == old gatherer.added + member_entries(block, members, first)
-  claim gatherer.continues(old gatherer)
+  spec entries = member_entries(block, members, first)
+
+  proved require members == block.split.members, first < 1 << 31, gatherer.expects(entries)
+  claim gatherer.added == old gatherer.added + entries and gatherer.continues(old gatherer)
 
   for at, member in members {
-    invariant gatherer.added == old gatherer.added + member_entries(block, members[..at], first)
-    invariant gatherer.continues(old gatherer)
+    invariant gatherer.added == old gatherer.added + entries[..at]
+      and gatherer.continues(old gatherer)
 
     gatherer.add(block.assets[member.column], first + member.piece)
   }
 }
 
 inline fn add_loose_links(edit gatherer: Gatherer<u32>, shots: [u32], rest: Side, first: u32) {
+  proved require shots.size <= 64, first < 1 << 31, every shot in shots { shot < rest.node_count }
+  proved require gatherer.expects(loose_entries(shots, rest, first))
   claim gatherer.added == old gatherer.added + loose_entries(shots, rest, first)
-  claim gatherer.continues(old gatherer)
+    and gatherer.continues(old gatherer)
 
   for slot, shot in shots {
     invariant gatherer.added == old gatherer.added + loose_entries(shots[..slot], rest, first)
-    invariant gatherer.continues(old gatherer)
+      and gatherer.continues(old gatherer)
 
-    (piece, assets) = (first + u32(slot), rest.loose_targets(shot))
-    spec before = gatherer.added
-    for at, asset in assets {
-      invariant gatherer.added == before + assets[..at].map(each => (each, piece))
-      invariant gatherer.continues(old gatherer)
-
-      gatherer.add(asset, piece)
-    }
-
-    proof unfold loose_entries(shots[..slot + 1], rest, first)
+    proof loose_come_next(shots, slot, rest, first)
+    rows.add_to_rows(edit gatherer, rest.loose_targets(shot), first + u32(slot))
   }
 }
+
+// Each asset's cost so far, from the weights of its pieces. Like a Gatherer, it has a plan of the
+// assets and pieces that will be added, which shows that no cost can overflow.
+type Tally {
+  costs: List<Int>,
+  weights: List<Int>,
+  plan: ProofOnly<List<(u32, u32)>>,
+  added: ProofOnly<List<(u32, u32)>> = proof_only([]),
+}
+  claim can_total(@plan, @weights, @costs.size) and @added.is_prefix_of(@plan)
+  claim every asset, cost in @costs { cost == cost_in(@added, @weights, asset) }
 
 // One pass over the bundles, in which each is added up once.
 fn total_costs(
@@ -149,92 +177,86 @@ fn total_costs(
   rest: Side,
   frames: ProofOnly<List<u32>>,
 ) -> List<Int> {
-  proved require laid_out.has_splits(splits), laid_out.has_frames(frames)
   spec entries = all_entries(laid_out.all, laid_out.all.size, rest)
+
+  proved require laid_out.has_splits(splits),
+    laid_out.has_frames(frames),
+    laid_out.places.size == rest.node_count
+  proved require can_gather(entries, rest.target_count)
+  proved require every asset: Int {
+    weight_of(laid_out, frames, in_row(entries, asset)) < 1 << 63
+  }
+
+  claim never panics
   claim result.size == rest.target_count
   claim every asset, cost in result { cost == weight_of(laid_out, frames, in_row(entries, asset)) }
 
   weights = laid_out.weights(frames)
-  var costs = List.filled(rest.target_count, 0), first = u32(0)
-  for number, block in laid_out.all {
-    spec done = all_entries(laid_out.all, number, rest)
-
-    invariant costs.size == rest.target_count
-      and are_costs(costs, done, weights)
-      and first == first_piece(laid_out.all, number)
-
-    members = splits[number].members
-    add_member_costs(edit costs, block, members, first, weights, proof_only(done))
-    add_loose_costs(
-      edit costs,
-      block.shots(),
-      rest,
-      first,
-      weights,
-      proof_only(done + member_entries(block, members, first)),
-    )
-    first += u32(splits[number].shot_masks.size)
-  }
-
-  prove every asset, cost in costs {
-    cost == weight_of(laid_out, frames, in_row(entries, asset))
+  proof has_known_pieces(laid_out, laid_out.all.size, rest)
+  prove every asset: Int {
+    cost_in(entries, weights, asset) == weight_of(laid_out, frames, in_row(entries, asset))
   } by {
-    has_known_pieces(laid_out, laid_out.all.size, rest)
     weighs_row(laid_out, frames, weights, entries, asset)
   }
 
-  costs
+  var tally = Tally { costs: List.filled(rest.target_count, 0), weights, plan: proof_only(entries) }
+  spec start = tally
+  var first = u32(0)
+  for number, block in laid_out.all {
+    invariant tally.added == all_entries(laid_out.all, number, rest)
+    invariant tally.continues(start) and first == first_piece(laid_out.all, number)
+
+    proof comes_next(laid_out, number, rest)
+    tally.add_members(block, splits[number].members, first)
+    tally.add_loose_links(block.shots(), rest, first)
+    first += u32(splits[number].shot_masks.size)
+  }
+
+  tally.costs
 }
 
-inline fn add_member_costs(
-  edit costs: [Int],
-  block: Block,
-  members: [Member],
-  first: u32,
-  weights: [Int],
-  done: ProofOnly<List<(u32, u32)>>,
-) {
-  proved require are_costs(costs, done, weights)
-  claim costs.size == old costs.size
-    and are_costs(costs, done + member_entries(block, members, first), weights)
+inline fn Tally.add(edit self, asset: u32, piece: u32) {
+  proved require @expects([(asset, piece)])
+  claim never panics
+  claim @added == old @added + [(asset, piece)] and @continues(old self)
+
+  prove @plan[@added.size] == (asset, piece)
+  proof costs_less(@added + [(asset, piece)], @plan, @weights, asset)
+  @costs[asset] += @weights[piece]
+  @added = proof_only(@added + [(asset, piece)])
+}
+
+inline fn Tally.add_members(edit self, block: Block, members: [Member], first: u32) {
+  spec entries = member_entries(block, members, first)
+
+  proved require members == block.split.members, first < 1 << 31, @expects(entries)
+  claim @added == old @added + entries and @continues(old self)
 
   for at, member in members {
-    invariant costs.size == old costs.size
-      and are_costs(costs, done + member_entries(block, members[..at], first), weights)
+    invariant @added == old @added + entries[..at] and @continues(old self)
 
-    (asset, piece) = (block.assets[member.column], first + member.piece)
-    prove member_entries(block, members[..at + 1], first)
-      == member_entries(block, members[..at], first) + [(asset, piece)]
-    costs[asset] += weights[piece]
+    @add(block.assets[member.column], first + member.piece)
   }
 }
 
-inline fn add_loose_costs(
-  edit costs: [Int],
-  shots: [u32],
-  rest: Side,
-  first: u32,
-  weights: [Int],
-  done: ProofOnly<List<(u32, u32)>>,
-) {
-  proved require are_costs(costs, done, weights)
-  claim costs.size == old costs.size
-    and are_costs(costs, done + loose_entries(shots, rest, first), weights)
+inline fn Tally.add_loose_links(edit self, shots: [u32], rest: Side, first: u32) {
+  proved require shots.size <= 64, first < 1 << 31, every shot in shots { shot < rest.node_count }
+  proved require @expects(loose_entries(shots, rest, first))
+  claim @added == old @added + loose_entries(shots, rest, first) and @continues(old self)
 
   for slot, shot in shots {
-    spec before = done + loose_entries(shots[..slot], rest, first)
+    invariant @added == old @added + loose_entries(shots[..slot], rest, first)
+      and @continues(old self)
 
-    invariant costs.size == old costs.size and are_costs(costs, before, weights)
-
+    proof loose_come_next(shots, slot, rest, first)
     (piece, assets) = (first + u32(slot), rest.loose_targets(shot))
+    spec (before, entries) = (@added, assets.map(asset => (asset, piece)))
+    prove @expects(entries)
     for at, asset in assets {
-      invariant costs.size == old costs.size
-        and are_costs(costs, before + assets[..at].map(each => (each, piece)), weights)
+      invariant @added == before + entries[..at] and @continues(old self)
 
-      costs[asset] += weights[piece]
+      @add(asset, piece)
     }
-
-    proof unfold loose_entries(shots[..slot + 1], rest, first)
   }
 }
 

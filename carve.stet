@@ -13,7 +13,7 @@ import ./blocks
 import ./layout
 import ./lists { has_no_repeats, index_of, is_ascending, occurrences }
 import ./rows { Rows, times_in }
-import ./runs { Runs, has_asset }
+import ./runs { Runs, are_known, has_asset, link_count_of }
 import ./shotgraph { Link, is_linked }
 import ./split { Split, is_within, max_columns }
 
@@ -26,7 +26,7 @@ pub type Carving {
   leftover: Rows,
 }
   claim identical(@block.split, @pieces) and @link_count == @block.link_count()
-  claim @leftover.count() == @block.shot_list().size
+  claim @link_count <= 64 * max_columns and @leftover.count() == @block.shot_list().size
 
 pub fn Carving.into_parts(take self) -> (Block, Split) {
   claim identical(result.0, @block) and identical(result.1, @pieces)
@@ -37,7 +37,10 @@ pub fn Carving.into_parts(take self) -> (Block, Split) {
 
 // Also returns a row for each shot, of the assets that no block links it to. There may be repeats.
 pub fn carve(runs: Runs, asset_count: Size) -> (List<Carving>, Rows) {
-  proved require runs.links.size <= shotgraph.max_count
+  proved require are_known(runs.links, runs.shot_count(), asset_count),
+    asset_count <= shotgraph.max_count
+  claim never panics
+  claim result.1.entries.size <= runs.links.size and result.1.are_below(asset_count)
   claim are_kept(result.0, runs.shot_count(), asset_count) and result.1.count() == runs.shot_count()
   claim every shot: Int {
     every asset: Int {
@@ -49,6 +52,9 @@ pub fn carve(runs: Runs, asset_count: Size) -> (List<Carving>, Rows) {
 
   var carvings = carve_bands(runs, asset_count)
 
+  proof has_few_blocks(carvings, runs.links, runs.shot_count(), asset_count)
+  prove every carving in carvings { 0 < blocks.bytes_saved(carving) <= 8 * 64 * max_columns }
+
   // A few small blocks in a large film would cost more than they save.
   saved = carvings.sum(carving => blocks.bytes_saved(carving))
   prove saved == all_bytes_saved(carvings)
@@ -59,13 +65,23 @@ pub fn carve(runs: Runs, asset_count: Size) -> (List<Carving>, Rows) {
 }
 
 fn carve_bands(runs: Runs, asset_count: Size) -> List<Carving> {
+  proved require are_known(runs.links, runs.shot_count(), asset_count),
+    asset_count <= shotgraph.max_count
+  claim never panics
   claim are_from(result, runs.links, asset_count)
   claim every shot: Int { times_carved(result, shot) <= Int(shot < runs.shot_count()) }
 
   shots = bands.find(runs)
 
   // Each batch has to clear a table of all the assets, so it needs several times as many links.
-  link_count = shots.entries.sum(shot => runs.links_of(shot).size)
+  var link_count = 0
+  for at, shot in shots.entries {
+    invariant 0 <= link_count <= at * shotgraph.max_count
+
+    prove occurrences(shots.entries, shot) > 0
+    link_count += runs.links_of(shot).size
+  }
+
   batch_count = min(shots.count(), (link_count / (2 * asset_count + 1)).clamp(1, 16))
   batches = parallel.filled_by(batch_count, batch => {
     proof lists.divides_evenly(shots.count(), batch_count, batch)
@@ -113,8 +129,14 @@ fn carve_batch(
   start: Size,
   end: Size,
 ) -> List<Carving> {
-  proved require start <= end <= shots.count(), shots.are_sorted(), has_no_repeats(shots.entries)
+  proved require start <= end <= shots.count(), shots.are_sorted()
   proved require every band in 0..shots.count() { 1 <= shots.row_or_empty(band).size <= 64 }
+  proved require are_known(runs.links, runs.shot_count(), asset_count)
+  proved require every shot: Int {
+    occurrences(shots.entries, shot) <= Int(shot < runs.shot_count())
+  }
+
+  claim never panics
   claim is_batch(result, runs.links, asset_count, shots, start, end)
 
   var table = Table { entries: List.filled(asset_count, u16(0)) }, carvings = List<Carving>()
@@ -123,6 +145,10 @@ fn carve_batch(
       and is_batch(carvings, runs.links, asset_count, shots, start, band)
 
     proof adds_band(shots, band)
+    prove every shot in shots.row_or_empty(band) {
+      shots.times(band, shot) > 0 and shot < runs.shot_count()
+    }
+
     if table.carve(runs, shots.row(band)) is some(carving) { carvings.push(carving) }
   }
 
@@ -136,6 +162,9 @@ type Table { entries: List<u16>, assets: List<u32> = [0], users: List<u64> = [0]
 
 fn Table.carve(edit self, runs: Runs, shots: [u32]) -> Carving? {
   proved require is_ascending(shots), has_no_repeats(shots), 1 <= shots.size <= 64
+  proved require are_known(runs.links, runs.shot_count(), @entries.size),
+    every shot in shots { shot < runs.shot_count() }
+  claim never panics
   claim @entries.size == old @entries.size
   claim if result is some(carving) {
     carving.block.shot_list() == shots and carving.is_from(runs.links, @entries.size)
@@ -152,7 +181,11 @@ fn Table.carve(edit self, runs: Runs, shots: [u32]) -> Carving? {
   if not suits_a_block(columns, shots.size, shared_leftover) { return none }
   pieces = split.split(columns, shots.size)
   block = Block(shots, assets, pieces)
-  proof counts_columns(block, columns)
+  proof {
+    counts_columns(block, columns)
+    rows.pairs_are_below(leftover, shots.size, 1 << 32)
+  }
+
   carving = Carving {
     block,
     pieces,
@@ -174,6 +207,9 @@ type Sorted {
 }
 
 inline fn Table.sorted(self, shot_count: Size) -> Sorted {
+  proved require shot_count <= 64
+  claim never panics
+  claim result.shared_leftover <= 64 * max_columns
   claim result.is_from(self, @assets[1..])
   claim result.assets.size <= max_columns
     and has_no_repeats(result.assets)
@@ -244,6 +280,9 @@ inline fn push_links(edit links: List<(u32, u32)>, users: u64, asset: u32) {
 // A block lists its assets anew for each band, so the general search makes some films much smaller.
 // These numbers leave those to it. They only decide how much is saved, and how quickly.
 fn suits_a_block(columns: [u64], shot_count: Size, shared_leftover: Size) -> Bool {
+  proved require columns.size <= max_columns, shot_count <= 64, shared_leftover <= 64 * max_columns
+  claim never panics
+
   // With fewer assets, too few would share the cost of each bundle's shots.
   if columns.size < 128 { return false }
 
@@ -276,6 +315,8 @@ fn Table.clear(edit self) {
 
 // Sets a shot's bit for each of its assets. Returns false if they're too many for a block.
 fn Table.add(edit self, links: [Link], slot: Slot) -> Bool {
+  proved require every link in links { Int(link.asset) < @entries.size }
+  claim never panics
   claim @entries.size == old @entries.size
   claim if result {
     has_added(old @entries, old @users, @entries, @users, links, slot)
@@ -289,6 +330,7 @@ fn Table.add(edit self, links: [Link], slot: Slot) -> Bool {
       and @users.size == @assets.size
     invariant at <= links.size
       and has_added(old @entries, old @users, @entries, @users, links[..at], slot)
+    decreases links.size - at
 
     spec (start, before) = (at, @users)
     at += add_known(links[at..], slot, @entries, edit @users, proof_only(@assets))
@@ -305,6 +347,8 @@ fn Table.add(edit self, links: [Link], slot: Slot) -> Bool {
       slot,
     )
     while at < links.size and @entries[Int(links[at].asset)] == 0 {
+      invariant at > start or at == links.size or @entries[Int(links[at].asset)] == 0
+      invariant at >= start
       invariant @entries.size == old @entries.size
         and are_entries(@entries, @assets)
         and @users.size == @assets.size
@@ -345,7 +389,10 @@ inline fn add_known(
   assets: ProofOnly<List<u32>>,
 ) -> Size {
   proved require are_entries(entries, assets) and users.size == assets.size
+  proved require every link in links { Int(link.asset) < entries.size }
+  claim never panics
   claim result <= links.size and users.size == old users.size
+  claim result == links.size or entries[Int(links[result].asset)] == 0
   claim has_added(entries, old users, entries, users, links[..result], slot)
 
   bit = u64(1) << slot
@@ -384,6 +431,16 @@ inline fn add_known(
 
 fn remainder(runs: Runs, carvings: [Carving], asset_count: ProofOnly<Size>) -> Rows {
   proved require are_from(carvings, runs.links, asset_count), are_apart(carvings, runs.shot_count())
+  proved require are_known(runs.links, runs.shot_count(), asset_count)
+  claim never panics
+  claim result.entries.size <= runs.links.size
+  claim every shot: Int {
+    every asset: Int { result.times(shot, asset) == 0 or asset < asset_count }
+  } by {
+    has_only_links(carvings, runs.links, asset_count, shot, asset)
+    prove is_rest(result.row_or_empty(shot), carvings, runs.links, shot)
+  }
+
   claim result.count() == runs.shot_count()
   claim every shot: Int {
     every asset: Int {
@@ -395,6 +452,9 @@ fn remainder(runs: Runs, carvings: [Carving], asset_count: ProofOnly<Size>) -> R
   places = layout.find_places(carvings, runs.shot_count())
   var size: Size = 0
   for shot, place in places {
+    invariant size <= links_before(runs.links, shot)
+
+    proof leaves_few(carvings, places, runs.links, asset_count, shot)
     size += if place == layout.nowhere {
       runs.links_of(shot).size
     } else {
@@ -404,10 +464,14 @@ fn remainder(runs: Runs, carvings: [Carving], asset_count: ProofOnly<Size>) -> R
 
   var rest = Rows.with_room(runs.shot_count(), size)
   for shot, place in places {
-    invariant rest.count() == shot
+    invariant rest.count() == shot and rest.entries.size <= links_before(runs.links, shot)
     invariant every done in 0..shot { is_rest(rest.row_or_empty(done), carvings, runs.links, done) }
 
-    proof leaves_rest(carvings, places, runs.links, asset_count, shot)
+    proof {
+      leaves_rest(carvings, places, runs.links, asset_count, shot)
+      leaves_few(carvings, places, runs.links, asset_count, shot)
+    }
+
     if place == layout.nowhere {
       links = runs.links_of(shot)
       proof has_assets(links)
@@ -421,7 +485,6 @@ fn remainder(runs: Runs, carvings: [Carving], asset_count: ProofOnly<Size>) -> R
 
   prove every shot: Int { is_rest(rest.row_or_empty(shot), carvings, runs.links, shot) } by {
     leaves_rest(carvings, places, runs.links, asset_count, shot)
-    runs.has_known_shots()
   }
 
   rest

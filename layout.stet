@@ -47,10 +47,12 @@ pub fn lay_out(take carvings: List<Carving>, frames: [u32]) -> (Layout, List<Spl
   claim identical(result.0.all, blocks_of(carvings))
     and result.0.has_frames(frames)
     and result.0.has_splits(result.1)
+  claim never panics
   claim result.0.places.size == frames.size
 
   places = find_places(carvings, frames.size)
   spec whole = blocks_of(carvings)
+  proof counts_pieces(carvings, carvings.size)
   var all = List<Block>(), splits = List<Split>()
   all.reserve_exact(carvings.size)
   splits.reserve_exact(carvings.size)
@@ -64,6 +66,7 @@ pub fn lay_out(take carvings: List<Carving>, frames: [u32]) -> (Layout, List<Spl
 
   var slot_frames = List<[u32; 64]>(), piece_blocks = List<u32>(), piece_masks = List<u64>()
   var bundle_count: Size = 0
+  prove every split in splits { split.shot_masks.size <= 1 << 12 }
   piece_count = splits.sum(split => split.shot_masks.size)
   slot_frames.reserve_exact(all.size)
   piece_blocks.reserve_exact(piece_count)
@@ -72,6 +75,7 @@ pub fn lay_out(take carvings: List<Carving>, frames: [u32]) -> (Layout, List<Spl
     invariant are_pieces(piece_blocks, piece_masks, all[..number])
       and are_frames(slot_frames, all[..number], frames)
     invariant bundle_count == all[..number].sum(each => each.bundle_count)
+      and bundle_count <= number * (1 << 12)
 
     spec (old_blocks, old_masks) = (piece_blocks, piece_masks)
     piece_masks.extend(splits[number].shot_masks)
@@ -82,13 +86,13 @@ pub fn lay_out(take carvings: List<Carving>, frames: [u32]) -> (Layout, List<Spl
     bundle_count += block.bundle_count
   }
 
-  proof counts_pieces(old carvings, all.size)
   (Layout { all, bundle_count, places, frames: slot_frames, piece_blocks, piece_masks }, splits)
 }
 
 // Returns, for each shot, 64 times its block plus its slot.
 pub fn find_places(carvings: [Carving], shot_count: Size) -> List<u32> {
   proved require are_apart(carvings, shot_count)
+  claim never panics
   claim result.size == shot_count and are_places(result, blocks_of(carvings))
 
   var places = List.filled(shot_count, nowhere)
@@ -169,6 +173,7 @@ pub inline fn Layout.has_shot(self, shot: Int) -> Bool {
 // Returns the frames of each piece's shots.
 pub simd fn Layout.weights(self, frames: ProofOnly<List<u32>>) -> List<Int> {
   proved require @has_frames(frames)
+  claim never panics
   claim result.size == @piece_masks.size
   claim every piece, weight in result {
     0 <= weight <= 1 << 38 and weight == @weight(frames, piece)
@@ -808,4 +813,15 @@ pub proof fn cost_is_small(frames: [u32], times: fn(Int) -> Int) {
     0,
     0xffff_ffff,
   )
+}
+
+pub proof fn has_own_masks(layout: Layout, number: Int) {
+  require 0 <= number < layout.all.size
+
+  spec (first, own) = (first_piece(layout.all, number), layout.all[number].split.shot_masks)
+  claim first + own.size <= layout.piece_masks.size
+    and layout.piece_masks[first..first + own.size] == own
+
+  prove every piece, mask in own { layout.piece_masks.get(first + piece) == mask }
+  prove layout.piece_masks.get(first + own.size - 1) == own[own.size - 1]
 }

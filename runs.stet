@@ -17,6 +17,7 @@ type Run { start: u32 = 0, end: u32 = 0, signed: u32 = unsigned }
 const unsigned: u32 = 0xffff_ffff
 
 pub type Runs { pub readonly links: [Link], by_shot: List<Run>, signatures: List<Signature> }
+  claim @signatures.size <= @links.size <= max_count and @by_shot.size <= max_count
   // A shot's run has its links and no others.
   claim every shot, run in @by_shot { has_only(@links, shot, run) }
   claim every at in 0..@links.size { is_in_its_run(@links, @by_shot, at) }
@@ -33,12 +34,12 @@ pub fn find(
   part_size: Size = 1 << 15,
 ) -> Runs? {
   require part_size > 0
+  proved require max(links.size, shot_count) <= max_count
+  claim never panics
+  claim terminates
+  claim if is_by_shot(links) and are_known(links, shot_count, asset_count) { result is not none }
   claim if result is some(runs) { runs.links == links and runs.shot_count() == shot_count }
-  claim if result is not none {
-    every link in links {
-      Int(link.shot) < shot_count and Int(link.asset) < asset_count
-    }
-  }
+  claim if result is not none { are_known(links, shot_count, asset_count) }
 
   parts = parallel.filled_by(links.size.ceil_div(part_size), number => {
     start = number * part_size
@@ -46,19 +47,29 @@ pub fn find(
   })
 
   var by_shot = List.filled(shot_count, Run {}), signatures = List<Signature>()
+  prove parts.size <= links.size
+    and every part in parts { (part?.signatures.size else 0) <= max_count }
   signatures.reserve_exact(parts.sum(part => part?.signatures.size else 0))
   for number, scanned in parts {
     invariant by_shot.size == shot_count and are_found(links, asset_count, by_shot)
+    invariant signatures.size <= min(number * part_size, links.size)
+    invariant every run in by_shot { run.end == 0 or run.start < number * part_size }
     invariant has_starts(links, by_shot, min(number * part_size, links.size))
 
     part = try scanned
     spec (from, to) = (number * part_size, min(number * part_size + part_size, links.size))
     prove is_scanned(links, from, to, asset_count, part.runs)
+      and part.is_within(links, from, to, shot_count)
     for at, (shot, run) in part.runs {
       invariant by_shot.size == shot_count and are_found(links, asset_count, by_shot)
       invariant has_starts(links, by_shot, from)
+      invariant every other in by_shot {
+        other.end == 0 or other.start < if at < part.runs.size { part.runs[at].1.start } else { to }
+      }
+
       invariant every done in 0..at { starts_a_run(links, by_shot, part.runs[done].1.start) }
 
+      proof if is_by_shot(links) { has_one_start(links, by_shot[shot].start, run.start) }
       if by_shot[shot].end != 0 { return none }
       signed = if run.signed == unsigned { unsigned } else { u32(signatures.size + run.signed) }
       by_shot[shot] = Run { ..run, signed }
@@ -78,9 +89,16 @@ pub fn Runs.link_count(self) -> Size { @links.size }
 
 // A shot's links, in the order that they were given and with any repeats.
 pub inline fn Runs.links_of(self, shot: Int) -> [Link] {
+  proved require 0 <= shot < @shot_count()
+  claim never panics
+  claim result.size == link_count_of(@links, shot) and every link in result { @links.has(link) }
   claim every asset: Int { has_asset(result, asset) == is_linked(@links, shot, asset) }
 
-  proof run_has_links(self, shot)
+  proof {
+    run_has_links(self, shot)
+    run_has_all(self, shot)
+  }
+
   @links[@by_shot[shot].start..@by_shot[shot].end]
 }
 
@@ -88,6 +106,8 @@ pub fn Runs.wide_count(self) -> Size { @signatures.size }
 
 // Only a wide shot has a signature.
 pub inline fn Runs.signature_of(self, shot: Int) -> read Signature? {
+  claim (result is not none) == @is_wide(shot)
+
   @signatures.get(@by_shot[shot].signed)
 }
 
@@ -96,7 +116,7 @@ pub fn by_shot(links: [Link], shot_count: Size) -> List<Link> {
   proved require max(links.size, shot_count) <= max_count,
     every link in links { Int(link.shot) < shot_count }
   claim never panics
-  claim result.size == links.size
+  claim result.size == links.size and is_by_shot(result)
   claim every link: Link { result.has(link) == links.has(link) }
 
   var gatherer = Gatherer<Link>.new(shot_count, proof_only(with_shots(links)))
@@ -110,6 +130,7 @@ pub fn by_shot(links: [Link], shot_count: Size) -> List<Link> {
     sorts_links(links, _starts, sorted, shot_count, link)
   }
 
+  proof puts_in_order(links, _starts, sorted, shot_count)
   sorted
 }
 
@@ -126,7 +147,14 @@ fn add_links(edit gatherer: Gatherer<Link>, links: [Link]) {
 
 // Reads the runs that start in links[from..to]. The last may go on beyond that.
 simd fn scan(links: [Link], from: Size, to: Size, shot_count: Size, asset_count: Size) -> Part? {
-  claim if result is some(part) { is_scanned(links, from, to, asset_count, part.runs) }
+  proved require from < to <= links.size <= max_count
+  claim never panics
+  claim if result is some(part) {
+    is_scanned(links, from, to, asset_count, part.runs)
+      and part.is_within(links, from, to, shot_count)
+  }
+
+  claim if is_by_shot(links) and are_known(links, shot_count, asset_count) { result is not none }
 
   simd512.enable()
   var part = Part {}, start = from
@@ -136,6 +164,10 @@ simd fn scan(links: [Link], from: Size, to: Size, shot_count: Size, asset_count:
 
   while start < to {
     invariant from <= start and is_scanned(links, from, start, asset_count, part.runs)
+    invariant part.is_within(links, from, min(start, to), shot_count)
+      and (start >= to or is_start(links, start))
+    invariant if is_by_shot(links) and start < to { part.runs.size <= Int(links[start].shot) }
+    decreases links.size - start
 
     shot = u32(links[start].shot)
     if shot >= shot_count or part.runs.size == shot_count { return none }
@@ -165,6 +197,7 @@ inline fn run_size(links: [Link], shot: u32) -> Size {
 // Returns how many of the first links are this shot's, their highest asset and their signature.
 inline fn read_run(links: [Link], shot: u32) -> (Size, u32, Signature) {
   claim result.0 <= links.size and (result.0 == links.size or u32(links[result.0].shot) != shot)
+  claim is_among(links, result.0, result.1)
   claim every at in 0..result.0 {
     u32(links[at].shot) == shot and u32(links[at].asset) <= result.1
   }
@@ -172,6 +205,7 @@ inline fn read_run(links: [Link], shot: u32) -> (Size, u32, Signature) {
   var size: Size = 0, highest = [u32(0); 16], signature = Signature.new()
   while size + 16 <= links.size {
     invariant size % 16 == 0 and size <= links.size
+    invariant every k in 0..16 { is_among(links, size, highest[k]) }
     invariant every at in 0..size {
       u32(links[at].shot) == shot and u32(links[at].asset) <= highest[at % 16]
     }
@@ -186,6 +220,10 @@ inline fn read_run(links: [Link], shot: u32) -> (Size, u32, Signature) {
     var hashes = [u16(0); 16]
     for k in 0..16 {
       invariant every lane in 0..16 {
+        highest[lane] == before[lane] or highest[lane] == u32(links[size + lane].asset)
+      }
+
+      invariant every lane in 0..16 {
         highest[lane] >= before[lane] and (lane >= k or highest[lane] >= u32(next[lane].asset))
       }
 
@@ -198,9 +236,15 @@ inline fn read_run(links: [Link], shot: u32) -> (Size, u32, Signature) {
   }
 
   var highest_asset = u32(0)
-  for k in 0..16 { highest_asset = max(highest_asset, highest[k]) }
-  prove every k in 0..16 { highest[k] <= highest_asset }
+  for k in 0..16 {
+    invariant is_among(links, size, highest_asset)
+      and every lane in 0..k { highest[lane] <= highest_asset }
+
+    highest_asset = max(highest_asset, highest[k])
+  }
+
   while size < links.size and u32(links[size].shot) == shot {
+    invariant is_among(links, size, highest_asset)
     invariant every at in 0..size {
       u32(links[at].shot) == shot and u32(links[at].asset) <= highest_asset
     }
@@ -217,6 +261,27 @@ pub spec fn has_asset(links: [Link], asset: Int) -> Bool {
   any link in links { Int(link.asset) == asset }
 }
 
+pub spec fn Runs.is_wide(self, shot: Int) -> Bool {
+  @by_shot.get(shot) is some(run) and run.signed < @signatures.size
+}
+
+pub spec fn are_known(links: [Link], shot_count: Int, asset_count: Int) -> Bool {
+  every link in links {
+    Int(link.shot) < shot_count and Int(link.asset) < asset_count
+  }
+}
+
+// The links' shots never go down.
+pub spec fn is_by_shot(links: [Link]) -> Bool {
+  every later in 0..links.size {
+    every at in 0..later { Int(links[at].shot) <= Int(links[later].shot) }
+  }
+}
+
+pub spec fn link_count_of(links: [Link], shot: Int) -> Int {
+  links.count(link => Int(link.shot) == shot)
+}
+
 spec fn has_only(links: [Link], shot: Int, run: Run) -> Bool {
   run.start <= run.end <= links.size
     and every at in run.start..run.end { Int(links[at].shot) == shot }
@@ -226,12 +291,4 @@ spec fn is_in_its_run(links: [Link], by_shot: [Run], at: Int) -> Bool {
   links.get(at) is some(link)
     and by_shot.get(Int(link.shot)) is some(run)
     and run.start <= at < run.end
-}
-
-pub proof fn Runs.has_known_shots(self) {
-  claim every link in @links { Int(link.shot) < @shot_count() }
-
-  prove every at, link in @links {
-    is_in_its_run(@links, @by_shot, at) and Int(link.shot) < @shot_count()
-  }
 }

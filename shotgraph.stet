@@ -83,6 +83,8 @@ pub fn compress(frames: [u32], asset_count: Size, links: [Link]) -> Graph fails 
   spec is_small_enough = max(frames.size, max(asset_count, links.size)) <= max_count
   spec knows_all = links.all(link => Int(link.shot) < frames.size and Int(link.asset) < asset_count)
 
+  claim never panics
+  claim terminates
   claim succeeds == (is_small_enough and knows_all)
   claim if succeeds {
     result.frames == frames
@@ -107,12 +109,18 @@ pub fn compress(frames: [u32], asset_count: Size, links: [Link]) -> Graph fails 
   if max(frames.size, max(asset_count, links.size)) > max_count { fail :too_large }
   (carvings, rest) = carve_links(frames.size, asset_count, links)
   (by_shot, rest_count) = search.bundle(rest, asset_count)
-  link_count = rest_count + carvings.sum(carving => carving.link_count)
   proof {
     counts_links(carvings, by_shot)
     holds_all_links(blocks_of(carvings), by_shot, links)
+    carve.is_at_most_links(
+      links,
+      frames.size,
+      asset_count,
+      (shot, asset) => Int(is_linked(links, shot, asset)),
+    )
   }
 
+  link_count = rest_count + carvings.sum(carving => carving.link_count)
   var (blocks, asset_costs) = Blocks.with_costs(carvings, frames, by_shot)
   by_asset = by_shot.reversed(shot => blocks.layout.has_shot(shot))
   prove by_asset.words() + blocks.loose_count(by_shot) == by_shot.words()
@@ -128,7 +136,17 @@ fn add_costs(edit costs: [Int], blocks: Blocks, by_asset: Side, frames: [u32]) {
     cost == cost_of(frames, shot => blocks.times(shot, asset))
   }
 
+  proved require frames.size <= max_count, by_asset.words() <= max_count
+  proved require every shot: Int {
+    every asset: Int { blocks.times(shot, asset) + by_asset.times(asset, shot) <= 1 }
+  }
+
+  claim never panics
   claim costs.size == old costs.size and are_costs(costs, frames, blocks, by_asset)
+
+  prove every asset in 0..costs.size { adds_up(blocks, by_asset, frames, asset) } by {
+    adds_costs(blocks, by_asset, frames, asset)
+  }
 
   totals = by_asset.totals(frames)
   for next, total in totals {
@@ -137,26 +155,22 @@ fn add_costs(edit costs: [Int], blocks: Blocks, by_asset: Side, frames: [u32]) {
       cost == (old costs)[asset] + if asset < next { totals[asset] } else { 0 }
     }
 
+    prove adds_up(blocks, by_asset, frames, next)
     costs[next] += total
   }
 
-  prove every asset, cost in costs {
-    cost == cost_of(frames, shot => blocks.times(shot, asset) + by_asset.times(asset, shot))
-  } by {
-    weighs_side(by_asset, frames, asset)
-    layout.costs_add(
-      frames,
-      shot => blocks.times(shot, asset),
-      shot => by_asset.times(asset, shot),
-      shot => blocks.times(shot, asset) + by_asset.times(asset, shot),
-    )
-  }
+  proof unfold are_costs(costs, frames, blocks, by_asset)
 }
 
 // Checks the links, and returns the blocks that they make and each shot's other assets.
 fn carve_links(shot_count: Size, asset_count: Size, links: [Link]) -> (List<Carving>, Rows)
     fails Problem {
-  proved require links.size <= max_count
+  proved require max(shot_count, max(asset_count, links.size)) <= max_count
+  claim never panics
+  claim if succeeds {
+    result.1.entries.size <= links.size and result.1.are_below(asset_count)
+  }
+
   claim fails == links.any(link => Int(link.shot) >= shot_count or Int(link.asset) >= asset_count)
   claim if succeeds {
     are_kept(result.0, shot_count, asset_count) and result.1.count() == shot_count

@@ -264,6 +264,12 @@ pub fn Side.sorted_targets(self, node: Size) -> List<u32> {
 // on it's one more target, with that total as its weight.
 pub fn Side.totals(self, target_weights: [u32]) -> List<Int> {
   require target_weights.size == @target_count
+  proved require @words() <= 1 << 31
+  proved require every node in 0..@node_count {
+    weight_of(@targets(node), target_weights) < 1 << 63
+  }
+
+  claim never panics
   claim result.size == @node_count
   claim every node, total in result { total == weight_of(@targets(node), target_weights) }
 
@@ -281,6 +287,7 @@ pub fn Side.totals(self, target_weights: [u32]) -> List<Int> {
     for at, entry in row {
       invariant total == weight_of(@expanded(row[..at]), target_weights)
 
+      proof weighs_less(self, row, at + 1, target_weights)
       total += weights[entry]
     }
 
@@ -291,10 +298,17 @@ pub fn Side.totals(self, target_weights: [u32]) -> List<Int> {
 }
 
 fn total_weight(targets: [u32], weights: [u32]) -> Int {
+  proved require targets.size <= 1 << 31, every target in targets { target < weights.size }
+  claim never panics
   claim result == weight_of(targets, weights)
 
   var total = 0
-  for target in targets { total += weights[target] }
+  for at, target in targets {
+    invariant 0 <= total <= at * 0xffff_ffff and total == weight_of(targets[..at], weights)
+
+    total += weights[target]
+  }
+
   total
 }
 
@@ -501,4 +515,21 @@ pub proof fn reads_bundle(side: Side, other: Side, bundle: Int) {
     node => occurrences(nodes, node),
     node => side.times_in_bundle(node, bundle),
   )
+}
+
+pub proof fn has_loose(side: Side, node: Int) {
+  require 0 <= node < side.node_count
+  claim every target: Int {
+    occurrences(side.loose(node), target) <= side.times(node, target)
+  }
+
+  lists_loose(side, node)
+}
+
+pub proof fn has_few_loose(side: Side, end: Int, is_counted: fn(Int) -> Bool) {
+  require 0 <= end <= side.node_count
+  claim total_below(end, node => if is_counted(node) { side.loose(node).size } else { 0 })
+    <= side.words()
+
+  loose_come_first(side, end, is_counted)
 }

@@ -144,9 +144,10 @@ inline fn Plan.split(self, take members: List<Member>) -> Split {
   var at: Size = 0
   while at < members.size {
     invariant @is_splitting(start, members[..at], members[at..]) and at <= members.size
+    decreases @work_left(members[at..])
 
     Member { column, piece } = members[at]
-    spec done = members[..at]
+    spec (done, work) = (members[..at], @work_left(members[at..]))
     prove members[at..] == [members[at]] + members[at + 1..]
     var pattern = Pattern(piece)
     while @pieces[pattern] == halved {
@@ -156,6 +157,7 @@ inline fn Plan.split(self, take members: List<Member>) -> Split {
         done,
         [Member { column, piece: u16(pattern) }] + members[at + 1..],
       )
+      invariant @leaf_count(pattern) + @work_left(members[at + 1..]) == work
       decreases pattern
 
       proof halves_member(
@@ -166,7 +168,9 @@ inline fn Plan.split(self, take members: List<Member>) -> Split {
         members[at + 1..],
       )
       (first, second) = halves(pattern, @all_shots)
+      spec waiting = members[at + 1..]
       members.push(Member { column, piece: u16(second) })
+      prove members[at + 1..] == waiting + [Member { column, piece: u16(second) }]
       pattern = first
     }
 

@@ -58,3 +58,7 @@ proof fn groups_shots(members: [(u32, u32)], families: Rows, shot_count: Int) {
     has_one_member(members, shot_count, shot)
   }
 }
+
+spec fn are_members(members: [(u32, u32)], families: Families, runs: Runs) -> Bool {
+  every member in members { member.0 < families.sizes.size and runs.is_wide(member.1) }
+}

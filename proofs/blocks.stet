@@ -167,8 +167,26 @@ spec fn cost_in(entries: [(u32, u32)], weights: [Int], asset: Int) -> Int {
   entries.sum(entry => if entry.0 == asset { weights.get(entry.1) else 0 } else { 0 })
 }
 
-spec fn are_costs(costs: [Int], entries: [(u32, u32)], weights: [Int]) -> Bool {
-  every asset, cost in costs { cost == cost_in(entries, weights, asset) }
+spec fn can_total(plan: [(u32, u32)], weights: [Int], asset_count: Int) -> Bool {
+  (every weight in weights { weight >= 0 })
+    and (every entry in plan { entry.0 < asset_count and entry.1 < weights.size })
+    and every asset: Int { cost_in(plan, weights, asset) < 1 << 63 }
+}
+
+spec fn Tally.expects(self, entries: [(u32, u32)]) -> Bool {
+  (@added + entries).is_prefix_of(@plan)
+}
+
+spec fn Tally.continues(self, before: Tally) -> Bool {
+  @costs.size == before.costs.size and @weights == before.weights and @plan == before.plan
+}
+
+proof fn costs_less(added: [(u32, u32)], plan: [(u32, u32)], weights: [Int], asset: Int) {
+  require added.is_prefix_of(plan), every weight in weights { weight >= 0 }
+  claim 0 <= cost_in(added, weights, asset) <= cost_in(plan, weights, asset)
+
+  prove plan == added + plan[added.size..]
+  prove cost_in(plan[added.size..], weights, asset) >= 0
 }
 
 spec fn weight_of(laid_out: Layout, frames: [u32], pieces: [u32]) -> Int {
@@ -303,4 +321,100 @@ proof fn saves_bytes(carvings: [Carving], blocks: Blocks, rest: Side) {
     shot => if blocks.layout.block_of(shot) < all.size { rest.loose(shot).size } else { 0 },
     shot => if blocks.layout.has_shot(shot) { rest.loose(shot).size } else { 0 },
   )
+}
+
+// Why nothing overflows
+
+proof fn entries_grow(all: [Block], end: Int, later: Int, rest: Side) {
+  require 0 <= end <= later <= all.size
+  claim all_entries(all, end, rest).is_prefix_of(all_entries(all, later, rest))
+
+  if later > end { entries_grow(all, end, later - 1, rest) }
+}
+
+proof fn comes_next(laid_out: Layout, number: Int, rest: Side) {
+  require 0 <= number < laid_out.all.size
+
+  spec (all, first) = (laid_out.all, first_piece(laid_out.all, number))
+  spec members =
+    all_entries(all, number, rest) + member_entries(all[number], all[number].split.members, first)
+  claim first + all[number].split.shot_masks.size < 1 << 31
+  claim members + loose_entries(all[number].shot_list(), rest, first)
+    == all_entries(all, number + 1, rest)
+  claim all_entries(all, number + 1, rest).is_prefix_of(all_entries(all, all.size, rest))
+  claim members.is_prefix_of(all_entries(all, all.size, rest))
+
+  layout.has_own_masks(laid_out, number)
+  entries_grow(all, number + 1, all.size, rest)
+}
+
+proof fn loose_come_next(shots: [u32], slot: Int, rest: Side, first: Int) {
+  require 0 <= slot < shots.size
+  decreases shots.size - slot
+  claim loose_entries(shots[..slot + 1], rest, first)
+    == loose_entries(shots[..slot], rest, first)
+      + rest.loose(shots[slot]).map(asset => (asset, as_u32(first + slot)))
+  claim loose_entries(shots[..slot + 1], rest, first)
+    .is_prefix_of(loose_entries(shots, rest, first))
+
+  unfold loose_entries(shots[..slot + 1], rest, first)
+  if slot + 1 < shots.size { loose_come_next(shots, slot + 1, rest, first) }
+}
+
+proof fn has_known_assets(all: [Block], end: Int, shot_count: Int, rest: Side) {
+  require 0 <= end <= all.size,
+    every block in all { block.is_within(shot_count, rest.target_count) }
+  claim every entry in all_entries(all, end, rest) { entry.0 < rest.target_count }
+
+  if end > 0 {
+    last = all[end - 1]
+    has_known_assets(all, end - 1, shot_count, rest)
+    has_own_pieces(last.shot_list(), rest, first_piece(all, end - 1))
+    prove every member in last.split.members {
+      last.asset_in(member.column) == last.asset_list()[member.column]
+    }
+  }
+}
+
+proof fn can_gather_all(carvings: [Carving], laid_out: Layout, rest: Side) {
+  spec all = laid_out.all
+
+  require identical(all, blocks_of(carvings)), laid_out.places.size == rest.node_count
+  require are_kept(carvings, rest.node_count, rest.target_count),
+    rest.target_count <= shotgraph.max_count
+  require carvings.sum(carving => carving.link_count) + rest.words() <= shotgraph.max_count
+
+  claim can_gather(all_entries(all, all.size, rest), rest.target_count)
+
+  has_known_assets(all, all.size, rest.node_count, rest)
+  counts_bytes(carvings, laid_out, all.size, rest)
+  side.has_few_loose(rest, rest.node_count, shot => laid_out.block_of(shot) < all.size)
+  prove loose_before(laid_out, all.size, rest) <= rest.words()
+}
+
+proof fn can_total_all(laid_out: Layout, frames: [u32], rest: Side) {
+  spec entries = all_entries(laid_out.all, laid_out.all.size, rest)
+
+  require frames.size == rest.node_count <= shotgraph.max_count
+  require every shot: Int {
+    every asset: Int {
+      times_in_blocks(laid_out.all, shot, asset) + rest.times(shot, asset) <= 1
+    }
+  }
+
+  claim every asset: Int {
+    weight_of(laid_out, frames, in_row(entries, asset)) < 1 << 63
+  } by {
+    row = in_row(entries, asset)
+    prove every shot in 0..frames.size {
+      row.count(piece => laid_out.piece_has(piece, shot)) <= 1
+    } by {
+      counts_row(laid_out, entries, shot, asset)
+      lists_entries(laid_out, laid_out.all.size, rest, shot, asset)
+      side.has_loose(rest, shot)
+    }
+
+    costs_pieces(laid_out, frames, row)
+    layout.cost_is_small(frames, shot => row.count(piece => laid_out.piece_has(piece, shot)))
+  }
 }

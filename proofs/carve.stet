@@ -288,10 +288,6 @@ proof fn has_few_blocks(carvings: [Carving], links: [Link], shot_count: Int, ass
   prove carvings.sum(carving => carving.link_count) >= 64 * carvings.size
 }
 
-spec fn link_count_of(links: [Link], shot: Int) -> Int {
-  links.count(link => Int(link.shot) == shot)
-}
-
 proof fn has_few_assets(links: [Link], shot: Int, end: Int, times: fn(Int) -> Int) {
   require every asset in 0..end { times(asset) <= Int(is_linked(links, shot, asset)) }
   claim lists.total_below(end, times)
@@ -304,7 +300,12 @@ proof fn has_few_assets(links: [Link], shot: Int, end: Int, times: fn(Int) -> In
   }
 }
 
-proof fn is_at_most_links(links: [Link], end: Int, asset_count: Int, times: fn(Int, Int) -> Int) {
+pub proof fn is_at_most_links(
+  links: [Link],
+  end: Int,
+  asset_count: Int,
+  times: fn(Int, Int) -> Int,
+) {
   require every shot in 0..end {
     every asset in 0..asset_count { times(shot, asset) <= Int(is_linked(links, shot, asset)) }
   }
@@ -358,4 +359,45 @@ proof fn leaves_rest(
 
   layout.finds_block(places, blocks_of(carvings), shot)
   if place != layout.nowhere { prove carvings[place / 64].is_from(links, asset_count) }
+}
+
+spec fn links_before(links: [Link], shot: Int) -> Int { links.count(link => Int(link.shot) < shot) }
+
+// A shot has no more left over than it has links.
+proof fn leaves_few(
+  carvings: [Carving],
+  places: [u32],
+  links: [Link],
+  asset_count: Int,
+  shot: Int,
+) {
+  spec place = places.get(shot) else layout.nowhere
+
+  require are_from(carvings, links, asset_count), layout.are_places(places, blocks_of(carvings))
+
+  claim links_before(links, shot + 1) == links_before(links, shot) + link_count_of(links, shot)
+  claim links_before(links, shot + 1) <= links.size
+  claim if place != layout.nowhere {
+    place / 64 < carvings.size
+      and place % 64 < carvings[place / 64].leftover.count()
+      and carvings[place / 64].leftover.row_or_empty(place % 64).size <= link_count_of(links, shot)
+  }
+
+  leaves_rest(carvings, places, links, asset_count, shot)
+  layout.finds_block(places, blocks_of(carvings), shot)
+  if place != layout.nowhere {
+    prove carvings[place / 64].is_from(links, asset_count)
+    has_few_left(carvings[place / 64].leftover.row_or_empty(place % 64), links, shot)
+  }
+}
+
+proof fn has_few_left(assets: [u32], links: [Link], shot: Int) {
+  require every asset: Int {
+    occurrences(assets, asset) <= Int(is_linked(links, shot, asset))
+  }
+
+  claim assets.size <= link_count_of(links, shot)
+
+  lists.size_is_total(assets, 1 << 32)
+  has_few_assets(links, shot, 1 << 32, asset => occurrences(assets, asset))
 }

@@ -238,17 +238,6 @@ proof fn costs_next(layout: Layout, selection: [u64], from: Int, to: Int, frames
 
 // Bundles
 
-proof fn has_own_masks(layout: Layout, number: Int) {
-  require 0 <= number < layout.all.size
-
-  spec (first, own) = (first_piece(layout.all, number), layout.all[number].split.shot_masks)
-  claim first + own.size <= layout.piece_masks.size
-    and layout.piece_masks[first..first + own.size] == own
-
-  prove every piece, mask in own { layout.piece_masks.get(first + piece) == mask }
-  prove layout.piece_masks.get(first + own.size - 1) == own[own.size - 1]
-}
-
 // How many of a block's pieces before `end` have this link.
 spec fn times_before(block: Block, end: Int, shot: Int, asset: Int) -> Int {
   claim 0 <= result <= block.times(shot, asset)

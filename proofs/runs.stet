@@ -110,3 +110,62 @@ proof fn row_has_own(links: [Link], shot: Int, link: Link) {
     prove with_shots(links) == with_shots(earlier) + [(u32(last.shot), last)]
   }
 }
+
+// The asset is 0, or is that of one of the links before `end`.
+spec fn is_among(links: [Link], end: Int, asset: u32) -> Bool {
+  asset == 0 or any at in 0..min(end, links.size) { u32(links[at].asset) == asset }
+}
+
+// Its runs begin at starts in from..to, in order, and it has no more signatures than those.
+spec fn Part.is_within(self, links: [Link], from: Int, to: Int, shot_count: Int) -> Bool {
+  @signatures.size <= to - from and every later in 0..@runs.size {
+    (shot, run) = @runs[later]
+    shot < shot_count
+      and from <= run.start < to
+      and is_start(links, run.start)
+      and (run.signed == unsigned or run.signed < @signatures.size)
+      and every at in 0..later { @runs[at].1.start < run.start }
+  }
+}
+
+proof fn has_one_start(links: [Link], earlier: Int, start: Int) {
+  require is_by_shot(links), is_start(links, start)
+  claim if 0 <= earlier < start { links[earlier].shot != links[start].shot }
+
+  if start > 0 { prove Int(links[start - 1].shot) < Int(links[start].shot) }
+}
+
+proof fn run_has_all(runs: Runs, shot: Int) {
+  require 0 <= shot < runs.by_shot.size
+
+  spec run = runs.by_shot[shot]
+  claim run.end - run.start == link_count_of(runs.links, shot)
+
+  links = runs.links
+  prove has_only(links, shot, run)
+  prove every at, link in links { (Int(link.shot) == shot) == (run.start <= at < run.end) } by {
+    prove is_in_its_run(links, runs.by_shot, at)
+  }
+
+  prove links == links[..run.start] + links[run.start..run.end] + links[run.end..]
+  prove link_count_of(links[..run.start], shot) == 0 and link_count_of(links[run.end..], shot) == 0
+  prove link_count_of(links[run.start..run.end], shot) == run.end - run.start
+}
+
+proof fn puts_in_order(links: [Link], starts: [u32], sorted: [Link], end: Int) {
+  require 0 <= end < starts.size, gather.are_starts(starts, sorted.size)
+  require every row in 0..starts.size - 1 {
+    sorted[starts[row]..starts[row + 1]] == in_row(with_shots(links), row)
+  }
+
+  claim is_by_shot(sorted[..starts[end]])
+    and every at in 0..starts[end] { Int(sorted[at].shot) < end }
+
+  if end > 0 {
+    puts_in_order(links, starts, sorted, end - 1)
+    prove every at in starts[end - 1]..starts[end] { Int(sorted[at].shot) == end - 1 } by {
+      row_has_own(links, end - 1, sorted[at])
+      prove sorted[starts[end - 1]..starts[end]][at - starts[end - 1]] == sorted[at]
+    }
+  }
+}

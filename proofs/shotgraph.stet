@@ -130,3 +130,32 @@ proof fn holds_all_links(all: [Block], by_shot: Side, links: [Link]) {
     (shot, asset) => Int(is_linked(links, shot, asset)),
   )
 }
+
+// An asset's cost in the blocks and its cost in the side make its whole cost, which fits in an Int.
+spec fn adds_up(blocks: Blocks, by_asset: Side, frames: [u32], asset: Int) -> Bool {
+  in_blocks = cost_of(frames, shot => blocks.times(shot, asset))
+  in_side = if asset < by_asset.node_count {
+    side.weight_of(by_asset.targets(asset), frames)
+  } else {
+    0
+  }
+
+  whole = cost_of(frames, shot => blocks.times(shot, asset) + by_asset.times(asset, shot))
+  in_blocks >= 0 and in_side >= 0 and in_blocks + in_side == whole < 1 << 63
+}
+
+proof fn adds_costs(blocks: Blocks, by_asset: Side, frames: [u32], asset: Int) {
+  require by_asset.target_count == frames.size <= max_count, asset >= 0
+  require every shot: Int { blocks.times(shot, asset) + by_asset.times(asset, shot) <= 1 }
+  claim adds_up(blocks, by_asset, frames, asset)
+
+  weighs_side(by_asset, frames, asset)
+  layout.costs_add(
+    frames,
+    shot => blocks.times(shot, asset),
+    shot => by_asset.times(asset, shot),
+    shot => blocks.times(shot, asset) + by_asset.times(asset, shot),
+  )
+  layout.cost_is_small(frames, shot => blocks.times(shot, asset))
+  layout.cost_is_small(frames, shot => blocks.times(shot, asset) + by_asset.times(asset, shot))
+}

@@ -343,3 +343,21 @@ proof fn expands_to_itself(side: Side, entries: [u32]) {
   require every entry in entries { entry < side.target_count }
   claim side.expanded(entries) == entries
 }
+
+proof fn loose_come_first(side: Side, end: Int, is_counted: fn(Int) -> Bool) {
+  require 0 <= end <= side.node_count
+  claim total_below(end, node => if is_counted(node) { side.loose(node).size } else { 0 })
+    <= side.rows.starts[end]
+
+  if end > 0 { loose_come_first(side, end - 1, is_counted) }
+}
+
+proof fn weighs_less(side: Side, entries: [u32], end: Int, weights: [u32]) {
+  require 0 <= end <= entries.size
+  claim 0
+    <= weight_of(side.expanded(entries[..end]), weights)
+    <= weight_of(side.expanded(entries), weights)
+
+  prove entries == entries[..end] + entries[end..]
+  prove weight_of(side.expanded(entries[end..]), weights) >= 0
+}

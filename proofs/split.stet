@@ -458,6 +458,22 @@ spec fn times_in_pieces(shot_masks: [u64], members: [Member], slot: Int, column:
   )
 }
 
+// How many pieces a pattern ends up as.
+spec fn Plan.leaf_count(self, pattern: Int) -> Int {
+  decreases max(pattern, 0)
+  claim result >= 1
+
+  if not @cuts(0, pattern) { return 1 }
+  (first, second) = halves(pattern, @all_shots)
+  @leaf_count(first) + @leaf_count(second)
+}
+
+spec fn Plan.work_left(self, waiting: [Member]) -> Int {
+  claim result >= 0
+
+  waiting.sum(member => @leaf_count(member.piece))
+}
+
 proof fn starts_splitting(plan: Plan, members: [Member]) {
   require plan.is_made_from(members, 0)
   claim plan.is_splitting(members, [], members)
@@ -476,6 +492,7 @@ proof fn halves_member(
   spec (first, second) =
     (halves(member.piece, plan.all_shots).0, halves(member.piece, plan.all_shots).1)
   claim first < member.piece
+    and plan.leaf_count(member.piece) == plan.leaf_count(first) + plan.leaf_count(second)
   claim plan.is_splitting(
     start,
     done,
