@@ -1,6 +1,49 @@
-// Claims that can't go on the functions that they're about.
+// Claims about several calls together, or that can't go on the functions that they're about.
 
-import ./shotgraph { Asset, Graph, Problem, Shot }
+import ./shotgraph { Asset, Graph, Link, Problem, Shot, compress }
+
+// Both directions give back a link exactly if the film had it.
+pub fn gives_back(frames: [u32], asset_count: Size, links: [Link], link: Link) -> Bool
+    fails Problem {
+  claim if succeeds { result }
+
+  graph = compress(frames, asset_count, links)
+  (assets, shots) = (graph.assets_of(link.shot), graph.shots_of(link.asset))
+  prove links.has(link) == graph.has_link(Int(link.shot), Int(link.asset))
+  prove assets.has(link.asset) == (assets.count_of(link.asset) > 0)
+  prove shots.has(link.shot) == (shots.count_of(link.shot) > 0)
+  assets.has(link.asset) == links.has(link) and shots.has(link.shot) == links.has(link)
+}
+
+// What would hurt a studio is a stale shot that nobody redoes, or a bill for a frame twice. So a
+// shot that uses a changed asset is always listed and paid for, and no change costs more than the
+// film.
+pub fn bills_fairly(
+  frames: [u32],
+  asset_count: Size,
+  links: [Link],
+  changed: [Asset],
+  link: Link,
+) -> ProofOnly<Bool> fails Problem {
+  claim if succeeds { result }
+
+  graph = compress(frames, asset_count, links)
+  (to_redo, cost) = (graph.shots_to_redo(changed), graph.combined_cost(changed))
+  spec is_stale = links.has(link) and changed.has(link.asset)
+  prove if is_stale {
+    graph.has_link(Int(link.shot), Int(link.asset)) and to_redo.count_of(link.shot) > 0
+  }
+
+  proof graph.counts_within_film(shot => graph.touches(changed, shot))
+  proof_only(
+    cost <= frames.sum()
+      and if is_stale {
+        to_redo.has(link.shot) and cost >= (frames.get(Int(link.shot)) else 0)
+      } else {
+        true
+      }
+  )
+}
 
 // On each_asset or each_shot itself, this claim would ask every caller to prove it of their visit.
 pub fn visit_all(graph: Graph, shot: Shot, asset: Asset) fails Problem {

@@ -159,3 +159,10 @@ proof fn adds_costs(blocks: Blocks, by_asset: Side, frames: [u32], asset: Int) {
   layout.cost_is_small(frames, shot => blocks.times(shot, asset))
   layout.cost_is_small(frames, shot => blocks.times(shot, asset) + by_asset.times(asset, shot))
 }
+
+internal proof fn Graph.counts_within_film(self, is_counted: fn(Int) -> Bool) {
+  claim @frames_where(is_counted) <= @frames.sum()
+  claim every shot in 0..@frames.size {
+    if is_counted(shot) { @frames[shot] <= @frames_where(is_counted) }
+  }
+}
