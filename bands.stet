@@ -126,8 +126,6 @@ inline fn Families.start(edit self, signature: Signature) -> u32 {
   @founders.push(signature)
   @sizes.push(0)
   for number in 0..key_count {
-    invariant @by_key.size > 0 and every each in @by_key { each == vacant or each <= family }
-
     edit entry = @by_key[place_of(signature.key(number), @by_key.size)]
     if entry == vacant { entry = family }
   }

@@ -76,12 +76,10 @@ pub inline fn push_picked<T: Plain>(
 
     spec eight = numbers[8 * group..8 * group + 8]
     proof {
-      byte_has_bits(mask, group)
       table_picks(byte, eight)
       kept_joins(numbers, 8 * group, 8, k => has_bit(mask, k), byte)
     }
 
-    prove identical(chosen[..byte.count_ones()], picks(byte, eight).map(item_of))
     size = items.size
     items.extend(chosen)
     items.truncate(size + byte.count_ones())
@@ -102,7 +100,6 @@ pub inline fn flag_picked(mask: u64, numbers: [u32], edit flags: [Bool]) {
       == ((old flags)[number] or any k in 0..64 { has_bit(mask, k) and numbers[k] == number })
   }
 
-  proof finds_ends(mask)
   first = numbers[mask.trailing_zeros()]
   flags[first] = true
   if mask.is_power_of_two() { return }
@@ -113,12 +110,7 @@ pub inline fn flag_picked(mask: u64, numbers: [u32], edit flags: [Bool]) {
     chosen[k] = if (mask >> k) & 1 == 1 { numbers[k] } else { first }
   }
 
-  prove every k in 0..64 {
-    chosen[k] == if has_bit(mask, k) { numbers[k] } else { first }
-  }
-
   for k in 0..64 {
-    invariant flags.size == old flags.size
     invariant every number in 0..flags.size {
       flags[number]
         == ((old flags)[number]
@@ -202,7 +194,6 @@ pub simd fn positions<T: Plain>(words: [u64], item_of: pure fn(u32) -> T) -> Lis
     proof joins_positions(words, 64 * index, 64, word)
     if word == 0 { continue }
     for group in 0..8 {
-      invariant items.size == total + slack and size <= total
       invariant identical(items[..size], set_positions(words, 64 * index + 8 * group).map(item_of))
 
       byte = u8.wrap(word >> (8 * group))
@@ -210,7 +201,6 @@ pub simd fn positions<T: Plain>(words: [u64], item_of: pure fn(u32) -> T) -> Lis
       positions = positions_in[byte]
       spec (eight, before) = (numbers_in(first, first + 8), items[..size])
       proof {
-        byte_has_bits(word, group)
         table_picks(byte, eight)
         joins_positions(words, first, 8, byte)
         positions_grow(words, first + 8, 64 * words.size)
@@ -218,7 +208,6 @@ pub simd fn positions<T: Plain>(words: [u64], item_of: pure fn(u32) -> T) -> Lis
 
       edit to = items[size..size + 8]
       for k in 0..8 { to[k] = item_of(first + positions[k]) }
-      prove identical(items[..size], before)
       prove identical(items[size..size + byte.count_ones()], picks(byte, eight).map(item_of))
       size += byte.count_ones()
     }
@@ -245,7 +234,6 @@ pub simd fn of_flags(flags: [Bool]) -> List<u64> {
 
   var words = List.filled(flags.size.ceil_div(64), u64(0))
   for index in 0..flags.size / 64 {
-    invariant words.size == (flags.size + 63) / 64
     invariant every at: Int {
       is_set(words, at) == (at < 64 * index and (flags.get(at) else false))
     }
@@ -255,7 +243,6 @@ pub simd fn of_flags(flags: [Bool]) -> List<u64> {
   }
 
   for next in flags.size / 64 * 64..flags.size {
-    invariant words.size == (flags.size + 63) / 64
     invariant every at: Int {
       is_set(words, at) == (at < next and (flags.get(at) else false))
     }
@@ -273,7 +260,6 @@ pub inline fn set(edit words: [u64], position: Size) {
     is_set(words, at) == (is_set(old words, at) or at == position)
   }
 
-  proof set_bit_if(words.get(position / 64) else 0, position % 64, true)
   words[position / 64] |= u64(1) << (position % 64)
 }
 

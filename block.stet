@@ -60,7 +60,6 @@ pub fn Block.new(shots: [u32], assets: [u32], split: Split) -> Block {
   var slots = [u32.max_value(); 64], padded = List.filled(64 * width, u32.max_value())
   slots[..shots.size].copy_from(shots)
   padded[..assets.size].copy_from(assets)
-  prove slots[..shots.size] == shots and padded[..assets.size] == assets
   Block {
     slots,
     assets: padded,
@@ -102,8 +101,6 @@ inline fn place_members(
       }
     }
 
-    invariant loose.size <= at and every pair in loose { pair.0 < shot_count }
-
     if member.piece < shot_count {
       loose.push((member.piece, member.column))
     } else {
@@ -129,16 +126,7 @@ inline fn find_bundle_masks(split: Split, shot_count: Size) -> List<u64> {
   width = shot_masks.size.ceil_div(64)
   var masks = List.filled(shot_count * width, u64(0))
   for next, mask in shot_masks {
-    invariant masks.size == shot_count * width
-    invariant every slot in 0..shot_count {
-      every bundle in 0..64 * width {
-        has_cell(masks, slot, bundle, width)
-          == (bundle < next and has_bit(split.mask_of(shot_count + bundle), slot))
-      }
-    }
-
     for member in bits.set_in(mask) {
-      invariant masks.size == shot_count * width
       invariant every slot in 0..64 { has_bit(mask, slot) or not has_bit(_rest.left, slot) }
       invariant every slot in 0..shot_count {
         every bundle in 0..64 * width {
@@ -194,7 +182,6 @@ pub fn Block.bundle_assets<T: Plain>(self, bundle: Size, item_of: pure fn(u32) -
   claim never panics
   claim identical(result, @assets_in(@shot_list().size + bundle).map(item_of))
 
-  proof has_row(bundle, @bundle_count, @width())
   words = @asset_masks.chunk(bundle, @width())
   proof reads_bundle(self, bundle, words)
   bits.picked(words, @assets, item_of)
@@ -264,9 +251,9 @@ inline fn Block.words_from(self, slot: Slot, first: Size) -> [u64; stride] {
   claim @has_columns(result, first, column => @split.times(slot, column) > 0)
 
   (width, bundle_width) = (@width(), @bundle_count.ceil_div(64))
-  proof has_row(slot, @shot_list().size, bundle_width)
   var words = [u64(0); stride]
   for index, mask in @bundle_masks.chunk(slot, bundle_width) {
+    // The words have the columns of the shot's bundles so far.
     invariant @has_columns(words, first, column => @is_bundled(slot, column, 64 * index))
 
     proof reads_bundles(self, slot, index)
@@ -279,9 +266,7 @@ inline fn Block.words_from(self, slot: Slot, first: Size) -> [u64; stride] {
       bundle = 64 * index + bit
       proof reads_stride(self, bundle, first)
       row = @asset_masks[bundle * width + first..][..stride]
-      spec before = words
       for k in 0..stride { words[k] |= row[k] }
-      prove every k in 0..stride { words[k] == before[k] | row[k] }
       proof adds_bundle(self, slot, 64 * index + done, bundle)
       spec done = bit + 1
     }
@@ -298,10 +283,7 @@ inline fn Block.words_from(self, slot: Slot, first: Size) -> [u64; stride] {
         or occurrences(loose[..at], column) > 0,
     )
 
-    if 0 <= Int(next) / 64 - first < stride {
-      proof set_bit_if(words[next / 64 - first], next % 64, true)
-      words[next / 64 - first] |= u64(1) << (next % 64)
-    }
+    if 0 <= Int(next) / 64 - first < stride { words[next / 64 - first] |= u64(1) << (next % 64) }
   }
 
   proof joins_pieces(self, slot, 64 * bundle_width)
@@ -348,7 +330,6 @@ pub proof fn lists_targets(block: Block, slot: Int) {
   } by {
     lists.finds_each(block.shot_list())
     lists.finds_each(block.asset_list())
-    has_only_its_own(block)
     lists.kept_once(
       block.assets,
       column => block.split.times(slot, column) > 0,

@@ -220,8 +220,6 @@ inline fn Tally.add(edit self, asset: u32, piece: u32) {
   claim never panics
   claim @added == old @added + [(asset, piece)] and @continues(old self)
 
-  prove @plan[@added.size] == (asset, piece)
-  proof costs_less(@added + [(asset, piece)], @plan, @weights, asset)
   @costs[asset] += @weights[piece]
   @added = proof_only(@added + [(asset, piece)])
 }
@@ -295,7 +293,6 @@ pub simd fn Blocks.each_shot<E>(self, asset: Size, visit: fn(u32) fails E) fails
   pieces = @pieces_of(asset)
   var start: Size = 0
   while start < pieces.size {
-    invariant start <= pieces.size
     invariant every shot: u32 {
       call_visit(shot).calls.size == @layout.times_in_pieces(pieces[..start], shot)
     }

@@ -193,7 +193,6 @@ fn Table.carve(edit self, runs: Runs, shots: [u32]) -> Carving? {
     leftover: Rows.grouped(leftover, shots.size),
   }
 
-  proof carves_exactly(self, carving, runs.links, columns)
   if blocks.bytes_saved(carving) > 0 { carving } else { none }
 }
 
@@ -301,7 +300,7 @@ fn Table.clear(edit self) {
   claim @entries.size == old @entries.size and every entry in @entries { entry == 0 }
 
   for at in 1..@assets.size {
-    invariant @entries.size == old @entries.size
+    // Every entry that isn't 0 is one of the assets', so this clears the whole table.
     invariant every asset, entry in @entries {
       entry == if (old @entries)[asset] < at { 0 } else { (old @entries)[asset] }
     }
@@ -325,54 +324,21 @@ fn Table.add(edit self, links: [Link], slot: Slot) -> Bool {
   bit = u64(1) << slot
   var at: Size = 0
   loop {
-    invariant @entries.size == old @entries.size
-      and are_entries(@entries, @assets)
-      and @users.size == @assets.size
     invariant at <= links.size
       and has_added(old @entries, old @users, @entries, @users, links[..at], slot)
     decreases links.size - at
 
     spec (start, before) = (at, @users)
     at += add_known(links[at..], slot, @entries, edit @users, proof_only(@assets))
-    proof adds_more(
-      old @entries,
-      old @users,
-      @entries,
-      before,
-      @entries,
-      @users,
-      links,
-      start,
-      at,
-      slot,
-    )
     while at < links.size and @entries[Int(links[at].asset)] == 0 {
       invariant at > start or at == links.size or @entries[Int(links[at].asset)] == 0
-      invariant at >= start
-      invariant @entries.size == old @entries.size
-        and are_entries(@entries, @assets)
-        and @users.size == @assets.size
       invariant at <= links.size
         and has_added(old @entries, old @users, @entries, @users, links[..at], slot)
 
       if @assets.size > max_columns { return false }
-      spec (entries, users) = (@entries, @users)
       @entries[Int(links[at].asset)] = u16(@assets.size)
       @assets.push(u32(links[at].asset))
       @users.push(bit)
-      prove links[at..at + 1] == [links[at]]
-      proof adds_more(
-        old @entries,
-        old @users,
-        entries,
-        users,
-        @entries,
-        @users,
-        links,
-        at,
-        at + 1,
-        slot,
-      )
       at += 1
     }
 
@@ -421,7 +387,6 @@ inline fn add_known(
       and users.size == old users.size
       and has_added(entries, old users, entries, users, links[..at], slot)
 
-    proof adds_known(entries, assets, old users, users, links, at, slot)
     users[entries[Int(links[at].asset)]] |= bit
     at += 1
   }

@@ -97,17 +97,9 @@ pub fn Cover.push(edit self, left: [u32], right: [u32]) {
   }
 
   if left.is_empty() or right.is_empty() { return }
-  prove max(left.size, right.size) <= left.size * right.size
   @left.push(left)
   @right.push(right)
   proof same_links(@left, @right, old self, (old self).count())
-  prove every from: Int {
-    every to: Int {
-      @times_before(@count() - 1, from, to) == (old self).times(from, to)
-    }
-  } by {
-    same_start(self, old self, @count() - 1, from, to)
-  }
 }
 
 fn Cover.push_rows(edit self, links: Rows, whole: ProofOnly<Cover>) {
@@ -146,15 +138,8 @@ pub fn Cover.flipped(take self) -> Cover {
     every to: Int { result.times(to, from) == @times(from, to) }
   }
 
-  spec before = self
   Cover { left_count, right_count, left, right } = take self
-  proof flips_links(left, right, left.count())
   flipped = Cover { left_count: right_count, right_count: left_count, left: right, right: left }
-  prove every from: Int {
-    every to: Int { flipped.times(to, from) == before.times(from, to) }
-  } by {
-    flips(before, flipped, before.count(), from, to)
-  }
 
   flipped
 }
@@ -171,7 +156,6 @@ pub fn Cover.bundles_and_loose_links(self) -> (Cover, List<(u32, u32)>) {
 
   var bundles = @blank(), loose = List<(u32, u32)>()
   for index in 0..@count() {
-    invariant bundles.all_save_space() and bundles.has_nodes_of(self)
     invariant loose.size <= @links_before(index)
     invariant every from: Int {
       every to: Int {
@@ -206,7 +190,6 @@ inline fn push_links(edit pairs: List<(u32, u32)>, left: [u32], right: [u32]) {
   }
 
   for at, node in left {
-    invariant pairs.size == old pairs.size + at * right.size
     invariant every from: Int {
       every to: Int {
         times_in(pairs, to, from)
@@ -326,7 +309,6 @@ pub proof fn has_room(part: Cover, left: [u32], right: [u32], whole: fn(Int, Int
   claim part.can_push(left, right)
 
   if left.size > 0 and right.size > 0 {
-    prove occurrences(left, left[0]) > 0 and occurrences(right, right[0]) > 0
     prove every node in left { node < part.left_count } by {
       prove occurrences(left, node) * occurrences(right, right[0]) > 0
     }

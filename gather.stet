@@ -37,7 +37,6 @@ pub inline fn Gatherer.add(edit self, row: u32, item: T) {
   claim never panics
   claim identical(@added, old @added + [(row, item)]) and @continues(old self)
 
-  prove identical(@plan[@added.size], (row, item)) and row < @row_count
   if @is_filling {
     spec (items, ends) = (@items, @ends)
     end = @ends[Int(row) + 1]
@@ -50,7 +49,6 @@ pub inline fn Gatherer.add(edit self, row: u32, item: T) {
       fills_one(@plan, @added, row, item, end, other, ends[other + 1], items)
     }
   } else {
-    prove @ends[Int(row) + 2] <= @added.size
     @ends[Int(row) + 2] += 1
   }
 
@@ -64,11 +62,9 @@ pub fn Gatherer.start_filling(edit self, blank: T) {
   claim @is_filling and @row_count == old @row_count
   claim identical(@plan, old @plan) and @added.size == 0
 
-  proof starts_at_ends(@plan, @row_count)
   var total = u32(0)
   for row in 0..@row_count {
     invariant @ends.size == @row_count + 2 and total == start_of(@plan, row) and @ends[0] == 0
-    invariant every done in 0..=row { @ends[done + 1] == start_of(@plan, done) }
     invariant every left in row..@row_count { @ends[left + 2] == in_row(@plan, left).size }
 
     proof start_of_next(@plan, row)
@@ -78,7 +74,6 @@ pub fn Gatherer.start_filling(edit self, blank: T) {
 
   @items = List.filled(total, blank)
   (@is_filling, @added) = (true, proof_only([]))
-  prove every row in 0..@row_count { is_filled(@plan, @added, row, @ends[row + 1], @items) }
 }
 
 // Returns where each row starts and the last one ends, and the items. A row keeps their order.
@@ -91,26 +86,8 @@ pub fn Gatherer.finish(take self) -> (List<u32>, List<T>) {
   }
 
   spec (pairs, row_count) = (@added, @row_count)
-  proof starts_at_ends(pairs, row_count)
   prove every row in 0..@row_count { @ends[row + 1] == start_of(pairs, row + 1) } by {
-    prove is_filled(pairs, pairs, row, @ends[row + 1], @items)
     start_of_next(pairs, row)
-  }
-
-  prove every row in 0..=@row_count { @ends[row] == start_of(pairs, row) } by {
-    if row > 0 { prove @ends[(row - 1) + 1] == start_of(pairs, (row - 1) + 1) }
-  }
-
-  prove every later in 0..=@row_count {
-    every row in 0..=later { start_of(pairs, row) <= start_of(pairs, later) }
-  } by {
-    starts_ascend(pairs, row, later)
-  }
-
-  prove every row in 0..@row_count {
-    identical(@items[@ends[row]..@ends[row + 1]], in_row(pairs, row))
-  } by {
-    prove is_filled(pairs, pairs, row, @ends[row + 1], @items)
   }
 
   var Gatherer { ends, items, .. } = take self

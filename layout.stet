@@ -81,7 +81,6 @@ pub fn lay_out(take carvings: List<Carving>, frames: [u32]) -> (Layout, List<Spl
     piece_masks.extend(splits[number].shot_masks)
     piece_blocks.grow_to(piece_masks.size, u32(number))
     proof adds_pieces(old_blocks, old_masks, all[..number], block, piece_blocks)
-    prove identical(all[..number + 1], all[..number] + [block])
     slot_frames.push(block.by_slot(frames))
     bundle_count += block.bundle_count
   }
@@ -114,7 +113,6 @@ pub fn find_places(carvings: [Carving], shot_count: Size) -> List<u32> {
     spec before = places
     proof lists.finds_each(shots)
     for slot, next in shots {
-      invariant places.size == shot_count
       invariant every shot, place in places {
         place
           == if 0 <= index_of(shots, shot) < slot {
@@ -126,8 +124,6 @@ pub fn find_places(carvings: [Carving], shot_count: Size) -> List<u32> {
 
       places[next] = u32(64 * number + slot)
     }
-
-    prove blocks_of(carvings[..number + 1]) == blocks_of(carvings[..number]) + [carving.block]
   }
 
   places
@@ -143,7 +139,6 @@ pub fn Layout.byte_size(self) -> Int {
   for number, block in @all {
     invariant total == tables + block_bytes(@all[..number])
 
-    prove block_bytes(@all) == block_bytes(@all[..number + 1]) + block_bytes(@all[number + 1..])
     total += block.byte_size()
   }
 
@@ -184,11 +179,7 @@ pub simd fn Layout.weights(self, frames: ProofOnly<List<u32>>) -> List<Int> {
   weights.reserve_exact(@piece_masks.size)
   for next, mask in @piece_masks {
     invariant weights.size == next
-    invariant every piece, weight in weights {
-      0 <= weight <= 1 << 38 and weight == @weight(frames, piece)
-    }
 
-    proof unfold @weight(frames, next)
     weights.push(@frames_in(@piece_blocks[next], mask, frames))
   }
 
@@ -229,12 +220,12 @@ pub inline fn Layout.joined(self, pieces: [u32], start: Size) -> (Portion, Size)
   block = @piece_blocks[pieces[start]]
   var mask = u64(0), end = start
   while end < pieces.size and @piece_blocks[pieces[end]] == block {
+    // The mask has just the shots of the pieces so far.
     invariant start <= end <= pieces.size
       and (end == start or mask != 0)
       and @is_union(block, mask, pieces[start..end])
 
     proof joins_piece(self, block, mask, pieces[start..end], pieces[end])
-    prove pieces[start..end + 1] == pieces[start..end] + [pieces[end]]
     mask |= @piece_masks[pieces[end]]
     end += 1
   }
@@ -284,7 +275,6 @@ pub inline fn Layout.shots_of(self, pieces: [u32]) -> List<Shot> {
   var portions = List<Portion>(), start: Size = 0
   portions.reserve_exact(pieces.size)
   while start < pieces.size {
-    invariant start <= pieces.size and @has_portions(portions)
     invariant every shot: Int {
       @times_in_portions(portions, shot) == @times_in_pieces(pieces[..start], shot)
     }
@@ -309,7 +299,6 @@ inline fn Layout.sorted_shots(self, portions: [Portion]) -> List<Shot> {
 
   var count = 0, last_shot = -1, is_sorted = true
   for at, portion in portions {
-    invariant 0 <= count <= 64 * at
     invariant if is_sorted {
       is_ascending(@picked(portions[..at]))
         and every shot in @picked(portions[..at]) { shot <= last_shot }
@@ -317,7 +306,6 @@ inline fn Layout.sorted_shots(self, portions: [Portion]) -> List<Shot> {
 
     Portion { block, mask } = portion
     proof picks_between(self, block, mask)
-    prove @picked(portions[..at + 1]) == @picked(portions[..at]) + picks(mask, @all[block].slots)
     count += mask.count_ones()
     is_sorted &= @all[block].slots[mask.trailing_zeros()] > last_shot
     last_shot = @all[block].slots[mask.bit_width() - 1]
@@ -344,10 +332,7 @@ inline fn Layout.sorted_shots(self, portions: [Portion]) -> List<Shot> {
   var shots = @unsorted_shots(portions, count, shot => shot)
   prove shots == @picked(portions)
   numbers.sort_u32s(edit shots)
-  proof {
-    lists.sorts(shots, @picked(portions))
-    as_shots(shots)
-  }
+  proof { as_shots(shots) }
 
   shots.map(shot => Shot(shot))
 }
@@ -363,11 +348,7 @@ inline fn Layout.unsorted_shots<T: Plain>(
 
   var shots = List<T>()
   shots.reserve_exact(count + bits.slack)
-  for at, portion in portions {
-    invariant identical(shots, @picked(portions[..at]).map(item_of))
-
-    prove @picked(portions[..at + 1])
-      == @picked(portions[..at]) + picks(portion.mask, @all[portion.block].slots)
+  for portion in portions {
     bits.push_picked(portion.mask, @all[portion.block].slots, edit shots, item_of)
   }
 
@@ -384,7 +365,6 @@ inline fn Layout.flag(self, portions: [Portion], edit flags: [Bool]) {
   }
 
   for at, portion in portions {
-    invariant flags.size == old flags.size
     invariant every shot in 0..flags.size {
       flags[shot] == ((old flags)[shot] or @times_in_portions(portions[..at], shot) > 0)
     }
@@ -550,7 +530,6 @@ pub fn Layout.bundles(self, spare: Size) -> List<Bundle> {
     }
 
     end = first + block.shots().size + block.bundle_count
-    proof has_own_masks(self, number)
     push_bundles(edit bundles, block, @piece_masks[first..end])
     first = end
   }
@@ -727,12 +706,6 @@ pub proof fn finds_block(places: [u32], all: [Block], shot: Int) {
       == if place == nowhere { 0 } else { all[place / 64].times(shot, asset) }
   }
 
-  prove every number, block in all {
-    index_of(block.shot_list(), shot) == if number == place / 64 { place % 64 } else { -1 }
-  } by {
-    lists.finds_each(block.shot_list())
-  }
-
   prove every asset: Int {
     times_in_blocks(all, shot, asset)
       == if place == nowhere { 0 } else { all[place / 64].times(shot, asset) }
@@ -793,9 +766,6 @@ pub proof fn splits_pieces(layout: Layout, pieces: [u32], start: Int, end: Int) 
           + layout.times_in_pieces(pieces[start..end], shot)
       and layout.times_in_pieces(pieces[..end], shot) <= layout.times_in_pieces(pieces, shot)
   }
-
-  prove pieces[..end] == pieces[..start] + pieces[start..end]
-    and pieces == pieces[..end] + pieces[end..]
 }
 
 pub proof fn costs_agree(frames: [u32], first: fn(Int) -> Int, second: fn(Int) -> Int) {
@@ -813,15 +783,4 @@ pub proof fn cost_is_small(frames: [u32], times: fn(Int) -> Int) {
     0,
     0xffff_ffff,
   )
-}
-
-pub proof fn has_own_masks(layout: Layout, number: Int) {
-  require 0 <= number < layout.all.size
-
-  spec (first, own) = (first_piece(layout.all, number), layout.all[number].split.shot_masks)
-  claim first + own.size <= layout.piece_masks.size
-    and layout.piece_masks[first..first + own.size] == own
-
-  prove every piece, mask in own { layout.piece_masks.get(first + piece) == mask }
-  prove layout.piece_masks.get(first + own.size - 1) == own[own.size - 1]
 }

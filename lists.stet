@@ -110,10 +110,6 @@ pub proof fn biclique_total(left: [u32], right: [u32], rows: Int, columns: Int) 
     == left.size * right.size
 
   size_is_total(right, columns)
-  prove every from in 0..rows {
-    total_below(columns, to => occurrences(left, from) * occurrences(right, to))
-      == occurrences(left, from) * right.size
-  }
 
   sum_is_total(left, rows, _ => right.size)
 }
@@ -140,11 +136,7 @@ pub proof fn kept_joins(numbers: [u32], at: Int, size: Int, is_kept: fn(Int) -> 
   claim kept(numbers[..at + size], is_kept)
     == kept(numbers[..at], is_kept) + picks(mask, numbers[at..at + size])
 
-  if size > 0 {
-    kept_joins(numbers, at, size - 1, is_kept, mask)
-    unfold kept(numbers[..at + size], is_kept)
-    unfold kept(numbers[at..at + size], k => has_bit(mask, k))
-  }
+  if size > 0 { kept_joins(numbers, at, size - 1, is_kept, mask) }
 }
 
 pub proof fn kept_ascends(numbers: [u32], is_kept: fn(Int) -> Bool) {
@@ -188,11 +180,7 @@ pub spec fn index_of(numbers: [u32], number: Int) -> Int {
 
 pub proof fn finds_each(numbers: [u32]) {
   require has_no_repeats(numbers)
-  claim every at, number in numbers { index_of(numbers, number) == at } by {
-    prove numbers == numbers[..at] + [number] + numbers[at + 1..]
-    prove occurrences(numbers, number) == 1
-    prove occurrences(numbers[..at], number) == 0
-  }
+  claim every at, number in numbers { index_of(numbers, number) == at }
 }
 
 // A total over a list's positions is also one over the numbers that might be in it.
@@ -204,17 +192,6 @@ pub proof fn total_by_index(numbers: [u32], end: Int, f: fn(Int) -> Int) {
   sum_is_total(numbers, end, number => f(index_of(numbers, number)))
   prove every number in 0..end {
     occurrences(numbers, number) * f(index_of(numbers, number)) == f(index_of(numbers, number))
-  }
-
-  sum_by_position(numbers, number => f(index_of(numbers, number)), f)
-}
-
-proof fn sum_by_position(numbers: [u32], by_number: fn(Int) -> Int, by_position: fn(Int) -> Int) {
-  require every at, number in numbers { by_number(number) == by_position(at) }
-  claim numbers.sum(number => by_number(number)) == total_below(numbers.size, by_position)
-
-  if numbers.size > 0 {
-    sum_by_position(numbers[..numbers.size - 1], by_number, by_position)
   }
 }
 

@@ -24,7 +24,6 @@ pub simd fn merge_into<T: Plain + Ordered>(
   var left = items.size
   for number in more { items.push(item_of(number)) }
   for index, number in reverse more {
-    invariant 0 <= left <= old items.size and items.size == old items.size + more.size
     invariant if is_in_order(old items) and is_in_order(added) {
       is_merged_from(items, old items, added, left, index)
     }
@@ -37,10 +36,8 @@ pub simd fn merge_into<T: Plain + Ordered>(
 
     items[left + index] = item
     proof if is_in_order(old items) and is_in_order(added) {
-      prove is_in_order(before[..end])
       prove items[..left] == before[..left]
       prove items[left + index..] == [item] + before[left..end] + before[end + index + 1..]
-      merges_one(before, items, old items, added, end, left, index)
     }
   }
 
@@ -99,11 +96,6 @@ inline fn move_greater<T: Plain + Ordered>(
   }
 
   while left > 0 and items[left - 1] > limit {
-    invariant left <= end and items.size == old items.size
-    invariant if is_in_order((old items)[..end]) {
-      has_moved(items, old items, left, end, limit, distance)
-    }
-
     items[left - 1 + distance] = items[left - 1]
     left -= 1
   }

@@ -9,9 +9,6 @@ pub fn gives_back(frames: [u32], asset_count: Size, links: [Link], link: Link) -
 
   graph = compress(frames, asset_count, links)
   (assets, shots) = (graph.assets_of(link.shot), graph.shots_of(link.asset))
-  prove links.has(link) == graph.has_link(Int(link.shot), Int(link.asset))
-  prove assets.has(link.asset) == (assets.count_of(link.asset) > 0)
-  prove shots.has(link.shot) == (shots.count_of(link.shot) > 0)
   assets.has(link.asset) == links.has(link) and shots.has(link.shot) == links.has(link)
 }
 
@@ -30,9 +27,6 @@ pub fn bills_fairly(
   graph = compress(frames, asset_count, links)
   (to_redo, cost) = (graph.shots_to_redo(changed), graph.combined_cost(changed))
   spec is_stale = links.has(link) and changed.has(link.asset)
-  prove if is_stale {
-    graph.has_link(Int(link.shot), Int(link.asset)) and to_redo.count_of(link.shot) > 0
-  }
 
   proof graph.counts_within_film(shot => graph.touches(changed, shot))
   proof_only(

@@ -48,7 +48,6 @@ pub fn Rows.grouped(pairs: [(u32, u32)], row_count: Size) -> Rows {
   add_pairs(edit gatherer, pairs)
   gatherer.start_filling(0)
   add_pairs(edit gatherer, pairs)
-  proof counts_in_rows(pairs)
   Rows.gathered(gatherer)
 }
 
@@ -185,18 +184,11 @@ pub fn Rows.has_repeats(self, column_count: Size) -> Bool {
 
   var is_seen = List.filled(column_count, false)
   for at, column in @entries {
-    invariant is_seen.size == column_count
     invariant every other: Int {
       occurrences(@entries[..at], other) == Int(is_seen.get(other) else false)
     }
 
     if replace(edit is_seen[column], true) { return true }
-  }
-
-  prove every row: Int {
-    every column: Int { @times(row, column) <= occurrences(@entries, column) }
-  } by {
-    row_has_fewer(self, row, column)
   }
 
   false
@@ -210,7 +202,6 @@ pub fn Rows.sort_each(edit self) {
   }
 
   for index in 0..@starts.size - 1 {
-    invariant @starts == old @starts and @entries.size == old @entries.size
     invariant every done in 0..index {
       is_sorted_from(@row_or_empty(done), (old self).row_or_empty(done))
     }
@@ -219,11 +210,7 @@ pub fn Rows.sort_each(edit self) {
       @row_or_empty(left) == (old self).row_or_empty(left)
     }
 
-    spec before = self
     sort_range(edit @entries, @starts[index], @starts[index + 1])
-    prove every other in 0..@starts.size - 1 {
-      other == index or @row_or_empty(other) == before.row_or_empty(other)
-    }
   }
 }
 
@@ -257,21 +244,16 @@ pub fn Rows.dedup(edit self) {
 
   var kept: Size = 0, start: Size = 0
   for index in 0..@starts.size - 1 {
-    invariant @starts.size == old @starts.size and @entries.size == old @entries.size
     invariant kept <= start == (old @starts)[index] and are_starts(@starts[..=index], kept)
-    invariant every left in index + 1..@starts.size { @starts[left] == (old @starts)[left] }
     invariant every at in start..@entries.size { @entries[at] == (old @entries)[at] }
     invariant every done in 0..index {
       @row_or_empty(done) == (old self).row_or_empty(done).deduped()
     }
 
-    spec before = self
     end = Size(@starts[index + 1])
-    prove @entries[start..end] == (old self).row_or_empty(index)
     kept = keep_distinct(edit @entries, start, end, kept)
     @starts[index + 1] = u32(kept)
     start = end
-    prove every done in 0..index { @row_or_empty(done) == before.row_or_empty(done) }
   }
 
   spec before = self
@@ -289,16 +271,13 @@ inline fn keep_distinct(edit entries: [u32], start: Size, end: Size, first: Size
 
   var kept = first, previous = -1
   for at in start..end {
-    invariant first <= kept <= at and entries.size == old entries.size
     invariant entries[first..kept] == (old entries)[start..at].deduped()
     invariant previous == if kept == first { -1 } else { Int(entries[kept - 1]) }
-    invariant every k in 0..entries.size { first <= k < at or entries[k] == (old entries)[k] }
 
     entry = entries[at]
     entries[kept] = entry
     kept += Int(entry != previous)
     previous = entry
-    proof unfold (old entries)[start..at + 1].deduped()
   }
 
   kept
@@ -365,8 +344,6 @@ pub proof fn finds_entry(rows: Rows, entry: u32, end: Int) {
   claim any row in 0..end { rows.row_or_empty(row).has(entry) }
 
   if end > 0 {
-    prove rows.entries[..rows.starts[end]]
-      == rows.entries[..rows.starts[end - 1]] + rows.row_or_empty(end - 1)
     if not rows.row_or_empty(end - 1).has(entry) { finds_entry(rows, entry, end - 1) }
   }
 }

@@ -94,11 +94,6 @@ pub inline fn Runs.links_of(self, shot: Int) -> [Link] {
   claim result.size == link_count_of(@links, shot) and every link in result { @links.has(link) }
   claim every asset: Int { has_asset(result, asset) == is_linked(@links, shot, asset) }
 
-  proof {
-    run_has_links(self, shot)
-    run_has_all(self, shot)
-  }
-
   @links[@by_shot[shot].start..@by_shot[shot].end]
 }
 
@@ -181,8 +176,6 @@ simd fn scan(links: [Link], from: Size, to: Size, shot_count: Size, asset_count:
       part.signatures.push(signature)
     }
 
-    prove is_whole_run(links, asset_count, shot, run)
-    proof scans_one(links, from, asset_count, part.runs, shot, run)
     part.runs.push((shot, run))
     start += size
   }
@@ -205,7 +198,6 @@ inline fn read_run(links: [Link], shot: u32) -> (Size, u32, Signature) {
   var size: Size = 0, highest = [u32(0); 16], signature = Signature.new()
   while size + 16 <= links.size {
     invariant size % 16 == 0 and size <= links.size
-    invariant every k in 0..16 { is_among(links, size, highest[k]) }
     invariant every at in 0..size {
       u32(links[at].shot) == shot and u32(links[at].asset) <= highest[at % 16]
     }
@@ -215,18 +207,8 @@ inline fn read_run(links: [Link], shot: u32) -> (Size, u32, Signature) {
     next = links[size..size + 16]
     if masks.bitmask_x16(k => u32(next[k].shot) != shot) != 0 { break }
 
-    prove every k in 0..16 { u32(next[k].shot) == shot }
-    spec before = highest
     var hashes = [u16(0); 16]
     for k in 0..16 {
-      invariant every lane in 0..16 {
-        highest[lane] == before[lane] or highest[lane] == u32(links[size + lane].asset)
-      }
-
-      invariant every lane in 0..16 {
-        highest[lane] >= before[lane] and (lane >= k or highest[lane] >= u32(next[lane].asset))
-      }
-
       highest[k] = max(highest[k], u32(next[k].asset))
       hashes[k] = hash(u32(next[k].asset))
     }
@@ -244,11 +226,6 @@ inline fn read_run(links: [Link], shot: u32) -> (Size, u32, Signature) {
   }
 
   while size < links.size and u32(links[size].shot) == shot {
-    invariant is_among(links, size, highest_asset)
-    invariant every at in 0..size {
-      u32(links[at].shot) == shot and u32(links[at].asset) <= highest_asset
-    }
-
     highest_asset = max(highest_asset, u32(links[size].asset))
     signature.add(hash(u32(links[size].asset)))
     size += 1

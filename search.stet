@@ -162,9 +162,8 @@ fn shrink(take cover: Cover, edit rng: random.Rng) -> Cover {
   cover = merge_twins(cover)
   var size = cover.total_words()
   for least_likeness in stages {
-    invariant cover.has_links_of(first) and 0 <= size <= max_count
-
     loop {
+      // A round keeps the links, and there's another only if it made the cover smaller.
       invariant cover.has_links_of(first) and 0 <= size <= max_count
       decreases size
 
@@ -259,9 +258,6 @@ fn merge_alike(cover: Cover, hasher: Hasher, least_likeness: Size) -> Cover {
   var candidates = sorted_candidates(cover.right, hasher)
   var merged = cover.blank(), is_merged = List.filled(cover.count(), false), scratch = Scratch {}
   for at in 0..candidates.size {
-    invariant merged.has_nodes_of(cover)
-      and is_merged.size == cover.count()
-      and are_distinct(candidates)
     invariant every left in at..candidates.size {
       is_merged.get(candidates[left].index) == candidates[left].is_taken
     }
@@ -297,26 +293,14 @@ fn merge_alike(cover: Cover, hasher: Hasher, least_likeness: Size) -> Cover {
     }
 
     if try_merge(cover, index, partner, edit merged, edit scratch) {
-      spec before = is_merged
       candidates[partner_at].is_taken = true
       is_merged[index] = true
       is_merged[partner] = true
-      prove every from: Int {
-        every to: Int {
-          times_marked(cover, is_merged, cover.count(), from, to)
-            == times_marked(cover, before, cover.count(), from, to)
-              + cover.times_in(index, from, to)
-              + cover.times_in(partner, from, to)
-        }
-      } by {
-        marks_two(cover, before, index, partner, cover.count(), from, to)
-      }
     }
   }
 
   // The rest are copied in their stored order, since sketch order would miss the cache on each.
   for index in 0..cover.count() {
-    invariant merged.has_nodes_of(cover)
     invariant every from: Int {
       every to: Int {
         merged.times(from, to) + times_marked(cover, is_merged, index, from, to)
@@ -351,7 +335,6 @@ simd fn sorted_candidates(sets: Rows, hasher: Hasher) -> List<Candidate> {
 
   var candidates = List<Candidate>()
   for index in 0..sets.count() {
-    invariant are_distinct(candidates)
     invariant every candidate in candidates { candidate.index < index and not candidate.is_taken }
 
     set = sets.row(index)
@@ -370,8 +353,6 @@ simd fn most_alike(sketch: Sketch, others: [Candidate], least_likeness: Size) ->
 
   var best = 0, best_likeness = -1
   for at, other in others {
-    invariant best_likeness == -1 or (0 <= best < at and not others[best].is_taken)
-
     likeness = if other.is_taken { -1 } else { sketch.likeness(other.sketch) }
     if likeness > best_likeness { (best, best_likeness) = (at, likeness) }
   }

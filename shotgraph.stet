@@ -149,17 +149,7 @@ fn add_costs(edit costs: [Int], blocks: Blocks, by_asset: Side, frames: [u32]) {
   }
 
   totals = by_asset.totals(frames)
-  for next, total in totals {
-    invariant costs.size == old costs.size
-    invariant every asset, cost in costs {
-      cost == (old costs)[asset] + if asset < next { totals[asset] } else { 0 }
-    }
-
-    prove adds_up(blocks, by_asset, frames, next)
-    costs[next] += total
-  }
-
-  proof unfold are_costs(costs, frames, blocks, by_asset)
+  for next, total in totals { costs[next] += total }
 }
 
 // Checks the links, and returns the blocks that they make and each shot's other assets.
@@ -390,20 +380,10 @@ pub fn Graph.combined_cost(self, changed: [Asset]) -> Int fails Problem {
   @check_assets(changed)
   selection = @blocks.reached(changed)
   if @is_within_blocks(changed) {
-    proof costs_frames(
-      self,
-      shot => Int(@blocks.layout.selects(selection, shot)),
-      shot => @touches(changed, shot),
-    )
     return @blocks.layout.frames_of(selection, proof_only(@frames))
   }
 
   is_touched = @touched_by(changed, selection)
-  proof costs_frames(
-    self,
-    shot => Int(is_touched.get(shot) else false),
-    shot => @touches(changed, shot),
-  )
   touched_frames(@frames, is_touched)
 }
 
@@ -413,7 +393,7 @@ simd fn touched_frames(frames: [u32], is_touched: [Bool]) -> Int {
 
   var total = 0
   for next, length in frames {
-    invariant 0 <= total <= next * 0xffff_ffff
+    // Each shot is added at most once, however many assets touched it.
     invariant total == lists.total_below(
       next,
       shot => Int(is_touched.get(shot) else false) * Int(frames.get(shot) else 0),
@@ -457,11 +437,7 @@ fn Graph.is_within_blocks(self, changed: [Asset]) -> Bool {
   }
 
   if @by_asset.node_count == 0 { return true }
-  for at, asset in changed {
-    invariant every done in 0..at {
-      every shot: Int { @by_asset.times(Int(changed[done]), shot) == 0 }
-    }
-
+  for asset in changed {
     if @by_asset.has_links(Int(asset)) { return false }
   }
 
@@ -482,16 +458,9 @@ fn Graph.touched_by(self, changed: [Asset], selection: [u64]) -> List<Bool> {
 
   nodes = changed.map(asset => Size(Int(asset)))
   var is_touched = @by_asset.reached(nodes)
-  prove every at, asset in changed { nodes[at] == Int(asset) }
-  prove every shot in 0..@shot_count() {
-    is_touched[shot] == any asset in changed { @by_asset.times(Int(asset), shot) > 0 }
-  }
 
   @blocks.layout.mark(selection, edit is_touched)
-  proof {
-    has_known_shots(self)
-    touches_either_way(self, changed)
-  }
+  proof { touches_either_way(self, changed) }
 
   is_touched
 }

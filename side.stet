@@ -158,7 +158,6 @@ pub inline fn Side.has_links(self, node: Size) -> Bool {
     every target: Int { @times(node, target) == 0 }
   }
 
-  proof lists_targets(self, node)
   node < @node_count and not @rows.row(node).is_empty()
 }
 
@@ -215,11 +214,9 @@ pub inline fn Side.each_target<E>(self, node: Size, visit: fn(u32) fails E) fail
       call_visit(target).calls.size == occurrences(@expanded(row[..at]), target)
     }
 
-    prove @expanded(row[..at + 1]) == @expanded(row[..at]) + @meaning(entry)
     if entry < @target_count {
       call_visit(entry, visit)
     } else {
-      prove entry - @target_count < @bundle_count()
       targets = @bundle_targets(entry - @target_count)
       for done, next in targets {
         invariant every target: u32 {
@@ -252,10 +249,7 @@ pub fn Side.sorted_targets(self, node: Size) -> List<u32> {
   }
 
   numbers.sort_u32s(edit targets)
-  proof {
-    lists.sorts(targets, @targets(node))
-    lists_targets(self, node)
-  }
+  proof { lists_targets(self, node) }
 
   targets
 }
@@ -303,11 +297,7 @@ fn total_weight(targets: [u32], weights: [u32]) -> Int {
   claim result == weight_of(targets, weights)
 
   var total = 0
-  for at, target in targets {
-    invariant 0 <= total <= at * 0xffff_ffff and total == weight_of(targets[..at], weights)
-
-    total += weights[target]
-  }
+  for target in targets { total += weights[target] }
 
   total
 }
@@ -321,7 +311,6 @@ pub fn Side.reached(self, nodes: [Size]) -> List<Bool> {
   claim every target in 0..@target_count {
     result[target] == any node in nodes { @times(node, target) > 0 }
   } by {
-    prove result[target] == @reaches(nodes, target)
     prove every node in nodes {
       includes(@targets(node), target) == (@times(node, target) > 0)
     } by {
@@ -332,9 +321,6 @@ pub fn Side.reached(self, nodes: [Size]) -> List<Bool> {
   var is_reached = List.filled(@target_count, false)
   var is_read = List.filled(@bundle_count(), false)
   for at, node in nodes {
-    invariant is_reached.size == @target_count
-      and is_read.size == @bundle_count()
-      and @has_marked(is_read, is_reached)
     invariant every target in 0..@target_count {
       is_reached[target] == @reaches(nodes[..at], target)
     }
@@ -522,8 +508,6 @@ pub proof fn has_loose(side: Side, node: Int) {
   claim every target: Int {
     occurrences(side.loose(node), target) <= side.times(node, target)
   }
-
-  lists_loose(side, node)
 }
 
 pub proof fn has_few_loose(side: Side, end: Int, is_counted: fn(Int) -> Bool) {

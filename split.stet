@@ -56,7 +56,6 @@ pub fn split(columns: [u64], shot_count: Size) -> Split {
   members = first_patterns(columns, all_shots)
   prove are_few(members, all_shots) by { counts_by_column(members, columns, all_shots) }
   plan = Plan(members, all_shots, columns.size)
-  proof starts_splitting(plan, members)
   spec start = members
   pieces = plan.split(members)
   proof ends_splitting(plan, start, pieces, columns.size)
@@ -210,10 +209,8 @@ simd fn first_patterns(columns: [u64], all_shots: u64) -> List<Member> {
   var partial = List.filled(columns.size.round_up(64), false)
   group_count = all_shots.count_ones().ceil_div(8)
   for group in 0..group_count {
-    invariant wholes.size == columns.size <= partial.size <= 1 << 17
     invariant every at in columns.size..partial.size { not partial[at] }
     invariant every at in 0..columns.size { has_wholes(wholes[at], columns[at], all_shots, group) }
-    invariant are_valid(members, columns.size, all_shots)
     invariant every slot: Int {
       every column: Int {
         times_with(members, all_shots, slot, column)
@@ -226,7 +223,6 @@ simd fn first_patterns(columns: [u64], all_shots: u64) -> List<Member> {
   }
 
   for at, groups in wholes {
-    invariant are_valid(members, columns.size, all_shots)
     invariant every slot: Int {
       every column: Int {
         times_with(members, all_shots, slot, column) == Int(
@@ -267,18 +263,7 @@ inline fn sort_group(
 
   whole = byte_at(all_shots, group)
   for column in 0..columns.size {
-    invariant wholes.size == old wholes.size and partial.size == old partial.size
-    invariant every at in 0..columns.size {
-      has_wholes(wholes[at], columns[at], all_shots, group + Int(at < column))
-    }
-
-    invariant every at in 0..partial.size {
-      partial[at]
-        == if at < column { has_part(columns[at], all_shots, group) } else { (old partial)[at] }
-    }
-
     byte = byte_at(columns[column], group)
-    proof adds_whole(wholes[column], columns[column], all_shots, group)
     wholes[column] |= if byte == whole { u8(1) << group } else { 0 }
     partial[column] = (byte != whole) & (byte != 0)
   }
@@ -313,7 +298,6 @@ inline fn push_partial(
   proof bits.lists_flagged(partial)
   prove every column in chosen { occurrences(chosen, column) > 0 }
   for at, next in chosen {
-    invariant are_valid(members, columns.size, all_shots)
     invariant every slot: Int {
       every column: Int {
         times_with(members, all_shots, slot, column)
@@ -331,14 +315,6 @@ inline fn push_partial(
       column: u16(next),
       piece: u16(256 * group + Int(byte_at(columns[next], group))),
     })
-  }
-
-  prove every slot: Int {
-    every column: Int {
-      if slot / 8 == group and is_partial(columns, all_shots, slot, column) {
-        occurrences(chosen, column) == 1
-      }
-    }
   }
 }
 

@@ -28,11 +28,7 @@ proof fn groups_first(members: [(u32, u32)], families: Rows, end: Int, shot: Int
   claim occurrences(families.entries[..families.starts[end]], shot)
     == members.count(member => member.0 < end and member.1 == shot)
 
-  if end > 0 {
-    groups_first(members, families, end - 1, shot)
-    prove families.entries[..families.starts[end]]
-      == families.entries[..families.starts[end - 1]] + families.row_or_empty(end - 1)
-  }
+  if end > 0 { groups_first(members, families, end - 1, shot) }
 }
 
 proof fn groups_shots(members: [(u32, u32)], families: Rows, shot_count: Int) {
@@ -47,9 +43,7 @@ proof fn groups_shots(members: [(u32, u32)], families: Rows, shot_count: Int) {
     }
   }
 
-  claim every family: Int { is_ascending(families.row_or_empty(family)) } by {
-    lists.row_ascends(members, family)
-  }
+  claim every family: Int { is_ascending(families.row_or_empty(family)) }
 
   claim every shot: Int {
     occurrences(families.entries, shot) <= Int(shot < shot_count)

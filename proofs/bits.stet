@@ -19,13 +19,6 @@ proof fn counts_low_ones(mask: u64, numbers: [u32]) {
   }
 }
 
-proof fn byte_has_bits(mask: u64, group: Int) {
-  require 0 <= group < 8
-  claim every k in 0..8 {
-    has_bit(u8.wrap(mask >> (8 * group)), k) == has_bit(mask, 8 * group + k)
-  }
-}
-
 // The table has each set bit's position, after as many others as there are set bits below it. The
 // build tries every case.
 const is_table_right = has_right_positions(positions_in)
@@ -38,13 +31,7 @@ fn has_right_positions(table: [[u32; 8]]) -> Bool {
   }
 
   for byte in 0..256 {
-    invariant every done: u8 {
-      every k in 0..8 { done >= byte or has_position(table, done, k) }
-    }
-
     for k in 0..8 {
-      invariant every done in 0..k { has_position(table, u8(byte), done) }
-
       if not has_position(table, u8(byte), k) { return false }
     }
   }
@@ -82,7 +69,6 @@ proof fn table_picks_first(byte: u8, numbers: [u32], end: Int) {
     table_picks_first(byte, numbers, end - 1)
     counts_low_ones(byte, numbers[..end - 1])
     table_has_bit(byte, end - 1)
-    skips(byte, numbers, end - 1, end - 1)
   }
 }
 
@@ -91,15 +77,11 @@ proof fn table_picks(byte: u8, numbers: [u32]) {
   claim picks(byte, numbers).size == byte.count_ones() <= 8
   claim every k in 0..8 {
     positions_in[byte][k] < 8 and positions_in[byte][k] & 7 == positions_in[byte][k]
-  } by {
-    table_has_bit(byte, k)
   }
 
   claim every at, number in picks(byte, numbers) { numbers.get(positions_in[byte][at]) == number }
 
   table_picks_first(byte, numbers, 8)
-  counts_low_ones(byte, numbers)
-  prove low_bits(byte, 8).count_ones() == byte.count_ones()
 }
 
 // Nothing is picked from one set bit to the next.
@@ -130,10 +112,7 @@ proof fn positions_grow(words: [u64], from: Int, to: Int) {
   require 0 <= from <= to
   claim set_positions(words, from).size <= set_positions(words, to).size
 
-  if to > from {
-    positions_grow(words, from, to - 1)
-    joins_positions(words, to - 1, 1, if is_set(words, to - 1) { 1 } else { 0 })
-  }
+  if to > from { positions_grow(words, from, to - 1) }
 }
 
 proof fn counts_positions(words: [u64], end: Int) {
@@ -153,10 +132,7 @@ proof fn has_flags(words: [u64], flags: [Bool], end: Int) {
   claim set_positions(words, end)
     == kept(numbers_in(0, min(end, flags.size)), at => flags.get(at) else false)
 
-  if end > 0 {
-    has_flags(words, flags, end - 1)
-    prove numbers_in(0, end)[..end - 1] == numbers_in(0, end - 1)
-  }
+  if end > 0 { has_flags(words, flags, end - 1) }
 }
 
 proof fn counts_low_bits(mask: u64, end: Int) {

@@ -4,11 +4,6 @@ spec fn has_cell(masks: [u64], row: Int, column: Int, width: Int) -> Bool {
   is_set(masks, 64 * (row * width) + column)
 }
 
-proof fn has_row(row: Int, row_count: Int, width: Int) {
-  require 0 <= row < row_count, width >= 0
-  claim 0 <= row * width and row * width + width <= row_count * width
-}
-
 proof fn has_own_cell(row: Int, column: Int, row_count: Int, width: Int) {
   require 0 <= row < row_count, 0 <= column < 64 * width
   claim 0 <= row * width and row * width + width <= row_count * width
@@ -91,11 +86,7 @@ proof fn reads_bundles(block: Block, slot: Int, index: Int) {
     if has_bit(block.bundle_masks.get(slot * width + index) else 0, bit) {
       64 * index + bit < block.bundle_count
     }
-  } by {
-    prove has_cell(block.bundle_masks, slot, 64 * index + bit, width)
   }
-
-  has_row(slot, block.loose.count(), width)
 }
 
 proof fn reads_stride(block: Block, bundle: Int, first: Int) {
@@ -110,17 +101,6 @@ proof fn reads_stride(block: Block, bundle: Int, first: Int) {
     first,
     column => block.split.times_in(block.loose.count() + bundle, column) > 0,
   )
-
-  has_row(bundle, block.bundle_count, width)
-  prove every k in 0..min(stride, width - first) {
-    every bit in 0..64 {
-      has_bit(block.asset_masks[start + k], bit)
-        == (block.split.times_in(block.loose.count() + bundle, 64 * (first + k) + bit) > 0)
-    }
-  } by {
-    prove has_bit(block.asset_masks[start + k], bit)
-      == has_cell(block.asset_masks, bundle, 64 * (first + k) + bit, width)
-  }
 }
 
 // A link is either loose or in a bundle.
@@ -167,10 +147,6 @@ proof fn reads_bundle(block: Block, bundle: Int, words: [u64]) {
 
   claim kept(block.assets, at => is_set(words, at)) == block.assets_in(block.loose.count() + bundle)
 
-  prove every column in 0..64 * width {
-    is_set(words, column) == has_cell(block.asset_masks, bundle, column, width)
-  }
-
   lists.kept_agrees(
     block.assets,
     at => is_set(words, at),
@@ -198,7 +174,6 @@ proof fn has_few_members(split: Split, shot_count: Int, column_count: Int) {
   claim split.members.size <= 64 * column_count
 
   has_few_before(split, shot_count, column_count, 64 * column_count)
-  prove every member in split.members { first_link(split, member) < 64 * column_count }
 }
 
 // The number of a member's first link, counting 64 to a column.
@@ -214,13 +189,6 @@ proof fn has_few_before(split: Split, shot_count: Int, column_count: Int, end: I
 
   if end > 0 {
     has_few_before(split, shot_count, column_count, end - 1)
-    prove every member in split.members {
-      if first_link(split, member) == end - 1 {
-        member.column == (end - 1) / 64 and has_bit(split.mask_of(member.piece), (end - 1) % 64)
-      }
-    } by {
-      bits.finds_ends(split.mask_of(member.piece))
-    }
 
     prove split.members.count(member => first_link(split, member) == end - 1)
       <= split.times((end - 1) % 64, (end - 1) / 64)

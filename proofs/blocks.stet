@@ -53,9 +53,6 @@ proof fn finds_piece(laid_out: Layout, number: Int, piece: Int, shot: Int) {
   spec block = laid_out.all[number]
   claim laid_out.piece_has(as_u32(first_piece(laid_out.all, number) + piece), shot)
     == has_bit(block.split.mask_of(piece), index_of(block.shot_list(), shot))
-
-  prove laid_out.piece_masks.get(first_piece(laid_out.all, number) + piece)
-    == block.split.shot_masks[piece]
 }
 
 proof fn lists_members(laid_out: Layout, number: Int, members: [Member], shot: Int, asset: Int) {
@@ -181,14 +178,6 @@ spec fn Tally.continues(self, before: Tally) -> Bool {
   @costs.size == before.costs.size and @weights == before.weights and @plan == before.plan
 }
 
-proof fn costs_less(added: [(u32, u32)], plan: [(u32, u32)], weights: [Int], asset: Int) {
-  require added.is_prefix_of(plan), every weight in weights { weight >= 0 }
-  claim 0 <= cost_in(added, weights, asset) <= cost_in(plan, weights, asset)
-
-  prove plan == added + plan[added.size..]
-  prove cost_in(plan[added.size..], weights, asset) >= 0
-}
-
 spec fn weight_of(laid_out: Layout, frames: [u32], pieces: [u32]) -> Int {
   pieces.sum(piece => laid_out.weight(frames, piece))
 }
@@ -208,8 +197,6 @@ proof fn weighs_row(
   if entries.last() is some(last) {
     earlier = entries[..entries.size - 1]
     weighs_row(laid_out, frames, weights, earlier, asset)
-    prove in_row(entries, asset)
-      == in_row(earlier, asset) + if last.0 == asset { [last.1] } else { [] }
   }
 }
 
@@ -243,8 +230,6 @@ proof fn reaches_more(blocks: Blocks, assets: [Asset], at: Int) {
     blocks.reaches(assets[..at + 1], shot)
       == (blocks.reaches(assets[..at], shot) or blocks.times(shot, Int(assets[at])) > 0)
   }
-
-  prove assets[..at + 1] == assets[..at] + [assets[at]]
 }
 
 // Sizes
@@ -272,7 +257,6 @@ proof fn counts_one_block(laid_out: Layout, number: Int, shots: [u32], rest: Sid
     occurrences(shots, shot) == Int(laid_out.block_of(shot) == number)
   } by {
     layout.finds_block(laid_out.places, laid_out.all, shot)
-    prove index_of(shots, shot) >= 0 or occurrences(shots, shot) == 0
   }
 
   lists.totals_add(
@@ -344,7 +328,6 @@ proof fn comes_next(laid_out: Layout, number: Int, rest: Side) {
   claim all_entries(all, number + 1, rest).is_prefix_of(all_entries(all, all.size, rest))
   claim members.is_prefix_of(all_entries(all, all.size, rest))
 
-  layout.has_own_masks(laid_out, number)
   entries_grow(all, number + 1, all.size, rest)
 }
 
@@ -357,7 +340,6 @@ proof fn loose_come_next(shots: [u32], slot: Int, rest: Side, first: Int) {
   claim loose_entries(shots[..slot + 1], rest, first)
     .is_prefix_of(loose_entries(shots, rest, first))
 
-  unfold loose_entries(shots[..slot + 1], rest, first)
   if slot + 1 < shots.size { loose_come_next(shots, slot + 1, rest, first) }
 }
 
@@ -389,7 +371,6 @@ proof fn can_gather_all(carvings: [Carving], laid_out: Layout, rest: Side) {
   has_known_assets(all, all.size, rest.node_count, rest)
   counts_bytes(carvings, laid_out, all.size, rest)
   side.has_few_loose(rest, rest.node_count, shot => laid_out.block_of(shot) < all.size)
-  prove loose_before(laid_out, all.size, rest) <= rest.words()
 }
 
 proof fn can_total_all(laid_out: Layout, frames: [u32], rest: Side) {

@@ -38,36 +38,6 @@ spec fn has_added(
   }
 }
 
-proof fn splits_links(links: [Link], from: Int, to: Int) {
-  require 0 <= from <= to <= links.size
-  claim every asset: Int {
-    has_asset(links[..to], asset)
-      == (has_asset(links[..from], asset) or has_asset(links[from..to], asset))
-  }
-
-  prove links[..to] == links[..from] + links[from..to]
-}
-
-proof fn adds_more(
-  first_entries: [u16],
-  first_users: [u64],
-  old_entries: [u16],
-  old_users: [u64],
-  entries: [u16],
-  users: [u64],
-  links: [Link],
-  from: Int,
-  to: Int,
-  slot: Int,
-) {
-  require 0 <= from <= to <= links.size
-  require has_added(first_entries, first_users, old_entries, old_users, links[..from], slot)
-  require has_added(old_entries, old_users, entries, users, links[from..to], slot)
-  claim has_added(first_entries, first_users, entries, users, links[..to], slot)
-
-  splits_links(links, from, to)
-}
-
 proof fn adds_known(
   entries: [u16],
   assets: [u32],
@@ -91,10 +61,6 @@ proof fn adds_known(
     links[..at + 1],
     slot,
   )
-
-  set_bit_if(users[entry], slot, true)
-  splits_links(links, at, at + 1)
-  prove links[at..at + 1] == [links[at]]
 }
 
 // The table has just the links of these shots.
@@ -107,18 +73,9 @@ spec fn Table.has_links(self, links: [Link], shots: [u32]) -> Bool {
   }
 }
 
-proof fn lists_entries_before(table: Table, end: Int, asset: Int) {
-  require 1 <= end <= table.assets.size
-  claim occurrences(table.assets[1..end], asset) == Int(0 < (table.entries.get(asset) else 0) < end)
-
-  if end > 1 { lists_entries_before(table, end - 1, asset) }
-}
-
 proof fn lists_entries(table: Table) {
   claim every asset: Int {
     occurrences(table.assets[1..], asset) == Int((table.entries.get(asset) else 0) > 0)
-  } by {
-    lists_entries_before(table, table.assets.size, asset)
   }
 }
 
@@ -185,21 +142,6 @@ proof fn counts_columns(block: Block, columns: [u64]) {
   }
 }
 
-proof fn carves_exactly(table: Table, carving: Carving, links: [Link], columns: [u64]) {
-  spec (shots, assets) = (carving.block.shot_list(), carving.block.asset_list())
-
-  require table.has_links(links, shots), has_columns(carving.block, columns)
-  require every at, asset in assets { columns[at] == table.users_of(asset) }
-  require every slot: Int {
-    every asset: Int {
-      carving.leftover.times(slot, asset)
-        == Int(has_bit(table.users_of(asset), slot) and occurrences(assets, asset) == 0)
-    }
-  }
-
-  claim carving.has_links(links)
-}
-
 spec fn are_from(carvings: [Carving], links: [Link], asset_count: Int) -> Bool {
   every carving in carvings { carving.is_from(links, asset_count) }
 }
@@ -216,9 +158,6 @@ proof fn adds_band(bands: Rows, band: Int) {
   claim every shot: Int {
     times_banded(bands, band + 1, shot) == times_banded(bands, band, shot) + bands.times(band, shot)
   }
-
-  prove bands.entries[..bands.starts[band + 1]]
-    == bands.entries[..bands.starts[band]] + bands.row_or_empty(band)
 }
 
 spec fn is_batch(
@@ -265,7 +204,6 @@ proof fn has_few_blocks(carvings: [Carving], links: [Link], shot_count: Int, ass
   prove every carving in carvings {
     every shot in carving.block.shot_list() { shot < shot_count }
   } by {
-    prove occurrences(carving.block.shot_list(), shot) > 0
     prove times_carved(carvings, shot) >= occurrences(carving.block.shot_list(), shot)
   }
 
@@ -284,7 +222,6 @@ proof fn has_few_blocks(carvings: [Carving], links: [Link], shot_count: Int, ass
     asset_count,
     (shot, asset) => layout.times_in_blocks(blocks_of(carvings), shot, asset),
   )
-  prove every carving in carvings { carving.link_count >= 64 }
   prove carvings.sum(carving => carving.link_count) >= 64 * carvings.size
 }
 
@@ -383,8 +320,6 @@ proof fn leaves_few(
       and carvings[place / 64].leftover.row_or_empty(place % 64).size <= link_count_of(links, shot)
   }
 
-  leaves_rest(carvings, places, links, asset_count, shot)
-  layout.finds_block(places, blocks_of(carvings), shot)
   if place != layout.nowhere {
     prove carvings[place / 64].is_from(links, asset_count)
     has_few_left(carvings[place / 64].leftover.row_or_empty(place % 64), links, shot)

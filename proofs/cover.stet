@@ -1,19 +1,5 @@
 part of cover
 
-proof fn same_start(first: Cover, second: Cover, end: Int, from: Int, to: Int) {
-  require every index in 0..end {
-    first.left.row_or_empty(index) == second.left.row_or_empty(index)
-      and first.right.row_or_empty(index) == second.right.row_or_empty(index)
-  }
-
-  claim first.times_before(end, from, to) == second.times_before(end, from, to)
-}
-
-proof fn flips(cover: Cover, flipped: Cover, end: Int, from: Int, to: Int) {
-  require identical(cover.left, flipped.right), identical(cover.right, flipped.left)
-  claim flipped.times_before(end, to, from) == cover.times_before(end, from, to)
-}
-
 proof fn counts_links_before(cover: Cover, end: Int) {
   spec (lefts, rights) = (cover.left_count, cover.right_count)
   claim cover.links_before(end)
@@ -55,8 +41,4 @@ proof fn same_links(left: Rows, right: Rows, cover: Cover, end: Int) {
   }
 
   claim links_between(left, right, end) == cover.links_before(end)
-}
-
-proof fn flips_links(left: Rows, right: Rows, end: Int) {
-  claim links_between(left, right, end) == links_between(right, left, end)
 }

@@ -1,24 +1,12 @@
 part of gather
 
-proof fn starts_at_ends<T: Exact>(pairs: [(u32, T)], row_count: Int) {
-  require every pair in pairs { pair.0 < row_count }
-  claim start_of(pairs, 0) == 0 and start_of(pairs, row_count) == pairs.size
-}
-
 proof fn start_of_next<T: Exact>(pairs: [(u32, T)], row: Int) {
   claim start_of(pairs, row + 1) == start_of(pairs, row) + in_row(pairs, row).size
-}
-
-proof fn starts_ascend<T: Exact>(pairs: [(u32, T)], row: Int, later: Int) {
-  require row <= later
-  claim start_of(pairs, row) <= start_of(pairs, later)
 }
 
 proof fn prefix_has_fewer<T: Exact>(added: [(u32, T)], plan: [(u32, T)], row: Int) {
   require added.is_prefix_of(plan)
   claim in_row(added, row).size <= in_row(plan, row).size
-
-  prove identical(plan, added + plan[added.size..])
 }
 
 // Writing an item at its row's end disturbs no other row.
@@ -44,11 +32,7 @@ proof fn fills_one<T: Exact>(
   )
 
   prefix_has_fewer(added + [(row, item)], plan, row)
-  prefix_has_fewer(added + [(row, item)], plan, other)
   start_of_next(plan, row)
-  start_of_next(plan, other)
-  if other < row { starts_ascend(plan, other + 1, row) }
-  if other > row { starts_ascend(plan, row + 1, other) }
 }
 
 proof fn has_room<T: Exact>(

@@ -9,20 +9,11 @@ proof fn is_in_one_block(all: [Block], only: Int, shot: Int, asset: Int) {
   if all.size > 0 { is_in_one_block(all[..all.size - 1], only, shot, asset) }
 }
 
-proof fn keeps_first_pieces(all: [Block], block: Block, end: Int) {
-  require 0 <= end <= all.size
-  claim first_piece(all + [block], end) == first_piece(all, end)
-}
-
 proof fn adds_pieces(blocks: [u32], masks: [u64], all: [Block], block: Block, new_blocks: [u32]) {
   require are_pieces(blocks, masks, all), blocks.is_prefix_of(new_blocks)
   require new_blocks.size == blocks.size + block.split.shot_masks.size
   require every piece in blocks.size..new_blocks.size { new_blocks[piece] == all.size }
   claim are_pieces(new_blocks, masks + block.split.shot_masks, all + [block])
-
-  prove every end in 0..=all.size { first_piece(all + [block], end) == first_piece(all, end) } by {
-    keeps_first_pieces(all, block, end)
-  }
 }
 
 spec fn length_at(lengths: [u32], mask: u64, slot: Int) -> Int {
@@ -38,7 +29,6 @@ proof fn weighs_mask(layout: Layout, number: Int, mask: u64, frames: [u32]) {
 
   shots = layout.all[number].shot_list()
   lists.total_by_index(shots, frames.size, slot => length_at(lengths, mask, slot))
-  lists.total_stops(shots.size, 64, slot => length_at(lengths, mask, slot))
   lists.totals_agree(
     frames.size,
     shot => length_at(lengths, mask, index_of(shots, shot)),
@@ -132,21 +122,9 @@ proof fn covers_slots(layout: Layout, number: Int, mask: u64) {
       any k in 0..64 { has_bit(mask, k) and slots[k] == shot }
     }
   }
-
-  shots = layout.all[number].shot_list()
-  lists.finds_each(shots)
-  prove every k in 0..shots.size { shots[k] == slots[k] and slots[k] < layout.places.size }
 }
 
 // Selections
-
-proof fn covers_own_block(layout: Layout, number: Int, mask: u64) {
-  claim every shot: Int {
-    if layout.covers(number, mask, shot) { layout.block_of(shot) == number }
-  } by {
-    finds_block(layout.places, layout.all, shot)
-  }
-}
 
 proof fn selects_piece(layout: Layout, selection: [u64], piece: u32) {
   require layout.is_selection(selection), piece < layout.piece_masks.size
@@ -158,9 +136,6 @@ proof fn selects_piece(layout: Layout, selection: [u64], piece: u32) {
     layout.selects(after, shot)
       == (layout.selects(selection, shot) or layout.piece_has(piece, shot))
   }
-
-  joins_masks(selection[number], layout.piece_masks[piece])
-  covers_own_block(layout, number, layout.piece_masks[piece])
 }
 
 // 1 if the shot is selected in one of the blocks before `end`.
@@ -179,8 +154,6 @@ proof fn skips_blocks(layout: Layout, selection: [u64], from: Int, to: Int) {
       == layout.times_selected(selection, from, shot)
         + Int(layout.covers(to, selection.get(to) else 0, shot))
   }
-
-  covers_own_block(layout, to, selection.get(to) else 0)
 }
 
 spec fn Layout.cost_before(self, selection: [u64], end: Int, frames: [u32]) -> Int {
@@ -191,8 +164,6 @@ spec fn Layout.cost_before(self, selection: [u64], end: Int, frames: [u32]) -> I
 
 proof fn costs_nothing(layout: Layout, selection: [u64], frames: [u32]) {
   claim layout.cost_before(selection, 0, frames) == 0
-
-  unfold layout.cost_before(selection, 0, frames)
 }
 
 proof fn costs_all(layout: Layout, selection: [u64], frames: [u32]) {
@@ -201,11 +172,6 @@ proof fn costs_all(layout: Layout, selection: [u64], frames: [u32]) {
     == cost_of(frames, shot => Int(layout.selects(selection, shot)))
 
   unfold layout.cost_before(selection, selection.size, frames)
-  costs_agree(
-    frames,
-    shot => layout.times_selected(selection, selection.size, shot),
-    shot => Int(layout.selects(selection, shot)),
-  )
 }
 
 proof fn costs_next(layout: Layout, selection: [u64], from: Int, to: Int, frames: [u32]) {
@@ -290,7 +256,6 @@ proof fn picks_slots(block: Block, mask: u64) {
     occurrences(picks(mask, block.slots), shot)
       == Int(has_bit(mask, index_of(block.shot_list(), shot)))
   } by {
-    lists.finds_each(block.shot_list())
     lists.kept_once(block.slots, k => has_bit(mask, k), shot, index_of(block.shot_list(), shot))
   }
 

@@ -43,35 +43,7 @@ spec fn is_merged_from<T: Exact + Ordered>(
     }
 }
 
-proof fn merges_one<T: Exact + Ordered>(
-  before: [T],
-  items: [T],
-  first: [T],
-  second: [T],
-  end: Int,
-  left: Int,
-  index: Int,
-) {
-  require is_in_order(first),
-    is_in_order(second),
-    is_merged_from(before, first, second, end, index + 1)
-  require 0 <= left <= end, 0 <= index, items.size == before.size, items[..left] == before[..left]
-  require items[left + index..] == [second[index]] + before[left..end] + before[end + index + 1..]
-  require left == 0 or before[left - 1] <= second[index]
-  require every at in left..end { before[at] > second[index] }
-  claim is_merged_from(items, first, second, left, index)
-
-  prove before[left..end] == first[left..end]
-  prove first[left..] == first[left..end] + first[end..]
-  prove second[index..] == [second[index]] + second[index + 1..]
-  prove is_permutation(items[left + index..], first[left..] + second[index..])
-  prove is_in_order(before[left..end] + before[end + index + 1..])
-  prove is_in_order(items[left + index..])
-}
-
 proof fn finishes<T: Exact + Ordered>(items: [T], first: [T], second: [T], left: Int) {
   require is_in_order(first), is_merged_from(items, first, second, left, 0)
   claim is_in_order(items) and is_permutation(items, first + second)
-
-  prove items == first[..left] + items[left..] and first == first[..left] + first[left..]
 }

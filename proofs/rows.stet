@@ -30,10 +30,6 @@ proof fn transposes(rows: Rows, end: Int) {
   if end > 0 { transposes(rows, end - 1) }
 }
 
-proof fn row_has_fewer(rows: Rows, row: Int, entry: Int) {
-  claim rows.times(row, entry) <= occurrences(rows.entries, entry)
-}
-
 proof fn starts_count_entries(rows: Rows, limit: Int, end: Int) {
   require 0 <= end <= rows.count()
   require every row: Int {
@@ -52,10 +48,7 @@ proof fn dedups(numbers: [u32], number: Int) {
   require is_ascending(numbers)
   claim occurrences(numbers.deduped(), number) == Int(occurrences(numbers, number) > 0)
 
-  if numbers.size > 0 {
-    dedups(numbers[..numbers.size - 1], number)
-    unfold numbers.deduped()
-  }
+  if numbers.size > 0 { dedups(numbers[..numbers.size - 1], number) }
 }
 
 proof fn transposes_in_turn(rows: Rows, from: Int, to: Int) {

@@ -47,19 +47,6 @@ spec fn has_starts(links: [Link], by_shot: [Run], end: Int) -> Bool {
   }
 }
 
-proof fn scans_one(
-  links: [Link],
-  from: Int,
-  asset_count: Int,
-  runs: [(u32, Run)],
-  shot: u32,
-  run: Run,
-) {
-  require is_scanned(links, from, run.start, asset_count, runs),
-    is_whole_run(links, asset_count, shot, run)
-  claim is_scanned(links, from, run.end, asset_count, runs + [(shot, run)])
-}
-
 // A link that isn't a start is in the same run as the one before it.
 proof fn runs_cover(links: [Link], asset_count: Int, by_shot: [Run], end: Int) {
   require 0 <= end <= links.size,
@@ -69,19 +56,7 @@ proof fn runs_cover(links: [Link], asset_count: Int, by_shot: [Run], end: Int) {
     is_in_its_run(links, by_shot, at) and Int(links[at].asset) < asset_count
   }
 
-  if end > 0 {
-    runs_cover(links, asset_count, by_shot, end - 1)
-    if not is_start(links, end - 1) { prove is_in_its_run(links, by_shot, end - 2) }
-    prove is_in_its_run(links, by_shot, end - 1)
-  }
-}
-
-proof fn run_has_links(runs: Runs, shot: Int) {
-  claim if runs.by_shot.get(shot) is some(run) {
-    every asset: Int {
-      has_asset(runs.links[run.start..run.end], asset) == is_linked(runs.links, shot, asset)
-    }
-  }
+  if end > 0 { runs_cover(links, asset_count, by_shot, end - 1) }
 }
 
 spec fn with_shots(links: [Link]) -> [(u32, Link)] { links.map(link => (u32(link.shot), link)) }
@@ -96,7 +71,6 @@ proof fn sorts_links(links: [Link], starts: [u32], sorted: [Link], end: Int, lin
 
   if end > 0 {
     sorts_links(links, starts, sorted, end - 1, link)
-    prove sorted[..starts[end]] == sorted[..starts[end - 1]] + in_row(with_shots(links), end - 1)
     row_has_own(links, end - 1, link)
   }
 }
@@ -107,7 +81,6 @@ proof fn row_has_own(links: [Link], shot: Int, link: Link) {
   if links.last() is some(last) {
     earlier = links[..links.size - 1]
     row_has_own(earlier, shot, link)
-    prove with_shots(links) == with_shots(earlier) + [(u32(last.shot), last)]
   }
 }
 
@@ -131,25 +104,6 @@ spec fn Part.is_within(self, links: [Link], from: Int, to: Int, shot_count: Int)
 proof fn has_one_start(links: [Link], earlier: Int, start: Int) {
   require is_by_shot(links), is_start(links, start)
   claim if 0 <= earlier < start { links[earlier].shot != links[start].shot }
-
-  if start > 0 { prove Int(links[start - 1].shot) < Int(links[start].shot) }
-}
-
-proof fn run_has_all(runs: Runs, shot: Int) {
-  require 0 <= shot < runs.by_shot.size
-
-  spec run = runs.by_shot[shot]
-  claim run.end - run.start == link_count_of(runs.links, shot)
-
-  links = runs.links
-  prove has_only(links, shot, run)
-  prove every at, link in links { (Int(link.shot) == shot) == (run.start <= at < run.end) } by {
-    prove is_in_its_run(links, runs.by_shot, at)
-  }
-
-  prove links == links[..run.start] + links[run.start..run.end] + links[run.end..]
-  prove link_count_of(links[..run.start], shot) == 0 and link_count_of(links[run.end..], shot) == 0
-  prove link_count_of(links[run.start..run.end], shot) == run.end - run.start
 }
 
 proof fn puts_in_order(links: [Link], starts: [u32], sorted: [Link], end: Int) {
@@ -165,7 +119,6 @@ proof fn puts_in_order(links: [Link], starts: [u32], sorted: [Link], end: Int) {
     puts_in_order(links, starts, sorted, end - 1)
     prove every at in starts[end - 1]..starts[end] { Int(sorted[at].shot) == end - 1 } by {
       row_has_own(links, end - 1, sorted[at])
-      prove sorted[starts[end - 1]..starts[end]][at - starts[end - 1]] == sorted[at]
     }
   }
 }

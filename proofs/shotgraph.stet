@@ -9,7 +9,6 @@ proof fn counts_links(carvings: [Carving], rest: Side) {
     == carvings.sum(carving => carving.link_count)
       + grid_total(shots, assets, (shot, asset) => rest.times(shot, asset))
 
-  unfold links_held(all, rest)
   layout.counts_links(carvings, shots, assets)
   lists.grids_add(
     shots,
@@ -49,29 +48,13 @@ proof fn weighs_side(by_asset: Side, frames: [u32], asset: Int) {
   if asset < by_asset.node_count {
     shots = by_asset.targets(asset)
     side.lists_targets(by_asset, asset)
-    prove every shot in shots { occurrences(shots, shot) > 0 }
     lists.sum_is_total(shots, frames.size, shot => Int(frames.get(shot) else 0))
-    lists.totals_agree(
-      frames.size,
-      shot => occurrences(shots, shot) * Int(frames.get(shot) else 0),
-      shot => by_asset.times(asset, shot) * Int(frames.get(shot) else 0),
-    )
   }
 }
 
 proof fn costs_frames(graph: Graph, times: fn(Int) -> Int, is_counted: fn(Int) -> Bool) {
   require every shot in 0..graph.frames.size { times(shot) == Int(is_counted(shot)) }
   claim cost_of(graph.frames, times) == graph.frames_where(is_counted)
-}
-
-proof fn has_known_shots(graph: Graph) {
-  claim every shot: Int {
-    every asset: Int {
-      0 <= shot < graph.shot_count() or not graph.has_link(shot, asset)
-    }
-  } by {
-    layout.finds_block(graph.blocks.layout.places, graph.blocks.layout.all, shot)
-  }
 }
 
 proof fn touches_either_way(graph: Graph, changed: [Asset]) {
@@ -123,12 +106,6 @@ proof fn holds_all_links(all: [Block], by_shot: Side, links: [Link]) {
     == grid_total(shots, assets, (shot, asset) => Int(is_linked(links, shot, asset)))
 
   unfold links_held(all, by_shot)
-  lists.grids_agree(
-    shots,
-    assets,
-    (shot, asset) => times_in_blocks(all, shot, asset) + by_shot.times(shot, asset),
-    (shot, asset) => Int(is_linked(links, shot, asset)),
-  )
 }
 
 // An asset's cost in the blocks and its cost in the side make its whole cost, which fits in an Int.
@@ -150,14 +127,7 @@ proof fn adds_costs(blocks: Blocks, by_asset: Side, frames: [u32], asset: Int) {
   claim adds_up(blocks, by_asset, frames, asset)
 
   weighs_side(by_asset, frames, asset)
-  layout.costs_add(
-    frames,
-    shot => blocks.times(shot, asset),
-    shot => by_asset.times(asset, shot),
-    shot => blocks.times(shot, asset) + by_asset.times(asset, shot),
-  )
   layout.cost_is_small(frames, shot => blocks.times(shot, asset))
-  layout.cost_is_small(frames, shot => blocks.times(shot, asset) + by_asset.times(asset, shot))
 }
 
 internal proof fn Graph.counts_within_film(self, is_counted: fn(Int) -> Bool) {

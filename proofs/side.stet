@@ -135,9 +135,6 @@ proof fn packs_savings(side: Side, loose: [(u32, u32)], bundles: Cover) {
   } by {
     lists.size_is_total(bundles.right.row_or_empty(bundle), side.target_count)
     lists.size_is_total(side.bundle(bundle), side.target_count)
-    prove every target in 0..side.target_count {
-      side.rows.times(side.node_count + bundle, target) == bundles.right.times(bundle, target)
-    }
   }
 }
 
@@ -207,10 +204,7 @@ proof fn counts_left_out(side: Side, left_out: [Bool], end: Int, is_left_out: fn
       0
     })
 
-  if end > 0 {
-    counts_left_out(side, left_out, end - 1, is_left_out)
-    unfold side.loose_count(left_out[..end])
-  }
+  if end > 0 { counts_left_out(side, left_out, end - 1, is_left_out) }
 }
 
 spec fn Side.is_reversed(self, reversed: Rows, node_count: Int, left_out: [Bool]) -> Bool {
@@ -244,7 +238,6 @@ proof fn reverses_within_counts(side: Side, reversed: Rows, node_count: Int, lef
       entry < side.node_count + if row < node_count { side.bundle_count() } else { 0 }
     }
   } by {
-    times_are_within_counts(side)
     prove reversed.times(row, entry) > 0
   }
 }
@@ -265,7 +258,6 @@ proof fn reverses_bundles(
 
   if end > 0 {
     reverses_bundles(side, other, left_out, end - 1, node, target)
-    rows.has_no_entries(other.rows)
     prove other.rows.times(side.target_count + end - 1, node)
       == side.rows.times(node, side.target_count + end - 1)
     prove other.rows.times(target, side.node_count + end - 1)
@@ -285,31 +277,15 @@ proof fn reverses_exactly(side: Side, other: Side, left_out: [Bool]) {
         == side.times(node, target)
     }
   } by {
-    rows.has_no_entries(other.rows)
-    lists_loose(side, node)
     if 0 <= target < side.target_count {
       reverses_bundles(side, other, left_out, side.bundle_count(), node, target)
-      prove other.rows.times(target, node) == side.times_kept(left_out, node, target)
     }
   }
 
   rows.has_no_entries(other.rows)
-  times_are_within_counts(side)
-  prove every bundle in 0..side.bundle_count() {
-    every node: Int {
-      other.rows.times(side.target_count + bundle, node) == side.times_in_bundle(node, bundle)
-    }
-  }
 }
 
 // Reading
-
-proof fn lists_loose(side: Side, node: Int) {
-  claim every target: Int {
-    occurrences(side.loose(node), target)
-      == if target < side.target_count { side.rows.times(node, target) } else { 0 }
-  }
-}
 
 proof fn bundles_one_more(side: Side, entries: [u32], entry: u32, target: Int, end: Int) {
   claim side.times_bundled(entries + [entry], target, end)
@@ -357,7 +333,4 @@ proof fn weighs_less(side: Side, entries: [u32], end: Int, weights: [u32]) {
   claim 0
     <= weight_of(side.expanded(entries[..end]), weights)
     <= weight_of(side.expanded(entries), weights)
-
-  prove entries == entries[..end] + entries[end..]
-  prove weight_of(side.expanded(entries[end..]), weights) >= 0
 }

@@ -134,18 +134,6 @@ spec fn has_wholes(groups: u8, column: u64, all_shots: u64, end: Int) -> Bool {
   }
 }
 
-proof fn adds_whole(groups: u8, column: u64, all_shots: u64, group: Group) {
-  require has_wholes(groups, column, all_shots, group)
-
-  spec bit = if byte_at(column, group) == byte_at(all_shots, group) {
-    u8(1) << group
-  } else {
-    u8(0)
-  }
-
-  claim has_wholes(groups | bit, column, all_shots, group + 1)
-}
-
 proof fn takes_part(column: u64, all_shots: u64, group: Group) {
   require has_first_shots(all_shots),
     is_within(column, all_shots.count_ones()),
@@ -172,8 +160,6 @@ proof fn joins_wholes(groups: u8, column: u64, all_shots: u64, end: Int) {
       == (has_bit(column, slot) and not has_part(column, all_shots, slot / 8))
   }
 
-  has_bytes(column)
-  has_bytes(all_shots)
   prove every group in 0..end { has_bit(all_shots, 8 * group) }
 }
 
@@ -216,8 +202,6 @@ proof fn has_few_of(members: [Member], all_shots: u64, at: Int) {
   claim members[..at].count(each => each.piece == members[at].piece) < max_columns
 
   slot = first_shot(members[at].piece, all_shots)
-  prove members[..at].count(each => each.piece == members[at].piece)
-    < members.count(each => each.piece == members[at].piece)
   prove members.count(each => each.piece == members[at].piece)
     <= members.count(each => has_shot(each.piece, all_shots, slot))
 }
@@ -298,7 +282,6 @@ proof fn starts_plan(plan: Plan, members: [Member]) {
 
   prove plan.has_counts(members, pattern_count)
   prove has_singles(plan.shot_masks, plan.all_shots.count_ones())
-  prove plan.has_pieces(pattern_count)
 }
 
 // How many of a pattern's halves are `leaf`.
@@ -474,11 +457,6 @@ spec fn Plan.work_left(self, waiting: [Member]) -> Int {
   waiting.sum(member => @leaf_count(member.piece))
 }
 
-proof fn starts_splitting(plan: Plan, members: [Member]) {
-  require plan.is_made_from(members, 0)
-  claim plan.is_splitting(members, [], members)
-}
-
 proof fn halves_member(
   plan: Plan,
   start: [Member],
@@ -499,7 +477,6 @@ proof fn halves_member(
     [Member { ..member, piece: u16(first) }] + waiting + [Member { ..member, piece: u16(second) }],
   )
 
-  prove ([member] + waiting)[0] == member and plan.has_piece(0, member.piece)
   prove plan.cuts(0, member.piece)
   (left, right) = (Member { ..member, piece: u16(first) }, Member { ..member, piece: u16(second) })
   prove are_halves(first, second, member.piece, plan.all_shots)
