@@ -125,6 +125,9 @@ fn find_cover(by_asset: Rows, shot_count: Size) -> Cover {
     }
 
     shots = by_asset.row(next)
+
+    // The asset and its shots make a biclique that has just that asset's links.
+    proof is_star(by_asset, next, shots)
     proof has_room(shared, [u32(next)], shots, (asset, shot) => by_asset.times(asset, shot))
     if shots.size > 1 { shared.push([u32(next)], shots) }
   }
@@ -146,6 +149,8 @@ fn find_cover(by_asset: Rows, shot_count: Size) -> Cover {
 
     shots = by_asset.row(next)
     if shots.size == 1 {
+      // This adds just that asset's link.
+      proof is_star(by_asset, next, shots)
       proof has_room(cover, shots, [u32(next)], (shot, asset) => by_asset.times(asset, shot))
       cover.push(shots, [u32(next)])
     }

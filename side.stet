@@ -130,6 +130,13 @@ pub fn Side.reversed(self, is_left_out: pure fn(Int) -> Bool) -> Side {
     skipped = if is_skipped { @loose_targets(node).size } else { 0 }
     prove @rows.row_or_empty(node)
       == (if is_skipped { @loose(node) } else { [] }) + @rows.row_or_empty(node)[skipped..]
+
+    // What's kept of the row is all of it, less any loose targets that are left out.
+    prove every entry: Int {
+      occurrences(@rows.row_or_empty(node)[skipped..], entry)
+        == @times_kept(left_out + [is_skipped], node, entry)
+    }
+
     kept.push(@rows.row(node)[skipped..])
     spec left_out = left_out + [is_skipped]
     proof unfold @loose_count(left_out)

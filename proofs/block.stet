@@ -161,11 +161,35 @@ proof fn counts_piece(block: Block, piece: Int, end: Int) {
 
   if end > 0 {
     counts_piece(block, piece, end - 1)
-    mask = block.split.shot_masks[piece]
-    bits.finds_ends(mask)
-    prove block.split.times_in(piece, end - 1) <= block.split.times(mask.trailing_zeros(), end - 1)
-    unfold kept(block.assets[..end], column => block.split.times_in(piece, column) > 0)
+
+    // Both sides grow by 1 if the piece has the last column, since it then has it just once.
+    has_column_once(block, piece, end - 1)
+    counts_column(block.split.members, piece, end - 1)
+    keeps_one_more(block.assets, end - 1, column => block.split.times_in(piece, column) > 0)
   }
+}
+
+proof fn has_column_once(block: Block, piece: Int, column: Int) {
+  require 0 <= piece < block.split.shot_masks.size
+  claim block.split.times_in(piece, column) <= 1
+
+  // Otherwise the piece's first shot would have that link twice.
+  mask = block.split.shot_masks[piece]
+  bits.finds_ends(mask)
+  prove block.split.times_in(piece, column) <= block.split.times(mask.trailing_zeros(), column)
+}
+
+proof fn counts_column(members: [Member], piece: Int, column: Int) {
+  claim members.count(member => member.piece == piece and member.column < column + 1)
+    == members.count(member => member.piece == piece and member.column < column)
+      + members.count(member => member.piece == piece and member.column == column)
+}
+
+proof fn keeps_one_more(items: [u32], at: Int, is_kept: fn(Int) -> Bool) {
+  require 0 <= at < items.size
+  claim kept(items[..at + 1], is_kept).size == kept(items[..at], is_kept).size + Int(is_kept(at))
+
+  unfold kept(items[..at + 1], is_kept)
 }
 
 // Each member has a link that no other has.

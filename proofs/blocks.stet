@@ -125,12 +125,88 @@ proof fn lists_entries(laid_out: Layout, end: Int, rest: Side, shot: Int, asset:
       }
 
   if end > 0 {
-    last = laid_out.all[end - 1]
     lists_entries(laid_out, end - 1, rest, shot, asset)
-    lists_members(laid_out, end - 1, last.split.members, shot, asset)
-    lists_loose_links(laid_out, end - 1, last.shot_list().size, rest, shot, asset)
-    layout.finds_block(laid_out.places, laid_out.all, shot)
+
+    // Both sides grow by the last block's links, and its shots' loose ones.
+    lists_block(laid_out, end - 1, rest, shot, asset)
+    adds_block(laid_out.all, end - 1, shot, asset)
   }
+}
+
+proof fn adds_block(all: [Block], number: Int, shot: Int, asset: Int) {
+  require 0 <= number < all.size
+  claim times_in_blocks(all[..number + 1], shot, asset)
+    == times_in_blocks(all[..number], shot, asset) + all[number].times(shot, asset)
+
+  // A sum over a joined list is the sum of its parts.
+  prove identical(all[..number + 1], all[..number] + [all[number]])
+}
+
+proof fn lists_block(laid_out: Layout, number: Int, rest: Side, shot: Int, asset: Int) {
+  require 0 <= number < laid_out.all.size
+
+  spec block = laid_out.all[number]
+  spec is_here = (laid_out.places.get(shot) else layout.nowhere) / 64 == number
+
+  claim times_in_entries(laid_out, all_entries(laid_out.all, number + 1, rest), shot, asset)
+    == times_in_entries(laid_out, all_entries(laid_out.all, number, rest), shot, asset)
+      + block.times(shot, asset)
+      + if is_here { occurrences(rest.loose(shot), asset) } else { 0 }
+
+  first = first_piece(laid_out.all, number)
+
+  // The entries for its members give the block's own links.
+  prove times_in_entries(laid_out, member_entries(block, block.split.members, first), shot, asset)
+      == block.times(shot, asset) by {
+    lists_members(laid_out, number, block.split.members, shot, asset)
+  }
+
+  // The others give the shot's loose links, if it's in this block.
+  prove times_in_entries(laid_out, loose_entries(block.shot_list(), rest, first), shot, asset)
+      == if is_here { occurrences(rest.loose(shot), asset) } else { 0 } by {
+    lists_loose_links(laid_out, number, block.shot_list().size, rest, shot, asset)
+    layout.finds_block(laid_out.places, laid_out.all, shot)
+    prove index_of(block.shot_list(), shot) < block.shot_list().size
+    prove (index_of(block.shot_list(), shot) >= 0) == is_here
+  }
+
+  // Those are all that it adds.
+  adds_entries(laid_out.all, number, rest)
+  counts_joined(
+    laid_out,
+    all_entries(laid_out.all, number + 1, rest),
+    all_entries(laid_out.all, number, rest),
+    member_entries(block, block.split.members, first),
+    loose_entries(block.shot_list(), rest, first),
+    shot,
+    asset,
+  )
+}
+
+proof fn adds_entries(all: [Block], number: Int, rest: Side) {
+  require 0 <= number < all.size
+
+  spec (block, first) = (all[number], first_piece(all, number))
+  claim all_entries(all, number + 1, rest)
+    == all_entries(all, number, rest)
+      + member_entries(block, block.split.members, first)
+      + loose_entries(block.shot_list(), rest, first)
+}
+
+proof fn counts_joined(
+  laid_out: Layout,
+  whole: [(u32, u32)],
+  first: [(u32, u32)],
+  second: [(u32, u32)],
+  third: [(u32, u32)],
+  shot: Int,
+  asset: Int,
+) {
+  require whole == first + second + third
+  claim times_in_entries(laid_out, whole, shot, asset)
+    == times_in_entries(laid_out, first, shot, asset)
+      + times_in_entries(laid_out, second, shot, asset)
+      + times_in_entries(laid_out, third, shot, asset)
 }
 
 proof fn counts_row(laid_out: Layout, entries: [(u32, u32)], shot: Int, asset: Int) {

@@ -189,9 +189,32 @@ proof fn has_only_links(
   if carvings.last() is some(last) {
     earlier = carvings[..carvings.size - 1]
     has_only_links(earlier, links, asset_count, shot, asset)
-    prove last.is_from(links, asset_count)
-      and blocks_of(carvings) == blocks_of(earlier) + [last.block]
+
+    // Both sums grow by the last carving's share.
+    has_own_links(last, links, shot, asset)
+    adds_carving(carvings, shot, asset)
   }
+}
+
+proof fn has_own_links(carving: Carving, links: [Link], shot: Int, asset: Int) {
+  require carving.has_links(links)
+  claim 0
+    <= carving.block.times(shot, asset)
+    <= if is_linked(links, shot, asset) { occurrences(carving.block.shot_list(), shot) } else { 0 }
+}
+
+proof fn adds_carving(carvings: [Carving], shot: Int, asset: Int) {
+  require carvings.size > 0
+
+  spec (earlier, last) = (carvings[..carvings.size - 1], carvings[carvings.size - 1])
+  claim times_carved(carvings, shot)
+    == times_carved(earlier, shot) + occurrences(last.block.shot_list(), shot)
+  claim layout.times_in_blocks(blocks_of(carvings), shot, asset)
+    == layout.times_in_blocks(blocks_of(earlier), shot, asset) + last.block.times(shot, asset)
+
+  // A sum over a joined list is the sum of its parts.
+  prove identical(carvings, earlier + [last])
+  prove identical(blocks_of(carvings), blocks_of(earlier) + [last.block])
 }
 
 // Each block has over 64 links, or it wouldn't save space.

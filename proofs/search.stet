@@ -106,3 +106,14 @@ proof fn marks_some(whole: Cover, is_marked: [Bool], start: Int, end: Int, from:
 
   if end > start { marks_some(whole, is_marked, start, end - 1, from, to) }
 }
+
+proof fn is_star(by_asset: Rows, center: Int, shots: [u32]) {
+  require 0 <= center < min(by_asset.count(), 1 << 32), shots == by_asset.row_or_empty(center)
+  claim every shot: Int {
+    every asset: Int {
+      links = if asset == center { by_asset.times(asset, shot) } else { 0 }
+      occurrences([u32(center)], asset) * occurrences(shots, shot) == links
+        and occurrences(shots, shot) * occurrences([u32(center)], asset) == links
+    }
+  }
+}

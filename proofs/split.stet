@@ -511,6 +511,16 @@ proof fn places_member(
   )
 
   prove ([member] + waiting)[0] == member and plan.has_piece(0, member.piece)
+
+  placed = Member { ..member, piece: plan.pieces[member.piece] }
+
+  // Its piece's mask has just its pattern's shots, so its links move from waiting to done.
+  prove every slot: Int {
+    every column: Int {
+      times_in_pieces(plan.shot_masks, [placed], slot, column)
+        == times_with([member], plan.all_shots, slot, column)
+    }
+  }
 }
 
 proof fn ends_splitting(plan: Plan, start: [Member], pieces: Split, column_count: Int) {
