@@ -47,7 +47,7 @@ Number shots and assets from 0, with no large gaps, since an unused number takes
 
 There are two searches. Either may miss a saving, but that never changes an answer.
 
-- **The quick one** takes up to 64 shots that are nearly the same, as in a sequence, and makes a *block* of them and the assets that they share. It splits the block into bundles by the patterns of the missing links (split.stet). Those bundles' rows are packed as bit masks, so a question handles 64 shots or assets at a time (block.stet and blocks.stet).
+- **The quick one** takes up to 64 shots that are nearly the same, as in a sequence, and makes a *block* of them and the assets that they share. It splits the block into bundles by the patterns of the missing links (split.stet). Those bundles' rows are packed as bit masks, so a question handles 64 shots or assets at a time (block.stet, layout.stet and blocks.stet).
 - **The general one** takes the links that are left. It starts with a group for each asset, and merges groups whose shots are alike, which it finds by MinHash (search.stet). It then does the same for shots. side.stet describes its packed lists. It gets the whole film where it would save more, as when shots show different parts of a cast, or leave out less than about 1% of what they share.
 
 `byte_size` counts every list, mask and table that holds the links. It leaves out the frames, at 4 bytes a shot, and the costs, at 8 bytes an asset. The blocks need a table of all the shots and one of all the assets, so a film in which they'd save less than that gets none.
@@ -78,19 +78,29 @@ These are bench/main.stet's films. A studio film's shots use all of their sequen
 
 ## What's proved
 
-These hold for every call that returns.
+These hold for every film, whichever bundles the searches choose. The claims are in shotgraph.stet and proved.stet, and most of the lemmas are in proofs/. A program that adds this package proves the ones that it uses again, in its first release.
 
-- `assets_of`, `shots_of`, `combined_cost` and `shots_to_redo` fail exactly when they name a shot or an asset beyond the graph's counts.
-- `compress` refuses a film that's too large, and accepts every other film whose links are all within its counts.
-- `costs` has an item for each asset.
-- Each group that the general search chooses to be a bundle needs fewer numbers than its links would.
-- The general search's packed lists are read exactly, when they're listed, totaled or marked for a change. That's only a part of each answer, and in a studio film a small one.
+- **No link is lost, repeated or made up.** The graph holds each link that `compress` was given exactly once for its shot and once for its asset, and holds no other. It has the film's frames and counts, and `link_count` is the number of different links.
+- **Just the bad calls are refused.** `compress` fails exactly when the film is too large, or a link names a shot or an asset that isn't in it. `assets_of`, `shots_of`, `combined_cost` and `shots_to_redo` fail exactly when they name one. `each_asset` and `each_shot` fail then too.
+- **The lists are exact.** `assets_of` and `shots_of` give just what the film links to that shot or asset, once each and in ascending order.
+- **The costs are exact.** Each of `costs` is the frames of the shots that use that asset. `shots_to_redo` gives just the shots that use a changed asset, once each and in ascending order, and `combined_cost` is their frames. So a stale shot is always listed and paid for, and no change costs more than the whole film.
+- **Each link is visited once.** If `each_asset` or `each_shot` succeeds, it has made one visit for each of that shot's or asset's links, and no other.
+- **Every bundle saves space.** `bundles` gives `bundle_count` of them, with their lists in ascending order. Each has more links than the numbers that it takes, which are one for each shot, one for each asset and one for itself. It has only real links, and no link is in two.
+- **`byte_size` is never more than `plain_byte_size`,** which is 4 bytes for each link and each row in each direction, and 8 more.
+- **No call panics or runs forever.** That covers every index, mask and sum in `compress`, `assets_of`, `shots_of`, `costs`, `combined_cost`, `shots_to_redo`, `bundles` and the byte sizes.
+
+### Where the proofs stop
+
+- **Bytes are counted by a formula,** from the lengths of the graph's lists. That it matches real memory is only tested. A bundle's own saving is proved in numbers, and the saving in bytes is for the graph as a whole.
+- **Visits are counted in `call_visit`** (lists.stet). That each reaches your function with the same number is only tested, and so is stopping at the first one that fails.
+- **`each_asset` and `each_shot` are proved with a visit that does nothing** to end, not to panic, not to allocate, and to succeed for every shot and asset in the film. Your own visit may do otherwise.
+- Running out of memory isn't covered.
 
 ## What's only tested
 
-- **That the graph holds each original link exactly once, and no other.** The searches and the packing aren't proved. They're compared with a plain list of links, on every film of three shots and four assets and on generated ones. test/large.stet does the same with up to five million links.
-- **The answers themselves:** that `assets_of` and `shots_of` list just what the graph holds, in ascending order, that each of `costs` is the frames of that asset's shots, and that `combined_cost` and `shots_to_redo` count each touched shot exactly once. These are `tested` claims in shotgraph.stet, and are compared with the plain list too.
-- That `compress` refuses a link to a shot or an asset that isn't in the film.
-- That each bundle in a block saves space, that the lists really shrink by what each bundle should save, and how well a film compresses.
-- `each_asset`, `each_shot`, `bundles`, the counts and the byte sizes.
-- That no call panics or runs forever. Indexes and sums that aren't proved safe are checked at run time.
+- That `byte_size` is the real size. The tests compare it with what a copy of the graph allocates, and test/large.stet with the graph's memory, where spare room may add up to a quarter.
+- That any bundles are found at all, and how well a film compresses.
+- That the same links give the same bundles, in any order.
+- Which problem a refused call reports, and that it's about the first bad link.
+
+The tests also compare every answer with a plain list of links, on every film of three shots and four assets and on generated ones. test/large.stet does the same with up to five million links.

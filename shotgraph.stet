@@ -9,7 +9,9 @@
 //   split    divides a block's links into bundles
 //   search   finds bundles in the links that are left, whatever their shape
 //
-// The blocks' bundles are kept as masks (block, blocks), and the others as lists (side).
+// The blocks' bundles are kept as masks (block, layout, blocks), and the others as lists (side).
+//
+// The claims here are the package's promises. Each module's longer lemmas are in proofs/.
 
 pub module
 
@@ -213,6 +215,7 @@ pub fn Graph.bundle_count(self) -> Size { @blocks.layout.bundle_count + @by_shot
 // them. That's all of a graph but its frames, its costs and its own record.
 pub fn Graph.byte_size(self) -> Int {
   claim never panics
+  claim terminates
   claim result <= @plain_byte_size()
 
   @blocks.byte_size() + @by_shot.byte_size() + @by_asset.byte_size()
@@ -221,6 +224,7 @@ pub fn Graph.byte_size(self) -> Int {
 // The bytes that packed adjacency lists would take in both directions, with no bundles.
 pub fn Graph.plain_byte_size(self) -> Int {
   claim never panics
+  claim terminates
 
   // In each direction, there's a word for each link, each row's start and the last row's end.
   claim result == 4 * (2 * @link_count + @shot_count() + @asset_count() + 2)
