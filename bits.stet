@@ -185,10 +185,8 @@ pub simd fn positions<T: Plain>(words: [u64], item_of: pure fn(u32) -> T) -> Lis
   claim identical(result, set_positions(words, 64 * words.size).map(item_of))
 
   var items = List.filled(count(words) + slack, item_of(0)), size: Size = 0
-  spec total = set_positions(words, 64 * words.size).size
   proof counts_positions(words, words.size)
   for index, word in words {
-    invariant items.size == total + slack and size <= total
     invariant identical(items[..size], set_positions(words, 64 * index).map(item_of))
 
     proof joins_positions(words, 64 * index, 64, word)

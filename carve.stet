@@ -383,10 +383,6 @@ inline fn add_known(
   }
 
   while at < links.size and entries[Int(links[at].asset)] != 0 {
-    invariant at <= links.size
-      and users.size == old users.size
-      and has_added(entries, old users, entries, users, links[..at], slot)
-
     users[entries[Int(links[at].asset)]] |= bit
     at += 1
   }

@@ -190,6 +190,7 @@ inline fn push_links(edit pairs: List<(u32, u32)>, left: [u32], right: [u32]) {
   }
 
   for at, node in left {
+    // The new pairs are the links of the left nodes so far.
     invariant every from: Int {
       every to: Int {
         times_in(pairs, to, from)

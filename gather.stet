@@ -65,6 +65,8 @@ pub fn Gatherer.start_filling(edit self, blank: T) {
   var total = u32(0)
   for row in 0..@row_count {
     invariant @ends.size == @row_count + 2 and total == start_of(@plan, row) and @ends[0] == 0
+
+    // The later rows still have their counts.
     invariant every left in row..@row_count { @ends[left + 2] == in_row(@plan, left).size }
 
     proof start_of_next(@plan, row)

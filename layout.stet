@@ -111,7 +111,6 @@ pub fn find_places(carvings: [Carving], shot_count: Size) -> List<u32> {
     }
 
     spec before = places
-    proof lists.finds_each(shots)
     for slot, next in shots {
       invariant every shot, place in places {
         place

@@ -36,7 +36,6 @@ pub simd fn merge_into<T: Plain + Ordered>(
 
     items[left + index] = item
     proof if is_in_order(old items) and is_in_order(added) {
-      prove items[..left] == before[..left]
       prove items[left + index..] == [item] + before[left..end] + before[end + index + 1..]
     }
   }

@@ -246,6 +246,8 @@ pub fn Rows.dedup(edit self) {
   for index in 0..@starts.size - 1 {
     invariant kept <= start == (old @starts)[index] and are_starts(@starts[..=index], kept)
     invariant every at in start..@entries.size { @entries[at] == (old @entries)[at] }
+
+    // Moving a row down leaves the earlier ones as they are.
     invariant every done in 0..index {
       @row_or_empty(done) == (old self).row_or_empty(done).deduped()
     }
@@ -271,6 +273,7 @@ inline fn keep_distinct(edit entries: [u32], start: Size, end: Size, first: Size
 
   var kept = first, previous = -1
   for at in start..end {
+    // What's kept is what's been read, less its repeats.
     invariant entries[first..kept] == (old entries)[start..at].deduped()
     invariant previous == if kept == first { -1 } else { Int(entries[kept - 1]) }
 

@@ -210,7 +210,6 @@ simd fn first_patterns(columns: [u64], all_shots: u64) -> List<Member> {
   group_count = all_shots.count_ones().ceil_div(8)
   for group in 0..group_count {
     invariant every at in columns.size..partial.size { not partial[at] }
-    invariant every at in 0..columns.size { has_wholes(wholes[at], columns[at], all_shots, group) }
     invariant every slot: Int {
       every column: Int {
         times_with(members, all_shots, slot, column)

@@ -165,6 +165,8 @@ proof fn counts_piece(block: Block, piece: Int, end: Int) {
     // Both sides grow by 1 if the piece has the last column, since it then has it just once.
     has_column_once(block, piece, end - 1)
     counts_column(block.split.members, piece, end - 1)
+
+    // That column is the only one more that can be kept.
     keeps_one_more(block.assets, end - 1, column => block.split.times_in(piece, column) > 0)
   }
 }
@@ -173,8 +175,9 @@ proof fn has_column_once(block: Block, piece: Int, column: Int) {
   require 0 <= piece < block.split.shot_masks.size
   claim block.split.times_in(piece, column) <= 1
 
-  // Otherwise the piece's first shot would have that link twice.
   mask = block.split.shot_masks[piece]
+
+  // Otherwise the piece's first shot would have that link twice.
   bits.finds_ends(mask)
   prove block.split.times_in(piece, column) <= block.split.times(mask.trailing_zeros(), column)
 }

@@ -165,9 +165,9 @@ proof fn lists_block(laid_out: Layout, number: Int, rest: Side, shot: Int, asset
   prove times_in_entries(laid_out, loose_entries(block.shot_list(), rest, first), shot, asset)
       == if is_here { occurrences(rest.loose(shot), asset) } else { 0 } by {
     lists_loose_links(laid_out, number, block.shot_list().size, rest, shot, asset)
+
+    // The block has the shot just if the shot's place names it.
     layout.finds_block(laid_out.places, laid_out.all, shot)
-    prove index_of(block.shot_list(), shot) < block.shot_list().size
-    prove (index_of(block.shot_list(), shot) >= 0) == is_here
   }
 
   // Those are all that it adds.
