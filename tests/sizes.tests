@@ -29,3 +29,21 @@ test "a small sequence never makes a film larger than its plain lists" {
   film.check_size(graph)
   expect graph.bundle_count() > 0 and graph.byte_size() < graph.plain_byte_size()
 }
+
+// A sequence of 16 shots, in a film that has this many assets besides. `extra` is more links, whose
+// assets are numbered from the first of those.
+fn one_sequence_with(other_assets: Size, extra: [(Int, Int)]) -> Film {
+  var film = one_sequence_among(16)
+  for (shot, asset) in extra {
+    film.links.push(Link { shot: Shot(shot), asset: Asset(film.asset_count + asset) })
+  }
+
+  film.asset_count += other_assets
+  film
+}
+
+test "three props that three shots share take no more space than nine that they don't" {
+  shared = one_sequence_with(2_000, List.filled_by(9, link => (link / 3, link % 3)))
+  unshared = one_sequence_with(2_000, List.filled_by(9, link => (link / 3, link)))
+  expect shared.compressed().byte_size() <= unshared.compressed().byte_size()
+}
