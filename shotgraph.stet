@@ -78,6 +78,7 @@ pub type Graph {
   // The links take no more bytes than they would in plain lists.
   claim @blocks.bytes() + @by_shot.byte_size() + @by_asset.byte_size()
     <= 4 * (2 * @link_count + @shot_count() + @asset_count() + 2)
+  claim @by_shot.bundle_count() == 0 or beats_loose_links(@blocks, @by_shot, @by_asset)
 
 // Makes the graph of a film in which shot i is frames[i] long. The links may come in any order, and
 // one that's repeated counts once.
@@ -529,6 +530,19 @@ spec fn links_held(all: [Block], by_shot: Side) -> Int {
     by_shot.target_count,
     (shot, asset) => times_in_blocks(all, shot, asset) + by_shot.times(shot, asset),
   )
+}
+
+// The links that no block has take fewer bytes than they would with no bundles. Each would then be
+// a word in each direction, and the assets would only need rows for a shot that's in no block.
+spec fn beats_loose_links(blocks: Blocks, by_shot: Side, by_asset: Side) -> Bool {
+  (shots, assets) = (by_shot.node_count, by_shot.target_count)
+  link_count = grid_total(shots, assets, (shot, asset) => by_shot.times(shot, asset))
+  needs_rows = any shot in 0..shots {
+    not blocks.layout.has_shot(shot) and any asset in 0..assets { by_shot.times(shot, asset) > 0 }
+  }
+
+  by_shot.byte_size() + by_asset.byte_size() + 4 * blocks.loose_count(by_shot)
+    < 4 * (2 * link_count + shots + 2 + if needs_rows { assets } else { 0 })
 }
 
 spec fn are_costs(costs: [Int], frames: [u32], blocks: Blocks, by_asset: Side) -> Bool {

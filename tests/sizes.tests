@@ -47,3 +47,46 @@ test "three props that three shots share take no more space than nine that they 
   unshared = one_sequence_with(2_000, List.filled_by(9, link => (link / 3, link)))
   expect shared.compressed().byte_size() <= unshared.compressed().byte_size()
 }
+
+// If 12 of the 16 shots used the props, they'd join the block.
+type Sharers = u8 where 1 <= it <= 11
+type Props = u8 where 1 <= it <= 20
+
+// Adds props that some of the sequence's shots share, and returns whether they got a bundle. Loose,
+// each of their links would add a word in each direction.
+fn bundles_props(shots: Sharers, props: Props, unused_assets: Size, has_stray_shot: Bool) -> Bool {
+  var film = one_sequence_with(props + unused_assets, [])
+  if has_stray_shot {
+    film.frames.push(24)
+    film.links.push(Link { shot: 16, asset: 0 })
+  }
+
+  before = film.compressed()
+  for shot in 0..shots {
+    for prop in 0..props {
+      film.links.push(Link { shot: Shot(shot), asset: Asset(200 + prop) })
+    }
+  }
+
+  after = film.compressed()
+  saved = before.byte_size() + 8 * Int(shots) * props - after.byte_size()
+  is_bundled = after.bundle_count() > before.bundle_count()
+  expect if is_bundled { saved > 0 } else { saved == 0 }
+  is_bundled
+}
+
+test "a bundle beside a block always makes the graph smaller" (
+  shots: Sharers,
+  props: Props,
+  unused_assets: u8,
+  has_stray_shot: Bool,
+) {
+  set_time_limit(120s)
+  _ = bundles_props(shots, props, unused_assets, has_stray_shot)
+}
+
+// This bundle saves 188 words in each direction, which is what a table of 376 assets takes.
+test "it's made as soon as it pays for the assets' table, or if another shot needs that anyway" {
+  expect bundles_props(11, 20, 155, false) and not bundles_props(11, 20, 156, false)
+  expect bundles_props(3, 3, 2_000, true)
+}
