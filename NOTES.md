@@ -17,6 +17,7 @@
 ## Other rules
 - A bundle that would only break even isn't made. So the smallest are 3 shots by 3 assets, 2 by 4 and 4 by 2.
 - Blocks are only made if each is smaller than its links, and together they also pay for their tables, which take 4 bytes for every shot and asset in the film. Otherwise their links go to the general search.
+- If every shot that has links is in a block, the general search's bundles need one more table, of 4 bytes for every asset. They're only made if together they save more than that. Otherwise their links stay loose.
 - A bundle holds only shots and assets, and never another bundle.
 - The same links always give the same bundles, whatever order they come in, and on any number of cores.
 - An asset that no shot uses costs 0, and so does a change to no assets. An asset that's named twice in a change counts once.

@@ -50,7 +50,7 @@ There are two searches. Either may miss a saving, but that never changes an answ
 - **The quick one** takes up to 64 shots that are nearly the same, as in a sequence, and makes a *block* of them and the assets that they share. It splits the block into bundles by the patterns of the missing links (split.stet). Those bundles' rows are packed as bit masks, so a question handles 64 shots or assets at a time (block.stet, layout.stet and blocks.stet).
 - **The general one** takes the links that are left. It starts with a group for each asset, and merges groups whose shots are alike, which it finds by MinHash (search.stet). It then does the same for shots. side.stet describes its packed lists. It gets the whole film where it would save more, as when shots show different parts of a cast, or leave out less than about 1% of what they share.
 
-`byte_size` counts every list, mask and table that holds the links. It leaves out the frames, at 4 bytes a shot, and the costs, at 8 bytes an asset. The blocks need a table of all the shots and one of all the assets, so a film in which they'd save less than that gets none.
+`byte_size` counts every list, mask and table that holds the links. It leaves out the frames, at 4 bytes a shot, and the costs, at 8 bytes an asset. The blocks need a table of all the shots and one of all the assets, so a film in which they'd save less than that gets none. Likewise, if all the shots are in blocks, the general search's bundles have to pay for a second table of the assets.
 
 The times are for made-up films, on a four-core server that varies by a third from run to run. bench/day.stet is a studio's day, in which a feature is compressed ten times and a series once, and each is then asked about every shot, every asset and 2,000 changes. A day takes about 0.11 s. It takes half as long again on one core, or if the shots' and assets' numbers are shuffled.
 
@@ -86,6 +86,7 @@ These hold for every film, whichever bundles the searches choose. The claims are
 - **The costs are exact.** Each of `costs` is the frames of the shots that use that asset. `shots_to_redo` gives just the shots that use a changed asset, once each and in ascending order, and `combined_cost` is their frames. So a stale shot is always listed and paid for, and no change costs more than the whole film.
 - **Each link is visited once.** If `each_asset` or `each_shot` succeeds, it has made one visit for each of that shot's or asset's links, and no other.
 - **Every bundle saves space.** `bundles` gives `bundle_count` of them, with their lists in ascending order. Each has more links than the numbers that it takes, which are one for each shot, one for each asset and one for itself. It has only real links, and no link is in two.
+- **The general search's bundles save bytes,** taken together and with the table that they need, against leaving their links loose.
 - **`byte_size` is never more than `plain_byte_size`,** which is 4 bytes for each link and each row in each direction, and 8 more.
 - **No call panics or runs forever.** That covers every index, mask and sum in `compress`, `assets_of`, `shots_of`, `costs`, `combined_cost`, `shots_to_redo`, `bundles` and the byte sizes.
 

@@ -12,6 +12,7 @@ import ./block { Block, Slot }
 import ./carve { Carving, are_apart, blocks_of, times_carved }
 import ./lists { grid_total, index_of, is_ascending, occurrences, picks, total_below }
 import ./order { as_assets, as_shots, is_in_order }
+import ./rows { Rows }
 import ./shotgraph { Asset, Bundle, Shot, are_sound, times_in_bundles }
 import ./split { Split, is_within }
 
@@ -126,6 +127,21 @@ pub fn find_places(carvings: [Carving], shot_count: Size) -> List<u32> {
   }
 
   places
+}
+
+// Whether any shot that's in no block has links. `rest` has a row for each shot.
+pub fn has_strays(carvings: [Carving], rest: Rows) -> Bool {
+  proved require are_apart(carvings, rest.count())
+  claim never panics
+  claim result == any shot in 0..rest.count() {
+    rest.row_or_empty(shot).size > 0 and not is_in_a_block(blocks_of(carvings), shot)
+  }
+
+  for shot, place in find_places(carvings, rest.count()) {
+    if place == nowhere and not rest.row(shot).is_empty() { return true }
+  }
+
+  false
 }
 
 pub fn Layout.byte_size(self) -> Int {
@@ -666,6 +682,12 @@ pub spec fn are_pieces(blocks: [u32], masks: [u64], all: [Block]) -> Bool {
           and masks.get(first_piece(all, number) + piece) == mask
       }
     }
+}
+
+pub spec fn is_in_a_block(all: [Block], shot: Int) -> Bool {
+  any block in all {
+    any each in block.shot_list() { each == shot }
+  }
 }
 
 // The places and the blocks' slots lead to each other.

@@ -32,8 +32,9 @@ const window = 16
 const progress_divisor = 50
 
 // Takes each shot's assets, in any order and with any repeats. Returns them packed with the bundles
-// that were found, and how many different links there are.
-pub fn bundle(take by_shot: Rows, asset_count: Size) -> (Side, Size) {
+// that were found, and how many different links there are. The links all stay loose unless the
+// bundles save more than `overhead`, which is the bytes that it takes to have any.
+pub fn bundle(take by_shot: Rows, asset_count: Size, overhead: Size) -> (Side, Size) {
   proved require by_shot.are_below(asset_count)
   proved require max(by_shot.entries.size, max(by_shot.count(), asset_count)) <= max_count
   claim never panics
@@ -48,6 +49,7 @@ pub fn bundle(take by_shot: Rows, asset_count: Size) -> (Side, Size) {
   claim result.1
     == grid_total(by_shot.count(), asset_count, (shot, asset) => result.0.times(shot, asset))
   claim result.0.all_save_space() and result.0.words() <= result.1
+  claim result.0.bundle_count() == 0 or 8 * (result.1 - result.0.words()) > overhead
 
   // Blocks often leave only assets that are each one shot's own.
   shot_count = by_shot.count()
@@ -72,7 +74,15 @@ pub fn bundle(take by_shot: Rows, asset_count: Size) -> (Side, Size) {
   var by_asset = replace(edit by_shot, Rows.new()).transposed(asset_count)
   by_asset.dedup()
   cover = find_cover(by_asset, shot_count)
-  packed = side.pack(cover)
+  var packed = side.pack(cover)
+  link_count = by_asset.entries.size
+
+  // A word that's saved here is saved in the other direction too.
+  saved = 2 * (rows.byte_size(shot_count, link_count) - packed.byte_size())
+  if packed.bundle_count() > 0 and saved <= overhead {
+    packed = Side.of_loose_links(by_asset.transposed(shot_count), asset_count)
+  }
+
   proof {
     rows.counts_entries(by_asset, shot_count)
     lists.grid_flips(asset_count, shot_count, (asset, shot) => by_asset.times(asset, shot))
@@ -90,7 +100,7 @@ pub fn bundle(take by_shot: Rows, asset_count: Size) -> (Side, Size) {
     )
   }
 
-  (packed, by_asset.entries.size)
+  (packed, link_count)
 }
 
 // Takes each asset's shots, and returns a cover of them that has the shots on its left. The second

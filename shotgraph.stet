@@ -111,7 +111,12 @@ pub fn compress(frames: [u32], asset_count: Size, links: [Link]) -> Graph fails 
 
   if max(frames.size, max(asset_count, links.size)) > max_count { fail :too_large }
   (carvings, rest) = carve_links(frames.size, asset_count, links)
-  (by_shot, rest_count) = search.bundle(rest, asset_count)
+
+  // The blocks' rows list their own shots' loose links. If there are no other shots to list, the
+  // side only needs a row for each asset once it has a bundle.
+  overhead = if layout.has_strays(carvings, rest) { 0 } else { 4 * asset_count }
+  spec unbundled = rest
+  (by_shot, rest_count) = search.bundle(rest, asset_count, overhead)
   proof {
     counts_links(carvings, by_shot)
     holds_all_links(blocks_of(carvings), by_shot, links)
@@ -127,7 +132,13 @@ pub fn compress(frames: [u32], asset_count: Size, links: [Link]) -> Graph fails 
   var (blocks, asset_costs) = Blocks.with_costs(carvings, frames, by_shot)
   by_asset = by_shot.reversed(shot => blocks.layout.has_shot(shot))
   prove by_asset.words() + blocks.loose_count(by_shot) == by_shot.words()
-  proof agrees_both_ways(blocks, by_shot, by_asset)
+  proof {
+    agrees_both_ways(blocks, by_shot, by_asset)
+    if by_shot.bundle_count() > 0 {
+      pays_for_table(blocks, by_shot, by_asset, unbundled, overhead)
+    }
+  }
+
   add_costs(edit asset_costs, blocks, by_asset, frames)
   Graph { frames: copy frames, link_count, blocks, by_shot, by_asset, asset_costs }
 }
@@ -535,6 +546,8 @@ spec fn links_held(all: [Block], by_shot: Side) -> Int {
 // The links that no block has take fewer bytes than they would with no bundles. Each would then be
 // a word in each direction, and the assets would only need rows for a shot that's in no block.
 spec fn beats_loose_links(blocks: Blocks, by_shot: Side, by_asset: Side) -> Bool {
+  opaque
+
   (shots, assets) = (by_shot.node_count, by_shot.target_count)
   link_count = grid_total(shots, assets, (shot, asset) => by_shot.times(shot, asset))
   needs_rows = any shot in 0..shots {

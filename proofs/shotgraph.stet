@@ -40,6 +40,38 @@ proof fn agrees_both_ways(blocks: Blocks, by_shot: Side, by_asset: Side) {
   }
 }
 
+// The side's bundles saved more than the overhead, which is all that they add to the tables.
+proof fn pays_for_table(blocks: Blocks, by_shot: Side, by_asset: Side, rest: Rows, overhead: Int) {
+  spec (shots, assets) = (by_shot.node_count, by_shot.target_count)
+  spec link_count = grid_total(shots, assets, (shot, asset) => by_shot.times(shot, asset))
+
+  require by_asset.words() + blocks.loose_count(by_shot) == by_shot.words(),
+    by_asset.node_count <= assets
+  require 8 * (link_count - by_shot.words()) > overhead
+  require every shot: Int {
+    every asset: Int {
+      by_shot.times(shot, asset) == Int(rest.times(shot, asset) > 0)
+    }
+  }
+
+  require overhead == 4 * assets
+    or (overhead == 0 and any shot in 0..shots {
+      rest.row_or_empty(shot).size > 0 and not layout.is_in_a_block(blocks.layout.all, shot)
+    })
+
+  claim beats_loose_links(blocks, by_shot, by_asset)
+
+  prove every shot in 0..shots {
+    if blocks.layout.has_shot(shot) { layout.is_in_a_block(blocks.layout.all, shot) }
+  }
+
+  prove every shot in 0..shots {
+    if rest.row_or_empty(shot).first() is some(asset) { by_shot.times(shot, asset) > 0 }
+  }
+
+  unfold beats_loose_links(blocks, by_shot, by_asset)
+}
+
 proof fn weighs_side(by_asset: Side, frames: [u32], asset: Int) {
   require by_asset.target_count == frames.size, asset >= 0
   claim cost_of(frames, shot => by_asset.times(asset, shot))
