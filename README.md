@@ -81,7 +81,7 @@ These are bench/main.stet's films. A studio film's shots use all of their sequen
 These hold for every film, whichever bundles the searches choose. The claims are in shotgraph.stet and proved.stet, and most of the lemmas are in proofs/. A program that adds this package proves the ones that it uses again, in its first release.
 
 - **No link is lost, repeated or made up.** The graph holds each link that `compress` was given exactly once for its shot and once for its asset, and holds no other. It has the film's frames and counts, and `link_count` is the number of different links.
-- **Just the bad calls are refused.** `compress` fails exactly when the film is too large, or a link names a shot or an asset that isn't in it. `assets_of`, `shots_of`, `combined_cost` and `shots_to_redo` fail exactly when they name one. `each_asset` and `each_shot` fail then too.
+- **Just the bad calls are refused.** `compress` fails exactly when the film is too large, or a link names a shot or an asset that isn't in it. `assets_of`, `shots_of`, `combined_cost` and `shots_to_redo` fail exactly when they name one. `each_asset` and `each_shot` fail then too. The problem is `:too_large` for such a film, and otherwise names a shot or an asset that was given and isn't in the film. For `compress`, that's from the first bad link.
 - **The lists are exact.** `assets_of` and `shots_of` give just what the film links to that shot or asset, once each and in ascending order.
 - **The costs are exact.** Each of `costs` is the frames of the shots that use that asset. `shots_to_redo` gives just the shots that use a changed asset, once each and in ascending order, and `combined_cost` is their frames. So a stale shot is always listed and paid for, and no change costs more than the whole film.
 - **Each link is visited once.** If `each_asset` or `each_shot` succeeds, it has made one visit for each of that shot's or asset's links, and no other.
@@ -102,6 +102,5 @@ These hold for every film, whichever bundles the searches choose. The claims are
 - That `byte_size` is the real size. The tests compare it with what a copy of the graph allocates, and test/large.stet with an estimate that includes the allocator's rounding, which may add up to a quarter. test/memory.stet checks that what the heap holds, with any spare room in the lists, is within a tenth of it.
 - That any bundles are found at all, and how well a film compresses.
 - That the same links give the same bundles, in any order.
-- Which problem a refused call reports, and that it's about the first bad link.
 
 The tests also compare every answer with a plain list of links, on every film of three shots and four assets and on generated ones. test/large.stet does the same with up to five million links.

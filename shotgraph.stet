@@ -89,6 +89,11 @@ pub fn compress(frames: [u32], asset_count: Size, links: [Link]) -> Graph fails 
   claim never panics
   claim terminates
   claim succeeds == (is_small_enough and knows_all)
+  claim if not is_small_enough { fails :too_large }
+  claim if is_small_enough and fails problem {
+    is_about_first_bad_link(problem, links, frames.size, asset_count)
+  }
+
   claim if succeeds {
     result.frames == frames
       and result.shot_count() == frames.size
@@ -176,6 +181,10 @@ fn carve_links(shot_count: Size, asset_count: Size, links: [Link]) -> (List<Carv
   }
 
   claim fails == links.any(link => Int(link.shot) >= shot_count or Int(link.asset) >= asset_count)
+  claim if fails problem {
+    is_about_first_bad_link(problem, links, shot_count, asset_count)
+  }
+
   claim if succeeds {
     are_kept(result.0, shot_count, asset_count) and result.1.count() == shot_count
   }
@@ -285,7 +294,7 @@ pub fn Graph.bundles(self) -> List<Bundle> {
 pub fn Graph.assets_of(self, shot: Shot) -> List<Asset> fails Problem {
   claim never panics
   claim terminates
-  claim fails == (Int(shot) >= @shot_count())
+  claim if Int(shot) >= @shot_count() { fails :unknown_shot(shot) } else { succeeds }
   claim if succeeds {
     result.is_sorted() and every asset: Asset {
       result.count_of(asset) == Int(@has_link(Int(shot), Int(asset)))
@@ -316,7 +325,7 @@ pub fn Graph.assets_of(self, shot: Shot) -> List<Asset> fails Problem {
 pub fn Graph.shots_of(self, asset: Asset) -> List<Shot> fails Problem {
   claim never panics
   claim terminates
-  claim fails == (Int(asset) >= @asset_count())
+  claim if Int(asset) >= @asset_count() { fails :unknown_asset(asset) } else { succeeds }
   claim if succeeds {
     result.is_sorted() and every shot: Shot {
       result.count_of(shot) == Int(@has_link(Int(shot), Int(asset)))
@@ -337,7 +346,7 @@ pub fn Graph.shots_of(self, asset: Asset) -> List<Shot> fails Problem {
 // Visits each of a shot's assets once, in no particular order, and allocates nothing. It stops at
 // the first visit that fails.
 pub fn Graph.each_asset<E>(self, shot: Shot, visit: fn(Asset) fails E) fails Problem | E {
-  claim if Int(shot) >= @shot_count() { fails }
+  claim if Int(shot) >= @shot_count() { fails Problem.unknown_shot(shot) }
   claim if succeeds {
     every asset: u32 {
       call_visit(asset).calls.size == Int(@has_link(Int(shot), asset))
@@ -355,7 +364,7 @@ pub fn Graph.each_asset<E>(self, shot: Shot, visit: fn(Asset) fails E) fails Pro
 
 // Visits each shot that uses an asset, as each_asset does for a shot.
 pub fn Graph.each_shot<E>(self, asset: Asset, visit: fn(Shot) fails E) fails Problem | E {
-  claim if Int(asset) >= @asset_count() { fails }
+  claim if Int(asset) >= @asset_count() { fails Problem.unknown_asset(asset) }
   claim if succeeds {
     every shot: u32 {
       call_visit(shot).calls.size == Int(@has_link(shot, Int(asset)))
@@ -391,6 +400,7 @@ pub fn Graph.combined_cost(self, changed: [Asset]) -> Int fails Problem {
   claim never panics
   claim terminates
   claim fails == changed.any(asset => Int(asset) >= @asset_count())
+  claim if fails problem { @lacks_one_of(changed, problem) }
   claim if succeeds { result == @frames_where(shot => @touches(changed, shot)) }
 
   @check_assets(changed)
@@ -426,6 +436,7 @@ pub fn Graph.shots_to_redo(self, changed: [Asset]) -> List<Shot> fails Problem {
   claim never panics
   claim terminates
   claim fails == changed.any(asset => Int(asset) >= @asset_count())
+  claim if fails problem { @lacks_one_of(changed, problem) }
   claim if succeeds {
     result.is_sorted()
       and every shot: Shot { result.count_of(shot) == Int(@touches(changed, Int(shot))) }
@@ -500,6 +511,27 @@ fn Graph.asset_index(self, asset: Asset) -> Size fails Problem {
 // Whether the links say that the shot uses the asset.
 pub spec fn is_linked(links: [Link], shot: Int, asset: Int) -> Bool {
   any link in links { Int(link.shot) == shot and Int(link.asset) == asset }
+}
+
+// The problem names the shot or the asset that makes a link bad, and no earlier link is bad.
+pub spec fn is_about_first_bad_link(
+  problem: Problem,
+  links: [Link],
+  shot_count: Int,
+  asset_count: Int,
+) -> Bool {
+  any at, link in links {
+    runs.are_known(links[..at], shot_count, asset_count) and match problem {
+      :unknown_shot(shot) => shot == link.shot and Int(shot) >= shot_count
+      :unknown_asset(asset) => asset == link.asset and Int(asset) >= asset_count
+      :too_large => false
+    }
+  }
+}
+
+// The problem names a changed asset that isn't in the film.
+pub spec fn Graph.lacks_one_of(self, changed: [Asset], problem: Problem) -> Bool {
+  problem is :unknown_asset(asset) and changed.has(asset) and Int(asset) >= @asset_count()
 }
 
 // Whether the graph says that the shot uses the asset.

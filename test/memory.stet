@@ -27,7 +27,8 @@ fn main() {
 }
 
 fn check_film(film_name: Str, input: Film) {
-  // A task with a limit has its own heap, and is told how much of it is left.
+  // A task with a limit has its own heap, and is told how much of it is left. It only has one core,
+  // so stet warns that the parallel loops run in order here.
   (reported, held) = tasks.isolated(limits: tasks.Limits { memory: 1 << 30 }, () => measure(input))
 
   // The heap's count isn't exact, and can be a little over or under.

@@ -58,6 +58,8 @@ test "a change to an asset that isn't in the film is refused" {
   graph = small_film().compressed()
   expect graph.combined_cost([0, 6]) fails :unknown_asset(6)
   expect graph.shots_to_redo([0, 6]) fails :unknown_asset(6)
+  expect graph.combined_cost([0, 6, 1]) fails :unknown_asset(6)
+  expect graph.shots_to_redo([0, 6, 1]) fails :unknown_asset(6)
 }
 
 test "any change agrees with the plain version" (blocks: [(u8, u8); 3], picks: List<u8>) {
