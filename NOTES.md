@@ -2,6 +2,7 @@
 
 ## Open questions
 - **What is "space"?** SPEC.md doesn't say. Here it's the real bytes of all that holds the links, in both directions: lists, masks and the tables that lead to them. The frames and the stored costs aren't counted, nor the graph's own record, nor what the allocator rounds up.
+- **Does a bundle have to pay for padding that it shares?** Not here. Each of a block's shots has a bit for each bundle, rounded up to a word of 64, and a bundle is only charged for its own bits. So a block's 65th bundle can cost more than it saves, by at most 504 bytes. The alternative is to plan such a block again with fewer bundles, which is slower.
 - **Must the bundles be the best possible?** Finding those is NP-hard, so here the search may miss a saving. That never changes an answer.
 - **Is a link that's given twice one link or two?** Here it's one, since the shot is redone only once.
 - **Can one asset depend on another,** as a set does on its props? Not here. The caller links a shot to every asset that it uses, directly or not.
@@ -9,7 +10,7 @@
 ## Rules that must always hold
 1. No link is lost or repeated: each shot lists each of its assets exactly once, and each asset each of its shots.
 2. No link is made up: a shot is never said to use an asset that it doesn't.
-3. Every bundle saves space, so a compressed film is never larger than its plain lists, in real bytes.
+3. Every bundle saves space, apart from that padding, and a compressed film is never larger than its plain lists, in real bytes.
 4. An asset's cost is exactly the frames of the shots that use it.
 5. A shot that's touched by several changed assets counts once in their combined cost.
 6. A shot or an asset that isn't in the film is refused, and never passed over as if it cost nothing.

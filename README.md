@@ -100,6 +100,7 @@ These hold for every film, whichever bundles the searches choose. The claims are
 ## What's only tested
 
 - That `byte_size` is the real size. The tests compare it with what a copy of the graph allocates, and test/large.stet with an estimate that includes the allocator's rounding, which may add up to a quarter. test/memory.stet checks that what the heap holds, with any spare room in the lists, is within a tenth of it.
+- That each of a block's bundles saves bytes, apart from the padding that NOTES.md describes.
 - That any bundles are found at all, and how well a film compresses.
 - That the same links give the same bundles, in any order.
 
