@@ -48,7 +48,9 @@ Number shots and assets from 0, with no large gaps, since an unused number takes
 There are two searches. Either may miss a saving, but that never changes an answer.
 
 - **The quick one** takes up to 64 shots that are nearly the same, as in a sequence, and makes a *block* of them and the assets that they share. It splits the block into bundles by the patterns of the missing links (split.stet). Those bundles' rows are packed as bit masks, so a question handles 64 shots or assets at a time (block.stet, layout.stet and blocks.stet).
-- **The general one** takes the links that are left. It starts with a group for each asset, and merges groups whose shots are alike, which it finds by MinHash (search.stet). It then does the same for shots. side.stet describes its packed lists. It gets the whole film where it would save more, as when shots show different parts of a cast, or leave out less than about 1% of what they share.
+- **The general one** takes the links that are left. It starts with a group for each asset, and merges groups whose shots are alike, which it finds by MinHash (search.stet). It then does the same for shots. side.stet describes its packed lists. It gets the whole film when shots show different parts of a cast, or leave out less than about 1% of what they share.
+
+Rules of thumb choose between them, and the sizes aren't compared. On sequences of a dozen shots, or of thousands, the quick search's graph can be 40% larger than the general one's would be.
 
 `byte_size` counts every list, mask and table that holds the links. It leaves out the frames, at 4 bytes a shot, and the costs, at 8 bytes an asset. The blocks need a table of all the shots and one of all the assets, so a film in which they'd save less than that gets none. Likewise, if all the shots are in blocks, the general search's bundles have to pay for a second table of the assets.
 
@@ -92,7 +94,7 @@ These hold for every film, whichever bundles the searches choose. The claims are
 
 ### Where the proofs stop
 
-- **Bytes are counted by a formula,** from the lengths of the graph's lists. That it matches real memory is only tested. A bundle's own saving is proved in numbers, and the saving in bytes is for the graph as a whole.
+- **Bytes are counted by a formula,** from the lengths of the graph's lists. That it matches real memory is only tested. A bundle's own saving is proved in numbers, and the savings in bytes are for the general search's bundles together and for the graph as a whole.
 - **Visits are counted in `call_visit`** (lists.stet). That each reaches your function with the same number is only tested, and so is stopping at the first one that fails.
 - **`each_asset` and `each_shot` are proved with a visit that does nothing** to end, not to panic, not to allocate, and to succeed for every shot and asset in the film. Your own visit may do otherwise.
 - Running out of memory isn't covered.
