@@ -80,7 +80,7 @@ These are bench/main.stet's films. A studio film's shots use all of their sequen
 
 ## What's proved
 
-These hold for every film, whichever bundles the searches choose. The claims are in shotgraph.stet and proved.stet, and most of the lemmas are in proofs/. A program that adds this package proves the ones that it uses again, in its first release.
+These hold for every film, whichever bundles the searches choose. The claims are in shotgraph.stet and proved.stet, and most of the lemmas are in proofs/. A program that adds this package proves the ones that it uses again, in its first release. The gate doesn't try that, so run slow/importer.sh after you change a proof.
 
 - **No link is lost, repeated or made up.** The graph holds each link that `compress` was given exactly once for its shot and once for its asset, and holds no other. It has the film's frames and counts, and `link_count` is the number of different links.
 - **Just the bad calls are refused.** `compress` fails exactly when the film is too large, or a link names a shot or an asset that isn't in it. `assets_of`, `shots_of`, `combined_cost` and `shots_to_redo` fail exactly when they name one. `each_asset` and `each_shot` fail then too. The problem is `:too_large` for such a film, and otherwise names a shot or an asset that was given and isn't in the film. For `compress`, that's from the first bad link.

@@ -582,12 +582,18 @@ spec fn beats_loose_links(blocks: Blocks, by_shot: Side, by_asset: Side) -> Bool
 
   (shots, assets) = (by_shot.node_count, by_shot.target_count)
   link_count = grid_total(shots, assets, (shot, asset) => by_shot.times(shot, asset))
-  needs_rows = any shot in 0..shots {
-    not blocks.layout.has_shot(shot) and any asset in 0..assets { by_shot.times(shot, asset) > 0 }
-  }
-
+  asset_rows = if needs_asset_rows(blocks, by_shot) { assets } else { 0 }
   by_shot.byte_size() + by_asset.byte_size() + 4 * blocks.loose_count(by_shot)
-    < 4 * (2 * link_count + shots + 2 + if needs_rows { assets } else { 0 })
+    < 4 * (2 * link_count + shots + asset_rows + 2)
+}
+
+spec fn needs_asset_rows(blocks: Blocks, by_shot: Side) -> Bool {
+  opaque
+
+  any shot in 0..by_shot.node_count {
+    not blocks.layout.has_shot(shot)
+      and any asset in 0..by_shot.target_count { by_shot.times(shot, asset) > 0 }
+  }
 }
 
 spec fn are_costs(costs: [Int], frames: [u32], blocks: Blocks, by_asset: Side) -> Bool {

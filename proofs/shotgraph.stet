@@ -62,14 +62,30 @@ proof fn pays_for_table(blocks: Blocks, by_shot: Side, by_asset: Side, rest: Row
   claim beats_loose_links(blocks, by_shot, by_asset)
 
   prove every shot in 0..shots {
-    if blocks.layout.has_shot(shot) { layout.is_in_a_block(blocks.layout.all, shot) }
-  }
-
-  prove every shot in 0..shots {
-    if rest.row_or_empty(shot).first() is some(asset) { by_shot.times(shot, asset) > 0 }
+    if rest.row_or_empty(shot).size > 0 and not layout.is_in_a_block(blocks.layout.all, shot) {
+      needs_asset_rows(blocks, by_shot)
+    }
+  } by {
+    stray_needs_rows(blocks, by_shot, rest.row_or_empty(shot), shot)
   }
 
   unfold beats_loose_links(blocks, by_shot, by_asset)
+}
+
+// A stray shot has no place in the layout, and has a link in the side.
+proof fn stray_needs_rows(blocks: Blocks, by_shot: Side, assets: [u32], shot: Int) {
+  require assets.size > 0, not layout.is_in_a_block(blocks.layout.all, shot)
+  require every asset: Int {
+    by_shot.times(shot, asset) == Int(occurrences(assets, asset) > 0)
+  }
+
+  claim needs_asset_rows(blocks, by_shot)
+
+  prove not blocks.layout.has_shot(shot)
+  prove occurrences(assets, assets[0]) > 0
+  prove by_shot.times(shot, assets[0]) > 0
+
+  unfold needs_asset_rows(blocks, by_shot)
 }
 
 proof fn weighs_side(by_asset: Side, frames: [u32], asset: Int) {
