@@ -90,13 +90,14 @@ These hold for every film, whichever bundles the searches choose. The claims are
 - **Every bundle saves space.** `bundles` gives `bundle_count` of them, with their lists in ascending order. Each has more links than the numbers that it takes, which are one for each shot, one for each asset and one for itself. It has only real links, and no link is in two.
 - **The general search's bundles save bytes,** taken together and with the table that they need, against leaving their links loose.
 - **`byte_size` is never more than `plain_byte_size`,** which is 4 bytes for each link and each row in each direction, and 8 more.
-- **No call panics or runs forever.** That covers every index, mask and sum in `compress`, `assets_of`, `shots_of`, `costs`, `combined_cost`, `shots_to_redo`, `bundles` and the byte sizes.
+- **No call panics or runs forever.** That covers every index, mask and sum in `compress`, `assets_of`, `shots_of`, `costs`, `combined_cost`, `shots_to_redo`, `bundles`, `bundle_count` and the byte sizes.
 
 ### Where the proofs stop
 
 - **Bytes are counted by a formula,** from the lengths of the graph's lists. That it matches real memory is only tested. A bundle's own saving is proved in numbers, and the savings in bytes are for the general search's bundles together and for the graph as a whole.
 - **Visits are counted in `call_visit`** (lists.stet). That each reaches your function with the same number is only tested, and so is stopping at the first one that fails.
 - **`each_asset` and `each_shot` are proved with a visit that does nothing** to end, not to panic, not to allocate, and to succeed for every shot and asset in the film. Your own visit may do otherwise.
+- **A caller's own `must not panic` can't use these proofs.** Its release checks the package's guards afresh, and refuses. Write `must only panic explicitly` there instead.
 - Running out of memory isn't covered.
 
 ## What's only tested

@@ -230,7 +230,12 @@ pub fn Graph.shot_count(self) -> Size { @by_shot.node_count }
 
 pub fn Graph.asset_count(self) -> Size { @by_shot.target_count }
 
-pub fn Graph.bundle_count(self) -> Size { @blocks.layout.bundle_count + @by_shot.bundle_count() }
+pub fn Graph.bundle_count(self) -> Size {
+  claim never panics
+
+  prove every each in @blocks.layout.all { each.bundle_count <= 1 << 12 }
+  @blocks.layout.bundle_count + @by_shot.bundle_count()
+}
 
 // The bytes that the links take in both directions, with all the masks and tables that lead to
 // them. That's all of a graph but its frames, its costs and its own record.
