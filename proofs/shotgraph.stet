@@ -68,8 +68,6 @@ proof fn pays_for_table(blocks: Blocks, by_shot: Side, by_asset: Side, rest: Row
   } by {
     stray_needs_rows(blocks, by_shot, rest.row_or_empty(shot), shot)
   }
-
-  unfold beats_loose_links(blocks, by_shot, by_asset)
 }
 
 // A stray shot has no place in the layout, and has a link in the side.
