@@ -7,24 +7,49 @@ fn stored_bytes(pieces: Split, shot_count: Size, column_count: Size) -> Int {
   Block(shots, assets, pieces).byte_size() + 12 * pieces.shot_masks.size + 4 * pieces.members.size
 }
 
-// The same links, with one bundle's left loose.
-fn without(pieces: Split, bundle: Int) -> Split {
-  var shot_masks = copy pieces.shot_masks, members = List<Member>()
-  shots = shot_masks.remove(bundle)
+// The same links, with these bundles' left loose.
+fn without(pieces: Split, bundles: [Int]) -> Split {
+  var shot_masks = List<u64>(), members = List<Member>()
+  for piece, shots in pieces.shot_masks {
+    if not bundles.has(piece) { shot_masks.push(shots) }
+  }
+
   for member in pieces.members {
-    if member.piece == bundle {
+    if bundles.has(member.piece) {
+      shots = pieces.shot_masks[member.piece]
       for shot in bits.set_in(shots) { members.push(Member { ..member, piece: u16(shot) }) }
     } else {
-      members.push(Member { ..member, piece: member.piece - u16(Int(member.piece > bundle)) })
+      earlier = bundles.count(bundle => bundle < member.piece)
+      members.push(Member { ..member, piece: member.piece - u16(earlier) })
     }
   }
 
   Split { shot_masks, members }
 }
 
-// A shot's mask of bundles grows by a word for each 64, and all of those share its cost. See the
-// question in NOTES.md.
-test "a block is smaller with each of its bundles than without, but for that padding" {
+// What a block takes with one of its bundles left loose, then two, and so on to all of them. Those
+// that are least missed go first.
+fn looser_sizes(pieces: Split, shot_count: Size, column_count: Size) -> List<Int> {
+  var alone = List<(Int, Int)>()
+  for bundle in shot_count..pieces.shot_masks.size {
+    alone.push((stored_bytes(without(pieces, [bundle]), shot_count, column_count), bundle))
+  }
+
+  bundles = alone.sorted().map(((_, bundle)) => bundle)
+  List.filled_by(bundles.size, last => {
+    stored_bytes(without(pieces, bundles[..last + 1]), shot_count, column_count)
+  })
+}
+
+// Splits the columns, and checks that leaving any of the bundles loose would take more bytes.
+fn checked(columns: [u64], shot_count: Size) -> Split {
+  pieces = split.split(columns, shot_count)
+  bytes = stored_bytes(pieces, shot_count, columns.size)
+  for size in looser_sizes(pieces, shot_count, columns.size) { expect bytes < size }
+  pieces
+}
+
+test "a block is smaller with its bundles than without any one or several of them" {
   set_time_limit(120s)
   (shot_count, column_count) = (each(8, 21, 64), each(128, 700))
   var rng = random.new(1)
@@ -34,13 +59,31 @@ test "a block is smaller with each of its bundles than without, but for that pad
     shots
   })
 
-  pieces = split.split(columns, shot_count)
-  bundle_count = pieces.shot_masks.size - shot_count
-  expect bundle_count > 0
+  expect checked(columns, shot_count).shot_masks.size > shot_count
+}
 
-  padding = if bundle_count % 64 == 1 { 8 * shot_count } else { 0 }
-  bytes = stored_bytes(pieces, shot_count, column_count) - padding
-  for bundle in shot_count..pieces.shot_masks.size {
-    expect bytes < stored_bytes(without(pieces, bundle), shot_count, column_count)
+type Shots = u8 where 8 <= it <= 64
+type Words = u8 where it <= 2
+type Few = u8 where it <= 5
+
+// Each pattern is five to seven shots of one group, and has enough columns to be a bundle.
+test "so is one whose bundles fill some words, with a few left over" (
+  shot_count: Shots,
+  words: Words,
+  left_over: Few,
+  seed: u8,
+) {
+  set_time_limit(120s)
+  var rng = random.new(seed), patterns = List<u64>(), columns = List<u64>()
+  for group in 0..shot_count / 8 {
+    for byte in u64(0)..255 {
+      if byte.count_ones() >= 5 { patterns.push(byte << (8 * group)) }
+    }
   }
+
+  for shots in rng.sample(patterns, min(64 * Int(words) + left_over, patterns.size)) {
+    columns.grow_by(rng.between(4 + words, 8), shots)
+  }
+
+  _ = checked(columns, shot_count)
 }

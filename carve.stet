@@ -12,6 +12,7 @@ import ./block { Block, Slot }
 import ./blocks
 import ./layout
 import ./lists { has_no_repeats, index_of, is_ascending, occurrences }
+import ./padding { all_pay }
 import ./rows { Rows, times_in }
 import ./runs { Runs, are_known, has_asset, link_count_of }
 import ./shotgraph { Link, is_linked }
@@ -27,6 +28,7 @@ pub type Carving {
 }
   claim identical(@block.split, @pieces) and @link_count == @block.link_count()
   claim @link_count <= 64 * max_columns and @leftover.count() == @block.shot_list().size
+  claim all_pay(@pieces, @block.shot_list().size, @block.column_count)
 
 pub fn Carving.into_parts(take self) -> (Block, Split) {
   claim identical(result.0, @block) and identical(result.1, @pieces)

@@ -14,6 +14,7 @@ part proofs/split
 import ./bits
 import ./cover { is_worth_a_bundle, saves_space }
 import ./lists { occurrences }
+import ./padding { all_pay }
 
 // Columns are numbered in 16 bits, and so are their counts.
 pub const max_columns = 0xffff
@@ -41,7 +42,7 @@ pub fn split(columns: [u64], shot_count: Size) -> Split {
   require columns.size <= max_columns, 1 <= shot_count <= 64
   proved require every column in columns { is_within(column, shot_count) }
   claim never panics
-  claim result.is_of(shot_count, columns.size)
+  claim result.is_of(shot_count, columns.size) and all_pay(result, shot_count, columns.size)
 
   // Each link is in exactly one piece.
   claim every slot: Int {
