@@ -62,11 +62,23 @@ test "a block is smaller with its bundles than without any one or several of the
   expect checked(columns, shot_count).shot_masks.size > shot_count
 }
 
+// Every way to have five to seven shots of one whole group.
+fn patterns_of(shot_count: Size) -> List<u64> {
+  var patterns = List<u64>()
+  for group in 0..shot_count / 8 {
+    for byte in u64(0)..255 {
+      if byte.count_ones() >= 5 { patterns.push(byte << (8 * group)) }
+    }
+  }
+
+  patterns
+}
+
 type Shots = u8 where 8 <= it <= 64
 type Words = u8 where it <= 2
 type Few = u8 where it <= 5
 
-// Each pattern is five to seven shots of one group, and has enough columns to be a bundle.
+// Each pattern has enough columns to be a bundle.
 test "so is one whose bundles fill some words, with a few left over" (
   shot_count: Shots,
   words: Words,
@@ -74,16 +86,21 @@ test "so is one whose bundles fill some words, with a few left over" (
   seed: u8,
 ) {
   set_time_limit(120s)
-  var rng = random.new(seed), patterns = List<u64>(), columns = List<u64>()
-  for group in 0..shot_count / 8 {
-    for byte in u64(0)..255 {
-      if byte.count_ones() >= 5 { patterns.push(byte << (8 * group)) }
-    }
-  }
-
+  var rng = random.new(seed), columns = List<u64>()
+  patterns = patterns_of(shot_count)
   for shots in rng.sample(patterns, min(64 * Int(words) + left_over, patterns.size)) {
     columns.grow_by(rng.between(4 + words, 8), shots)
   }
 
   _ = checked(columns, shot_count)
+}
+
+// A word takes 8 bytes a shot, and `saved` is what the bundles that need it save between them.
+test "the bundles of a last word are made exactly when they save more than it takes" {
+  set_time_limit(120s)
+  (count, assets, saved) = each((1, 5, 160), (2, 5, 320), (65, 5, 120), (66, 5, 240), (129, 8, 140))
+  shot_count = saved.ceil_div(8) - each(1, 0)
+  columns = patterns_of(shot_count)[..count].flat_map(shots => List.filled(assets, shots))
+  made = checked(columns, shot_count).shot_masks.size - shot_count
+  expect made == if saved > 8 * shot_count { count } else { count - count % 64 }
 }

@@ -51,15 +51,16 @@ pub fn split(columns: [u64], shot_count: Size) -> Split {
     }
   }
 
-  // Until the last step, a member has a pattern in place of its piece.
+  // Until the plan is followed, a member has a pattern in place of its piece.
   all_shots = u64.max_value() >> (64 - shot_count)
   proof has_all_shots(shot_count, all_shots)
   members = first_patterns(columns, all_shots)
   prove are_few(members, all_shots) by { counts_by_column(members, columns, all_shots) }
   plan = Plan(members, all_shots, columns.size)
   spec start = members
-  pieces = plan.split(members)
+  var pieces = plan.split(members)
   proof ends_splitting(plan, start, pieces, columns.size)
+  padding.drop_unpaid(edit pieces, shot_count, columns.size)
   pieces
 }
 
@@ -384,11 +385,10 @@ fn should_bundle(pattern: Pattern, shots: ShotCount, assets: u16, column_count: 
     and (pattern < whole_groups or 2 * Int(assets) > shots + 1)
 }
 
-// A bundle has to be smaller as it's really stored, too. That's a mask of columns, a mask of shots,
-// a bit in each shot's mask, its block's number and an entry in each asset's row, against a word in
-// each direction for each link.
+// A bundle has to be smaller as it's really stored, too, with a bit in each of up to 64 shots'
+// masks. The rest of those bits' words is charged once all the bundles are known.
 fn saves_bytes(shots: ShotCount, assets: u16, column_count: Size) -> Bool {
-  8 * column_count.ceil_div(64) + 8 + 8 + 4 + 4 * Int(assets) < 8 * shots * assets
+  padding.saving(shots, assets, column_count) > 8
 }
 
 // The mask has no bit beyond these shots.
