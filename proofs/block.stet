@@ -196,7 +196,7 @@ proof fn keeps_one_more(items: [u32], at: Int, is_kept: fn(Int) -> Bool) {
 }
 
 // Each member has a link that no other has.
-proof fn has_few_members(split: Split, shot_count: Int, column_count: Int) {
+pub proof fn has_few_members(split: Split, shot_count: Int, column_count: Int) {
   require split.is_of(shot_count, column_count), is_exact(split), column_count >= 0
   claim split.members.size <= 64 * column_count
 
