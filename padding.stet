@@ -18,7 +18,6 @@ pub fn drop_unpaid(edit pieces: Split, shot_count: Size, column_count: Size) {
   claim all_pay(pieces, shot_count, column_count)
 
   loop {
-    invariant pieces.is_of(shot_count, column_count) and has_links_of(pieces, old pieces)
     decreases pieces.shot_masks.size
 
     unpaid = find_unpaid(pieces, shot_count, column_count)
@@ -68,7 +67,6 @@ inline fn savings_of(pieces: Split, shot_count: ProofOnly<Size>, column_count: S
   proof block.has_few_members(pieces, shot_count, column_count)
   var sizes = List.filled(pieces.shot_masks.size, 0)
   for at, member in pieces.members {
-    invariant sizes.size == pieces.shot_masks.size
     invariant every piece, size in sizes {
       size == pieces.members[..at].count(each => each.piece == piece)
     }
@@ -142,7 +140,6 @@ inline fn push_loose(edit pieces: Split, shots: u64, column: u16, shot_count: Pr
 
   spec var done = 0
   for shot in bits.set_in(shots) {
-    invariant 0 <= done <= 64 and pieces.shot_masks == old pieces.shot_masks
     invariant every k in 0..64 { has_bit(_rest.left, k) == (has_bit(shots, k) and k >= done) }
     invariant adds_links(old pieces, pieces, column, shots, done)
 

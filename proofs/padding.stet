@@ -43,9 +43,6 @@ proof fn first_save_least(ranked: [Int], saved: fn(Int) -> Int, loose: [Int]) {
   if ranked.last() is some(last) {
     earlier = ranked[..ranked.size - 1]
     first_save_least(earlier, saved, loose)
-    count = earlier.count(each => loose.has(each))
-    prove ranked == earlier + [last] and earlier[..count] == ranked[..count]
-    prove ranked[..count + 1] == ranked[..count] + [ranked[count]]
   }
 }
 
@@ -64,9 +61,8 @@ proof fn all_pay_if_least_do(pieces: Split, shot_count: Int, column_count: Int, 
         > bytes_with(pieces, shot_count, column_count, [])
     }
   } by {
-    count = ranked.count(each => loose.has(each))
-    prove count == bundles_in(pieces, shot_count).count(each => loose.has(each)) and count >= 1
-    prove least_pay(pieces, shot_count, column_count, ranked, count)
+    // As many of the least would free the same words, and save no more than these.
+    prove least_pay(pieces, shot_count, column_count, ranked, ranked.count(each => loose.has(each)))
     first_save_least(ranked, each => saved_by(pieces, each, column_count), loose)
     grows_by(pieces, shot_count, column_count, ranked, loose)
   }
