@@ -1,22 +1,20 @@
 # Notes
 
-## Open questions
-- **What is "space"?** SPEC.md doesn't say. Here it's the real bytes of all that holds the links, in both directions: lists, masks and the tables that lead to them. The frames and the stored costs aren't counted, nor the graph's own record, nor what the allocator rounds up.
-- **Does a bundle have to pay for padding that it shares?** Not here. Each of a block's shots has a bit for each bundle, rounded up to a word of 64, and a bundle is only charged for its own bits. So a block's 65th bundle can cost more than it saves, by at most 504 bytes. The alternative is to plan such a block again with fewer bundles, which is slower.
-- **Must the bundles be the best possible?** Finding those is NP-hard, so here the search may miss a saving. That never changes an answer.
-- **Is a link that's given twice one link or two?** Here it's one, since the shot is redone only once.
-- **Can one asset depend on another,** as a set does on its props? Not here. The caller links a shot to every asset that it uses, directly or not.
-
 ## Rules that must always hold
 1. No link is lost or repeated: each shot lists each of its assets exactly once, and each asset each of its shots.
 2. No link is made up: a shot is never said to use an asset that it doesn't.
-3. Every bundle saves space, apart from that padding, and a compressed film is never larger than its plain lists, in real bytes.
+3. Every bundle saves real bytes, and a compressed film is never larger than its plain lists. A bundle pays for all the bytes that it brings about, padding included, and bundles that share a cost save more than that between them.
 4. An asset's cost is exactly the frames of the shots that use it.
 5. A shot that's touched by several changed assets counts once in their combined cost.
 6. A shot or an asset that isn't in the film is refused, and never passed over as if it cost nothing.
 
 ## Other rules
+- Space is the real bytes of all that holds the links, in both directions: lists, masks and the tables that lead to them. The frames and the stored costs aren't counted, nor the graph's own record, nor what the allocator rounds up.
+- The search may miss a saving, and the quick one may keep a film that the general one would make smaller. That never changes an answer.
+- A link that's given twice is one link.
+- One asset doesn't depend on another. The caller links a shot to every asset that it uses, directly or not.
 - A bundle that would only break even isn't made. So the smallest are 3 shots by 3 assets, 2 by 4 and 4 by 2.
+- Each of a block's shots has a bit for each of its bundles, in words of 64. So the bundles past the last full word share 8 bytes a shot. If that many of the block's bundles, taking those that save least, save no more than that, their links stay loose.
 - Blocks are only made if each is smaller than its links, and together they also pay for their tables, which take 4 bytes for every shot and asset in the film. Otherwise their links go to the general search.
 - If every shot that has links is in a block, the general search's bundles need one more table, of 4 bytes for every asset. They're only made if together they save more than that. Otherwise their links stay loose.
 - A bundle holds only shots and assets, and never another bundle.

@@ -52,7 +52,7 @@ There are two searches. Either may miss a saving, but that never changes an answ
 
 Rules of thumb choose between them, and the sizes aren't compared. On sequences of a dozen shots, or of thousands, the quick search's graph can be 40% larger than the general one's would be.
 
-`byte_size` counts every list, mask and table that holds the links. It leaves out the frames, at 4 bytes a shot, and the costs, at 8 bytes an asset. The blocks need a table of all the shots and one of all the assets, so a film in which they'd save less than that gets none. Likewise, if all the shots are in blocks, the general search's bundles have to pay for a second table of the assets.
+`byte_size` counts every list, mask and table that holds the links. It leaves out the frames, at 4 bytes a shot, and the costs, at 8 bytes an asset. The blocks need a table of all the shots and one of all the assets, so a film in which they'd save less than that gets none. Likewise, if all the shots are in blocks, the general search's bundles have to pay for a second table of the assets. And every 64 of a block's bundles take a word for each of its shots, so the bundles that save least are left loose if they wouldn't pay for a last, partly filled word (padding.stet).
 
 The times are for made-up films, on a four-core server that varies by a third from run to run. bench/day.stet is a studio's day, in which a feature is compressed ten times and a series once, and each is then asked about every shot, every asset and 2,000 changes. A day takes about 0.11 s. It takes half as long again on one core, or if the shots' and assets' numbers are shuffled.
 
@@ -88,13 +88,14 @@ These hold for every film, whichever bundles the searches choose. The claims are
 - **The costs are exact.** Each of `costs` is the frames of the shots that use that asset. `shots_to_redo` gives just the shots that use a changed asset, once each and in ascending order, and `combined_cost` is their frames. So a stale shot is always listed and paid for, and no change costs more than the whole film.
 - **Each link is visited once.** If `each_asset` or `each_shot` succeeds, it has made one visit for each of that shot's or asset's links, and no other.
 - **Every bundle saves space.** `bundles` gives `bundle_count` of them, with their lists in ascending order. Each has more links than the numbers that it takes, which are one for each shot, one for each asset and one for itself. It has only real links, and no link is in two.
+- **A block's bundles save bytes, padding included.** Leaving any one of them loose, or any several, would make the block larger.
 - **The general search's bundles save bytes,** taken together and with the table that they need, against leaving their links loose.
 - **`byte_size` is never more than `plain_byte_size`,** which is 4 bytes for each link and each row in each direction, and 8 more.
 - **No call panics or runs forever.** That covers every index, mask and sum in `compress`, `assets_of`, `shots_of`, `costs`, `combined_cost`, `shots_to_redo`, `bundles`, `bundle_count` and the byte sizes.
 
 ### Where the proofs stop
 
-- **Bytes are counted by a formula,** from the lengths of the graph's lists. That it matches real memory is only tested. A bundle's own saving is proved in numbers, and the savings in bytes are for the general search's bundles together and for the graph as a whole.
+- **Bytes are counted by a formula,** from the lengths of the graph's lists. That it matches real memory is only tested. What a block's bundles save is counted by a second formula, from their numbers of shots and assets, and that it matches the block's lists is only tested too. One of the general search's bundles has its own saving proved in numbers, and their saving in bytes is for all of them together.
 - **Visits are counted in `call_visit`** (lists.stet). That each reaches your function with the same number is only tested, and so is stopping at the first one that fails.
 - **`each_asset` and `each_shot` are proved with a visit that does nothing** to end, not to panic, not to allocate, and to succeed for every shot and asset in the film. Your own visit may do otherwise.
 - **A caller's own `must not panic` can't use these proofs.** Its release checks the package's guards afresh, and refuses. Write `must only panic explicitly` there instead.
@@ -103,7 +104,8 @@ These hold for every film, whichever bundles the searches choose. The claims are
 ## What's only tested
 
 - That `byte_size` is the real size. The tests compare it with what a copy of the graph allocates, and test/large.stet with an estimate that includes the allocator's rounding, which may add up to a quarter. test/memory.stet checks that what the heap holds, with any spare room in the lists, is within a tenth of it.
-- That each of a block's bundles saves bytes, apart from the padding that NOTES.md describes.
+- That a real block grows when its bundles are left loose. block.tests builds it both ways.
+- That bundles which do pay for their padding are still made.
 - That any bundles are found at all, and how well a film compresses.
 - That the same links give the same bundles, in any order.
 

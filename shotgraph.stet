@@ -7,6 +7,7 @@
 //   bands    sorts shots with alike signatures into bands of up to 64
 //   carve    makes a block of each band and the assets that nearly all its shots use
 //   split    divides a block's links into bundles
+//   padding  leaves loose those that don't pay for their room in the shots' masks
 //   search   finds bundles in the links that are left, whatever their shape
 //
 // The blocks' bundles are kept as masks (block, layout, blocks), and the others as lists (side).
