@@ -84,6 +84,13 @@ pub inline fn Rows.row(self, index: Int) -> [u32] {
   @entries[@starts[index]..@starts[index + 1]]
 }
 
+// For a table that leaves out its rows when they'd all be empty.
+pub inline fn Rows.row_if_any(self, index: Size) -> [u32] {
+  claim result == @row_or_empty(index)
+
+  if index < @count() { @row(index) } else { [] }
+}
+
 // For claims, which need a value even where `row` would panic.
 pub spec fn Rows.row_or_empty(self, index: Int) -> [u32] {
   if not 0 <= index < @starts.size - 1 { return [] }

@@ -24,7 +24,9 @@ import ./blocks { Blocks }
 import ./carve { Carving, are_kept, blocks_of }
 import ./layout { cost_of, times_in_blocks }
 import ./lists { call_visit, is_ascending, grid_total, occurrences }
+import ./nesting { Nesting }
 import ./order { as_assets, as_shots, is_in_order }
+import ./ranking
 import ./rows { Rows }
 import ./runs
 import ./search
@@ -36,6 +38,9 @@ pub type Asset = distinct u32
 
 // Says that a shot uses an asset.
 pub data Link { shot: Shot, asset: Asset }
+
+// Says that one asset contains another.
+pub data Pair { container: Asset, content: Asset }
 
 // A group of shots that all use one group of assets. Both lists are in ascending order.
 pub data Bundle { shots: List<Shot>, assets: List<Asset> }
@@ -56,14 +61,32 @@ Problem is Shown {
   }
 }
 
-// A film's links, compressed. It never changes once it's made. In each direction, a link is either
-// in the blocks or in the side.
+// Why a nesting was refused. These aren't cases of Problem, since callers match on all of those.
+pub type NestingProblem =
+  | too_many_pairs
+  | unknown_asset(Asset)
+  // Each asset is listed once, from the lowest. Each contains the next, and the last the first.
+  | contains_itself(List<Asset>)
+
+NestingProblem is Shown {
+  fn text(self) -> Text {
+    match self {
+      :too_many_pairs => "a nesting can't have more than {max_count} pairs"
+      :unknown_asset(asset) => Problem.unknown_asset(asset).text()
+      :contains_itself(assets) => "an asset contains itself, by the loop {assets}"
+    }
+  }
+}
+
+// A film's compressed links, which never change, and its nesting, which can be swapped. In each
+// direction, a link is either in the blocks or in the side.
 pub type Graph {
   frames: List<u32>,
   pub readonly link_count: Size,
   blocks: Blocks,
   by_shot: Side,
   by_asset: Side,
+  nesting: Nesting,
   asset_costs: List<Int>,
 }
   // Each link is held exactly once for its shot, and exactly once for its asset.
@@ -146,7 +169,8 @@ pub fn compress(frames: [u32], asset_count: Size, links: [Link]) -> Graph fails 
   }
 
   add_costs(edit asset_costs, blocks, by_asset, frames)
-  Graph { frames: copy frames, link_count, blocks, by_shot, by_asset, asset_costs }
+  nesting = Nesting.flat()
+  Graph { frames: copy frames, link_count, blocks, by_shot, by_asset, nesting, asset_costs }
 }
 
 // Adds the cost of the side's links to that of the blocks'.
@@ -227,6 +251,26 @@ fn check_links(shot_count: Size, asset_count: Size, links: [Link]) fails Problem
   }
 }
 
+// Says which assets contain which, in place of any earlier nesting. The pairs may come in any
+// order, and one that's repeated counts once. If they're refused, the graph stays as it was.
+pub fn Graph.set_nesting(edit self, pairs: [Pair]) fails NestingProblem {
+  check_pairs(pairs, @asset_count())
+  nesting = Nesting.new(pairs, @asset_count())
+  _ = ranking.rank(nesting.contents, @asset_count()) catch found {
+    fail :contains_itself(found.assets)
+  }
+
+  @nesting = nesting
+}
+
+fn check_pairs(pairs: [Pair], asset_count: Size) fails NestingProblem {
+  if pairs.size > max_count { fail :too_many_pairs }
+  for pair in pairs {
+    if Int(pair.container) >= asset_count { fail :unknown_asset(pair.container) }
+    if Int(pair.content) >= asset_count { fail :unknown_asset(pair.content) }
+  }
+}
+
 pub fn Graph.shot_count(self) -> Size { @by_shot.node_count }
 
 pub fn Graph.asset_count(self) -> Size { @by_shot.target_count }
@@ -239,7 +283,7 @@ pub fn Graph.bundle_count(self) -> Size {
 }
 
 // The bytes that the links take in both directions, with all the masks and tables that lead to
-// them. That's all of a graph but its frames, its costs and its own record.
+// them. That's all of a graph but its frames, its costs, its nesting and its own record.
 pub fn Graph.byte_size(self) -> Int {
   claim never panics
   claim terminates
@@ -258,6 +302,9 @@ pub fn Graph.plain_byte_size(self) -> Int {
 
   rows.byte_size(@shot_count(), @link_count) + rows.byte_size(@asset_count(), @link_count)
 }
+
+// The bytes that the nesting takes in both directions.
+pub fn Graph.nesting_byte_size(self) -> Int { @nesting.byte_size() }
 
 // Returns a copy of each bundle, to show what the shots share.
 pub fn Graph.bundles(self) -> List<Bundle> {

@@ -59,7 +59,7 @@ pub fn Film.checked(self) -> Graph {
   graph
 }
 
-fn Film.check_lists(self, graph: Graph) {
+pub fn Film.check_lists(self, graph: Graph) {
   for shot in @shots() {
     var visited = List<Asset>()
     graph.each_asset(shot, asset => visited.push(asset))

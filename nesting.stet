@@ -1,0 +1,24 @@
+// Which assets contain which. Only the pairs are kept, and never what follows from them.
+
+import ./rows { Rows }
+import ./shotgraph { Pair }
+
+// Each asset's row has what it directly contains, or what directly contains it. With no pairs,
+// there are no rows.
+pub type Nesting { pub readonly contents: Rows, pub readonly containers: Rows }
+
+pub fn Nesting.flat() -> Nesting { Nesting { contents: Rows.new(), containers: Rows.new() } }
+
+pub fn Nesting.new(pairs: [Pair], asset_count: Size) -> Nesting {
+  if pairs.is_empty() { return Nesting.flat() }
+
+  var given = Rows.grouped(pairs.map(pair => (u32(pair.container), u32(pair.content))), asset_count)
+  given.sort_each()
+  given.dedup()
+
+  // `given` still has room for the repeats, so it isn't the one that's kept.
+  containers = given.transposed(asset_count)
+  Nesting { contents: containers.transposed(asset_count), containers }
+}
+
+pub fn Nesting.byte_size(self) -> Int { @contents.byte_size() + @containers.byte_size() }

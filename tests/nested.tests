@@ -1,0 +1,83 @@
+// The plain version of a film with a nesting. It only ever searches the lists of links and pairs.
+
+import shotgraph { Asset, Graph, Pair }
+import sim
+
+import ./model { Film }
+
+pub data Nested { film: Film, pairs: List<Pair> }
+
+pub fn pairs_of(numbers: [(Int, Int)]) -> List<Pair> {
+  numbers.map(((container, content)) => Pair {
+    container: Asset(container),
+    content: Asset(content),
+  })
+}
+
+// Its assets are 0 forest, 1 cabin, 2 lantern, 3 brass, 4 fox, 5 collar, 6 owl, 7 crate and 8
+// label.
+pub fn woods() -> Nested {
+  var film = Film.drawn(["#...#....", ".#.......", "......#..", "...##....", "..#......"])
+  film.frames = [96, 48, 72, 120, 0]
+  Nested { film, pairs: pairs_of([(0, 1), (0, 2), (1, 2), (2, 3), (4, 5), (5, 3), (7, 3), (7, 8)]) }
+}
+
+// These assets, and all that they contain at any depth, in ascending order.
+fn Nested.beneath(self, assets: [Asset]) -> List<Asset> {
+  var found = Set.of(assets)
+  loop {
+    size = found.size
+    for pair in @pairs {
+      if found.has(pair.container) { found.add(pair.content) }
+    }
+
+    if found.size == size { return found.keys().sorted() }
+  }
+}
+
+pub fn Nested.has_loop(self) -> Bool {
+  @pairs.any(pair => @beneath([pair.content]).has(pair.container))
+}
+
+pub fn Nested.check_loop(self, assets: [Asset]) {
+  expect assets.first() == assets.min() and Set.of(assets).size == assets.size > 0
+  for at, container in assets {
+    expect @pairs.has(Pair { container, content: assets[(at + 1) % assets.size] })
+  }
+}
+
+// Compresses and nests the film, and compares all that the graph can say with the plain version.
+pub fn Nested.checked(self) -> Graph {
+  var graph = @film.compressed()
+  graph.set_nesting(@pairs)
+  @check(graph)
+  graph
+}
+
+pub fn Nested.check(self, graph: Graph) {
+  @check_links(graph)
+  @check_size(graph)
+}
+
+fn Nested.check_links(self, graph: Graph) {
+  flat = @film.compressed()
+  @film.check_lists(graph)
+  expect graph.bundles() == flat.bundles() and graph.bundle_count() == flat.bundle_count()
+  expect graph.shot_count() == flat.shot_count() and graph.asset_count() == flat.asset_count()
+  expect graph.link_count == flat.link_count
+  expect graph.byte_size() == flat.byte_size() and graph.plain_byte_size() == flat.plain_byte_size()
+}
+
+fn Nested.check_size(self, graph: Graph) {
+  expect graph.nesting_byte_size() <= 16 * (@film.asset_count + Set.of(@pairs).size) + 16
+
+  // A list is never given less than 16 bytes, and a nesting has four.
+  added = bytes_to_copy(graph) - bytes_to_copy(@film.compressed())
+  expect (added - graph.nesting_byte_size()).abs() <= 4 * 16
+}
+
+fn bytes_to_copy(graph: Graph) -> Int {
+  var copies = List<Graph>()
+  copies.reserve_exact(1)
+  sim.bytes_allocated(() => copies.push(copy graph))
+}
