@@ -27,6 +27,7 @@ import ./lists { call_visit, is_ascending, grid_total, occurrences }
 import ./nesting { Nesting }
 import ./order { as_assets, as_shots, is_in_order }
 import ./ranking
+import ./reach
 import ./rows { Rows }
 import ./runs
 import ./search
@@ -427,6 +428,18 @@ pub fn Graph.each_shot<E>(self, asset: Asset, visit: fn(Shot) fails E) fails Pro
   node = @asset_index(asset)
   @blocks.each_shot(node, shot => visit(Shot(shot)))
   if @by_asset.has_links(node) { @by_asset.each_target(node, shot => visit(Shot(shot))) }
+}
+
+// Returns a shot's own assets and all that they contain at any depth, in ascending order.
+pub fn Graph.needed_by(self, shot: Shot) -> List<Asset> fails Problem {
+  reach.sorted_from(@nesting.contents, @assets_of(shot))
+}
+
+// Returns the changed assets and all that contain any of them at any depth, once each and in
+// ascending order. These must be published again, whether or not a shot needs them.
+pub fn Graph.affected_by(self, changed: [Asset]) -> List<Asset> fails Problem {
+  @check_assets(changed)
+  reach.sorted_from(@nesting.containers, changed)
 }
 
 // Returns every asset's cost, which is the frames to redo if it alone changes. Item i is asset i's.

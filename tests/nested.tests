@@ -1,6 +1,6 @@
 // The plain version of a film with a nesting. It only ever searches the lists of links and pairs.
 
-import shotgraph { Asset, Graph, Pair }
+import shotgraph { Asset, Graph, Pair, Shot }
 import sim
 
 import ./model { Film }
@@ -35,6 +35,12 @@ fn Nested.beneath(self, assets: [Asset]) -> List<Asset> {
   }
 }
 
+fn Nested.needed_by(self, shot: Shot) -> List<Asset> { @beneath(@film.assets_of(shot)) }
+
+fn Nested.affected_by(self, changed: [Asset]) -> List<Asset> {
+  @film.assets().filter(asset => @beneath([asset]).any(inner => changed.has(inner)))
+}
+
 pub fn Nested.has_loop(self) -> Bool {
   @pairs.any(pair => @beneath([pair.content]).has(pair.container))
 }
@@ -57,6 +63,12 @@ pub fn Nested.checked(self) -> Graph {
 pub fn Nested.check(self, graph: Graph) {
   @check_links(graph)
   @check_size(graph)
+  for shot in @film.shots() { expect graph.needed_by(shot) == @needed_by(shot) }
+  for asset in @film.assets() { @check_change(graph, [asset]) }
+}
+
+pub fn Nested.check_change(self, graph: Graph, changed: [Asset]) {
+  expect graph.affected_by(changed) == @affected_by(changed)
 }
 
 fn Nested.check_links(self, graph: Graph) {

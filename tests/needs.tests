@@ -1,0 +1,55 @@
+// The questions that go by what a shot needs, and not just by its links.
+
+import shotgraph { Asset, Link, Pair, Shot }
+
+import ./model { Film }
+import ./nested { Nested, pairs_of, woods }
+
+test "a shot needs its own assets and all that they contain, but not what contains them" {
+  graph = woods().checked()
+  expect graph.needed_by(0) == [0, 1, 2, 3, 4, 5] and graph.needed_by(1) == [1, 2, 3]
+  expect graph.needed_by(4) == [2, 3]
+}
+
+test "a change affects all that contain it, whether or not a shot needs them" {
+  graph = woods().checked()
+  expect graph.affected_by([2, 5]) == [0, 1, 2, 4, 5]
+  expect graph.affected_by([3]) == [0, 1, 2, 3, 4, 5, 7]
+  expect graph.affected_by([8]) == [7, 8] and graph.affected_by([8, 7, 8]) == [7, 8]
+  expect graph.affected_by([]).is_empty()
+}
+
+test "a film that was never given a nesting answers as one with no pairs" {
+  Nested { ..woods(), pairs: [] }.check(woods().film.compressed())
+}
+
+test "a shot or an asset that isn't in the film is refused, with a nesting or without" {
+  graph = if each(true, false) { woods().checked() } else { woods().film.compressed() }
+  expect graph.needed_by(5) fails :unknown_shot(5)
+  expect graph.affected_by([0, 9, 1]) fails :unknown_asset(9)
+}
+
+type Small = u8 where it < 8
+
+// The pairs can't make a loop, since each leads to a lower level. The levels are in no order.
+test "any film and nesting agree with the plain version" (
+  frames: [u32; 8],
+  links: List<(Small, Small)>,
+  levels: [u8; 8],
+  pairs: List<(Small, Small)>,
+  changed: List<Small>,
+) {
+  film = Film {
+    frames: frames.list(),
+    asset_count: 8,
+    links: links.map(((shot, asset)) => Link { shot: Shot(shot), asset: Asset(asset) }),
+  }
+
+  downward = pairs.filter(((outer, inner)) => (levels[outer], outer) > (levels[inner], inner))
+  nested = Nested {
+    film,
+    pairs: pairs_of(downward.map(((outer, inner)) => (Int(outer), Int(inner)))),
+  }
+
+  nested.check_change(nested.checked(), changed.map(asset => Asset(asset)))
+}
