@@ -21,4 +21,6 @@ pub fn Nesting.new(pairs: [Pair], asset_count: Size) -> Nesting {
   Nesting { contents: containers.transposed(asset_count), containers }
 }
 
+pub inline fn Nesting.is_flat(self) -> Bool { @containers.entries.is_empty() }
+
 pub fn Nesting.byte_size(self) -> Int { @contents.byte_size() + @containers.byte_size() }

@@ -461,7 +461,7 @@ pub fn Graph.costs(self) -> List<Int> {
 }
 
 // Returns the frames to redo if all of these assets change. A shot counts once, however many of
-// them it uses.
+// them it needs, and however many routes reach it.
 pub fn Graph.combined_cost(self, changed: [Asset]) -> Int fails Problem {
   claim never panics
   claim terminates
@@ -470,12 +470,17 @@ pub fn Graph.combined_cost(self, changed: [Asset]) -> Int fails Problem {
   claim if succeeds { result == @frames_where(shot => @touches(changed, shot)) }
 
   @check_assets(changed)
-  selection = @blocks.reached(changed)
-  if @is_within_blocks(changed) {
+  if @nesting.is_flat() { return @frames_linked_to(changed) }
+  @frames_linked_to(reach.steps_from(@nesting.containers, changed).keys())
+}
+
+fn Graph.frames_linked_to(self, assets: [Asset]) -> Int {
+  selection = @blocks.reached(assets)
+  if @is_within_blocks(assets) {
     return @blocks.layout.frames_of(selection, proof_only(@frames))
   }
 
-  is_touched = @touched_by(changed, selection)
+  is_touched = @touched_by(assets, selection)
   touched_frames(@frames, is_touched)
 }
 
@@ -497,7 +502,7 @@ simd fn touched_frames(frames: [u32], is_touched: [Bool]) -> Int {
   total
 }
 
-// Returns the shots that use any of these assets, once each and in ascending order.
+// Returns the shots that need any of these assets, once each and in ascending order.
 pub fn Graph.shots_to_redo(self, changed: [Asset]) -> List<Shot> fails Problem {
   claim never panics
   claim terminates
@@ -509,10 +514,15 @@ pub fn Graph.shots_to_redo(self, changed: [Asset]) -> List<Shot> fails Problem {
   }
 
   @check_assets(changed)
-  selection = @blocks.reached(changed)
-  if @is_within_blocks(changed) { return @blocks.layout.shots_in(selection) }
+  if @nesting.is_flat() { return @shots_linked_to(changed) }
+  @shots_linked_to(reach.steps_from(@nesting.containers, changed).keys())
+}
 
-  is_touched = @touched_by(changed, selection)
+fn Graph.shots_linked_to(self, assets: [Asset]) -> List<Shot> {
+  selection = @blocks.reached(assets)
+  if @is_within_blocks(assets) { return @blocks.layout.shots_in(selection) }
+
+  is_touched = @touched_by(assets, selection)
   proof {
     bits.lists_flagged(is_touched)
     as_shots(bits.flagged_positions(is_touched))

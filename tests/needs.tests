@@ -19,6 +19,16 @@ test "a change affects all that contain it, whether or not a shot needs them" {
   expect graph.affected_by([]).is_empty()
 }
 
+// Shot 4 has no frames, and shot 0 needs the brass by three routes.
+test "a change reaches each shot that needs it once" {
+  graph = woods().checked()
+  expect graph.combined_cost([2, 5]) == 264 and graph.shots_to_redo([2, 5]) == [0, 1, 3, 4]
+  expect graph.combined_cost([3]) == 264 and graph.shots_to_redo([3]) == [0, 1, 3, 4]
+  expect graph.combined_cost([3, 3]) == 264 and graph.shots_to_redo([3, 3]) == [0, 1, 3, 4]
+  expect graph.combined_cost([8]) == 0 and graph.shots_to_redo([8]).is_empty()
+  expect graph.combined_cost([]) == 0 and graph.shots_to_redo([]).is_empty()
+}
+
 test "a film that was never given a nesting answers as one with no pairs" {
   Nested { ..woods(), pairs: [] }.check(woods().film.compressed())
 }
@@ -27,6 +37,8 @@ test "a shot or an asset that isn't in the film is refused, with a nesting or wi
   graph = if each(true, false) { woods().checked() } else { woods().film.compressed() }
   expect graph.needed_by(5) fails :unknown_shot(5)
   expect graph.affected_by([0, 9, 1]) fails :unknown_asset(9)
+  expect graph.combined_cost([0, 9, 1]) fails :unknown_asset(9)
+  expect graph.shots_to_redo([0, 9, 1]) fails :unknown_asset(9)
 }
 
 type Small = u8 where it < 8

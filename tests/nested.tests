@@ -41,6 +41,14 @@ fn Nested.affected_by(self, changed: [Asset]) -> List<Asset> {
   @film.assets().filter(asset => @beneath([asset]).any(inner => changed.has(inner)))
 }
 
+fn Nested.shots_to_redo(self, changed: [Asset]) -> List<Shot> {
+  @film.shots().filter(shot => @needed_by(shot).any(asset => changed.has(asset)))
+}
+
+fn Nested.cost(self, changed: [Asset]) -> Int {
+  @shots_to_redo(changed).sum(shot => Int(@film.frames[Int(shot)]))
+}
+
 pub fn Nested.has_loop(self) -> Bool {
   @pairs.any(pair => @beneath([pair.content]).has(pair.container))
 }
@@ -69,6 +77,8 @@ pub fn Nested.check(self, graph: Graph) {
 
 pub fn Nested.check_change(self, graph: Graph, changed: [Asset]) {
   expect graph.affected_by(changed) == @affected_by(changed)
+  expect graph.shots_to_redo(changed) == @shots_to_redo(changed)
+  expect graph.combined_cost(changed) == @cost(changed)
 }
 
 fn Nested.check_links(self, graph: Graph) {
