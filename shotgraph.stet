@@ -32,6 +32,7 @@ import ./rows { Rows }
 import ./runs
 import ./search
 import ./side { Side }
+import ./spread
 
 // Shots and assets are each numbered from 0.
 pub type Shot = distinct u32
@@ -257,11 +258,12 @@ fn check_links(shot_count: Size, asset_count: Size, links: [Link]) fails Problem
 pub fn Graph.set_nesting(edit self, pairs: [Pair]) fails NestingProblem {
   check_pairs(pairs, @asset_count())
   nesting = Nesting.new(pairs, @asset_count())
-  _ = ranking.rank(nesting.contents, @asset_count()) catch found {
+  ranked = ranking.rank(nesting.contents, @asset_count()) catch found {
     fail :contains_itself(found.assets)
   }
 
-  @nesting = nesting
+  costs = spread.costs(self, @frames, nesting.contents, ranked)
+  (@nesting, @asset_costs) = (nesting, costs)
 }
 
 fn check_pairs(pairs: [Pair], asset_count: Size) fails NestingProblem {

@@ -5,6 +5,18 @@ import shotgraph { Asset, Link, Pair, Shot }
 import ./model { Film }
 import ./nested { Nested, pairs_of, woods }
 
+test "an asset costs the frames of the shots that need it" {
+  expect woods().checked().costs() == [96, 144, 144, 264, 216, 216, 72, 0, 0]
+}
+
+test "costs are exact beyond 32 bits, and on both sides of a batch of 64 shots" {
+  shot_count = each(63, 64, 65, 128, 129)
+  var film = Film.where_linked(shot_count, 4, (shot, asset) => asset == shot % 2)
+  film.frames.fill(0xffff_ffff)
+  graph = Nested { film, pairs: pairs_of([(0, 2), (1, 2), (2, 3), (0, 3)]) }.checked()
+  expect graph.costs()[3] == shot_count * 0xffff_ffff
+}
+
 test "a shot needs its own assets and all that they contain, but not what contains them" {
   graph = woods().checked()
   expect graph.needed_by(0) == [0, 1, 2, 3, 4, 5] and graph.needed_by(1) == [1, 2, 3]

@@ -71,6 +71,7 @@ pub fn Nested.checked(self) -> Graph {
 pub fn Nested.check(self, graph: Graph) {
   @check_links(graph)
   @check_size(graph)
+  expect graph.costs() == @film.assets().map(asset => @cost([asset]))
   for shot in @film.shots() { expect graph.needed_by(shot) == @needed_by(shot) }
   for asset in @film.assets() { @check_change(graph, [asset]) }
 }

@@ -10,6 +10,19 @@ test "a pair is never a link" {
   expect graph.assets_of(0) == [0, 4] and graph.shots_of(3) == [3] and graph.link_count == 7
 }
 
+test "a nesting can be swapped for another, or for none" {
+  var graph = woods().checked(), redressed = woods()
+  redressed.pairs =
+    pairs_of([(0, 1), (1, 2), (2, 3), (4, 5), (5, 3), (7, 3), (7, 8), (6, 3), (6, 3)])
+  graph.set_nesting(redressed.pairs)
+  redressed.check(graph)
+  expect graph.costs() == [96, 144, 144, 336, 216, 216, 72, 0, 0]
+
+  graph.set_nesting([])
+  Nested { ..woods(), pairs: [] }.check(graph)
+  expect graph.costs() == [96, 48, 0, 120, 216, 0, 72, 0, 0] == woods().film.compressed().costs()
+}
+
 test "a film with no assets may have a nesting of no pairs" {
   _ = Nested { film: Film.where_linked(each(0, 3), 0, (_, _) => false), pairs: [] }.checked()
 }
