@@ -444,6 +444,15 @@ pub fn Graph.affected_by(self, changed: [Asset]) -> List<Asset> fails Problem {
   reach.sorted_from(@nesting.containers, changed)
 }
 
+// Returns a chain from an asset that's linked to the shot down to this one, each containing the
+// next. It's the shortest, and of those, the one with the lower asset where they first differ. It's
+// empty if the shot doesn't need the asset.
+pub fn Graph.why_needed(self, shot: Shot, asset: Asset) -> List<Asset> fails Problem {
+  linked = @assets_of(shot)
+  _ = @asset_index(asset)
+  @nesting.chain(linked, asset)
+}
+
 // Returns every asset's cost, which is the frames to redo if it alone changes. Item i is asset i's.
 // Don't add these up, since assets share shots. That's what combined_cost is for.
 pub fn Graph.costs(self) -> List<Int> {

@@ -41,6 +41,31 @@ test "a change reaches each shot that needs it once" {
   expect graph.combined_cost([]) == 0 and graph.shots_to_redo([]).is_empty()
 }
 
+test "the chain is the shortest, and is empty if the shot doesn't need the asset" {
+  graph = woods().checked()
+  expect graph.why_needed(0, 3) == [0, 2, 3]  // It wins the tie with 4, 5, 3.
+  expect graph.why_needed(1, 3) == [1, 2, 3] and graph.why_needed(3, 3) == [3]
+  expect graph.why_needed(1, 0).is_empty()
+}
+
+test "a tie is settled where the chains first differ, and not nearer their end" {
+  pairs = pairs_of([(0, 2), (2, 3), (3, 5), (0, 1), (1, 4), (4, 5)])
+  expect Nested { film: Film.drawn(["#....."]), pairs }.checked().why_needed(0, 5) == [0, 1, 4, 5]
+}
+
+test "60 levels are quick, though they have 2^60 routes" {
+  var film =
+    Film.where_linked(2, 120, (shot, asset) => if shot == 0 { asset < 2 } else { asset == 61 })
+  film.frames = [100, 20]
+  var graph = film.compressed()
+  graph.set_nesting(pairs_of(List.filled_by(59 * 4, at => (at / 2, at / 4 * 2 + 2 + at % 2))))
+
+  expect graph.costs() == List.filled(61, 100) + List.filled(59, 120)
+  expect graph.why_needed(0, 119) == List.filled_by(59, level => Asset(2 * level)) + [Asset(119)]
+  expect graph.needed_by(0) == film.assets() and graph.affected_by([118, 119]) == film.assets()
+  expect graph.combined_cost([119]) == 120 and graph.shots_to_redo([119]) == [0, 1]
+}
+
 test "a film that was never given a nesting answers as one with no pairs" {
   Nested { ..woods(), pairs: [] }.check(woods().film.compressed())
 }
@@ -48,6 +73,9 @@ test "a film that was never given a nesting answers as one with no pairs" {
 test "a shot or an asset that isn't in the film is refused, with a nesting or without" {
   graph = if each(true, false) { woods().checked() } else { woods().film.compressed() }
   expect graph.needed_by(5) fails :unknown_shot(5)
+  expect graph.why_needed(5, 0) fails :unknown_shot(5)
+  expect graph.why_needed(5, 9) fails :unknown_shot(5)
+  expect graph.why_needed(0, 9) fails :unknown_asset(9)
   expect graph.affected_by([0, 9, 1]) fails :unknown_asset(9)
   expect graph.combined_cost([0, 9, 1]) fails :unknown_asset(9)
   expect graph.shots_to_redo([0, 9, 1]) fails :unknown_asset(9)

@@ -49,6 +49,20 @@ fn Nested.cost(self, changed: [Asset]) -> Int {
   @shots_to_redo(changed).sum(shot => Int(@film.frames[Int(shot)]))
 }
 
+// Tries every chain of one asset, then every chain of two, and so on.
+fn Nested.why_needed(self, shot: Shot, asset: Asset) -> List<Asset> {
+  var chains = @film.assets_of(shot).map(linked => List.filled(1, linked))
+  while not chains.is_empty() {
+    if chains.filter(chain => chain.last() == asset).min() is some(chain) { return chain }
+    chains = chains.flat_map(chain => {
+      inside = Set.of(@pairs.filter(pair => chain.last() == pair.container)).keys()
+      inside.map(pair => chain + [pair.content])
+    })
+  }
+
+  []
+}
+
 pub fn Nested.has_loop(self) -> Bool {
   @pairs.any(pair => @beneath([pair.content]).has(pair.container))
 }
@@ -73,7 +87,12 @@ pub fn Nested.check(self, graph: Graph) {
   @check_size(graph)
   expect graph.costs() == @film.assets().map(asset => @cost([asset]))
   for shot in @film.shots() { expect graph.needed_by(shot) == @needed_by(shot) }
-  for asset in @film.assets() { @check_change(graph, [asset]) }
+  for asset in @film.assets() {
+    @check_change(graph, [asset])
+    for shot in @film.shots() {
+      expect graph.why_needed(shot, asset) == @why_needed(shot, asset)
+    }
+  }
 }
 
 pub fn Nested.check_change(self, graph: Graph, changed: [Asset]) {

@@ -17,6 +17,7 @@ test "a nesting can be swapped for another, or for none" {
   graph.set_nesting(redressed.pairs)
   redressed.check(graph)
   expect graph.costs() == [96, 144, 144, 336, 216, 216, 72, 0, 0]
+  expect graph.why_needed(0, 3) == [4, 5, 3]
 
   graph.set_nesting([])
   Nested { ..woods(), pairs: [] }.check(graph)
