@@ -3,7 +3,7 @@
 
 import random
 import runtime
-import shotgraph { Graph }
+import shotgraph { Asset, Graph, Pair }
 import tasks
 
 import ../bench/film { Film }
@@ -24,6 +24,7 @@ fn main() {
   untidy.links.append(copy untidy.links)
   rng.shuffle(edit untidy.links)
   check_film("each link twice, in no order", untidy)
+  check_nesting()
 }
 
 fn check_film(film_name: Str, input: Film) {
@@ -46,6 +47,26 @@ fn measure(input: Film) -> (Int, Int) {
 
   held = before - memory_left()
   (graphs.sum(reported_size) / graph_count, held / graph_count)
+}
+
+// Each pair is given ten times, and the nesting mustn't keep room for the repeats.
+fn check_nesting() {
+  pairs = List.filled_by(200_000, at => Pair { container: 0, content: Asset(1 + at / 10) })
+  limits = tasks.Limits { memory: 1 << 30 }
+  (reported, held) = tasks.isolated(limits: limits, () => measure_nesting(20_001, pairs))
+  if 10 * (held - reported).abs() > reported {
+    fail Mismatch { film_name: "a nesting", reported, held }
+  }
+}
+
+// Returns the bytes that some graphs say their nestings take, and those that the heap grows by.
+fn measure_nesting(asset_count: Size, pairs: [Pair]) -> (Int, Int) {
+  var graphs = List.filled_by(1 + graph_count, _ => shotgraph.compress([], asset_count, []))
+  graphs[0].set_nesting(pairs)  // This pays the heap's own costs.
+  before = memory_left()
+  for edit graph in graphs[1..] { graph.set_nesting(pairs) }
+  held = before - memory_left()
+  (graphs[1..].sum(graph => graph.nesting_byte_size()), held)
 }
 
 fn reported_size(graph: Graph) -> Int {
