@@ -434,14 +434,14 @@ pub fn Graph.each_shot<E>(self, asset: Asset, visit: fn(Shot) fails E) fails Pro
 
 // Returns a shot's own assets and all that they contain at any depth, in ascending order.
 pub fn Graph.needed_by(self, shot: Shot) -> List<Asset> fails Problem {
-  reach.sorted_from(@nesting.contents, @assets_of(shot))
+  reach.reached(@nesting.contents, @assets_of(shot)).sorted()
 }
 
 // Returns the changed assets and all that contain any of them at any depth, once each and in
 // ascending order. These must be published again, whether or not a shot needs them.
 pub fn Graph.affected_by(self, changed: [Asset]) -> List<Asset> fails Problem {
   @check_assets(changed)
-  reach.sorted_from(@nesting.containers, changed)
+  reach.reached(@nesting.containers, changed).sorted()
 }
 
 // Returns a chain from an asset that's linked to the shot down to this one, each containing the
@@ -482,7 +482,7 @@ pub fn Graph.combined_cost(self, changed: [Asset]) -> Int fails Problem {
 
   @check_assets(changed)
   if @nesting.is_flat() { return @frames_linked_to(changed) }
-  @frames_linked_to(reach.steps_from(@nesting.containers, changed).keys())
+  @frames_linked_to(reach.reached(@nesting.containers, changed))
 }
 
 fn Graph.frames_linked_to(self, assets: [Asset]) -> Int {
@@ -526,7 +526,7 @@ pub fn Graph.shots_to_redo(self, changed: [Asset]) -> List<Shot> fails Problem {
 
   @check_assets(changed)
   if @nesting.is_flat() { return @shots_linked_to(changed) }
-  @shots_linked_to(reach.steps_from(@nesting.containers, changed).keys())
+  @shots_linked_to(reach.reached(@nesting.containers, changed))
 }
 
 fn Graph.shots_linked_to(self, assets: [Asset]) -> List<Shot> {
