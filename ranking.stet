@@ -1,8 +1,11 @@
 // Ranks assets so that each is above all that it contains, or else finds a loop. The search is
 // depth first, and keeps its path in a list, since a nesting may be millions of levels deep.
 
+part proofs/ranking
+
+import ./reach { is_path }
 import ./rows { Rows }
-import ./shotgraph { Asset }
+import ./shotgraph { Asset, max_count }
 
 // Asset `a` has the rank ranks[a], and assets[rank] is the asset that has that rank.
 pub data Ranking { assets: List<u32>, ranks: List<u32> }
@@ -22,27 +25,51 @@ type Search {
   // Where each asset is, in `path` or in `ranked`.
   places: List<u32>,
 }
+  claim @places.size == @marks.size <= max_count
+  claim @path.size + @ranked.size + @unseen_count() == @marks.size
+  claim @has_places()
 
 // Row `a` of `contents` is what asset `a` contains.
 pub fn rank(contents: Rows, asset_count: Size) -> Ranking fails Loop {
+  proved require contents.are_below(asset_count), contents.count() <= asset_count <= max_count
+  claim never panics
+  claim terminates
+  claim if succeeds { result.is_for(contents, asset_count) }
+  claim if fails found { is_listed_loop(contents, found.assets) }
+
   var search = Search {
     marks: List.filled(asset_count, Mark.unseen),
     places: List.filled(asset_count, u32(0)),
   }
 
   for asset in 0..asset_count {
+    invariant search.marks.size == asset_count and search.follows(contents)
+    invariant search.path.is_empty() and every done in 0..asset { search.marks[done] is :ranked }
+
     if search.marks[asset] is not :unseen { continue }
     search.enter(u32(asset))
-    while not search.path.is_empty() { search.step(contents) }
+    while not search.path.is_empty() {
+      invariant search.marks.size == asset_count and search.follows(contents)
+      invariant every done in 0..=asset { search.marks[done] is not :unseen }
+      decreases (search.unseen_count(), search.path.size, search.contents_left(contents))
+
+      search.step(contents)
+    }
   }
 
   Ranking { assets: search.ranked, ranks: search.places }
 }
 
 fn Search.step(edit self, contents: Rows) fails Loop {
+  proved require @path.size > 0, @follows(contents), contents.are_below(@marks.size)
+  claim never panics
+  claim if succeeds { @follows(contents) and @is_further(old self, contents) }
+  claim if fails found { is_listed_loop(contents, found.assets) }
+
   depth = @path.size - 1
   Visit { asset, done } = @path[depth]
   inner = contents.row_if_any(asset).get(done) else return @leave()
+  prove contents.times(asset, inner) > 0
   match @marks[inner] {
     :unseen => @enter(inner)
     :on_path => fail from_lowest(@path[@places[inner]..].map(visit => Asset(visit.asset)))
@@ -51,12 +78,16 @@ fn Search.step(edit self, contents: Rows) fails Loop {
 }
 
 fn Search.enter(edit self, asset: u32) {
+  proved require asset < @marks.size, @marks[asset] is :unseen
+
   (@marks[asset], @places[asset]) = (:on_path, u32(@path.size))
   @path.push(Visit { asset })
 }
 
 // Ranks the last asset on the path, now that all its contents are.
 fn Search.leave(edit self) {
+  proved require @path.size > 0
+
   asset = @path.remove(@path.size - 1).asset
   (@marks[asset], @places[asset]) = (:ranked, u32(@ranked.size))
   @ranked.push(asset)
@@ -65,4 +96,28 @@ fn Search.leave(edit self) {
 fn from_lowest(take assets: List<Asset>) -> Loop {
   assets.rotate_left(assets.find_min_by(asset => asset) else panic("a loop has an asset"))
   Loop { assets }
+}
+
+pub spec fn Ranking.is_for(self, contents: Rows, asset_count: Int) -> Bool {
+  @assets.size == @ranks.size == asset_count
+    and (every asset, rank in @ranks { rank < asset_count and @assets[rank] == asset })
+    and (every rank, asset in @assets { asset < asset_count and @ranks[asset] == rank })
+    and every outer: Int {
+      every inner: Int {
+        if contents.times(outer, inner) > 0 {
+          0 <= outer < asset_count and 0 <= inner < asset_count and @ranks[inner] < @ranks[outer]
+        }
+      }
+    }
+}
+
+// Each asset contains the next, and the last contains the first.
+pub spec fn is_loop(contents: Rows, assets: [Asset]) -> Bool {
+  is_path(contents, assets) and contents.times(Int(assets[assets.size - 1]), Int(assets[0])) > 0
+}
+
+pub spec fn is_listed_loop(contents: Rows, assets: [Asset]) -> Bool {
+  is_loop(contents, assets)
+    and assets.all_distinct(asset => asset)
+    and every asset in assets { assets[0] <= asset }
 }
