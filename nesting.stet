@@ -1,41 +1,87 @@
 // Which assets contain which. Only the pairs are kept, and never what follows from them.
 
-import ./reach
+part proofs/nesting
+
+import ./lists { grid_total }
+import ./reach { are_fewest_steps, joins, leads, reaches }
 import ./rows { Rows }
-import ./shotgraph { Asset, Pair }
+import ./shotgraph { Asset, Pair, is_paired, max_count }
 
 // Each asset's row has what it directly contains, or what directly contains it. With no pairs,
 // there are no rows.
 pub type Nesting { pub readonly contents: Rows, pub readonly containers: Rows }
+  claim every outer: Int {
+    every inner: Int {
+      @containers.times(inner, outer) == @contents.times(outer, inner)
+    }
+  }
 
-pub fn Nesting.flat() -> Nesting { Nesting { contents: Rows.new(), containers: Rows.new() } }
+pub fn Nesting.flat() -> Nesting {
+  claim result.is_flat() and result.contents.count() == 0
+
+  Nesting { contents: Rows.new(), containers: Rows.new() }
+}
 
 pub fn Nesting.new(pairs: [Pair], asset_count: Size) -> Nesting {
+  proved require max(pairs.size, asset_count) <= max_count
+  proved require every pair in pairs { max(Int(pair.container), Int(pair.content)) < asset_count }
+  claim never panics
+  claim result.contents.count() <= asset_count and result.contents.are_below(asset_count)
+  claim every outer: Int {
+    every inner: Int {
+      result.contents.times(outer, inner) == Int(is_paired(pairs, outer, inner))
+    }
+  }
+
+  claim result.byte_size() <= 8 * (asset_count + pair_count(pairs, asset_count) + 1)
+
   if pairs.is_empty() { return Nesting.flat() }
 
-  var given = Rows.grouped(pairs.map(pair => (u32(pair.container), u32(pair.content))), asset_count)
+  numbers = pairs.map(pair => (u32(pair.container), u32(pair.content)))
+  proof as_numbers(pairs)
+  var given = Rows.grouped(numbers, asset_count)
   given.sort_each()
   given.dedup()
+  proof counts_pairs(given, pairs, asset_count)
 
   // `given` still has room for the repeats, so it isn't the one that's kept.
   containers = given.transposed(asset_count)
   Nesting { contents: containers.transposed(asset_count), containers }
 }
 
-pub inline fn Nesting.is_flat(self) -> Bool { @containers.entries.is_empty() }
+pub inline fn Nesting.is_flat(self) -> Bool { @contents.entries.is_empty() }
 
 pub fn Nesting.byte_size(self) -> Int { @contents.byte_size() + @containers.byte_size() }
 
 // Returns the shortest chain from one of the starts down to the goal, or an empty one if there's
 // none. Of equally short chains, it's the one with the lower asset where they first differ.
 pub fn Nesting.chain(self, starts: [Asset], goal: Asset) -> List<Asset> {
+  claim never panics
+  claim terminates
+  claim result.is_empty() == not reaches(@contents, starts, Int(goal))
+  claim result.is_empty() or @is_chain(result, starts, goal)
+  claim every other: List<Asset> {
+    if @is_chain(other, starts, goal) { comes_first(result, other) }
+  }
+
   steps = reach.steps_from(@containers, [goal])
+  proof finds_containers(self, steps, starts, goal)
   var asset = nearest(starts, steps) else return []
   var chain: List<Asset> = [asset]
   while asset != goal {
+    invariant is_descent(self, steps, starts, chain) and chain[chain.size - 1] == asset
+    decreases steps[asset]
+
     inside = @contents.row_if_any(Int(asset)).map(inner => Asset(inner))
+    proof has_nearer(self, steps, goal, asset, inside)
     asset = nearest(inside, steps) else panic("the search came up from one of these")
     chain.push(asset)
+  }
+
+  prove every other: List<Asset> {
+    if @is_chain(other, starts, goal) { comes_first(chain, other) }
+  } by {
+    descends_first(self, steps, starts, goal, chain, other)
   }
 
   chain
@@ -43,5 +89,30 @@ pub fn Nesting.chain(self, starts: [Asset], goal: Asset) -> List<Asset> {
 
 // Of the assets that the search found, returns the one with the fewest steps, and then the lowest.
 fn nearest(assets: [Asset], steps: Map<Asset, Size>) -> Asset? {
+  claim never panics
+  claim (result is none) == every asset in assets { not steps.has(asset) }
+  claim if result is some(found) {
+    assets.has(found)
+      and steps.has(found)
+      and every asset in assets { is_nearer(steps, found, asset) }
+  }
+
   assets.filter(asset => steps.has(asset)).min_by(asset => (steps[asset], asset))
+}
+
+pub spec fn Nesting.is_chain(self, chain: [Asset], starts: [Asset], goal: Asset) -> Bool {
+  chain.size > 0 and starts.has(chain[0]) and joins(@contents, chain, Int(chain[0]), Int(goal))
+}
+
+// The chain is shorter than the other, or as short and no higher where they first differ.
+pub spec fn comes_first(chain: [Asset], other: [Asset]) -> Bool {
+  chain.size < other.size
+    or (chain.size == other.size and every at in 0..chain.size {
+      if chain[..at] == other[..at] { chain[at] <= other[at] }
+    })
+}
+
+// How many different pairs there are.
+pub spec fn pair_count(pairs: [Pair], asset_count: Int) -> Int {
+  grid_total(asset_count, asset_count, (outer, inner) => Int(is_paired(pairs, outer, inner)))
 }

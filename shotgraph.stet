@@ -600,6 +600,11 @@ pub spec fn is_linked(links: [Link], shot: Int, asset: Int) -> Bool {
   any link in links { Int(link.shot) == shot and Int(link.asset) == asset }
 }
 
+// Whether the pairs say that one asset directly contains the other.
+pub spec fn is_paired(pairs: [Pair], outer: Int, inner: Int) -> Bool {
+  any pair in pairs { Int(pair.container) == outer and Int(pair.content) == inner }
+}
+
 // The problem names the shot or the asset that makes a link bad, and no earlier link is bad.
 pub spec fn is_about_first_bad_link(
   problem: Problem,
