@@ -98,17 +98,20 @@ fn from_lowest(take assets: List<Asset>) -> Loop {
   Loop { assets }
 }
 
-pub spec fn Ranking.is_for(self, contents: Rows, asset_count: Int) -> Bool {
+pub spec fn Ranking.has_ranks(self, asset_count: Int) -> Bool {
   @assets.size == @ranks.size == asset_count
     and (every asset, rank in @ranks { rank < asset_count and @assets[rank] == asset })
     and (every rank, asset in @assets { asset < asset_count and @ranks[asset] == rank })
-    and every outer: Int {
-      every inner: Int {
-        if contents.times(outer, inner) > 0 {
-          0 <= outer < asset_count and 0 <= inner < asset_count and @ranks[inner] < @ranks[outer]
-        }
+}
+
+pub spec fn Ranking.is_for(self, contents: Rows, asset_count: Int) -> Bool {
+  @has_ranks(asset_count) and every outer: Int {
+    every inner: Int {
+      if contents.times(outer, inner) > 0 {
+        0 <= outer < asset_count and 0 <= inner < asset_count and @ranks[inner] < @ranks[outer]
       }
     }
+  }
 }
 
 // Each asset contains the next, and the last contains the first.

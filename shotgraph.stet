@@ -27,7 +27,7 @@ import ./lists { call_visit, is_ascending, grid_total, occurrences }
 import ./nesting { Nesting }
 import ./order { as_assets, as_shots, is_in_order }
 import ./ranking
-import ./reach
+import ./reach { leads }
 import ./rows { Rows }
 import ./runs
 import ./search
@@ -100,7 +100,7 @@ pub type Graph {
 
   claim @link_count == links_held(@blocks.layout.all, @by_shot)
   claim @asset_costs.size == @asset_count() and are_costs(@asset_costs, @frames, @blocks, @by_asset)
-  claim @has_matching_parts()
+  claim @has_matching_parts() and are_within_film(@blocks.layout.all, @by_shot)
   // The links take no more bytes than they would in plain lists.
   claim @blocks.bytes() + @by_shot.byte_size() + @by_asset.byte_size()
     <= 4 * (2 * @link_count + @shot_count() + @asset_count() + 2)
@@ -629,6 +629,11 @@ pub spec fn Graph.lacks_one_of(self, changed: [Asset], problem: Problem) -> Bool
 // Whether the graph says that the shot uses the asset.
 pub spec fn Graph.has_link(self, shot: Int, asset: Int) -> Bool { @times_by_shot(shot, asset) > 0 }
 
+// Whether the shot would need the asset, if these were the nesting's contents.
+internal spec fn Graph.would_need(self, contents: Rows, shot: Int, asset: Int) -> Bool {
+  any own: Int { @has_link(shot, own) and leads(contents, own, asset) }
+}
+
 // Whether the shot uses any of the changed assets.
 pub spec fn Graph.touches(self, changed: [Asset], shot: Int) -> Bool {
   any asset in changed { @has_link(shot, Int(asset)) }
@@ -655,6 +660,18 @@ spec fn Graph.has_matching_parts(self) -> Bool {
     and @blocks.is_for(@frames, @by_shot.target_count)
     and @by_asset.has_bundles_of(@by_shot)
     and @by_shot.all_save_space()
+}
+
+spec fn are_within_film(all: [Block], by_shot: Side) -> Bool {
+  opaque
+
+  every shot: Int {
+    every asset: Int {
+      if times_in_blocks(all, shot, asset) + by_shot.times(shot, asset) > 0 {
+        0 <= shot < by_shot.node_count and 0 <= asset < by_shot.target_count
+      }
+    }
+  }
 }
 
 spec fn links_held(all: [Block], by_shot: Side) -> Int {

@@ -150,8 +150,10 @@ proof fn holds_all_links(all: [Block], by_shot: Side, links: [Link]) {
 
   claim links_held(all, by_shot)
     == grid_total(shots, assets, (shot, asset) => Int(is_linked(links, shot, asset)))
+  claim if runs.are_known(links, shots, assets) { are_within_film(all, by_shot) }
 
   unfold links_held(all, by_shot)
+  unfold are_within_film(all, by_shot)
 }
 
 // An asset's cost in the blocks and its cost in the side make its whole cost, which fits in an Int.
@@ -181,4 +183,14 @@ internal proof fn Graph.counts_within_film(self, is_counted: fn(Int) -> Bool) {
   claim every shot in 0..@frames.size {
     if is_counted(shot) { @frames[shot] <= @frames_where(is_counted) }
   }
+}
+
+internal proof fn Graph.links_known(self) {
+  claim every shot: Int {
+    every asset: Int {
+      if @has_link(shot, asset) { 0 <= shot < @shot_count() and 0 <= asset < @asset_count() }
+    }
+  }
+
+  unfold are_within_film(@blocks.layout.all, @by_shot)
 }
