@@ -24,7 +24,7 @@ import ./blocks { Blocks }
 import ./carve { Carving, are_kept, blocks_of }
 import ./layout { cost_of, times_in_blocks }
 import ./lists { call_visit, is_ascending, grid_total, occurrences }
-import ./nesting { Nesting }
+import ./nesting { Nesting, comes_first, pair_count }
 import ./order { as_assets, as_shots, is_in_order }
 import ./ranking
 import ./reach { leads }
@@ -99,7 +99,9 @@ pub type Graph {
   }
 
   claim @link_count == links_held(@blocks.layout.all, @by_shot)
-  claim @asset_costs.size == @asset_count() and are_costs(@asset_costs, @frames, @blocks, @by_asset)
+  claim @asset_costs.size == @asset_count()
+    and are_costs(@asset_costs, @frames, @blocks.layout.all, @by_shot, @nesting.contents)
+  claim @nesting.contents.count() <= @asset_count()
   claim @has_matching_parts() and are_within_film(@blocks.layout.all, @by_shot)
   // The links take no more bytes than they would in plain lists.
   claim @blocks.bytes() + @by_shot.byte_size() + @by_asset.byte_size()
@@ -132,6 +134,13 @@ pub fn compress(frames: [u32], asset_count: Size, links: [Link]) -> Graph fails 
       every asset: Int {
         result.has_link(shot, asset) == is_linked(links, shot, asset)
       }
+    }
+  }
+
+  // Until it's given a nesting, a shot needs just what it's linked to.
+  claim if succeeds {
+    every shot: Int {
+      every asset: Int { result.needs(shot, asset) == result.has_link(shot, asset) }
     }
   }
 
@@ -172,6 +181,11 @@ pub fn compress(frames: [u32], asset_count: Size, links: [Link]) -> Graph fails 
 
   add_costs(edit asset_costs, blocks, by_asset, frames)
   nesting = Nesting.flat()
+  proof {
+    nesting.leads_nowhere()
+    costs_when_flat(asset_costs, frames, blocks, by_shot, by_asset, nesting)
+  }
+
   Graph { frames: copy frames, link_count, blocks, by_shot, by_asset, nesting, asset_costs }
 }
 
@@ -188,7 +202,7 @@ fn add_costs(edit costs: [Int], blocks: Blocks, by_asset: Side, frames: [u32]) {
   }
 
   claim never panics
-  claim costs.size == old costs.size and are_costs(costs, frames, blocks, by_asset)
+  claim costs.size == old costs.size and are_link_costs(costs, frames, blocks, by_asset)
 
   prove every asset in 0..costs.size { adds_up(blocks, by_asset, frames, asset) } by {
     adds_costs(blocks, by_asset, frames, asset)
@@ -256,19 +270,68 @@ fn check_links(shot_count: Size, asset_count: Size, links: [Link]) fails Problem
 // Says which assets contain which, in place of any earlier nesting. The pairs may come in any
 // order, and one that's repeated counts once. If they're refused, the graph stays as it was.
 pub fn Graph.set_nesting(edit self, pairs: [Pair]) fails NestingProblem {
+  claim never panics
+  claim terminates
+  claim if fails { identical(self, old self) }
+
+  // No link is added or lost, and the bundles, counts and sizes stay as they are.
+  claim identical(self, Graph { ..old self, nesting: @nesting, asset_costs: @asset_costs })
+
+  // It's only refused for a real fault, and for the first kind that it has.
+  claim if fails problem {
+    match problem {
+      :too_many_pairs => pairs.size > max_count
+      :unknown_asset(asset) =>
+        pairs.size <= max_count and is_first_unknown(asset, pairs, @asset_count())
+      :contains_itself(assets) => are_allowed(pairs, @asset_count())
+        and is_loop(pairs, assets)
+        and assets.all_distinct(asset => asset)
+        and every asset in assets { assets[0] <= asset }
+    }
+  }
+
+  claim if succeeds {
+    are_allowed(pairs, @asset_count()) and every assets: List<Asset> { not is_loop(pairs, assets) }
+  }
+
+  claim if succeeds {
+    every outer: Int {
+      every inner: Int { @contains(outer, inner) == is_paired(pairs, outer, inner) }
+    }
+  }
+
+  claim if succeeds {
+    @nesting_byte_size() <= 16 * (@asset_count() + pair_count(pairs, @asset_count())) + 16
+  }
+
   check_pairs(pairs, @asset_count())
   nesting = Nesting.new(pairs, @asset_count())
   ranked = ranking.rank(nesting.contents, @asset_count()) catch found {
+    proof loops_agree(pairs, nesting.contents, found.assets)
     fail :contains_itself(found.assets)
   }
 
+  prove every assets: List<Asset> { not is_loop(pairs, assets) } by {
+    loops_agree(pairs, nesting.contents, assets)
+    ranking.rules_out_loop(ranked, nesting.contents, @asset_count(), assets)
+  }
+
   costs = spread.costs(self, @frames, nesting.contents, ranked)
+  proof costs_by_need(self, costs, nesting.contents)
   (@nesting, @asset_costs) = (nesting, costs)
 }
 
 fn check_pairs(pairs: [Pair], asset_count: Size) fails NestingProblem {
+  claim succeeds == are_allowed(pairs, asset_count)
+  claim if pairs.size > max_count { fails :too_many_pairs }
+  claim if pairs.size <= max_count and fails problem {
+    problem is :unknown_asset(asset) and is_first_unknown(asset, pairs, asset_count)
+  }
+
   if pairs.size > max_count { fail :too_many_pairs }
-  for pair in pairs {
+  for at, pair in pairs {
+    invariant are_known(pairs[..at], asset_count)
+
     if Int(pair.container) >= asset_count { fail :unknown_asset(pair.container) }
     if Int(pair.content) >= asset_count { fail :unknown_asset(pair.content) }
   }
@@ -307,7 +370,11 @@ pub fn Graph.plain_byte_size(self) -> Int {
 }
 
 // The bytes that the nesting takes in both directions.
-pub fn Graph.nesting_byte_size(self) -> Int { @nesting.byte_size() }
+pub fn Graph.nesting_byte_size(self) -> Int {
+  claim never panics
+
+  @nesting.byte_size()
+}
 
 // Returns a copy of each bundle, to show what the shots share.
 pub fn Graph.bundles(self) -> List<Bundle> {
@@ -434,13 +501,34 @@ pub fn Graph.each_shot<E>(self, asset: Asset, visit: fn(Shot) fails E) fails Pro
 
 // Returns a shot's own assets and all that they contain at any depth, in ascending order.
 pub fn Graph.needed_by(self, shot: Shot) -> List<Asset> fails Problem {
-  reach.reached(@nesting.contents, @assets_of(shot)).sorted()
+  claim never panics
+  claim terminates
+  claim if Int(shot) >= @shot_count() { fails :unknown_shot(shot) } else { succeeds }
+  claim if succeeds {
+    result.is_sorted()
+      and every asset: Asset { result.count_of(asset) == Int(@needs(Int(shot), Int(asset))) }
+  }
+
+  linked = @assets_of(shot)
+  proof needs_through(self, Int(shot), linked)
+  reach.reached(@nesting.contents, linked).sorted()
 }
 
 // Returns the changed assets and all that contain any of them at any depth, once each and in
 // ascending order. These must be published again, whether or not a shot needs them.
 pub fn Graph.affected_by(self, changed: [Asset]) -> List<Asset> fails Problem {
+  claim never panics
+  claim terminates
+  claim fails == changed.any(asset => Int(asset) >= @asset_count())
+  claim if fails problem { @lacks_one_of(changed, problem) }
+  claim if succeeds {
+    result.is_sorted() and every outer: Asset {
+      result.count_of(outer) == Int(any asset in changed { @includes(Int(outer), Int(asset)) })
+    }
+  }
+
   @check_assets(changed)
+  proof @nesting.leads_both_ways()
   reach.reached(@nesting.containers, changed).sorted()
 }
 
@@ -448,8 +536,29 @@ pub fn Graph.affected_by(self, changed: [Asset]) -> List<Asset> fails Problem {
 // next. It's the shortest, and of those, the one with the lower asset where they first differ. It's
 // empty if the shot doesn't need the asset.
 pub fn Graph.why_needed(self, shot: Shot, asset: Asset) -> List<Asset> fails Problem {
+  claim never panics
+  claim terminates
+  claim if Int(shot) >= @shot_count() {
+    fails :unknown_shot(shot)
+  } else if Int(asset) >= @asset_count() {
+    fails :unknown_asset(asset)
+  } else {
+    succeeds
+  }
+
+  claim if succeeds {
+    if @needs(Int(shot), Int(asset)) { @is_chain(result, shot, asset) } else { result.is_empty() }
+  }
+
+  claim if succeeds {
+    every other: List<Asset> {
+      if @is_chain(other, shot, asset) { comes_first(result, other) }
+    }
+  }
+
   linked = @assets_of(shot)
   _ = @asset_index(asset)
+  proof needs_through(self, Int(shot), linked)
   @nesting.chain(linked, asset)
 }
 
@@ -459,12 +568,12 @@ pub fn Graph.costs(self) -> List<Int> {
   claim never panics
   claim terminates
   claim result.size == @asset_count()
-  claim every asset, cost in result { cost == @frames_where(shot => @has_link(shot, asset)) } by {
-    unfold are_costs(@asset_costs, @frames, @blocks, @by_asset)
+  claim every asset, cost in result { cost == @frames_where(shot => @needs(shot, asset)) } by {
+    unfold are_costs(@asset_costs, @frames, @blocks.layout.all, @by_shot, @nesting.contents)
     costs_frames(
       self,
-      shot => @blocks.times(shot, asset) + @by_asset.times(asset, shot),
-      shot => @has_link(shot, asset),
+      shot => Int(is_needed(@blocks.layout.all, @by_shot, @nesting.contents, shot, asset)),
+      shot => @needs(shot, asset),
     )
   }
 
@@ -481,11 +590,21 @@ pub fn Graph.combined_cost(self, changed: [Asset]) -> Int fails Problem {
   claim if succeeds { result == @frames_where(shot => @touches(changed, shot)) }
 
   @check_assets(changed)
-  if @nesting.is_flat() { return @frames_linked_to(changed) }
-  @frames_linked_to(reach.reached(@nesting.containers, changed))
+  if @nesting.is_flat() {
+    proof touches_when_flat(self, changed)
+    return @frames_linked_to(changed)
+  }
+
+  affected = reach.reached(@nesting.containers, changed)
+  proof touches_through(self, changed, affected)
+  @frames_linked_to(affected)
 }
 
 fn Graph.frames_linked_to(self, assets: [Asset]) -> Int {
+  proved require every asset in assets { Int(asset) < @asset_count() }
+  claim never panics
+  claim result == @frames_where(shot => @is_linked_to_any(assets, shot))
+
   selection = @blocks.reached(assets)
   if @is_within_blocks(assets) {
     return @blocks.layout.frames_of(selection, proof_only(@frames))
@@ -525,11 +644,23 @@ pub fn Graph.shots_to_redo(self, changed: [Asset]) -> List<Shot> fails Problem {
   }
 
   @check_assets(changed)
-  if @nesting.is_flat() { return @shots_linked_to(changed) }
-  @shots_linked_to(reach.reached(@nesting.containers, changed))
+  if @nesting.is_flat() {
+    proof touches_when_flat(self, changed)
+    return @shots_linked_to(changed)
+  }
+
+  affected = reach.reached(@nesting.containers, changed)
+  proof touches_through(self, changed, affected)
+  @shots_linked_to(affected)
 }
 
 fn Graph.shots_linked_to(self, assets: [Asset]) -> List<Shot> {
+  proved require every asset in assets { Int(asset) < @asset_count() }
+  claim never panics
+  claim result.is_sorted() and every shot: Shot {
+    result.count_of(shot) == Int(@is_linked_to_any(assets, Int(shot)))
+  }
+
   selection = @blocks.reached(assets)
   if @is_within_blocks(assets) { return @blocks.layout.shots_in(selection) }
 
@@ -545,7 +676,9 @@ fn Graph.shots_linked_to(self, assets: [Asset]) -> List<Shot> {
 // Whether the blocks have all the links of these assets.
 fn Graph.is_within_blocks(self, changed: [Asset]) -> Bool {
   claim if result {
-    every shot: Int { @touches(changed, shot) == @blocks.reaches(changed, shot) }
+    every shot: Int {
+      @is_linked_to_any(changed, shot) == @blocks.reaches(changed, shot)
+    }
   } else {
     @by_asset.node_count > 0
   }
@@ -567,8 +700,9 @@ fn Graph.touched_by(self, changed: [Asset], selection: [u64]) -> List<Bool> {
     }
 
   claim never panics
-  claim result.size == @shot_count()
-    and every shot: Int { (result.get(shot) else false) == @touches(changed, shot) }
+  claim result.size == @shot_count() and every shot: Int {
+    (result.get(shot) else false) == @is_linked_to_any(changed, shot)
+  }
 
   nodes = changed.map(asset => Size(Int(asset)))
   var is_touched = @by_asset.reached(nodes)
@@ -605,6 +739,32 @@ pub spec fn is_paired(pairs: [Pair], outer: Int, inner: Int) -> Bool {
   any pair in pairs { Int(pair.container) == outer and Int(pair.content) == inner }
 }
 
+// Each asset is paired with the next, and the last with the first.
+pub spec fn is_loop(pairs: [Pair], assets: [Asset]) -> Bool {
+  assets.size > 0
+    and (every at in 1..assets.size { is_paired(pairs, Int(assets[at - 1]), Int(assets[at])) })
+    and is_paired(pairs, Int(assets[assets.size - 1]), Int(assets[0]))
+}
+
+// There aren't too many pairs, and they only name the film's assets.
+pub spec fn are_allowed(pairs: [Pair], asset_count: Int) -> Bool {
+  pairs.size <= max_count and are_known(pairs, asset_count)
+}
+
+pub spec fn are_known(pairs: [Pair], asset_count: Int) -> Bool {
+  every pair in pairs {
+    Int(pair.container) < asset_count and Int(pair.content) < asset_count
+  }
+}
+
+// It's the first asset in the pairs that isn't in the film, taking a pair's container first.
+pub spec fn is_first_unknown(asset: Asset, pairs: [Pair], asset_count: Int) -> Bool {
+  Int(asset) >= asset_count and any at, pair in pairs {
+    are_known(pairs[..at], asset_count)
+      and asset == if Int(pair.container) >= asset_count { pair.container } else { pair.content }
+  }
+}
+
 // The problem names the shot or the asset that makes a link bad, and no earlier link is bad.
 pub spec fn is_about_first_bad_link(
   problem: Problem,
@@ -629,14 +789,41 @@ pub spec fn Graph.lacks_one_of(self, changed: [Asset], problem: Problem) -> Bool
 // Whether the graph says that the shot uses the asset.
 pub spec fn Graph.has_link(self, shot: Int, asset: Int) -> Bool { @times_by_shot(shot, asset) > 0 }
 
+// Whether the graph says that one asset directly contains the other.
+pub spec fn Graph.contains(self, outer: Int, inner: Int) -> Bool {
+  @nesting.contents.times(outer, inner) > 0
+}
+
+// Whether one asset is the other, or contains it at any depth.
+pub spec fn Graph.includes(self, outer: Int, inner: Int) -> Bool {
+  leads(@nesting.contents, outer, inner)
+}
+
+// Whether the shot is linked to the asset, or to one that contains it at any depth.
+pub spec fn Graph.needs(self, shot: Int, asset: Int) -> Bool {
+  any own: Int { @has_link(shot, own) and @includes(own, asset) }
+}
+
+// It starts at an asset that's linked to the shot and ends at this one, each containing the next.
+pub spec fn Graph.is_chain(self, chain: [Asset], shot: Shot, asset: Asset) -> Bool {
+  chain.size > 0
+    and @has_link(Int(shot), Int(chain[0]))
+    and chain[chain.size - 1] == asset
+    and every at in 1..chain.size { @contains(Int(chain[at - 1]), Int(chain[at])) }
+}
+
 // Whether the shot would need the asset, if these were the nesting's contents.
 internal spec fn Graph.would_need(self, contents: Rows, shot: Int, asset: Int) -> Bool {
   any own: Int { @has_link(shot, own) and leads(contents, own, asset) }
 }
 
-// Whether the shot uses any of the changed assets.
+// Whether the shot needs any of the changed assets.
 pub spec fn Graph.touches(self, changed: [Asset], shot: Int) -> Bool {
-  any asset in changed { @has_link(shot, Int(asset)) }
+  any asset in changed { @needs(shot, Int(asset)) }
+}
+
+spec fn Graph.is_linked_to_any(self, assets: [Asset], shot: Int) -> Bool {
+  any asset in assets { @has_link(shot, Int(asset)) }
 }
 
 // The total frames of the shots that pass the test.
@@ -705,7 +892,28 @@ spec fn needs_asset_rows(blocks: Blocks, by_shot: Side) -> Bool {
   }
 }
 
-spec fn are_costs(costs: [Int], frames: [u32], blocks: Blocks, by_asset: Side) -> Bool {
+spec fn are_costs(
+  costs: [Int],
+  frames: [u32],
+  all: [Block],
+  by_shot: Side,
+  contents: Rows,
+) -> Bool {
+  opaque
+
+  every asset, cost in costs {
+    cost == cost_of(frames, shot => Int(is_needed(all, by_shot, contents, shot, asset)))
+  }
+}
+
+// Graph.would_need, for a graph that's still in parts.
+spec fn is_needed(all: [Block], by_shot: Side, contents: Rows, shot: Int, asset: Int) -> Bool {
+  any own: Int {
+    times_in_blocks(all, shot, own) + by_shot.times(shot, own) > 0 and leads(contents, own, asset)
+  }
+}
+
+spec fn are_link_costs(costs: [Int], frames: [u32], blocks: Blocks, by_asset: Side) -> Bool {
   opaque
 
   every asset, cost in costs {

@@ -105,7 +105,7 @@ proof fn costs_frames(graph: Graph, times: fn(Int) -> Int, is_counted: fn(Int) -
 
 proof fn touches_either_way(graph: Graph, changed: [Asset]) {
   claim every shot: Int {
-    graph.touches(changed, shot)
+    graph.is_linked_to_any(changed, shot)
       == (graph.blocks.reaches(changed, shot)
         or any asset in changed { graph.by_asset.times(Int(asset), shot) > 0 })
   }
@@ -193,4 +193,144 @@ internal proof fn Graph.links_known(self) {
   }
 
   unfold are_within_film(@blocks.layout.all, @by_shot)
+}
+
+proof fn costs_when_flat(
+  costs: [Int],
+  frames: [u32],
+  blocks: Blocks,
+  by_shot: Side,
+  by_asset: Side,
+  nesting: Nesting,
+) {
+  spec all = blocks.layout.all
+
+  require nesting.is_flat(),
+    max(costs.size, frames.size) <= max_count,
+    are_link_costs(costs, frames, blocks, by_asset)
+  require every shot: Int {
+    every asset: Int {
+      times_in_blocks(all, shot, asset) + by_shot.times(shot, asset)
+        == blocks.times(shot, asset) + by_asset.times(asset, shot)
+        <= 1
+    }
+  }
+
+  claim are_costs(costs, frames, all, by_shot, nesting.contents)
+
+  nesting.leads_nowhere()
+  unfold are_link_costs(costs, frames, blocks, by_asset)
+  prove every asset, cost in costs {
+    cost == cost_of(frames, shot => Int(is_needed(all, by_shot, nesting.contents, shot, asset)))
+  } by {
+    layout.costs_agree(
+      frames,
+      shot => blocks.times(shot, asset) + by_asset.times(asset, shot),
+      shot => Int(is_needed(all, by_shot, nesting.contents, shot, asset)),
+    )
+  }
+
+  unfold are_costs(costs, frames, all, by_shot, nesting.contents)
+}
+
+proof fn costs_by_need(graph: Graph, costs: [Int], contents: Rows) {
+  spec (frames, all) = (graph.frames, graph.blocks.layout.all)
+
+  require every asset, cost in costs {
+    cost == cost_of(frames, shot => Int(graph.would_need(contents, shot, asset)))
+  }
+
+  claim are_costs(costs, frames, all, graph.by_shot, contents)
+
+  prove every asset, cost in costs {
+    cost == cost_of(frames, shot => Int(is_needed(all, graph.by_shot, contents, shot, asset)))
+  } by {
+    layout.costs_agree(
+      frames,
+      shot => Int(graph.would_need(contents, shot, asset)),
+      shot => Int(is_needed(all, graph.by_shot, contents, shot, asset)),
+    )
+  }
+
+  unfold are_costs(costs, frames, all, graph.by_shot, contents)
+}
+
+proof fn loops_agree(pairs: [Pair], contents: Rows, assets: [Asset]) {
+  require every outer: Int {
+    every inner: Int {
+      contents.times(outer, inner) == Int(is_paired(pairs, outer, inner))
+    }
+  }
+
+  claim is_loop(pairs, assets) == ranking.is_loop(contents, assets)
+}
+
+// A shot needs just what its own assets lead to.
+proof fn needs_through(graph: Graph, shot: Int, linked: [Asset]) {
+  require 0 <= shot < graph.shot_count()
+  require every asset: Asset {
+    linked.count_of(asset) == Int(graph.has_link(shot, Int(asset)))
+  }
+
+  claim every asset: Asset { linked.has(asset) == graph.has_link(shot, Int(asset)) }
+  claim every asset: Int {
+    graph.needs(shot, asset) == reach.reaches(graph.nesting.contents, linked, asset)
+  }
+
+  prove every asset: Asset { linked.has(asset) == graph.has_link(shot, Int(asset)) }
+
+  graph.links_known()
+  prove every own in 0..graph.asset_count() {
+    if graph.has_link(shot, own) { linked.has(Asset(own)) }
+  }
+}
+
+proof fn touches_when_flat(graph: Graph, changed: [Asset]) {
+  require graph.nesting.is_flat()
+  claim every shot: Int {
+    graph.touches(changed, shot) == graph.is_linked_to_any(changed, shot)
+  }
+
+  graph.nesting.leads_nowhere()
+}
+
+// A shot needs a changed asset just if it's linked to an affected one.
+proof fn touches_through(graph: Graph, changed: [Asset], affected: [Asset]) {
+  spec containers = graph.nesting.containers
+
+  require every asset in changed { Int(asset) < graph.asset_count() }
+  require every asset: Asset {
+    affected.count_of(asset) == Int(reach.reaches(containers, changed, Int(asset)))
+  }
+
+  claim every asset in affected { Int(asset) < graph.asset_count() }
+  claim every shot: Int {
+    graph.touches(changed, shot) == graph.is_linked_to_any(affected, shot)
+  }
+
+  graph.links_known()
+  graph.nesting.leads_both_ways()
+  prove every asset: Asset {
+    affected.has(asset) == reach.reaches(containers, changed, Int(asset))
+  }
+
+  prove every start in changed {
+    every asset: Int {
+      if leads(containers, Int(start), asset) { asset < graph.asset_count() }
+    }
+  } by {
+    reach.passes_on(containers, each => each < graph.asset_count(), Int(start), asset)
+  }
+
+  prove every shot: Int {
+    every own: Int {
+      every asset in changed {
+        if graph.has_link(shot, own) and graph.includes(own, Int(asset)) {
+          graph.is_linked_to_any(affected, shot)
+        }
+      }
+    }
+  } by {
+    prove affected.has(Asset(own))
+  }
 }
