@@ -1,6 +1,6 @@
 // Claims about several calls together, or that can't go on the functions that they're about.
 
-import ./shotgraph { Asset, Graph, Link, Problem, Shot, compress }
+import ./shotgraph { Asset, Graph, Link, NestingProblem, Pair, Problem, Shot, compress }
 
 // Both directions give back a link exactly if the film had it.
 pub fn gives_back(frames: [u32], asset_count: Size, links: [Link], link: Link) -> Bool
@@ -36,6 +36,56 @@ pub fn bills_fairly(
       } else {
         true
       }
+  )
+}
+
+// Whether or not a nesting is refused, both directions still give back just the film's links.
+pub fn keeps_links(take graph: Graph, pairs: [Pair], link: Link) -> Bool fails Problem {
+  claim if succeeds { result }
+
+  (assets, shots) = (graph.assets_of(link.shot), graph.shots_of(link.asset))
+  graph.set_nesting(pairs) catch _ {}
+  graph.assets_of(link.shot).has(link.asset) == assets.has(link.asset)
+    and graph.shots_of(link.asset).has(link.shot) == shots.has(link.shot)
+}
+
+// What would hurt with a nesting is an asset that looks free to change when it isn't. So if the
+// caller's own pairs lead down from a linked asset by any route, changing the last asset always
+// lists that shot, pays for it, and has the linked asset published again.
+pub fn never_looks_free(
+  frames: [u32],
+  asset_count: Size,
+  links: [Link],
+  pairs: [Pair],
+  link: Link,
+  route: [Asset],
+) -> ProofOnly<Bool> fails Problem | NestingProblem {
+  require route.first() == link.asset
+  proved require links.has(link)
+  proved require every at in 1..route.size {
+    pairs.has(Pair { container: route[at - 1], content: route[at] })
+  }
+
+  claim if succeeds { result }
+
+  var graph = compress(frames, asset_count, links)
+  graph.set_nesting(pairs)
+  last = route[route.size - 1]
+  (to_redo, cost) = (graph.shots_to_redo([last]), graph.combined_cost([last]))
+  (affected, costs) = (graph.affected_by([last]), graph.costs())
+
+  proof {
+    prove graph.is_chain(route, link.shot, last)
+    graph.follows_chain(route, link.shot, last)
+    graph.counts_within_film(shot => graph.touches([last], shot))
+    graph.counts_within_film(shot => graph.needs(shot, Int(last)))
+  }
+
+  proof_only(
+    to_redo.has(link.shot)
+      and affected.has(link.asset)
+      and frames[Int(link.shot)] <= min(cost, costs[Int(last)])
+      and max(cost, costs[Int(last)]) <= frames.sum()
   )
 }
 

@@ -334,3 +334,10 @@ proof fn touches_through(graph: Graph, changed: [Asset], affected: [Asset]) {
     prove affected.has(Asset(own))
   }
 }
+
+internal proof fn Graph.follows_chain(self, chain: [Asset], shot: Shot, asset: Asset) {
+  require @is_chain(chain, shot, asset)
+  claim @includes(Int(chain[0]), Int(asset)) and @needs(Int(shot), Int(asset))
+
+  reach.follows(@nesting.contents, chain, Int(chain[0]), Int(asset))
+}
