@@ -75,9 +75,7 @@ pub fn never_looks_free(
   (affected, costs) = (graph.affected_by([last]), graph.costs())
 
   proof {
-    prove graph.is_chain(route, link.shot, last)
     graph.follows_chain(route, link.shot, last)
-    graph.counts_within_film(shot => graph.touches([last], shot))
     graph.counts_within_film(shot => graph.needs(shot, Int(last)))
   }
 

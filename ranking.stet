@@ -49,7 +49,6 @@ pub fn rank(contents: Rows, asset_count: Size) -> Ranking fails Loop {
     if search.marks[asset] is not :unseen { continue }
     search.enter(u32(asset))
     while not search.path.is_empty() {
-      invariant search.marks.size == asset_count and search.follows(contents)
       invariant every done in 0..=asset { search.marks[done] is not :unseen }
       decreases (search.unseen_count(), search.path.size, search.contents_left(contents))
 

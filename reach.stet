@@ -24,10 +24,11 @@ pub fn steps_from(rows: Rows, starts: [Asset]) -> Map<Asset, Size> {
   var next = 0
   while next < steps.size {
     invariant 0 <= next <= steps.size and has_searched(steps, rows, starts, next)
+
+    // Nearer assets come first, so the first count that an asset gets is its least.
     invariant is_queue(steps, next)
     decreases (1 << 32) - next
 
-    proof has_room(steps)
     (from, count) = (steps.key_at(next), steps.value_at(next))
     spec before = steps
     row = rows.row_if_any(Int(from))
@@ -36,7 +37,6 @@ pub fn steps_from(rows: Rows, starts: [Asset]) -> Map<Asset, Size> {
     next += 1
   }
 
-  proof finishes(steps, rows, starts)
   steps
 }
 
@@ -44,10 +44,7 @@ inline fn add_new(edit steps: Map<Asset, Size>, assets: [u32], count: Size) {
   claim never panics
   claim has_added(old steps, steps, assets, count)
 
-  for at, asset in assets {
-    invariant has_added(old steps, steps, assets[..at], count)
-
-    proof has_room(steps)
+  for asset in assets {
     if not steps.has(Asset(asset)) { steps[Asset(asset)] = count }
   }
 }

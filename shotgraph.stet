@@ -307,12 +307,11 @@ pub fn Graph.set_nesting(edit self, pairs: [Pair]) fails NestingProblem {
   check_pairs(pairs, @asset_count())
   nesting = Nesting.new(pairs, @asset_count())
   ranked = ranking.rank(nesting.contents, @asset_count()) catch found {
-    proof loops_agree(pairs, nesting.contents, found.assets)
     fail :contains_itself(found.assets)
   }
 
+  // Ranks fall from each asset to its contents, so there's no loop.
   prove every assets: List<Asset> { not is_loop(pairs, assets) } by {
-    loops_agree(pairs, nesting.contents, assets)
     ranking.rules_out_loop(ranked, nesting.contents, @asset_count(), assets)
   }
 
@@ -329,9 +328,7 @@ fn check_pairs(pairs: [Pair], asset_count: Size) fails NestingProblem {
   }
 
   if pairs.size > max_count { fail :too_many_pairs }
-  for at, pair in pairs {
-    invariant are_known(pairs[..at], asset_count)
-
+  for pair in pairs {
     if Int(pair.container) >= asset_count { fail :unknown_asset(pair.container) }
     if Int(pair.content) >= asset_count { fail :unknown_asset(pair.content) }
   }
@@ -569,7 +566,6 @@ pub fn Graph.costs(self) -> List<Int> {
   claim terminates
   claim result.size == @asset_count()
   claim every asset, cost in result { cost == @frames_where(shot => @needs(shot, asset)) } by {
-    unfold are_costs(@asset_costs, @frames, @blocks.layout.all, @by_shot, @nesting.contents)
     costs_frames(
       self,
       shot => Int(is_needed(@blocks.layout.all, @by_shot, @nesting.contents, shot, asset)),

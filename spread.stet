@@ -10,7 +10,7 @@ import ./lists { total_below }
 import ./ranking { Ranking }
 import ./reach { leads }
 import ./rows { Rows }
-import ./shotgraph { Asset, Graph, Shot, max_count }
+import ./shotgraph { Asset, Graph, Shot }
 
 // For each rank, those of a batch's shots that are known to need its asset.
 type Masks {
@@ -38,7 +38,6 @@ pub fn costs(graph: Graph, frames: [u32], contents: Rows, ranking: Ranking) -> L
   }
 
   for batch in 0..frames.size.ceil_div(64) {
-    invariant masks.by_rank.size == totals.size == count and masks.is_empty()
     invariant every rank, total in totals {
       0 <= total <= 64 * batch * 0xffff_ffff
         and total == cost_before(graph, frames, contents, ranking.assets[rank], 64 * batch)
@@ -108,14 +107,12 @@ fn Masks.add_links(edit self, graph: Graph, ranking: Ranking, first: Size) {
     proof graph.links_known()
     spec before = self
     for at, asset in assets {
-      invariant @by_rank.size == old @by_rank.size
       invariant every rank, other in ranking.assets {
         every k in 0..64 {
           @has(rank, k) == (before.has(rank, k) or (k == slot and assets[..at].has(Asset(other))))
         }
       }
 
-      prove assets.count_of(asset) > 0
       @add(ranking.ranks[Int(asset)], u64(1) << slot)
     }
   }
@@ -130,16 +127,14 @@ fn Masks.pass_down(edit self, contents: Rows, ranking: Ranking) {
   claim @by_rank.size == old @by_rank.size and @has_passed(old self, contents, ranking, 0)
 
   for group in reverse 0..@is_used.size {
-    invariant @by_rank.size == old @by_rank.size
     invariant @has_passed(old self, contents, ranking, 64 * group)
 
-    if not @is_used[group] {
-      proof skips(old self, self, contents, ranking, 64 * group, 64 * group + 64)
-      continue
-    }
+    if not @is_used[group] { continue }
 
     for rank in reverse 64 * group..min(64 * group + 64, @by_rank.size) {
       invariant @by_rank.size == old @by_rank.size
+
+      // Every higher rank has passed its mask on.
       invariant @has_passed(old self, contents, ranking, rank)
 
       spec before = self
@@ -176,10 +171,6 @@ simd fn Masks.drain_into(edit self, edit totals: [Int], lengths: [u32; 64]) {
   }
 
   for group in 0..@is_used.size {
-    invariant @is_used.size == old @is_used.size
-    invariant is_drained(old @by_rank, @by_rank, old totals, totals, lengths, 64 * group)
-    invariant every left in group..@is_used.size { @is_used[left] == (old @is_used)[left] }
-
     if not @is_used[group] { continue }
     for rank in 64 * group..min(64 * group + 64, @by_rank.size) {
       invariant is_drained(old @by_rank, @by_rank, old totals, totals, lengths, rank)
@@ -198,9 +189,6 @@ inline fn frames_in(mask: u64, lengths: [u32; 64]) -> Int {
 
   var total = 0
   for slot in 0..64 {
-    invariant 0 <= total <= slot * (1 << 32)
-      and total == total_below(slot, k => length_at(mask, lengths, k))
-
     total += if (mask >> slot) & 1 == 1 { Int(lengths[slot]) } else { 0 }
   }
 

@@ -43,7 +43,6 @@ pub proof fn Nesting.leads_both_ways(self) {
     }
   } by {
     if leads(@contents, outer, inner) { reach.leads_back(@contents, @containers, outer, inner) }
-    if leads(@containers, inner, outer) { reach.leads_back(@containers, @contents, inner, outer) }
   }
 }
 
@@ -52,20 +51,6 @@ pub proof fn Nesting.leads_nowhere(self) {
   claim every outer: Int {
     every inner: Int { leads(@contents, outer, inner) == (outer == inner) }
   }
-
-  rows.has_no_entries(@contents)
-  prove every outer: Int {
-    every inner: Int { leads(@contents, outer, inner) == (outer == inner) }
-  } by {
-    unfold leads(@contents, outer, inner)
-    prove every path: reach.Path {
-      if joins(@contents, path.assets, outer, inner) { outer == inner }
-    } by {
-      if path.assets.size > 1 {
-        prove @contents.times(Int(path.assets[0]), Int(path.assets[1])) == 0
-      }
-    }
-  }
 }
 
 proof fn finds_containers(nesting: Nesting, steps: Map<Asset, Size>, starts: [Asset], goal: Asset) {
@@ -73,15 +58,10 @@ proof fn finds_containers(nesting: Nesting, steps: Map<Asset, Size>, starts: [As
   claim reaches(nesting.contents, starts, Int(goal)) == any start in starts { steps.has(start) }
   claim every other: List<Asset> {
     if nesting.is_chain(other, starts, goal) { steps.has(other[0]) }
-  } by {
-    if nesting.is_chain(other, starts, goal) { counts_rest(nesting, steps, goal, other, 0) }
   }
 
   reach.finds_all(steps, nesting.containers, [goal])
   nesting.leads_both_ways()
-  prove every start in starts {
-    steps.has(start) == leads(nesting.containers, Int(goal), Int(start))
-  }
 }
 
 spec fn is_nearer(steps: Map<Asset, Size>, asset: Asset, other: Asset) -> Bool {
@@ -149,10 +129,7 @@ proof fn counts_rest(
   claim steps.has(chain[at]) and steps[chain[at]] < chain.size - at
   decreases chain.size - at
 
-  if at + 1 < chain.size {
-    counts_rest(nesting, steps, goal, chain, at + 1)
-    prove nesting.containers.times(Int(chain[at + 1]), Int(chain[at])) > 0
-  }
+  if at + 1 < chain.size { counts_rest(nesting, steps, goal, chain, at + 1) }
 }
 
 proof fn descends_first(
@@ -172,13 +149,5 @@ proof fn descends_first(
     steps.has(other[at]) and steps[other[at]] < other.size - at
   } by {
     counts_rest(nesting, steps, goal, other, at)
-  }
-
-  prove steps[chain[0]] == chain.size - 1
-  prove is_nearer(steps, chain[0], other[0])
-  prove every at in 1..min(chain.size, other.size) {
-    if chain[..at] == other[..at] { is_nearer(steps, chain[at], other[at]) }
-  } by {
-    prove chain[at - 1] == other[at - 1]
   }
 }

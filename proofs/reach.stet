@@ -32,12 +32,6 @@ spec fn has_added(
     and every asset in assets { after.has(Asset(asset)) }
 }
 
-proof fn has_room(steps: Map<Asset, Size>) {
-  claim steps.size <= 1 << 32
-
-  pigeonhole_in_range(steps.keys(), asset => Int(asset), 0, 1 << 32)
-}
-
 proof fn searches_next(
   before: Map<Asset, Size>,
   after: Map<Asset, Size>,
@@ -54,38 +48,19 @@ proof fn searches_next(
   claim has_searched(after, rows, starts, next + 1)
   claim is_queue(after, next + 1)
 
-  prove every asset, count in before { after.get(asset) == count }
-  prove is_queue(after, next + 1)
   prove every _, count in after { count <= entry.value + 1 }
-  prove has_row(after, rows, entry.key, entry.value)
   prove has_real_steps(after, rows, starts)
-}
-
-proof fn finishes(steps: Map<Asset, Size>, rows: Rows, starts: [Asset]) {
-  require has_searched(steps, rows, starts, steps.size)
-  claim are_fewest_steps(steps, rows, starts)
-}
-
-pub proof fn leads_to_itself(rows: Rows, asset: Int) {
-  claim leads(rows, asset, asset)
-
-  unfold leads(rows, asset, asset)
 }
 
 pub proof fn follows(rows: Rows, path: [Asset], from: Int, to: Int) {
   require joins(rows, path, from, to)
   claim leads(rows, from, to)
-
-  prove joins(rows, Path { assets: path }.assets, from, to)
-
-  unfold leads(rows, from, to)
 }
 
 pub proof fn leads_on(rows: Rows, from: Int, middle: Asset, to: Asset) {
   require leads(rows, from, Int(middle)), rows.times(Int(middle), Int(to)) > 0
   claim leads(rows, from, Int(to))
 
-  unfold leads(rows, from, Int(middle))
   if from == Int(middle) { follows(rows, [middle, to], from, Int(to)) }
   prove every path: Path {
     if joins(rows, path.assets, from, Int(middle)) { leads(rows, from, Int(to)) }
@@ -105,7 +80,6 @@ pub proof fn passes_on(rows: Rows, is_true: fn(Int) -> Bool, from: Int, to: Int)
 
   claim is_true(to)
 
-  unfold leads(rows, from, to)
   prove every path: Path {
     if joins(rows, path.assets, from, to) { is_true(to) }
   } by {
@@ -152,7 +126,6 @@ proof fn is_reached(
   claim reaches(rows, starts, Int(asset))
   decreases count
 
-  leads_to_itself(rows, Int(asset))
   prove every from, fewer in steps {
     if fewer + 1 == count and rows.times(Int(from), Int(asset)) > 0 {
       reaches(rows, starts, Int(asset))
@@ -175,17 +148,13 @@ pub proof fn finds_all(steps: Map<Asset, Size>, rows: Rows, starts: [Asset]) {
     is_reached(steps, rows, starts, asset, count)
   }
 
-  prove every start in starts {
-    every asset: Asset {
-      if leads(rows, Int(start), Int(asset)) { steps.has(asset) }
+  // And no path from a start leaves what was found.
+  prove every path: Path {
+    if is_path(rows, path.assets) and starts.has(path.assets[0]) {
+      steps.has(path.assets[path.assets.size - 1])
     }
   } by {
-    unfold leads(rows, Int(start), Int(asset))
-    prove every path: Path {
-      if joins(rows, path.assets, Int(start), Int(asset)) { steps.has(asset) }
-    } by {
-      counts_path(steps, rows, starts, path.assets, path.assets.size - 1)
-    }
+    counts_path(steps, rows, starts, path.assets, path.assets.size - 1)
   }
 }
 
@@ -198,8 +167,6 @@ pub proof fn leads_back(rows: Rows, turned: Rows, from: Int, to: Int) {
   require leads(rows, from, to)
   claim leads(turned, to, from)
 
-  unfold leads(rows, from, to)
-  leads_to_itself(turned, to)
   prove every path: Path {
     if joins(rows, path.assets, from, to) { leads(turned, to, from) }
   } by {

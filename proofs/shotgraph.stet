@@ -153,7 +153,6 @@ proof fn holds_all_links(all: [Block], by_shot: Side, links: [Link]) {
   claim if runs.are_known(links, shots, assets) { are_within_film(all, by_shot) }
 
   unfold links_held(all, by_shot)
-  unfold are_within_film(all, by_shot)
 }
 
 // An asset's cost in the blocks and its cost in the side make its whole cost, which fits in an Int.
@@ -191,8 +190,6 @@ internal proof fn Graph.links_known(self) {
       if @has_link(shot, asset) { 0 <= shot < @shot_count() and 0 <= asset < @asset_count() }
     }
   }
-
-  unfold are_within_film(@blocks.layout.all, @by_shot)
 }
 
 proof fn costs_when_flat(
@@ -229,8 +226,6 @@ proof fn costs_when_flat(
       shot => Int(is_needed(all, by_shot, nesting.contents, shot, asset)),
     )
   }
-
-  unfold are_costs(costs, frames, all, by_shot, nesting.contents)
 }
 
 proof fn costs_by_need(graph: Graph, costs: [Int], contents: Rows) {
@@ -251,18 +246,6 @@ proof fn costs_by_need(graph: Graph, costs: [Int], contents: Rows) {
       shot => Int(is_needed(all, graph.by_shot, contents, shot, asset)),
     )
   }
-
-  unfold are_costs(costs, frames, all, graph.by_shot, contents)
-}
-
-proof fn loops_agree(pairs: [Pair], contents: Rows, assets: [Asset]) {
-  require every outer: Int {
-    every inner: Int {
-      contents.times(outer, inner) == Int(is_paired(pairs, outer, inner))
-    }
-  }
-
-  claim is_loop(pairs, assets) == ranking.is_loop(contents, assets)
 }
 
 // A shot needs just what its own assets lead to.
@@ -277,12 +260,7 @@ proof fn needs_through(graph: Graph, shot: Int, linked: [Asset]) {
     graph.needs(shot, asset) == reach.reaches(graph.nesting.contents, linked, asset)
   }
 
-  prove every asset: Asset { linked.has(asset) == graph.has_link(shot, Int(asset)) }
-
   graph.links_known()
-  prove every own in 0..graph.asset_count() {
-    if graph.has_link(shot, own) { linked.has(Asset(own)) }
-  }
 }
 
 proof fn touches_when_flat(graph: Graph, changed: [Asset]) {
@@ -308,7 +286,6 @@ proof fn touches_through(graph: Graph, changed: [Asset], affected: [Asset]) {
     graph.touches(changed, shot) == graph.is_linked_to_any(affected, shot)
   }
 
-  graph.links_known()
   graph.nesting.leads_both_ways()
   prove every asset: Asset {
     affected.has(asset) == reach.reaches(containers, changed, Int(asset))
@@ -330,8 +307,6 @@ proof fn touches_through(graph: Graph, changed: [Asset], affected: [Asset]) {
         }
       }
     }
-  } by {
-    prove affected.has(Asset(own))
   }
 }
 

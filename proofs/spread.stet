@@ -48,12 +48,6 @@ spec fn Masks.has_passed_on(
   }
 }
 
-proof fn skips(start: Masks, masks: Masks, contents: Rows, ranking: Ranking, from: Int, to: Int) {
-  require masks.has_passed(start, contents, ranking, to), from <= to
-  require every rank in from..to { (masks.by_rank.get(rank) else 0) == 0 }
-  claim masks.has_passed(start, contents, ranking, from)
-}
-
 proof fn passes_one(
   start: Masks,
   before: Masks,
@@ -74,8 +68,6 @@ proof fn passes_one(
 
   prove every rank in from..ranking.assets.size {
     every slot in 0..64 { after.has(rank, slot) == before.has(rank, slot) }
-  } by {
-    prove contents.times(ranking.assets[from], ranking.assets[rank]) == 0
   }
 }
 
@@ -99,7 +91,6 @@ proof fn finds_needs(
       has_only_needs(graph, contents, ranking, first, linked, passed, ranking.ranks[asset], slot)
     }
 
-    graph.links_known()
     prove every own: Int {
       if graph.has_link(first + slot, own) and leads(contents, own, asset) {
         passed.has(ranking.ranks[asset], slot)
@@ -146,7 +137,6 @@ proof fn has_only_needs(
   decreases graph.asset_count() - rank
 
   asset = ranking.assets[rank]
-  reach.leads_to_itself(contents, asset)
   prove every higher, outer in ranking.assets {
     if contents.times(outer, asset) > 0 and passed.has(higher, slot) {
       graph.would_need(contents, first + slot, asset)
@@ -222,9 +212,6 @@ proof fn adds_batch(
   claim cost_before(graph, frames, contents, asset, first + 64)
     == cost_before(graph, frames, contents, asset, first) + weight(mask, lengths)
 
-  unfold weight(mask, lengths)
-  unfold cost_before(graph, frames, contents, asset, first)
-  unfold cost_before(graph, frames, contents, asset, first + 64)
   totals_join(
     first,
     64,
@@ -247,9 +234,4 @@ proof fn ends_batches(graph: Graph, frames: [u32], contents: Rows, asset: Int, e
 
   unfold cost_before(graph, frames, contents, asset, end)
   lists.total_stops(frames.size, end, shot => share(graph, frames, contents, asset, shot))
-  lists.totals_agree(
-    frames.size,
-    shot => share(graph, frames, contents, asset, shot),
-    shot => Int(graph.would_need(contents, shot, asset)) * Int(frames.get(shot) else 0),
-  )
 }
