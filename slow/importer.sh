@@ -1,6 +1,6 @@
 #!/bin/sh
-# Releases a new program that makes every call. It has to prove the package's claims without
-# proofs/found/, which the gate never tries. Run this after changing a proof.
+# Releases two new programs that make every call between them. They have to prove the package's
+# claims without proofs/found/, which the gate never tries. Run this after changing a proof.
 set -eu
 
 package=$(cd "$(dirname "$0")/.." && pwd)
@@ -10,8 +10,25 @@ trap 'rm -rf "$folder"' EXIT
 stet new "$folder/importer" tool empty
 cd "$folder/importer"
 stet add "$package" film/shotgraph
+
+# This one knows nothing of nesting. It matches on every Problem, and has claims of its own.
 cat > src/main.stet <<'END'
-import film/shotgraph { Asset, Link, Shot }
+must only panic explicitly
+
+import film/shotgraph { Asset, Link, Problem, Shot }
+
+fn exit_code(problem: Problem) -> u8 {
+  match problem {
+    :unknown_shot(_) | :unknown_asset(_) => 1
+    :too_large => 2
+  }
+}
+
+fn is_redone(frames: [u32], asset_count: Size, links: [Link], link: Link) -> Bool {
+  claim if succeeds { result == links.has(link) }
+
+  shotgraph.compress(frames, asset_count, links).shots_to_redo([link.asset]).has(link.shot)
+}
 
 fn main() {
   frames: List<u32> = [100, 20]
@@ -23,8 +40,30 @@ fn main() {
   graph.each_asset(Shot(1), asset => {
     graph.each_shot(asset, shot => Console.print("{asset} {shot}"))
   })
+
+  link = Link { shot: Shot(1), asset: Asset(0) }
+  Console.print("{is_redone(frames, 2, [link], link)} {exit_code(:too_large)}")
 }
 END
 
 stet release
-test "$(out/main | tr '\n' '|')" = "[0] [1] [20, 0]|20 [1]|0 0|32 32|0 1|"
+test "$(out/main | tr '\n' '|')" = "[0] [1] [20, 0]|20 [1]|0 0|32 32|0 1|true 2|"
+
+cat > src/main.stet <<'END'
+must only panic explicitly
+
+import film/shotgraph { Asset, Link, Pair, Shot }
+
+fn main() {
+  frames: List<u32> = [100, 20]
+  var graph = shotgraph.compress(frames, 2, [Link { shot: Shot(1), asset: Asset(0) }])
+  graph.set_nesting([Pair { container: Asset(0), content: Asset(1) }])
+  Console.print("{graph.costs()} {graph.nesting_byte_size()}")
+  Console.print("{graph.combined_cost([Asset(1)])} {graph.shots_to_redo([Asset(1)])}")
+  Console.print("{graph.needed_by(Shot(1))} {graph.affected_by([Asset(1)])}")
+  Console.print("{graph.why_needed(Shot(1), Asset(1))}")
+}
+END
+
+stet release
+test "$(out/main | tr '\n' '|')" = "[20, 20] 32|20 [1]|[0, 1] [0, 1]|[0, 1]|"
