@@ -1,7 +1,7 @@
 // Nests films of a real size, and nestings that are very deep or very wide.
 
 import random
-import shotgraph { Asset, Link, Pair, Shot }
+import shotgraph { Asset, Link, NestingProblem, Pair, Shot }
 
 import ../bench/film { Film }
 import ../bench/plain { Plain }
@@ -44,6 +44,11 @@ fn check_deep() {
 
   pairs.push(Pair { container: 999_999, content: 0 })
   graph.set_nesting(pairs) catch :contains_itself(assets) {
+    message = "{NestingProblem.contains_itself(assets)}"
+    check(
+      message.ends_with("[{all.map(asset => "{asset}").join(", ")}]"),
+      "the deep loop's message",
+    )
     return check(assets == all and graph.costs() == costs, "the deep loop")
   }
 
