@@ -170,13 +170,19 @@ simd fn Masks.drain_into(edit self, edit totals: [Int], lengths: [u32; 64]) {
     total == (old totals)[rank] + weight((old @by_rank)[rank], lengths)
   }
 
+  // A set's contents rank side by side and mostly share a mask, so the last one's frames are kept.
+  var last = u64(0), frames = 0
   for group in 0..@is_used.size {
+    invariant frames == weight(last, lengths)
+
     if not @is_used[group] { continue }
     for rank in 64 * group..min(64 * group + 64, @by_rank.size) {
       invariant is_drained(old @by_rank, @by_rank, old totals, totals, lengths, rank)
 
       mask = replace(edit @by_rank[rank], 0)
-      if mask != 0 { totals[rank] += frames_in(mask, lengths) }
+      if mask == 0 { continue }
+      if mask != last { (last, frames) = (mask, frames_in(mask, lengths)) }
+      totals[rank] += frames
     }
 
     @is_used[group] = false
