@@ -27,6 +27,45 @@ fn main() {
 
 demo/main.stet is a longer example, with names for its shots and assets. Build it with `stet build demo/main.stet -o tmp/demo`.
 
+## Nesting
+
+If assets contain other assets, link each shot only to what it uses directly, and give the graph the pairs. A shot then *needs* its own assets and all that they contain, at any depth. The costs and the shots to redo go by need.
+
+```stet
+import film/shotgraph { Asset, Link, Pair, Shot }
+
+fn main() {
+  // Shot 0 uses the forest, and shot 1 just the lantern.
+  (forest, lantern, brass) = (Asset(0), Asset(1), Asset(2))
+  frames: List<u32> = [100, 20]
+  links = [Link { shot: Shot(0), asset: forest }, Link { shot: Shot(1), asset: lantern }]
+  var graph = shotgraph.compress(frames, 3, links)
+
+  graph.set_nesting([
+    Pair { container: forest, content: lantern },
+    Pair { container: lantern, content: brass },
+  ])
+
+  Console.print("{graph.costs()}")  // [100, 120, 120]
+  Console.print("{graph.shots_to_redo([brass])}")  // [0, 1]
+  Console.print("{graph.needed_by(Shot(1))}")  // [1, 2], and not the forest
+  Console.print("{graph.affected_by([lantern])}")  // [0, 1], which must be published again
+  Console.print("{graph.why_needed(Shot(0), brass)}")  // [0, 1, 2]
+
+  // The forest is redressed without its lantern. There's no need to compress again.
+  graph.set_nesting([Pair { container: lantern, content: brass }])
+  Console.print("{graph.costs()}")  // [100, 20, 20]
+}
+```
+
+A pair is never a link, so `assets_of`, `shots_of`, the visits, the bundles, the counts, `byte_size` and `plain_byte_size` don't change.
+
+`set_nesting` fails with a `NestingProblem` for the first of these that applies, and leaves the graph as it was:
+
+1. `:too_many_pairs`, for more than 2^31 - 1, repeats included.
+2. `:unknown_asset(asset)`, for the first that isn't in the film, taking a pair's container first.
+3. `:contains_itself(assets)`, which lists one loop from its lowest asset. Each contains the next, and the last contains the first.
+
 ## Calls
 
 | Call | What it gives |
@@ -34,14 +73,19 @@ demo/main.stet is a longer example, with names for its shots and assets. Build i
 | `compress(frames, asset_count, links)` | A `Graph`. Shot `i` is `frames[i]` long. Links may come in any order, though shot by shot is quickest, and a repeated one counts once. It uses several cores on a large film. |
 | `assets_of(shot)`, `shots_of(asset)` | A list in ascending order, read from that shot's or asset's own bundles. |
 | `each_asset(shot, visit)`, `each_shot(asset, visit)` | The same, in no particular order and without allocating. |
-| `costs()` | For every asset, the frames to redo if it alone changes. `compress` works these out in one pass over the bundles, and this copies them. |
+| `costs()` | For every asset, the frames to redo if it alone changes. `compress` works these out in one pass over the bundles, `set_nesting` works them out again, and this copies them. |
 | `combined_cost(changed)` | The frames to redo if all of these assets change, with each shot counted once. |
 | `shots_to_redo(changed)` | Those shots, in ascending order. |
+| `set_nesting(pairs)` | Replaces the nesting. Pairs may come in any order, and a repeated one counts once. |
+| `needed_by(shot)` | All the assets that it needs, in ascending order. |
+| `affected_by(changed)` | The changed assets and all that contain any of them at any depth, in ascending order, whether or not a shot needs them. |
+| `why_needed(shot, asset)` | The shortest chain from one of the shot's own assets to this one, each containing the next. A tie goes to the lower asset where the chains first differ. It's empty if the shot doesn't need the asset. |
 | `bundles()` | Each bundle's shots and assets. |
 | `byte_size()`, `plain_byte_size()` | The bytes that the links really take, and what plain adjacency lists would. |
+| `nesting_byte_size()` | The bytes that the nesting takes: 8 for each asset and each different pair, and 8 more. With no pairs, it's just 8. |
 | `shot_count()`, `asset_count()`, `link_count`, `bundle_count()` | The counts. |
 
-Number shots and assets from 0, with no large gaps, since an unused number takes memory too. A call that names one that isn't in the film fails with `:unknown_shot` or `:unknown_asset`. A film with more than 2^31 - 1 shots, assets or links fails with `:too_large`. A graph never changes, so compress again when the film does.
+Number shots and assets from 0, with no large gaps, since an unused number takes memory too. A call that names one that isn't in the film fails with `:unknown_shot` or `:unknown_asset`. A film with more than 2^31 - 1 shots, assets or links fails with `:too_large`. A graph's links and frames never change, so compress again when they do.
 
 ## Size and speed
 
@@ -52,7 +96,7 @@ There are two searches. Either may miss a saving, but that never changes an answ
 
 Rules of thumb choose between them, and the sizes aren't compared. On sequences of a dozen shots, or of thousands, the quick search's graph can be 40% larger than the general one's would be.
 
-`byte_size` counts every list, mask and table that holds the links. It leaves out the frames, at 4 bytes a shot, and the costs, at 8 bytes an asset. The blocks need a table of all the shots and one of all the assets, so a film in which they'd save less than that gets none. Likewise, if all the shots are in blocks, the general search's bundles have to pay for a second table of the assets. And every 64 of a block's bundles take a word for each of its shots, so the bundles that save least are left loose if they wouldn't pay for a last, partly filled word (padding.stet).
+`byte_size` counts every list, mask and table that holds the links. It leaves out the frames, at 4 bytes a shot, the costs, at 8 bytes an asset, and the nesting. The blocks need a table of all the shots and one of all the assets, so a film in which they'd save less than that gets none. Likewise, if all the shots are in blocks, the general search's bundles have to pay for a second table of the assets. And every 64 of a block's bundles take a word for each of its shots, so the bundles that save least are left loose if they wouldn't pay for a last, partly filled word (padding.stet).
 
 The times are for made-up films, on a four-core server that varies by a third from run to run. bench/day.stet is a studio's day, in which a feature is compressed ten times and a series once, and each is then asked about every shot, every asset and 2,000 changes. A day takes about 0.11 s. It takes half as long again on one core, or if the shots' and assets' numbers are shuffled.
 
@@ -78,20 +122,34 @@ These are bench/main.stet's films. A studio film's shots use all of their sequen
 | Series, leaving out 2% | 21 million | 7.7 | 1.2 s |
 | Sparse random links | 1 million | 1.01 | 65 ms |
 
+A nesting is never flattened, and no call's time grows with the number of routes. A question searches just the assets and pairs that it reaches, at about 50 ns an asset. `set_nesting` reads every link, and then goes through the shots 64 at a time, following the pairs that those need (spread.stet). So at worst its time is the assets and pairs, times a 64th of the shots.
+
+| Film and nesting | `set_nesting` |
+|-|-:|
+| Studio feature, with 25,000 random pairs | 8 ms |
+| Studio series, with 245,000 | 0.4 s |
+| 2 shots, and a chain of a million assets | 40 ms |
+| 20,000 shots that all need that chain | 1.2 s |
+| 20,000 shots of one asset that contains 200,000 | 0.2 s |
+
 ## What's proved
 
-These hold for every film, whichever bundles the searches choose. The claims are in shotgraph.stet and proved.stet, and most of the lemmas are in proofs/. A program that adds this package proves the ones that it uses again, in its first release. The gate doesn't try that, so run slow/importer.sh after you change a proof.
+These hold for every film and nesting, whichever bundles the searches choose. The claims are in shotgraph.stet and proved.stet, and most of the lemmas are in proofs/. A program that adds this package proves the ones that it uses again, in its first release. The gate doesn't try that, so run slow/importer.sh after you change a proof.
 
 - **No link is lost, repeated or made up.** The graph holds each link that `compress` was given exactly once for its shot and once for its asset, and holds no other. It has the film's frames and counts, and `link_count` is the number of different links.
-- **Just the bad calls are refused.** `compress` fails exactly when the film is too large, or a link names a shot or an asset that isn't in it. `assets_of`, `shots_of`, `combined_cost` and `shots_to_redo` fail exactly when they name one. `each_asset` and `each_shot` fail then too. The problem is `:too_large` for such a film, and otherwise names a shot or an asset that was given and isn't in the film. For `compress`, that's from the first bad link.
+- **Just the bad calls are refused.** `compress` fails exactly when the film is too large, or a link names a shot or an asset that isn't in it. `assets_of`, `shots_of`, `combined_cost`, `shots_to_redo`, `needed_by`, `affected_by` and `why_needed` fail exactly when they name one. `each_asset` and `each_shot` fail then too. The problem is `:too_large` for such a film, and otherwise names a shot or an asset that was given and isn't in the film. For `compress`, that's from the first bad link, and `why_needed` names the shot if both are unknown.
 - **The lists are exact.** `assets_of` and `shots_of` give just what the film links to that shot or asset, once each and in ascending order.
-- **The costs are exact.** Each of `costs` is the frames of the shots that use that asset. `shots_to_redo` gives just the shots that use a changed asset, once each and in ascending order, and `combined_cost` is their frames. So a stale shot is always listed and paid for, and no change costs more than the whole film.
+- **The costs are exact.** Each of `costs` is the frames of the shots that need that asset. `shots_to_redo` gives just the shots that need a changed asset, at any depth, once each and in ascending order, and `combined_cost` is their frames. So a stale shot is always listed and paid for, and no change costs more than the whole film. Until there's a nesting, a shot needs just what it's linked to.
+- **A nesting holds just its pairs, and never adds a link or loses one.** `set_nesting` changes nothing but the nesting and the costs, and if it fails, nothing at all.
+- **Just the bad nestings are refused,** each for the first reason that applies. One with a loop is always refused. A loop that's reported is really in the pairs, and lists each asset once, from the lowest. An unknown asset that's reported is the first.
+- **Needs, affected assets and chains are exact.** `needed_by` and `affected_by` give just those assets, once each and in ascending order. `why_needed` gives a real chain if the shot needs the asset, and otherwise an empty one. No other chain is shorter, or as short and lower where they first differ.
+- **`nesting_byte_size` is at most 16 for each asset and each different pair, plus 16,** for any nesting that `set_nesting` accepts.
 - **Each link is visited once.** If `each_asset` or `each_shot` succeeds, it has made one visit for each of that shot's or asset's links, and no other.
 - **Every bundle saves space.** `bundles` gives `bundle_count` of them, with their lists in ascending order. Each has more links than the numbers that it takes, which are one for each shot, one for each asset and one for itself. It has only real links, and no link is in two.
 - **A block's bundles save bytes, padding included.** Leaving any one of them loose, or any several, would make the block larger.
 - **The general search's bundles save bytes,** taken together and with the table that they need, against leaving their links loose.
 - **`byte_size` is never more than `plain_byte_size`,** which is 4 bytes for each link and each row in each direction, and 8 more.
-- **No call panics or runs forever.** That covers every index, mask and sum in `compress`, `assets_of`, `shots_of`, `costs`, `combined_cost`, `shots_to_redo`, `bundles`, `bundle_count` and the byte sizes.
+- **No call panics or runs forever.** That covers every index, mask and sum in `compress`, `assets_of`, `shots_of`, `costs`, `combined_cost`, `shots_to_redo`, `set_nesting`, `needed_by`, `affected_by`, `why_needed`, `bundles`, `bundle_count` and the byte sizes.
 
 ### Where the proofs stop
 
@@ -104,9 +162,12 @@ These hold for every film, whichever bundles the searches choose. The claims are
 ## What's only tested
 
 - That `byte_size` is the real size. The tests compare it with what a copy of the graph allocates, and test/large.stet with an estimate that includes the allocator's rounding, which may add up to a quarter. test/memory.stet checks that what the heap holds, with any spare room in the lists, is within a tenth of it.
+- That `nesting_byte_size` is the real size, with no room kept for repeated pairs. It's compared with a copy and with the heap in the same way.
+- That time doesn't grow with the number of routes. The tests have a nesting with 2^60 of them, and test/nesting.stet gives one that's a million deep, and one that's 200,000 wide, five seconds each.
+- That a loop's message lists the whole loop.
 - That a real block grows when its bundles are left loose. block.tests builds it both ways.
 - That bundles which do pay for their padding are still made.
 - That any bundles are found at all, and how well a film compresses.
 - That the same links give the same bundles, in any order.
 
-The tests also compare every answer with a plain list of links, on every film of three shots and four assets and on generated ones. test/large.stet does the same with up to five million links.
+The tests also compare every answer with a plain list of links, on every film of three shots and four assets and on generated ones. test/large.stet does the same with up to five million links. Nestings are compared with a plain list of pairs, on every nesting of three assets and on generated ones, and test/nesting.stet compares films of a real size with their flattened links.

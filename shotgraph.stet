@@ -12,6 +12,9 @@
 //
 // The blocks' bundles are kept as masks (block, layout, blocks), and the others as lists (side).
 //
+// A nesting is kept apart from the links, as just its pairs (nesting). It's checked for loops
+// (ranking), gives each asset a new cost (spread), and is searched for each question (reach).
+//
 // The claims here are the package's promises. Each module's longer lemmas are in proofs/.
 
 pub module
