@@ -372,6 +372,7 @@ pub fn Graph.plain_byte_size(self) -> Int {
 // The bytes that the nesting takes in both directions.
 pub fn Graph.nesting_byte_size(self) -> Int {
   claim never panics
+  claim terminates
 
   @nesting.byte_size()
 }
