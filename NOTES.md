@@ -1,5 +1,8 @@
 # Notes
 
+## Open questions
+- **What if a replacement would make an asset contain itself?** That happens when the new asset already contains the old one, directly or at any depth, as when the brass is replaced with the lantern. The ticket would have every container edited, but rule 8 forbids the loop. So here the whole replacement is refused, and lists the loop. To wrap an old asset in its successor, replace it first, and then give a nesting in which the successor contains it.
+
 ## Rules that must always hold
 1. No link is lost or repeated: each shot lists each of its assets exactly once, and each asset each of its shots.
 2. No link is made up: a shot is never said to use an asset that it doesn't.
@@ -8,8 +11,10 @@
 5. A shot that's touched by several changed assets counts once in their combined cost.
 6. A shot or an asset that isn't in the film is refused, and never passed over as if it cost nothing.
 7. A change reaches exactly the shots that need a changed asset, at any depth, and each counts once.
-8. A nesting with a loop is always refused, and one without is never refused for a loop.
+8. A nesting with a loop is always refused, and one without is never refused for a loop. That goes for one that a replacement would make too.
 9. Nesting never adds a link or loses one.
+10. A replacement edits just the pairs in which the old asset is the one contained, and gives back just the containers that it edited.
+11. A replacement that's refused changes nothing.
 
 ## Other rules
 - Space is the real bytes of all that holds the links, in both directions: lists, masks and the tables that lead to them. The frames, the stored costs and the nesting aren't counted, nor the graph's own record, nor what the allocator rounds up.
@@ -25,7 +30,7 @@
 - A shot of 0 frames costs nothing, but is still listed among the shots to redo.
 - If several links are beyond the film, the first is the one that's reported.
 - The limit on links counts them as they're given, repeats included.
-- A nesting replaces the one before it. Its pairs' order changes no answer, and a repeated pair counts once.
+- A nesting replaces the one before it, with any replacements that were made in that. Its pairs' order changes no answer, and a repeated pair counts once.
 - Need goes one way: a shot with the lantern doesn't thereby need the forest that contains it.
 - A change affects the changed assets and all that contain any of them at any depth, whether or not a shot needs them.
 - The chain that says why a shot needs an asset is the shortest. Of equally short ones, it's the one with the lower asset at the first place where they differ. It's empty if the shot doesn't need the asset.
@@ -33,3 +38,7 @@
 - A nesting is refused for the first of these that applies, and the film stays as it was: more pairs than a film may have links, repeats included; an unknown asset, of which the first is named, taking a pair's container first; a loop, even one that no shot needs.
 - A refusal for a loop lists any one real loop: each asset once, from the lowest, each containing the next and the last containing the first.
 - A nesting is never stored flattened. It takes at most 16 bytes for each asset and each different pair, plus 16, leaving out the stored costs. No call's time grows with the number of routes.
+- After a replacement, a container that had both assets has the new one once, and is still given back. The containers come once each, in ascending order.
+- The old asset keeps what it contains, and its shots keep their links to it.
+- If nothing contains the old asset, or the two are the same, a replacement changes nothing and gives back no containers.
+- A replacement is refused for the first of these that applies: an unknown old asset; an unknown new one; a loop. An unknown asset is refused even if there'd be nothing to replace.
