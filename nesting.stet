@@ -53,6 +53,26 @@ pub inline fn Nesting.is_flat(self) -> Bool { @contents.entries.is_empty() }
 
 pub fn Nesting.byte_size(self) -> Int { @contents.byte_size() + @containers.byte_size() }
 
+// Returns the assets that directly contain this one, once each and in ascending order.
+pub fn Nesting.containers_of(self, asset: Asset) -> List<Asset> {
+  @containers.row_if_any(Int(asset)).map(outer => Asset(outer))
+}
+
+// Returns all the pairs, with the new asset wherever the old one is contained. A container that has
+// both then has a pair twice.
+pub fn Nesting.pairs_replacing(self, old_asset: Asset, new_asset: Asset) -> List<Pair> {
+  var pairs = List<Pair>()
+  pairs.reserve_exact(@contents.entries.size)
+  for outer in 0..@contents.count() {
+    for inner in @contents.row(outer) {
+      content = if Asset(inner) == old_asset { new_asset } else { Asset(inner) }
+      pairs.push(Pair { container: Asset(outer), content })
+    }
+  }
+
+  pairs
+}
+
 // Returns the shortest chain from one of the starts down to the goal, or an empty one if there's
 // none. Of equally short chains, it's the one with the lower asset where they first differ.
 pub fn Nesting.chain(self, starts: [Asset], goal: Asset) -> List<Asset> {

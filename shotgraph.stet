@@ -66,7 +66,8 @@ Problem is Shown {
   }
 }
 
-// Why a nesting was refused. These aren't cases of Problem, since callers match on all of those.
+// Why a nesting or a replacement was refused. These aren't cases of Problem, since callers match on
+// all of those.
 pub type NestingProblem =
   | too_many_pairs
   | unknown_asset(Asset)
@@ -335,6 +336,20 @@ fn check_pairs(pairs: [Pair], asset_count: Size) fails NestingProblem {
     if Int(pair.container) >= asset_count { fail :unknown_asset(pair.container) }
     if Int(pair.content) >= asset_count { fail :unknown_asset(pair.content) }
   }
+}
+
+// Puts the new asset in place of the old one, in every asset that directly contains that. Returns
+// those containers, once each and in ascending order. The old asset keeps its own contents and its
+// links. If an asset is unknown, or one would then contain itself, the graph stays as it was.
+pub fn Graph.replace_content(edit self, old_asset: Asset, new_asset: Asset) -> List<Asset>
+    fails NestingProblem {
+  if Int(old_asset) >= @asset_count() { fail :unknown_asset(old_asset) }
+  if Int(new_asset) >= @asset_count() { fail :unknown_asset(new_asset) }
+  if old_asset == new_asset { return [] }
+
+  containers = @nesting.containers_of(old_asset)
+  if not containers.is_empty() { @set_nesting(@nesting.pairs_replacing(old_asset, new_asset)) }
+  containers
 }
 
 pub fn Graph.shot_count(self) -> Size { @by_shot.node_count }

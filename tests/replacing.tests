@@ -1,0 +1,84 @@
+// Replacing one contained asset with another.
+
+import shotgraph { Asset, NestingProblem }
+
+import ./nested { Nested, pairs_of, woods }
+
+const woods_costs: List<Int> = [96, 144, 144, 264, 216, 216, 72, 0, 0]
+
+test "the old asset's containers get the new one, and it keeps its own contents and links" {
+  var graph = woods().checked()
+  containers = graph.replace_content(2, 7)
+  expect containers == [0, 1] and graph.combined_cost(containers) == 144
+  expect graph.costs() == [96, 144, 0, 264, 216, 216, 72, 144, 144]
+  expect graph.why_needed(1, 3) == [1, 7, 3]
+  expect graph.needed_by(4) == [2, 3] and graph.affected_by([2]) == [2]
+}
+
+test "a container that had both assets has the new one once" {
+  var graph = woods().checked()
+  expect graph.replace_content(3, 8) == [2, 5, 7]
+  expect graph.costs() == [96, 144, 144, 120, 216, 216, 72, 0, 264]
+  expect graph.needed_by(3) == [3, 4, 5, 8] and graph.link_count == 7
+
+  pairs = pairs_of([(0, 1), (0, 2), (1, 2), (2, 8), (4, 5), (5, 8), (7, 8)])
+  expect graph.nesting_byte_size() == Nested { ..woods(), pairs }.checked().nesting_byte_size()
+}
+
+test "replacements can follow one another, and a whole nesting replaces them all" {
+  var graph = woods().checked()
+  expect graph.replace_content(3, 8) == [2, 5, 7]
+  expect graph.replace_content(8, 6) == [2, 5, 7]
+  expect graph.costs() == [96, 144, 144, 120, 216, 216, 336, 0, 0]
+
+  graph.set_nesting(woods().pairs)
+  expect graph.costs() == woods_costs
+  woods().check(graph)
+}
+
+test "nothing changes if nothing contains the old asset, or the two are the same" {
+  var graph = woods().checked()
+  expect graph.replace_content(0, 6).is_empty() and graph.replace_content(3, 3).is_empty()
+  expect graph.costs() == woods_costs
+  woods().check(graph)
+}
+
+test "a film with no nesting has nothing to replace" {
+  var graph = woods().film.compressed()
+  expect graph.replace_content(3, 8).is_empty()
+  expect graph.costs() == [96, 48, 0, 120, 216, 0, 72, 0, 0]
+  expect graph.nesting_byte_size() == woods().film.compressed().nesting_byte_size()
+}
+
+// Tries a replacement in the woods, and checks that its refusal leaves them as they were.
+fn refusal_of(old_asset: Asset, new_asset: Asset) -> NestingProblem? {
+  var graph = woods().checked()
+  _ = graph.replace_content(old_asset, new_asset) catch problem {
+    expect graph.costs() == woods_costs
+    woods().check(graph)
+    return problem
+  }
+
+  none
+}
+
+test "an unknown asset is refused, the old one first, even if there's nothing to replace" {
+  expect refusal_of(9, 10) == :unknown_asset(9)
+  expect refusal_of(3, 10) == :unknown_asset(10)
+  expect refusal_of(0, 9) == :unknown_asset(9)
+  expect refusal_of(9, 9) == :unknown_asset(9)
+
+  var flat = woods().film.compressed()
+  expect flat.replace_content(3, 0xffff_ffff) fails :unknown_asset(0xffff_ffff)
+}
+
+test "a new asset that contains the old one is refused, since it would contain itself" {
+  expect refusal_of(3, 2) == :contains_itself([2])
+  expect refusal_of(3, 4) == :contains_itself([4, 5])
+}
+
+test "a new asset that the old one contains is no loop" {
+  var graph = woods().checked()
+  expect graph.replace_content(2, 3) == [0, 1]
+  expect graph.why_needed(1, 3) == [1, 3] and graph.needed_by(4) == [2, 3]
+}
