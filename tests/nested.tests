@@ -63,6 +63,17 @@ fn Nested.why_needed(self, shot: Shot, asset: Asset) -> List<Asset> {
   []
 }
 
+pub fn Nested.containers_of(self, asset: Asset) -> List<Asset> {
+  @film.assets().filter(container => @pairs.has(Pair { container, content: asset }))
+}
+
+// Every asset that directly contains the old one contains the new one in its place.
+pub fn Nested.replaced(self, old_asset: Asset, new_asset: Asset) -> Nested {
+  kept = @pairs.filter(pair => pair.content != old_asset)
+  added = @containers_of(old_asset).map(container => Pair { container, content: new_asset })
+  Nested { ..self, pairs: kept + added }
+}
+
 pub fn Nested.has_loop(self) -> Bool {
   @pairs.any(pair => @beneath([pair.content]).has(pair.container))
 }

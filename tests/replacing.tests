@@ -82,3 +82,44 @@ test "a new asset that the old one contains is no loop" {
   expect graph.replace_content(2, 3) == [0, 1]
   expect graph.why_needed(1, 3) == [1, 3] and graph.needed_by(4) == [2, 3]
 }
+
+// Makes each replacement in turn, in the graph and in the plain version, and compares the two.
+fn check_replacements(start: Nested, replacements: [(Asset, Asset)]) {
+  var graph = start.checked(), plain = copy start
+  for (old_asset, new_asset) in replacements {
+    edited = plain.replaced(old_asset, new_asset)
+    containers = graph.replace_content(old_asset, new_asset) catch :contains_itself(assets) {
+      edited.check_loop(assets)
+      plain.check(graph)
+      continue
+    }
+
+    expect not edited.has_loop()
+    expect containers == if old_asset == new_asset { [] } else { plain.containers_of(old_asset) }
+    expect graph.nesting_byte_size() == edited.checked().nesting_byte_size()
+    edited.check(graph)
+    plain = edited
+  }
+}
+
+test "every replacement in the woods agrees with the plain version" {
+  check_replacements(woods(), [(Asset(each(0..9)), Asset(each(0..9)))])
+}
+
+type Known = u8 where it < 9
+
+// The pairs start with no loop, since each leads to a lower level. The levels are in no order.
+test "any replacements in any nesting agree with the plain version" (
+  levels: [u8; 9],
+  pairs: List<(Known, Known)>,
+  replacements: [(Known, Known); 4],
+) {
+  downward = pairs.filter(((outer, inner)) => (levels[outer], outer) > (levels[inner], inner))
+  check_replacements(
+    Nested {
+      ..woods(),
+      pairs: pairs_of(downward.map(((outer, inner)) => (Int(outer), Int(inner)))),
+    },
+    replacements.map(((from, to)) => (Asset(from), Asset(to))),
+  )
+}
