@@ -12,6 +12,7 @@ data Mismatch { answer: Text }
 fn main() {
   check_time("a deep nesting", check_deep)
   check_time("a wide nesting", check_wide)
+  check_time("a wide replacement", check_wide_replacement)
   check_against_flattened(studio.generate(Plan {}).film)
   check_against_flattened(film.generate(3, 0.02))
   check_against_flattened(film.noise(5_000, 50_000, 10_000))
@@ -67,6 +68,23 @@ fn check_wide() {
   check(graph.combined_cost(all) == 1_000_000, "the wide change")
   check(graph.shots_to_redo(all) == shots, "the wide shots")
   check(graph.link_count == 20_000 and graph.nesting_byte_size() <= 6_400_032, "the wide sizes")
+}
+
+// 20,000 shots are linked to an asset that contains 200,000 others, which all contain the old
+// asset.
+fn check_wide_replacement() {
+  (old_asset, new_asset) = (Asset(200_001), Asset(200_002))
+  props = List.filled_by(200_000, at => Asset(at + 1))
+  links = List.filled_by(20_000, shot => Link { shot: Shot(shot), asset: 0 })
+  var graph = shotgraph.compress(List.filled(links.size, u32(50)), 200_003, links)
+  graph.set_nesting(props.flat_map(prop => [
+    Pair { container: 0, content: prop },
+    Pair { container: prop, content: old_asset },
+  ]))
+
+  check(graph.replace_content(old_asset, new_asset) == props, "the wide replacement's containers")
+  costs = List.filled(200_001, 1_000_000) + [0, 1_000_000]
+  check(graph.costs() == costs, "the wide replacement's costs")
 }
 
 // Gives the film a random nesting, and compares it with plain lists that link each shot to all that
