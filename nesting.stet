@@ -2,7 +2,8 @@
 
 part proofs/nesting
 
-import ./lists { grid_total }
+import ./lists { grid_total, occurrences }
+import ./order { as_assets }
 import ./reach { are_fewest_steps, joins, leads, reaches }
 import ./rows { Rows }
 import ./shotgraph { Asset, Pair, is_paired, max_count }
@@ -15,6 +16,8 @@ pub type Nesting { pub readonly contents: Rows, pub readonly containers: Rows }
       @containers.times(inner, outer) == @contents.times(outer, inner)
     }
   }
+
+  claim are_tidy(@contents, @containers)
 
 pub fn Nesting.flat() -> Nesting {
   claim result.is_flat() and result.contents.count() == 0
@@ -55,21 +58,68 @@ pub fn Nesting.byte_size(self) -> Int { @contents.byte_size() + @containers.byte
 
 // Returns the assets that directly contain this one, once each and in ascending order.
 pub fn Nesting.containers_of(self, asset: Asset) -> List<Asset> {
+  claim never panics
+  claim result.is_sorted() and every outer: Asset {
+    result.count_of(outer) == Int(@contents.times(Int(outer), Int(asset)) > 0)
+  }
+
+  proof {
+    unfold are_tidy(@contents, @containers)
+    as_assets(@containers.row_or_empty(Int(asset)))
+  }
+
   @containers.row_if_any(Int(asset)).map(outer => Asset(outer))
 }
 
 // Returns all the pairs, with the new asset wherever the old one is contained. A container that has
 // both then has a pair twice.
 pub fn Nesting.pairs_replacing(self, old_asset: Asset, new_asset: Asset) -> List<Pair> {
-  var pairs = List<Pair>()
-  pairs.reserve_exact(@contents.entries.size)
-  for outer in 0..@contents.count() {
-    for inner in @contents.row(outer) {
-      content = if Asset(inner) == old_asset { new_asset } else { Asset(inner) }
-      pairs.push(Pair { container: Asset(outer), content })
+  claim never panics
+  claim terminates
+  claim result.size <= max_count
+  claim every pair in result {
+    Int(pair.container) < @contents.count()
+      and (pair.content == new_asset or Int(pair.content) < @contents.count())
+  }
+
+  claim every outer: Int {
+    every inner: Int {
+      is_paired(result, outer, inner)
+        == would_have(@contents.row_or_empty(outer), inner, old_asset, new_asset)
     }
   }
 
+  proof unfold are_tidy(@contents, @containers)
+  var pairs = List<Pair>()
+  pairs.reserve_exact(@contents.entries.size)
+  for container in 0..@contents.count() {
+    invariant pairs.size == @contents.starts[container]
+    invariant every outer: Int {
+      every inner: Int {
+        is_paired(pairs, outer, inner)
+          == (outer < container
+            and would_have(@contents.row_or_empty(outer), inner, old_asset, new_asset))
+      }
+    }
+
+    spec before = pairs
+    row = @contents.row(container)
+    for at, asset in row {
+      invariant pairs.size == before.size + at
+      invariant every outer: Int {
+        every inner: Int {
+          is_paired(pairs, outer, inner)
+            == (is_paired(before, outer, inner)
+              or (outer == container and would_have(row[..at], inner, old_asset, new_asset)))
+        }
+      }
+
+      content = if Asset(asset) == old_asset { new_asset } else { Asset(asset) }
+      pairs.push(Pair { container: Asset(container), content })
+    }
+  }
+
+  prove every pair in pairs { is_paired(pairs, Int(pair.container), Int(pair.content)) }
   pairs
 }
 
@@ -135,4 +185,22 @@ pub spec fn comes_first(chain: [Asset], other: [Asset]) -> Bool {
 // How many different pairs there are.
 pub spec fn pair_count(pairs: [Pair], asset_count: Int) -> Int {
   grid_total(asset_count, asset_count, (outer, inner) => Int(is_paired(pairs, outer, inner)))
+}
+
+// Whether the row would have this asset, with the new one in place of the old.
+pub spec fn would_have(row: [u32], asset: Int, old_asset: Asset, new_asset: Asset) -> Bool {
+  (asset != Int(old_asset) and occurrences(row, asset) > 0)
+    or (asset == Int(new_asset) and occurrences(row, Int(old_asset)) > 0)
+}
+
+// Each pair is held once and in order, between assets that have rows, and there aren't too many.
+spec fn are_tidy(contents: Rows, containers: Rows) -> Bool {
+  opaque
+
+  max(contents.count(), contents.entries.size) <= max_count
+    and contents.are_below(contents.count())
+    and containers.are_sorted()
+    and every outer: Int {
+      every inner: Int { contents.times(outer, inner) <= 1 }
+    }
 }

@@ -105,7 +105,7 @@ pub type Graph {
   claim @link_count == links_held(@blocks.layout.all, @by_shot)
   claim @asset_costs.size == @asset_count()
     and are_costs(@asset_costs, @frames, @blocks.layout.all, @by_shot, @nesting.contents)
-  claim @nesting.contents.count() <= @asset_count()
+  claim @nesting.contents.count() <= @asset_count() and has_no_loop(@nesting.contents)
   claim @has_matching_parts() and are_within_film(@blocks.layout.all, @by_shot)
   // The links take no more bytes than they would in plain lists.
   claim @blocks.bytes() + @by_shot.byte_size() + @by_asset.byte_size()
@@ -343,6 +343,44 @@ fn check_pairs(pairs: [Pair], asset_count: Size) fails NestingProblem {
 // links. If an asset is unknown, or one would then contain itself, the graph stays as it was.
 pub fn Graph.replace_content(edit self, old_asset: Asset, new_asset: Asset) -> List<Asset>
     fails NestingProblem {
+  claim never panics
+  claim terminates
+  claim if fails or result.is_empty() { identical(self, old self) }
+  claim identical(self, Graph { ..old self, nesting: @nesting, asset_costs: @asset_costs })
+
+  // It's only refused for an unknown asset, or for a loop that it would really make.
+  claim if Int(old_asset) >= @asset_count() {
+    fails :unknown_asset(old_asset)
+  } else if Int(new_asset) >= @asset_count() {
+    fails :unknown_asset(new_asset)
+  } else if fails problem {
+    problem is :contains_itself(assets)
+      and @would_loop(assets, old_asset, new_asset)
+      and assets.all_distinct(asset => asset)
+      and every asset in assets { assets[0] <= asset }
+  }
+
+  claim if succeeds {
+    every outer: Int {
+      every inner: Int {
+        @contains(outer, inner) == (old self).would_contain(outer, inner, old_asset, new_asset)
+      }
+    }
+  }
+
+  claim every assets: List<Asset> {
+    if succeeds { not (old self).would_loop(assets, old_asset, new_asset) }
+  } by {
+    if succeeds { makes_no_loop(old self, self, old_asset, new_asset, assets) }
+  }
+
+  claim if succeeds {
+    result.is_sorted() and every outer: Asset {
+      result.count_of(outer)
+        == Int(old_asset != new_asset and (old self).contains(Int(outer), Int(old_asset)))
+    }
+  }
+
   if Int(old_asset) >= @asset_count() { fail :unknown_asset(old_asset) }
   if Int(new_asset) >= @asset_count() { fail :unknown_asset(new_asset) }
   if old_asset == new_asset { return [] }
@@ -809,6 +847,30 @@ pub spec fn Graph.contains(self, outer: Int, inner: Int) -> Bool {
   @nesting.contents.times(outer, inner) > 0
 }
 
+// Whether it would, with the new asset in place of the old one.
+pub spec fn Graph.would_contain(
+  self,
+  outer: Int,
+  inner: Int,
+  old_asset: Asset,
+  new_asset: Asset,
+) -> Bool {
+  if inner == Int(new_asset) {
+    @contains(outer, inner) or @contains(outer, Int(old_asset))
+  } else {
+    @contains(outer, inner) and inner != Int(old_asset)
+  }
+}
+
+// With the new asset in place of the old one, each would contain the next, and the last the first.
+pub spec fn Graph.would_loop(self, assets: [Asset], old_asset: Asset, new_asset: Asset) -> Bool {
+  assets.size > 0
+    and (every at in 1..assets.size {
+      @would_contain(Int(assets[at - 1]), Int(assets[at]), old_asset, new_asset)
+    })
+    and @would_contain(Int(assets[assets.size - 1]), Int(assets[0]), old_asset, new_asset)
+}
+
 // Whether one asset is the other, or contains it at any depth.
 pub spec fn Graph.includes(self, outer: Int, inner: Int) -> Bool {
   leads(@nesting.contents, outer, inner)
@@ -919,6 +981,12 @@ spec fn are_costs(
   every asset, cost in costs {
     cost == cost_of(frames, shot => Int(is_needed(all, by_shot, contents, shot, asset)))
   }
+}
+
+spec fn has_no_loop(contents: Rows) -> Bool {
+  opaque
+
+  every assets: List<Asset> { not ranking.is_loop(contents, assets) }
 }
 
 // Graph.would_need, for a graph that's still in parts.

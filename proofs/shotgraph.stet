@@ -316,3 +316,23 @@ internal proof fn Graph.follows_chain(self, chain: [Asset], shot: Shot, asset: A
 
   reach.follows(@nesting.contents, chain, Int(chain[0]), Int(asset))
 }
+
+// A loop that the replacement made would be one in the graph after it, and no graph has any.
+proof fn makes_no_loop(
+  before: Graph,
+  after: Graph,
+  old_asset: Asset,
+  new_asset: Asset,
+  assets: List<Asset>,
+) {
+  require every outer: Int {
+    every inner: Int {
+      after.contains(outer, inner) == before.would_contain(outer, inner, old_asset, new_asset)
+    }
+  }
+
+  claim not before.would_loop(assets, old_asset, new_asset)
+
+  unfold has_no_loop(after.nesting.contents)
+  prove not ranking.is_loop(after.nesting.contents, assets)
+}
