@@ -87,6 +87,24 @@ pub fn never_looks_free(
   )
 }
 
+// What would hurt with a replacement is a shot that goes stale unnoticed. So if a shot gains or
+// loses any asset, a change to the containers that were given back always lists that shot.
+pub fn lists_stale_shots(
+  take graph: Graph,
+  old_asset: Asset,
+  new_asset: Asset,
+  shot: Shot,
+  asset: Asset,
+) -> Bool fails Problem | NestingProblem {
+  claim if succeeds { result }
+
+  spec before = graph
+  was_needed = graph.needed_by(shot).has(asset)
+  containers = graph.replace_content(old_asset, new_asset)
+  proof graph.keeps_needs(before, containers, Int(shot), Int(asset))
+  graph.needed_by(shot).has(asset) == was_needed or graph.shots_to_redo(containers).has(shot)
+}
+
 // On each_asset or each_shot itself, this claim would ask every caller to prove it of their visit.
 pub fn visit_all(graph: Graph, shot: Shot, asset: Asset) fails Problem {
   claim never panics

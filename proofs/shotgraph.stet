@@ -336,3 +336,55 @@ proof fn makes_no_loop(
   unfold has_no_loop(after.nesting.contents)
   prove not ranking.is_loop(after.nesting.contents, assets)
 }
+
+// A shot that needs none of the edited containers needs just what it did before.
+internal proof fn Graph.keeps_needs(self, before: Graph, edited: [Asset], shot: Int, asset: Int) {
+  require every own: Int { @has_link(shot, own) == before.has_link(shot, own) }
+  require every outer: Asset {
+    every inner: Int {
+      edited.has(outer) or @contains(Int(outer), inner) == before.contains(Int(outer), inner)
+    }
+  }
+
+  claim @touches(edited, shot) or @needs(shot, asset) == before.needs(shot, asset)
+
+  if not @touches(edited, shot) {
+    needs_contents(self, shot)
+    needs_contents(before, shot)
+    prove every own: Int {
+      if @has_link(shot, own) and (@includes(own, asset) or before.includes(own, asset)) {
+        @needs(shot, asset) and before.needs(shot, asset)
+      }
+    } by {
+      rows = if @includes(own, asset) { @nesting.contents } else { before.nesting.contents }
+      reach.passes_on(rows, each => @needs(shot, each) and before.needs(shot, each), own, asset)
+    }
+  }
+}
+
+proof fn needs_contents(graph: Graph, shot: Int) {
+  claim every own: Int {
+    if graph.has_link(shot, own) { graph.needs(shot, own) }
+  }
+
+  claim every outer: Asset {
+    every inner: Asset {
+      if graph.needs(shot, Int(outer)) and graph.contains(Int(outer), Int(inner)) {
+        graph.needs(shot, Int(inner))
+      }
+    }
+  }
+
+  prove every own: Int { graph.includes(own, own) }
+  prove every own: Int {
+    every outer: Asset {
+      every inner: Asset {
+        if graph.includes(own, Int(outer)) and graph.contains(Int(outer), Int(inner)) {
+          graph.includes(own, Int(inner))
+        }
+      }
+    }
+  } by {
+    reach.leads_on(graph.nesting.contents, own, outer, inner)
+  }
+}
