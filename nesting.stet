@@ -89,7 +89,6 @@ pub fn Nesting.pairs_replacing(self, old_asset: Asset, new_asset: Asset) -> List
     }
   }
 
-  proof unfold are_tidy(@contents, @containers)
   var pairs = List<Pair>()
   pairs.reserve_exact(@contents.entries.size)
   for container in 0..@contents.count() {
@@ -105,7 +104,6 @@ pub fn Nesting.pairs_replacing(self, old_asset: Asset, new_asset: Asset) -> List
     spec before = pairs
     row = @contents.row(container)
     for at, asset in row {
-      invariant pairs.size == before.size + at
       invariant every outer: Int {
         every inner: Int {
           is_paired(pairs, outer, inner)

@@ -333,7 +333,6 @@ proof fn makes_no_loop(
 
   claim not before.would_loop(assets, old_asset, new_asset)
 
-  unfold has_no_loop(after.nesting.contents)
   prove not ranking.is_loop(after.nesting.contents, assets)
 }
 
@@ -375,7 +374,6 @@ proof fn needs_contents(graph: Graph, shot: Int) {
     }
   }
 
-  prove every own: Int { graph.includes(own, own) }
   prove every own: Int {
     every outer: Asset {
       every inner: Asset {
