@@ -1,5 +1,5 @@
 #!/bin/sh
-# Releases two new programs that make every call between them. They have to prove the package's
+# Releases three new programs that make every call between them. They have to prove the package's
 # claims without proofs/found/, which the gate never tries. Run this after changing a proof.
 set -eu
 
@@ -67,3 +67,26 @@ END
 
 stet release
 test "$(out/main | tr '\n' '|')" = "[20, 20] 32|20 [1]|[0, 1] [0, 1]|[0, 1]|"
+
+# This one replaces an asset, and matches on every NestingProblem.
+cat > src/main.stet <<'END'
+must only panic explicitly
+
+import film/shotgraph { Asset, Link, Pair, Shot }
+
+fn main() {
+  frames: List<u32> = [100, 20]
+  var graph = shotgraph.compress(frames, 3, [Link { shot: Shot(1), asset: Asset(0) }])
+  graph.set_nesting([Pair { container: Asset(0), content: Asset(1) }])
+  Console.print("{graph.replace_content(Asset(1), Asset(2))} {graph.costs()}")
+  _ = graph.replace_content(Asset(2), Asset(0)) catch problem {
+    match problem {
+      :contains_itself(assets) => Console.print("{assets} {graph.costs()}")
+      :too_many_pairs | :unknown_asset(_) => fail problem
+    }
+  }
+}
+END
+
+stet release
+test "$(out/main | tr '\n' '|')" = "[0] [20, 0, 20]|[0] [20, 0, 20]|"
