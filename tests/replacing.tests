@@ -88,6 +88,9 @@ fn check_replacements(start: Nested, replacements: [(Asset, Asset)]) {
   var graph = start.checked(), plain = copy start
   for (old_asset, new_asset) in replacements {
     edited = plain.replaced(old_asset, new_asset)
+    holds_old = new_asset != old_asset and graph.affected_by([old_asset]).has(new_asset)
+    expect edited.has_loop() == holds_old
+
     containers = graph.replace_content(old_asset, new_asset) catch :contains_itself(assets) {
       edited.check_loop(assets)
       plain.check(graph)
