@@ -66,6 +66,35 @@ A pair is never a link, so `assets_of`, `shots_of`, the visits, the bundles, the
 2. `:unknown_asset(asset)`, for the first that isn't in the film, taking a pair's container first.
 3. `:contains_itself(assets)`, which lists one loop from its lowest asset. Each contains the next, and the last contains the first.
 
+### Replacing an asset
+
+When an asset is superseded, `replace_content(old_asset, new_asset)` puts the new one in its place in every asset that directly contains it, and gives back those containers.
+
+```stet
+import film/shotgraph { Asset, Link, Pair, Shot }
+
+fn main() {
+  // Shot 0 uses the lantern, and shot 1 chose the plain brass for itself.
+  (lantern, brass, aged_brass) = (Asset(0), Asset(1), Asset(2))
+  frames: List<u32> = [100, 20]
+  links = [Link { shot: Shot(0), asset: lantern }, Link { shot: Shot(1), asset: brass }]
+  var graph = shotgraph.compress(frames, 3, links)
+  graph.set_nesting([Pair { container: lantern, content: brass }])
+
+  edited = graph.replace_content(brass, aged_brass)
+  Console.print("{edited}")  // [0], the lantern
+  Console.print("{graph.combined_cost(edited)}")  // 100
+  Console.print("{graph.costs()}")  // [100, 20, 100]
+}
+```
+
+The old asset keeps its own contents and its links. A container that had both assets has the new one once. If nothing contains the old asset, or the two are the same, nothing changes and the list is empty.
+
+It fails with a `NestingProblem` for the first of these that applies, and leaves the graph as it was:
+
+1. `:unknown_asset(asset)`, for the old asset and then the new one, even if there's nothing to replace.
+2. `:contains_itself(assets)`, if the new asset contains the old one at any depth. It lists a loop that the replacement would have made.
+
 ## Calls
 
 | Call | What it gives |
@@ -73,10 +102,11 @@ A pair is never a link, so `assets_of`, `shots_of`, the visits, the bundles, the
 | `compress(frames, asset_count, links)` | A `Graph`. Shot `i` is `frames[i]` long. Links may come in any order, though shot by shot is quickest, and a repeated one counts once. It uses several cores on a large film. |
 | `assets_of(shot)`, `shots_of(asset)` | A list in ascending order, read from that shot's or asset's own bundles. |
 | `each_asset(shot, visit)`, `each_shot(asset, visit)` | The same, in no particular order and without allocating. |
-| `costs()` | For every asset, the frames to redo if it alone changes. `compress` works these out in one pass over the bundles, `set_nesting` works them out again, and this copies them. |
+| `costs()` | For every asset, the frames to redo if it alone changes. `compress` works these out in one pass over the bundles, `set_nesting` and `replace_content` work them out again, and this copies them. |
 | `combined_cost(changed)` | The frames to redo if all of these assets change, with each shot counted once. |
 | `shots_to_redo(changed)` | Those shots, in ascending order. |
 | `set_nesting(pairs)` | Replaces the nesting. Pairs may come in any order, and a repeated one counts once. |
+| `replace_content(old_asset, new_asset)` | Puts the new asset wherever the old one is directly contained, and gives those containers, once each and in ascending order. |
 | `needed_by(shot)` | All the assets that it needs, in ascending order. |
 | `affected_by(changed)` | The changed assets and all that contain any of them at any depth, in ascending order, whether or not a shot needs them. |
 | `why_needed(shot, asset)` | The shortest chain from one of the shot's own assets to this one, each containing the next. A tie goes to the lower asset where the chains first differ. It's empty if the shot doesn't need the asset. |
@@ -122,7 +152,7 @@ These are bench/main.stet's films. A studio film's shots use all of their sequen
 | Series, leaving out 2% | 21 million | 7.7 | 1.2 s |
 | Sparse random links | 1 million | 1.01 | 65 ms |
 
-A nesting is never flattened, and no call's time grows with the number of routes. A question searches just the assets and pairs that it reaches, at about 50 ns an asset. `set_nesting` reads every link, and then goes through the shots 64 at a time, following the pairs that those need (spread.stet). So at worst its time is the assets and pairs, times a 64th of the shots.
+A nesting is never flattened, and no call's time grows with the number of routes. A question searches just the assets and pairs that it reaches, at about 50 ns an asset. `set_nesting` reads every link, and then goes through the shots 64 at a time, following the pairs that those need (spread.stet). So at worst its time is the assets and pairs, times a 64th of the shots. A replacement that edits anything builds the nesting again, and takes about as long.
 
 | Film and nesting | `set_nesting` |
 |-|-:|
@@ -142,6 +172,8 @@ These hold for every film and nesting, whichever bundles the searches choose. Th
 - **The costs are exact.** Each of `costs` is the frames of the shots that need that asset. `shots_to_redo` gives just the shots that need a changed asset, at any depth, once each and in ascending order, and `combined_cost` is their frames. So a stale shot is always listed and paid for, and no change costs more than the whole film. Until there's a nesting, a shot needs just what it's linked to.
 - **A nesting holds just its pairs, and never adds a link or loses one.** `set_nesting` changes nothing but the nesting and the costs, and if it fails, nothing at all.
 - **Just the bad nestings are refused,** each for the first reason that applies. One with a loop is always refused. A loop that's reported is really in the pairs, and lists each asset once, from the lowest. An unknown asset that's reported is the first.
+- **A replacement edits just the pairs in which the old asset is the one contained,** and gives back just their containers, once each and in ascending order. It changes nothing but the nesting and the costs, and if it fails or gives back none, nothing at all. If a shot gains or loses an asset by it, `shots_to_redo` of those containers lists that shot.
+- **Just the bad replacements are refused.** An unknown asset always is, and the old one is named first. Any other refusal lists a loop that the replacement would really make, and no graph ever has a loop.
 - **Needs, affected assets and chains are exact.** `needed_by` and `affected_by` give just those assets, once each and in ascending order. `why_needed` gives a real chain if the shot needs the asset, and otherwise an empty one. No other chain is shorter, or as short and lower where they first differ.
 - **`nesting_byte_size` is at most 16 for each asset and each different pair, plus 16,** for any nesting that `set_nesting` accepts.
 - **Each link is visited once.** If `each_asset` or `each_shot` succeeds, it has made one visit for each of that shot's or asset's links, and no other.
@@ -149,7 +181,7 @@ These hold for every film and nesting, whichever bundles the searches choose. Th
 - **A block's bundles save bytes, padding included.** Leaving any one of them loose, or any several, would make the block larger.
 - **The general search's bundles save bytes,** taken together and with the table that they need, against leaving their links loose.
 - **`byte_size` is never more than `plain_byte_size`,** which is 4 bytes for each link and each row in each direction, and 8 more.
-- **No call panics or runs forever.** That covers every index, mask and sum in `compress`, `assets_of`, `shots_of`, `costs`, `combined_cost`, `shots_to_redo`, `set_nesting`, `needed_by`, `affected_by`, `why_needed`, `bundles`, `bundle_count` and the byte sizes.
+- **No call panics or runs forever.** That covers every index, mask and sum in `compress`, `assets_of`, `shots_of`, `costs`, `combined_cost`, `shots_to_redo`, `set_nesting`, `replace_content`, `needed_by`, `affected_by`, `why_needed`, `bundles`, `bundle_count` and the byte sizes.
 
 ### Where the proofs stop
 
@@ -163,6 +195,9 @@ These hold for every film and nesting, whichever bundles the searches choose. Th
 
 - That `byte_size` is the real size. The tests compare it with what a copy of the graph allocates, and test/large.stet with an estimate that includes the allocator's rounding, which may add up to a quarter. test/memory.stet checks that what the heap holds, with any spare room in the lists, is within a tenth of it.
 - That `nesting_byte_size` is the real size, with no room kept for repeated pairs. It's compared with a copy and with the heap in the same way.
+- That after a replacement, the nesting takes the same bytes as if its pairs had been given.
+- That a replacement would make a loop just when the new asset contains the old one.
+- That a replacement in 200,000 containers takes under five seconds.
 - That time doesn't grow with the number of routes. The tests have a nesting with 2^60 of them, and test/nesting.stet gives one that's a million deep, and one that's 200,000 wide, five seconds each.
 - That a loop's message lists the whole loop.
 - That a real block grows when its bundles are left loose. block.tests builds it both ways.
@@ -170,4 +205,4 @@ These hold for every film and nesting, whichever bundles the searches choose. Th
 - That any bundles are found at all, and how well a film compresses.
 - That the same links give the same bundles, in any order.
 
-The tests also compare every answer with a plain list of links, on every film of three shots and four assets and on generated ones. test/large.stet does the same with up to five million links. Nestings are compared with a plain list of pairs, on every nesting of three assets and on generated ones, and test/nesting.stet compares films of a real size with their flattened links.
+The tests also compare every answer with a plain list of links, on every film of three shots and four assets and on generated ones. test/large.stet does the same with up to five million links. Nestings are compared with a plain list of pairs, on every nesting of three assets and on generated ones, and test/nesting.stet compares films of a real size with their flattened links. Replacements are compared with that list too, for every two assets of one film, and several in a row in generated nestings.

@@ -84,8 +84,8 @@ NestingProblem is Shown {
   }
 }
 
-// A film's compressed links, which never change, and its nesting, which can be swapped. In each
-// direction, a link is either in the blocks or in the side.
+// A film's compressed links, which never change, and its nesting, which can be swapped or edited.
+// In each direction, a link is either in the blocks or in the side.
 pub type Graph {
   frames: List<u32>,
   pub readonly link_count: Size,
