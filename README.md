@@ -122,9 +122,9 @@ Number shots and assets from 0, with no large gaps, since an unused number takes
 There are two searches. Either may miss a saving, but that never changes an answer.
 
 - **The quick one** takes up to 64 shots that are nearly the same, as in a sequence, and makes a *block* of them and the assets that they share. It splits the block into bundles by the patterns of the missing links (split.stet). Those bundles' rows are packed as bit masks, so a question handles 64 shots or assets at a time (block.stet, layout.stet and blocks.stet).
-- **The general one** takes the links that are left. It starts with a group for each asset, and merges groups whose shots are alike, which it finds by MinHash (search.stet). It then does the same for shots. side.stet describes its packed lists. It gets the whole film when shots show different parts of a cast, or leave out less than about 1% of what they share.
+- **The general one** takes the links that are left. It starts with a group for each asset, and merges groups whose shots are alike, which it finds by MinHash (search.stet). It then does the same for shots. side.stet describes its packed lists. It gets the whole film when shots differ in much of what they use, or leave out less than about 1% of what they share.
 
-Rules of thumb choose between them, and the sizes aren't compared. On sequences of a dozen shots, or of thousands, the quick search's graph can be 40% larger than the general one's would be.
+Rules of thumb choose between them, and the sizes aren't compared. On sequences of a dozen shots, or of thousands, the quick search's graph can be 40% larger than the general one's would be. If the shots share a large set and differ only in a few whole characters, it can be many times larger: 5 times on one sequence of 300 shots, and 19 times on one of 2,000.
 
 `byte_size` counts every list, mask and table that holds the links. It leaves out the frames, at 4 bytes a shot, the costs, at 8 bytes an asset, and the nesting. The blocks need a table of all the shots and one of all the assets, so a film in which they'd save less than that gets none. Likewise, if all the shots are in blocks, the general search's bundles have to pay for a second table of the assets. And every 64 of a block's bundles take a word for each of its shots, so the bundles that save least are left loose if they wouldn't pay for a last, partly filled word (padding.stet).
 
@@ -164,30 +164,28 @@ A nesting is never flattened, and no call's time grows with the number of routes
 
 ## What's proved
 
-These hold for every film and nesting, whichever bundles the searches choose. The claims are in shotgraph.stet and proved.stet, and most of the lemmas are in proofs/. A program that adds this package proves the ones that it uses again, in its first release. The gate doesn't try that, so run slow/importer.sh after you change a proof.
+These hold for every film and nesting, whichever bundles the searches choose. The claims are in shotgraph.stet and proved.stet, and most of the lemmas are in proofs/. A program that adds this package proves just some of them again when it's released, and trusts the rest. `stet prove deps` proves them all there. The gate doesn't try such a release, so run slow/importer.sh after you change a proof.
 
 - **No link is lost, repeated or made up.** The graph holds each link that `compress` was given exactly once for its shot and once for its asset, and holds no other. It has the film's frames and counts, and `link_count` is the number of different links.
-- **Just the bad calls are refused.** `compress` fails exactly when the film is too large, or a link names a shot or an asset that isn't in it. `assets_of`, `shots_of`, `combined_cost`, `shots_to_redo`, `needed_by`, `affected_by` and `why_needed` fail exactly when they name one. `each_asset` and `each_shot` fail then too. The problem is `:too_large` for such a film, and otherwise names a shot or an asset that was given and isn't in the film. For `compress`, that's from the first bad link, and `why_needed` names the shot if both are unknown.
+- **Just the bad calls are refused.** `compress` fails just for a film that's too large, or for a link to a shot or an asset that isn't in the film, and it reports the first such link. A question fails just when it's given an unknown shot or asset, and names it. `why_needed` names the shot if both are unknown.
 - **The lists are exact.** `assets_of` and `shots_of` give just what the film links to that shot or asset, once each and in ascending order.
 - **The costs are exact.** Each of `costs` is the frames of the shots that need that asset. `shots_to_redo` gives just the shots that need a changed asset, at any depth, once each and in ascending order, and `combined_cost` is their frames. So a stale shot is always listed and paid for, and no change costs more than the whole film. Until there's a nesting, a shot needs just what it's linked to.
 - **A nesting holds just its pairs, and never adds a link or loses one.** `set_nesting` changes nothing but the nesting and the costs, and if it fails, nothing at all.
 - **Just the bad nestings are refused,** each for the first reason that applies. One with a loop is always refused. A loop that's reported is really in the pairs, and lists each asset once, from the lowest. An unknown asset that's reported is the first.
 - **A replacement edits just the pairs in which the old asset is the one contained,** and gives back just their containers, once each and in ascending order. It changes nothing but the nesting and the costs, and if it fails or gives back none, nothing at all. If a shot gains or loses an asset by it, `shots_to_redo` of those containers lists that shot.
 - **Just the bad replacements are refused.** An unknown asset always is, and the old one is named first. Any other refusal lists a loop that the replacement would really make, and no graph ever has a loop.
-- **Needs, affected assets and chains are exact.** `needed_by` and `affected_by` give just those assets, once each and in ascending order. `why_needed` gives a real chain if the shot needs the asset, and otherwise an empty one. No other chain is shorter, or as short and lower where they first differ.
+- **Needs, affected assets and chains are exact.** `needed_by` and `affected_by` give just those assets, once each and in ascending order. `why_needed` gives a real chain if the shot needs the asset, and otherwise an empty one. It's the shortest chain, and a tie goes to the lower asset where the chains first differ.
 - **`nesting_byte_size` is at most 16 for each asset and each different pair, plus 16,** for any nesting that `set_nesting` accepts.
 - **Each link is visited once.** If `each_asset` or `each_shot` succeeds, it has made one visit for each of that shot's or asset's links, and no other.
-- **Every bundle saves space.** `bundles` gives `bundle_count` of them, with their lists in ascending order. Each has more links than the numbers that it takes, which are one for each shot, one for each asset and one for itself. It has only real links, and no link is in two.
-- **A block's bundles save bytes, padding included.** Leaving any one of them loose, or any several, would make the block larger.
-- **The general search's bundles save bytes,** taken together and with the table that they need, against leaving their links loose.
+- **Bundles are real.** `bundles` gives `bundle_count` of them, with their lists in ascending order. Each has only real links, and no link is in two.
+- **Every bundle saves space.** It has more links than the numbers that it takes to list it: one for each shot, one for each asset and one for itself. In bytes, a block would be larger if any one of its bundles were left as loose links, or any several, padding included. For the general search's bundles, the saving in bytes is proved only of all of them together, with the table that they need.
 - **`byte_size` is never more than `plain_byte_size`,** which is 4 bytes for each link and each row in each direction, and 8 more.
-- **No call panics or runs forever.** That covers every index, mask and sum in `compress`, `assets_of`, `shots_of`, `costs`, `combined_cost`, `shots_to_redo`, `set_nesting`, `replace_content`, `needed_by`, `affected_by`, `why_needed`, `bundles`, `bundle_count` and the byte sizes.
+- **No call panics or runs forever.** That covers every index, mask and sum. How long a call takes isn't proved.
 
 ### Where the proofs stop
 
-- **Bytes are counted by a formula,** from the lengths of the graph's lists. That it matches real memory is only tested. What a block's bundles save is counted by a second formula, from their numbers of shots and assets, and that it matches the block's lists is only tested too. One of the general search's bundles has its own saving proved in numbers, and their saving in bytes is for all of them together.
-- **Visits are counted in `call_visit`** (lists.stet). That each reaches your function with the same number is only tested, and so is stopping at the first one that fails.
-- **`each_asset` and `each_shot` are proved with a visit that does nothing** to end, not to panic, not to allocate, and to succeed for every shot and asset in the film. Your own visit may do otherwise.
+- **Bytes are counted by formulas.** Every rule about bytes above is proved of a count of what's stored. That those counts match real memory is only tested.
+- **Your own visit isn't covered.** `each_asset` and `each_shot` are proved with a visit that does nothing. Then they end, never panic or allocate, and succeed for every shot and asset in the film. Their visits are counted in `call_visit` (lists.stet), just before your function. That yours gets the same number is only tested, and so is stopping at the first visit that fails.
 - **A caller's own `must not panic` can't use these proofs.** Its release checks the package's guards afresh, and refuses. Write `must only panic explicitly` there instead.
 - Running out of memory isn't covered.
 
