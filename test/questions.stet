@@ -1,0 +1,83 @@
+// Times long runs of questions about large films, leaving out compressing and nesting them.
+
+import shotgraph { Asset, Graph, Link, Pair, Shot }
+
+data Mismatch { answer: Text }
+
+fn main() {
+  check_widely_used_asset()
+  check_wide_set()
+  check_wide_shot()
+}
+
+fn check(is_right: Bool, answer: Str) {
+  if not is_right { fail Mismatch { answer } }
+}
+
+// Asks each of `count` questions, and fails as soon as they've taken too long.
+fn check_each<E>(name: Str, count: Size, limit: Duration, is_right: fn(Int) -> Bool fails E)
+    fails Mismatch | E {
+  start = Clock.monotonic()
+  for number in 0..count {
+    if not is_right(number) { fail Mismatch { answer: "question {number} about {name}" } }
+    if number % 100 == 99 and Clock.monotonic() - start >= limit {
+      fail Mismatch { answer: "{number + 1} of {count} questions about {name} took {limit}" }
+    }
+  }
+}
+
+fn compressed(shot_count: Size, asset_count: Size, links: [Link]) -> Graph {
+  shotgraph.compress(List.filled(shot_count, u32(50)), asset_count, links)
+}
+
+// Shot s is linked to assets 10s to 10s + 9.
+fn ten_each(shot_count: Size) -> List<Link> {
+  List.filled_by(10 * shot_count, asset => Link { shot: Shot(asset / 10), asset: Asset(asset) })
+}
+
+// Every prop of 30,000 shots contains the brass. One more shot has just that, and one has nothing.
+fn check_widely_used_asset() {
+  brass = Asset(300_000)
+  var graph = compressed(30_002, 300_001, ten_each(30_000) + [Link { shot: 30_000, asset: brass }])
+  graph.set_nesting(List.filled_by(300_000, prop => Pair {
+    container: Asset(prop),
+    content: brass,
+  }))
+
+  check_each("the brass", 50_000, 5s, number => match number {
+    0..30_000 => graph.why_needed(Shot(number), brass) == [Asset(10 * number), brass]
+    30_000..40_000 => graph.why_needed(30_000, brass) == [brass]
+    else => graph.why_needed(30_001, brass).is_empty()
+  })
+}
+
+// 20,000 shots are linked to an asset that contains 500,000 others.
+fn check_wide_set() {
+  links = List.filled_by(20_000, shot => Link { shot: Shot(shot), asset: 0 })
+  var graph = compressed(20_000, 500_001, links)
+  graph.set_nesting(List.filled_by(500_000, at => Pair { container: 0, content: Asset(at + 1) }))
+
+  check(graph.why_needed(0, 0) == [0], "the wide set itself")
+  check_each("a wide set", 500_000, 5s, at => {
+    graph.why_needed(0, Asset(at + 1)) == [Asset(0), Asset(at + 1)]
+  })
+}
+
+// The even shots are linked to all of 200,000 assets, and the odd shots to the even assets.
+fn check_wide_shot() {
+  var links = List<Link>()
+  for shot in 0..40 {
+    for asset in 0..200_000 {
+      if shot % 2 == 0 or asset % 2 == 0 {
+        links.push(Link { shot: Shot(shot), asset: Asset(asset) })
+      }
+    }
+  }
+
+  graph = compressed(40, 200_000, links)
+  check_each("two wide shots", 200_000, 5s, asset => {
+    chain: List<Asset> = [Asset(asset)]
+    graph.why_needed(0, Asset(asset)) == chain
+      and graph.why_needed(1, Asset(asset)) == if asset % 2 == 0 { chain } else { [] }
+  })
+}
