@@ -16,13 +16,14 @@ import ./shotgraph { Asset, Shot }
 import ./side { Side }
 import ./split { Member, Split }
 
-// An asset's row lists its pieces. Every loose link to a shot in a block is listed here, even if
-// the block doesn't have that asset, so that a question about assets can usually be answered from
-// the masks alone.
+// An asset's row lists its pieces, block by block. Every loose link to a shot in a block is listed
+// here, even if the block doesn't have that asset, so that a question about assets can usually be
+// answered from the masks alone.
 //
 // In a film with no blocks, `by_asset` has no rows.
 pub type Blocks { pub readonly layout: Layout = Layout.empty(), by_asset: Rows = Rows.new() }
   claim every piece in @by_asset.entries { piece < @layout.piece_masks.size }
+  claim go_by_block(@layout, @by_asset)
 
 // Nearly all rows have at most this many pieces.
 const short_row = 16
@@ -78,6 +79,7 @@ pub fn Blocks.with_costs(
     rows.finds_entry(by_asset, piece, by_asset.count())
   }
 
+  proof files_by_block(laid_out, by_asset, rest)
   blocks = Blocks { layout: laid_out, by_asset }
   proof {
     lists_all_links(blocks, rest)
@@ -282,6 +284,26 @@ inline fn Blocks.pieces_of(self, asset: Size) -> [u32] {
   claim result == @by_asset.row_or_empty(asset) and @layout.has_pieces(result)
 
   if asset < @by_asset.count() { @by_asset.row(asset) } else { [] }
+}
+
+// Of the asset's pieces, this reads just those in the shot's own block.
+pub fn Blocks.has(self, shot: Size, asset: Size) -> Bool {
+  claim never panics
+  claim result == (@times(shot, asset) > 0)
+
+  proof layout.finds_block(@layout.places, @layout.all, shot)
+  (number, slot) = @layout.place_of(shot) else return false
+  pieces = @pieces_of(asset)
+  proof unfold go_by_block(@layout, @by_asset)
+  start = pieces.partition_point(piece => @layout.piece_blocks[piece] < number)
+  for at in start..pieces.size {
+    invariant every done in 0..at { not @layout.piece_has(pieces[done], shot) }
+
+    if @layout.piece_blocks[pieces[at]] > number { break }
+    if (@layout.piece_masks[pieces[at]] >> slot) & 1 == 1 { return true }
+  }
+
+  false
 }
 
 pub simd fn Blocks.each_shot<E>(self, asset: Size, visit: fn(u32) fails E) fails E {

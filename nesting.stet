@@ -4,7 +4,7 @@ part proofs/nesting
 
 import ./lists { grid_total, occurrences }
 import ./order { as_assets }
-import ./reach { are_fewest_steps, joins, leads, reaches }
+import ./reach { are_fewest_steps, has_real_steps, joins, leads, reaches }
 import ./rows { Rows }
 import ./shotgraph { Asset, Pair, is_paired, max_count }
 
@@ -123,7 +123,9 @@ pub fn Nesting.pairs_replacing(self, old_asset: Asset, new_asset: Asset) -> List
 
 // Returns the shortest chain from one of the starts down to the goal, or an empty one if there's
 // none. Of equally short chains, it's the one with the lower asset where they first differ.
-pub fn Nesting.chain(self, starts: [Asset], goal: Asset) -> List<Asset> {
+// `steps` says how far from the goal each asset is that could be in it.
+pub fn Nesting.chain(self, starts: [Asset], goal: Asset, steps: Map<Asset, Size>) -> List<Asset> {
+  proved require @is_guide(steps, starts, goal)
   claim never panics
   claim terminates
   claim result.is_empty() == not reaches(@contents, starts, Int(goal))
@@ -132,20 +134,28 @@ pub fn Nesting.chain(self, starts: [Asset], goal: Asset) -> List<Asset> {
     if @is_chain(other, starts, goal) { comes_first(result, other) }
   }
 
-  steps = reach.steps_from(@containers, [goal])
-  proof finds_containers(self, steps, starts, goal)
-  var asset = nearest(starts, steps) else return []
-  var chain: List<Asset> = [asset]
-  while asset != goal {
-    invariant is_descent(self, steps, starts, chain) and chain[chain.size - 1] == asset
-    decreases steps[asset]
-
-    inside = @contents.row_if_any(Int(asset)).map(inner => Asset(inner))
-    proof has_nearer(self, steps, goal, asset, inside)
-    asset = nearest(inside, steps) else panic("the search came up from one of these")
-    chain.push(asset)
+  proof {
+    unfold are_tidy(@contents, @containers)
+    reads_guide(self, steps, starts, goal)
   }
 
+  var last = nearest(starts, steps) else return []
+  var chain: List<Asset> = [last]
+
+  // An asset may have far more contents than `steps` has assets, so it's those that are tried.
+  found = farthest_first(steps)
+  for at, (asset, count) in found {
+    invariant is_descent(self, steps, starts, chain) and chain[chain.size - 1] == last
+    invariant every done in 0..at { not comes_next(self, steps, last, found[done].0) }
+
+    if count + 1 == steps[last] and @containers.has(Int(asset), Int(last)) {
+      proof is_nearest(self, steps, found, last, at)
+      chain.push(asset)
+      last = asset
+    }
+  }
+
+  proof ends_at_goal(self, steps, found, last, goal)
   prove every other: List<Asset> {
     if @is_chain(other, starts, goal) { comes_first(chain, other) }
   } by {
@@ -153,6 +163,17 @@ pub fn Nesting.chain(self, starts: [Asset], goal: Asset) -> List<Asset> {
   }
 
   chain
+}
+
+// Returns the assets with their steps. Of those that are equally far, the lower come first.
+fn farthest_first(steps: Map<Asset, Size>) -> List<(Asset, Size)> {
+  claim never panics
+  claim terminates
+  claim are_farthest_first(result, steps)
+
+  var found = steps.entry_list().map(entry => (entry.key, entry.value))
+  found.sort_by(((asset, count)) => (-count, asset))
+  found
 }
 
 // Of the assets that the search found, returns the one with the fewest steps, and then the lowest.

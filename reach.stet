@@ -91,7 +91,7 @@ pub spec fn are_fewest_steps(steps: Map<Asset, Size>, rows: Rows, starts: [Asset
     and every from, count in steps { has_row(steps, rows, from, count) }
 }
 
-spec fn has_real_steps(steps: Map<Asset, Size>, rows: Rows, starts: [Asset]) -> Bool {
+pub spec fn has_real_steps(steps: Map<Asset, Size>, rows: Rows, starts: [Asset]) -> Bool {
   (every start in starts { steps.get(start) == 0 }) and every to, count in steps {
     if count == 0 {
       starts.has(to)

@@ -91,6 +91,15 @@ pub inline fn Rows.row_if_any(self, index: Size) -> [u32] {
   if index < @count() { @row(index) } else { [] }
 }
 
+pub fn Rows.has(self, index: Size, entry: Int) -> Bool {
+  proved require @are_sorted()
+  claim never panics
+  claim result == (@times(index, entry) > 0)
+
+  row = @row_if_any(index)
+  row.get(row.partition_point(each => each < entry)) is some(found) and found == entry
+}
+
 // For claims, which need a value even where `row` would panic.
 pub spec fn Rows.row_or_empty(self, index: Int) -> [u32] {
   if not 0 <= index < @starts.size - 1 { return [] }

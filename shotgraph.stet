@@ -102,7 +102,7 @@ pub type Graph {
     }
   }
 
-  claim @link_count == links_held(@blocks.layout.all, @by_shot)
+  claim @link_count == links_held(@blocks.layout.all, @by_shot) and lists_own_links(@blocks)
   claim @asset_costs.size == @asset_count()
     and are_costs(@asset_costs, @frames, @blocks.layout.all, @by_shot, @nesting.contents)
   claim @nesting.contents.count() <= @asset_count() and has_no_loop(@nesting.contents)
@@ -610,10 +610,52 @@ pub fn Graph.why_needed(self, shot: Shot, asset: Asset) -> List<Asset> fails Pro
     }
   }
 
-  linked = @assets_of(shot)
+  node = @shot_index(shot)
   _ = @asset_index(asset)
-  proof needs_through(self, Int(shot), linked)
-  @nesting.chain(linked, asset)
+  steps = reach.steps_from(@nesting.containers, [asset])
+  starts = @linked_among(node, steps.keys())
+  proof {
+    @nesting.guides_from_goal(steps, starts, asset)
+    chains_through(self, shot, starts, asset)
+  }
+
+  @nesting.chain(starts, asset, steps)
+}
+
+// Returns those of the assets that the shot is linked to.
+fn Graph.linked_among(self, shot: Size, assets: [Asset]) -> List<Asset> {
+  proved require shot < @shot_count()
+  claim never panics
+  claim every asset: Asset {
+    result.has(asset) == (assets.has(asset) and @has_link(shot, Int(asset)))
+  }
+
+  var linked = List<Asset>()
+  for at, next in assets {
+    invariant every asset: Asset {
+      linked.has(asset) == (assets[..at].has(asset) and @has_link(shot, Int(asset)))
+    }
+
+    if @finds_link(shot, Int(next)) { linked.push(next) }
+  }
+
+  linked
+}
+
+// Looks up one link, without listing the shot's assets or the asset's shots.
+fn Graph.finds_link(self, shot: Size, asset: Size) -> Bool {
+  proved require shot < @shot_count()
+  claim never panics
+  claim result == @has_link(shot, asset)
+
+  proof is_held_somewhere(self, shot, asset)
+  if asset >= @asset_count() { return false }
+  if @blocks.has(shot, asset) { return true }
+  if @by_shot.bundles_of(shot).size < @by_asset.bundles_of(asset).size {
+    @by_shot.has(shot, asset)
+  } else {
+    @by_asset.has(asset, shot)
+  }
 }
 
 // Returns every asset's cost, which is the frames to redo if it alone changes. Item i is asset i's.
@@ -934,6 +976,17 @@ spec fn are_within_film(all: [Block], by_shot: Side) -> Bool {
       if times_in_blocks(all, shot, asset) + by_shot.times(shot, asset) > 0 {
         0 <= shot < by_shot.node_count and 0 <= asset < by_shot.target_count
       }
+    }
+  }
+}
+
+// The blocks list each of their own links for its asset.
+spec fn lists_own_links(blocks: Blocks) -> Bool {
+  opaque
+
+  every shot: Int {
+    every asset: Int {
+      times_in_blocks(blocks.layout.all, shot, asset) <= blocks.times(shot, asset)
     }
   }
 }

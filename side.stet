@@ -202,6 +202,34 @@ pub inline fn Side.plain_targets(self, node: Size) -> [u32]? {
   @rows.row(node)
 }
 
+// The entries that stand for a node's bundles.
+pub fn Side.bundles_of(self, node: Size) -> [u32] {
+  claim never panics
+  claim every entry in result {
+    @target_count <= entry < @target_count + @bundle_count() and @rows.row_or_empty(node).has(entry)
+  }
+
+  claim every entry in @rows.row_or_empty(node) {
+    node >= @node_count or entry < @target_count or result.has(entry)
+  }
+
+  if node >= @node_count { return [] }
+  row = @rows.row(node)
+  row[row.partition_point(entry => entry < @target_count)..]
+}
+
+// Looks for the target among the node's loose links, and then in each of its bundles.
+pub fn Side.has(self, node: Size, target: Size) -> Bool {
+  proved require target < @target_count
+  claim never panics
+  claim result == (@times(node, target) > 0)
+
+  if node >= @node_count { return false }
+  proof finds_bundled(self, @rows.row_or_empty(node), target, @bundle_count())
+  @rows.has(node, target)
+    or @bundles_of(node).any(entry => @rows.has(@node_count + entry - @target_count, target))
+}
+
 pub fn Side.bundle_count(self) -> Size { @rows.count() - @node_count }
 
 pub fn Side.byte_size(self) -> Int { @rows.byte_size() }

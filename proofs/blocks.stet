@@ -40,6 +40,72 @@ proof fn has_known_pieces(laid_out: Layout, end: Int, rest: Side) {
   }
 }
 
+// Order
+
+// No piece is in a later block than one that comes after it.
+spec fn are_by_block(laid_out: Layout, pieces: [u32]) -> Bool {
+  every later in 0..pieces.size {
+    every at in 0..later {
+      block_of_piece(laid_out, pieces[at]) <= block_of_piece(laid_out, pieces[later])
+    }
+  }
+}
+
+spec fn block_of_piece(laid_out: Layout, piece: Int) -> Int {
+  laid_out.piece_blocks.get(piece) else 0
+}
+
+spec fn go_by_block(laid_out: Layout, by_asset: Rows) -> Bool {
+  opaque
+
+  every asset: Int { are_by_block(laid_out, by_asset.row_or_empty(asset)) }
+}
+
+proof fn has_loose_pieces(shots: [u32], rest: Side, first: Int) {
+  require 0 <= first, first + shots.size < 1 << 31
+  claim every entry in loose_entries(shots, rest, first) { first <= entry.1 < first + shots.size }
+
+  if shots.size > 0 { has_loose_pieces(shots[..shots.size - 1], rest, first) }
+}
+
+proof fn lists_by_block(laid_out: Layout, end: Int, rest: Side, asset: Int) {
+  require 0 <= end <= laid_out.all.size
+
+  spec pieces = in_row(all_entries(laid_out.all, end, rest), asset)
+  claim are_by_block(laid_out, pieces)
+  claim every piece in pieces { block_of_piece(laid_out, piece) < end }
+
+  if end > 0 {
+    (last, first) = (laid_out.all[end - 1], first_piece(laid_out.all, end - 1))
+    added =
+      member_entries(last, last.split.members, first) + loose_entries(last.shot_list(), rest, first)
+    lists_by_block(laid_out, end - 1, rest, asset)
+    comes_next(laid_out, end - 1, rest)
+    has_loose_pieces(last.shot_list(), rest, first)
+    prove every entry in added { first <= entry.1 < first + last.split.shot_masks.size }
+    prove every entry in added { block_of_piece(laid_out, entry.1) == end - 1 } by {
+      prove laid_out.piece_masks.get(first + (entry.1 - first))
+        == last.split.shot_masks[entry.1 - first]
+    }
+
+    prove every piece in in_row(added, asset) { block_of_piece(laid_out, piece) == end - 1 }
+    prove pieces == in_row(all_entries(laid_out.all, end - 1, rest), asset) + in_row(added, asset)
+  }
+}
+
+proof fn files_by_block(laid_out: Layout, by_asset: Rows, rest: Side) {
+  require every asset: Int {
+    by_asset.row_or_empty(asset)
+      == in_row(all_entries(laid_out.all, laid_out.all.size, rest), asset)
+  }
+
+  claim go_by_block(laid_out, by_asset)
+
+  prove every asset: Int { are_by_block(laid_out, by_asset.row_or_empty(asset)) } by {
+    lists_by_block(laid_out, laid_out.all.size, rest, asset)
+  }
+}
+
 // Links
 
 // How many of the entries link the shot to the asset.

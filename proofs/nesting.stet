@@ -53,15 +53,85 @@ pub proof fn Nesting.leads_nowhere(self) {
   }
 }
 
-proof fn finds_containers(nesting: Nesting, steps: Map<Asset, Size>, starts: [Asset], goal: Asset) {
-  require are_fewest_steps(steps, nesting.containers, [goal])
+// The counts are real and no pair offers a shortcut. An asset may be left out if no shortest chain
+// has it.
+pub spec fn Nesting.is_guide(self, steps: Map<Asset, Size>, starts: [Asset], goal: Asset) -> Bool {
+  opaque
+
+  has_real_steps(steps, @containers, [goal])
+    and has_no_shortcut(self, steps)
+    and reaches(@contents, starts, Int(goal)) == (any start in starts { steps.has(start) })
+    and every other: List<Asset> {
+      if @is_chain(other, starts, goal) { covers_or_beats(steps, starts, other) }
+    }
+}
+
+spec fn has_no_shortcut(nesting: Nesting, steps: Map<Asset, Size>) -> Bool {
+  every outer: Asset {
+    every inner: Asset {
+      if steps.has(outer)
+          and steps.has(inner)
+          and nesting.contents.times(Int(outer), Int(inner)) > 0 {
+        steps[outer] <= steps[inner] + 1
+      }
+    }
+  }
+}
+
+spec fn covers_or_beats(steps: Map<Asset, Size>, starts: [Asset], chain: [Asset]) -> Bool {
+  (every asset in chain { steps.has(asset) })
+    or any start in starts { steps.has(start) and steps[start] + 1 < chain.size }
+}
+
+proof fn reads_guide(nesting: Nesting, steps: Map<Asset, Size>, starts: [Asset], goal: Asset) {
+  require nesting.is_guide(steps, starts, goal)
+  claim has_real_steps(steps, nesting.containers, [goal]) and has_no_shortcut(nesting, steps)
   claim reaches(nesting.contents, starts, Int(goal)) == any start in starts { steps.has(start) }
   claim every other: List<Asset> {
-    if nesting.is_chain(other, starts, goal) { steps.has(other[0]) }
+    if nesting.is_chain(other, starts, goal) {
+      any start in starts { steps.has(start) }
+    }
   }
 
-  reach.finds_all(steps, nesting.containers, [goal])
-  nesting.leads_both_ways()
+  unfold nesting.is_guide(steps, starts, goal)
+}
+
+// A whole search up from the goal is a guide, for any starts.
+pub proof fn Nesting.guides_from_goal(self, steps: Map<Asset, Size>, starts: [Asset], goal: Asset) {
+  require are_fewest_steps(steps, @containers, [goal])
+  claim @is_guide(steps, starts, goal)
+  claim every outer: Asset { steps.has(outer) == leads(@contents, Int(outer), Int(goal)) }
+
+  reach.finds_all(steps, @containers, [goal])
+  @leads_both_ways()
+  prove every other: List<Asset> {
+    every at in 0..other.size {
+      if @is_chain(other, starts, goal) { steps.has(other[at]) }
+    }
+  } by {
+    reach.follows(@contents, other[at..], Int(other[at]), Int(goal))
+  }
+
+  unfold @is_guide(steps, starts, goal)
+}
+
+spec fn are_farthest_first(found: [(Asset, Size)], steps: Map<Asset, Size>) -> Bool {
+  (every item in found { steps.get(item.0) == item.1 })
+    and (every asset, count in steps { found.has((asset, count)) })
+    and every later in 0..found.size {
+      every at in 0..later {
+        found[at].1 > found[later].1
+          or (found[at].1 == found[later].1 and found[at].0 <= found[later].0)
+      }
+    }
+}
+
+// The outer asset contains the inner one, which is a step nearer the goal.
+spec fn comes_next(nesting: Nesting, steps: Map<Asset, Size>, outer: Asset, inner: Asset) -> Bool {
+  steps.has(outer)
+    and steps.has(inner)
+    and steps[inner] + 1 == steps[outer]
+    and nesting.contents.times(Int(outer), Int(inner)) > 0
 }
 
 spec fn is_nearer(steps: Map<Asset, Size>, asset: Asset, other: Asset) -> Bool {
@@ -91,28 +161,37 @@ spec fn is_descent(
     }
 }
 
-proof fn has_nearer(
+// The first asset that could come next is the nearest of the outer one's contents.
+proof fn is_nearest(
   nesting: Nesting,
   steps: Map<Asset, Size>,
-  goal: Asset,
-  asset: Asset,
-  inside: [Asset],
+  found: [(Asset, Size)],
+  outer: Asset,
+  at: Int,
 ) {
-  require are_fewest_steps(steps, nesting.containers, [goal]), steps.has(asset), asset != goal
-  require inside == nesting.contents.row_or_empty(Int(asset)).map(inner => Asset(inner))
-  claim every inner: Asset {
-    inside.has(inner) == (nesting.contents.times(Int(asset), Int(inner)) > 0)
+  require has_no_shortcut(nesting, steps), are_farthest_first(found, steps), 0 <= at < found.size
+  require comes_next(nesting, steps, outer, found[at].0)
+  require every done in 0..at { not comes_next(nesting, steps, outer, found[done].0) }
+  claim every other: Asset {
+    if nesting.contents.times(Int(outer), Int(other)) > 0 { is_nearer(steps, found[at].0, other) }
   }
+}
 
-  claim any inner in inside { steps.has(inner) and steps[inner] + 1 == steps[asset] }
-  claim every inner in inside { not steps.has(inner) or steps[inner] + 1 >= steps[asset] }
+// Something can come next after any asset but the goal.
+proof fn ends_at_goal(
+  nesting: Nesting,
+  steps: Map<Asset, Size>,
+  found: [(Asset, Size)],
+  last: Asset,
+  goal: Asset,
+) {
+  require has_real_steps(steps, nesting.containers, [goal]), are_farthest_first(found, steps)
+  require steps.has(last)
+  require every at in 0..found.size { not comes_next(nesting, steps, last, found[at].0) }
+  claim last == goal
 
-  prove every inner: Asset {
-    inside.has(inner) == (nesting.contents.times(Int(asset), Int(inner)) > 0)
-  }
-
-  prove every inner: Asset {
-    inside.has(inner) == (nesting.containers.times(Int(inner), Int(asset)) > 0)
+  prove every inner, count in steps { not comes_next(nesting, steps, last, inner) } by {
+    prove found.has((inner, count))
   }
 }
 
@@ -124,9 +203,10 @@ proof fn counts_rest(
   chain: [Asset],
   at: Int,
 ) {
-  require are_fewest_steps(steps, nesting.containers, [goal]), 0 <= at < chain.size
+  require has_no_shortcut(nesting, steps), steps.get(goal) == 0, 0 <= at < chain.size
   require joins(nesting.contents, chain, Int(chain[0]), Int(goal))
-  claim steps.has(chain[at]) and steps[chain[at]] < chain.size - at
+  require every asset in chain { steps.has(asset) }
+  claim steps[chain[at]] < chain.size - at
   decreases chain.size - at
 
   if at + 1 < chain.size { counts_rest(nesting, steps, goal, chain, at + 1) }
@@ -140,14 +220,16 @@ proof fn descends_first(
   chain: [Asset],
   other: [Asset],
 ) {
-  require are_fewest_steps(steps, nesting.containers, [goal])
+  require nesting.is_guide(steps, starts, goal)
   require is_descent(nesting, steps, starts, chain), chain[chain.size - 1] == goal
   require nesting.is_chain(other, starts, goal)
   claim comes_first(chain, other)
 
-  prove every at in 0..other.size {
-    steps.has(other[at]) and steps[other[at]] < other.size - at
-  } by {
-    counts_rest(nesting, steps, goal, other, at)
+  unfold nesting.is_guide(steps, starts, goal)
+  prove covers_or_beats(steps, starts, other)
+  if every asset in other { steps.has(asset) } {
+    prove every at in 0..other.size { steps[other[at]] < other.size - at } by {
+      counts_rest(nesting, steps, goal, other, at)
+    }
   }
 }

@@ -38,6 +38,10 @@ proof fn agrees_both_ways(blocks: Blocks, by_shot: Side, by_asset: Side) {
         == blocks.times(shot, asset) + by_asset.times(asset, shot)
     }
   }
+
+  claim lists_own_links(blocks)
+
+  unfold lists_own_links(blocks)
 }
 
 // The side's bundles saved more than the overhead, which is all that they add to the tables.
@@ -258,6 +262,40 @@ proof fn needs_through(graph: Graph, shot: Int, linked: [Asset]) {
   claim every asset: Asset { linked.has(asset) == graph.has_link(shot, Int(asset)) }
   claim every asset: Int {
     graph.needs(shot, asset) == reach.reaches(graph.nesting.contents, linked, asset)
+  }
+
+  graph.links_known()
+}
+
+// A link that the blocks don't list is in both of the sides.
+proof fn is_held_somewhere(graph: Graph, shot: Size, asset: Size) {
+  spec is_in_blocks = graph.blocks.times(shot, asset) > 0
+
+  claim graph.has_link(shot, asset) == (is_in_blocks or graph.by_shot.times(shot, asset) > 0)
+  claim graph.has_link(shot, asset) == (is_in_blocks or graph.by_asset.times(asset, shot) > 0)
+  claim if graph.has_link(shot, asset) { asset < graph.asset_count() }
+
+  graph.links_known()
+  unfold lists_own_links(graph.blocks)
+  prove every each in graph.blocks.layout.all { each.times(shot, asset) >= 0 }
+  prove times_in_blocks(graph.blocks.layout.all, shot, asset) >= 0
+}
+
+// A chain can only start at one of the shot's own assets that includes the goal.
+proof fn chains_through(graph: Graph, shot: Shot, starts: [Asset], goal: Asset) {
+  require every start in starts { graph.has_link(Int(shot), Int(start)) }
+  require every own: Asset {
+    if graph.has_link(Int(shot), Int(own)) and graph.includes(Int(own), Int(goal)) {
+      starts.has(own)
+    }
+  }
+
+  claim graph.needs(Int(shot), Int(goal))
+    == reach.reaches(graph.nesting.contents, starts, Int(goal))
+  claim every chain: List<Asset> {
+    graph.is_chain(chain, shot, goal) == graph.nesting.is_chain(chain, starts, goal)
+  } by {
+    if graph.is_chain(chain, shot, goal) { graph.follows_chain(chain, shot, goal) }
   }
 
   graph.links_known()

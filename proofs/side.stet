@@ -334,3 +334,14 @@ proof fn weighs_less(side: Side, entries: [u32], end: Int, weights: [u32]) {
     <= weight_of(side.expanded(entries[..end]), weights)
     <= weight_of(side.expanded(entries), weights)
 }
+
+// Looking up
+
+proof fn finds_bundled(side: Side, entries: [u32], target: Int, end: Int) {
+  claim (side.times_bundled(entries, target, end) > 0) == any entry in entries {
+    side.target_count <= entry < side.target_count + end
+      and side.rows.times(side.node_count + entry - side.target_count, target) > 0
+  }
+
+  if end > 0 { finds_bundled(side, entries, target, end - 1) }
+}

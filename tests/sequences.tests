@@ -40,6 +40,17 @@ test "changes of every size agree with the plain version" {
   }
 }
 
+test "a chain starts at any kind of link, whether it's in a block, in a bundle or loose" {
+  film = two_sequences(9, each(false, true), 1)
+  graph = film.compressed()
+  for shot in film.shots() {
+    linked = Set.of(film.assets_of(shot))
+    for asset in film.assets() {
+      expect graph.why_needed(shot, asset) == if linked.has(asset) { [asset] } else { [] }
+    }
+  }
+}
+
 test "their costs are exact beyond 32 bits" {
   var film = two_sequences(9, false, 1)
   film.frames.fill(0xffff_ffff)
