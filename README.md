@@ -154,6 +154,8 @@ These are bench/main.stet's films. A studio film's shots use all of their sequen
 
 A nesting is never flattened, and no call's time grows with the number of routes. A question searches just the assets and pairs that it reaches, at about 50 ns an asset. `set_nesting` reads every link, and then goes through the shots 64 at a time, following the pairs that those need (spread.stet). So at worst its time is the assets and pairs, times a 64th of the shots. A replacement that edits anything builds the nesting again, and takes about as long.
 
+`why_needed` searches up from the asset and down from the shot in turns, until either search ends. So its time goes by the smaller of two things, with their pairs: all that the shot needs, and all that contains the asset at any depth. **Where both are huge, it's slow,** even if the chain is short: about 0.1 s a call with a million of each. Going up, it looks up the shot's link to each asset that it finds. That reads the shot's bundles or the asset's, whichever are fewer, so it's also slower where both are in thousands of the general search's bundles.
+
 | Film and nesting | `set_nesting` |
 |-|-:|
 | Studio feature, with 25,000 random pairs | 8 ms |
@@ -197,6 +199,7 @@ These hold for every film and nesting, whichever bundles the searches choose. Th
 - That a replacement would make a loop just when the new asset contains the old one.
 - That a replacement in 200,000 containers takes under five seconds.
 - That time doesn't grow with the number of routes. The tests have a nesting with 2^60 of them, and test/nesting.stet gives one that's a million deep, and one that's 200,000 wide, five seconds each.
+- That a chain's time goes by the smaller side. test/questions.stet times long runs of chains, and test/bulk.stet makes either side 30 times as large, in ten ways.
 - That a loop's message lists the whole loop.
 - That a real block grows when its bundles are left loose. block.tests builds it both ways.
 - That bundles which do pay for their padding are still made.

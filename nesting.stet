@@ -4,7 +4,7 @@ part proofs/nesting
 
 import ./lists { grid_total, occurrences }
 import ./order { as_assets }
-import ./reach { are_fewest_steps, has_real_steps, joins, leads, reaches }
+import ./reach { Search, are_fewest_steps, has_real_steps, joins, leads, reaches }
 import ./rows { Rows }
 import ./shotgraph { Asset, Pair, is_paired, max_count }
 
@@ -119,6 +119,80 @@ pub fn Nesting.pairs_replacing(self, old_asset: Asset, new_asset: Asset) -> List
 
   prove every pair in pairs { is_paired(pairs, Int(pair.container), Int(pair.content)) }
   pairs
+}
+
+// Searches down from the starts, taking turns with a search up from the goal so that the two do the
+// same work. If this one ends first, it returns steps for `chain`. Otherwise `up` is done.
+pub fn Nesting.race_down(self, starts: [Asset], goal: Asset, edit up: Search) -> Map<Asset, Size>? {
+  proved require up.is_of(@containers, [goal])
+  claim never panics
+  claim terminates
+  claim up.is_of(@containers, [goal])
+  claim if result is some(steps) { @is_guide(steps, starts, goal) } else { up.is_done() }
+
+  // `lead` is how much more work has been done going up.
+  var down = Search(starts), lead = 0
+  while not down.is_done() {
+    invariant up.is_of(@containers, [goal]) and down.is_of(@contents, starts)
+    invariant -(1 << 32) <= lead <= 1 << 32
+    decreases (1 << 33) - up.next - down.next
+
+    if up.is_done() { return none }
+    (up_work, down_work) = (up.next_work(@containers), down.next_work(@contents))
+    if lead + up_work <= down_work {
+      up.step(@containers, proof_only([goal]))
+      lead += up_work
+    } else {
+      down.step(@contents, proof_only(starts))
+      lead -= down_work
+    }
+  }
+
+  proof down.ends(@contents, starts)
+  @steps_left(down.steps, proof_only(starts), goal)
+}
+
+// Takes all that the starts lead down to, each with its depth. Returns those that are in a shortest
+// chain to the goal, each with its steps from there.
+fn Nesting.steps_left(
+  self,
+  depths: Map<Asset, Size>,
+  starts: ProofOnly<[Asset]>,
+  goal: Asset,
+) -> Map<Asset, Size> {
+  proved require are_fewest_steps(depths, @contents, starts), reach.is_nearest_first(depths)
+  claim never panics
+  claim terminates
+  claim @is_guide(result, starts, goal)
+
+  var steps = Map<Asset, Size>()
+  steps[goal] = 0
+  length = depths.get(goal) else {
+    proof guides_nowhere(self, depths, steps, starts, goal)
+    return steps
+  }
+
+  for at in reverse 0..depths.size {
+    invariant has_gone_back(self, depths, steps, goal, at)
+
+    (outer, depth) = (depths.key_at(at), depths.value_at(at))
+    spec before = steps
+    if depth < length and @has_content_at(outer, steps, length - depth - 1) {
+      steps[outer] = length - depth
+    }
+
+    proof goes_back(self, depths, before, steps, goal, at)
+  }
+
+  proof guides_from_starts(self, depths, steps, starts, goal)
+  steps
+}
+
+fn Nesting.has_content_at(self, outer: Asset, steps: Map<Asset, Size>, count: Size) -> Bool {
+  claim never panics
+  claim result == leads_to_count(self, steps, outer, count)
+
+  @contents.row_if_any(Int(outer)).any(inner => steps.get(Asset(inner)) == count)
 }
 
 // Returns the shortest chain from one of the starts down to the goal, or an empty one if there's

@@ -6,11 +6,17 @@ part proofs/reach
 import ./rows { Rows }
 import ./shotgraph { Asset }
 
-// Returns the starts and all that their rows lead to, each with the fewest steps that it takes.
-pub fn steps_from(rows: Rows, starts: [Asset]) -> Map<Asset, Size> {
+// A breadth-first search, which can be taken a row at a time. `steps` has the assets that it has
+// found, each with the fewest steps that it takes. The map keeps its entries in order, so it's also
+// the queue.
+pub type Search { pub readonly steps: Map<Asset, Size>, pub readonly next: Size = 0 }
+  // Nearer assets come first, so the first count that an asset gets is its least.
+  claim @next <= @steps.size and is_queue(@steps, @next)
+
+pub fn Search.new(starts: [Asset]) -> Search {
   claim never panics
   claim terminates
-  claim are_fewest_steps(result, rows, starts)
+  claim every rows: Rows { result.is_of(rows, starts) }
 
   var steps = Map<Asset, Size>()
   for at, start in starts {
@@ -20,24 +26,50 @@ pub fn steps_from(rows: Rows, starts: [Asset]) -> Map<Asset, Size> {
     steps[start] = 0
   }
 
-  // The map keeps its entries in order, so it's also the queue.
-  var next = 0
-  while next < steps.size {
-    invariant 0 <= next <= steps.size and has_searched(steps, rows, starts, next)
+  Search { steps }
+}
 
-    // Nearer assets come first, so the first count that an asset gets is its least.
-    invariant is_queue(steps, next)
-    decreases (1 << 32) - next
+pub inline fn Search.is_done(self) -> Bool { @next == @steps.size }
 
-    (from, count) = (steps.key_at(next), steps.value_at(next))
-    spec before = steps
-    row = rows.row_if_any(Int(from))
-    add_new(edit steps, row, count + 1)
-    proof searches_next(before, steps, rows, starts, next)
-    next += 1
+// What the next step will read, which is one asset and its row.
+pub inline fn Search.next_work(self, rows: Rows) -> Size {
+  proved require not @is_done()
+  claim never panics
+  claim 1 <= result <= 1 << 32
+
+  1 + rows.row_if_any(Int(@steps.key_at(@next))).size
+}
+
+pub inline fn Search.step(edit self, rows: Rows, starts: ProofOnly<[Asset]>) {
+  proved require not @is_done(), @is_of(rows, starts)
+  claim never panics
+  claim terminates
+  claim @is_of(rows, starts) and @next == old @next + 1 <= 1 << 32
+
+  (from, count) = (@steps.key_at(@next), @steps.value_at(@next))
+  spec before = @steps
+  add_new(edit @steps, rows.row_if_any(Int(from)), count + 1)
+  proof searches_next(before, @steps, rows, starts, @next)
+  @next += 1
+}
+
+// Goes on for as long as it can within this much work. Returns whether it's done.
+pub fn Search.ends_within(edit self, rows: Rows, starts: ProofOnly<[Asset]>, work: Size) -> Bool {
+  proved require @is_of(rows, starts)
+  claim never panics
+  claim terminates
+  claim @is_of(rows, starts) and result == @is_done()
+
+  var left = work
+  while not @is_done() and @next_work(rows) <= left {
+    invariant @is_of(rows, starts)
+    decreases left
+
+    left -= @next_work(rows)
+    @step(rows, starts)
   }
 
-  steps
+  @is_done()
 }
 
 inline fn add_new(edit steps: Map<Asset, Size>, assets: [u32], count: Size) {
@@ -49,7 +81,7 @@ inline fn add_new(edit steps: Map<Asset, Size>, assets: [u32], count: Size) {
   }
 }
 
-// Returns just those assets, in no particular order.
+// Returns the starts and all that their rows lead to, in no particular order.
 pub fn reached(rows: Rows, starts: [Asset]) -> List<Asset> {
   claim never panics
   claim terminates
@@ -57,9 +89,25 @@ pub fn reached(rows: Rows, starts: [Asset]) -> List<Asset> {
     result.count_of(asset) == Int(reaches(rows, starts, Int(asset)))
   }
 
-  steps = steps_from(rows, starts)
-  proof finds_all(steps, rows, starts)
-  steps.keys()
+  var search = Search(starts)
+  while not search.is_done() {
+    invariant search.is_of(rows, starts)
+    decreases (1 << 32) - search.next
+
+    search.step(rows, proof_only(starts))
+  }
+
+  proof {
+    search.ends(rows, starts)
+    finds_all(search.steps, rows, starts)
+  }
+
+  search.steps.keys()
+}
+
+// So far, it's a search of these rows from these starts.
+pub spec fn Search.is_of(self, rows: Rows, starts: [Asset]) -> Bool {
+  has_searched(@steps, rows, starts, @next)
 }
 
 // Each asset after the first is in the row of the one before it.
@@ -82,6 +130,13 @@ pub spec fn joins(rows: Rows, path: [Asset], from: Int, to: Int) -> Bool {
 
 pub spec fn reaches(rows: Rows, starts: [Asset], asset: Int) -> Bool {
   any start in starts { leads(rows, Int(start), asset) }
+}
+
+pub spec fn is_nearest_first(steps: Map<Asset, Size>) -> Bool {
+  entries = steps.entry_list()
+  every at in 0..entries.size {
+    every later in at..entries.size { entries[at].value <= entries[later].value }
+  }
 }
 
 // Each count is 0 for a start, or else one more than that of an asset that leads straight to it.

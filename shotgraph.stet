@@ -30,7 +30,7 @@ import ./lists { call_visit, is_ascending, grid_total, occurrences }
 import ./nesting { Nesting, comes_first, pair_count }
 import ./order { as_assets, as_shots, is_in_order }
 import ./ranking
-import ./reach { leads }
+import ./reach { Search, leads }
 import ./rows { Rows }
 import ./runs
 import ./search
@@ -588,7 +588,8 @@ pub fn Graph.affected_by(self, changed: [Asset]) -> List<Asset> fails Problem {
 
 // Returns a chain from an asset that's linked to the shot down to this one, each containing the
 // next. It's the shortest, and of those, the one with the lower asset where they first differ. It's
-// empty if the shot doesn't need the asset.
+// empty if the shot doesn't need the asset. Its time goes by the smaller of all that the shot needs
+// and all that contains the asset.
 pub fn Graph.why_needed(self, shot: Shot, asset: Asset) -> List<Asset> fails Problem {
   claim never panics
   claim terminates
@@ -612,14 +613,41 @@ pub fn Graph.why_needed(self, shot: Shot, asset: Asset) -> List<Asset> fails Pro
 
   node = @shot_index(shot)
   _ = @asset_index(asset)
-  steps = reach.steps_from(@nesting.containers, [asset])
-  starts = @linked_among(node, steps.keys())
+
+  // Either search can give the chain, so it comes from the one that ends first. To start down takes
+  // a list of the shot's assets, so that waits until going up has cost as much.
+  (above, goal) = (@nesting.containers, [asset])
+  var up = Search(goal)
+  if not up.ends_within(above, proof_only(goal), @by_shot.entry_count(node))
+      and not up.ends_within(above, proof_only(goal), @width_of(node)) {
+    linked = @assets_of(shot)
+    if @nesting.race_down(linked, asset, edit up) is some(steps) {
+      proof {
+        needs_through(self, node, linked)
+        chains_through(self, shot, linked, asset)
+      }
+
+      return @nesting.chain(linked, asset, steps)
+    }
+  }
+
+  starts = @linked_among(node, up.steps.keys())
   proof {
-    @nesting.guides_from_goal(steps, starts, asset)
+    up.ends(above, goal)
+    @nesting.guides_from_goal(up.steps, starts, asset)
     chains_through(self, shot, starts, asset)
   }
 
-  @nesting.chain(starts, asset, steps)
+  @nesting.chain(starts, asset, up.steps)
+}
+
+// How many assets it takes to list the shot's. In a block, that's all the block's.
+fn Graph.width_of(self, shot: Size) -> Size {
+  claim never panics
+
+  in_side = @by_shot.count_past(shot, max_count)
+  (number, _) = @blocks.layout.place_of(shot) else return in_side
+  in_side + @blocks.layout.all[number].assets.size
 }
 
 // Returns those of the assets that the shot is linked to.

@@ -202,9 +202,32 @@ pub inline fn Side.plain_targets(self, node: Size) -> [u32]? {
   @rows.row(node)
 }
 
+// A node's loose links, and one for each of its bundles.
+pub inline fn Side.entry_count(self, node: Size) -> Size {
+  if node < @node_count { @rows.row(node).size } else { 0 }
+}
+
+// Counts a node's links without reading its bundles' targets, and stops once it's past the limit.
+pub fn Side.count_past(self, node: Size, limit: u32) -> Size {
+  claim never panics
+  claim result < 1 << 33
+
+  bundles = @bundles_of(node)
+  var count = @entry_count(node) - bundles.size
+  for entry in bundles {
+    invariant 0 <= count < 1 << 33
+
+    if count > limit { break }
+    count += @bundle_targets(entry - @target_count).size
+  }
+
+  count
+}
+
 // The entries that stand for a node's bundles.
 pub fn Side.bundles_of(self, node: Size) -> [u32] {
   claim never panics
+  claim result.size <= @entry_count(node)
   claim every entry in result {
     @target_count <= entry < @target_count + @bundle_count() and @rows.row_or_empty(node).has(entry)
   }

@@ -115,6 +115,176 @@ pub proof fn Nesting.guides_from_goal(self, steps: Map<Asset, Size>, starts: [As
   unfold @is_guide(steps, starts, goal)
 }
 
+spec fn leads_to_count(
+  nesting: Nesting,
+  steps: Map<Asset, Size>,
+  outer: Asset,
+  count: Int,
+) -> Bool {
+  any inner: Asset {
+    nesting.contents.times(Int(outer), Int(inner)) > 0
+      and steps.has(inner)
+      and steps[inner] == count
+  }
+}
+
+// Each asset in `steps` is in a shortest chain to the goal. Of the assets from `start` on in
+// `depths`, it has all that lead to one of those a level deeper.
+spec fn has_gone_back(
+  nesting: Nesting,
+  depths: Map<Asset, Size>,
+  steps: Map<Asset, Size>,
+  goal: Asset,
+  start: Int,
+) -> Bool {
+  depths.has(goal)
+    and steps.get(goal) == 0
+    and (every asset: Asset {
+      if steps.has(asset) {
+        depths.has(asset)
+          and depths[asset] + steps[asset] == depths[goal]
+          and (asset == goal or leads_to_count(nesting, steps, asset, steps[asset] - 1))
+      }
+    })
+    and every at, entry in depths.entry_list() {
+      if at >= start and leads_to_count(nesting, steps, entry.key, depths[goal] - entry.value - 1) {
+        steps.has(entry.key)
+      }
+    }
+}
+
+proof fn goes_back(
+  nesting: Nesting,
+  depths: Map<Asset, Size>,
+  before: Map<Asset, Size>,
+  after: Map<Asset, Size>,
+  goal: Asset,
+  at: Int,
+) {
+  require 0 <= at < depths.size, reach.is_nearest_first(depths)
+  require has_gone_back(nesting, depths, before, goal, at + 1)
+
+  spec entry = depths.entry_list()[at]
+  spec count = depths[goal] - entry.value
+
+  require every asset: Asset {
+    if asset == entry.key and leads_to_count(nesting, before, asset, count - 1) {
+      after.has(asset) and after[asset] == count
+    } else {
+      after.get(asset) == before.get(asset)
+    }
+  }
+
+  claim has_gone_back(nesting, depths, after, goal, at)
+
+  prove depths.get(entry.key) == entry.value
+  prove every asset: Asset {
+    if before.has(asset) { after.get(asset) == before.get(asset) }
+  }
+}
+
+proof fn guides_nowhere(
+  nesting: Nesting,
+  depths: Map<Asset, Size>,
+  steps: Map<Asset, Size>,
+  starts: [Asset],
+  goal: Asset,
+) {
+  require are_fewest_steps(depths, nesting.contents, starts), not depths.has(goal)
+  require steps.get(goal) == 0, every asset, _ in steps { asset == goal }
+  claim nesting.is_guide(steps, starts, goal)
+
+  reach.finds_all(depths, nesting.contents, starts)
+  prove every other: List<Asset> { not nesting.is_chain(other, starts, goal) } by {
+    if nesting.is_chain(other, starts, goal) {
+      reach.counts_path(depths, nesting.contents, starts, other, other.size - 1)
+    }
+  }
+
+  unfold nesting.is_guide(steps, starts, goal)
+}
+
+// An asset in a shortest chain leads back to a start.
+proof fn has_start(
+  nesting: Nesting,
+  depths: Map<Asset, Size>,
+  steps: Map<Asset, Size>,
+  starts: [Asset],
+  goal: Asset,
+  asset: Asset,
+  depth: Int,
+) {
+  require has_real_steps(depths, nesting.contents, starts),
+    has_gone_back(nesting, depths, steps, goal, 0)
+  require steps.has(asset), depths.has(asset), depths[asset] == depth
+  claim any start in starts { steps.has(start) and steps[start] == depths[goal] }
+  decreases depth
+
+  prove every outer, less in depths {
+    if less + 1 == depth and nesting.contents.times(Int(outer), Int(asset)) > 0 {
+      any start in starts { steps.has(start) and steps[start] == depths[goal] }
+    }
+  } by {
+    prove leads_to_count(nesting, steps, outer, depths[goal] - less - 1)
+    has_start(nesting, depths, steps, starts, goal, outer, less)
+  }
+}
+
+// All of a shortest chain is found on the way back.
+proof fn has_rest(
+  nesting: Nesting,
+  depths: Map<Asset, Size>,
+  steps: Map<Asset, Size>,
+  starts: [Asset],
+  goal: Asset,
+  chain: [Asset],
+  at: Int,
+) {
+  require are_fewest_steps(depths, nesting.contents, starts),
+    has_gone_back(nesting, depths, steps, goal, 0)
+  require nesting.is_chain(chain, starts, goal),
+    chain.size <= depths[goal] + 1,
+    0 <= at < chain.size
+  claim steps.has(chain[at]) and depths[chain[at]] == at
+  decreases chain.size - at
+
+  reach.counts_path(depths, nesting.contents, starts, chain, at)
+  if at + 1 < chain.size {
+    has_rest(nesting, depths, steps, starts, goal, chain, at + 1)
+    prove depths[chain[at]] == at
+    prove leads_to_count(nesting, steps, chain[at], depths[goal] - at - 1)
+  }
+}
+
+// So is what's left of a whole search down, once it has gone back from the goal.
+proof fn guides_from_starts(
+  nesting: Nesting,
+  depths: Map<Asset, Size>,
+  steps: Map<Asset, Size>,
+  starts: [Asset],
+  goal: Asset,
+) {
+  require are_fewest_steps(depths, nesting.contents, starts),
+    has_gone_back(nesting, depths, steps, goal, 0)
+  claim nesting.is_guide(steps, starts, goal)
+
+  reach.finds_all(depths, nesting.contents, starts)
+  has_start(nesting, depths, steps, starts, goal, goal, depths[goal])
+  prove has_real_steps(steps, nesting.containers, [goal])
+  prove has_no_shortcut(nesting, steps)
+  prove every other: List<Asset> {
+    every at in 0..other.size {
+      if nesting.is_chain(other, starts, goal) and other.size <= depths[goal] + 1 {
+        steps.has(other[at])
+      }
+    }
+  } by {
+    has_rest(nesting, depths, steps, starts, goal, other, at)
+  }
+
+  unfold nesting.is_guide(steps, starts, goal)
+}
+
 spec fn are_farthest_first(found: [(Asset, Size)], steps: Map<Asset, Size>) -> Bool {
   (every item in found { steps.get(item.0) == item.1 })
     and (every asset, count in steps { found.has((asset, count)) })

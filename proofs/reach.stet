@@ -52,6 +52,11 @@ proof fn searches_next(
   prove has_real_steps(after, rows, starts)
 }
 
+pub proof fn Search.ends(self, rows: Rows, starts: [Asset]) {
+  require @is_of(rows, starts), @is_done()
+  claim are_fewest_steps(@steps, rows, starts) and is_nearest_first(@steps)
+}
+
 pub proof fn follows(rows: Rows, path: [Asset], from: Int, to: Int) {
   require joins(rows, path, from, to)
   claim leads(rows, from, to)

@@ -105,3 +105,29 @@ test "any film and nesting agree with the plain version" (
 
   nested.check_change(nested.checked(), changed.map(asset => Asset(asset)))
 }
+
+// Of the eight assets, each is in 30 more or contains those. The search from the other side then
+// ends first.
+test "the chain is the same whichever side is the smaller" (
+  linked: List<Small>,
+  levels: [u8; 8],
+  pairs: List<(Small, Small)>,
+  is_crowded_above: Bool,
+) {
+  film = Film.where_linked(1, 38, (_, asset) => linked.any(each => each == asset))
+  downward = pairs.filter(((outer, inner)) => (levels[outer], outer) > (levels[inner], inner))
+  crowd = List.filled_by(8 * 30, at => {
+    if is_crowded_above { (8 + at / 8, at % 8) } else { (at % 8, 8 + at / 8) }
+  })
+
+  nested = Nested {
+    film,
+    pairs: pairs_of(downward.map(((outer, inner)) => (Int(outer), Int(inner))) + crowd),
+  }
+
+  var graph = film.compressed()
+  graph.set_nesting(nested.pairs)
+  for asset in film.assets()[..8] {
+    expect graph.why_needed(0, asset) == nested.why_needed(0, asset)
+  }
+}

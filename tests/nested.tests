@@ -50,7 +50,7 @@ fn Nested.cost(self, changed: [Asset]) -> Int {
 }
 
 // Tries every chain of one asset, then every chain of two, and so on.
-fn Nested.why_needed(self, shot: Shot, asset: Asset) -> List<Asset> {
+pub fn Nested.why_needed(self, shot: Shot, asset: Asset) -> List<Asset> {
   var chains = @film.assets_of(shot).map(linked => List.filled(1, linked))
   while not chains.is_empty() {
     if chains.filter(chain => chain.last() == asset).min() is some(chain) { return chain }
