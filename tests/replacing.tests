@@ -1,7 +1,8 @@
 // Replacing one contained asset with another.
 
-import shotgraph { Asset, NestingProblem }
+import shotgraph { Asset, Link, NestingProblem }
 
+import ./model { Film }
 import ./nested { Nested, pairs_of, woods }
 
 const woods_costs: List<Int> = [96, 144, 144, 264, 216, 216, 72, 0, 0]
@@ -81,6 +82,53 @@ test "a new asset that the old one contains is no loop" {
   var graph = woods().checked()
   expect graph.replace_content(2, 3) == [0, 1]
   expect graph.why_needed(1, 3) == [1, 3] and graph.needed_by(4) == [2, 3]
+}
+
+test "an old asset can be wrapped in its successor, without losing the replacement" {
+  film = Film { frames: [100], asset_count: 3, links: [Link { shot: 0, asset: 0 }] }
+  var graph = film.compressed()
+  expect graph.pairs().is_empty()
+
+  graph.set_nesting(pairs_of([(0, 1)]))
+  _ = graph.replace_content(1, 2)
+  expect graph.pairs() == pairs_of([(0, 2)]) and graph.costs() == [100, 0, 100]
+
+  graph.set_nesting(graph.pairs() + pairs_of([(2, 1)]))
+  expect graph.costs() == [100, 100, 100] and graph.why_needed(0, 1) == [0, 2, 1]
+
+  // The caller's own pairs still replace all that came before.
+  graph.set_nesting(pairs_of([(0, 1), (2, 1)]))
+  expect graph.costs() == [100, 100, 0]
+}
+
+test "the pairs are listed once each and in order, with every replacement in them" {
+  var graph = woods().film.compressed()
+  graph.set_nesting(pairs_of([
+    (7, 8),
+    (5, 3),
+    (0, 2),
+    (7, 3),
+    (2, 3),
+    (0, 1),
+    (4, 5),
+    (1, 2),
+    (0, 2),
+  ]))
+  listed = pairs_of([(0, 1), (0, 2), (1, 2), (2, 3), (4, 5), (5, 3), (7, 3), (7, 8)])
+  expect graph.pairs() == listed
+  expect graph.replace_content(3, 2) fails :contains_itself([2])
+  expect graph.pairs() == listed
+
+  _ = graph.replace_content(3, 8)
+  expect graph.pairs() == pairs_of([(0, 1), (0, 2), (1, 2), (2, 8), (4, 5), (5, 8), (7, 8)])
+
+  size = graph.nesting_byte_size()
+  graph.set_nesting(graph.pairs())
+  expect graph.costs() == [96, 144, 144, 120, 216, 216, 72, 0, 264]
+  expect graph.nesting_byte_size() == size
+
+  graph.set_nesting(graph.pairs() + pairs_of([(8, 3)]))
+  expect graph.costs() == [96, 144, 144, 264, 216, 216, 72, 0, 264]
 }
 
 // Makes each replacement in turn, in the graph and in the plain version, and compares the two.
