@@ -105,6 +105,36 @@ pub fn lists_stale_shots(
   graph.needed_by(shot).has(asset) == was_needed or graph.shots_to_redo(containers).has(shot)
 }
 
+// A graph never refuses its own pairs, and giving them back changes no pair, need or cost.
+pub fn takes_back_pairs(take graph: Graph, shot: Shot, asset: Asset) -> ProofOnly<Bool>
+    fails NestingProblem {
+  claim succeeds and result
+
+  spec before = graph
+  costs = graph.costs()
+  graph.set_nesting(graph.pairs())
+  proof_only(
+    graph.costs() == costs
+      and graph.needs(Int(shot), Int(asset)) == before.needs(Int(shot), Int(asset))
+      and every outer: Int {
+        every inner: Int {
+          graph.contains(outer, inner) == before.contains(outer, inner)
+        }
+      }
+  )
+}
+
+// What would hurt in adding to a nesting is an asset that looks free to change afterward. So if the
+// graph's own pairs are given back with any others, a shot still needs all that it did.
+pub fn adds_without_loss(take graph: Graph, more: [Pair], shot: Shot, asset: Asset) -> Bool
+    fails Problem | NestingProblem {
+  claim if succeeds { result }
+
+  was_needed = graph.needed_by(shot).has(asset)
+  graph.set_nesting(graph.pairs() + copy more)
+  not was_needed or graph.needed_by(shot).has(asset)
+}
+
 // On each_asset or each_shot itself, this claim would ask every caller to prove it of their visit.
 pub fn visit_all(graph: Graph, shot: Shot, asset: Asset) fails Problem {
   claim never panics

@@ -96,6 +96,7 @@ pub fn Nested.checked(self) -> Graph {
 pub fn Nested.check(self, graph: Graph) {
   @check_links(graph)
   @check_size(graph)
+  @check_pairs(graph)
   expect graph.costs() == @film.assets().map(asset => @cost([asset]))
   for shot in @film.shots() { expect graph.needed_by(shot) == @needed_by(shot) }
   for asset in @film.assets() {
@@ -119,6 +120,16 @@ fn Nested.check_links(self, graph: Graph) {
   expect graph.shot_count() == flat.shot_count() and graph.asset_count() == flat.asset_count()
   expect graph.link_count == flat.link_count
   expect graph.byte_size() == flat.byte_size() and graph.plain_byte_size() == flat.plain_byte_size()
+}
+
+// The graph lists just these pairs, and giving them back changes nothing.
+fn Nested.check_pairs(self, graph: Graph) {
+  expect graph.pairs() == Set.of(@pairs).keys().sorted_by(pair => (pair.container, pair.content))
+
+  var again = copy graph
+  again.set_nesting(graph.pairs())
+  expect again.pairs() == graph.pairs() and again.costs() == graph.costs()
+  expect again.nesting_byte_size() == graph.nesting_byte_size()
 }
 
 fn Nested.check_size(self, graph: Graph) {
