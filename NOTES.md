@@ -1,7 +1,7 @@
 # Notes
 
 ## Open questions
-- **What if a replacement would make an asset contain itself?** That happens when the new asset already contains the old one, directly or at any depth, as when the brass is replaced with the lantern. The ticket would have every container edited, but rule 8 forbids the loop. So here the whole replacement is refused, and lists the loop. To wrap an old asset in its successor, replace it first, and then give a nesting in which the successor contains it.
+None.
 
 ## Rules that must always hold
 1. No link is lost or repeated: each shot lists each of its assets exactly once, and each asset each of its shots.
@@ -15,6 +15,7 @@
 9. Nesting never adds a link or loses one.
 10. A replacement edits just the pairs in which the old asset is the one contained, and gives back just the containers that it edited.
 11. A replacement that's refused changes nothing.
+12. The pairs that a film lists are exactly those that its answers go by, so giving them back changes nothing.
 
 ## Other rules
 - Space is the real bytes of all that holds the links, in both directions: lists, masks and the tables that lead to them. The frames, the stored costs and the nesting aren't counted, nor the graph's own record, nor what the allocator rounds up.
@@ -42,3 +43,4 @@
 - The old asset keeps what it contains, and its shots keep their links to it.
 - If nothing contains the old asset, or the two are the same, a replacement changes nothing and gives back no containers.
 - A replacement is refused for the first of these that applies: an unknown old asset; an unknown new one; a loop. An unknown asset is refused even if there'd be nothing to replace.
+- A replacement that would make an asset contain itself is refused whole, even if the new asset was built around the old one.

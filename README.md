@@ -95,6 +95,27 @@ It fails with a `NestingProblem` for the first of these that applies, and leaves
 1. `:unknown_asset(asset)`, for the old asset and then the new one, even if there's nothing to replace.
 2. `:contains_itself(assets)`, if the new asset contains the old one at any depth. It lists a loop that the replacement would have made.
 
+### Wrapping an asset in its successor
+
+A replacement is refused if the new asset already contains the old one. So replace it first, and then add the pair. `set_nesting` replaces all the pairs, and your own list doesn't have the replacement, so start from the graph's `pairs()`.
+
+```stet
+import film/shotgraph { Asset, Link, Pair, Shot }
+
+fn main() {
+  // The shot uses the lantern. Its brass gives way to aged brass, which is built around the plain.
+  (lantern, brass, aged_brass) = (Asset(0), Asset(1), Asset(2))
+  frames: List<u32> = [100]
+  var graph = shotgraph.compress(frames, 3, [Link { shot: Shot(0), asset: lantern }])
+  graph.set_nesting([Pair { container: lantern, content: brass }])
+
+  _ = graph.replace_content(brass, aged_brass)
+  graph.set_nesting(graph.pairs() + [Pair { container: aged_brass, content: brass }])
+  Console.print("{graph.costs()}")  // [100, 100, 100]
+  Console.print("{graph.why_needed(Shot(0), brass)}")  // [0, 2, 1]
+}
+```
+
 ## Calls
 
 | Call | What it gives |
@@ -107,6 +128,7 @@ It fails with a `NestingProblem` for the first of these that applies, and leaves
 | `shots_to_redo(changed)` | Those shots, in ascending order. |
 | `set_nesting(pairs)` | Replaces the nesting. Pairs may come in any order, and a repeated one counts once. |
 | `replace_content(old_asset, new_asset)` | Puts the new asset wherever the old one is directly contained, and gives those containers, once each and in ascending order. |
+| `pairs()` | The nesting's direct pairs, with every replacement in them. Each comes once, in ascending order of container and then of content. With no nesting there are none. |
 | `needed_by(shot)` | All the assets that it needs, in ascending order. |
 | `affected_by(changed)` | The changed assets and all that contain any of them at any depth, in ascending order, whether or not a shot needs them. |
 | `why_needed(shot, asset)` | The shortest chain from one of the shot's own assets to this one, each containing the next. A tie goes to the lower asset where the chains first differ. It's empty if the shot doesn't need the asset. |
@@ -176,6 +198,7 @@ These hold for every film and nesting, whichever bundles the searches choose. Th
 - **Just the bad nestings are refused,** each for the first reason that applies. One with a loop is always refused. A loop that's reported is really in the pairs, and lists each asset once, from the lowest. An unknown asset that's reported is the first.
 - **A replacement edits just the pairs in which the old asset is the one contained,** and gives back just their containers, once each and in ascending order. It changes nothing but the nesting and the costs, and if it fails or gives back none, nothing at all. If a shot gains or loses an asset by it, `shots_to_redo` of those containers lists that shot.
 - **Just the bad replacements are refused.** An unknown asset always is, and the old one is named first. Any other refusal lists a loop that the replacement would really make, and no graph ever has a loop.
+- **`pairs` gives just the pairs that the answers go by,** once each and in order. Giving them back is never refused, and changes no pair, need or cost. If they're given back with others, every shot still needs all that it did.
 - **Needs, affected assets and chains are exact.** `needed_by` and `affected_by` give just those assets, once each and in ascending order. `why_needed` gives a real chain if the shot needs the asset, and otherwise an empty one. It's the shortest chain, and a tie goes to the lower asset where the chains first differ.
 - **`nesting_byte_size` is at most 16 for each asset and each different pair, plus 16,** for any nesting that `set_nesting` accepts.
 - **Each link is visited once.** If `each_asset` or `each_shot` succeeds, it has made one visit for each of that shot's or asset's links, and no other.
@@ -195,7 +218,7 @@ These hold for every film and nesting, whichever bundles the searches choose. Th
 
 - That `byte_size` is the real size. The tests compare it with what a copy of the graph allocates, and test/large.stet with an estimate that includes the allocator's rounding, which may add up to a quarter. test/memory.stet checks that what the heap holds, with any spare room in the lists, is within a tenth of it.
 - That `nesting_byte_size` is the real size, with no room kept for repeated pairs. It's compared with a copy and with the heap in the same way.
-- That after a replacement, the nesting takes the same bytes as if its pairs had been given.
+- That after a replacement, the nesting takes the same bytes as if its pairs had been given, and that giving `pairs` back leaves its bytes as they were.
 - That a replacement would make a loop just when the new asset contains the old one.
 - That a replacement in 200,000 containers takes under five seconds.
 - That time doesn't grow with the number of routes. The tests have a nesting with 2^60 of them, and test/nesting.stet gives one that's a million deep, and one that's 200,000 wide, five seconds each.

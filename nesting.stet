@@ -6,7 +6,7 @@ import ./lists { grid_total, occurrences }
 import ./order { as_assets }
 import ./reach { Search, are_fewest_steps, has_real_steps, joins, leads, reaches }
 import ./rows { Rows }
-import ./shotgraph { Asset, Pair, is_paired, max_count }
+import ./shotgraph { Asset, Pair, are_in_order, is_paired, max_count }
 
 // Each asset's row has what it directly contains, or what directly contains it. With no pairs,
 // there are no rows.
@@ -71,6 +71,37 @@ pub fn Nesting.containers_of(self, asset: Asset) -> List<Asset> {
   @containers.row_if_any(Int(asset)).map(outer => Asset(outer))
 }
 
+// Returns each pair once, in order of container and then of content.
+pub fn Nesting.pairs(self) -> List<Pair> {
+  claim never panics
+  claim terminates
+  claim result.size <= max_count and are_in_order(result)
+  claim every pair in result {
+    max(Int(pair.container), Int(pair.content)) < @contents.count()
+  }
+
+  claim every outer: Int {
+    every inner: Int {
+      is_paired(result, outer, inner) == (@contents.times(outer, inner) > 0)
+    }
+  }
+
+  var pairs = List<Pair>()
+  pairs.reserve_exact(@contents.entries.size)
+  for container in 0..@contents.count() {
+    invariant pairs.size == @contents.starts[container] and has_rows_before(self, pairs, container)
+
+    spec before = pairs
+    pairs.append(@contents.row(container)
+      .map(inner => Pair { container: Asset(container), content: Asset(inner) }))
+    proof lists_row(self, before, pairs, container)
+  }
+
+  proof unfold are_tidy(@contents, @containers)
+  prove every pair in pairs { is_paired(pairs, Int(pair.container), Int(pair.content)) }
+  pairs
+}
+
 // Returns all the pairs, with the new asset wherever the old one is contained. A container that has
 // both then has a pair twice.
 pub fn Nesting.pairs_replacing(self, old_asset: Asset, new_asset: Asset) -> List<Pair> {
@@ -89,36 +120,8 @@ pub fn Nesting.pairs_replacing(self, old_asset: Asset, new_asset: Asset) -> List
     }
   }
 
-  var pairs = List<Pair>()
-  pairs.reserve_exact(@contents.entries.size)
-  for container in 0..@contents.count() {
-    invariant pairs.size == @contents.starts[container]
-    invariant every outer: Int {
-      every inner: Int {
-        is_paired(pairs, outer, inner)
-          == (outer < container
-            and would_have(@contents.row_or_empty(outer), inner, old_asset, new_asset))
-      }
-    }
-
-    spec before = pairs
-    row = @contents.row(container)
-    for at, asset in row {
-      invariant every outer: Int {
-        every inner: Int {
-          is_paired(pairs, outer, inner)
-            == (is_paired(before, outer, inner)
-              or (outer == container and would_have(row[..at], inner, old_asset, new_asset)))
-        }
-      }
-
-      content = if Asset(asset) == old_asset { new_asset } else { Asset(asset) }
-      pairs.push(Pair { container: Asset(container), content })
-    }
-  }
-
-  prove every pair in pairs { is_paired(pairs, Int(pair.container), Int(pair.content)) }
-  pairs
+  @pairs()
+    .map(pair => if pair.content == old_asset { Pair { ..pair, content: new_asset } } else { pair })
 }
 
 // Searches down from the starts, taking turns with a search up from the goal so that the two do the
@@ -292,6 +295,7 @@ spec fn are_tidy(contents: Rows, containers: Rows) -> Bool {
 
   max(contents.count(), contents.entries.size) <= max_count
     and contents.are_below(contents.count())
+    and contents.are_sorted()
     and containers.are_sorted()
     and every outer: Int {
       every inner: Int { contents.times(outer, inner) <= 1 }

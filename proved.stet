@@ -111,8 +111,14 @@ pub fn takes_back_pairs(take graph: Graph, shot: Shot, asset: Asset) -> ProofOnl
   claim succeeds and result
 
   spec before = graph
-  costs = graph.costs()
-  graph.set_nesting(graph.pairs())
+  (costs, pairs) = (graph.costs(), graph.pairs())
+  proof graph.has_no_loop_in(pairs)
+  graph.set_nesting(pairs)
+  proof {
+    graph.needs_no_less(before)
+    before.needs_no_less(graph)
+  }
+
   proof_only(
     graph.costs() == costs
       and graph.needs(Int(shot), Int(asset)) == before.needs(Int(shot), Int(asset))
@@ -130,8 +136,10 @@ pub fn adds_without_loss(take graph: Graph, more: [Pair], shot: Shot, asset: Ass
     fails Problem | NestingProblem {
   claim if succeeds { result }
 
+  spec before = graph
   was_needed = graph.needed_by(shot).has(asset)
   graph.set_nesting(graph.pairs() + copy more)
+  proof graph.needs_no_less(before)
   not was_needed or graph.needed_by(shot).has(asset)
 }
 

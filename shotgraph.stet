@@ -390,6 +390,19 @@ pub fn Graph.replace_content(edit self, old_asset: Asset, new_asset: Asset) -> L
   containers
 }
 
+// Returns the direct pairs that the graph now goes by, with every replacement in them. Each comes
+// once, in ascending order of container and then of content.
+pub fn Graph.pairs(self) -> List<Pair> {
+  claim never panics
+  claim terminates
+  claim are_in_order(result) and are_allowed(result, @asset_count())
+  claim every outer: Int {
+    every inner: Int { is_paired(result, outer, inner) == @contains(outer, inner) }
+  }
+
+  @nesting.pairs()
+}
+
 pub fn Graph.shot_count(self) -> Size { @by_shot.node_count }
 
 pub fn Graph.asset_count(self) -> Size { @by_shot.target_count }
@@ -860,6 +873,17 @@ pub spec fn is_linked(links: [Link], shot: Int, asset: Int) -> Bool {
 // Whether the pairs say that one asset directly contains the other.
 pub spec fn is_paired(pairs: [Pair], outer: Int, inner: Int) -> Bool {
   any pair in pairs { Int(pair.container) == outer and Int(pair.content) == inner }
+}
+
+// They ascend by container and then by content, with no repeats.
+pub spec fn are_in_order(pairs: [Pair]) -> Bool {
+  every later in 0..pairs.size {
+    every at in 0..later {
+      pairs[at].container < pairs[later].container
+        or (pairs[at].container == pairs[later].container
+          and pairs[at].content < pairs[later].content)
+    }
+  }
 }
 
 // Each asset is paired with the next, and the last with the first.

@@ -29,6 +29,43 @@ proof fn counts_pairs(given: Rows, pairs: [Pair], asset_count: Int) {
   )
 }
 
+spec fn has_rows_before(nesting: Nesting, pairs: [Pair], end: Int) -> Bool {
+  are_in_order(pairs) and every outer: Int {
+    every inner: Int {
+      is_paired(pairs, outer, inner) == (outer < end and nesting.contents.times(outer, inner) > 0)
+    }
+  }
+}
+
+proof fn lists_row(nesting: Nesting, before: [Pair], after: [Pair], container: Size) {
+  require container < nesting.contents.count() <= max_count,
+    has_rows_before(nesting, before, container)
+
+  spec row = nesting.contents.row_or_empty(container)
+  spec added = row.map(inner => Pair { container: Asset(container), content: Asset(inner) })
+
+  require after == before + added
+
+  claim has_rows_before(nesting, after, container + 1)
+
+  unfold are_tidy(nesting.contents, nesting.containers)
+  prove lists.has_no_repeats(row) by {
+    prove every inner: Int { nesting.contents.times(container, inner) <= 1 }
+  }
+
+  lists.finds_each(row)
+  prove are_in_order(added)
+  prove every pair in before {
+    is_paired(before, Int(pair.container), Int(pair.content)) and Int(pair.container) < container
+  }
+
+  prove every outer: Int {
+    every inner: Int {
+      is_paired(added, outer, inner) == (outer == container and occurrences(row, inner) > 0)
+    }
+  }
+}
+
 // Going up from an asset finds just those that lead down to it.
 pub proof fn Nesting.leads_both_ways(self) {
   claim every outer: Int {

@@ -178,3 +178,19 @@ pub proof fn leads_back(rows: Rows, turned: Rows, from: Int, to: Int) {
     follows(turned, path.assets.reversed(), to, from)
   }
 }
+
+// Adding to the rows keeps every path.
+pub proof fn leads_in_more(rows: Rows, more: Rows, from: Int, to: Int) {
+  require every row: Int {
+    every entry: Int { more.times(row, entry) > 0 or rows.times(row, entry) == 0 }
+  }
+
+  require leads(rows, from, to)
+  claim leads(more, from, to)
+
+  prove every path: Path {
+    if joins(rows, path.assets, from, to) { leads(more, from, to) }
+  } by {
+    follows(more, path.assets, from, to)
+  }
+}

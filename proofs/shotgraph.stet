@@ -399,6 +399,41 @@ internal proof fn Graph.keeps_needs(self, before: Graph, edited: [Asset], shot: 
   }
 }
 
+// A graph's own pairs have no loop.
+internal proof fn Graph.has_no_loop_in(self, pairs: [Pair]) {
+  require every outer: Int {
+    every inner: Int { is_paired(pairs, outer, inner) == @contains(outer, inner) }
+  }
+
+  claim every assets: List<Asset> { not is_loop(pairs, assets) } by {
+    unfold has_no_loop(@nesting.contents)
+    prove not ranking.is_loop(@nesting.contents, assets)
+  }
+}
+
+// With the same links and no fewer pairs, each shot still needs all that it did.
+internal proof fn Graph.needs_no_less(self, before: Graph) {
+  require every shot: Int {
+    every own: Int { @has_link(shot, own) == before.has_link(shot, own) }
+  }
+
+  require every outer: Int {
+    every inner: Int { @contains(outer, inner) or not before.contains(outer, inner) }
+  }
+
+  claim every shot: Int {
+    every asset: Int { @needs(shot, asset) or not before.needs(shot, asset) }
+  }
+
+  prove every own: Int {
+    every asset: Int {
+      if before.includes(own, asset) { @includes(own, asset) }
+    }
+  } by {
+    reach.leads_in_more(before.nesting.contents, @nesting.contents, own, asset)
+  }
+}
+
 proof fn needs_contents(graph: Graph, shot: Int) {
   claim every own: Int {
     if graph.has_link(shot, own) { graph.needs(shot, own) }

@@ -68,7 +68,7 @@ END
 stet release
 test "$(out/main | tr '\n' '|')" = "[20, 20] 32|20 [1]|[0, 1] [0, 1]|[0, 1]|"
 
-# This one replaces an asset, and matches on every NestingProblem.
+# This one replaces an asset, wraps it, and matches on every NestingProblem.
 cat > src/main.stet <<'END'
 must only panic explicitly
 
@@ -85,8 +85,11 @@ fn main() {
       :too_many_pairs | :unknown_asset(_) => fail problem
     }
   }
+
+  graph.set_nesting(graph.pairs() + [Pair { container: Asset(2), content: Asset(1) }])
+  Console.print("{graph.pairs().size} {graph.costs()}")
 }
 END
 
 stet release
-test "$(out/main | tr '\n' '|')" = "[0] [20, 0, 20]|[0] [20, 0, 20]|"
+test "$(out/main | tr '\n' '|')" = "[0] [20, 0, 20]|[0] [20, 0, 20]|2 [20, 20, 20]|"
