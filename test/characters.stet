@@ -6,6 +6,11 @@ import shotgraph { Asset, Graph, Link, Shot }
 data Mismatch { answer: Text }
 
 fn main() {
+  check_eight_characters()
+  for seed in 0..200 { check_drawn(seed) }
+}
+
+fn check_eight_characters() {
   sizes = List.filled(8, 25)
   graph = compressed(2_000, 2_000, sizes, (shot, character) => shot % 8 != character)
   check_size("2,000 shots", graph, 200_000)
@@ -20,6 +25,28 @@ fn main() {
     var rng = random.new(seed)
     check_size("seed {seed}", compressed(300, 2_000, sizes, (_, _) => not rng.chance(0.15)), 60_000)
   }
+}
+
+// A sequence of any proportions has to come within a tenth of what it would take with one bundle
+// for the set and one for each character.
+fn check_drawn(seed: Int) {
+  var rng = random.new(seed)
+  (shot_count, set_size) = (rng.between(12, 600), rng.between(50, 4_000))
+  sizes = List.filled_by(rng.between(1, 10), _ => rng.between(5, 120))
+  chances = sizes.map(_ => 0.4 * rng.float())
+
+  var appearances = 0
+  graph = compressed(shot_count, set_size, sizes, (_, character) => {
+    is_shown = not rng.chance(chances[character])
+    appearances += Int(is_shown)
+    is_shown
+  })
+
+  // Each shot and asset has a row. In each direction, a bundle has a word for each member, and one
+  // more.
+  rows = shot_count + graph.asset_count()
+  bundled = 4 * (rows + 2) + 8 * (rows + appearances + sizes.size + 1)
+  check_size("drawn sequence {seed}", graph, bundled * 11 / 10)
 }
 
 fn check_size(name: Str, graph: Graph, limit: Int) {
