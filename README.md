@@ -144,9 +144,9 @@ Number shots and assets from 0, with no large gaps, since an unused number takes
 There are two searches. Either may miss a saving, but that never changes an answer.
 
 - **The quick one** takes up to 64 shots that are nearly the same, as in a sequence, and makes a *block* of them and the assets that they share. It splits the block into bundles by the patterns of the missing links (split.stet). Those bundles' rows are packed as bit masks, so a question handles 64 shots or assets at a time (block.stet, layout.stet and blocks.stet).
-- **The general one** takes the links that are left. It starts with a group for each asset, and merges groups whose shots are alike, which it finds by MinHash (search.stet). It then does the same for shots. side.stet describes its packed lists. It gets the whole film when shots differ in much of what they use, or leave out less than about 1% of what they share.
+- **The general one** takes the links that are left. It starts with a group for each asset, and merges groups whose shots are alike, which it finds by MinHash (search.stet). It then does the same for shots. side.stet describes its packed lists. It gets the whole film when shots differ in much of what they use, or leave out less than about 1% of what they share, or leave out only a few whole characters. Then a sequence takes no more than about one bundle for its set and one for each character would.
 
-Rules of thumb choose between them, and the sizes aren't compared. On sequences of a dozen shots, or of thousands, the quick search's graph can be 40% larger than the general one's would be. If the shots share a large set and differ only in a few whole characters, it can be many times larger: 5 times on one sequence of 300 shots, and 19 times on one of 2,000.
+Rules of thumb choose between them, and the sizes aren't compared. On sequences of a dozen shots, or of thousands, the quick search's graph can be 40% larger than the general one's would be. A sequence is only seen to differ in whole characters if the up to 64 shots that are taken together leave out at most 32 different groups of assets, fewer groups than there are shots, and four assets or more to a group on average. A stray missing link makes a group of its own. Past that limit, a sequence with a large set can still be many times too large. With 70 characters, one took 4 times what a bundle for each would. And 2,000 shots of a set and 8 characters take 78 KB, but 1.6 MB if each shot also lacks one of the set's assets.
 
 `byte_size` counts every list, mask and table that holds the links. It leaves out the frames, at 4 bytes a shot, the costs, at 8 bytes an asset, and the nesting. The blocks need a table of all the shots and one of all the assets, so a film in which they'd save less than that gets none. Likewise, if all the shots are in blocks, the general search's bundles have to pay for a second table of the assets. And every 64 of a block's bundles take a word for each of its shots, so the bundles that save least are left loose if they wouldn't pay for a last, partly filled word (padding.stet).
 
@@ -226,7 +226,7 @@ These hold for every film and nesting, whichever bundles the searches choose. Th
 - That a loop's message lists the whole loop.
 - That a real block grows when its bundles are left loose. block.tests builds it both ways.
 - That bundles which do pay for their padding are still made.
-- That any bundles are found at all, and how well a film compresses.
+- That any bundles are found at all, and how well a film compresses. test/characters.stet compares drawn sequences of up to ten whole characters with one bundle for each.
 - That the same links give the same bundles, in any order.
 
 The tests also compare every answer with a plain list of links, on every film of three shots and four assets and on generated ones. test/large.stet does the same with up to five million links. Nestings are compared with a plain list of pairs, on every nesting of three assets and on generated ones, and test/nesting.stet compares films of a real size with their flattened links. Replacements are compared with that list too, for every two assets of one film, and several in a row in generated nestings.

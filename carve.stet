@@ -295,7 +295,29 @@ fn suits_a_block(columns: [u64], shot_count: Size, shared_leftover: Size) -> Boo
   var whole_shots = u64.max_value()
   for users in columns { whole_shots &= users }
   holes = shot_count * columns.size - link_count
-  128 * holes >= link_count and 2 * whole_shots.count_ones() <= shot_count
+  128 * holes >= link_count
+    and 2 * whole_shots.count_ones() <= shot_count
+    and not lacks_only_characters(columns, shot_count)
+}
+
+// With many more than this, a block can be smaller than a bundle for each character.
+const most_characters = 32
+const least_character_size = 4
+
+// A character is left out whole, so its columns share one pattern of holes, and need just one
+// bundle. Scattered holes make a pattern or more for each shot, or else have few columns to each.
+fn lacks_only_characters(columns: [u64], shot_count: Size) -> Bool {
+  claim never panics
+
+  var patterns = Set<u64>(), with_holes = 0
+  for users in columns {
+    if users.count_ones() == shot_count { continue }
+    patterns.add(users)
+    if patterns.size > min(shot_count - 1, most_characters) { return false }
+    with_holes += 1
+  }
+
+  with_holes >= least_character_size * patterns.size
 }
 
 fn Table.clear(edit self) {

@@ -43,6 +43,17 @@ test "so is a band in which some shots share much else" {
   expect suits_a_block(columns, 10, 100) and not suits_a_block(columns, 10, 200)
 }
 
+test "so is a band that lacks only whole characters, of four assets or more and fewer than its shots" {
+  expect carved(10, 200, (shot, asset) => asset / 4 != shot % 9) == ([], 1_960)
+  expect carved(10, 200, (shot, asset) => asset / 3 != shot % 9) == ([(10, 1_970)], 0)
+  expect carved(10, 200, (shot, asset) => asset / 4 != shot) == ([(10, 1_960)], 0)
+}
+
+test "a band that lacks more than 32 characters is still a block" {
+  expect carved(64, 400, (shot, asset) => asset / 8 != shot % 32).0.is_empty()
+  expect carved(64, 400, (shot, asset) => asset / 8 != shot % 33) == ([(64, 25_088)], 0)
+}
+
 test "sequences that share assets each get their own block" {
   var rng = random.new(1)
   (blocks, _) = carved(120, 650, (shot, asset) => {
