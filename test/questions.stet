@@ -8,6 +8,7 @@ fn main() {
   check_widely_used_asset()
   check_wide_set()
   check_wide_shot()
+  check_small_changes()
 }
 
 fn check(is_right: Bool, answer: Str) {
@@ -79,5 +80,27 @@ fn check_wide_shot() {
     chain: List<Asset> = [Asset(asset)]
     graph.why_needed(0, Asset(asset)) == chain
       and graph.why_needed(1, Asset(asset)) == if asset % 2 == 0 { chain } else { [] }
+  })
+}
+
+// Each of a million assets is in one of 100,000 shots.
+fn check_small_changes() {
+  var graph = compressed(100_000, 1_000_000, ten_each(100_000))
+  check_each("costs", 1_000_000, 1s, asset => graph.combined_cost([Asset(asset)]) == 50)
+  check_each("shots to redo", 1_000_000, 1s, asset => {
+    graph.shots_to_redo([Asset(asset)]) == [Shot(asset / 10)]
+  })
+
+  check(graph.combined_cost([999_999, 3, 7, 3]) == 100, "the cost of four assets")
+  check(graph.shots_to_redo([999_999, 3, 7, 3]) == [0, 99_999], "the shots of four assets")
+
+  graph.set_nesting([Pair { container: 0, content: 999_999 }])
+  check_each("nested costs", 1_000_000, 2s, asset => {
+    graph.combined_cost([Asset(asset)]) == if asset == 999_999 { 100 } else { 50 }
+  })
+
+  check_each("nested shots to redo", 1_000_000, 2s, asset => {
+    graph.shots_to_redo([Asset(asset)])
+      == if asset == 999_999 { [Shot(0), Shot(99_999)] } else { [Shot(asset / 10)] }
   })
 }
