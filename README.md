@@ -222,7 +222,7 @@ These hold for every film and nesting, whichever bundles the searches choose. Th
 - That a replacement would make a loop just when the new asset contains the old one.
 - That a replacement in 200,000 containers takes under five seconds.
 - That time doesn't grow with the number of routes. The tests have a nesting with 2^60 of them, and test/nesting.stet gives one that's a million deep, and one that's 200,000 wide, five seconds each.
-- That a chain's time goes by the smaller side. test/questions.stet times long runs of chains, and test/bulk.stet makes either side 30 times as large, in ten ways.
+- That a chain's time goes by the smaller side. test/questions.stet times long runs of chains, and test/bulk.stet makes either side 30 times as large, in many ways.
 - That a loop's message lists the whole loop.
 - That a real block grows when its bundles are left loose. block.tests builds it both ways.
 - That bundles which do pay for their padding are still made.

@@ -7,8 +7,9 @@ import shotgraph { Asset, Graph, Link, Pair, Shot }
 
 import ../bench/film { Film }
 
-// Whether bulk adds to what the small film's shots need, or to what contains its assets.
-type Place = needed | containing | elsewhere
+// Bulk adds to what the small film's shots need, to what contains its assets, to the shots that use
+// them, or to none of those.
+type Place = needed | containing | using | elsewhere
 
 table Bulk       | place: Place {
   loose_assets   | :needed
@@ -18,9 +19,12 @@ table Bulk       | place: Place {
   depth          | :needed
   containers     | :containing
   height         | :containing
-  loose_shots    | :elsewhere
-  bundled_shots  | :elsewhere
-  block_shots    | :elsewhere
+  loose_shots    | :using
+  bundled_shots  | :using
+  block_shots    | :using
+  other_shots    | :elsewhere
+  other_bundles  | :elsewhere
+  other_blocks   | :elsewhere
 }
 
 data Mismatch { bulk: List<Bulk>, answer: Text }
@@ -34,9 +38,12 @@ fn main() {
   var rng = random.new(1)
   for seed, first in Bulk.all {
     others = Bulk.all.filter(other => other != first and not may_slow_a_chain([first, other]))
-    check_growth(seed, [first], all_chains)
-    check_growth(seed, [first] + rng.sample(others, 1), all_chains)
+    check_growth(seed, [first])
+    check_growth(seed, [first] + rng.sample(others, 1))
   }
+
+  // The small film's own links are then all in a block too.
+  check_growth(0, [:block_assets, :other_blocks])
 }
 
 // README.md gives these two exceptions.
@@ -49,15 +56,29 @@ fn all_chains(graph: Graph) -> List<List<Asset>> {
   small_shots.flat_map(shot => small_assets.map(asset => graph.why_needed(shot, asset)))
 }
 
-fn check_growth<T: Equal + Owned, E>(seed: Int, bulk: [Bulk], ask: fn(Graph) -> T fails E) {
-  (lesser, greater) = (drawn(seed, bulk, 2_000), drawn(seed, bulk, 60_000))
-  expected = ask(drawn(seed, [], 0))
+fn may_slow_a_change(bulk: [Bulk]) -> Bool { bulk.any(each => each.place is :containing | :using) }
+
+fn all_changes(graph: Graph) -> List<(Int, List<Shot>)> {
+  small_assets.flat_map(first => small_assets.map(second => {
+    (graph.combined_cost([first, second]), graph.shots_to_redo([first, second]))
+  }))
+}
+
+fn check_growth(seed: Int, bulk: [Bulk]) {
+  graphs = [drawn(seed, [], 0), drawn(seed, bulk, 2_000), drawn(seed, bulk, 60_000)]
+  compare(bulk, graphs, all_chains)
+  if not may_slow_a_change(bulk) { compare(bulk, graphs, all_changes) }
+}
+
+// The graphs have no bulk, some, and 30 times as much.
+fn compare<T: Equal + Owned, E>(bulk: [Bulk], graphs: [Graph], ask: fn(Graph) -> T fails E) {
+  expected = ask(graphs[0])
 
   // The best of many turns leaves out whatever else the machine is doing.
   var best = [1h, 1h]
   for turn in 0..100 {
     start = Clock.monotonic()
-    answers = if turn % 2 == 0 { ask(lesser) } else { ask(greater) }
+    answers = ask(graphs[1 + turn % 2])
     best[turn % 2] = min(best[turn % 2], Clock.monotonic() - start)
     if answers != expected {
       fail Mismatch { bulk: copy bulk, answer: "the answers changed" }
@@ -101,6 +122,9 @@ fn Draft.add(edit self, kind: Bulk, size: Size) {
     :block_shots => for _ in 0..size / 16 {
       @link_nearly_all(@new_shots(8), @new_assets(130) + copy small_assets)
     }
+    :other_shots => for shot in @new_shots(4 * size) { @link([shot], @new_assets(1)) }
+    :other_bundles => for _ in 0..size { @link(@new_shots(3), @new_assets(3)) }
+    :other_blocks => for _ in 0..size / 4 { @link_nearly_all(@new_shots(8), @new_assets(138)) }
   }
 }
 
