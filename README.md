@@ -160,6 +160,8 @@ The times are for made-up films, on a four-core server that varies by a third fr
 | `combined_cost` of 1 to 100 assets | 0.5 µs |
 | `shots_to_redo` of the same | 0.6 µs |
 
+A change's time goes by the links of the assets that it affects, and not by the size of the film. In a film of 100,000 shots, `combined_cost` or `shots_to_redo` of an asset that's in one of them takes under 0.1 µs.
+
 `each_asset` and `each_shot` are quickest with a visit that can be vectorized, such as a sum. With any other, they take about 1.5 ns a link.
 
 These are bench/main.stet's films. A studio film's shots use all of their sequence's assets, less 2%. The other films' shots each show a different part of the cast and props, so they miss the quick search, and their lists and changes take 4 to 10 times as long.
@@ -223,6 +225,7 @@ These hold for every film and nesting, whichever bundles the searches choose. Th
 - That a replacement in 200,000 containers takes under five seconds.
 - That time doesn't grow with the number of routes. The tests have a nesting with 2^60 of them, and test/nesting.stet gives one that's a million deep, and one that's 200,000 wide, five seconds each.
 - That a chain's time goes by the smaller side. test/questions.stet times long runs of chains, and test/bulk.stet makes either side 30 times as large, in many ways.
+- That a small change is quick in a large film. The same two scripts time it, among many other shots, bundles and blocks.
 - That a loop's message lists the whole loop.
 - That a real block grows when its bundles are left loose. block.tests builds it both ways.
 - That bundles which do pay for their padding are still made.

@@ -306,6 +306,22 @@ pub fn Blocks.has(self, shot: Size, asset: Size) -> Bool {
   false
 }
 
+// Counts an asset's links without listing them, and stops once it's past the limit.
+pub fn Blocks.count_past(self, asset: Size, limit: Size) -> Int {
+  claim never panics
+  claim 0 <= result <= limit + (1 << 32)
+
+  var count = 0
+  for piece in @pieces_of(asset) {
+    invariant 0 <= count <= limit + (1 << 32)
+
+    if count > limit { break }
+    count += @layout.piece_masks[piece].count_ones()
+  }
+
+  count
+}
+
 pub simd fn Blocks.each_shot<E>(self, asset: Size, visit: fn(u32) fails E) fails E {
   proved require every shot: Int { @times(shot, asset) <= 1 }
   claim if succeeds {

@@ -102,6 +102,22 @@ inline fn move_greater<T: Plain + Ordered>(
   left
 }
 
+// Returns each of the shots once, in ascending order.
+pub fn sorted_once(take shots: List<Shot>) -> List<Shot> {
+  claim never panics
+  claim result.is_sorted()
+    and every shot: Shot { result.count_of(shot) == Int((old shots).has(shot)) }
+
+  shots.sort()
+  spec sorted = shots
+  shots.dedup()
+  prove every shot: Shot { shots.count_of(shot) == Int(sorted.has(shot)) } by {
+    dedups(sorted, shot)
+  }
+
+  shots
+}
+
 pub spec fn is_in_order<T: Exact + Ordered>(items: [T]) -> Bool {
   every later in 0..items.size {
     every at in 0..later { items[at] <= items[later] }

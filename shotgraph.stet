@@ -741,8 +741,15 @@ fn Graph.frames_linked_to(self, assets: [Asset]) -> Int {
   claim never panics
   claim result == @frames_where(shot => @is_linked_to_any(assets, shot))
 
+  is_within_blocks = @is_within_blocks(assets)
+  if @have_few_links(assets, is_within_blocks) {
+    shots = @gathered_shots(assets)
+    proof costs_listed(self, assets, shots)
+    return shots.sum(shot => Int(@frames[Int(shot)]))
+  }
+
   selection = @blocks.reached(assets)
-  if @is_within_blocks(assets) {
+  if is_within_blocks {
     return @blocks.layout.frames_of(selection, proof_only(@frames))
   }
 
@@ -797,8 +804,11 @@ fn Graph.shots_linked_to(self, assets: [Asset]) -> List<Shot> {
     result.count_of(shot) == Int(@is_linked_to_any(assets, Int(shot)))
   }
 
+  is_within_blocks = @is_within_blocks(assets)
+  if @have_few_links(assets, is_within_blocks) { return @gathered_shots(assets) }
+
   selection = @blocks.reached(assets)
-  if @is_within_blocks(assets) { return @blocks.layout.shots_in(selection) }
+  if is_within_blocks { return @blocks.layout.shots_in(selection) }
 
   is_touched = @touched_by(assets, selection)
   proof {
@@ -807,6 +817,45 @@ fn Graph.shots_linked_to(self, assets: [Asset]) -> List<Shot> {
   }
 
   bits.flagged(is_touched, shot => Shot(shot))
+}
+
+// Gathering and sorting one link takes about as long as going through this many bytes of marks.
+const marks_per_link = 512
+
+// Whether it's quicker to gather these assets' shots than to mark them. Marking takes a mask for
+// every block, and beyond the blocks, a flag for every shot and every bundle.
+inline fn Graph.have_few_links(self, assets: [Asset], is_within_blocks: Bool) -> Bool {
+  claim never panics
+
+  flags = if is_within_blocks { 0 } else { @shot_count() + @by_asset.bundle_count() }
+  var left = (8 * @blocks.layout.all.size + flags) / marks_per_link - assets.size
+  for asset in assets {
+    invariant left <= 1 << 56
+
+    if left < 0 { break }
+    left -= @blocks.count_past(Int(asset), left) + @by_asset.count_past(Int(asset), left)
+  }
+
+  left >= 0
+}
+
+fn Graph.gathered_shots(self, assets: [Asset]) -> List<Shot> {
+  proved require every asset in assets { Int(asset) < @asset_count() }
+  claim never panics
+  claim result.is_sorted() and every shot: Shot {
+    result.count_of(shot) == Int(@is_linked_to_any(assets, Int(shot)))
+  }
+
+  var shots = List<Shot>()
+  for at, asset in assets {
+    invariant every shot: Shot {
+      shots.has(shot) == @is_linked_to_any(assets[..at], Int(shot))
+    }
+
+    shots.append(@shots_of(asset) catch _ { panic("the asset is in the film") })
+  }
+
+  order.sorted_once(shots)
 }
 
 // Whether the blocks have all the links of these assets.

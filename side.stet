@@ -208,14 +208,14 @@ pub inline fn Side.entry_count(self, node: Size) -> Size {
 }
 
 // Counts a node's links without reading its bundles' targets, and stops once it's past the limit.
-pub fn Side.count_past(self, node: Size, limit: u32) -> Size {
+pub fn Side.count_past(self, node: Size, limit: Size) -> Int {
   claim never panics
-  claim result < 1 << 33
+  claim 0 <= result <= limit + (1 << 32)
 
   bundles = @bundles_of(node)
   var count = @entry_count(node) - bundles.size
   for entry in bundles {
-    invariant 0 <= count < 1 << 33
+    invariant 0 <= count <= limit + (1 << 32)
 
     if count > limit { break }
     count += @bundle_targets(entry - @target_count).size

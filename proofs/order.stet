@@ -47,3 +47,10 @@ proof fn finishes<T: Exact + Ordered>(items: [T], first: [T], second: [T], left:
   require is_in_order(first), is_merged_from(items, first, second, left, 0)
   claim is_in_order(items) and is_permutation(items, first + second)
 }
+
+proof fn dedups(shots: [Shot], shot: Shot) {
+  require is_in_order(shots)
+  claim shots.deduped().count_of(shot) == Int(shots.has(shot))
+
+  if shots.size > 0 { dedups(shots[..shots.size - 1], shot) }
+}

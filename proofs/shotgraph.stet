@@ -107,6 +107,33 @@ proof fn costs_frames(graph: Graph, times: fn(Int) -> Int, is_counted: fn(Int) -
   claim cost_of(graph.frames, times) == graph.frames_where(is_counted)
 }
 
+// A list that has each of the assets' shots once adds up to their cost.
+proof fn costs_listed(graph: Graph, assets: [Asset], shots: [Shot]) {
+  require every shot: Shot {
+    shots.count_of(shot) == Int(graph.is_linked_to_any(assets, Int(shot)))
+  }
+
+  claim every shot in shots { Int(shot) < graph.frames.size }
+  claim shots.sum(shot => Int(graph.frames[Int(shot)]))
+    == graph.frames_where(shot => graph.is_linked_to_any(assets, shot))
+    < 1 << 63
+
+  numbers = shots.map(shot => u32(shot))
+  graph.links_known()
+  prove every shot in shots { shots.count_of(shot) > 0 and Int(shot) < graph.frames.size }
+  prove every shot in 0..graph.frames.size {
+    occurrences(numbers, shot) == shots.count_of(Shot(shot))
+  }
+
+  lists.sum_is_total(numbers, graph.frames.size, shot => Int(graph.frames.get(shot) else 0))
+  layout.cost_is_small(graph.frames, shot => occurrences(numbers, shot))
+  costs_frames(
+    graph,
+    shot => occurrences(numbers, shot),
+    shot => graph.is_linked_to_any(assets, shot),
+  )
+}
+
 proof fn touches_either_way(graph: Graph, changed: [Asset]) {
   claim every shot: Int {
     graph.is_linked_to_any(changed, shot)

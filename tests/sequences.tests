@@ -26,11 +26,12 @@ test "every answer about two sequences" {
   _ = two_sequences(each(9, 17), each(false, true), 1).checked()
 }
 
-// With many shots that use nothing, a few to redo are sorted and not flagged.
+// With many shots that use nothing, a few to redo are sorted and not flagged. With very many, a
+// small change's shots are gathered asset by asset.
 test "changes of every size agree with the plain version" {
   set_time_limit(120s)
   var rng = random.new(1), film = two_sequences(9, each(false, true), 1)
-  film.frames.grow_to(each(19, 700), 1)
+  film.frames.grow_to(each(19, 700, 100_000), 1)
   graph = film.compressed()
   for size in 0..50 {
     // The first 280 assets are nearly all in the blocks alone.
