@@ -309,10 +309,10 @@ const least_character_size = 4
 fn lacks_only_characters(columns: [u64], shot_count: Size) -> Bool {
   claim never panics
 
-  var patterns = Set<u64>(), with_holes = 0
+  var patterns = List<u64>(), with_holes = 0
   for users in columns {
     if users.count_ones() == shot_count { continue }
-    patterns.add(users)
+    patterns.push_unique(users)
     if patterns.size > min(shot_count - 1, most_characters) { return false }
     with_holes += 1
   }
