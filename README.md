@@ -178,7 +178,7 @@ These are bench/main.stet's films. A studio film's shots use all of their sequen
 
 A nesting is never flattened, and no call's time grows with the number of routes. A question searches just the assets and pairs that it reaches, at about 50 ns an asset. `set_nesting` reads every link, and then goes through the shots 64 at a time, following the pairs that those need (spread.stet). So at worst its time is the assets and pairs, times a 64th of the shots. A replacement that edits anything builds the nesting again, and takes about as long.
 
-`why_needed` searches up from the asset and down from the shot in turns, until either search ends. So its time goes by the smaller of two things, with their pairs: all that the shot needs, and all that contains the asset at any depth. **Where both are huge, it's slow,** even if the chain is short: about 0.1 s a call with a million of each. Going up, it looks up the shot's link to each asset that it finds. That reads the shot's bundles or the asset's, whichever are fewer, so it's also slower where both are in thousands of the general search's bundles.
+`why_needed` searches up from the asset and down from the shot in turns, until either search ends. So its time goes by the smaller of two things, with their pairs: all that the shot needs, and all that contains the asset at any depth. **Where both are huge, it's slow,** even if the chain is short: about 0.1 s a call with a million of each. Going up, it looks up the shot's link to each asset that it finds. That reads the shot's bundles or that asset's, whichever are fewer. So if both are in thousands of the general search's bundles, a call can take as long as listing the shot's assets.
 
 | Film and nesting | `set_nesting` |
 |-|-:|

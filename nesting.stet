@@ -124,8 +124,12 @@ pub fn Nesting.pairs_replacing(self, old_asset: Asset, new_asset: Asset) -> List
     .map(pair => if pair.content == old_asset { Pair { ..pair, content: new_asset } } else { pair })
 }
 
-// Searches down from the starts, taking turns with a search up from the goal so that the two do the
-// same work. If this one ends first, it returns steps for `chain`. Otherwise `up` is done.
+// Going up gets this much work for each that going down does, since it's usually the smaller
+// search.
+const up_share = 4
+
+// Searches down from the starts, taking turns with a search up from the goal. If this one ends
+// first, it returns steps for `chain`. Otherwise `up` is done.
 pub fn Nesting.race_down(self, starts: [Asset], goal: Asset, edit up: Search) -> Map<Asset, Size>? {
   proved require up.is_of(@containers, [goal])
   claim never panics
@@ -133,15 +137,15 @@ pub fn Nesting.race_down(self, starts: [Asset], goal: Asset, edit up: Search) ->
   claim up.is_of(@containers, [goal])
   claim if result is some(steps) { @is_guide(steps, starts, goal) } else { up.is_done() }
 
-  // `lead` is how much more work has been done going up.
+  // `lead` is how far going up is ahead of its share.
   var down = Search(starts), lead = 0
   while not down.is_done() {
     invariant up.is_of(@containers, [goal]) and down.is_of(@contents, starts)
-    invariant -(1 << 32) <= lead <= 1 << 32
+    invariant lead.abs() <= up_share << 32
     decreases (1 << 33) - up.next - down.next
 
     if up.is_done() { return none }
-    (up_work, down_work) = (up.next_work(@containers), down.next_work(@contents))
+    (up_work, down_work) = (up.next_work(@containers), up_share * down.next_work(@contents))
     if lead + up_work <= down_work {
       up.step(@containers, proof_only([goal]))
       lead += up_work
@@ -220,19 +224,19 @@ pub fn Nesting.chain(self, starts: [Asset], goal: Asset, steps: Map<Asset, Size>
   var chain: List<Asset> = [last]
 
   // An asset may have far more contents than `steps` has assets, so it's those that are tried.
-  found = farthest_first(steps)
+  found = farthest_first(steps, steps[last])
   for at, (asset, count) in found {
     invariant is_descent(self, steps, starts, chain) and chain[chain.size - 1] == last
     invariant every done in 0..at { not comes_next(self, steps, last, found[done].0) }
 
     if count + 1 == steps[last] and @containers.has(Int(asset), Int(last)) {
-      proof is_nearest(self, steps, found, last, at)
+      proof is_nearest(self, steps, found, steps[chain[0]], last, at)
       chain.push(asset)
       last = asset
     }
   }
 
-  proof ends_at_goal(self, steps, found, last, goal)
+  proof ends_at_goal(self, steps, found, steps[chain[0]], last, goal)
   prove every other: List<Asset> {
     if @is_chain(other, starts, goal) { comes_first(chain, other) }
   } by {
@@ -242,13 +246,18 @@ pub fn Nesting.chain(self, starts: [Asset], goal: Asset, steps: Map<Asset, Size>
   chain
 }
 
-// Returns the assets with their steps. Of those that are equally far, the lower come first.
-fn farthest_first(steps: Map<Asset, Size>) -> List<(Asset, Size)> {
+// Returns the assets that are nearer than the limit, with their steps. Of those that are equally
+// far, the lower come first.
+fn farthest_first(steps: Map<Asset, Size>, limit: Size) -> List<(Asset, Size)> {
   claim never panics
   claim terminates
-  claim are_farthest_first(result, steps)
+  claim are_farthest_first(result, steps, limit)
 
-  var found = steps.entry_list().map(entry => (entry.key, entry.value))
+  var found = List<(Asset, Size)>()
+  for asset, count in steps {
+    if count < limit { found.push((asset, count)) }
+  }
+
   found.sort_by(((asset, count)) => (-count, asset))
   found
 }

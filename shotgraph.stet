@@ -632,7 +632,7 @@ pub fn Graph.why_needed(self, shot: Shot, asset: Asset) -> List<Asset> fails Pro
   (above, goal) = (@nesting.containers, [asset])
   var up = Search(goal)
   if not up.ends_within(above, proof_only(goal), @by_shot.entry_count(node))
-      and not up.ends_within(above, proof_only(goal), @width_of(node)) {
+      and not up.ends_within(above, proof_only(goal), @width_of(node, max_count)) {
     linked = @assets_of(shot)
     if @nesting.race_down(linked, asset, edit up) is some(steps) {
       proof {
@@ -644,7 +644,7 @@ pub fn Graph.why_needed(self, shot: Shot, asset: Asset) -> List<Asset> fails Pro
     }
   }
 
-  starts = @linked_among(node, up.steps.keys())
+  starts = @linked_among(shot, up.steps.keys())
   proof {
     up.ends(above, goal)
     @nesting.guides_from_goal(up.steps, starts, asset)
@@ -654,33 +654,56 @@ pub fn Graph.why_needed(self, shot: Shot, asset: Asset) -> List<Asset> fails Pro
   @nesting.chain(starts, asset, up.steps)
 }
 
-// How many assets it takes to list the shot's. In a block, that's all the block's.
-fn Graph.width_of(self, shot: Size) -> Size {
+// How many assets it takes to list the shot's, or else some number past the limit. In a block,
+// that's all the block's.
+fn Graph.width_of(self, shot: Size, limit: u32) -> Size {
   claim never panics
 
-  in_side = @by_shot.count_past(shot, max_count)
+  in_side = @by_shot.count_past(shot, limit)
   (number, _) = @blocks.layout.place_of(shot) else return in_side
   in_side + @blocks.layout.all[number].assets.size
 }
 
-// Returns those of the assets that the shot is linked to.
-fn Graph.linked_among(self, shot: Size, assets: [Asset]) -> List<Asset> {
-  proved require shot < @shot_count()
+// Returns those of the assets that the shot is linked to, or all of the shot's if that's quicker.
+fn Graph.linked_among(self, shot: Shot, assets: [Asset]) -> List<Asset> fails Problem {
+  proved require Int(shot) < @shot_count()
   claim never panics
-  claim every asset: Asset {
-    result.has(asset) == (assets.has(asset) and @has_link(shot, Int(asset)))
+  claim succeeds and every asset: Asset {
+    if @has_link(Int(shot), Int(asset)) {
+      result.has(asset) or not assets.has(asset)
+    } else {
+      not result.has(asset)
+    }
   }
+
+  if @is_quicker_to_list(Int(shot), assets) { return @assets_of(shot) }
 
   var linked = List<Asset>()
   for at, next in assets {
     invariant every asset: Asset {
-      linked.has(asset) == (assets[..at].has(asset) and @has_link(shot, Int(asset)))
+      linked.has(asset) == (assets[..at].has(asset) and @has_link(Int(shot), Int(asset)))
     }
 
-    if @finds_link(shot, Int(next)) { linked.push(next) }
+    if @finds_link(Int(shot), Int(next)) { linked.push(next) }
   }
 
   linked
+}
+
+// Whether listing the shot's assets reads less than looking up its link to each of these.
+fn Graph.is_quicker_to_list(self, shot: Size, assets: [Asset]) -> Bool {
+  claim never panics
+
+  bundle_count = @by_shot.bundles_of(shot).size
+  var work = 0
+  for asset in assets {
+    invariant 0 <= work <= max_count
+
+    work += 1 + min(bundle_count, @by_asset.bundles_of(Int(asset)).size)
+    if work > max_count { return true }
+  }
+
+  @width_of(shot, u32(work)) <= work
 }
 
 // Looks up one link, without listing the shot's assets or the asset's shots.

@@ -322,9 +322,9 @@ proof fn guides_from_starts(
   unfold nesting.is_guide(steps, starts, goal)
 }
 
-spec fn are_farthest_first(found: [(Asset, Size)], steps: Map<Asset, Size>) -> Bool {
+spec fn are_farthest_first(found: [(Asset, Size)], steps: Map<Asset, Size>, limit: Int) -> Bool {
   (every item in found { steps.get(item.0) == item.1 })
-    and (every asset, count in steps { found.has((asset, count)) })
+    and (every asset, count in steps { count >= limit or found.has((asset, count)) })
     and every later in 0..found.size {
       every at in 0..later {
         found[at].1 > found[later].1
@@ -373,11 +373,14 @@ proof fn is_nearest(
   nesting: Nesting,
   steps: Map<Asset, Size>,
   found: [(Asset, Size)],
+  limit: Int,
   outer: Asset,
   at: Int,
 ) {
-  require has_no_shortcut(nesting, steps), are_farthest_first(found, steps), 0 <= at < found.size
-  require comes_next(nesting, steps, outer, found[at].0)
+  require has_no_shortcut(nesting, steps),
+    are_farthest_first(found, steps, limit),
+    0 <= at < found.size
+  require comes_next(nesting, steps, outer, found[at].0), steps[outer] <= limit
   require every done in 0..at { not comes_next(nesting, steps, outer, found[done].0) }
   claim every other: Asset {
     if nesting.contents.times(Int(outer), Int(other)) > 0 { is_nearer(steps, found[at].0, other) }
@@ -389,16 +392,17 @@ proof fn ends_at_goal(
   nesting: Nesting,
   steps: Map<Asset, Size>,
   found: [(Asset, Size)],
+  limit: Int,
   last: Asset,
   goal: Asset,
 ) {
-  require has_real_steps(steps, nesting.containers, [goal]), are_farthest_first(found, steps)
-  require steps.has(last)
+  require has_real_steps(steps, nesting.containers, [goal]), are_farthest_first(found, steps, limit)
+  require steps.has(last), steps[last] <= limit
   require every at in 0..found.size { not comes_next(nesting, steps, last, found[at].0) }
   claim last == goal
 
   prove every inner, count in steps { not comes_next(nesting, steps, last, inner) } by {
-    prove found.has((inner, count))
+    prove count >= limit or found.has((inner, count))
   }
 }
 
