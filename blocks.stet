@@ -313,8 +313,6 @@ pub fn Blocks.count_past(self, asset: Size, limit: Size) -> Int {
 
   var count = 0
   for piece in @pieces_of(asset) {
-    invariant 0 <= count <= limit + (1 << 32)
-
     if count > limit { break }
     count += @layout.piece_masks[piece].count_ones()
   }

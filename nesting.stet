@@ -97,7 +97,6 @@ pub fn Nesting.pairs(self) -> List<Pair> {
     proof lists_row(self, before, pairs, container)
   }
 
-  proof unfold are_tidy(@contents, @containers)
   prove every pair in pairs { is_paired(pairs, Int(pair.container), Int(pair.content)) }
   pairs
 }
@@ -140,7 +139,7 @@ pub fn Nesting.race_down(self, starts: [Asset], goal: Asset, edit up: Search) ->
   // `lead` is how far going up is ahead of its share.
   var down = Search(starts), lead = 0
   while not down.is_done() {
-    invariant up.is_of(@containers, [goal]) and down.is_of(@contents, starts)
+    // Neither search gets more than a row ahead of its share.
     invariant lead.abs() <= up_share << 32
     decreases (1 << 33) - up.next - down.next
 
@@ -155,7 +154,6 @@ pub fn Nesting.race_down(self, starts: [Asset], goal: Asset, edit up: Search) ->
     }
   }
 
-  proof down.ends(@contents, starts)
   @steps_left(down.steps, proof_only(starts), goal)
 }
 
@@ -215,11 +213,7 @@ pub fn Nesting.chain(self, starts: [Asset], goal: Asset, steps: Map<Asset, Size>
     if @is_chain(other, starts, goal) { comes_first(result, other) }
   }
 
-  proof {
-    unfold are_tidy(@contents, @containers)
-    reads_guide(self, steps, starts, goal)
-  }
-
+  proof reads_guide(self, steps, starts, goal)
   var last = nearest(starts, steps) else return []
   var chain: List<Asset> = [last]
 

@@ -62,7 +62,6 @@ pub fn Search.ends_within(edit self, rows: Rows, starts: ProofOnly<[Asset]>, wor
 
   var left = work
   while not @is_done() and @next_work(rows) <= left {
-    invariant @is_of(rows, starts)
     decreases left
 
     left -= @next_work(rows)
@@ -97,11 +96,7 @@ pub fn reached(rows: Rows, starts: [Asset]) -> List<Asset> {
     search.step(rows, proof_only(starts))
   }
 
-  proof {
-    search.ends(rows, starts)
-    finds_all(search.steps, rows, starts)
-  }
-
+  proof finds_all(search.steps, rows, starts)
   search.steps.keys()
 }
 

@@ -635,18 +635,13 @@ pub fn Graph.why_needed(self, shot: Shot, asset: Asset) -> List<Asset> fails Pro
       and not up.ends_within(above, proof_only(goal), @width_of(node, max_count)) {
     linked = @assets_of(shot)
     if @nesting.race_down(linked, asset, edit up) is some(steps) {
-      proof {
-        needs_through(self, node, linked)
-        chains_through(self, shot, linked, asset)
-      }
-
+      proof needs_through(self, node, linked)
       return @nesting.chain(linked, asset, steps)
     }
   }
 
   starts = @linked_among(shot, up.steps.keys())
   proof {
-    up.ends(above, goal)
     @nesting.guides_from_goal(up.steps, starts, asset)
     chains_through(self, shot, starts, asset)
   }
@@ -679,11 +674,7 @@ fn Graph.linked_among(self, shot: Shot, assets: [Asset]) -> List<Asset> fails Pr
   if @is_quicker_to_list(Int(shot), assets) { return @assets_of(shot) }
 
   var linked = List<Asset>()
-  for at, next in assets {
-    invariant every asset: Asset {
-      linked.has(asset) == (assets[..at].has(asset) and @has_link(Int(shot), Int(asset)))
-    }
-
+  for next in assets {
     if @finds_link(Int(shot), Int(next)) { linked.push(next) }
   }
 
@@ -697,8 +688,6 @@ fn Graph.is_quicker_to_list(self, shot: Size, assets: [Asset]) -> Bool {
   bundle_count = @by_shot.bundles_of(shot).size
   var work = 0
   for asset in assets {
-    invariant 0 <= work <= max_count
-
     work += 1 + min(bundle_count, @by_asset.bundles_of(Int(asset)).size)
     if work > max_count { return true }
   }
@@ -853,8 +842,6 @@ inline fn Graph.have_few_links(self, assets: [Asset], is_within_blocks: Bool) ->
   flags = if is_within_blocks { 0 } else { @shot_count() + @by_asset.bundle_count() }
   var left = (8 * @blocks.layout.all.size + flags) / marks_per_link - assets.size
   for asset in assets {
-    invariant left <= 1 << 56
-
     if left < 0 { break }
     left -= @blocks.count_past(Int(asset), left) + @by_asset.count_past(Int(asset), left)
   }

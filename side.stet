@@ -215,8 +215,6 @@ pub fn Side.count_past(self, node: Size, limit: Size) -> Int {
   bundles = @bundles_of(node)
   var count = @entry_count(node) - bundles.size
   for entry in bundles {
-    invariant 0 <= count <= limit + (1 << 32)
-
     if count > limit { break }
     count += @bundle_targets(entry - @target_count).size
   }

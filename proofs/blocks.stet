@@ -83,10 +83,6 @@ proof fn lists_by_block(laid_out: Layout, end: Int, rest: Side, asset: Int) {
     comes_next(laid_out, end - 1, rest)
     has_loose_pieces(last.shot_list(), rest, first)
     prove every entry in added { first <= entry.1 < first + last.split.shot_masks.size }
-    prove every entry in added { block_of_piece(laid_out, entry.1) == end - 1 } by {
-      prove laid_out.piece_masks.get(first + (entry.1 - first))
-        == last.split.shot_masks[entry.1 - first]
-    }
 
     prove every piece in in_row(added, asset) { block_of_piece(laid_out, piece) == end - 1 }
     prove pieces == in_row(all_entries(laid_out.all, end - 1, rest), asset) + in_row(added, asset)

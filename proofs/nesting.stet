@@ -48,11 +48,6 @@ proof fn lists_row(nesting: Nesting, before: [Pair], after: [Pair], container: S
 
   claim has_rows_before(nesting, after, container + 1)
 
-  unfold are_tidy(nesting.contents, nesting.containers)
-  prove lists.has_no_repeats(row) by {
-    prove every inner: Int { nesting.contents.times(container, inner) <= 1 }
-  }
-
   lists.finds_each(row)
   prove are_in_order(added)
   prove every pair in before {
@@ -129,8 +124,6 @@ proof fn reads_guide(nesting: Nesting, steps: Map<Asset, Size>, starts: [Asset],
       any start in starts { steps.has(start) }
     }
   }
-
-  unfold nesting.is_guide(steps, starts, goal)
 }
 
 // A whole search up from the goal is a guide, for any starts.
@@ -148,8 +141,6 @@ pub proof fn Nesting.guides_from_goal(self, steps: Map<Asset, Size>, starts: [As
   } by {
     reach.follows(@contents, other[at..], Int(other[at]), Int(goal))
   }
-
-  unfold @is_guide(steps, starts, goal)
 }
 
 spec fn leads_to_count(
@@ -232,13 +223,6 @@ proof fn guides_nowhere(
   claim nesting.is_guide(steps, starts, goal)
 
   reach.finds_all(depths, nesting.contents, starts)
-  prove every other: List<Asset> { not nesting.is_chain(other, starts, goal) } by {
-    if nesting.is_chain(other, starts, goal) {
-      reach.counts_path(depths, nesting.contents, starts, other, other.size - 1)
-    }
-  }
-
-  unfold nesting.is_guide(steps, starts, goal)
 }
 
 // An asset in a shortest chain leads back to a start.
@@ -262,7 +246,6 @@ proof fn has_start(
       any start in starts { steps.has(start) and steps[start] == depths[goal] }
     }
   } by {
-    prove leads_to_count(nesting, steps, outer, depths[goal] - less - 1)
     has_start(nesting, depths, steps, starts, goal, outer, less)
   }
 }
@@ -288,12 +271,10 @@ proof fn has_rest(
   reach.counts_path(depths, nesting.contents, starts, chain, at)
   if at + 1 < chain.size {
     has_rest(nesting, depths, steps, starts, goal, chain, at + 1)
-    prove depths[chain[at]] == at
-    prove leads_to_count(nesting, steps, chain[at], depths[goal] - at - 1)
   }
 }
 
-// So is what's left of a whole search down, once it has gone back from the goal.
+// Going back from the goal through a whole search down leaves a guide.
 proof fn guides_from_starts(
   nesting: Nesting,
   depths: Map<Asset, Size>,
@@ -318,8 +299,6 @@ proof fn guides_from_starts(
   } by {
     has_rest(nesting, depths, steps, starts, goal, other, at)
   }
-
-  unfold nesting.is_guide(steps, starts, goal)
 }
 
 spec fn are_farthest_first(found: [(Asset, Size)], steps: Map<Asset, Size>, limit: Int) -> Bool {
@@ -400,10 +379,6 @@ proof fn ends_at_goal(
   require steps.has(last), steps[last] <= limit
   require every at in 0..found.size { not comes_next(nesting, steps, last, found[at].0) }
   claim last == goal
-
-  prove every inner, count in steps { not comes_next(nesting, steps, last, inner) } by {
-    prove count >= limit or found.has((inner, count))
-  }
 }
 
 // No asset in a chain is more steps from the goal than the rest of that chain takes.
@@ -436,8 +411,8 @@ proof fn descends_first(
   require nesting.is_chain(other, starts, goal)
   claim comes_first(chain, other)
 
-  unfold nesting.is_guide(steps, starts, goal)
   prove covers_or_beats(steps, starts, other)
+
   if every asset in other { steps.has(asset) } {
     prove every at in 0..other.size { steps[other[at]] < other.size - at } by {
       counts_rest(nesting, steps, goal, other, at)

@@ -52,11 +52,6 @@ proof fn searches_next(
   prove has_real_steps(after, rows, starts)
 }
 
-pub proof fn Search.ends(self, rows: Rows, starts: [Asset]) {
-  require @is_of(rows, starts), @is_done()
-  claim are_fewest_steps(@steps, rows, starts) and is_nearest_first(@steps)
-}
-
 pub proof fn follows(rows: Rows, path: [Asset], from: Int, to: Int) {
   require joins(rows, path, from, to)
   claim leads(rows, from, to)
@@ -187,10 +182,4 @@ pub proof fn leads_in_more(rows: Rows, more: Rows, from: Int, to: Int) {
 
   require leads(rows, from, to)
   claim leads(more, from, to)
-
-  prove every path: Path {
-    if joins(rows, path.assets, from, to) { leads(more, from, to) }
-  } by {
-    follows(more, path.assets, from, to)
-  }
 }

@@ -40,8 +40,6 @@ proof fn agrees_both_ways(blocks: Blocks, by_shot: Side, by_asset: Side) {
   }
 
   claim lists_own_links(blocks)
-
-  unfold lists_own_links(blocks)
 }
 
 // The side's bundles saved more than the overhead, which is all that they add to the tables.
@@ -120,13 +118,8 @@ proof fn costs_listed(graph: Graph, assets: [Asset], shots: [Shot]) {
 
   numbers = shots.map(shot => u32(shot))
   graph.links_known()
-  prove every shot in shots { shots.count_of(shot) > 0 and Int(shot) < graph.frames.size }
-  prove every shot in 0..graph.frames.size {
-    occurrences(numbers, shot) == shots.count_of(Shot(shot))
-  }
 
   lists.sum_is_total(numbers, graph.frames.size, shot => Int(graph.frames.get(shot) else 0))
-  layout.cost_is_small(graph.frames, shot => occurrences(numbers, shot))
   costs_frames(
     graph,
     shot => occurrences(numbers, shot),
@@ -302,8 +295,6 @@ proof fn is_held_somewhere(graph: Graph, shot: Size, asset: Size) {
   claim graph.has_link(shot, asset) == (is_in_blocks or graph.by_asset.times(asset, shot) > 0)
   claim if graph.has_link(shot, asset) { asset < graph.asset_count() }
 
-  graph.links_known()
-  unfold lists_own_links(graph.blocks)
   prove every each in graph.blocks.layout.all { each.times(shot, asset) >= 0 }
   prove times_in_blocks(graph.blocks.layout.all, shot, asset) >= 0
 }
@@ -324,8 +315,6 @@ proof fn chains_through(graph: Graph, shot: Shot, starts: [Asset], goal: Asset) 
   } by {
     if graph.is_chain(chain, shot, goal) { graph.follows_chain(chain, shot, goal) }
   }
-
-  graph.links_known()
 }
 
 proof fn touches_when_flat(graph: Graph, changed: [Asset]) {
@@ -434,7 +423,6 @@ internal proof fn Graph.has_no_loop_in(self, pairs: [Pair]) {
 
   claim every assets: List<Asset> { not is_loop(pairs, assets) } by {
     unfold has_no_loop(@nesting.contents)
-    prove not ranking.is_loop(@nesting.contents, assets)
   }
 }
 
