@@ -7,6 +7,7 @@ data Mismatch { answer: Text }
 
 fn main() {
   check_eight_characters()
+  check_any_order()
   for seed in 0..200 { check_drawn(seed) }
 }
 
@@ -24,6 +25,23 @@ fn check_eight_characters() {
   for seed in 0..20 {
     var rng = random.new(seed)
     check_size("seed {seed}", compressed(300, 2_000, sizes, (_, _) => not rng.chance(0.15)), 60_000)
+  }
+}
+
+// The links in reverse order, and then each given again, make the same graph.
+fn check_any_order() {
+  links = links_of(2_000, 2_000, List.filled(8, 25), (shot, character) => shot % 8 != character)
+  frames = List.filled(2_000, u32(50))
+  graph = shotgraph.compress(frames, 2_200, links)
+  if graph.bundle_count() != 9 or graph.byte_size() != 76_080 {
+    fail Mismatch { answer: "{graph.bundle_count()} bundles in {graph.byte_size()} bytes" }
+  }
+
+  for given in [links.reversed(), links.reversed() + copy links] {
+    again = shotgraph.compress(frames, 2_200, given)
+    if again.bundles() != graph.bundles() or again.byte_size() != graph.byte_size() {
+      fail Mismatch { answer: "the bundles of {given.size} links in reverse order" }
+    }
   }
 }
 
@@ -55,14 +73,24 @@ fn check_size(name: Str, graph: Graph, limit: Int) {
   }
 }
 
-// The set's assets come first, and then each character's. `is_shown` is given a shot and a
-// character.
 fn compressed(
   shot_count: Size,
   set_size: Size,
   sizes: [Int],
   is_shown: fn(Int, Int) -> Bool,
 ) -> Graph {
+  links = links_of(shot_count, set_size, sizes, is_shown)
+  shotgraph.compress(List.filled(shot_count, u32(50)), set_size + sizes.sum(), links)
+}
+
+// The set's assets come first, and then each character's. `is_shown` is given a shot and a
+// character.
+fn links_of(
+  shot_count: Size,
+  set_size: Size,
+  sizes: [Int],
+  is_shown: fn(Int, Int) -> Bool,
+) -> List<Link> {
   var links = List<Link>()
   for shot in 0..shot_count {
     for asset in 0..set_size { links.push(Link { shot: Shot(shot), asset: Asset(asset) }) }
@@ -78,5 +106,5 @@ fn compressed(
     }
   }
 
-  shotgraph.compress(List.filled(shot_count, u32(50)), set_size + sizes.sum(), links)
+  links
 }

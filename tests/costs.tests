@@ -1,4 +1,4 @@
-import shotgraph { Asset }
+import shotgraph { Asset, Link, Shot }
 
 import ./model { Film }
 
@@ -52,6 +52,16 @@ test "a shot with no frames still has to be redone" {
   film.frames[1] = 0
   graph = film.checked()
   expect graph.combined_cost([2]) == 0 and graph.shots_to_redo([2]) == [1]
+}
+
+test "a small change to a large film is exact beyond 32 bits, and lists a shot with no frames" {
+  links = List.filled_by(100_000, shot => Link { shot: Shot(shot), asset: Asset(shot) })
+  var film = Film { frames: List.filled(100_000, u32(0xffff_ffff)), asset_count: 100_000, links }
+  film.frames[5] = 0
+  graph = film.compressed()
+  expect graph.combined_cost([99_999, 5, 0, 5]) == 8_589_934_590
+  expect graph.shots_to_redo([99_999, 5, 0, 5]) == [0, 5, 99_999]
+  expect graph.combined_cost([5]) == 0 and graph.shots_to_redo([5]) == [5]
 }
 
 test "a change to an asset that isn't in the film is refused" {

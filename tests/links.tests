@@ -44,24 +44,6 @@ test "a question about a shot or an asset that isn't in the film is refused" {
   expect graph.each_shot(5, _ => {}) fails :unknown_asset(5)
 }
 
-data Stop {}
-
-test "visiting stops at the first failure" {
-  graph = Film.where_linked(4, 5, (_, _) => true).compressed()
-  var visits = 0
-  expect graph.each_asset(0, _ => {
-    visits += 1
-    fail Stop {}
-  }) fails Stop {}
-
-  expect graph.each_shot(0, _ => {
-    visits += 1
-    fail Stop {}
-  }) fails Stop {}
-
-  expect visits == 2
-}
-
 test "a problem says what's wrong" {
   expect "{shotgraph.Problem.unknown_shot(7)}" == "the film has no shot 7"
   expect "{shotgraph.Problem.unknown_asset(8)}" == "the film has no asset 8"

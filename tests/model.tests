@@ -1,5 +1,6 @@
 // The plain version that the package is compared with. It only ever searches the list of links.
 
+import random
 import shotgraph { Asset, Graph, Link, Shot }
 import sim
 
@@ -24,6 +25,22 @@ pub fn Film.where_linked(
   }
 
   Film { frames: List.filled_by(shot_count, shot => u32(10.pow(shot % 9))), asset_count, links }
+}
+
+// Two sequences, whose shots are either in order or mixed, and one more shot that's unlike the
+// rest. Of the assets, 20 are in both sequences, 130 are in each, and the last 30 are each in a few
+// shots.
+pub fn two_sequences(length: Size, is_mixed: Bool, seed: Int) -> Film {
+  var rng = random.new(seed)
+  Film.where_linked(2 * length + 1, 310, (shot, asset) => {
+    if shot == 2 * length { return rng.chance(0.1) }
+    if asset >= 280 {
+      return rng.chance(0.05) or (asset < 284 and shot % length < 2)
+    }
+
+    sequence = if is_mixed { shot % 2 } else { shot / length }
+    (asset < 20 or asset % 2 == sequence) and not rng.chance(0.03)
+  })
 }
 
 pub fn Film.compressed(self) -> Graph { shotgraph.compress(@frames, @asset_count, @links) }

@@ -81,6 +81,17 @@ test "a shot or an asset that isn't in the film is refused, with a nesting or wi
   expect graph.shots_to_redo([0, 9, 1]) fails :unknown_asset(9)
 }
 
+test "the first unknown asset of a change is named, and a link's shot before its asset" {
+  graph = woods().checked()
+  expect graph.combined_cost([0, 11, 9]) fails :unknown_asset(11)
+  expect graph.shots_to_redo([0, 11, 9]) fails :unknown_asset(11)
+  expect graph.affected_by([0, 11, 9]) fails :unknown_asset(11)
+
+  var film = woods().film
+  film.links.push(Link { shot: 7, asset: 12 })
+  expect film.compressed() fails :unknown_shot(7)
+}
+
 type Small = u8 where it < 8
 
 // The pairs can't make a loop, since each leads to a lower level. The levels are in no order.

@@ -131,6 +131,43 @@ test "the pairs are listed once each and in order, with every replacement in the
   expect graph.costs() == [96, 144, 144, 264, 216, 216, 72, 0, 264]
 }
 
+test "a nesting's bytes follow its pairs, through a replacement and down to none" {
+  var graph = woods().checked()
+  expect graph.nesting_byte_size() == 144
+  _ = graph.replace_content(3, 8)
+  expect graph.nesting_byte_size() == 136
+
+  graph.set_nesting([])
+  expect graph.nesting_byte_size() == 8 and graph.pairs().is_empty()
+  expect graph.costs() == [96, 48, 0, 120, 216, 0, 72, 0, 0]
+}
+
+test "replacing back doesn't undo a replacement" {
+  var graph = woods().checked()
+  expect graph.replace_content(3, 8) == [2, 5, 7]
+  expect graph.replace_content(8, 3) == [2, 5, 7]
+  expect graph.pairs() == pairs_of([(0, 1), (0, 2), (1, 2), (2, 3), (4, 5), (5, 3), (7, 3)])
+  expect graph.affected_by([8]) == [8]
+}
+
+test "a wrapping that's refused keeps the replacement" {
+  var graph = woods().checked()
+  expect graph.replace_content(2, 3) == [0, 1]
+  listed = pairs_of([(0, 1), (0, 3), (1, 3), (2, 3), (4, 5), (5, 3), (7, 3), (7, 8)])
+  expect graph.pairs() == listed
+
+  expect graph.set_nesting(listed + pairs_of([(3, 2)])) fails :contains_itself([2, 3])
+  expect graph.pairs() == listed and graph.costs() == [96, 144, 0, 264, 216, 216, 72, 0, 0]
+}
+
+test "a replacement in a copy leaves the original alone" {
+  original = woods().checked()
+  var edited = copy original
+  _ = edited.replace_content(3, 8)
+  expect edited.costs() == [96, 144, 144, 120, 216, 216, 72, 0, 264]
+  expect original.pairs() == woods().pairs and original.costs() == woods_costs
+}
+
 // Makes each replacement in turn, in the graph and in the plain version, and compares the two.
 fn check_replacements(start: Nested, replacements: [(Asset, Asset)]) {
   var graph = start.checked(), plain = copy start

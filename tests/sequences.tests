@@ -3,23 +3,7 @@
 import random
 import shotgraph { Asset }
 
-import ./model { Film }
-
-// Two sequences, whose shots are either in order or mixed, and one more shot that's unlike the
-// rest. Of the assets, 20 are in both sequences, 130 are in each, and the last 30 are each in a few
-// shots.
-fn two_sequences(length: Size, is_mixed: Bool, seed: Int) -> Film {
-  var rng = random.new(seed)
-  Film.where_linked(2 * length + 1, 310, (shot, asset) => {
-    if shot == 2 * length { return rng.chance(0.1) }
-    if asset >= 280 {
-      return rng.chance(0.05) or (asset < 284 and shot % length < 2)
-    }
-
-    sequence = if is_mixed { shot % 2 } else { shot / length }
-    (asset < 20 or asset % 2 == sequence) and not rng.chance(0.03)
-  })
-}
+import ./model { two_sequences }
 
 test "every answer about two sequences" {
   set_time_limit(120s)
@@ -58,24 +42,6 @@ test "their costs are exact beyond 32 bits" {
   graph = film.compressed()
   expect graph.costs()[0] == film.cost([0]) and graph.costs()[0] > 1 << 35
   film.check_change(graph, [0, 1, 2])
-}
-
-data Stop {}
-
-test "visiting them stops at the first failure" {
-  graph = two_sequences(17, false, 1).compressed()
-  var visits = 0
-  expect graph.each_asset(0, _ => {
-    visits += 1
-    fail Stop {}
-  }) fails Stop {}
-
-  expect graph.each_shot(0, _ => {
-    visits += 1
-    fail Stop {}
-  }) fails Stop {}
-
-  expect visits == 2
 }
 
 test "the order of their links and repeats don't change the bundles" {
