@@ -223,7 +223,7 @@ These hold for every film and nesting, whichever bundles the searches choose. Th
 - That after a replacement, the nesting takes the same bytes as if its pairs had been given, and that giving `pairs` back leaves its bytes as they were.
 - That a replacement would make a loop just when the new asset contains the old one.
 - That a replacement in 200,000 containers takes under five seconds.
-- That time doesn't grow with the number of routes. The tests have a nesting with 2^60 of them, and test/nesting.stet gives one that's a million deep, and one that's 200,000 wide, five seconds each.
+- That time doesn't grow with the number of routes. The tests have a nesting with 2^60 of them, and test/large_nesting.stet gives one that's a million deep, and one that's 200,000 wide, five seconds each.
 - That a chain's time goes by the smaller side. test/questions.stet times long runs of chains, and test/bulk.stet makes either side 30 times as large, in many ways.
 - That a small change is quick in a large film. The same two scripts time it, among many other shots, bundles and blocks.
 - That a loop's message lists the whole loop.
@@ -232,4 +232,15 @@ These hold for every film and nesting, whichever bundles the searches choose. Th
 - That any bundles are found at all, and how well a film compresses. test/characters.stet compares drawn sequences of up to ten whole characters with one bundle for each.
 - That the same links give the same bundles, in any order.
 
-The tests also compare every answer with a plain list of links, on every film of three shots and four assets and on generated ones. test/large.stet does the same with up to five million links. Nestings are compared with a plain list of pairs, on every nesting of three assets and on generated ones, and test/nesting.stet compares films of a real size with their flattened links. Replacements are compared with that list too, for every two assets of one film, and several in a row in generated nestings.
+The tests also compare every answer with a plain list of links, on every film of three shots and four assets and on generated ones. test/large.stet does the same with up to five million links. Nestings are compared with a plain list of pairs, on every nesting of three assets and on generated ones, and test/large_nesting.stet compares films of a real size with their flattened links. Replacements are compared with that list too, for every two assets of one film, and several in a row in generated nestings.
+
+## Where the tests are
+
+| Place | What's there | How to run it |
+|-|-|-|
+| tests/ | Tests of the public calls, on small films, with a file for each subject. | `stet test` |
+| NAME.tests | Tests of the private module NAME.stet, beside it. | `stet test` |
+| test/ | Scripts, which are built with optimizing and run as programs. They try films of a real size, and measure time and memory. Stet looks for scripts in a folder of this name. | `stet test --scripts` |
+| support/ | What the others share: made-up films, and the plain models that answers are compared with. It has no tests of its own. | |
+| slow/ | importer.sh releases three programs that add the package. The gate doesn't, so run it after you change a proof. | `sh slow/importer.sh` |
+| bench/ | Two benchmarks. | `stet build bench/day.stet -o tmp/day` |

@@ -5,7 +5,7 @@
 import io
 import shotgraph { Asset, Graph, Shot }
 
-import ./studio { Plan, Production }
+import ../support/studio { Plan, Production }
 
 // The time that each kind of call took, and a checksum of the answers.
 type Tally { times: Map<Text, Duration> = Map(), checksum: Int = 0 }

@@ -4,22 +4,22 @@ import random
 import shotgraph { Asset, Shot }
 import extra/timing
 
-import ./film { Film }
-import ./plain { Plain }
-import ./studio { Plan }
+import ../support/kits { Film }
+import ../support/plain { Plain }
+import ../support/studio { Plan }
 
 fn main() {
   report_compression("studio feature", studio.generate(Plan {}).film)
   report_compression("studio feature, shuffled", studio.generate(Plan { is_shuffled: true }).film)
   report_compression("studio series", studio.generate(Plan { sequence_count: 350 }).film)
-  report_compression("feature, exact kits", film.generate(10, 0.0))
-  report_compression("feature, 0.2% left out", film.generate(10, 0.002))
-  report_compression("feature, 2% left out", film.generate(10, 0.02))
-  report_compression("feature, 10% left out", film.generate(10, 0.1))
-  report_compression("series, 2% left out", film.generate(200, 0.02))
-  report_compression("sparse noise", film.noise(2_000, 20_000, 1_000_000))
-  report_compression("dense noise", film.noise(1_000, 2_000, 1_400_000))
-  report_questions(film.generate(10, 0.02))
+  report_compression("feature, exact kits", kits.generate(10, 0.0))
+  report_compression("feature, 0.2% left out", kits.generate(10, 0.002))
+  report_compression("feature, 2% left out", kits.generate(10, 0.02))
+  report_compression("feature, 10% left out", kits.generate(10, 0.1))
+  report_compression("series, 2% left out", kits.generate(200, 0.02))
+  report_compression("sparse noise", kits.noise(2_000, 20_000, 1_000_000))
+  report_compression("dense noise", kits.noise(1_000, 2_000, 1_400_000))
+  report_questions(kits.generate(10, 0.02))
 }
 
 fn report_compression(name: Str, film: Film) {

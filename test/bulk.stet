@@ -5,7 +5,7 @@
 import random
 import shotgraph { Asset, Graph, Link, Pair, Shot }
 
-import ../bench/film { Film }
+import ../support/kits { Film }
 
 // Bulk adds to what the small film's shots need, to what contains its assets, to the shots that use
 // them, or to none of those.

@@ -5,9 +5,9 @@ import bytes
 import random
 import shotgraph { Asset, Graph, Link, Shot }
 
-import ../bench/film { Film }
-import ../bench/plain { Plain }
-import ../bench/studio { Plan }
+import ../support/kits { Film }
+import ../support/plain { Plain }
+import ../support/studio { Plan }
 
 data Mismatch { film_name: Text, answer: Text }
 
@@ -22,11 +22,11 @@ fn main() {
     9,
   )
   check_film("10% left out", studio.generate(Plan { dropout: 0.1, is_shuffled: true }).film, 3)
-  check_film("a feature with exact kits", film.generate(10, 0.0), 22)
-  check_film("a feature", film.generate(10, 0.02), 7)
-  check_film("a series", film.generate(50, 0.02), 7)
-  check_film("sparse noise", film.noise(200_000, 200_000, 1_000_000), 1)
-  check_film("dense noise", film.noise(1_000, 1_000, 1_000_000), 1)
+  check_film("a feature with exact kits", kits.generate(10, 0.0), 22)
+  check_film("a feature", kits.generate(10, 0.02), 7)
+  check_film("a series", kits.generate(50, 0.02), 7)
+  check_film("sparse noise", kits.noise(200_000, 200_000, 1_000_000), 1)
+  check_film("dense noise", kits.noise(1_000, 1_000, 1_000_000), 1)
   check_film("one block", shaped(1_000, 1_000, (_, _) => true), 200)
   check_film("a staircase", shaped(1_000, 1_000, (shot, asset) => asset <= shot), 20)
   check_film("a band", shaped(2_000, 2_000, (shot, asset) => (shot - asset).abs() < 100), 10)

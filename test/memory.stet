@@ -6,8 +6,8 @@ import runtime
 import shotgraph { Asset, Graph, Pair }
 import tasks
 
-import ../bench/film { Film }
-import ../bench/studio { Plan }
+import ../support/kits { Film }
+import ../support/studio { Plan }
 
 data Mismatch { film_name: Text, reported: Int, held: Int }
 
@@ -16,9 +16,9 @@ const graph_count = 8
 fn main() {
   check_film("a studio's feature", studio.generate(Plan {}).film)
   check_film("short sequences", studio.generate(Plan { mean_shots: 12, dropout: 0.1 }).film)
-  check_film("a feature with no blocks", film.generate(10, 0.02))
-  check_film("sparse noise", film.noise(20_000, 20_000, 100_000))
-  check_film("mostly repeats", film.noise(300, 300, 200_000))
+  check_film("a feature with no blocks", kits.generate(10, 0.02))
+  check_film("sparse noise", kits.noise(20_000, 20_000, 100_000))
+  check_film("mostly repeats", kits.noise(300, 300, 200_000))
 
   var untidy = studio.generate(Plan {}).film, rng = random.new(1)
   untidy.links.append(copy untidy.links)

@@ -1,7 +1,7 @@
 import random
 import shotgraph { Bundle }
 
-import ./model { Film }
+import ../support/link_model { Film }
 
 test "shots that share assets get a bundle, and keep their other links" {
   graph = Film.drawn([

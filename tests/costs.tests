@@ -1,6 +1,6 @@
 import shotgraph { Asset, Link, Shot }
 
-import ./model { Film }
+import ../support/link_model { Film }
 
 // Shots 0, 1 and 3 share a bundle. The shots are 1, 10, 100 and 1,000 frames long.
 fn small_film() -> Film {

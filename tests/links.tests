@@ -1,6 +1,6 @@
 import shotgraph { Asset, Link, Shot, compress, max_count }
 
-import ./model { Film }
+import ../support/link_model { Film }
 
 test "a shot lists its assets, and an asset its shots" {
   graph = Film.drawn(["#.#.", "....", ".##."]).checked()

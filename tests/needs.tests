@@ -2,8 +2,8 @@
 
 import shotgraph { Asset, Link, Pair, Shot }
 
-import ./model { Film }
-import ./nested { Nested, pairs_of, woods }
+import ../support/link_model { Film }
+import ../support/nesting_model { Nested, pairs_of, woods }
 
 test "an asset costs the frames of the shots that need it" {
   expect woods().checked().costs() == [96, 144, 144, 264, 216, 216, 72, 0, 0]

@@ -2,8 +2,8 @@
 
 import shotgraph { Asset, NestingProblem, Pair }
 
-import ./model { Film }
-import ./nested { Nested, pairs_of, woods }
+import ../support/link_model { Film }
+import ../support/nesting_model { Nested, pairs_of, woods }
 
 test "a pair is never a link" {
   graph = woods().checked()

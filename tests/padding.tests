@@ -4,7 +4,7 @@
 import random
 import shotgraph { Asset, Bundle, Shot }
 
-import ./model { Film }
+import ../support/link_model { Film }
 
 // Its first 488 assets make a block of just 64 bundles. Each of `gaps` adds an asset that's used by
 // every shot except that one and the next.

@@ -2,8 +2,8 @@
 
 import shotgraph { Asset, Link, NestingProblem }
 
-import ./model { Film }
-import ./nested { Nested, pairs_of, woods }
+import ../support/link_model { Film }
+import ../support/nesting_model { Nested, pairs_of, woods }
 
 const woods_costs: List<Int> = [96, 144, 144, 264, 216, 216, 72, 0, 0]
 

@@ -3,7 +3,7 @@
 import random
 import shotgraph { Asset }
 
-import ./model { two_sequences }
+import ../support/link_model { two_sequences }
 
 test "every answer about two sequences" {
   set_time_limit(120s)

@@ -3,7 +3,7 @@
 import random
 import shotgraph { Asset, Link, Shot }
 
-import ./model { Film }
+import ../support/link_model { Film }
 
 // Each shot has an asset of its own, but the first 16 share 200 instead, and each leaves out 3%.
 fn one_sequence_among(shot_count: Size) -> Film {

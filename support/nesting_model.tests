@@ -3,7 +3,7 @@
 import shotgraph { Asset, Graph, Pair, Shot }
 import sim
 
-import ./model { Film }
+import ./link_model { Film }
 
 pub data Nested { film: Film, pairs: List<Pair> }
 

@@ -1,4 +1,4 @@
-// The plain version that the package is compared with. It only ever searches the list of links.
+// The plain version that small films are compared with. It only ever searches the list of links.
 
 import random
 import shotgraph { Asset, Graph, Link, Shot }

@@ -3,9 +3,9 @@
 import random
 import shotgraph { Asset, Link, NestingProblem, Pair, Shot }
 
-import ../bench/film { Film }
-import ../bench/plain { Plain }
-import ../bench/studio { Plan }
+import ../support/kits { Film }
+import ../support/plain { Plain }
+import ../support/studio { Plan }
 
 data Mismatch { answer: Text }
 
@@ -14,8 +14,8 @@ fn main() {
   check_time("a wide nesting", check_wide)
   check_time("a wide replacement", check_wide_replacement)
   check_against_flattened(studio.generate(Plan {}).film)
-  check_against_flattened(film.generate(3, 0.02))
-  check_against_flattened(film.noise(5_000, 50_000, 10_000))
+  check_against_flattened(kits.generate(3, 0.02))
+  check_against_flattened(kits.noise(5_000, 50_000, 10_000))
 }
 
 fn check(is_right: Bool, answer: Str) {

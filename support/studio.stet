@@ -3,7 +3,7 @@
 import random
 import shotgraph { Asset, Link, Shot }
 
-import ./film { Film, Kit, make_kits }
+import ./kits { Film, Kit, make_kits }
 
 // The defaults give a feature of 2,000 shots, 25,000 assets and a million links.
 pub data Plan {
