@@ -1,7 +1,7 @@
 import random
 
 import ./runs
-import ./shotgraph { Asset, Shot }
+import ./support/film { links_where }
 
 // Returns each block's shots and number of links, and how many links are in no block.
 fn carved(
@@ -9,13 +9,7 @@ fn carved(
   asset_count: Size,
   is_linked: fn(Int, Int) -> Bool,
 ) -> (List<(Int, Size)>, Size) {
-  var links = List<Link>()
-  for shot in 0..shot_count {
-    for asset in 0..asset_count {
-      if is_linked(shot, asset) { links.push(Link { shot: Shot(shot), asset: Asset(asset) }) }
-    }
-  }
-
+  links = links_where(shot_count, asset_count, is_linked)
   found = runs.find(links, shot_count, asset_count) else panic("given shot by shot")
   (carvings, rest) = carve(found, asset_count)
   blocks = carvings.map(carving => (carving.block.shots().size, carving.link_count))

@@ -4,7 +4,8 @@ import random
 import shotgraph { Asset, Shot }
 import extra/timing
 
-import ../support/kits { Film }
+import ../support/film { Film }
+import ../support/kits
 import ../support/plain { Plain }
 import ../support/studio { Plan }
 

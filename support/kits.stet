@@ -1,9 +1,9 @@
-// Makes up a film to measure with.
+// Makes up large films whose shots each show a different part of the cast, or share nothing.
 
 import random
 import shotgraph { Asset, Link, Shot }
 
-pub data Film { frames: List<u32>, asset_count: Size, links: List<Link> }
+import ./film { Film }
 
 // Something that's used as a whole, such as a character with its model, rig and textures.
 pub data Kit { first_asset: Int, size: Int }

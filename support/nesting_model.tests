@@ -3,7 +3,8 @@
 import shotgraph { Asset, Graph, Pair, Shot }
 import sim
 
-import ./link_model { Film }
+import ./film { Film }
+import ./link_model
 
 pub data Nested { film: Film, pairs: List<Pair> }
 
@@ -35,7 +36,7 @@ fn Nested.beneath(self, assets: [Asset]) -> List<Asset> {
   }
 }
 
-fn Nested.needed_by(self, shot: Shot) -> List<Asset> { @beneath(@film.assets_of(shot)) }
+fn Nested.needed_by(self, shot: Shot) -> List<Asset> { @beneath(link_model.assets_of(@film, shot)) }
 
 fn Nested.affected_by(self, changed: [Asset]) -> List<Asset> {
   @film.assets().filter(asset => @beneath([asset]).any(inner => changed.has(inner)))
@@ -51,7 +52,7 @@ fn Nested.cost(self, changed: [Asset]) -> Int {
 
 // Tries every chain of one asset, then every chain of two, and so on.
 pub fn Nested.why_needed(self, shot: Shot, asset: Asset) -> List<Asset> {
-  var chains = @film.assets_of(shot).map(linked => List.filled(1, linked))
+  var chains = link_model.assets_of(@film, shot).map(linked => List.filled(1, linked))
   while not chains.is_empty() {
     if chains.filter(chain => chain.last() == asset).min() is some(chain) { return chain }
     chains = chains.flat_map(chain => {
@@ -115,7 +116,7 @@ pub fn Nested.check_change(self, graph: Graph, changed: [Asset]) {
 
 fn Nested.check_links(self, graph: Graph) {
   flat = @film.compressed()
-  @film.check_lists(graph)
+  link_model.check_lists(@film, graph)
   expect graph.bundles() == flat.bundles() and graph.bundle_count() == flat.bundle_count()
   expect graph.shot_count() == flat.shot_count() and graph.asset_count() == flat.asset_count()
   expect graph.link_count == flat.link_count

@@ -2,7 +2,7 @@
 
 import shotgraph { Asset, Shot }
 
-import ./kits { Film }
+import ./film { Film }
 
 pub data Plain { frames: List<u32>, by_shot: List<List<Asset>>, by_asset: List<List<Shot>> }
 

@@ -3,7 +3,8 @@
 import random
 import shotgraph { Asset, Link, Shot }
 
-import ./kits { Film, Kit, make_kits }
+import ./film { Film }
+import ./kits { Kit, make_kits }
 
 // The defaults give a feature of 2,000 shots, 25,000 assets and a million links.
 pub data Plan {

@@ -5,7 +5,7 @@
 import random
 import shotgraph { Asset, Graph, Link, Pair, Shot }
 
-import ../support/kits { Film }
+import ../support/film { Film }
 
 // Bulk adds to what the small film's shots need, to what contains its assets, to the shots that use
 // them, or to none of those.
@@ -99,7 +99,7 @@ fn drawn(seed: Int, bulk: [Bulk], size: Size) -> Graph {
   }
 
   for kind in bulk { draft.add(kind, size) }
-  var graph = shotgraph.compress(draft.film.frames, draft.film.asset_count, draft.film.links)
+  var graph = draft.film.compressed()
   graph.set_nesting(draft.pairs)
   graph
 }

@@ -5,7 +5,8 @@ import bytes
 import random
 import shotgraph { Asset, Graph, Link, Shot }
 
-import ../support/kits { Film }
+import ../support/film { Film, links_where }
+import ../support/kits
 import ../support/plain { Plain }
 import ../support/studio { Plan }
 
@@ -48,7 +49,7 @@ fn check_small_sequence() {
   check_film("a small sequence", film, 1)
 
   before = shotgraph.compress(film.frames, film.asset_count, own)
-  after = shotgraph.compress(film.frames, film.asset_count, film.links)
+  after = film.compressed()
   growth = memory_size(after) - memory_size(before)
   if growth >= after.plain_byte_size() - before.plain_byte_size() {
     fail Mismatch { film_name: "a small sequence", answer: "{growth} more bytes" }
@@ -81,19 +82,14 @@ fn untidy(seed: Int) -> Film {
   film
 }
 
+// Unlike those of Film.where_linked, its shots have 240 different lengths.
 fn shaped(shot_count: Size, asset_count: Size, is_linked: fn(Int, Int) -> Bool) -> Film {
-  var links = List<Link>()
-  for shot in 0..shot_count {
-    for asset in 0..asset_count {
-      if is_linked(shot, asset) { links.push(Link { shot: Shot(shot), asset: Asset(asset) }) }
-    }
-  }
-
+  links = links_where(shot_count, asset_count, is_linked)
   Film { frames: List.filled_by(shot_count, shot => u32(1 + shot % 240)), asset_count, links }
 }
 
 fn check_film(film_name: Str, input: Film, least_ratio: Int) {
-  graph = shotgraph.compress(input.frames, input.asset_count, input.links)
+  graph = input.compressed()
   if wrong_answer(graph, Plain(input)) is some(answer) { fail Mismatch { film_name, answer } }
   if graph.byte_size() * least_ratio > graph.plain_byte_size() {
     fail Mismatch { film_name, answer: "{graph.byte_size()} of {graph.plain_byte_size()} bytes" }

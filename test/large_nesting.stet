@@ -3,7 +3,8 @@
 import random
 import shotgraph { Asset, Link, NestingProblem, Pair, Shot }
 
-import ../support/kits { Film }
+import ../support/film { Film }
+import ../support/kits
 import ../support/plain { Plain }
 import ../support/studio { Plan }
 
@@ -97,7 +98,7 @@ fn check_against_flattened(input: Film) {
     Pair { container: by_level[rng.below(level)], content: by_level[level] }
   })
 
-  var graph = shotgraph.compress(input.frames, input.asset_count, input.links)
+  var graph = input.compressed()
   graph.set_nesting(pairs)
   expected = Plain(flattened(input, pairs))
 

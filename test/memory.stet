@@ -6,7 +6,8 @@ import runtime
 import shotgraph { Asset, Graph, Pair }
 import tasks
 
-import ../support/kits { Film }
+import ../support/film { Film }
+import ../support/kits
 import ../support/studio { Plan }
 
 data Mismatch { film_name: Text, reported: Int, held: Int }
@@ -39,11 +40,9 @@ fn check_film(film_name: Str, input: Film) {
 // Returns the bytes that a graph says it takes, with its frames and costs, and those it does take.
 fn measure(input: Film) -> (Int, Int) {
   // The heap has costs of its own, which this first graph pays.
-  _first = shotgraph.compress(input.frames, input.asset_count, input.links)
+  _first = input.compressed()
   before = memory_left()
-  graphs = List.filled_by(graph_count, _ => {
-    shotgraph.compress(input.frames, input.asset_count, input.links)
-  })
+  graphs = List.filled_by(graph_count, _ => { input.compressed() })
 
   held = before - memory_left()
   (graphs.sum(reported_size) / graph_count, held / graph_count)

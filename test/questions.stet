@@ -2,6 +2,8 @@
 
 import shotgraph { Asset, Graph, Link, Pair, Shot }
 
+import ../support/film { links_where }
+
 data Mismatch { answer: Text }
 
 fn main() {
@@ -66,15 +68,7 @@ fn check_wide_set() {
 
 // The even shots are linked to all of 200,000 assets, and the odd shots to the even assets.
 fn check_wide_shot() {
-  var links = List<Link>()
-  for shot in 0..40 {
-    for asset in 0..200_000 {
-      if shot % 2 == 0 or asset % 2 == 0 {
-        links.push(Link { shot: Shot(shot), asset: Asset(asset) })
-      }
-    }
-  }
-
+  links = links_where(40, 200_000, (shot, asset) => shot % 2 == 0 or asset % 2 == 0)
   graph = compressed(40, 200_000, links)
   check_each("two wide shots", 200_000, 5s, asset => {
     chain: List<Asset> = [Asset(asset)]

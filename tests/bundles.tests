@@ -1,15 +1,16 @@
 import random
 import shotgraph { Bundle }
 
-import ../support/link_model { Film }
+import ../support/film { Film }
+import ../support/link_model { checked }
 
 test "shots that share assets get a bundle, and keep their other links" {
-  graph = Film.drawn([
+  graph = checked(Film.drawn([
     "##.#.",
     "####.",
     "....#",
     "##.##",
-  ]).checked()
+  ]))
 
   expect graph.bundles() == [Bundle { shots: [0, 1, 3], assets: [0, 1, 3] }]
 }
@@ -17,25 +18,25 @@ test "shots that share assets get a bundle, and keep their other links" {
 // Two by three is the tie: six words as a bundle, and six as loose links.
 test "a full block is bundled exactly when that saves space" {
   (shots, assets) = (each(1..=6), each(1..=6))
-  graph = Film.where_linked(shots, assets, (_, _) => true).checked()
+  graph = checked(Film.where_linked(shots, assets, (_, _) => true))
   is_too_small = min(shots, assets) == 1 or shots + assets <= 5
   expect graph.bundle_count() == if is_too_small { 0 } else { 1 }
 }
 
 test "a film in which nothing is shared takes no more space than its plain lists" {
-  graph = Film.where_linked(9, 9, (shot, asset) => shot == asset).checked()
+  graph = checked(Film.where_linked(9, 9, (shot, asset) => shot == asset))
   expect graph.bundle_count() == 0 and graph.byte_size() == graph.plain_byte_size()
 }
 
 test "separate blocks are each found whole, however their numbers are mixed" {
-  graph = Film.where_linked(21, 28, (shot, asset) => shot % 7 == asset % 7).checked()
+  graph = checked(Film.where_linked(21, 28, (shot, asset) => shot % 7 == asset % 7))
   expect graph.bundle_count() == 7
   expect graph.bundles().all(bundle => bundle.shots.size == 3 and bundle.assets.size == 4)
 }
 
 // Each of the first 12 shots lacks a different asset, so no two assets have the same shots.
 test "shots that use nearly the same assets share a bundle of all of them" {
-  graph = Film.where_linked(40, 12, (shot, asset) => shot != asset).checked()
+  graph = checked(Film.where_linked(40, 12, (shot, asset) => shot != asset))
   expect graph.bundles().any(bundle => bundle.shots.size == 28 and bundle.assets.size == 12)
 }
 
@@ -56,7 +57,7 @@ test "the order of the links and their repeats don't change the bundles" (seed: 
 
 test "every film of three shots and four assets" {
   for bits in 0..1 << 12 {
-    _ = Film.where_linked(3, 4, (shot, asset) => (bits >> (4 * shot + asset)) & 1 == 1).checked()
+    _ = checked(Film.where_linked(3, 4, (shot, asset) => (bits >> (4 * shot + asset)) & 1 == 1))
   }
 }
 
@@ -67,5 +68,5 @@ test "overlapping blocks with holes in them" (blocks: [(u16, u16); 3], flips: Li
     is_in_block != flips.has(u8(16 * shot + asset))
   })
 
-  _ = film.checked()
+  _ = checked(film)
 }

@@ -1,6 +1,7 @@
 import shotgraph { Asset, Link, Shot }
 
-import ../support/link_model { Film }
+import ../support/film { Film }
+import ../support/link_model { check_change, checked }
 
 // Shots 0, 1 and 3 share a bundle. The shots are 1, 10, 100 and 1,000 frames long.
 fn small_film() -> Film {
@@ -13,7 +14,7 @@ fn small_film() -> Film {
 }
 
 test "an asset costs the frames of its shots, whether they're bundled or loose" {
-  graph = small_film().checked()
+  graph = checked(small_film())
   expect graph.bundle_count() == 1
   expect graph.costs() == [1011, 1011, 10, 1011, 1100, 0]
 }
@@ -21,7 +22,7 @@ test "an asset costs the frames of its shots, whether they're bundled or loose" 
 test "costs are exact beyond 32 bits" {
   var film = Film.where_linked(5, 3, (_, _) => true)
   film.frames.fill(0xffff_ffff)
-  graph = film.checked()
+  graph = checked(film)
   expect graph.costs() == List.filled(3, 5 * 0xffff_ffff)
   expect graph.combined_cost([0, 1, 2]) == 5 * 0xffff_ffff
 }
@@ -36,7 +37,7 @@ test "a shot that several changed assets touch counts once" {
 }
 
 test "a shot that's in two bundles counts once" {
-  graph = Film.drawn(["###...", "###...", "######", "...###", "...###"]).checked()
+  graph = checked(Film.drawn(["###...", "###...", "######", "...###", "...###"]))
   expect graph.bundle_count() == 2
   expect graph.combined_cost([0, 5]) == 11111
 }
@@ -50,7 +51,7 @@ test "changing nothing, or an asset that no shot uses, costs nothing" {
 test "a shot with no frames still has to be redone" {
   var film = small_film()
   film.frames[1] = 0
-  graph = film.checked()
+  graph = checked(film)
   expect graph.combined_cost([2]) == 0 and graph.shots_to_redo([2]) == [1]
 }
 
@@ -77,5 +78,5 @@ test "any change agrees with the plain version" (blocks: [(u8, u8); 3], picks: L
     blocks.any(((shots, assets)) => (shots >> shot) & (assets >> asset) & 1 == 1)
   })
 
-  film.check_change(film.compressed(), picks.map(pick => Asset(pick % 8)))
+  check_change(film, film.compressed(), picks.map(pick => Asset(pick % 8)))
 }

@@ -1,16 +1,17 @@
 import shotgraph { Asset, Link, Shot, compress, max_count }
 
-import ../support/link_model { Film }
+import ../support/film { Film }
+import ../support/link_model { checked }
 
 test "a shot lists its assets, and an asset its shots" {
-  graph = Film.drawn(["#.#.", "....", ".##."]).checked()
+  graph = checked(Film.drawn(["#.#.", "....", ".##."]))
   expect graph.assets_of(0) == [0, 2] and graph.assets_of(1).is_empty()
   expect graph.shots_of(2) == [0, 2] and graph.shots_of(3).is_empty()
 }
 
 test "a film may have no shots, no assets or no links" {
   film = Film.where_linked(each(0, 3), each(0, 3), (_, _) => false)
-  expect film.checked().link_count == 0
+  expect checked(film).link_count == 0
 }
 
 test "a repeated link counts once" {
@@ -23,7 +24,7 @@ type Small = u8 where it < 5
 
 test "links may come in any order, with repeats" (frames: [u32; 5], pairs: List<(Small, Small)>) {
   links = pairs.map(((shot, asset)) => Link { shot: Shot(shot), asset: Asset(asset) })
-  _ = Film { frames: frames.list(), asset_count: 5, links }.checked()
+  _ = checked(Film { frames: frames.list(), asset_count: 5, links })
 }
 
 test "a link to a shot or an asset that isn't in the film is refused" {
@@ -37,7 +38,7 @@ test "a film with too many assets is refused before anything is allocated" {
 
 // The numbers just past the end are the ones that the packed lists use for the first bundle.
 test "a question about a shot or an asset that isn't in the film is refused" {
-  graph = Film.where_linked(4, 5, (_, _) => true).checked()
+  graph = checked(Film.where_linked(4, 5, (_, _) => true))
   expect graph.assets_of(4) fails :unknown_shot(4)
   expect graph.shots_of(5) fails :unknown_asset(5)
   expect graph.each_asset(4, _ => {}) fails :unknown_shot(4)

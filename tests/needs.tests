@@ -2,7 +2,7 @@
 
 import shotgraph { Asset, Link, Pair, Shot }
 
-import ../support/link_model { Film }
+import ../support/film { Film }
 import ../support/nesting_model { Nested, pairs_of, woods }
 
 test "an asset costs the frames of the shots that need it" {

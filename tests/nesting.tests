@@ -2,7 +2,7 @@
 
 import shotgraph { Asset, NestingProblem, Pair }
 
-import ../support/link_model { Film }
+import ../support/film { Film }
 import ../support/nesting_model { Nested, pairs_of, woods }
 
 test "a pair is never a link" {

@@ -4,7 +4,8 @@
 import random
 import shotgraph { Asset, Bundle, Shot }
 
-import ../support/link_model { Film }
+import ../support/film { Film }
+import ../support/link_model { check_size, checked }
 
 // Its first 488 assets make a block of just 64 bundles. Each of `gaps` adds an asset that's used by
 // every shot except that one and the next.
@@ -28,7 +29,7 @@ test "a block is no larger for having one or two small bundles to spare" {
 
   film = full_block_with(gaps)
   graph = film.compressed()
-  film.check_size(graph)
+  check_size(film, graph)
   expect graph.link_count == link_count and graph.byte_size() <= most_bytes
 }
 
@@ -43,7 +44,7 @@ test "a bundle that pays for its padding is still made" {
 
 test "links that are left loose for their padding give the same answers" {
   set_time_limit(120s)
-  graph = full_block_with([0, 0]).checked()
+  graph = checked(full_block_with([0, 0]))
   expect graph.shots_of(489) == List.filled_by(62, number => Shot(2 + number))
   expect graph.assets_of(0) == List.filled_by(480, number => Asset(8 + number))
   expect graph.costs()[489] == 1_488 and graph.combined_cost([488, 489]) == 1_488

@@ -2,7 +2,7 @@
 
 import shotgraph { Asset, Link, NestingProblem }
 
-import ../support/link_model { Film }
+import ../support/film { Film }
 import ../support/nesting_model { Nested, pairs_of, woods }
 
 const woods_costs: List<Int> = [96, 144, 144, 264, 216, 216, 72, 0, 0]

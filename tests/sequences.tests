@@ -3,11 +3,12 @@
 import random
 import shotgraph { Asset }
 
-import ../support/link_model { two_sequences }
+import ../support/film { two_sequences }
+import ../support/link_model { check_change, checked }
 
 test "every answer about two sequences" {
   set_time_limit(120s)
-  _ = two_sequences(each(9, 17), each(false, true), 1).checked()
+  _ = checked(two_sequences(each(9, 17), each(false, true), 1))
 }
 
 // With many shots that use nothing, a few to redo are sorted and not flagged. With very many, a
@@ -20,7 +21,7 @@ test "changes of every size agree with the plain version" {
   for size in 0..50 {
     // The first 280 assets are nearly all in the blocks alone.
     for limit in [280, 310] {
-      film.check_change(graph, List.filled_by(size, _ => Asset(rng.below(limit))))
+      check_change(film, graph, List.filled_by(size, _ => Asset(rng.below(limit))))
     }
   }
 }
@@ -29,7 +30,7 @@ test "a chain starts at any kind of link, whether it's in a block, in a bundle o
   film = two_sequences(9, each(false, true), 1)
   graph = film.compressed()
   for shot in film.shots() {
-    linked = Set.of(film.assets_of(shot))
+    linked = Set.of(link_model.assets_of(film, shot))
     for asset in film.assets() {
       expect graph.why_needed(shot, asset) == if linked.has(asset) { [asset] } else { [] }
     }
@@ -40,8 +41,8 @@ test "their costs are exact beyond 32 bits" {
   var film = two_sequences(9, false, 1)
   film.frames.fill(0xffff_ffff)
   graph = film.compressed()
-  expect graph.costs()[0] == film.cost([0]) and graph.costs()[0] > 1 << 35
-  film.check_change(graph, [0, 1, 2])
+  expect graph.costs()[0] == link_model.cost(film, [0]) and graph.costs()[0] > 1 << 35
+  check_change(film, graph, [0, 1, 2])
 }
 
 test "the order of their links and repeats don't change the bundles" {

@@ -3,17 +3,12 @@
 import random
 import shotgraph { Asset, Link, Shot }
 
-import ../support/link_model { Film }
+import ../support/film { Film, links_where }
+import ../support/link_model { check_size }
 
 // Each shot has an asset of its own, but the first 16 share 200 instead, and each leaves out 3%.
 fn one_sequence_among(shot_count: Size) -> Film {
-  var rng = random.new(1), links = List<Link>()
-  for shot in 0..16 {
-    for asset in 0..200 {
-      if not rng.chance(0.03) { links.push(Link { shot: Shot(shot), asset: Asset(asset) }) }
-    }
-  }
-
+  var rng = random.new(1), links = links_where(16, 200, (_, _) => not rng.chance(0.03))
   for shot in 16..shot_count {
     links.push(Link { shot: Shot(shot), asset: Asset(184 + shot) })
   }
@@ -26,7 +21,7 @@ test "a small sequence never makes a film larger than its plain lists" {
   set_time_limit(120s)
   film = one_sequence_among(each(16, 1_000, 2_000, 2_500, 3_000, 10_000))
   graph = film.compressed()
-  film.check_size(graph)
+  check_size(film, graph)
   expect graph.bundle_count() > 0 and graph.byte_size() < graph.plain_byte_size()
 }
 

@@ -2,7 +2,7 @@
 
 import shotgraph { Asset, Graph, Shot }
 
-import ../support/link_model { Film, two_sequences }
+import ../support/film { Film, two_sequences }
 
 data Stop { visits: Int }
 
