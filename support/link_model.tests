@@ -79,13 +79,17 @@ fn check_bundles(film: Film, graph: Graph) {
 
 // A copy of the graph asks the heap for just what byte_size says, and for the frames and the costs.
 pub fn check_size(film: Film, graph: Graph) {
-  var copies = List<Graph>()
-  copies.reserve_exact(1)
-  allocated = sim.bytes_allocated(() => copies.push(copy graph))
-  unreported = allocated - 4 * film.frames.size - 8 * film.asset_count - copies[0].byte_size()
+  reported = graph.byte_size() + 4 * film.frames.size + 8 * film.asset_count
+  unreported = bytes_to_copy(graph) - reported
 
   // A list is never given less than 16 bytes, and a small graph has up to seven such lists.
   expect 0 <= unreported <= 7 * 16
+}
+
+pub fn bytes_to_copy(graph: Graph) -> Int {
+  var copies = List<Graph>()
+  copies.reserve_exact(1)
+  sim.bytes_allocated(() => copies.push(copy graph))
 }
 
 fn check_costs(film: Film, graph: Graph) {

@@ -1,7 +1,6 @@
 // The plain version of a film with a nesting. It only ever searches the lists of links and pairs.
 
 import shotgraph { Asset, Graph, Pair, Shot }
-import sim
 
 import ./film { Film }
 import ./link_model
@@ -13,6 +12,16 @@ pub fn pairs_of(numbers: [(Int, Int)]) -> List<Pair> {
     container: Asset(container),
     content: Asset(content),
   })
+}
+
+// A generated number of a shot or an asset, in a film that has n of them.
+pub type Below<n> = u8 where it < n
+
+// Keeps the pairs that lead to a lower level, or to a lower asset on the same one, so that they
+// can't make a loop. `levels` has each asset's, in no order.
+pub fn pairs_without_loops<n>(numbers: [(Below<n>, Below<n>)], levels: [u8; n]) -> List<Pair> {
+  downward = numbers.filter(((outer, inner)) => (levels[outer], outer) > (levels[inner], inner))
+  pairs_of(downward.map(((outer, inner)) => (Int(outer), Int(inner))))
 }
 
 // Its assets are 0 forest, 1 cabin, 2 lantern, 3 brass, 4 fox, 5 collar, 6 owl, 7 crate and 8
@@ -137,12 +146,6 @@ fn Nested.check_size(self, graph: Graph) {
   expect graph.nesting_byte_size() <= 16 * (@film.asset_count + Set.of(@pairs).size) + 16
 
   // A list is never given less than 16 bytes, and a nesting has four.
-  added = bytes_to_copy(graph) - bytes_to_copy(@film.compressed())
+  added = link_model.bytes_to_copy(graph) - link_model.bytes_to_copy(@film.compressed())
   expect (added - graph.nesting_byte_size()).abs() <= 4 * 16
-}
-
-fn bytes_to_copy(graph: Graph) -> Int {
-  var copies = List<Graph>()
-  copies.reserve_exact(1)
-  sim.bytes_allocated(() => copies.push(copy graph))
 }

@@ -6,6 +6,7 @@ import random
 import shotgraph { Asset, Graph, Link, Pair, Shot }
 
 import ../support/film { Film }
+import ../support/mismatch { check }
 
 // Bulk adds to what the small film's shots need, to what contains its assets, to the shots that use
 // them, or to none of those.
@@ -26,8 +27,6 @@ table Bulk       | place: Place {
   other_bundles  | :elsewhere
   other_blocks   | :elsewhere
 }
-
-data Mismatch { bulk: List<Bulk>, answer: Text }
 
 data Draft { rng: random.Rng, film: Film, pairs: List<Pair> = [] }
 
@@ -80,14 +79,10 @@ fn compare<T: Equal + Owned, E>(bulk: [Bulk], graphs: [Graph], ask: fn(Graph) ->
     start = Clock.monotonic()
     answers = ask(graphs[1 + turn % 2])
     best[turn % 2] = min(best[turn % 2], Clock.monotonic() - start)
-    if answers != expected {
-      fail Mismatch { bulk: copy bulk, answer: "the answers changed" }
-    }
+    check(answers == expected, "the answers with {bulk}")
   }
 
-  if best[1] >= best[0] * 5 {
-    fail Mismatch { bulk: copy bulk, answer: "the time grew from {best[0]} to {best[1]}" }
-  }
+  check(best[1] < best[0] * 5, "the time with {bulk} grew from {best[0]} to {best[1]}")
 }
 
 fn drawn(seed: Int, bulk: [Bulk], size: Size) -> Graph {

@@ -3,7 +3,7 @@
 import random
 import shotgraph { Asset, Graph, Link, Shot }
 
-data Mismatch { answer: Text }
+import ../support/mismatch { check }
 
 fn main() {
   check_eight_characters()
@@ -16,9 +16,7 @@ fn check_eight_characters() {
   graph = compressed(2_000, 2_000, sizes, (shot, character) => shot % 8 != character)
   check_size("2,000 shots", graph, 200_000)
   costs = List.filled(2_000, 100_000) + List.filled(200, 87_500)
-  if graph.link_count != 4_350_000 or graph.costs() != costs {
-    fail Mismatch { answer: "the links or the costs" }
-  }
+  check(graph.link_count == 4_350_000 and graph.costs() == costs, "the links or the costs")
 
   shorter = compressed(300, 2_000, sizes, (shot, character) => shot % 8 != character)
   check_size("300 shots", shorter, 60_000)
@@ -33,15 +31,13 @@ fn check_any_order() {
   links = links_of(2_000, 2_000, List.filled(8, 25), (shot, character) => shot % 8 != character)
   frames = List.filled(2_000, u32(50))
   graph = shotgraph.compress(frames, 2_200, links)
-  if graph.bundle_count() != 9 or graph.byte_size() != 76_080 {
-    fail Mismatch { answer: "{graph.bundle_count()} bundles in {graph.byte_size()} bytes" }
-  }
+  (count, size) = (graph.bundle_count(), graph.byte_size())
+  check(count == 9 and size == 76_080, "{count} bundles in {size} bytes")
 
   for given in [links.reversed(), links.reversed() + copy links] {
     again = shotgraph.compress(frames, 2_200, given)
-    if again.bundles() != graph.bundles() or again.byte_size() != graph.byte_size() {
-      fail Mismatch { answer: "the bundles of {given.size} links in reverse order" }
-    }
+    is_same = again.bundles() == graph.bundles() and again.byte_size() == size
+    check(is_same, "the bundles of {given.size} links in reverse order")
   }
 }
 
@@ -68,9 +64,7 @@ fn check_drawn(seed: Int) {
 }
 
 fn check_size(name: Str, graph: Graph, limit: Int) {
-  if graph.byte_size() > limit {
-    fail Mismatch { answer: "{name} took {graph.byte_size()} bytes, and may take {limit}" }
-  }
+  check(graph.byte_size() <= limit, "{name} took {graph.byte_size()} bytes, and may take {limit}")
 }
 
 fn compressed(

@@ -7,10 +7,9 @@ import shotgraph { Asset, Graph, Link, Shot }
 
 import ../support/film { Film, links_where }
 import ../support/kits
+import ../support/mismatch { Mismatch, check }
 import ../support/plain { Plain }
 import ../support/studio { Plan }
-
-data Mismatch { film_name: Text, answer: Text }
 
 fn main() {
   // The last number is how many times smaller the film has to get.
@@ -51,9 +50,8 @@ fn check_small_sequence() {
   before = shotgraph.compress(film.frames, film.asset_count, own)
   after = film.compressed()
   growth = memory_size(after) - memory_size(before)
-  if growth >= after.plain_byte_size() - before.plain_byte_size() {
-    fail Mismatch { film_name: "a small sequence", answer: "{growth} more bytes" }
-  }
+  plain_growth = after.plain_byte_size() - before.plain_byte_size()
+  check(growth < plain_growth, "a small sequence: {growth} more bytes")
 }
 
 fn memory_size(graph: Graph) -> Int { bytes.memory_size(graph) else panic("can't be measured") }
@@ -90,10 +88,12 @@ fn shaped(shot_count: Size, asset_count: Size, is_linked: fn(Int, Int) -> Bool) 
 
 fn check_film(film_name: Str, input: Film, least_ratio: Int) {
   graph = input.compressed()
-  if wrong_answer(graph, Plain(input)) is some(answer) { fail Mismatch { film_name, answer } }
-  if graph.byte_size() * least_ratio > graph.plain_byte_size() {
-    fail Mismatch { film_name, answer: "{graph.byte_size()} of {graph.plain_byte_size()} bytes" }
+  if wrong_answer(graph, Plain(input)) is some(answer) {
+    fail Mismatch { answer: "{film_name}: {answer}" }
   }
+
+  (size, plain_size) = (graph.byte_size(), graph.plain_byte_size())
+  check(size * least_ratio <= plain_size, "{film_name}: {size} of {plain_size} bytes")
 }
 
 fn wrong_answer(graph: Graph, expected: Plain) -> Text? {

@@ -5,10 +5,9 @@ import shotgraph { Asset, Link, NestingProblem, Pair, Shot }
 
 import ../support/film { Film }
 import ../support/kits
+import ../support/mismatch { Mismatch, check }
 import ../support/plain { Plain }
 import ../support/studio { Plan }
-
-data Mismatch { answer: Text }
 
 fn main() {
   check_time("a deep nesting", check_deep)
@@ -17,10 +16,6 @@ fn main() {
   check_against_flattened(studio.generate(Plan {}).film)
   check_against_flattened(kits.generate(3, 0.02))
   check_against_flattened(kits.noise(5_000, 50_000, 10_000))
-}
-
-fn check(is_right: Bool, answer: Str) {
-  if not is_right { fail Mismatch { answer } }
 }
 
 fn check_time<E>(name: Str, run: fn() fails E) fails Mismatch | E {

@@ -8,9 +8,8 @@ import tasks
 
 import ../support/film { Film }
 import ../support/kits
+import ../support/mismatch { check }
 import ../support/studio { Plan }
-
-data Mismatch { film_name: Text, reported: Int, held: Int }
 
 const graph_count = 8
 
@@ -32,9 +31,12 @@ fn check_film(film_name: Str, input: Film) {
   // A task with a limit has its own heap, and is told how much of it is left. It only has one core,
   // so stet warns that the parallel loops run in order here.
   (reported, held) = tasks.isolated(limits: tasks.Limits { memory: 1 << 30 }, () => measure(input))
+  check_close(film_name, reported, held)
+}
 
-  // The heap's count isn't exact, and can be a little over or under.
-  if 10 * (held - reported).abs() > reported { fail Mismatch { film_name, reported, held } }
+// The heap's count isn't exact, and can be a little over or under.
+fn check_close(name: Str, reported: Int, held: Int) {
+  check(10 * (held - reported).abs() <= reported, "{name} holds {held} bytes, and says {reported}")
 }
 
 // Returns the bytes that a graph says it takes, with its frames and costs, and those it does take.
@@ -53,9 +55,7 @@ fn check_nesting() {
   pairs = List.filled_by(200_000, at => Pair { container: 0, content: Asset(1 + at / 10) })
   limits = tasks.Limits { memory: 1 << 30 }
   (reported, held) = tasks.isolated(limits: limits, () => measure_nesting(20_001, pairs))
-  if 10 * (held - reported).abs() > reported {
-    fail Mismatch { film_name: "a nesting", reported, held }
-  }
+  check_close("a nesting", reported, held)
 }
 
 // Returns the bytes that some graphs say their nestings take, and those that the heap grows by.

@@ -3,18 +3,13 @@
 import shotgraph { Asset, Graph, Link, Pair, Shot }
 
 import ../support/film { links_where }
-
-data Mismatch { answer: Text }
+import ../support/mismatch { Mismatch, check }
 
 fn main() {
   check_widely_used_asset()
   check_wide_set()
   check_wide_shot()
   check_small_changes()
-}
-
-fn check(is_right: Bool, answer: Str) {
-  if not is_right { fail Mismatch { answer } }
 }
 
 // Asks each of `count` questions, and fails as soon as they've taken too long.

@@ -3,7 +3,7 @@
 import shotgraph { Asset, Link, Pair, Shot }
 
 import ../support/film { Film }
-import ../support/nesting_model { Nested, pairs_of, woods }
+import ../support/nesting_model { Below, Nested, pairs_of, pairs_without_loops, woods }
 
 test "an asset costs the frames of the shots that need it" {
   expect woods().checked().costs() == [96, 144, 144, 264, 216, 216, 72, 0, 0]
@@ -92,9 +92,8 @@ test "the first unknown asset of a change is named, and a link's shot before its
   expect film.compressed() fails :unknown_shot(7)
 }
 
-type Small = u8 where it < 8
+type Small = Below<8>
 
-// The pairs can't make a loop, since each leads to a lower level. The levels are in no order.
 test "any film and nesting agree with the plain version" (
   frames: [u32; 8],
   links: List<(Small, Small)>,
@@ -108,12 +107,7 @@ test "any film and nesting agree with the plain version" (
     links: links.map(((shot, asset)) => Link { shot: Shot(shot), asset: Asset(asset) }),
   }
 
-  downward = pairs.filter(((outer, inner)) => (levels[outer], outer) > (levels[inner], inner))
-  nested = Nested {
-    film,
-    pairs: pairs_of(downward.map(((outer, inner)) => (Int(outer), Int(inner)))),
-  }
-
+  nested = Nested { film, pairs: pairs_without_loops(pairs, levels) }
   nested.check_change(nested.checked(), changed.map(asset => Asset(asset)))
 }
 
@@ -126,16 +120,11 @@ test "the chain is the same whichever side is the smaller" (
   is_crowded_above: Bool,
 ) {
   film = Film.where_linked(1, 38, (_, asset) => linked.any(each => each == asset))
-  downward = pairs.filter(((outer, inner)) => (levels[outer], outer) > (levels[inner], inner))
   crowd = List.filled_by(8 * 30, at => {
     if is_crowded_above { (8 + at / 8, at % 8) } else { (at % 8, 8 + at / 8) }
   })
 
-  nested = Nested {
-    film,
-    pairs: pairs_of(downward.map(((outer, inner)) => (Int(outer), Int(inner))) + crowd),
-  }
-
+  nested = Nested { film, pairs: pairs_without_loops(pairs, levels) + pairs_of(crowd) }
   var graph = film.compressed()
   graph.set_nesting(nested.pairs)
   for asset in film.assets()[..8] {

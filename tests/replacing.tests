@@ -3,7 +3,7 @@
 import shotgraph { Asset, Link, NestingProblem }
 
 import ../support/film { Film }
-import ../support/nesting_model { Nested, pairs_of, woods }
+import ../support/nesting_model { Below, Nested, pairs_of, pairs_without_loops, woods }
 
 const woods_costs: List<Int> = [96, 144, 144, 264, 216, 216, 72, 0, 0]
 
@@ -194,20 +194,15 @@ test "every replacement in the woods agrees with the plain version" {
   check_replacements(woods(), [(Asset(each(0..9)), Asset(each(0..9)))])
 }
 
-type Known = u8 where it < 9
+type Known = Below<9>
 
-// The pairs start with no loop, since each leads to a lower level. The levels are in no order.
 test "any replacements in any nesting agree with the plain version" (
   levels: [u8; 9],
   pairs: List<(Known, Known)>,
   replacements: [(Known, Known); 4],
 ) {
-  downward = pairs.filter(((outer, inner)) => (levels[outer], outer) > (levels[inner], inner))
   check_replacements(
-    Nested {
-      ..woods(),
-      pairs: pairs_of(downward.map(((outer, inner)) => (Int(outer), Int(inner)))),
-    },
+    Nested { ..woods(), pairs: pairs_without_loops(pairs, levels) },
     replacements.map(((from, to)) => (Asset(from), Asset(to))),
   )
 }
