@@ -283,7 +283,7 @@ pub fn table_bytes(shot_count: Size, asset_count: Size) -> Int {
 inline fn Blocks.pieces_of(self, asset: Size) -> [u32] {
   claim result == @by_asset.row_or_empty(asset) and @layout.has_pieces(result)
 
-  if asset < @by_asset.count() { @by_asset.row(asset) } else { [] }
+  @by_asset.row_if_any(asset)
 }
 
 // Of the asset's pieces, this reads just those in the shot's own block.

@@ -85,8 +85,6 @@ pub fn find(
 
 pub fn Runs.shot_count(self) -> Size { @by_shot.size }
 
-pub fn Runs.link_count(self) -> Size { @links.size }
-
 // A shot's links, in the order that they were given and with any repeats.
 pub inline fn Runs.links_of(self, shot: Int) -> [Link] {
   proved require 0 <= shot < @shot_count()
