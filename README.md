@@ -144,7 +144,7 @@ Number shots and assets from 0, with no large gaps, since an unused number takes
 There are two searches. Either may miss a saving, but that never changes an answer.
 
 - **The quick one** takes up to 64 shots that are nearly the same, as in a sequence, and makes a *block* of them and the assets that they share. It splits the block into bundles by the patterns of the missing links (split.stet). Those bundles' rows are packed as bit masks, so a question handles 64 shots or assets at a time (block.stet, layout.stet and blocks.stet).
-- **The general one** takes the links that are left. It starts with a group for each asset, and merges groups whose shots are alike, which it finds by MinHash (search.stet). It then does the same for shots. side.stet describes its packed lists. It gets the whole film when shots differ in much of what they use, or leave out less than about 1% of what they share, or leave out only a few whole characters. In that last case, a sequence takes no more than about one bundle for its set and one for each character would.
+- **The general one** takes the links that are left. It starts with a group for each asset, and merges groups whose shots are alike, which it finds by MinHash (general_search.stet). It then does the same for shots. side.stet describes its packed lists. It gets the whole film when shots differ in much of what they use, or leave out less than about 1% of what they share, or leave out only a few whole characters. In that last case, a sequence takes no more than about one bundle for its set and one for each character would.
 
 Rules of thumb choose between them, and the sizes aren't compared. On sequences of a dozen shots, or of thousands, the quick search's graph can be 40% larger than the general one's would be. A sequence is only seen to differ in whole characters if the up to 64 shots that are taken together leave out at most 32 different groups of assets, fewer groups than there are shots, and four assets or more to a group on average. A stray missing link makes a group of its own. Past that limit, a sequence with a large set can still be many times too large. With 70 characters, one took 4 times what a bundle for each would. And 2,000 shots of a set and 8 characters take 78 KB, but 1.6 MB if each shot also lacks one of the set's assets.
 

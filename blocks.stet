@@ -362,11 +362,11 @@ pub simd fn Blocks.shots_of(self, asset: Size) -> List<Shot> {
 }
 
 // Returns a selection of the shots that use any of these assets.
-pub simd fn Blocks.reached(self, assets: [Asset]) -> List<u64> {
+pub simd fn Blocks.select_shots(self, assets: [Asset]) -> List<u64> {
   proved require @layout.all.size == 0 or @has_rows(assets)
   claim never panics
   claim @layout.is_selection(result)
-    and every shot: Int { @layout.selects(result, shot) == @reaches(assets, shot) }
+    and every shot: Int { @layout.selects(result, shot) == @links_to_any(assets, shot) }
 
   var selection = @layout.empty_selection()
   if @layout.all.is_empty() { return selection }
@@ -377,7 +377,8 @@ pub simd fn Blocks.reached(self, assets: [Asset]) -> List<u64> {
   for number in 0..assets.size.ceil_div(16) {
     invariant @layout.is_selection(selection)
     invariant every shot: Int {
-      @layout.selects(selection, shot) == @reaches(assets[..min(16 * number, assets.size)], shot)
+      @layout.selects(selection, shot)
+        == @links_to_any(assets[..min(16 * number, assets.size)], shot)
     }
 
     var size: Size = 0
@@ -387,12 +388,12 @@ pub simd fn Blocks.reached(self, assets: [Asset]) -> List<u64> {
         and @layout.has_pieces(pieces[..size])
       invariant every shot: Int {
         (@layout.selects(selection, shot) or @layout.times_in_pieces(pieces[..size], shot) > 0)
-          == @reaches(assets[..at], shot)
+          == @links_to_any(assets[..at], shot)
       }
 
       asset = Int(assets[at])
       spec before = pieces[..size]
-      proof reaches_more(self, assets, at)
+      proof links_to_more(self, assets, at)
       (start, end) = (@by_asset.starts[asset], @by_asset.starts[asset + 1])
       if end - start <= short_row
           and @by_asset.entries.slice(start, start + short_row) is some(row) {
@@ -410,7 +411,7 @@ pub simd fn Blocks.reached(self, assets: [Asset]) -> List<u64> {
   selection
 }
 
-pub spec fn Blocks.reaches(self, assets: [Asset], shot: Int) -> Bool {
+pub spec fn Blocks.links_to_any(self, assets: [Asset], shot: Int) -> Bool {
   any asset in assets { @times(shot, Int(asset)) > 0 }
 }
 

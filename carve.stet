@@ -179,7 +179,7 @@ fn Table.carve(edit self, runs: Runs, shots: [u32]) -> Carving? {
     if not @add(runs.links_of(shot), next) { return none }
   }
 
-  Sorted { assets, columns, leftover, shared_leftover } = @sorted(shots.size)
+  Division { assets, columns, leftover, shared_leftover } = @divided(shots.size)
   if not suits_a_block(columns, shots.size, shared_leftover) { return none }
   pieces = split.split(columns, shots.size)
   block = Block(shots, assets, pieces)
@@ -200,14 +200,15 @@ fn Table.carve(edit self, runs: Runs, shots: [u32]) -> Carving? {
 
 // The assets that nearly all of a band uses, with their columns, and its other links as (slot,
 // asset) pairs. `shared_leftover` is how many of those are to assets that several of the shots use.
-type Sorted {
+type Division {
   assets: List<u32> = [],
   columns: List<u64> = [],
   leftover: List<(u32, u32)> = [],
   shared_leftover: Size = 0,
 }
 
-inline fn Table.sorted(self, shot_count: Size) -> Sorted {
+// Divides the links to the assets that at least three quarters of the shots use from the rest.
+inline fn Table.divided(self, shot_count: Size) -> Division {
   proved require shot_count <= 64
   claim never panics
   claim result.shared_leftover <= 64 * max_columns
@@ -229,27 +230,27 @@ inline fn Table.sorted(self, shot_count: Size) -> Sorted {
     lists_entries(self)
   }
 
-  var sorted = Sorted {}
+  var division = Division {}
   for at, next in used {
-    invariant sorted.is_from(self, used[..at])
-      and sorted.assets.size <= at
-      and sorted.shared_leftover <= 64 * at
-    invariant every asset in sorted.assets { at > 0 and asset <= used[at - 1] }
+    invariant division.is_from(self, used[..at])
+      and division.assets.size <= at
+      and division.shared_leftover <= 64 * at
+    invariant every asset in division.assets { at > 0 and asset <= used[at - 1] }
 
     prove occurrences(used, next) > 0
     users = @users[@entries[next]]
     if 4 * users.count_ones() >= 3 * shot_count {
-      sorted.assets.push(next)
-      sorted.columns.push(users)
+      division.assets.push(next)
+      division.columns.push(users)
       continue
     }
 
-    if users.count_ones() > 1 { sorted.shared_leftover += users.count_ones() }
-    push_links(edit sorted.leftover, users, next)
+    if users.count_ones() > 1 { division.shared_leftover += users.count_ones() }
+    push_links(edit division.leftover, users, next)
   }
 
-  prove every asset in sorted.assets { occurrences(sorted.assets, asset) > 0 }
-  sorted
+  prove every asset in division.assets { occurrences(division.assets, asset) > 0 }
+  division
 }
 
 inline fn push_links(edit links: List<(u32, u32)>, users: u64, asset: u32) {

@@ -4,7 +4,7 @@ part proofs/nesting
 
 import ./lists { grid_total, occurrences }
 import ./order { as_assets }
-import ./reach { Search, are_fewest_steps, has_real_steps, joins, leads, reaches }
+import ./reach { BreadthFirst, are_fewest_steps, has_real_steps, joins, leads, reaches }
 import ./rows { Rows }
 import ./shotgraph { Asset, Pair, are_in_order, is_paired, max_count }
 
@@ -129,7 +129,12 @@ const up_share = 4
 
 // Searches down from the starts, taking turns with a search up from the goal. If this one ends
 // first, it returns steps for `chain`. Otherwise `up` is done.
-pub fn Nesting.race_down(self, starts: [Asset], goal: Asset, edit up: Search) -> Map<Asset, Size>? {
+pub fn Nesting.race_down(
+  self,
+  starts: [Asset],
+  goal: Asset,
+  edit up: BreadthFirst,
+) -> Map<Asset, Size>? {
   proved require up.is_of(@containers, [goal])
   claim never panics
   claim terminates
@@ -137,7 +142,7 @@ pub fn Nesting.race_down(self, starts: [Asset], goal: Asset, edit up: Search) ->
   claim if result is some(steps) { @is_guide(steps, starts, goal) } else { up.is_done() }
 
   // `lead` is how far going up is ahead of its share.
-  var down = Search(starts), lead = 0
+  var down = BreadthFirst(starts), lead = 0
   while not down.is_done() {
     // Neither search gets more than a row ahead of its share.
     invariant lead.abs() <= up_share << 32

@@ -18,7 +18,7 @@ type Mark = unseen | on_path | ranked
 // An asset on the path, and how many of its contents have been ranked.
 data Visit { asset: u32, done: Size = 0 }
 
-type Search {
+type Ranker {
   marks: List<Mark>,
   path: List<Visit> = [],
   ranked: List<u32> = [],
@@ -37,29 +37,29 @@ pub fn rank(contents: Rows, asset_count: Size) -> Ranking fails Loop {
   claim if succeeds { result.is_for(contents, asset_count) }
   claim if fails found { is_listed_loop(contents, found.assets) }
 
-  var search = Search {
+  var ranker = Ranker {
     marks: List.filled(asset_count, Mark.unseen),
     places: List.filled(asset_count, u32(0)),
   }
 
   for asset in 0..asset_count {
-    invariant search.marks.size == asset_count and search.follows(contents)
-    invariant search.path.is_empty() and every done in 0..asset { search.marks[done] is :ranked }
+    invariant ranker.marks.size == asset_count and ranker.follows(contents)
+    invariant ranker.path.is_empty() and every done in 0..asset { ranker.marks[done] is :ranked }
 
-    if search.marks[asset] is not :unseen { continue }
-    search.enter(u32(asset))
-    while not search.path.is_empty() {
-      invariant every done in 0..=asset { search.marks[done] is not :unseen }
-      decreases (search.unseen_count(), search.path.size, search.contents_left(contents))
+    if ranker.marks[asset] is not :unseen { continue }
+    ranker.enter(u32(asset))
+    while not ranker.path.is_empty() {
+      invariant every done in 0..=asset { ranker.marks[done] is not :unseen }
+      decreases (ranker.unseen_count(), ranker.path.size, ranker.contents_left(contents))
 
-      search.step(contents)
+      ranker.step(contents)
     }
   }
 
-  Ranking { assets: search.ranked, ranks: search.places }
+  Ranking { assets: ranker.ranked, ranks: ranker.places }
 }
 
-fn Search.step(edit self, contents: Rows) fails Loop {
+fn Ranker.step(edit self, contents: Rows) fails Loop {
   proved require @path.size > 0, @follows(contents), contents.are_below(@marks.size)
   claim never panics
   claim if succeeds { @follows(contents) and @is_further(old self, contents) }
@@ -76,7 +76,7 @@ fn Search.step(edit self, contents: Rows) fails Loop {
   }
 }
 
-fn Search.enter(edit self, asset: u32) {
+fn Ranker.enter(edit self, asset: u32) {
   proved require asset < @marks.size, @marks[asset] is :unseen
 
   (@marks[asset], @places[asset]) = (:on_path, u32(@path.size))
@@ -84,7 +84,7 @@ fn Search.enter(edit self, asset: u32) {
 }
 
 // Ranks the last asset on the path, now that all its contents are.
-fn Search.leave(edit self) {
+fn Ranker.leave(edit self) {
   proved require @path.size > 0
 
   asset = @path.remove(@path.size - 1).asset

@@ -9,11 +9,11 @@ import ./shotgraph { Asset }
 // A breadth-first search, which can be taken a row at a time. `steps` has the assets that it has
 // found, each with the fewest steps that it takes. The map keeps its entries in order, so it's also
 // the queue.
-pub type Search { pub readonly steps: Map<Asset, Size>, pub readonly next: Size = 0 }
+pub type BreadthFirst { pub readonly steps: Map<Asset, Size>, pub readonly next: Size = 0 }
   // Nearer assets come first, so the first count that an asset gets is its least.
   claim @next <= @steps.size and is_queue(@steps, @next)
 
-pub fn Search.new(starts: [Asset]) -> Search {
+pub fn BreadthFirst.new(starts: [Asset]) -> BreadthFirst {
   claim never panics
   claim terminates
   claim every rows: Rows { result.is_of(rows, starts) }
@@ -26,13 +26,13 @@ pub fn Search.new(starts: [Asset]) -> Search {
     steps[start] = 0
   }
 
-  Search { steps }
+  BreadthFirst { steps }
 }
 
-pub inline fn Search.is_done(self) -> Bool { @next == @steps.size }
+pub inline fn BreadthFirst.is_done(self) -> Bool { @next == @steps.size }
 
 // What the next step will read, which is one asset and its row.
-pub inline fn Search.next_work(self, rows: Rows) -> Size {
+pub inline fn BreadthFirst.next_work(self, rows: Rows) -> Size {
   proved require not @is_done()
   claim never panics
   claim 1 <= result <= 1 << 32
@@ -40,7 +40,7 @@ pub inline fn Search.next_work(self, rows: Rows) -> Size {
   1 + rows.row_if_any(Int(@steps.key_at(@next))).size
 }
 
-pub inline fn Search.step(edit self, rows: Rows, starts: ProofOnly<[Asset]>) {
+pub inline fn BreadthFirst.step(edit self, rows: Rows, starts: ProofOnly<[Asset]>) {
   proved require not @is_done(), @is_of(rows, starts)
   claim never panics
   claim terminates
@@ -54,7 +54,12 @@ pub inline fn Search.step(edit self, rows: Rows, starts: ProofOnly<[Asset]>) {
 }
 
 // Goes on for as long as it can within this much work. Returns whether it's done.
-pub fn Search.ends_within(edit self, rows: Rows, starts: ProofOnly<[Asset]>, work: Size) -> Bool {
+pub fn BreadthFirst.ends_within(
+  edit self,
+  rows: Rows,
+  starts: ProofOnly<[Asset]>,
+  work: Size,
+) -> Bool {
   proved require @is_of(rows, starts)
   claim never panics
   claim terminates
@@ -88,7 +93,7 @@ pub fn reached(rows: Rows, starts: [Asset]) -> List<Asset> {
     result.count_of(asset) == Int(reaches(rows, starts, Int(asset)))
   }
 
-  var search = Search(starts)
+  var search = BreadthFirst(starts)
   while not search.is_done() {
     invariant search.is_of(rows, starts)
     decreases (1 << 32) - search.next
@@ -101,7 +106,7 @@ pub fn reached(rows: Rows, starts: [Asset]) -> List<Asset> {
 }
 
 // So far, it's a search of these rows from these starts.
-pub spec fn Search.is_of(self, rows: Rows, starts: [Asset]) -> Bool {
+pub spec fn BreadthFirst.is_of(self, rows: Rows, starts: [Asset]) -> Bool {
   has_searched(@steps, rows, starts, @next)
 }
 

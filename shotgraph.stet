@@ -3,12 +3,12 @@
 //
 // A film is compressed in these steps:
 //
-//   runs     finds each shot's links, checks them, and takes the shot's signature
-//   bands    sorts shots with alike signatures into bands of up to 64
-//   carve    makes a block of each band and the assets that nearly all its shots use
-//   split    divides a block's links into bundles
-//   padding  leaves loose those that don't pay for their room in the shots' masks
-//   search   finds bundles in the links that are left, whatever their shape
+//   runs            finds each shot's links, checks them, and takes the shot's signature
+//   bands           sorts shots with alike signatures into bands of up to 64
+//   carve           makes a block of each band and the assets that nearly all its shots use
+//   split           divides a block's links into bundles
+//   padding         leaves loose those that don't pay for their room in the shots' masks
+//   general_search  finds bundles in the links that are left, whatever their shape
 //
 // The blocks' bundles are kept as masks (block, layout, blocks), and the others as lists (side).
 //
@@ -30,10 +30,10 @@ import ./lists { call_visit, is_ascending, grid_total, occurrences }
 import ./nesting { Nesting, comes_first, pair_count }
 import ./order { as_assets, as_shots, is_in_order }
 import ./ranking
-import ./reach { Search, leads }
+import ./reach { BreadthFirst, leads }
 import ./rows { Rows }
 import ./runs
-import ./search
+import ./general_search
 import ./side { Side }
 import ./spread
 
@@ -160,7 +160,7 @@ pub fn compress(frames: [u32], asset_count: Size, links: [Link]) -> Graph fails 
   // side only needs a row for each asset once it has a bundle.
   overhead = if layout.has_strays(carvings, rest) { 0 } else { 4 * asset_count }
   spec unbundled = rest
-  (by_shot, rest_count) = search.bundle(rest, asset_count, overhead)
+  (by_shot, rest_count) = general_search.bundle(rest, asset_count, overhead)
   proof {
     counts_links(carvings, by_shot)
     holds_all_links(blocks_of(carvings), by_shot, links)
@@ -630,7 +630,7 @@ pub fn Graph.why_needed(self, shot: Shot, asset: Asset) -> List<Asset> fails Pro
   // Either search can give the chain, so it comes from the one that ends first. To start down takes
   // a list of the shot's assets, so that waits until going up has cost as much.
   (above, goal) = (@nesting.containers, [asset])
-  var up = Search(goal)
+  var up = BreadthFirst(goal)
   if not up.ends_within(above, proof_only(goal), @by_shot.entry_count(node))
       and not up.ends_within(above, proof_only(goal), @width_of(node, max_count)) {
     linked = @assets_of(shot)
@@ -760,28 +760,28 @@ fn Graph.frames_linked_to(self, assets: [Asset]) -> Int {
     return shots.sum(shot => Int(@frames[Int(shot)]))
   }
 
-  selection = @blocks.reached(assets)
+  selection = @blocks.select_shots(assets)
   if is_within_blocks {
     return @blocks.layout.frames_of(selection, proof_only(@frames))
   }
 
-  is_touched = @touched_by(assets, selection)
-  touched_frames(@frames, is_touched)
+  is_flagged = @flag_shots(assets, selection)
+  flagged_frames(@frames, is_flagged)
 }
 
-simd fn touched_frames(frames: [u32], is_touched: [Bool]) -> Int {
-  require is_touched.size == frames.size <= max_count
-  claim result == cost_of(frames, shot => Int(is_touched.get(shot) else false))
+simd fn flagged_frames(frames: [u32], is_flagged: [Bool]) -> Int {
+  require is_flagged.size == frames.size <= max_count
+  claim result == cost_of(frames, shot => Int(is_flagged.get(shot) else false))
 
   var total = 0
   for next, length in frames {
-    // Each shot is added at most once, however many assets touched it.
+    // Each shot is added at most once, however many of the assets it's linked to.
     invariant total == lists.total_below(
       next,
-      shot => Int(is_touched.get(shot) else false) * Int(frames.get(shot) else 0),
+      shot => Int(is_flagged.get(shot) else false) * Int(frames.get(shot) else 0),
     )
 
-    total += if is_touched[next] { length } else { 0 }
+    total += if is_flagged[next] { length } else { 0 }
   }
 
   total
@@ -819,16 +819,16 @@ fn Graph.shots_linked_to(self, assets: [Asset]) -> List<Shot> {
   is_within_blocks = @is_within_blocks(assets)
   if @have_few_links(assets, is_within_blocks) { return @gathered_shots(assets) }
 
-  selection = @blocks.reached(assets)
+  selection = @blocks.select_shots(assets)
   if is_within_blocks { return @blocks.layout.shots_in(selection) }
 
-  is_touched = @touched_by(assets, selection)
+  is_flagged = @flag_shots(assets, selection)
   proof {
-    bits.lists_flagged(is_touched)
-    as_shots(bits.flagged_positions(is_touched))
+    bits.lists_flagged(is_flagged)
+    as_shots(bits.flagged_positions(is_flagged))
   }
 
-  bits.flagged(is_touched, shot => Shot(shot))
+  bits.flagged(is_flagged, shot => Shot(shot))
 }
 
 // Gathering and sorting one link takes about as long as going through this many bytes of marks.
@@ -869,43 +869,43 @@ fn Graph.gathered_shots(self, assets: [Asset]) -> List<Shot> {
 }
 
 // Whether the blocks have all the links of these assets.
-fn Graph.is_within_blocks(self, changed: [Asset]) -> Bool {
+fn Graph.is_within_blocks(self, assets: [Asset]) -> Bool {
   claim if result {
     every shot: Int {
-      @is_linked_to_any(changed, shot) == @blocks.reaches(changed, shot)
+      @is_linked_to_any(assets, shot) == @blocks.links_to_any(assets, shot)
     }
   } else {
     @by_asset.node_count > 0
   }
 
   if @by_asset.node_count == 0 { return true }
-  for asset in changed {
+  for asset in assets {
     if @by_asset.has_links(Int(asset)) { return false }
   }
 
   true
 }
 
-// Returns whether each shot is selected, or the side links it to a changed asset.
-fn Graph.touched_by(self, changed: [Asset], selection: [u64]) -> List<Bool> {
-  proved require every asset in changed { Int(asset) < @by_asset.node_count }
+// Returns whether each shot is selected, or the side links it to one of the assets.
+fn Graph.flag_shots(self, assets: [Asset], selection: [u64]) -> List<Bool> {
+  proved require every asset in assets { Int(asset) < @by_asset.node_count }
   proved require @blocks.layout.is_selection(selection),
     every shot: Int {
-      @blocks.layout.selects(selection, shot) == @blocks.reaches(changed, shot)
+      @blocks.layout.selects(selection, shot) == @blocks.links_to_any(assets, shot)
     }
 
   claim never panics
   claim result.size == @shot_count() and every shot: Int {
-    (result.get(shot) else false) == @is_linked_to_any(changed, shot)
+    (result.get(shot) else false) == @is_linked_to_any(assets, shot)
   }
 
-  nodes = changed.map(asset => Size(Int(asset)))
-  var is_touched = @by_asset.reached(nodes)
+  nodes = assets.map(asset => Size(Int(asset)))
+  var is_flagged = @by_asset.flag_targets(nodes)
 
-  @blocks.layout.mark(selection, edit is_touched)
-  proof { touches_either_way(self, changed) }
+  @blocks.layout.mark(selection, edit is_flagged)
+  proof { is_linked_either_way(self, assets) }
 
-  is_touched
+  is_flagged
 }
 
 fn Graph.check_assets(self, changed: [Asset]) fails Problem {

@@ -359,7 +359,7 @@ fn total_weight(targets: [u32], weights: [u32]) -> Int {
 
 // Returns, for each target, whether any of the nodes is linked to it. A bundle is read just once,
 // however many of the nodes are in it.
-pub fn Side.reached(self, nodes: [Size]) -> List<Bool> {
+pub fn Side.flag_targets(self, nodes: [Size]) -> List<Bool> {
   proved require every node in nodes { node < @node_count }
   claim never panics
   claim result.size == @target_count
@@ -367,51 +367,51 @@ pub fn Side.reached(self, nodes: [Size]) -> List<Bool> {
     result[target] == any node in nodes { @times(node, target) > 0 }
   } by {
     prove every node in nodes {
-      includes(@targets(node), target) == (@times(node, target) > 0)
+      is_listed(@targets(node), target) == (@times(node, target) > 0)
     } by {
       lists_targets(self, node)
     }
   }
 
-  var is_reached = List.filled(@target_count, false)
+  var is_linked = List.filled(@target_count, false)
   var is_read = List.filled(@bundle_count(), false)
   for at, node in nodes {
     invariant every target in 0..@target_count {
-      is_reached[target] == @reaches(nodes[..at], target)
+      is_linked[target] == @links_to_any(nodes[..at], target)
     }
 
-    @mark_entries(@rows.row(node), edit is_read, edit is_reached)
+    @mark_entries(@rows.row(node), edit is_read, edit is_linked)
   }
 
-  is_reached
+  is_linked
 }
 
-fn Side.mark_entries(self, entries: [u32], edit is_read: [Bool], edit is_reached: [Bool]) {
-  proved require @has_marked(is_read, is_reached),
-    is_reached.size == @target_count,
+fn Side.mark_entries(self, entries: [u32], edit is_read: [Bool], edit is_linked: [Bool]) {
+  proved require @has_marked(is_read, is_linked),
+    is_linked.size == @target_count,
     is_read.size == @bundle_count()
   proved require every entry in entries { entry < @target_count + @bundle_count() }
   claim never panics
   claim is_read.size == old is_read.size
-  claim @has_marked(is_read, is_reached)
-  claim has_added(old is_reached, is_reached, @expanded(entries))
+  claim @has_marked(is_read, is_linked)
+  claim has_added(old is_linked, is_linked, @expanded(entries))
 
   for entry in entries {
     if entry < @target_count {
-      is_reached[entry] = true
+      is_linked[entry] = true
     } else if not is_read[entry - @target_count] {
-      mark(@bundle_targets(entry - @target_count), edit is_reached)
+      mark(@bundle_targets(entry - @target_count), edit is_linked)
       is_read[entry - @target_count] = true
     }
   }
 }
 
-fn mark(targets: [u32], edit is_reached: [Bool]) {
-  proved require every target in targets { target < is_reached.size }
+fn mark(targets: [u32], edit is_linked: [Bool]) {
+  proved require every target in targets { target < is_linked.size }
   claim never panics
-  claim has_added(old is_reached, is_reached, targets)
+  claim has_added(old is_linked, is_linked, targets)
 
-  for target in targets { is_reached[target] = true }
+  for target in targets { is_linked[target] = true }
 }
 
 // What the rows mean: a node's targets, with each of its bundles written out in full.
@@ -494,26 +494,26 @@ spec fn Side.weighs_entries(self, weights: [Int], target_weights: [u32]) -> Bool
   }
 }
 
-pub spec fn Side.reaches(self, nodes: [Size], target: Int) -> Bool {
-  any node in nodes { includes(@targets(node), target) }
+pub spec fn Side.links_to_any(self, nodes: [Size], target: Int) -> Bool {
+  any node in nodes { is_listed(@targets(node), target) }
 }
 
-pub spec fn includes(targets: [u32], target: Int) -> Bool {
+pub spec fn is_listed(targets: [u32], target: Int) -> Bool {
   any each in targets { each == target }
 }
 
 // The marks are those from before, and these targets.
 spec fn has_added(before: [Bool], after: [Bool], targets: [u32]) -> Bool {
   after.size == before.size and every target in 0..after.size {
-    after[target] == (before[target] or includes(targets, target))
+    after[target] == (before[target] or is_listed(targets, target))
   }
 }
 
 // A bundle that has been read has nothing more to add.
-spec fn Side.has_marked(self, is_read: [Bool], is_reached: [Bool]) -> Bool {
+spec fn Side.has_marked(self, is_read: [Bool], is_linked: [Bool]) -> Bool {
   every bundle in 0..is_read.size {
     every target in @rows.row_or_empty(@node_count + bundle) {
-      if is_read[bundle] and target < is_reached.size { is_reached[target] }
+      if is_read[bundle] and target < is_linked.size { is_linked[target] }
     }
   }
 }

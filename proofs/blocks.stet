@@ -362,11 +362,11 @@ proof fn costs_row(blocks: Blocks, frames: [u32], asset: Int) {
   costs_pieces(blocks.layout, frames, row)
 }
 
-proof fn reaches_more(blocks: Blocks, assets: [Asset], at: Int) {
+proof fn links_to_more(blocks: Blocks, assets: [Asset], at: Int) {
   require 0 <= at < assets.size
   claim every shot: Int {
-    blocks.reaches(assets[..at + 1], shot)
-      == (blocks.reaches(assets[..at], shot) or blocks.times(shot, Int(assets[at])) > 0)
+    blocks.links_to_any(assets[..at + 1], shot)
+      == (blocks.links_to_any(assets[..at], shot) or blocks.times(shot, Int(assets[at])) > 0)
   }
 }
 

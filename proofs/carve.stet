@@ -80,7 +80,7 @@ proof fn lists_entries(table: Table) {
 }
 
 // Each of the assets that are done has either a column or its leftover links.
-spec fn Sorted.is_from(self, table: Table, done: [u32]) -> Bool {
+spec fn Division.is_from(self, table: Table, done: [u32]) -> Bool {
   is_ascending(@assets)
     and @columns.size == @assets.size
     and @leftover.size <= 64 * done.size

@@ -1,9 +1,9 @@
 part of ranking
 
-spec fn Search.unseen_count(self) -> Int { @marks.count(mark => mark is :unseen) }
+spec fn Ranker.unseen_count(self) -> Int { @marks.count(mark => mark is :unseen) }
 
 // The marks and the places agree with the two lists.
-spec fn Search.has_places(self) -> Bool {
+spec fn Ranker.has_places(self) -> Bool {
   @places.size == @marks.size
     and (every at, visit in @path {
       visit.asset < @marks.size and @marks[visit.asset] is :on_path and @places[visit.asset] == at
@@ -22,7 +22,7 @@ spec fn Search.has_places(self) -> Bool {
 }
 
 // The path is a real one, and what an asset contains is ranked before it.
-spec fn Search.follows(self, contents: Rows) -> Bool {
+spec fn Ranker.follows(self, contents: Rows) -> Bool {
   (every at in 1..@path.size { contents.times(@path[at - 1].asset, @path[at].asset) > 0 })
     and (every visit in @path {
       row = contents.row_or_empty(visit.asset)
@@ -34,17 +34,17 @@ spec fn Search.follows(self, contents: Rows) -> Bool {
     }
 }
 
-spec fn Search.is_ranked_below(self, asset: Int, limit: Int) -> Bool {
+spec fn Ranker.is_ranked_below(self, asset: Int, limit: Int) -> Bool {
   0 <= asset < @marks.size and @marks[asset] is :ranked and @places[asset] < limit
 }
 
-spec fn Search.contents_left(self, contents: Rows) -> Int {
+spec fn Ranker.contents_left(self, contents: Rows) -> Int {
   visit = @path.last() else return 0
   max(0, contents.row_or_empty(visit.asset).size - visit.done)
 }
 
 // A step sees an asset, or leaves one, or passes one that the last on the path contains.
-spec fn Search.is_further(self, before: Search, contents: Rows) -> Bool {
+spec fn Ranker.is_further(self, before: Ranker, contents: Rows) -> Bool {
   @marks.size == before.marks.size
     and (every asset, mark in @marks { mark is not :unseen or before.marks[asset] is :unseen })
     and (@unseen_count(), @path.size, @contents_left(contents))

@@ -127,11 +127,11 @@ proof fn costs_listed(graph: Graph, assets: [Asset], shots: [Shot]) {
   )
 }
 
-proof fn touches_either_way(graph: Graph, changed: [Asset]) {
+proof fn is_linked_either_way(graph: Graph, assets: [Asset]) {
   claim every shot: Int {
-    graph.is_linked_to_any(changed, shot)
-      == (graph.blocks.reaches(changed, shot)
-        or any asset in changed { graph.by_asset.times(Int(asset), shot) > 0 })
+    graph.is_linked_to_any(assets, shot)
+      == (graph.blocks.links_to_any(assets, shot)
+        or any asset in assets { graph.by_asset.times(Int(asset), shot) > 0 })
   }
 
   prove every shot: Int {

@@ -9,7 +9,7 @@
 // That's the same links, each still covered once, whichever two are chosen. So the sketches and the
 // numbers below only decide how much is saved, and can't make an answer wrong.
 
-part proofs/search
+part proofs/general_search
 
 import random
 

@@ -1,4 +1,4 @@
-part of search
+part of general_search
 
 // How many times the members have this link, with the right sides of the bicliques before `end`.
 spec fn times_filed(cover: Cover, members: [(u32, u32)], end: Int, from: Int, to: Int) -> Int {
