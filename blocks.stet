@@ -7,7 +7,7 @@ import parallel
 import ./bits
 import ./block { Block }
 import ./carve { Carving, all_bytes_saved, are_kept, blocks_of }
-import ./gather { Gatherer, can_gather, in_row }
+import ./gather { Collector, Gatherer, can_gather, in_row }
 import ./layout { Layout, cost_of, first_piece, times_in_blocks }
 import ./lists { as_u32, call_visit, index_of, occurrences, total_below }
 import ./order { is_in_order }
@@ -68,6 +68,8 @@ pub fn Blocks.with_costs(
   }
 
   shot_frames: ProofOnly<List<u32>> = proof_only(frames)
+
+  // The costs walk the entries for themselves, so that they needn't wait for the rows.
   (by_asset, costs) = parallel.both_complete(
     () => pieces_by_asset(laid_out, splits, rest),
     () => total_costs(laid_out, splits, rest, shot_frames),
@@ -96,6 +98,71 @@ pub fn Blocks.with_costs(
   (blocks, costs)
 }
 
+// An entry is an asset and a piece that it's in. Both the rows and the costs are made from the
+// entries, and this hands them over one at a time, so that no list of them is allocated. It goes
+// block by block, giving each one's members and then its shots' loose links in `rest`.
+fn add_entries<C: Collector<u32>>(
+  edit collector: C,
+  laid_out: Layout,
+  splits: [Split],
+  rest: Side,
+) {
+  proved require laid_out.has_splits(splits), laid_out.places.size == rest.node_count
+  proved require collector.collected().size == 0,
+    collector.planned() == all_entries(laid_out.all, laid_out.all.size, rest)
+  claim never panics
+  claim collector.collected() == collector.planned() and collector.carries_on(old collector)
+
+  var first = u32(0)
+  for number, block in laid_out.all {
+    invariant collector.collected() == all_entries(laid_out.all, number, rest)
+    invariant collector.carries_on(old collector) and first == first_piece(laid_out.all, number)
+
+    proof comes_next(laid_out, number, rest)
+    add_members(edit collector, block, splits[number].members, first)
+    add_loose_links(edit collector, block.shots(), rest, first)
+    first += u32(splits[number].shot_masks.size)
+  }
+}
+
+// `first` is the number of the block's first piece.
+inline fn add_members<C: Collector<u32>>(
+  edit collector: C,
+  block: Block,
+  members: [Member],
+  first: u32,
+) {
+  spec entries = member_entries(block, members, first)
+
+  proved require members == block.split.members, first < 1 << 31, collector.has_next(entries)
+  claim collector.has_collected(old collector, entries)
+
+  for at, member in members {
+    invariant collector.has_collected(old collector, entries[..at])
+
+    collector.collect(block.assets[member.column], first + member.piece)
+  }
+}
+
+// A block's first pieces are its single shots, in order.
+inline fn add_loose_links<C: Collector<u32>>(
+  edit collector: C,
+  shots: [u32],
+  rest: Side,
+  first: u32,
+) {
+  proved require shots.size <= 64, first < 1 << 31, every shot in shots { shot < rest.node_count }
+  proved require collector.has_next(loose_entries(shots, rest, first))
+  claim collector.has_collected(old collector, loose_entries(shots, rest, first))
+
+  for slot, shot in shots {
+    invariant collector.has_collected(old collector, loose_entries(shots[..slot], rest, first))
+
+    proof loose_come_next(shots, slot, rest, first)
+    rows.add_to_rows(edit collector, rest.loose_targets(shot), first + u32(slot))
+  }
+}
+
 fn pieces_by_asset(laid_out: Layout, splits: [Split], rest: Side) -> Rows {
   spec entries = all_entries(laid_out.all, laid_out.all.size, rest)
 
@@ -106,59 +173,12 @@ fn pieces_by_asset(laid_out: Layout, splits: [Split], rest: Side) -> Rows {
   claim result.count() == rest.target_count and result.entries.size == entries.size
   claim every asset: Int { result.row_or_empty(asset) == in_row(entries, asset) }
 
+  // The first walk counts each row's entries, and the second puts them in their places.
   var gatherer = Gatherer<u32>.new(rest.target_count, proof_only(entries))
   add_entries(edit gatherer, laid_out, splits, rest)
   gatherer.start_filling(0)
   add_entries(edit gatherer, laid_out, splits, rest)
   Rows.gathered(gatherer)
-}
-
-fn add_entries(edit gatherer: Gatherer<u32>, laid_out: Layout, splits: [Split], rest: Side) {
-  proved require laid_out.has_splits(splits), laid_out.places.size == rest.node_count
-  proved require gatherer.added.size == 0,
-    gatherer.plan == all_entries(laid_out.all, laid_out.all.size, rest)
-  claim never panics
-  claim gatherer.added == gatherer.plan and gatherer.continues(old gatherer)
-
-  var first = u32(0)
-  for number, block in laid_out.all {
-    invariant gatherer.added == all_entries(laid_out.all, number, rest)
-    invariant gatherer.continues(old gatherer) and first == first_piece(laid_out.all, number)
-
-    proof comes_next(laid_out, number, rest)
-    add_members(edit gatherer, block, splits[number].members, first)
-    add_loose_links(edit gatherer, block.shots(), rest, first)
-    first += u32(splits[number].shot_masks.size)
-  }
-}
-
-inline fn add_members(edit gatherer: Gatherer<u32>, block: Block, members: [Member], first: u32) {
-  spec entries = member_entries(block, members, first)
-
-  proved require members == block.split.members, first < 1 << 31, gatherer.expects(entries)
-  claim gatherer.added == old gatherer.added + entries and gatherer.continues(old gatherer)
-
-  for at, member in members {
-    invariant gatherer.added == old gatherer.added + entries[..at]
-      and gatherer.continues(old gatherer)
-
-    gatherer.add(block.assets[member.column], first + member.piece)
-  }
-}
-
-inline fn add_loose_links(edit gatherer: Gatherer<u32>, shots: [u32], rest: Side, first: u32) {
-  proved require shots.size <= 64, first < 1 << 31, every shot in shots { shot < rest.node_count }
-  proved require gatherer.expects(loose_entries(shots, rest, first))
-  claim gatherer.added == old gatherer.added + loose_entries(shots, rest, first)
-    and gatherer.continues(old gatherer)
-
-  for slot, shot in shots {
-    invariant gatherer.added == old gatherer.added + loose_entries(shots[..slot], rest, first)
-      and gatherer.continues(old gatherer)
-
-    proof loose_come_next(shots, slot, rest, first)
-    rows.add_to_rows(edit gatherer, rest.loose_targets(shot), first + u32(slot))
-  }
 }
 
 // Each asset's cost so far, from the weights of its pieces. Like a Gatherer, it has a plan of the
@@ -171,6 +191,23 @@ type Tally {
 }
   claim can_total(@plan, @weights, @costs.size) and @added.is_prefix_of(@plan)
   claim every asset, cost in @costs { cost == cost_in(@added, @weights, asset) }
+
+// Adds each piece's weight to its asset's cost.
+Tally is Collector<u32> {
+  spec fn planned(self) -> [(u32, u32)] { @plan }
+  spec fn collected(self) -> [(u32, u32)] { @added }
+
+  spec fn carries_on(self, before: Tally) -> Bool {
+    @costs.size == before.costs.size and @weights == before.weights and @plan == before.plan
+  }
+
+  inline fn collect(edit self, asset: u32, piece: u32) {
+    claim never panics
+
+    @costs[asset] += @weights[piece]
+    @added = proof_only(@added + [(asset, piece)])
+  }
+}
 
 // One pass over the bundles, in which each is added up once.
 fn total_costs(
@@ -202,62 +239,8 @@ fn total_costs(
   }
 
   var tally = Tally { costs: List.filled(rest.target_count, 0), weights, plan: proof_only(entries) }
-  spec start = tally
-  var first = u32(0)
-  for number, block in laid_out.all {
-    invariant tally.added == all_entries(laid_out.all, number, rest)
-    invariant tally.continues(start) and first == first_piece(laid_out.all, number)
-
-    proof comes_next(laid_out, number, rest)
-    tally.add_members(block, splits[number].members, first)
-    tally.add_loose_links(block.shots(), rest, first)
-    first += u32(splits[number].shot_masks.size)
-  }
-
+  add_entries(edit tally, laid_out, splits, rest)
   tally.costs
-}
-
-inline fn Tally.add(edit self, asset: u32, piece: u32) {
-  proved require @expects([(asset, piece)])
-  claim never panics
-  claim @added == old @added + [(asset, piece)] and @continues(old self)
-
-  @costs[asset] += @weights[piece]
-  @added = proof_only(@added + [(asset, piece)])
-}
-
-inline fn Tally.add_members(edit self, block: Block, members: [Member], first: u32) {
-  spec entries = member_entries(block, members, first)
-
-  proved require members == block.split.members, first < 1 << 31, @expects(entries)
-  claim @added == old @added + entries and @continues(old self)
-
-  for at, member in members {
-    invariant @added == old @added + entries[..at] and @continues(old self)
-
-    @add(block.assets[member.column], first + member.piece)
-  }
-}
-
-inline fn Tally.add_loose_links(edit self, shots: [u32], rest: Side, first: u32) {
-  proved require shots.size <= 64, first < 1 << 31, every shot in shots { shot < rest.node_count }
-  proved require @expects(loose_entries(shots, rest, first))
-  claim @added == old @added + loose_entries(shots, rest, first) and @continues(old self)
-
-  for slot, shot in shots {
-    invariant @added == old @added + loose_entries(shots[..slot], rest, first)
-      and @continues(old self)
-
-    proof loose_come_next(shots, slot, rest, first)
-    (piece, assets) = (first + u32(slot), rest.loose_targets(shot))
-    spec (before, entries) = (@added, assets.map(asset => (asset, piece)))
-    prove @expects(entries)
-    for at, asset in assets {
-      invariant @added == before + entries[..at] and @continues(old self)
-
-      @add(asset, piece)
-    }
-  }
 }
 
 pub fn Blocks.byte_size(self) -> Int {
@@ -268,10 +251,19 @@ pub fn Blocks.byte_size(self) -> Int {
   if @layout.all.is_empty() { 0 } else { @layout.byte_size() + @by_asset.byte_size() }
 }
 
+// Besides a block itself, the layout keeps the frames of each of its 64 slots, and for each of its
+// pieces a mask of shots and the block's number. Each member is an entry in an asset's row.
+const slot_frames_bytes = 64 * 4
+const piece_bytes = 8 + 4
+const entry_bytes = 4
+
 // How much smaller a carving's links are here than in plain lists, where each takes 8 bytes.
 pub fn bytes_saved(carving: Carving) -> Int {
   Carving { block, pieces, link_count, .. } = carving
-  stored = block.byte_size() + 4 * 64 + 12 * pieces.shot_masks.size + 4 * pieces.members.size
+  stored = block.byte_size()
+    + slot_frames_bytes
+    + piece_bytes * pieces.shot_masks.size
+    + entry_bytes * pieces.members.size
   8 * link_count - stored
 }
 

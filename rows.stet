@@ -2,7 +2,7 @@
 
 part proofs/rows
 
-import ./gather { Gatherer, are_starts, can_gather, in_row }
+import ./gather { Collector, Gatherer, are_starts, can_gather, in_row }
 import ./lists { grid_total, is_ascending, is_sorted_from, occurrences, sorts }
 
 // Row i is entries[starts[i]..starts[i + 1]].
@@ -167,17 +167,16 @@ fn Rows.add_transposed(self, edit gatherer: Gatherer<u32>) {
 }
 
 // Files the entry under each of these rows.
-pub inline fn add_to_rows(edit gatherer: Gatherer<u32>, rows: [u32], entry: u32) {
+pub inline fn add_to_rows<C: Collector<u32>>(edit collector: C, rows: [u32], entry: u32) {
   spec pairs = rows.map(row => (row, entry))
 
-  proved require gatherer.expects(pairs)
-  claim gatherer.added == old gatherer.added + pairs and gatherer.continues(old gatherer)
+  proved require collector.has_next(pairs)
+  claim collector.has_collected(old collector, pairs)
 
   for at, row in rows {
-    invariant gatherer.added == old gatherer.added + pairs[..at]
-      and gatherer.continues(old gatherer)
+    invariant collector.has_collected(old collector, pairs[..at])
 
-    gatherer.add(row, entry)
+    collector.collect(row, entry)
   }
 }
 

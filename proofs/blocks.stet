@@ -308,14 +308,6 @@ spec fn can_total(plan: [(u32, u32)], weights: [Int], asset_count: Int) -> Bool 
     and every asset: Int { cost_in(plan, weights, asset) < 1 << 63 }
 }
 
-spec fn Tally.expects(self, entries: [(u32, u32)]) -> Bool {
-  (@added + entries).is_prefix_of(@plan)
-}
-
-spec fn Tally.continues(self, before: Tally) -> Bool {
-  @costs.size == before.costs.size and @weights == before.weights and @plan == before.plan
-}
-
 spec fn weight_of(laid_out: Layout, frames: [u32], pieces: [u32]) -> Int {
   pieces.sum(piece => laid_out.weight(frames, piece))
 }
