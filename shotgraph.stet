@@ -19,7 +19,8 @@
 
 pub module
 
-part proofs/shotgraph
+part graph/chains
+part proofs/chains, proofs/shotgraph
 
 import ./bits
 import ./block { Block }
@@ -27,10 +28,10 @@ import ./blocks { Blocks }
 import ./carve { Carving, are_kept, blocks_of }
 import ./layout { cost_of, times_in_blocks }
 import ./lists { call_visit, is_ascending, grid_total, occurrences }
-import ./nesting { Nesting, comes_first, pair_count }
+import ./nesting { Nesting, pair_count }
 import ./order { as_assets, as_shots, is_in_order }
 import ./ranking
-import ./reach { BreadthFirst, leads }
+import ./reach { BreadthFirst, are_fewest_steps, has_real_steps, joins, leads, reaches }
 import ./rows { Rows }
 import ./runs
 import ./general_search
@@ -624,91 +625,9 @@ pub fn Graph.why_needed(self, shot: Shot, asset: Asset) -> List<Asset> fails Pro
     }
   }
 
-  node = @shot_index(shot)
+  _ = @shot_index(shot)
   _ = @asset_index(asset)
-
-  // Either search can give the chain, so it comes from the one that ends first. To start down takes
-  // a list of the shot's assets, so that waits until going up has cost as much.
-  (above, goal) = (@nesting.containers, [asset])
-  var up = BreadthFirst(goal)
-  if not up.ends_within(above, proof_only(goal), @by_shot.entry_count(node))
-      and not up.ends_within(above, proof_only(goal), @width_of(node, max_count)) {
-    linked = @assets_of(shot)
-    if @nesting.race_down(linked, asset, edit up) is some(steps) {
-      proof needs_through(self, node, linked)
-      return @nesting.chain(linked, asset, steps)
-    }
-  }
-
-  starts = @linked_among(shot, up.steps.keys())
-  proof {
-    @nesting.guides_from_goal(up.steps, starts, asset)
-    chains_through(self, shot, starts, asset)
-  }
-
-  @nesting.chain(starts, asset, up.steps)
-}
-
-// How many assets it takes to list the shot's, or else some number past the limit. In a block,
-// that's all the block's.
-fn Graph.width_of(self, shot: Size, limit: u32) -> Size {
-  claim never panics
-
-  in_side = @by_shot.count_past(shot, limit)
-  (number, _) = @blocks.layout.place_of(shot) else return in_side
-  in_side + @blocks.layout.all[number].assets.size
-}
-
-// Returns those of the assets that the shot is linked to, or all of the shot's if that's quicker.
-fn Graph.linked_among(self, shot: Shot, assets: [Asset]) -> List<Asset> fails Problem {
-  proved require Int(shot) < @shot_count()
-  claim never panics
-  claim succeeds and every asset: Asset {
-    if @has_link(Int(shot), Int(asset)) {
-      result.has(asset) or not assets.has(asset)
-    } else {
-      not result.has(asset)
-    }
-  }
-
-  if @is_quicker_to_list(Int(shot), assets) { return @assets_of(shot) }
-
-  var linked = List<Asset>()
-  for next in assets {
-    if @finds_link(Int(shot), Int(next)) { linked.push(next) }
-  }
-
-  linked
-}
-
-// Whether listing the shot's assets reads less than looking up its link to each of these.
-fn Graph.is_quicker_to_list(self, shot: Size, assets: [Asset]) -> Bool {
-  claim never panics
-
-  bundle_count = @by_shot.bundles_of(shot).size
-  var work = 0
-  for asset in assets {
-    work += 1 + min(bundle_count, @by_asset.bundles_of(Int(asset)).size)
-    if work > max_count { return true }
-  }
-
-  @width_of(shot, u32(work)) <= work
-}
-
-// Looks up one link, without listing the shot's assets or the asset's shots.
-fn Graph.finds_link(self, shot: Size, asset: Size) -> Bool {
-  proved require shot < @shot_count()
-  claim never panics
-  claim result == @has_link(shot, asset)
-
-  proof is_held_somewhere(self, shot, asset)
-  if asset >= @asset_count() { return false }
-  if @blocks.has(shot, asset) { return true }
-  if @by_shot.bundles_of(shot).size < @by_asset.bundles_of(asset).size {
-    @by_shot.has(shot, asset)
-  } else {
-    @by_asset.has(asset, shot)
-  }
+  @shortest_chain(shot, asset)
 }
 
 // Returns every asset's cost, which is the frames to redo if it alone changes. Item i is asset i's.
@@ -1040,6 +959,14 @@ pub spec fn Graph.is_chain(self, chain: [Asset], shot: Shot, asset: Asset) -> Bo
     and @has_link(Int(shot), Int(chain[0]))
     and chain[chain.size - 1] == asset
     and every at in 1..chain.size { @contains(Int(chain[at - 1]), Int(chain[at])) }
+}
+
+// The chain is shorter than the other, or as short and no higher where they first differ.
+spec fn comes_first(chain: [Asset], other: [Asset]) -> Bool {
+  chain.size < other.size
+    or (chain.size == other.size and every at in 0..chain.size {
+      if chain[..at] == other[..at] { chain[at] <= other[at] }
+    })
 }
 
 // Whether the shot would need the asset, if these were the nesting's contents.

@@ -287,36 +287,6 @@ proof fn needs_through(graph: Graph, shot: Int, linked: [Asset]) {
   graph.links_known()
 }
 
-// A link that the blocks don't list is in both of the sides.
-proof fn is_held_somewhere(graph: Graph, shot: Size, asset: Size) {
-  spec is_in_blocks = graph.blocks.times(shot, asset) > 0
-
-  claim graph.has_link(shot, asset) == (is_in_blocks or graph.by_shot.times(shot, asset) > 0)
-  claim graph.has_link(shot, asset) == (is_in_blocks or graph.by_asset.times(asset, shot) > 0)
-  claim if graph.has_link(shot, asset) { asset < graph.asset_count() }
-
-  prove every each in graph.blocks.layout.all { each.times(shot, asset) >= 0 }
-  prove times_in_blocks(graph.blocks.layout.all, shot, asset) >= 0
-}
-
-// A chain can only start at one of the shot's own assets that includes the goal.
-proof fn chains_through(graph: Graph, shot: Shot, starts: [Asset], goal: Asset) {
-  require every start in starts { graph.has_link(Int(shot), Int(start)) }
-  require every own: Asset {
-    if graph.has_link(Int(shot), Int(own)) and graph.includes(Int(own), Int(goal)) {
-      starts.has(own)
-    }
-  }
-
-  claim graph.needs(Int(shot), Int(goal))
-    == reach.reaches(graph.nesting.contents, starts, Int(goal))
-  claim every chain: List<Asset> {
-    graph.is_chain(chain, shot, goal) == graph.nesting.is_chain(chain, starts, goal)
-  } by {
-    if graph.is_chain(chain, shot, goal) { graph.follows_chain(chain, shot, goal) }
-  }
-}
-
 proof fn touches_when_flat(graph: Graph, changed: [Asset]) {
   require graph.nesting.is_flat()
   claim every shot: Int {
