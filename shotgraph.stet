@@ -19,8 +19,8 @@
 
 pub module
 
-part graph/chains
-part proofs/chains, proofs/shotgraph
+part graph/chains, graph/changes
+part proofs/chains, proofs/changes, proofs/shotgraph
 
 import ./bits
 import ./block { Block }
@@ -657,53 +657,7 @@ pub fn Graph.combined_cost(self, changed: [Asset]) -> Int fails Problem {
   claim if succeeds { result == @frames_where(shot => @touches(changed, shot)) }
 
   @check_assets(changed)
-  if @nesting.is_flat() {
-    proof touches_when_flat(self, changed)
-    return @frames_linked_to(changed)
-  }
-
-  affected = reach.reached(@nesting.containers, changed)
-  proof touches_through(self, changed, affected)
-  @frames_linked_to(affected)
-}
-
-fn Graph.frames_linked_to(self, assets: [Asset]) -> Int {
-  proved require every asset in assets { Int(asset) < @asset_count() }
-  claim never panics
-  claim result == @frames_where(shot => @is_linked_to_any(assets, shot))
-
-  is_within_blocks = @is_within_blocks(assets)
-  if @have_few_links(assets, is_within_blocks) {
-    shots = @gathered_shots(assets)
-    proof costs_listed(self, assets, shots)
-    return shots.sum(shot => Int(@frames[Int(shot)]))
-  }
-
-  selection = @blocks.select_shots(assets)
-  if is_within_blocks {
-    return @blocks.layout.frames_of(selection, proof_only(@frames))
-  }
-
-  is_flagged = @flag_shots(assets, selection)
-  flagged_frames(@frames, is_flagged)
-}
-
-simd fn flagged_frames(frames: [u32], is_flagged: [Bool]) -> Int {
-  require is_flagged.size == frames.size <= max_count
-  claim result == cost_of(frames, shot => Int(is_flagged.get(shot) else false))
-
-  var total = 0
-  for next, length in frames {
-    // Each shot is added at most once, however many of the assets it's linked to.
-    invariant total == lists.total_below(
-      next,
-      shot => Int(is_flagged.get(shot) else false) * Int(frames.get(shot) else 0),
-    )
-
-    total += if is_flagged[next] { length } else { 0 }
-  }
-
-  total
+  @frames_of(@shots_touched(changed))
 }
 
 // Returns the shots that need any of these assets, once each and in ascending order.
@@ -718,113 +672,7 @@ pub fn Graph.shots_to_redo(self, changed: [Asset]) -> List<Shot> fails Problem {
   }
 
   @check_assets(changed)
-  if @nesting.is_flat() {
-    proof touches_when_flat(self, changed)
-    return @shots_linked_to(changed)
-  }
-
-  affected = reach.reached(@nesting.containers, changed)
-  proof touches_through(self, changed, affected)
-  @shots_linked_to(affected)
-}
-
-fn Graph.shots_linked_to(self, assets: [Asset]) -> List<Shot> {
-  proved require every asset in assets { Int(asset) < @asset_count() }
-  claim never panics
-  claim result.is_sorted() and every shot: Shot {
-    result.count_of(shot) == Int(@is_linked_to_any(assets, Int(shot)))
-  }
-
-  is_within_blocks = @is_within_blocks(assets)
-  if @have_few_links(assets, is_within_blocks) { return @gathered_shots(assets) }
-
-  selection = @blocks.select_shots(assets)
-  if is_within_blocks { return @blocks.layout.shots_in(selection) }
-
-  is_flagged = @flag_shots(assets, selection)
-  proof {
-    bits.lists_flagged(is_flagged)
-    as_shots(bits.flagged_positions(is_flagged))
-  }
-
-  bits.flagged(is_flagged, shot => Shot(shot))
-}
-
-// Gathering and sorting one link takes about as long as going through this many bytes of marks.
-const marks_per_link = 512
-
-// Whether it's quicker to gather these assets' shots than to mark them. Marking takes a mask for
-// every block, and beyond the blocks, a flag for every shot and every bundle.
-inline fn Graph.have_few_links(self, assets: [Asset], is_within_blocks: Bool) -> Bool {
-  claim never panics
-
-  flags = if is_within_blocks { 0 } else { @shot_count() + @by_asset.bundle_count() }
-  var left = (8 * @blocks.layout.all.size + flags) / marks_per_link - assets.size
-  for asset in assets {
-    if left < 0 { break }
-    left -= @blocks.count_past(Int(asset), left) + @by_asset.count_past(Int(asset), left)
-  }
-
-  left >= 0
-}
-
-fn Graph.gathered_shots(self, assets: [Asset]) -> List<Shot> {
-  proved require every asset in assets { Int(asset) < @asset_count() }
-  claim never panics
-  claim result.is_sorted() and every shot: Shot {
-    result.count_of(shot) == Int(@is_linked_to_any(assets, Int(shot)))
-  }
-
-  var shots = List<Shot>()
-  for at, asset in assets {
-    invariant every shot: Shot {
-      shots.has(shot) == @is_linked_to_any(assets[..at], Int(shot))
-    }
-
-    shots.append(@shots_of(asset) catch _ { panic("the asset is in the film") })
-  }
-
-  order.sorted_once(shots)
-}
-
-// Whether the blocks have all the links of these assets.
-fn Graph.is_within_blocks(self, assets: [Asset]) -> Bool {
-  claim if result {
-    every shot: Int {
-      @is_linked_to_any(assets, shot) == @blocks.links_to_any(assets, shot)
-    }
-  } else {
-    @by_asset.node_count > 0
-  }
-
-  if @by_asset.node_count == 0 { return true }
-  for asset in assets {
-    if @by_asset.has_links(Int(asset)) { return false }
-  }
-
-  true
-}
-
-// Returns whether each shot is selected, or the side links it to one of the assets.
-fn Graph.flag_shots(self, assets: [Asset], selection: [u64]) -> List<Bool> {
-  proved require every asset in assets { Int(asset) < @by_asset.node_count }
-  proved require @blocks.layout.is_selection(selection),
-    every shot: Int {
-      @blocks.layout.selects(selection, shot) == @blocks.links_to_any(assets, shot)
-    }
-
-  claim never panics
-  claim result.size == @shot_count() and every shot: Int {
-    (result.get(shot) else false) == @is_linked_to_any(assets, shot)
-  }
-
-  nodes = assets.map(asset => Size(Int(asset)))
-  var is_flagged = @by_asset.flag_targets(nodes)
-
-  @blocks.layout.mark(selection, edit is_flagged)
-  proof { is_linked_either_way(self, assets) }
-
-  is_flagged
+  @list_of(@shots_touched(changed))
 }
 
 fn Graph.check_assets(self, changed: [Asset]) fails Problem {
@@ -977,10 +825,6 @@ internal spec fn Graph.would_need(self, contents: Rows, shot: Int, asset: Int) -
 // Whether the shot needs any of the changed assets.
 pub spec fn Graph.touches(self, changed: [Asset], shot: Int) -> Bool {
   any asset in changed { @needs(shot, Int(asset)) }
-}
-
-spec fn Graph.is_linked_to_any(self, assets: [Asset], shot: Int) -> Bool {
-  any asset in assets { @has_link(shot, Int(asset)) }
 }
 
 // The total frames of the shots that pass the test.
