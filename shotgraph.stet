@@ -6,7 +6,7 @@
 
 pub module
 
-part graph/chains, graph/changes, graph/compressing
+part graph/chains, graph/changes, graph/compressing, graph/invariants, graph/terms
 part proofs/chains, proofs/changes, proofs/compressing, proofs/shotgraph
 
 import ./bits
@@ -90,14 +90,29 @@ pub type Graph {
     }
   }
 
-  claim @link_count == links_held(@blocks.layout.all, @by_shot) and lists_own_links(@blocks)
+  // The count is of the links that are really held, and those are all within the film.
+  claim @link_count == links_held(@blocks.layout.all, @by_shot)
+  claim are_within_film(@blocks.layout.all, @by_shot)
+
+  // A link that's in a block is listed for its asset by the blocks, and not by the side.
+  claim lists_own_links(@blocks)
+
+  // The frames, the blocks and the two sides are all of the same film.
+  claim @has_matching_parts()
+
+  // The nesting has rows only for the film's assets, and no asset contains itself.
+  claim @nesting.contents.count() <= @asset_count()
+  claim has_no_loop(@nesting.contents)
+
+  // Every asset has a stored cost, which is right for the present nesting.
   claim @asset_costs.size == @asset_count()
-    and are_costs(@asset_costs, @frames, @blocks.layout.all, @by_shot, @nesting.contents)
-  claim @nesting.contents.count() <= @asset_count() and has_no_loop(@nesting.contents)
-  claim @has_matching_parts() and are_within_film(@blocks.layout.all, @by_shot)
+  claim are_costs(@asset_costs, @frames, @blocks.layout.all, @by_shot, @nesting.contents)
+
   // The links take no more bytes than they would in plain lists.
   claim @blocks.bytes() + @by_shot.byte_size() + @by_asset.byte_size()
     <= 4 * (2 * @link_count + @shot_count() + @asset_count() + 2)
+
+  // If the sides have any bundles, those together save more than they add.
   claim @by_shot.bundle_count() == 0 or beats_loose_links(@blocks, @by_shot, @by_asset)
 
 // Makes the graph of a film in which shot i is frames[i] long. The links may come in any order, and
@@ -565,259 +580,4 @@ fn Graph.shot_index(self, shot: Shot) -> Size fails Problem {
 fn Graph.asset_index(self, asset: Asset) -> Size fails Problem {
   if Int(asset) >= @asset_count() { fail :unknown_asset(asset) }
   Int(asset)
-}
-
-// Whether the links say that the shot uses the asset.
-pub spec fn is_linked(links: [Link], shot: Int, asset: Int) -> Bool {
-  any link in links { Int(link.shot) == shot and Int(link.asset) == asset }
-}
-
-// Whether the pairs say that one asset directly contains the other.
-pub spec fn is_paired(pairs: [Pair], outer: Int, inner: Int) -> Bool {
-  any pair in pairs { Int(pair.container) == outer and Int(pair.content) == inner }
-}
-
-// They ascend by container and then by content, with no repeats.
-pub spec fn are_in_order(pairs: [Pair]) -> Bool {
-  every later in 0..pairs.size {
-    every at in 0..later {
-      pairs[at].container < pairs[later].container
-        or (pairs[at].container == pairs[later].container
-          and pairs[at].content < pairs[later].content)
-    }
-  }
-}
-
-// Each asset is paired with the next, and the last with the first.
-pub spec fn is_loop(pairs: [Pair], assets: [Asset]) -> Bool {
-  assets.size > 0
-    and (every at in 1..assets.size { is_paired(pairs, Int(assets[at - 1]), Int(assets[at])) })
-    and is_paired(pairs, Int(assets[assets.size - 1]), Int(assets[0]))
-}
-
-// There aren't too many pairs, and they only name the film's assets.
-pub spec fn are_allowed(pairs: [Pair], asset_count: Int) -> Bool {
-  pairs.size <= max_count and are_known(pairs, asset_count)
-}
-
-pub spec fn are_known(pairs: [Pair], asset_count: Int) -> Bool {
-  every pair in pairs {
-    Int(pair.container) < asset_count and Int(pair.content) < asset_count
-  }
-}
-
-// It's the first asset in the pairs that isn't in the film, taking a pair's container first.
-pub spec fn is_first_unknown(asset: Asset, pairs: [Pair], asset_count: Int) -> Bool {
-  Int(asset) >= asset_count and any at, pair in pairs {
-    are_known(pairs[..at], asset_count)
-      and asset == if Int(pair.container) >= asset_count { pair.container } else { pair.content }
-  }
-}
-
-// The problem names the shot or the asset that makes a link bad, and no earlier link is bad.
-pub spec fn is_about_first_bad_link(
-  problem: Problem,
-  links: [Link],
-  shot_count: Int,
-  asset_count: Int,
-) -> Bool {
-  any at, link in links {
-    runs.are_known(links[..at], shot_count, asset_count) and match problem {
-      :unknown_shot(shot) => shot == link.shot and Int(shot) >= shot_count
-      :unknown_asset(asset) => asset == link.asset and Int(asset) >= asset_count
-      :too_large => false
-    }
-  }
-}
-
-// The problem names a changed asset that isn't in the film.
-pub spec fn Graph.lacks_one_of(self, changed: [Asset], problem: Problem) -> Bool {
-  problem is :unknown_asset(asset) and changed.has(asset) and Int(asset) >= @asset_count()
-}
-
-// Whether the graph says that the shot uses the asset.
-pub spec fn Graph.has_link(self, shot: Int, asset: Int) -> Bool { @times_by_shot(shot, asset) > 0 }
-
-// Whether the graph says that one asset directly contains the other.
-pub spec fn Graph.contains(self, outer: Int, inner: Int) -> Bool {
-  @nesting.contents.times(outer, inner) > 0
-}
-
-// Whether it would, with the new asset in place of the old one.
-pub spec fn Graph.would_contain(
-  self,
-  outer: Int,
-  inner: Int,
-  old_asset: Asset,
-  new_asset: Asset,
-) -> Bool {
-  if inner == Int(new_asset) {
-    @contains(outer, inner) or @contains(outer, Int(old_asset))
-  } else {
-    @contains(outer, inner) and inner != Int(old_asset)
-  }
-}
-
-// With the new asset in place of the old one, each would contain the next, and the last the first.
-pub spec fn Graph.would_loop(self, assets: [Asset], old_asset: Asset, new_asset: Asset) -> Bool {
-  assets.size > 0
-    and (every at in 1..assets.size {
-      @would_contain(Int(assets[at - 1]), Int(assets[at]), old_asset, new_asset)
-    })
-    and @would_contain(Int(assets[assets.size - 1]), Int(assets[0]), old_asset, new_asset)
-}
-
-// Whether one asset is the other, or contains it at any depth.
-pub spec fn Graph.includes(self, outer: Int, inner: Int) -> Bool {
-  leads(@nesting.contents, outer, inner)
-}
-
-// Whether the shot is linked to the asset, or to one that contains it at any depth.
-pub spec fn Graph.needs(self, shot: Int, asset: Int) -> Bool {
-  any own: Int { @has_link(shot, own) and @includes(own, asset) }
-}
-
-// It starts at an asset that's linked to the shot and ends at this one, each containing the next.
-pub spec fn Graph.is_chain(self, chain: [Asset], shot: Shot, asset: Asset) -> Bool {
-  chain.size > 0
-    and @has_link(Int(shot), Int(chain[0]))
-    and chain[chain.size - 1] == asset
-    and every at in 1..chain.size { @contains(Int(chain[at - 1]), Int(chain[at])) }
-}
-
-// The chain is shorter than the other, or as short and no higher where they first differ.
-spec fn comes_first(chain: [Asset], other: [Asset]) -> Bool {
-  chain.size < other.size
-    or (chain.size == other.size and every at in 0..chain.size {
-      if chain[..at] == other[..at] { chain[at] <= other[at] }
-    })
-}
-
-// Whether the shot would need the asset, if these were the nesting's contents.
-internal spec fn Graph.would_need(self, contents: Rows, shot: Int, asset: Int) -> Bool {
-  any own: Int { @has_link(shot, own) and leads(contents, own, asset) }
-}
-
-// Whether the shot needs any of the changed assets.
-pub spec fn Graph.touches(self, changed: [Asset], shot: Int) -> Bool {
-  any asset in changed { @needs(shot, Int(asset)) }
-}
-
-// The total frames of the shots that pass the test.
-pub spec fn Graph.frames_where(self, is_counted: fn(Int) -> Bool) -> Int {
-  range_list(0, @frames.size).sum(shot => if is_counted(shot) { @frames[shot] } else { 0 })
-}
-
-// How many times a link is held for its shot, and for its asset.
-spec fn Graph.times_by_shot(self, shot: Int, asset: Int) -> Int {
-  times_in_blocks(@blocks.layout.all, shot, asset) + @by_shot.times(shot, asset)
-}
-
-spec fn Graph.times_by_asset(self, shot: Int, asset: Int) -> Int {
-  @blocks.times(shot, asset) + @by_asset.times(asset, shot)
-}
-
-spec fn Graph.has_matching_parts(self) -> Bool {
-  @frames.size == @by_shot.node_count == @by_asset.target_count
-    and max(@frames.size, @by_shot.target_count) <= max_count
-    and (@by_asset.node_count == 0 or @by_asset.node_count == @by_shot.target_count)
-    and @blocks.is_for(@frames, @by_shot.target_count)
-    and @by_asset.has_bundles_of(@by_shot)
-    and @by_shot.all_save_space()
-}
-
-spec fn are_within_film(all: [Block], by_shot: Side) -> Bool {
-  opaque
-
-  every shot: Int {
-    every asset: Int {
-      if times_in_blocks(all, shot, asset) + by_shot.times(shot, asset) > 0 {
-        0 <= shot < by_shot.node_count and 0 <= asset < by_shot.target_count
-      }
-    }
-  }
-}
-
-// The blocks list each of their own links for its asset.
-spec fn lists_own_links(blocks: Blocks) -> Bool {
-  opaque
-
-  every shot: Int {
-    every asset: Int {
-      times_in_blocks(blocks.layout.all, shot, asset) <= blocks.times(shot, asset)
-    }
-  }
-}
-
-spec fn links_held(all: [Block], by_shot: Side) -> Int {
-  opaque
-
-  grid_total(
-    by_shot.node_count,
-    by_shot.target_count,
-    (shot, asset) => times_in_blocks(all, shot, asset) + by_shot.times(shot, asset),
-  )
-}
-
-// The links that no block has take fewer bytes than they would with no bundles. Each would then be
-// a word in each direction, and the assets would only need rows for a shot that's in no block.
-spec fn beats_loose_links(blocks: Blocks, by_shot: Side, by_asset: Side) -> Bool {
-  opaque
-
-  (shots, assets) = (by_shot.node_count, by_shot.target_count)
-  link_count = grid_total(shots, assets, (shot, asset) => by_shot.times(shot, asset))
-  asset_rows = if needs_asset_rows(blocks, by_shot) { assets } else { 0 }
-  by_shot.byte_size() + by_asset.byte_size() + 4 * blocks.loose_count(by_shot)
-    < 4 * (2 * link_count + shots + asset_rows + 2)
-}
-
-spec fn needs_asset_rows(blocks: Blocks, by_shot: Side) -> Bool {
-  opaque
-
-  any shot in 0..by_shot.node_count {
-    not blocks.layout.has_shot(shot)
-      and any asset in 0..by_shot.target_count { by_shot.times(shot, asset) > 0 }
-  }
-}
-
-spec fn are_costs(
-  costs: [Int],
-  frames: [u32],
-  all: [Block],
-  by_shot: Side,
-  contents: Rows,
-) -> Bool {
-  opaque
-
-  every asset, cost in costs {
-    cost == cost_of(frames, shot => Int(is_needed(all, by_shot, contents, shot, asset)))
-  }
-}
-
-spec fn has_no_loop(contents: Rows) -> Bool {
-  opaque
-
-  every assets: List<Asset> { not ranking.is_loop(contents, assets) }
-}
-
-// Graph.would_need, for a graph that's still in parts.
-spec fn is_needed(all: [Block], by_shot: Side, contents: Rows, shot: Int, asset: Int) -> Bool {
-  any own: Int {
-    times_in_blocks(all, shot, own) + by_shot.times(shot, own) > 0 and leads(contents, own, asset)
-  }
-}
-
-// Each bundle's lists are in order, and it has more links than it takes numbers to list.
-pub spec fn are_sound(bundles: [Bundle]) -> Bool {
-  every bundle in bundles {
-    (shots, assets) = (bundle.shots, bundle.assets)
-    is_in_order(shots)
-      and is_in_order(assets)
-      and shots.size * assets.size > shots.size + assets.size + 1
-  }
-}
-
-// How many times the bundles imply this link.
-pub spec fn times_in_bundles(bundles: [Bundle], shot: Shot, asset: Asset) -> Int {
-  bundles.sum(bundle => bundle.shots.count_of(shot) * bundle.assets.count_of(asset))
 }

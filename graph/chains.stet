@@ -290,3 +290,11 @@ fn nearest(assets: [Asset], steps: Map<Asset, Size>) -> Asset? {
 
   assets.filter(asset => steps.has(asset)).min_by(asset => (steps[asset], asset))
 }
+
+// The chain is shorter than the other, or as short and no higher where they first differ.
+spec fn comes_first(chain: [Asset], other: [Asset]) -> Bool {
+  chain.size < other.size
+    or (chain.size == other.size and every at in 0..chain.size {
+      if chain[..at] == other[..at] { chain[at] <= other[at] }
+    })
+}
