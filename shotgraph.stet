@@ -1,8 +1,9 @@
 // Compresses which shots use which assets into shared bundles, and totals the cost of a change
 // directly on the compressed graph.
 //
-// This file has the types and the calls, and their claims are the package's promises. The longer
-// methods are in graph/, and the longer lemmas in proofs/.
+// This file has the types and the calls, and their claims are the package's promises. The terms
+// that those use are in graph/terms.stet. The rest of graph/ has the longer methods, and proofs/
+// the longer lemmas. DESIGN.md says what each of the other modules is for.
 
 pub module
 
@@ -13,6 +14,7 @@ import ./bits
 import ./block { Block }
 import ./blocks { Blocks }
 import ./carve { Carving, are_kept, blocks_of }
+import ./general_search
 import ./layout { cost_of, times_in_blocks }
 import ./lists { call_visit, is_ascending, grid_total, occurrences }
 import ./nesting { Nesting, pair_count }
@@ -21,7 +23,6 @@ import ./ranking
 import ./reach { BreadthFirst, are_fewest_steps, has_real_steps, joins, leads, reaches }
 import ./rows { Rows }
 import ./runs
-import ./general_search
 import ./side { Side }
 import ./spread
 
@@ -73,7 +74,7 @@ NestingProblem is Shown {
 }
 
 // A film's compressed links, which never change, and its nesting, which can be swapped or edited.
-// In each direction, a link is either in the blocks or in the side.
+// In each direction, a link is either in the blocks, as masks, or in the side, as lists.
 pub type Graph {
   frames: List<u32>,
   pub readonly link_count: Size,
@@ -97,7 +98,8 @@ pub type Graph {
   // A link that's in a block is listed for its asset by the blocks, and not by the side.
   claim lists_own_links(@blocks)
 
-  // The frames, the blocks and the two sides are all of the same film.
+  // The frames, the blocks and the two sides are all of one film, and the sides share their
+  // bundles.
   claim @has_matching_parts()
 
   // The nesting has rows only for the film's assets, and no asset contains itself.
@@ -114,6 +116,8 @@ pub type Graph {
 
   // If the sides have any bundles, those together save more than they add.
   claim @by_shot.bundle_count() == 0 or beats_loose_links(@blocks, @by_shot, @by_asset)
+
+// Making a graph
 
 // Makes the graph of a film in which shot i is frames[i] long. The links may come in any order, and
 // one that's repeated counts once.
@@ -163,214 +167,54 @@ pub fn compress(frames: [u32], asset_count: Size, links: [Link]) -> Graph fails 
   graph
 }
 
-// Says which assets contain which, in place of any earlier nesting. The pairs may come in any
-// order, and one that's repeated counts once. If they're refused, the graph stays as it was.
-pub fn Graph.set_nesting(edit self, pairs: [Pair]) fails NestingProblem {
+// What a change costs
+
+// Returns every asset's cost, which is the frames to redo if it alone changes. Item i is asset i's.
+// Don't add these up, since assets share shots. That's what combined_cost is for.
+pub fn Graph.costs(self) -> List<Int> {
   claim never panics
   claim terminates
-  claim if fails { identical(self, old self) }
-
-  // No link is added or lost, and the bundles, counts and sizes stay as they are.
-  claim identical(self, Graph { ..old self, nesting: @nesting, asset_costs: @asset_costs })
-
-  // It's only refused for a real fault, and for the first kind that it has.
-  claim if fails problem {
-    match problem {
-      :too_many_pairs => pairs.size > max_count
-      :unknown_asset(asset) =>
-        pairs.size <= max_count and is_first_unknown(asset, pairs, @asset_count())
-      :contains_itself(assets) => are_allowed(pairs, @asset_count())
-        and is_loop(pairs, assets)
-        and assets.all_distinct(asset => asset)
-        and every asset in assets { assets[0] <= asset }
-    }
+  claim result.size == @asset_count()
+  claim every asset, cost in result { cost == @frames_where(shot => @needs(shot, asset)) } by {
+    costs_frames(
+      self,
+      shot => Int(is_needed(@blocks.layout.all, @by_shot, @nesting.contents, shot, asset)),
+      shot => @needs(shot, asset),
+    )
   }
 
+  copy @asset_costs
+}
+
+// Returns the frames to redo if all of these assets change. A shot counts once, however many of
+// them it needs, and however many routes reach it.
+pub fn Graph.combined_cost(self, changed: [Asset]) -> Int fails Problem {
+  claim never panics
+  claim terminates
+  claim fails == changed.any(asset => Int(asset) >= @asset_count())
+  claim if fails problem { @lacks_one_of(changed, problem) }
+  claim if succeeds { result == @frames_where(shot => @touches(changed, shot)) }
+
+  @check_assets(changed)
+  @frames_of(@shots_touched(changed))
+}
+
+// Returns the shots that need any of these assets, once each and in ascending order.
+pub fn Graph.shots_to_redo(self, changed: [Asset]) -> List<Shot> fails Problem {
+  claim never panics
+  claim terminates
+  claim fails == changed.any(asset => Int(asset) >= @asset_count())
+  claim if fails problem { @lacks_one_of(changed, problem) }
   claim if succeeds {
-    are_allowed(pairs, @asset_count()) and every assets: List<Asset> { not is_loop(pairs, assets) }
+    result.is_sorted()
+      and every shot: Shot { result.count_of(shot) == Int(@touches(changed, Int(shot))) }
   }
 
-  claim if succeeds {
-    every outer: Int {
-      every inner: Int { @contains(outer, inner) == is_paired(pairs, outer, inner) }
-    }
-  }
-
-  claim if succeeds {
-    @nesting_byte_size() <= 16 * (@asset_count() + pair_count(pairs, @asset_count())) + 16
-  }
-
-  check_pairs(pairs, @asset_count())
-  nesting = Nesting.new(pairs, @asset_count())
-  ranked = ranking.rank(nesting.contents, @asset_count()) catch found {
-    fail :contains_itself(found.assets)
-  }
-
-  // Ranks fall from each asset to its contents, so there's no loop.
-  prove every assets: List<Asset> { not is_loop(pairs, assets) } by {
-    ranking.rules_out_loop(ranked, nesting.contents, @asset_count(), assets)
-  }
-
-  costs = spread.costs(self, @frames, nesting.contents, ranked)
-  proof costs_by_need(self, costs, nesting.contents)
-  (@nesting, @asset_costs) = (nesting, costs)
+  @check_assets(changed)
+  @list_of(@shots_touched(changed))
 }
 
-fn check_pairs(pairs: [Pair], asset_count: Size) fails NestingProblem {
-  claim succeeds == are_allowed(pairs, asset_count)
-  claim if pairs.size > max_count { fails :too_many_pairs }
-  claim if pairs.size <= max_count and fails problem {
-    problem is :unknown_asset(asset) and is_first_unknown(asset, pairs, asset_count)
-  }
-
-  if pairs.size > max_count { fail :too_many_pairs }
-  for pair in pairs {
-    if Int(pair.container) >= asset_count { fail :unknown_asset(pair.container) }
-    if Int(pair.content) >= asset_count { fail :unknown_asset(pair.content) }
-  }
-}
-
-// Puts the new asset in place of the old one, in every asset that directly contains that. Returns
-// those containers, once each and in ascending order. The old asset keeps its own contents and its
-// links. If an asset is unknown, or one would then contain itself, the graph stays as it was.
-pub fn Graph.replace_content(edit self, old_asset: Asset, new_asset: Asset) -> List<Asset>
-    fails NestingProblem {
-  claim never panics
-  claim terminates
-  claim if fails or result.is_empty() { identical(self, old self) }
-  claim identical(self, Graph { ..old self, nesting: @nesting, asset_costs: @asset_costs })
-
-  // It's only refused for an unknown asset, or for a loop that it would really make.
-  claim if Int(old_asset) >= @asset_count() {
-    fails :unknown_asset(old_asset)
-  } else if Int(new_asset) >= @asset_count() {
-    fails :unknown_asset(new_asset)
-  } else if fails problem {
-    problem is :contains_itself(assets)
-      and @would_loop(assets, old_asset, new_asset)
-      and assets.all_distinct(asset => asset)
-      and every asset in assets { assets[0] <= asset }
-  }
-
-  claim if succeeds {
-    every outer: Int {
-      every inner: Int {
-        @contains(outer, inner) == (old self).would_contain(outer, inner, old_asset, new_asset)
-      }
-    }
-  }
-
-  claim every assets: List<Asset> {
-    if succeeds { not (old self).would_loop(assets, old_asset, new_asset) }
-  } by {
-    if succeeds { makes_no_loop(old self, self, old_asset, new_asset, assets) }
-  }
-
-  claim if succeeds {
-    result.is_sorted() and every outer: Asset {
-      result.count_of(outer)
-        == Int(old_asset != new_asset and (old self).contains(Int(outer), Int(old_asset)))
-    }
-  }
-
-  if Int(old_asset) >= @asset_count() { fail :unknown_asset(old_asset) }
-  if Int(new_asset) >= @asset_count() { fail :unknown_asset(new_asset) }
-  if old_asset == new_asset { return [] }
-
-  containers = @nesting.containers_of(old_asset)
-  if not containers.is_empty() { @set_nesting(@nesting.pairs_replacing(old_asset, new_asset)) }
-  containers
-}
-
-// Returns the direct pairs that the graph now goes by, with every replacement in them. Each comes
-// once, in ascending order of container and then of content.
-pub fn Graph.pairs(self) -> List<Pair> {
-  claim never panics
-  claim terminates
-  claim are_in_order(result) and are_allowed(result, @asset_count())
-  claim every outer: Int {
-    every inner: Int { is_paired(result, outer, inner) == @contains(outer, inner) }
-  }
-
-  @nesting.pairs()
-}
-
-pub fn Graph.shot_count(self) -> Size { @by_shot.node_count }
-
-pub fn Graph.asset_count(self) -> Size { @by_shot.target_count }
-
-pub fn Graph.bundle_count(self) -> Size {
-  claim never panics
-
-  prove every each in @blocks.layout.all { each.bundle_count <= 1 << 12 }
-  @blocks.layout.bundle_count + @by_shot.bundle_count()
-}
-
-// The bytes that the links take in both directions, with all the masks and tables that lead to
-// them. That's all of a graph but its frames, its costs, its nesting and its own record.
-pub fn Graph.byte_size(self) -> Int {
-  claim never panics
-  claim terminates
-  claim result <= @plain_byte_size()
-
-  @blocks.byte_size() + @by_shot.byte_size() + @by_asset.byte_size()
-}
-
-// The bytes that packed adjacency lists would take in both directions, with no bundles.
-pub fn Graph.plain_byte_size(self) -> Int {
-  claim never panics
-  claim terminates
-
-  // In each direction, there's a word for each link, each row's start and the last row's end.
-  claim result == 4 * (2 * @link_count + @shot_count() + @asset_count() + 2)
-
-  rows.byte_size(@shot_count(), @link_count) + rows.byte_size(@asset_count(), @link_count)
-}
-
-// The bytes that the nesting takes in both directions.
-pub fn Graph.nesting_byte_size(self) -> Int {
-  claim never panics
-  claim terminates
-
-  @nesting.byte_size()
-}
-
-// Returns a copy of each bundle, to show what the shots share.
-pub fn Graph.bundles(self) -> List<Bundle> {
-  claim never panics
-  claim terminates
-  claim result.size == @bundle_count() and are_sound(result)
-
-  // A bundle has only real links, and no link is in two.
-  claim every shot: Shot {
-    every asset: Asset {
-      times_in_bundles(result, shot, asset) <= Int(@has_link(Int(shot), Int(asset)))
-    }
-  }
-
-  var bundles = @blocks.layout.bundles(spare: @by_shot.bundle_count())
-  spec first = bundles
-  for number in 0..@by_shot.bundle_count() {
-    invariant bundles.size == first.size + number and are_sound(bundles)
-    invariant every shot: Shot {
-      every asset: Asset {
-        times_in_bundles(bundles, shot, asset)
-          == times_in_bundles(first, shot, asset)
-            + @by_shot.times_before(number, Int(shot), Int(asset))
-      }
-    }
-
-    bundle = Bundle {
-      shots: @by_asset.bundle_targets(number).map(shot => Shot(shot)),
-      assets: @by_shot.bundle_targets(number).map(asset => Asset(asset)),
-    }
-
-    proof copies_bundle(@by_shot, @by_asset, number, bundle)
-    bundles.push(bundle)
-  }
-
-  bundles
-}
+// Listing links
 
 // Returns a shot's assets, in ascending order.
 pub fn Graph.assets_of(self, shot: Shot) -> List<Asset> fails Problem {
@@ -458,6 +302,128 @@ pub fn Graph.each_shot<E>(self, asset: Asset, visit: fn(Shot) fails E) fails Pro
   if @by_asset.has_links(node) { @by_asset.each_target(node, shot => visit(Shot(shot))) }
 }
 
+// Editing the nesting
+
+// Says which assets contain which, in place of any earlier nesting. The pairs may come in any
+// order, and one that's repeated counts once. If they're refused, the graph stays as it was.
+pub fn Graph.set_nesting(edit self, pairs: [Pair]) fails NestingProblem {
+  claim never panics
+  claim terminates
+  claim if fails { identical(self, old self) }
+
+  // No link is added or lost, and the bundles, counts and sizes stay as they are.
+  claim identical(self, Graph { ..old self, nesting: @nesting, asset_costs: @asset_costs })
+
+  // It's only refused for a real fault, and for the first kind that it has.
+  claim if fails problem {
+    match problem {
+      :too_many_pairs => pairs.size > max_count
+      :unknown_asset(asset) =>
+        pairs.size <= max_count and is_first_unknown(asset, pairs, @asset_count())
+      :contains_itself(assets) => are_allowed(pairs, @asset_count())
+        and is_loop(pairs, assets)
+        and assets.all_distinct(asset => asset)
+        and every asset in assets { assets[0] <= asset }
+    }
+  }
+
+  claim if succeeds {
+    are_allowed(pairs, @asset_count()) and every assets: List<Asset> { not is_loop(pairs, assets) }
+  }
+
+  claim if succeeds {
+    every outer: Int {
+      every inner: Int { @contains(outer, inner) == is_paired(pairs, outer, inner) }
+    }
+  }
+
+  claim if succeeds {
+    @nesting_byte_size() <= 16 * (@asset_count() + pair_count(pairs, @asset_count())) + 16
+  }
+
+  check_pairs(pairs, @asset_count())
+  nesting = Nesting.new(pairs, @asset_count())
+  ranked = ranking.rank(nesting.contents, @asset_count()) catch found {
+    fail :contains_itself(found.assets)
+  }
+
+  // Ranks fall from each asset to its contents, so there's no loop.
+  prove every assets: List<Asset> { not is_loop(pairs, assets) } by {
+    ranking.rules_out_loop(ranked, nesting.contents, @asset_count(), assets)
+  }
+
+  costs = spread.costs(self, @frames, nesting.contents, ranked)
+  proof costs_by_need(self, costs, nesting.contents)
+  (@nesting, @asset_costs) = (nesting, costs)
+}
+
+// Puts the new asset in place of the old one, in every asset that directly contains that. Returns
+// those containers, once each and in ascending order. The old asset keeps its own contents and its
+// links. If an asset is unknown, or one would then contain itself, the graph stays as it was.
+pub fn Graph.replace_content(edit self, old_asset: Asset, new_asset: Asset) -> List<Asset>
+    fails NestingProblem {
+  claim never panics
+  claim terminates
+  claim if fails or result.is_empty() { identical(self, old self) }
+  claim identical(self, Graph { ..old self, nesting: @nesting, asset_costs: @asset_costs })
+
+  // It's only refused for an unknown asset, or for a loop that it would really make.
+  claim if Int(old_asset) >= @asset_count() {
+    fails :unknown_asset(old_asset)
+  } else if Int(new_asset) >= @asset_count() {
+    fails :unknown_asset(new_asset)
+  } else if fails problem {
+    problem is :contains_itself(assets)
+      and @would_loop(assets, old_asset, new_asset)
+      and assets.all_distinct(asset => asset)
+      and every asset in assets { assets[0] <= asset }
+  }
+
+  claim if succeeds {
+    every outer: Int {
+      every inner: Int {
+        @contains(outer, inner) == (old self).would_contain(outer, inner, old_asset, new_asset)
+      }
+    }
+  }
+
+  claim every assets: List<Asset> {
+    if succeeds { not (old self).would_loop(assets, old_asset, new_asset) }
+  } by {
+    if succeeds { makes_no_loop(old self, self, old_asset, new_asset, assets) }
+  }
+
+  claim if succeeds {
+    result.is_sorted() and every outer: Asset {
+      result.count_of(outer)
+        == Int(old_asset != new_asset and (old self).contains(Int(outer), Int(old_asset)))
+    }
+  }
+
+  if Int(old_asset) >= @asset_count() { fail :unknown_asset(old_asset) }
+  if Int(new_asset) >= @asset_count() { fail :unknown_asset(new_asset) }
+  if old_asset == new_asset { return [] }
+
+  containers = @nesting.containers_of(old_asset)
+  if not containers.is_empty() { @set_nesting(@nesting.pairs_replacing(old_asset, new_asset)) }
+  containers
+}
+
+// Asking about the nesting
+
+// Returns the direct pairs that the graph now goes by, with every replacement in them. Each comes
+// once, in ascending order of container and then of content.
+pub fn Graph.pairs(self) -> List<Pair> {
+  claim never panics
+  claim terminates
+  claim are_in_order(result) and are_allowed(result, @asset_count())
+  claim every outer: Int {
+    every inner: Int { is_paired(result, outer, inner) == @contains(outer, inner) }
+  }
+
+  @nesting.pairs()
+}
+
 // Returns a shot's own assets and all that they contain at any depth, in ascending order.
 pub fn Graph.needed_by(self, shot: Shot) -> List<Asset> fails Problem {
   claim never panics
@@ -521,56 +487,86 @@ pub fn Graph.why_needed(self, shot: Shot, asset: Asset) -> List<Asset> fails Pro
   @shortest_chain(shot, asset)
 }
 
-// Returns every asset's cost, which is the frames to redo if it alone changes. Item i is asset i's.
-// Don't add these up, since assets share shots. That's what combined_cost is for.
-pub fn Graph.costs(self) -> List<Int> {
+// Counts, sizes and bundles
+
+pub fn Graph.shot_count(self) -> Size { @by_shot.node_count }
+
+pub fn Graph.asset_count(self) -> Size { @by_shot.target_count }
+
+pub fn Graph.bundle_count(self) -> Size {
+  claim never panics
+
+  prove every each in @blocks.layout.all { each.bundle_count <= 1 << 12 }
+  @blocks.layout.bundle_count + @by_shot.bundle_count()
+}
+
+// The bytes that the links take in both directions, with all the masks and tables that lead to
+// them. That's all of a graph but its frames, its costs, its nesting and its own record.
+pub fn Graph.byte_size(self) -> Int {
   claim never panics
   claim terminates
-  claim result.size == @asset_count()
-  claim every asset, cost in result { cost == @frames_where(shot => @needs(shot, asset)) } by {
-    costs_frames(
-      self,
-      shot => Int(is_needed(@blocks.layout.all, @by_shot, @nesting.contents, shot, asset)),
-      shot => @needs(shot, asset),
-    )
-  }
+  claim result <= @plain_byte_size()
 
-  copy @asset_costs
+  @blocks.byte_size() + @by_shot.byte_size() + @by_asset.byte_size()
 }
 
-// Returns the frames to redo if all of these assets change. A shot counts once, however many of
-// them it needs, and however many routes reach it.
-pub fn Graph.combined_cost(self, changed: [Asset]) -> Int fails Problem {
+// The bytes that packed adjacency lists would take in both directions, with no bundles.
+pub fn Graph.plain_byte_size(self) -> Int {
   claim never panics
   claim terminates
-  claim fails == changed.any(asset => Int(asset) >= @asset_count())
-  claim if fails problem { @lacks_one_of(changed, problem) }
-  claim if succeeds { result == @frames_where(shot => @touches(changed, shot)) }
 
-  @check_assets(changed)
-  @frames_of(@shots_touched(changed))
+  // In each direction, there's a word for each link, each row's start and the last row's end.
+  claim result == 4 * (2 * @link_count + @shot_count() + @asset_count() + 2)
+
+  rows.byte_size(@shot_count(), @link_count) + rows.byte_size(@asset_count(), @link_count)
 }
 
-// Returns the shots that need any of these assets, once each and in ascending order.
-pub fn Graph.shots_to_redo(self, changed: [Asset]) -> List<Shot> fails Problem {
+// The bytes that the nesting takes in both directions.
+pub fn Graph.nesting_byte_size(self) -> Int {
   claim never panics
   claim terminates
-  claim fails == changed.any(asset => Int(asset) >= @asset_count())
-  claim if fails problem { @lacks_one_of(changed, problem) }
-  claim if succeeds {
-    result.is_sorted()
-      and every shot: Shot { result.count_of(shot) == Int(@touches(changed, Int(shot))) }
-  }
 
-  @check_assets(changed)
-  @list_of(@shots_touched(changed))
+  @nesting.byte_size()
 }
 
-fn Graph.check_assets(self, changed: [Asset]) fails Problem {
-  if changed.first_where(asset => Int(asset) >= @asset_count()) is some(asset) {
-    fail :unknown_asset(asset)
+// Returns a copy of each bundle, to show what the shots share.
+pub fn Graph.bundles(self) -> List<Bundle> {
+  claim never panics
+  claim terminates
+  claim result.size == @bundle_count() and are_sound(result)
+
+  // A bundle has only real links, and no link is in two.
+  claim every shot: Shot {
+    every asset: Asset {
+      times_in_bundles(result, shot, asset) <= Int(@has_link(Int(shot), Int(asset)))
+    }
   }
+
+  var bundles = @blocks.layout.bundles(spare: @by_shot.bundle_count())
+  spec first = bundles
+  for number in 0..@by_shot.bundle_count() {
+    invariant bundles.size == first.size + number and are_sound(bundles)
+    invariant every shot: Shot {
+      every asset: Asset {
+        times_in_bundles(bundles, shot, asset)
+          == times_in_bundles(first, shot, asset)
+            + @by_shot.times_before(number, Int(shot), Int(asset))
+      }
+    }
+
+    bundle = Bundle {
+      shots: @by_asset.bundle_targets(number).map(shot => Shot(shot)),
+      assets: @by_shot.bundle_targets(number).map(asset => Asset(asset)),
+    }
+
+    proof copies_bundle(@by_shot, @by_asset, number, bundle)
+    bundles.push(bundle)
+  }
+
+  bundles
 }
+
+// Refusing what isn't in the film
 
 fn Graph.shot_index(self, shot: Shot) -> Size fails Problem {
   if Int(shot) >= @shot_count() { fail :unknown_shot(shot) }
@@ -580,4 +576,24 @@ fn Graph.shot_index(self, shot: Shot) -> Size fails Problem {
 fn Graph.asset_index(self, asset: Asset) -> Size fails Problem {
   if Int(asset) >= @asset_count() { fail :unknown_asset(asset) }
   Int(asset)
+}
+
+fn Graph.check_assets(self, changed: [Asset]) fails Problem {
+  if changed.first_where(asset => Int(asset) >= @asset_count()) is some(asset) {
+    fail :unknown_asset(asset)
+  }
+}
+
+fn check_pairs(pairs: [Pair], asset_count: Size) fails NestingProblem {
+  claim succeeds == are_allowed(pairs, asset_count)
+  claim if pairs.size > max_count { fails :too_many_pairs }
+  claim if pairs.size <= max_count and fails problem {
+    problem is :unknown_asset(asset) and is_first_unknown(asset, pairs, asset_count)
+  }
+
+  if pairs.size > max_count { fail :too_many_pairs }
+  for pair in pairs {
+    if Int(pair.container) >= asset_count { fail :unknown_asset(pair.container) }
+    if Int(pair.content) >= asset_count { fail :unknown_asset(pair.content) }
+  }
 }

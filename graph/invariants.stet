@@ -47,7 +47,8 @@ spec fn are_within_film(all: [Block], by_shot: Side) -> Bool {
   }
 }
 
-// The parts agree on the counts, the frames and the bundles, and each of those saves space.
+// The parts agree on the counts and the frames. The sides have the same bundles, which all save
+// space.
 spec fn Graph.has_matching_parts(self) -> Bool {
   @frames.size == @by_shot.node_count == @by_asset.target_count
     and max(@frames.size, @by_shot.target_count) <= max_count
