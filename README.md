@@ -242,5 +242,5 @@ The tests also compare every answer with a plain list of links, on every film of
 | NAME.tests | Tests of the private module NAME.stet, beside it. | `stet test` |
 | test/ | Scripts, which are built with optimizing and run as programs. They try films of a real size, and measure time and memory. Stet looks for scripts in a folder of this name. | `stet test --scripts` |
 | support/ | What the others share: made-up films, and the plain models that answers are compared with. It has no tests of its own. | |
-| slow/ | importer.sh releases three programs that add the package. The gate doesn't, so run it after you change a proof. | `sh slow/importer.sh` |
+| slow/ | importer.sh releases four programs that add the package. The gate doesn't, so run it after you change a proof. | `sh slow/importer.sh` |
 | bench/ | Two benchmarks. | `stet build bench/day.stet -o tmp/day` |

@@ -1,5 +1,5 @@
 #!/bin/sh
-# Releases three new programs that make every call between them. They have to prove the package's
+# Releases four new programs that make every call between them. They have to prove the package's
 # claims without proofs/found/, which the gate never tries. Run this after changing a proof.
 set -eu
 
@@ -93,3 +93,35 @@ END
 
 stet release
 test "$(out/main | tr '\n' '|')" = "[0] [20, 0, 20]|[0] [20, 0, 20]|2 [20, 20, 20]|"
+
+# This one's claims use the package's terms, so those can't be renamed or made private.
+cat > src/main.stet <<'END'
+import film/shotgraph { Asset, Graph, Link, Shot }
+
+fn is_stale(graph: Graph, changed: Asset, shot: Shot) -> Bool {
+  claim if succeeds { result == graph.touches([changed], Int(shot)) }
+  claim if succeeds { result == graph.needs(Int(shot), Int(changed)) }
+
+  graph.shots_to_redo([changed]).has(shot)
+}
+
+fn is_affected(graph: Graph, changed: Asset, outer: Asset) -> Bool {
+  claim if succeeds { result == graph.includes(Int(outer), Int(changed)) }
+
+  graph.affected_by([changed]).has(outer)
+}
+
+fn compressed(frames: [u32], links: [Link]) -> Graph {
+  claim if succeeds { result.has_link(0, 0) == shotgraph.is_linked(links, 0, 0) }
+
+  shotgraph.compress(frames, 2, links)
+}
+
+fn main() {
+  graph = compressed([100], [Link { shot: Shot(0), asset: Asset(0) }])
+  Console.print("{is_stale(graph, Asset(0), Shot(0))} {is_affected(graph, Asset(0), Asset(1))}")
+}
+END
+
+stet release
+test "$(out/main)" = "true false"
