@@ -172,16 +172,16 @@ inline fn Side.has_bundles(self, node: Size) -> Bool {
   @rows.row(node).last() is some(entry) and entry >= @target_count
 }
 
-// Where in a node's row its loose links end and its bundles begin.
-inline fn Side.bundles_start(self, node: Size) -> Size {
-  row = @rows.row(node)
-  if @has_bundles(node) { row.partition_point(entry => entry < @target_count) } else { row.size }
+// Where a node's row ends its loose links and begins its bundles.
+inline fn Side.bundles_start(self, row: [u32]) -> Size {
+  row.partition_point(entry => entry < @target_count)
 }
 
 pub fn Side.loose_targets(self, node: Size) -> [u32] {
   claim result == @loose(node) and result.is_prefix_of(@rows.row_or_empty(node))
 
-  (row, size) = (@rows.row(node), @bundles_start(node))
+  row = @rows.row(node)
+  size = if @has_bundles(node) { @bundles_start(row) } else { row.size }
   prove row == row[..size] + row[size..]
   prove row[..size].filter(entry => entry < @target_count) == row[..size]
   prove row[size..].filter(entry => entry < @target_count).size == 0
@@ -235,7 +235,8 @@ pub fn Side.bundles_of(self, node: Size) -> [u32] {
   }
 
   if node >= @node_count { return [] }
-  @rows.row(node)[@bundles_start(node)..]
+  row = @rows.row(node)
+  row[@bundles_start(row)..]
 }
 
 // Looks for the target among the node's loose links, and then in each of its bundles.

@@ -28,7 +28,8 @@ inline fn Graph.shots_touched(self, changed: [Asset]) -> ShotSet {
   @shots_linked_to(affected)
 }
 
-fn Graph.shots_linked_to(self, assets: [Asset]) -> ShotSet {
+// Without `inline`, handing back the set makes a small change's cost take a quarter longer.
+inline fn Graph.shots_linked_to(self, assets: [Asset]) -> ShotSet {
   proved require every asset in assets { Int(asset) < @asset_count() }
   claim never panics
   claim @is_well_formed(result)
