@@ -7,7 +7,7 @@ import parallel
 import ./bits
 import ./block { Block }
 import ./carve { Carving, all_bytes_saved, are_kept, blocks_of }
-import ./gather { Collector, Gatherer, can_gather, in_row }
+import ./gather { Gatherer, can_gather, in_row }
 import ./layout { Layout, cost_of, first_piece, times_in_blocks }
 import ./lists { as_u32, call_visit, index_of, occurrences, total_below }
 import ./order { is_in_order }
@@ -98,15 +98,24 @@ pub fn Blocks.with_costs(
   (blocks, costs)
 }
 
-// An entry is an asset and a piece that it's in. Both the rows and the costs are made from the
-// entries, and this hands them over one at a time, so that no list of them is allocated. It goes
-// block by block, giving each one's members and then its shots' loose links in `rest`.
-fn add_entries<C: Collector<u32>>(
-  edit collector: C,
-  laid_out: Layout,
-  splits: [Split],
-  rest: Side,
-) {
+// An entry is an asset and a piece that it's in. A Filer makes the assets' rows from the entries,
+// and a Tally makes their costs.
+trait Collector {
+  // All that it's going to be given, and what it has been so far.
+  spec planned(self) -> [(u32, u32)]
+  spec collected(self) -> [(u32, u32)]
+
+  // It's still the same job, with the same plan.
+  spec carries_on(self, before: Self) -> Bool
+
+  collect(edit self, asset: u32, piece: u32)
+    proved require @has_next([(asset, piece)])
+    claim @has_collected(old self, [(asset, piece)])
+}
+
+// Hands over the entries one at a time, so that no list of them is allocated. It goes block by
+// block, giving each one's members and then its shots' loose links in `rest`.
+fn add_entries<C: Collector>(edit collector: C, laid_out: Layout, splits: [Split], rest: Side) {
   proved require laid_out.has_splits(splits), laid_out.places.size == rest.node_count
   proved require collector.collected().size == 0,
     collector.planned() == all_entries(laid_out.all, laid_out.all.size, rest)
@@ -126,7 +135,7 @@ fn add_entries<C: Collector<u32>>(
 }
 
 // `first` is the number of the block's first piece.
-inline fn add_members<C: Collector<u32>>(
+inline fn add_members<C: Collector>(
   edit collector: C,
   block: Block,
   members: [Member],
@@ -145,12 +154,7 @@ inline fn add_members<C: Collector<u32>>(
 }
 
 // A block's first pieces are its single shots, in order.
-inline fn add_loose_links<C: Collector<u32>>(
-  edit collector: C,
-  shots: [u32],
-  rest: Side,
-  first: u32,
-) {
+inline fn add_loose_links<C: Collector>(edit collector: C, shots: [u32], rest: Side, first: u32) {
   proved require shots.size <= 64, first < 1 << 31, every shot in shots { shot < rest.node_count }
   proved require collector.has_next(loose_entries(shots, rest, first))
   claim collector.has_collected(old collector, loose_entries(shots, rest, first))
@@ -159,8 +163,26 @@ inline fn add_loose_links<C: Collector<u32>>(
     invariant collector.has_collected(old collector, loose_entries(shots[..slot], rest, first))
 
     proof loose_come_next(shots, slot, rest, first)
-    rows.add_to_rows(edit collector, rest.loose_targets(shot), first + u32(slot))
+    (piece, assets) = (first + u32(slot), rest.loose_targets(shot))
+    spec (before, entries) = (collector, assets.map(asset => (asset, piece)))
+    prove collector.has_next(entries)
+    for at, asset in assets {
+      invariant collector.has_collected(before, entries[..at])
+
+      collector.collect(asset, piece)
+    }
   }
+}
+
+// Files each piece in its asset's row. It's a type of its own because only a Gatherer of u32 fits.
+type Filer { gatherer: Gatherer<u32> }
+
+Filer is Collector {
+  spec fn planned(self) -> [(u32, u32)] { @gatherer.plan }
+  spec fn collected(self) -> [(u32, u32)] { @gatherer.added }
+  spec fn carries_on(self, before: Filer) -> Bool { @gatherer.continues(before.gatherer) }
+
+  inline fn collect(edit self, asset: u32, piece: u32) { @gatherer.add(asset, piece) }
 }
 
 fn pieces_by_asset(laid_out: Layout, splits: [Split], rest: Side) -> Rows {
@@ -174,11 +196,11 @@ fn pieces_by_asset(laid_out: Layout, splits: [Split], rest: Side) -> Rows {
   claim every asset: Int { result.row_or_empty(asset) == in_row(entries, asset) }
 
   // The first walk counts each row's entries, and the second puts them in their places.
-  var gatherer = Gatherer<u32>.new(rest.target_count, proof_only(entries))
-  add_entries(edit gatherer, laid_out, splits, rest)
-  gatherer.start_filling(0)
-  add_entries(edit gatherer, laid_out, splits, rest)
-  Rows.gathered(gatherer)
+  var filer = Filer { gatherer: Gatherer<u32>.new(rest.target_count, proof_only(entries)) }
+  add_entries(edit filer, laid_out, splits, rest)
+  filer.gatherer.start_filling(0)
+  add_entries(edit filer, laid_out, splits, rest)
+  Rows.gathered(filer.gatherer)
 }
 
 // Each asset's cost so far, from the weights of its pieces. Like a Gatherer, it has a plan of the
@@ -193,7 +215,7 @@ type Tally {
   claim every asset, cost in @costs { cost == cost_in(@added, @weights, asset) }
 
 // Adds each piece's weight to its asset's cost.
-Tally is Collector<u32> {
+Tally is Collector {
   spec fn planned(self) -> [(u32, u32)] { @plan }
   spec fn collected(self) -> [(u32, u32)] { @added }
 

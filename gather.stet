@@ -97,37 +97,6 @@ pub fn Gatherer.finish(take self) -> (List<u32>, List<T>) {
   (ends, items)
 }
 
-// Whatever is given items with their rows, one at a time. It lets one walk feed a Gatherer, or
-// something that only adds them up.
-pub trait Collector<T: Plain> {
-  // All that it's going to be given, and what it has been so far.
-  spec planned(self) -> [(u32, T)]
-  spec collected(self) -> [(u32, T)]
-
-  // It's still the same job, with the same plan.
-  spec carries_on(self, before: Self) -> Bool
-
-  collect(edit self, row: u32, item: T)
-    proved require @has_next([(row, item)])
-    claim @has_collected(old self, [(row, item)])
-}
-
-pub Gatherer<T> is Collector<T> {
-  spec fn planned(self) -> [(u32, T)] { @plan }
-  spec fn collected(self) -> [(u32, T)] { @added }
-  spec fn carries_on(self, before: Gatherer<T>) -> Bool { @continues(before) }
-
-  inline fn collect(edit self, row: u32, item: T) { @add(row, item) }
-}
-
-pub spec fn Collector.has_next(self, pairs: [(u32, T)]) -> Bool {
-  (@collected() + pairs).is_prefix_of(@planned())
-}
-
-pub spec fn Collector.has_collected(self, before: Self, pairs: [(u32, T)]) -> Bool {
-  identical(@collected(), before.collected() + pairs) and @carries_on(before)
-}
-
 pub spec fn can_gather<T: Exact>(plan: [(u32, T)], row_count: Int) -> Bool {
   row_count <= 1 << 32 and plan.size < 1 << 32 and every pair in plan { pair.0 < row_count }
 }

@@ -2,7 +2,7 @@
 
 part proofs/rows
 
-import ./gather { Collector, Gatherer, are_starts, can_gather, in_row }
+import ./gather { Gatherer, are_starts, can_gather, in_row }
 import ./lists { grid_total, is_ascending, is_sorted_from, occurrences, sorts }
 
 // Row i is entries[starts[i]..starts[i + 1]].
@@ -167,16 +167,17 @@ fn Rows.add_transposed(self, edit gatherer: Gatherer<u32>) {
 }
 
 // Files the entry under each of these rows.
-pub inline fn add_to_rows<C: Collector<u32>>(edit collector: C, rows: [u32], entry: u32) {
+inline fn add_to_rows(edit gatherer: Gatherer<u32>, rows: [u32], entry: u32) {
   spec pairs = rows.map(row => (row, entry))
 
-  proved require collector.has_next(pairs)
-  claim collector.has_collected(old collector, pairs)
+  proved require gatherer.expects(pairs)
+  claim gatherer.added == old gatherer.added + pairs and gatherer.continues(old gatherer)
 
   for at, row in rows {
-    invariant collector.has_collected(old collector, pairs[..at])
+    invariant gatherer.added == old gatherer.added + pairs[..at]
+      and gatherer.continues(old gatherer)
 
-    collector.collect(row, entry)
+    gatherer.add(row, entry)
   }
 }
 

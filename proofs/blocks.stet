@@ -19,6 +19,15 @@ spec fn loose_entries(shots: [u32], rest: Side, first: Int) -> [(u32, u32)] {
     + rest.loose(last).map(asset => (asset, as_u32(first + shots.size - 1)))
 }
 
+// These come next in its plan.
+spec fn Collector.has_next(self, entries: [(u32, u32)]) -> Bool {
+  (@collected() + entries).is_prefix_of(@planned())
+}
+
+spec fn Collector.has_collected(self, before: Self, entries: [(u32, u32)]) -> Bool {
+  identical(@collected(), before.collected() + entries) and @carries_on(before)
+}
+
 proof fn has_own_pieces(shots: [u32], rest: Side, first: Int) {
   require first >= 0
   claim every entry in loose_entries(shots, rest, first) {
